@@ -1,0 +1,65 @@
+// Says which threads there are, and which objects live on each.
+
+import tasks
+
+// Which calls may run on a thread while an object there is waiting for a reply.
+//
+// - `any_chain`: every call.
+// - `own_chain`: only the calls of the chain that the object is working for.
+// - `no_reentry`: the same as `own_chain`, apart from calls to this object itself.
+pub type Policy = any_chain | own_chain | no_reentry
+
+// Stands for a home thread. `policy` applies while the thread's own code waits for a reply.
+pub type Thread { layout_key: tasks.Notify, pub readonly number: Size, pub readonly policy: Policy }
+
+// An object's address, which any thread may copy and call.
+pub type Object { number: Size, pub readonly home: Thread, pub readonly policy: Policy }
+
+Thread is Equal
+Object is Equal
+
+// The threads and objects of one broker. It's unique because two copies would hand out the same
+// addresses.
+pub unique type Layout {
+  key: tasks.Notify,  // Nothing waits on this. It's a value that no other layout has.
+  thread_names: List<Text> = [],
+  object_names: List<Text> = [],
+}
+
+pub fn new_layout() -> Layout uses tasks { Layout { key: tasks.Notify.new() } }
+
+// Adds a thread. Threads are numbered from 0, in the order that they're added.
+pub fn Layout.add_thread(edit self, name: Str, policy: Policy = :own_chain) -> Thread {
+  @thread_names.push(name)
+  Thread { layout_key: @key, number: @thread_names.size - 1, policy }
+}
+
+// Adds an object that lives on `home`.
+pub fn Layout.add_object(
+  edit self,
+  name: Str,
+  home: Thread,
+  policy: Policy = :own_chain,
+) -> Object {
+  require @has(home)
+
+  @object_names.push(name)
+  Object { number: @object_names.size - 1, home, policy }
+}
+
+// Whether the thread came from this layout.
+pub fn Layout.has(self, thread: Thread) -> Bool { thread.layout_key == @key }
+
+pub fn Layout.thread_count(self) -> Size { @thread_names.size }
+
+pub fn Layout.thread_name(self, number: Size) -> Str {
+  require number < @thread_count()
+
+  @thread_names[number]
+}
+
+pub fn Layout.object_name(self, object: Object) -> Str {
+  require @has(object.home)
+
+  @object_names[object.number]
+}
