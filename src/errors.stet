@@ -1,0 +1,44 @@
+// What a failed call reports, and how that reads.
+
+// The calls that one call by a thread's own code has caused. A later chain has a higher number.
+pub type Chain = Int
+
+// One step of a chain. `code` is a call such as `clock.stop`, or none for the thread's own code.
+pub data Step { thread: Text, code: Text? }
+
+Step is Shown {
+  fn text(self) -> Text {
+    if @code is some(code) { "{code} on thread {@thread}" } else { "thread {@thread}'s own code" }
+  }
+}
+
+// The steps that led to a call, across threads, with the newest first.
+pub data Stack { chain: Chain, steps: List<Step> }
+
+Stack is Shown {
+  fn text(self) -> Text {
+    var text = "chain {@chain}:"
+    for step in @steps { text.add("\n  at {step}") }
+    text
+  }
+}
+
+// Why a call failed.
+//
+// - `refused`: an object refused it, with this message.
+// - `thread_ended`: the object's thread ended without replying.
+pub type Reason = refused(Text) | thread_ended
+
+// A call's failure. If objects passed it up the chain, `reason` and `stack` are about the call that
+// failed first. `had_started` is always about the call that you made: if it's false, the object
+// never saw the request, and never will.
+pub data CallError { reason: Reason, stack: Stack, had_started: Bool }
+
+CallError is Shown {
+  fn text(self) -> Text {
+    match @reason {
+      :refused(message) => "refused: {message}\n{@stack}"
+      :thread_ended => "the object's thread has ended\n{@stack}"
+    }
+  }
+}
