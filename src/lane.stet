@@ -1,0 +1,114 @@
+// What the broker knows about one thread: the calls that are queued for it, and those that it's in
+// the middle of. This is where it's decided which call a thread may run.
+
+import ./errors { CallError, Chain }
+import ./layout { Object, Policy }
+
+// Where a frame is: its thread's number, and its position from the bottom of that thread's stack.
+pub data Place { thread: Size, level: Size }
+
+pub data Message<Q> { target: Object, request: Q }
+
+// A call that hasn't started.
+pub data Queued<Q> { message: Message<Q>, chain: Chain, caller: Place }
+
+// The error is boxed to keep frames small, since their memory passes between processors.
+pub type Outcome<R> = replied(R) | failed(Box<CallError>)
+
+// A reply slot, which follows a call from the thread that it's queued for, to the frame that runs
+// it, to its outcome. Calls block, so a frame needs just one slot, and uses it for all of them.
+pub type Slot<R> = empty | queued(Size) | running(Place) | settled(Outcome<R>)
+
+// Code that has started on a thread and hasn't returned.
+pub data Frame<Q, R> {
+  message: Message<Q>?,  // This is none for the thread's own code.
+  policy: Policy,
+  chain: Chain,
+  caller: Place?,  // This is none if nobody is waiting for a reply.
+  slot: Slot<R> = :empty,
+}
+
+pub fn Frame.is_in(self, object: Object) -> Bool {
+  @message is some(message) and message.target == object
+}
+
+// Whether this frame lets the call run on top of it.
+pub fn Frame.allows(self, call: Queued<Q>) -> Bool {
+  match @policy {
+    :any_chain => true
+    :own_chain => call.chain == @chain
+    :no_reentry => call.chain == @chain and not @is_in(call.message.target)
+  }
+}
+
+pub type Lane<Q: Owned + Copy, R: Owned + Copy> {
+  pub readonly thread: Size,
+  pub readonly inbox: List<Queued<Q>> = [],  // Oldest first. A chain has at most one queued call.
+  pub frames: List<Frame<Q, R>> = [],
+}
+  claim every call in @inbox { call.message.target.home.number == @thread }
+
+pub fn Lane.new(thread: Size) -> Lane<Q, R> { Lane { thread } }
+
+pub fn Lane.enqueue(edit self, take call: Queued<Q>) {
+  require call.message.target.home.number == @thread
+  claim identical(@inbox, old @inbox + [old call])
+
+  @inbox.push(call)
+}
+
+// Returns the level of the lowest frame that forbids the call, which is deferred until that frame
+// has returned.
+pub fn Lane.blocker_of(self, call: Queued<Q>) -> Size? {
+  @frames.find_where(frame => not frame.allows(call))
+}
+
+// Starts the oldest call that every frame allows, as a new frame on top, and returns that call.
+pub fn Lane.start_next(edit self) -> Queued<Q>? {
+  // An object's code runs only on its home thread.
+  claim if result is some(call) { call.message.target.home.number == @thread }
+
+  // Nothing that's in progress is interrupted against its will.
+  claim if result is some(call) {
+    every frame in old @frames { not is_harmed(frame, call) }
+  }
+
+  // The new frame is protected by its own object's policy, and the others stay as they were.
+  claim if result is some(call) {
+    @frames.size == old @frames.size + 1
+      and identical(@frames[..@frames.size - 1], old @frames)
+      and @frames.last() is some(top)
+      and top.is_in(call.message.target)
+      and top.policy == call.message.target.policy
+      and top.chain == call.chain
+      and top.caller == call.caller
+  }
+
+  // A call is passed over only if it would do harm, and the rest keep their order.
+  spec first =
+    (old @inbox).find_where(call => (old @frames).all(frame => not is_harmed(frame, call)))
+  claim if first is some(at) {
+    identical(result, some((old @inbox)[at]))
+      and identical(@inbox, (old @inbox)[..at] + (old @inbox)[at + 1..])
+  } else {
+    result is none and identical(self, old self)
+  }
+
+  position = try @inbox.find_where(call => @blocker_of(call) is none)
+  call = @inbox.remove(position)
+  @frames.push(Frame {
+    message: call.message,
+    policy: call.message.target.policy,
+    chain: call.chain,
+    caller: call.caller,
+  })
+
+  call
+}
+
+// Whether running the call on top of the frame would break what the frame's object relies on.
+spec fn is_harmed<Q, R>(frame: Frame<Q, R>, call: Queued<Q>) -> Bool {
+  is_unrelated = call.chain != frame.chain
+  is_reentry = frame.message is some(message) and message.target == call.message.target
+  (is_unrelated and frame.policy != :any_chain) or (is_reentry and frame.policy == :no_reentry)
+}
