@@ -57,6 +57,13 @@ pub fn Lane.enqueue(edit self, take call: Queued<Q>) {
   @inbox.push(call)
 }
 
+// Takes the call that this frame made out of the inbox.
+pub fn Lane.withdraw(edit self, caller: Place) -> Queued<Q> { @inbox.remove(@position_of(caller)) }
+
+fn Lane.position_of(self, caller: Place) -> Size {
+  @inbox.find_where(call => call.caller == caller) else panic("a queued call is in its inbox")
+}
+
 // Returns the level of the lowest frame that forbids the call, which is deferred until that frame
 // has returned.
 pub fn Lane.blocker_of(self, call: Queued<Q>) -> Size? {
