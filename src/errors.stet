@@ -27,7 +27,8 @@ Stack is Shown {
 //
 // - `refused`: an object refused it, with this message.
 // - `thread_ended`: the object's thread ended without replying.
-pub type Reason = refused(Text) | thread_ended
+// - `timed_out`, `canceled`: the caller's task passed its deadline, or was canceled.
+pub type Reason = refused(Text) | thread_ended | timed_out | canceled
 
 // A call's failure. If objects passed it up the chain, `reason` and `stack` are about the call that
 // failed first. `had_started` is always about the call that you made: if it's false, the object
@@ -39,6 +40,8 @@ CallError is Shown {
     match @reason {
       :refused(message) => "refused: {message}\n{@stack}"
       :thread_ended => "the object's thread has ended\n{@stack}"
+      :timed_out => "the caller ran out of time\n{@stack}"
+      :canceled => "the caller was canceled\n{@stack}"
     }
   }
 }

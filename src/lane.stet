@@ -60,6 +60,12 @@ pub fn Lane.enqueue(edit self, take call: Queued<Q>) {
 // Takes the call that this frame made out of the inbox.
 pub fn Lane.withdraw(edit self, caller: Place) -> Queued<Q> { @inbox.remove(@position_of(caller)) }
 
+// Moves the queued call that this frame made to another chain.
+pub fn Lane.retag(edit self, caller: Place, chain: Chain) {
+  position = @position_of(caller)
+  @inbox[position].chain = chain
+}
+
 fn Lane.position_of(self, caller: Place) -> Size {
   @inbox.find_where(call => call.caller == caller) else panic("a queued call is in its inbox")
 }

@@ -61,6 +61,11 @@ pub fn Switchboard.take_outcome(edit self, thread: Size) -> Outcome<R>? {
   outcome
 }
 
+// Fails the top frame's call, unless its outcome has already come.
+pub fn Switchboard.give_up(edit self, thread: Size, take reason: Reason) {
+  @fail_call(@top(thread), reason)
+}
+
 // Fails the calls that are queued for an idle thread, and all later calls to it.
 pub fn Switchboard.end_thread(edit self, thread: Size) {
   @has_ended[thread] = true
@@ -94,13 +99,45 @@ fn Switchboard.settle(edit self, caller: Place, take outcome: Outcome<R>) {
   @to_wake.push(caller.thread)
 }
 
-// Fails the queued call that the frame is waiting for.
+// Fails the call that the frame is waiting for, if there is one. A queued call is withdrawn. One
+// that has started can't be stopped, so it runs on with no caller.
 fn Switchboard.fail_call(edit self, caller: Place, take reason: Reason) {
-  :queued(home) = @frame(caller).slot else panic("only a queued call is failed")
-  call = @lanes[home].withdraw(caller)
-  var stack = @stack_from(caller)
-  stack.steps.insert(0, @step(home, call.message))
-  @settle(caller, :failed(Box.of(CallError { reason, stack, had_started: false })))
+  error = match @frame(caller).slot {
+    :empty | :settled(_) => return
+    :queued(home) => {
+      call = @lanes[home].withdraw(caller)
+      CallError { reason, stack: @stack_of_queued(call), had_started: false }
+    }
+    :running(callee) => {
+      stack = @stack_from(callee)
+      @detach(callee)
+      CallError { reason, stack, had_started: true }
+    }
+  }
+
+  @settle(caller, :failed(Box.of(error)))
+}
+
+// Cuts a frame off from its caller, so that its reply can't land in a slot that has been reused.
+// The frame and the calls it's waiting for become a chain of their own, since they now run
+// alongside whatever the caller does next, and mustn't pass for its callbacks.
+fn Switchboard.detach(edit self, first: Place) {
+  @frame(first).caller = none
+  chain = @new_chain()
+  var place = first
+  loop {
+    @frame(place).chain = chain
+    :running(callee) = @frame(place).slot else break
+    place = callee
+  }
+
+  if @frame(place).slot is :queued(home) { @lanes[home].retag(place, chain) }
+}
+
+fn Switchboard.stack_of_queued(self, call: Queued<Q>) -> Stack {
+  var stack = @stack_from(call.caller)
+  stack.steps.insert(0, @step(call.message.target.home.number, call.message))
+  stack
 }
 
 fn Switchboard.stack_from(self, newest: Place) -> Stack {

@@ -86,3 +86,47 @@ test "calls to a thread fail once it has ended, whether they came before or afte
     expect "{error.stack.steps[0]}" == "C.go on thread c"
   }
 }
+
+test "a call that's given up before it starts never runs" {
+  var rig = Rig.new()
+  rig.send(a, b)
+  rig.board.give_up(a, :timed_out)
+  error = rig.error(a)
+  expect error.reason == :timed_out and not error.had_started
+  expect rig.board.start_next(b) is none
+}
+
+test "a reply that has already come isn't lost by giving up" {
+  var rig = Rig.new()
+  rig.enter(a, b)
+  rig.board.finish(b, :replied(7))
+  rig.board.give_up(a, :timed_out)
+  expect rig.reply(a) == 7
+}
+
+test "a late reply isn't taken for the reply to the slot's next call" {
+  var rig = Rig.new()
+  rig.enter(a, b)
+  rig.board.give_up(a, :canceled)
+  expect rig.error(a).had_started
+
+  rig.enter(a, c)
+  rig.board.finish(b, :replied(1))
+  expect rig.board.take_outcome(a) is none
+  rig.board.finish(c, :replied(2))
+  expect rig.reply(a) == 2
+}
+
+test "a call that was given up can no longer call back into its old chain" {
+  var rig = Rig.new()
+  rig.enter(a, b)
+  rig.enter(b, c)
+  calls_back_first = each(true, false)
+  if calls_back_first { rig.send(c, b) }
+  rig.board.give_up(b, :timed_out)
+  expect rig.error(b).had_started
+  if not calls_back_first { rig.send(c, b) }
+
+  rig.send(b, a)
+  expect rig.board.start_next(b) is none
+}
