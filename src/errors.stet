@@ -23,12 +23,33 @@ Stack is Shown {
   }
 }
 
+// One link in a deadlock. The newest call in `waiting` can't be answered until `behind` returns.
+// If `is_deferred`, that's because of `behind`'s policy. Otherwise the call has started, and
+// `behind` is running on top of it.
+pub data Holdup { waiting: Stack, behind: Step, behind_chain: Chain, is_deferred: Bool }
+
+Holdup is Shown {
+  fn text(self) -> Text {
+    how = if @is_deferred { "is deferred by" } else { "is interrupted by" }
+    "{@waiting}\n  {how} {@behind}, in chain {@behind_chain}"
+  }
+}
+
 // Why a call failed.
 //
+// - `deadlock`: its chain was the youngest of those that blocked each other in this cycle. That
+//   chain comes first.
+// - `reentry`: it was a callback to an object whose policy is `no_reentry`.
 // - `refused`: an object refused it, with this message.
 // - `thread_ended`: the object's thread ended without replying.
 // - `timed_out`, `canceled`: the caller's task passed its deadline, or was canceled.
-pub type Reason = refused(Text) | thread_ended | timed_out | canceled
+pub type Reason =
+  | deadlock(List<Holdup>)
+  | reentry
+  | refused(Text)
+  | thread_ended
+  | timed_out
+  | canceled
 
 // A call's failure. If objects passed it up the chain, `reason` and `stack` are about the call that
 // failed first. `had_started` is always about the call that you made: if it's false, the object
@@ -38,6 +59,11 @@ pub data CallError { reason: Reason, stack: Stack, had_started: Bool }
 CallError is Shown {
   fn text(self) -> Text {
     match @reason {
+      :deadlock(cycle) => {
+        links = cycle.map(holdup => "{holdup}").join("\n")
+        "deadlock: chain {@stack.chain} fails, as the youngest of these\n{links}"
+      }
+      :reentry => "the object is waiting for this chain, and forbids reentry\n{@stack}"
       :refused(message) => "refused: {message}\n{@stack}"
       :thread_ended => "the object's thread has ended\n{@stack}"
       :timed_out => "the caller ran out of time\n{@stack}"

@@ -28,12 +28,14 @@ pub data Frame<Q, R> {
   slot: Slot<R> = :empty,
 }
 
-pub fn Frame.is_in(self, object: Object) -> Bool {
+pub fn Frame.is_waiting(self) -> Bool { @slot is :queued(_) | :running(_) }
+
+fn Frame.is_in(self, object: Object) -> Bool {
   @message is some(message) and message.target == object
 }
 
 // Whether this frame lets the call run on top of it.
-pub fn Frame.allows(self, call: Queued<Q>) -> Bool {
+fn Frame.allows(self, call: Queued<Q>) -> Bool {
   match @policy {
     :any_chain => true
     :own_chain => call.chain == @chain
@@ -57,8 +59,11 @@ pub fn Lane.enqueue(edit self, take call: Queued<Q>) {
   @inbox.push(call)
 }
 
+// Returns the queued call that this frame made.
+pub fn Lane.call_from(self, caller: Place) -> read Queued<Q> { @inbox[@position_of(caller)] }
+
 // Takes the call that this frame made out of the inbox.
-pub fn Lane.withdraw(edit self, caller: Place) -> Queued<Q> { @inbox.remove(@position_of(caller)) }
+pub fn Lane.withdraw(edit self, caller: Place) { @inbox.remove(@position_of(caller)) }
 
 // Moves the queued call that this frame made to another chain.
 pub fn Lane.retag(edit self, caller: Place, chain: Chain) {

@@ -1,7 +1,8 @@
 // The state of every call, and the moves that change it. Nothing here waits or locks, so a test can
 // play all of the threads' parts, in any order.
 
-import ./errors { CallError, Chain, Reason, Stack, Step }
+import ./deadlock { Search, Wait }
+import ./errors { CallError, Chain, Holdup, Reason, Stack, Step }
 import ./lane { Frame, Lane, Message, Outcome, Place, Queued }
 import ./layout { Layout, Object, Thread }
 
@@ -10,7 +11,9 @@ pub type Switchboard<Q: Owned + Copy + Shown, R: Owned + Copy> {
   lanes: List<Lane<Q, R>>,
   has_ended: List<Bool>,
   last_chain: Chain = 0,
-  to_wake: List<Size> = [],  // The threads that may have something new to do.
+  to_wake: List<Size> = [],    // The threads that may have something new to do.
+  suspects: List<Place> = [],  // The callers whose calls may have closed a cycle.
+  search: Search = Search.new(),
 }
 
 pub fn Switchboard.new(take layout: Layout) -> Switchboard<Q, R> {
@@ -32,9 +35,17 @@ pub fn Switchboard.send(edit self, thread: Thread, take message: Message<Q>) {
 
   home = message.target.home.number
   call = Queued { message, chain: @frame(caller).chain, caller }
+  is_deferred = @lanes[home].blocker_of(call) is not none
   @frame(caller).slot = :queued(home)
   @lanes[home].enqueue(call)
-  if @has_ended[home] { @fail_call(caller, :thread_ended) } else { @to_wake.push(home) }
+  if @has_ended[home] {
+    @fail_call(caller, :thread_ended)
+  } else if is_deferred {
+    @suspects.push(caller)
+    @break_deadlocks()
+  } else {
+    @to_wake.push(home)
+  }
 }
 
 // Starts the oldest call that the thread may run now.
@@ -64,6 +75,7 @@ pub fn Switchboard.take_outcome(edit self, thread: Size) -> Outcome<R>? {
 // Fails the top frame's call, unless its outcome has already come.
 pub fn Switchboard.give_up(edit self, thread: Size, take reason: Reason) {
   @fail_call(@top(thread), reason)
+  @break_deadlocks()
 }
 
 // Fails the calls that are queued for an idle thread, and all later calls to it.
@@ -93,28 +105,21 @@ fn Switchboard.frame(self, place: Place) -> edit Frame<Q, R> {
 
 // Every reply and error is delivered through here.
 fn Switchboard.settle(edit self, caller: Place, take outcome: Outcome<R>) {
-  edit slot = @frame(caller).slot
-  if slot is :empty | :settled(_) { panic("a call gets only one outcome") }
-  slot = :settled(outcome)
+  edit frame = @frame(caller)
+  if not frame.is_waiting() { panic("a call gets only one outcome") }
+  frame.slot = :settled(outcome)
   @to_wake.push(caller.thread)
 }
 
 // Fails the call that the frame is waiting for, if there is one. A queued call is withdrawn. One
 // that has started can't be stopped, so it runs on with no caller.
 fn Switchboard.fail_call(edit self, caller: Place, take reason: Reason) {
-  error = match @frame(caller).slot {
-    :empty | :settled(_) => return
-    :queued(home) => {
-      call = @lanes[home].withdraw(caller)
-      CallError { reason, stack: @stack_of_queued(call), had_started: false }
-    }
-    :running(callee) => {
-      stack = @stack_from(callee)
-      @detach(callee)
-      CallError { reason, stack, had_started: true }
-    }
-  }
+  if not @frame(caller).is_waiting() { return }
 
+  had_started = @frame(caller).slot is :running(_)
+  error = CallError { reason, stack: @stack_of_call(caller), had_started }
+  if @frame(caller).slot is :queued(home) { @lanes[home].withdraw(caller) }
+  if @frame(caller).slot is :running(callee) { @detach(callee) }
   @settle(caller, :failed(Box.of(error)))
 }
 
@@ -131,12 +136,59 @@ fn Switchboard.detach(edit self, first: Place) {
     place = callee
   }
 
-  if @frame(place).slot is :queued(home) { @lanes[home].retag(place, chain) }
+  if @frame(place).slot is :queued(home) {
+    @lanes[home].retag(place, chain)
+    @suspects.push(place)
+  }
 }
 
-fn Switchboard.stack_of_queued(self, call: Queued<Q>) -> Stack {
-  var stack = @stack_from(call.caller)
-  stack.steps.insert(0, @step(call.message.target.home.number, call.message))
+// Fails calls until no cycle is left. Only a deferred call can close a cycle, when it's sent or
+// changes chain: a frame that has just started waits for nothing, and nor does an allowed call.
+fn Switchboard.break_deadlocks(edit self) {
+  while @suspects.pop() is some(suspect) {
+    while @search.find_cycle(@lanes, suspect) is some(cycle) {
+      victim = deadlock.victim(cycle)
+      @fail_call(victim.caller, @explain(cycle, victim))
+    }
+  }
+}
+
+fn Switchboard.explain(self, cycle: [Wait], victim: Wait) -> Reason {
+  if victim.is_deferred and @frame(victim.obstacle).chain == victim.chain { return :reentry }
+
+  start = cycle.find(victim) else panic("the victim comes from the cycle")
+  var holdups = List<Holdup>()
+  for at in start..start + cycle.size {
+    wait = cycle[at % cycle.size]
+    next = cycle[(at + 1) % cycle.size]
+    if @holdup(wait, next) is some(holdup) { holdups.push(holdup) }
+  }
+
+  :deadlock(holdups)
+}
+
+// Returns none for a call that's only waiting for the rest of its own chain.
+fn Switchboard.holdup(self, wait: Wait, next: Wait) -> Holdup? {
+  if not wait.is_deferred and next.chain == wait.chain { return none }
+
+  behind = if wait.is_deferred { wait.obstacle } else { next.caller }
+  Holdup {
+    waiting: @stack_of_call(wait.caller),
+    behind: @step(behind.thread, @frame(behind).message),
+    behind_chain: @frame(behind).chain,
+    is_deferred: wait.is_deferred,
+  }
+}
+
+// Returns the steps up to and including the call that the frame is waiting for.
+fn Switchboard.stack_of_call(self, caller: Place) -> Stack {
+  var stack = @stack_from(caller)
+  stack.steps.insert(0, match @frame(caller).slot {
+    :queued(home) => @step(home, @lanes[home].call_from(caller).message)
+    :running(callee) => @step(callee.thread, @frame(callee).message)
+    :empty | :settled(_) => panic("the frame is waiting for a call")
+  })
+
   stack
 }
 

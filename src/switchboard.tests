@@ -130,3 +130,87 @@ test "a call that was given up can no longer call back into its old chain" {
   rig.send(b, a)
   expect rig.board.start_next(b) is none
 }
+
+test "when two chains block each other, the younger fails and is told why" {
+  var rig = Rig.new()
+  rig.send(a, b, "older")
+  rig.send(b, a, "younger")
+  expect "{rig.error(b)}" == """
+    deadlock: chain 2 fails, as the youngest of these
+    chain 2:
+      at A.younger on thread a
+      at thread b's own code
+      is deferred by thread a's own code, in chain 1
+    chain 1:
+      at B.older on thread b
+      at thread a's own code
+      is deferred by thread b's own code, in chain 2
+    """
+
+  expect rig.board.start_next(b)?.message.request == "older"
+}
+
+test "the younger chain fails even if the older one closes the cycle" {
+  var rig = Rig.new()
+  rig.enter(a, b)
+  rig.send(c, a)
+  rig.send(b, c)
+  expect rig.board.next_to_wake() == c
+  error = rig.error(c)
+  expect error.reason is :deadlock(_) and error.stack.chain == 2 and not error.had_started
+  expect rig.board.take_outcome(b) is none and rig.board.start_next(c)?.chain == 1
+}
+
+test "in a ring of three chains only the youngest fails" {
+  var rig = Rig.new()
+  rig.send(a, b)
+  rig.send(c, a)
+  rig.send(b, c)
+  expect rig.error(b).reason is :deadlock(cycle)
+    and cycle.map(each => each.waiting.chain) == [3, 2, 1]
+  expect rig.board.take_outcome(a) is none and rig.board.take_outcome(c) is none
+}
+
+test "the younger chain fails even if its call has started, and is buried under the older one" {
+  var rig = Rig.new([:own_chain, :any_chain, :own_chain])
+  rig.enter(c, c)
+  rig.enter(a, b, "buried")
+  rig.send(b, c)
+  rig.enter(c, b, "on_top")
+  rig.send(b, a)
+
+  // It wouldn't help to fail chain 2's deferred call to C, since b can't get back to that.
+  error = rig.error(a)
+  expect error.had_started
+  expect "{error}" == """
+    deadlock: chain 2 fails, as the youngest of these
+    chain 2:
+      at B.buried on thread b
+      at thread a's own code
+      is interrupted by B.on_top on thread b, in chain 1
+    chain 1:
+      at A.go on thread a
+      at B.on_top on thread b
+      at C.go on thread c
+      at thread c's own code
+      is deferred by thread a's own code, in chain 2
+    """
+
+  expect rig.board.start_next(a)?.chain == 1
+}
+
+test "threads that allow any chain can call each other at once" {
+  var rig = Rig.new([:any_chain, :any_chain, :any_chain])
+  rig.send(a, b)
+  rig.send(b, a)
+  expect rig.board.start_next(a)?.chain == 2 and rig.board.start_next(b)?.chain == 1
+}
+
+test "a callback to an object that forbids reentry fails at once" {
+  var rig = Rig.new([:own_chain, :no_reentry, :own_chain])
+  rig.enter(a, b)
+  rig.enter(b, c)
+  rig.send(c, b)
+  error = rig.error(c)
+  expect error.reason == :reentry and not error.had_started and error.stack.steps.size == 4
+}
