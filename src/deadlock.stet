@@ -69,7 +69,8 @@ fn Search.shortest_cycle<Q: Owned + Copy, R: Owned + Copy>(
     Place { thread, level } = @visits[at].wait.obstacle
     if thread == first.caller.thread and level <= first.caller.level { return @path_to(at) }
 
-    for above in level..@floors[thread] {
+    // The top comes first, so that a chain which loses several calls loses its newest first.
+    for above in reverse level..@floors[thread] {
       wait = wait_at(lanes, Place { thread, level: above }) else continue
       if wait.chain <= limit { @visits.push(Visit { wait, parent: at }) }
     }

@@ -8,7 +8,7 @@ import ./layout { Layout, Object, Thread }
 
 pub type Switchboard<Q: Owned + Copy + Shown, R: Owned + Copy> {
   pub readonly layout: Layout,
-  lanes: List<Lane<Q, R>>,
+  pub readonly lanes: List<Lane<Q, R>>,
   has_ended: List<Bool>,
   last_chain: Chain = 0,
   to_wake: List<Size> = [],    // The threads that may have something new to do.

@@ -1,0 +1,247 @@
+// Plays random moves on the switchboard and on a slow model that's written from the spec. The model
+// keeps every call that was ever made, under an id that's never reused.
+
+import random
+import ../src/lane { Message }
+import ../src/layout { Object, Policy, Thread, new_layout }
+import ../src/switchboard { Switchboard }
+
+type Result = reply | error
+
+// A call, or the own code of a thread if `object` is none. Its id is its position in `Model.jobs`.
+data Job {
+  thread: Size,
+  object: Size?,
+  policy: Policy,
+  chain: Int,
+  has_started: Bool = false,
+  result: Result? = none,
+  awaited: Size? = none,  // Its own call, until it has collected the result.
+}
+
+type Model { jobs: List<Job> = [], stacks: List<List<Size>>, chain_count: Int = 0 }
+
+fn Model.forbids(self, running: Size, call: Size) -> Bool {
+  (held, new) = (@jobs[running], @jobs[call])
+  if held.policy is :any_chain { return false }
+  held.chain != new.chain or (held.policy is :no_reentry and held.object == new.object)
+}
+
+fn Model.unanswered(self) -> List<Size> {
+  @stacks
+    .flat_map(stack => stack.filter_map(id => @jobs[id].awaited))
+    .filter(id => @jobs[id].result is none)
+    .sorted()
+}
+
+fn Model.next_to_start(self, thread: Size) -> Size? {
+  @unanswered()
+    .filter(
+      id => @jobs[id].thread == thread
+        and not @jobs[id].has_started
+        and not @stacks[thread].any(running => @forbids(running, id))
+    )
+    .min()
+}
+
+// The calls that have to be answered before this one can be.
+fn Model.needs(self, call: Size) -> List<Size> {
+  stack = @stacks[@jobs[call].thread]
+  has_started = @jobs[call].has_started
+  from =
+    stack.find_where(id => if has_started { id == call } else { @forbids(id, call) }) else return []
+  stack[from..].filter_map(id => @jobs[id].awaited).filter(id => @jobs[id].result is none)
+}
+
+// Whether the call needs itself, by way of its own and older chains.
+fn Model.is_youngest_in_cycle(self, call: Size) -> Bool {
+  var seen = Set<Size>(), left = @needs(call)
+  while left.pop() is some(id) {
+    if @jobs[id].chain <= @jobs[call].chain and seen.add(id) { left.append(@needs(id)) }
+  }
+
+  seen.has(call)
+}
+
+fn Model.fail_call(edit self, call: Size) {
+  @jobs[call].result = :error
+  if not @jobs[call].has_started { return }
+  @chain_count += 1
+  var id = call
+  loop {
+    @jobs[id].chain = @chain_count
+    id = @jobs[id].awaited else return
+    if @jobs[id].result is not none { return }
+  }
+}
+
+fn Model.awaited(self, thread: Size) -> Size? { @jobs[try @stacks[thread].last()].awaited }
+
+fn Model.result_for(self, thread: Size) -> Result? { @jobs[try @awaited(thread)].result }
+
+// A request is its call's id, and so is the reply.
+type Game {
+  board: Switchboard<Size, Size>,
+  model: Model,
+  threads: List<Thread>,
+  objects: List<Object>,
+  is_asleep: List<Bool>,
+  failed_before_start: Int = 0,
+  failed_after_start: Int = 0,
+}
+
+fn Game.new(edit rng: random.Rng) -> Game {
+  var layout = new_layout()
+  count = 2 + rng.below(4)
+  threads = List.filled_by(count, _ => layout.add_thread("thread", any_policy(edit rng)))
+  objects = List.filled_by(
+    count + 2,
+    at => layout.add_object("object", threads[at % count], any_policy(edit rng)),
+  )
+  model = Model { stacks: List.filled(count, List<Size>()) }
+  Game {
+    board: Switchboard.new(layout),
+    model,
+    threads,
+    objects,
+    is_asleep: List.filled(count, false),
+  }
+}
+
+// Half are lenient, since the tangled cycles need chains to pile up on one thread.
+fn any_policy(edit rng: random.Rng) -> Policy {
+  [Policy.any_chain, :any_chain, :own_chain, :no_reentry][rng.below(4)]
+}
+
+fn Game.send(edit self, thread: Size, object: Size) {
+  edit model = @model
+  if model.stacks[thread].is_empty() {
+    model.chain_count += 1
+    model.stacks[thread].push(model.jobs.size)
+    policy = @threads[thread].policy
+    model.jobs.push(Job { thread, object: none, policy, chain: model.chain_count })
+  }
+
+  caller = model.stacks[thread].last() else panic("it was filled above")
+  id = model.jobs.size
+  target = @objects[object]
+  chain = model.jobs[caller].chain
+  model.jobs.push(Job { thread: target.home.number, object, policy: target.policy, chain })
+  model.jobs[caller].awaited = id
+  @board.send(@threads[thread], Message { target, request: id })
+}
+
+fn Game.finish(edit self, thread: Size) {
+  id = @model.stacks[thread].pop() else panic("the thread is running a call")
+  if @model.jobs[id].result is none { @model.jobs[id].result = :reply }
+  @board.finish(thread, :replied(id))
+}
+
+fn Game.give_up(edit self, thread: Size, call: Size) {
+  if @model.jobs[call].result is none { @model.fail_call(call) }
+  @board.give_up(thread, :timed_out)
+}
+
+// Collects a result, or else starts a call, or else goes to sleep.
+fn Game.poll(edit self, thread: Size) {
+  outcome = @board.take_outcome(thread)
+  if @model.result_for(thread) is some(result) {
+    match result {
+      :reply => expect outcome is some(:replied(id)) and id == @model.awaited(thread)
+      :error => expect outcome is some(:failed(_))
+    }
+
+    edit stack = @model.stacks[thread]
+    edit caller = @model.jobs[stack[stack.size - 1]]
+    caller.awaited = none
+    if caller.object is none { stack.clear() }
+    return
+  }
+
+  started = @board.start_next(thread)
+  expect outcome is none and started?.message.request == @model.next_to_start(thread)
+  @is_asleep[thread] = started is none
+  id = started?.message.request else return
+  expect started?.chain == @model.jobs[id].chain
+  @model.jobs[id].has_started = true
+  @model.stacks[thread].push(id)
+}
+
+// Returns the calls that the switchboard has failed and the model hasn't.
+fn Game.victims(self) -> List<Size> {
+  var victims = List<Size>()
+  for thread, stack in @model.stacks {
+    for level, id in stack {
+      call = @model.jobs[id].awaited else continue
+      is_settled = @board.lanes[thread].frames[level].slot is :settled(_)
+      if is_settled and @model.jobs[call].result is none { victims.push(call) }
+    }
+  }
+
+  victims
+}
+
+// One move can fail several calls, and the spec gives no order. This looks for one in which each is
+// the youngest in a cycle at its turn, and which leaves the frames in the switchboard's chains.
+fn Game.justify(self, model: Model, victims: [Size]) -> Model? {
+  for id in victims {
+    if not model.is_youngest_in_cycle(id) { continue }
+    var next = copy model
+    next.fail_call(id)
+    if @justify(next, victims.filter(other => other != id)) is some(last) { return last }
+  }
+
+  expected = model.stacks.map(stack => stack.map(id => model.jobs[id].chain))
+  actual = @board.lanes.map(lane => lane.frames.map(frame => frame.chain))
+  if victims.is_empty() and actual == expected { model } else { none }
+}
+
+fn Game.check(edit self) {
+  victims = @victims()
+  if not victims.is_empty() {
+    @model = @justify(@model, victims) else panic("a call failed that shouldn't have")
+  }
+
+  for id in victims {
+    if @model.jobs[id].has_started { @failed_after_start += 1 } else { @failed_before_start += 1 }
+  }
+
+  // No deadlock is left, and no thread sleeps while it has something to do.
+  expect not @model.unanswered().any(id => @model.is_youngest_in_cycle(id))
+  while @board.next_to_wake() is some(thread) { @is_asleep[thread] = false }
+  for thread, is_asleep in @is_asleep {
+    if is_asleep {
+      expect @model.result_for(thread) is none and @model.next_to_start(thread) is none
+    }
+  }
+}
+
+fn play(seed: u64) -> Game {
+  var rng = random.new(seed)
+  var game = Game.new(edit rng)
+  for _ in 0..400 {
+    thread = rng.below(game.threads.size)
+    if game.model.awaited(thread) is some(call) {
+      if rng.below(20) == 0 { game.give_up(thread, call) } else { game.poll(thread) }
+    } else if rng.below(5) < 3 {
+      game.is_asleep[thread] = false
+      game.send(thread, rng.below(game.objects.size))
+    } else if game.model.stacks[thread].is_empty() {
+      game.poll(thread)
+    } else {
+      game.finish(thread)
+    }
+
+    game.check()
+  }
+
+  game
+}
+
+test "the switchboard agrees with the model" (seed: u64) { _ = play(seed) }
+
+test "the games reach both kinds of deadlock" {
+  games = List.filled_by(600, seed => play(u64(seed)))
+  expect games.sum(game => game.failed_before_start) > 1000
+  expect games.sum(game => game.failed_after_start) > 50
+}
