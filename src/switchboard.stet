@@ -6,10 +6,17 @@ import ./errors { CallError, Chain, Holdup, Reason, Stack, Step }
 import ./lane { Frame, Lane, Message, Outcome, Place, Queued }
 import ./layout { Layout, Object, Thread }
 
+// - `absent`: the thread hasn't begun yet, so calls to it wait.
+// - `working`: its own code may begin chains.
+// - `serving`: it only answers calls, until it's released.
+// - `released`: it has been told to stop serving, and hasn't yet.
+// - `ended`: calls to it fail.
+type Phase = absent | working | serving | released | ended
+
 pub type Switchboard<Q: Owned + Copy + Shown, R: Owned + Copy> {
   pub readonly layout: Layout,
   pub readonly lanes: List<Lane<Q, R>>,
-  has_ended: List<Bool>,
+  phases: List<Phase>,
   last_chain: Chain = 0,
   to_wake: List<Size> = [],    // The threads that may have something new to do.
   suspects: List<Place> = [],  // The callers whose calls may have closed a cycle.
@@ -19,7 +26,7 @@ pub type Switchboard<Q: Owned + Copy + Shown, R: Owned + Copy> {
 pub fn Switchboard.new(take layout: Layout) -> Switchboard<Q, R> {
   count = layout.thread_count()
   lanes = List.filled_by(count, thread => Lane<Q, R>.new(thread))
-  Switchboard { layout, lanes, has_ended: List.filled(count, false) }
+  Switchboard { layout, lanes, phases: List.filled(count, Phase.absent) }
 }
 
 // Makes a call for the thread's top frame. If it has none, the call is from its own code, and
@@ -38,7 +45,7 @@ pub fn Switchboard.send(edit self, thread: Thread, take message: Message<Q>) {
   is_deferred = @lanes[home].blocker_of(call) is not none
   @frame(caller).slot = :queued(home)
   @lanes[home].enqueue(call)
-  if @has_ended[home] {
+  if @phases[home] is :ended {
     @fail_call(caller, :thread_ended)
   } else if is_deferred {
     @suspects.push(caller)
@@ -78,10 +85,47 @@ pub fn Switchboard.give_up(edit self, thread: Size, take reason: Reason) {
   @break_deadlocks()
 }
 
-// Fails the calls that are queued for an idle thread, and all later calls to it.
+// Returns false if the thread has begun before.
+pub fn Switchboard.begin_thread(edit self, thread: Size) -> Bool {
+  if @phases[thread] is not :absent { return false }
+  @phases[thread] = :working
+  true
+}
+
+// Fails the calls that the thread was running, those that are queued for it, and all later ones.
 pub fn Switchboard.end_thread(edit self, thread: Size) {
-  @has_ended[thread] = true
+  @phases[thread] = :ended
   for caller in @lanes[thread].inbox.map(call => call.caller) { @fail_call(caller, :thread_ended) }
+
+  // Frames are left only after a panic. The newest goes first, while its stack is still whole.
+  while not @lanes[thread].frames.is_empty() {
+    top = @top(thread)
+    if @frame(top).caller is some(caller) { @fail_call(caller, :thread_ended) }
+    @fail_call(top, :thread_ended)
+    _ = @lanes[thread].frames.pop()
+  }
+
+  @suspects.retain(suspect => suspect.thread != thread)
+  @break_deadlocks()
+}
+
+pub fn Switchboard.begin_serving(edit self, thread: Size) { @phases[thread] = :serving }
+
+pub fn Switchboard.end_serving(edit self, thread: Size) { @phases[thread] = :working }
+
+pub fn Switchboard.is_released(self, thread: Size) -> Bool { @phases[thread] is :released }
+
+// Releases all the serving threads if no call is in progress, and no thread is left to make one.
+pub fn Switchboard.release_if_quiet(edit self) {
+  if not @phases.all(phase => phase is :serving | :ended) { return }
+  if not @lanes.all(each => each.frames.is_empty()) { return }
+
+  for thread, edit phase in @phases {
+    if phase is :serving {
+      phase = :released
+      @to_wake.push(thread)
+    }
+  }
 }
 
 // Returns a thread that should be woken, if any is left since the last move.

@@ -214,3 +214,38 @@ test "a callback to an object that forbids reentry fails at once" {
   error = rig.error(c)
   expect error.reason == :reentry and not error.had_started and error.stack.steps.size == 4
 }
+
+test "a thread that ends in the middle of a call fails its caller, and drops its callee's reply" {
+  var rig = Rig.new()
+  rig.enter(a, b)
+  rig.enter(b, c)
+  rig.board.end_thread(b)
+  error = rig.error(a)
+  expect error.reason == :thread_ended and error.had_started
+  rig.board.finish(c, :replied(1))
+  expect rig.board.lanes.all(each => each.frames.is_empty())
+}
+
+test "a thread can begin only once" {
+  var rig = Rig.new()
+  expect rig.board.begin_thread(a)
+  if each(true, false) { rig.board.end_thread(a) }
+  expect not rig.board.begin_thread(a)
+}
+
+test "serving goes on while a thread might call, or a call is running" {
+  var rig = Rig.new()
+  rig.board.begin_serving(b)
+  rig.board.begin_serving(c)
+  rig.board.release_if_quiet()
+  expect not rig.board.is_released(c)
+
+  rig.enter(a, b)
+  rig.board.end_thread(a)
+  rig.board.release_if_quiet()
+  expect not rig.board.is_released(c)
+
+  rig.board.finish(b, :replied(1))
+  rig.board.release_if_quiet()
+  expect rig.board.is_released(b) and rig.board.is_released(c)
+}

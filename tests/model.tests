@@ -86,6 +86,7 @@ type Game {
   threads: List<Thread>,
   objects: List<Object>,
   is_asleep: List<Bool>,
+  ended: Set<Size> = Set(),
   failed_before_start: Int = 0,
   failed_after_start: Int = 0,
 }
@@ -128,6 +129,7 @@ fn Game.send(edit self, thread: Size, object: Size) {
   chain = model.jobs[caller].chain
   model.jobs.push(Job { thread: target.home.number, object, policy: target.policy, chain })
   model.jobs[caller].awaited = id
+  if @ended.has(target.home.number) { model.fail_call(id) }
   @board.send(@threads[thread], Message { target, request: id })
 }
 
@@ -140,6 +142,23 @@ fn Game.finish(edit self, thread: Size) {
 fn Game.give_up(edit self, thread: Size, call: Size) {
   if @model.jobs[call].result is none { @model.fail_call(call) }
   @board.give_up(thread, :timed_out)
+}
+
+// Ends a thread whatever it's doing, as a panic would.
+fn Game.end_thread(edit self, thread: Size) {
+  edit model = @model
+  for id in model.unanswered() {
+    if model.jobs[id].thread == thread and not model.jobs[id].has_started { model.fail_call(id) }
+  }
+
+  while model.stacks[thread].pop() is some(id) {
+    if model.jobs[id].result is none { model.fail_call(id) }
+    call = model.jobs[id].awaited else continue
+    if model.jobs[call].result is none { model.fail_call(call) }
+  }
+
+  @ended.add(thread)
+  @board.end_thread(thread)
 }
 
 // Collects a result, or else starts a call, or else goes to sleep.
@@ -221,7 +240,10 @@ fn play(seed: u64) -> Game {
   var game = Game.new(edit rng)
   for _ in 0..400 {
     thread = rng.below(game.threads.size)
-    if game.model.awaited(thread) is some(call) {
+    if game.ended.has(thread) { continue }
+    if rng.below(500) == 0 {
+      game.end_thread(thread)
+    } else if game.model.awaited(thread) is some(call) {
       if rng.below(20) == 0 { game.give_up(thread, call) } else { game.poll(thread) }
     } else if rng.below(5) < 3 {
       game.is_asleep[thread] = false
