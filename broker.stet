@@ -1,13 +1,170 @@
 // A call broker for objects that must stay on their home threads.
+//
+// A call blocks until its reply comes. Meanwhile its thread serves the callbacks that the call has
+// caused, and defers unrelated calls, as its objects' policies say.
 
 pub module
 
+part src/exchange
+
+import tasks
+import ./src/errors
+import ./src/lane { Message, Outcome, Queued }
 import ./src/layout as layouts
+import ./src/switchboard { Switchboard }
 
 pub type Layout = layouts.Layout
 pub type Thread = layouts.Thread
 pub type Object = layouts.Object
 pub type Policy = layouts.Policy
 
+pub type CallError = errors.CallError
+pub type Reason = errors.Reason
+pub type Holdup = errors.Holdup
+pub type Stack = errors.Stack
+pub type Step = errors.Step
+pub type Chain = errors.Chain
+
 // Returns a layout with no threads or objects yet.
 pub fn new_layout() -> Layout uses tasks { layouts.new_layout() }
+
+// The state and code of the objects that live on one thread. If there are several, `call.target`
+// says which was called.
+pub trait Resident<Q: Owned + Copy + Shown, R: Owned + Copy> {
+  answer(edit self, edit call: Call<Q, R>, take request: Q) -> R fails CallError
+}
+
+pub type EnterError = other_layout | already_entered
+
+EnterError is Shown {
+  fn text(self) -> Text {
+    match self {
+      :other_layout => "the thread isn't in this broker's layout"
+      :already_entered => "a home thread can be entered only once"
+    }
+  }
+}
+
+// Makes the calling thread the home `thread` while `body` runs. Calls that came earlier have waited
+// for it. However `body` ends, the calls that it hasn't answered fail, and so do all later ones. If
+// `body` or an object panics, this fails with a `tasks.StopReport`.
+pub fn enter<Q: Owned + Copy + Shown, R: Owned + Copy, E: Copy>(
+  thread: Thread,
+  body: concurrent fn(edit Home<Q, R>) fails E,
+) fails E | EnterError | tasks.StopReport uses Calls, tasks {
+  line = Line<Q, R> { thread, bell: Calls<Q, R>.begin_thread(thread) }
+  tasks.isolated(() => {
+    var home = Home { line }
+    body(edit home)
+  }) catch failure {
+    Calls<Q, R>.end_thread(thread)
+    fail failure
+  }
+
+  Calls<Q, R>.end_thread(thread)
+}
+
+// Lets a thread's own code make calls and serve them. Objects get a `Call` instead, so they can't
+// serve in the middle of their work.
+pub unique type Home<Q: Owned + Copy + Shown, R: Owned + Copy> { line: Line<Q, R> }
+
+// Calls `target` in a new chain, and returns its reply. `resident` answers the calls that are let
+// through meanwhile. To limit the wait, use `tasks.limit_waits`.
+pub fn Home.ask<Q, R, S: Resident<Q, R>>(
+  edit self,
+  edit resident: S,
+  target: Object,
+  take request: Q,
+) -> R fails CallError uses Calls, tasks {
+  @line.ask(edit resident, Message { target, request })
+}
+
+// Answers calls until no more can come, because every thread has ended or is idle in `serve` too.
+// It fails if the task is canceled.
+pub fn Home.serve<Q, R, S: Resident<Q, R>>(edit self, edit resident: S) fails tasks.CancelReason
+    uses Calls, tasks {
+  thread = @line.thread
+  Calls<Q, R>.begin_serving(thread)
+  var event = Calls<Q, R>.poll(thread)
+  while event is not :released {
+    event = @line.advance(edit resident, event) catch reason {
+      Calls<Q, R>.end_serving(thread)
+      fail reason
+    }
+  }
+
+  Calls<Q, R>.end_serving(thread)
+}
+
+// The call that an object is answering. `chain` is the one that it arrived in.
+pub unique type Call<Q: Owned + Copy + Shown, R: Owned + Copy> {
+  line: Line<Q, R>,
+  pub readonly target: Object,
+  pub readonly chain: Chain,
+}
+
+// Calls `target` as part of this call's chain, and returns its reply. Pass `edit self` as
+// `resident`. Callbacks may change it before this returns, so leave it consistent.
+pub fn Call.ask<Q, R, S: Resident<Q, R>>(
+  edit self,
+  edit resident: S,
+  target: Object,
+  take request: Q,
+) -> R fails CallError uses Calls, tasks {
+  @line.ask(edit resident, Message { target, request })
+}
+
+// Returns the calls that led to this one, across all threads.
+pub fn Call.stack(self) -> Stack uses Calls { Calls<Q, R>.stack(@line.thread) }
+
+// Returns an error for the object to fail with, as in `fail call.refusal("no such team")`.
+pub fn Call.refusal(self, message: Str) -> CallError uses Calls {
+  CallError { reason: :refused(message), stack: @stack(), had_started: true }
+}
+
+// One thread's connection to the broker.
+type Line<Q: Owned + Copy + Shown, R: Owned + Copy> { thread: Thread, bell: tasks.Notify }
+
+fn Line.ask<Q, R, S: Resident<Q, R>>(self, edit resident: S, take message: Message<Q>) -> R
+    fails CallError {
+  if not @thread.shares_layout(message.target.home) { panic("the object is from another layout") }
+
+  var event = Calls<Q, R>.send(@thread, message)
+  loop {
+    event = match take event {
+      :settled(:replied(reply)) => return reply
+      :settled(:failed(error)) => fail CallError { ..error }
+      other => @advance(edit resident, other) catch why {
+        Calls<Q, R>.give_up(@thread, if why is :timed_out { :timed_out } else { :canceled })
+      }
+    }
+  }
+}
+
+// Runs the event's call, or sleeps if it has none, and returns the next event.
+fn Line.advance<Q, R, S: Resident<Q, R>>(
+  self,
+  edit resident: S,
+  take event: Event<Q, R>,
+) -> Event<Q, R> fails tasks.CancelReason {
+  if take event is :run(queued) {
+    outcome = @run(edit resident, queued)
+
+    // A thread that's never idle has to notice a cancel too.
+    if tasks.may_wait() { return Calls<Q, R>.finish_and_poll(@thread, outcome) }
+    Calls<Q, R>.finish(@thread, outcome)
+  } else if @bell.wait() is :woke {
+    return Calls<Q, R>.poll(@thread)
+  }
+
+  fail tasks.cancel_reason() else panic("only a cancel or a deadline interrupts a wait")
+}
+
+fn Line.run<Q, R, S: Resident<Q, R>>(self, edit resident: S, take queued: Queued<Q>) -> Outcome<R> {
+  var call = Call { line: self, target: queued.message.target, chain: queued.chain }
+  reply = resident.answer(edit call, queued.message.request) catch error {
+    return :failed(Box.of(CallError { ..error, had_started: true }))
+  }
+
+  :replied(reply)
+}

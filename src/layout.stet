@@ -18,6 +18,8 @@ pub type Object { number: Size, pub readonly home: Thread, pub readonly policy: 
 Thread is Equal
 Object is Equal
 
+pub fn Thread.shares_layout(self, other: Thread) -> Bool { @layout_key == other.layout_key }
+
 // The threads and objects of one broker. It's unique because two copies would hand out the same
 // addresses.
 pub unique type Layout {

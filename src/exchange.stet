@@ -1,0 +1,97 @@
+// Shares the switchboard between threads, behind a lock, and wakes the threads that have work.
+
+part of broker
+
+// What a thread should do next.
+type Event<Q, R> = run(Queued<Q>) | settled(Outcome<R>) | released | sleep
+
+// The port that threads reach their broker through. Provide it with a `Broker`, around the call
+// that starts the threads.
+pub port Calls<Q: Owned + Copy + Shown, R: Owned + Copy> {
+  // Returns what the thread should sleep on.
+  internal begin_thread(thread: Thread) -> tasks.Notify fails EnterError
+  internal end_thread(thread: Thread)
+  internal begin_serving(thread: Thread)
+  internal end_serving(thread: Thread)
+
+  // Each of these also returns the next event, to save taking the lock again.
+  internal send(thread: Thread, take message: Message<Q>) -> Event<Q, R>
+  internal give_up(thread: Thread, take reason: Reason) -> Event<Q, R>
+  internal finish_and_poll(thread: Thread, take outcome: Outcome<R>) -> Event<Q, R>
+
+  internal finish(thread: Thread, take outcome: Outcome<R>)
+  internal poll(thread: Thread) -> Event<Q, R>
+  internal stack(thread: Thread) -> Stack
+}
+
+// Carries requests of type `Q`, and replies of type `R`, between the threads of one layout.
+pub locked type Broker<Q: Owned + Copy + Shown, R: Owned + Copy> {
+  board: Switchboard<Q, R>,
+  bells: List<tasks.Notify>,
+}
+
+pub fn Broker.new(take layout: Layout) -> Broker<Q, R> uses tasks {
+  bells = List.filled_by(layout.thread_count(), _ => tasks.Notify.new())
+  Broker { board: Switchboard.new(layout), bells }
+}
+
+pub Broker<Q, R> is Calls<Q, R> {
+  fn begin_thread(edit self, thread: Thread) -> tasks.Notify fails EnterError {
+    if not @board.layout.has(thread) { fail EnterError.other_layout }
+    if not @board.begin_thread(thread.number) { fail EnterError.already_entered }
+    @bells[thread.number]
+  }
+
+  fn end_thread(edit self, thread: Thread) uses tasks {
+    @board.end_thread(@number_of(thread))
+    @wake_threads()
+  }
+
+  fn begin_serving(edit self, thread: Thread) { @board.begin_serving(@number_of(thread)) }
+
+  fn end_serving(edit self, thread: Thread) { @board.end_serving(@number_of(thread)) }
+
+  fn send(edit self, thread: Thread, take message: Message<Q>) -> Event<Q, R> uses tasks {
+    number = @number_of(thread)
+    @board.send(thread, message)
+    @next_event(number)
+  }
+
+  fn give_up(edit self, thread: Thread, take reason: Reason) -> Event<Q, R> uses tasks {
+    @board.give_up(@number_of(thread), reason)
+    @next_event(@number_of(thread))
+  }
+
+  fn finish_and_poll(edit self, thread: Thread, take outcome: Outcome<R>) -> Event<Q, R>
+      uses tasks {
+    @board.finish(@number_of(thread), outcome)
+    @next_event(@number_of(thread))
+  }
+
+  fn finish(edit self, thread: Thread, take outcome: Outcome<R>) uses tasks {
+    @board.finish(@number_of(thread), outcome)
+    @wake_threads()
+  }
+
+  fn poll(edit self, thread: Thread) -> Event<Q, R> uses tasks { @next_event(@number_of(thread)) }
+
+  fn stack(self, thread: Thread) -> Stack { @board.stack(@number_of(thread)) }
+}
+
+// Without this check, a `Home` under another broker's `with` would take some other thread's calls.
+fn Broker.number_of(self, thread: Thread) -> Size {
+  if not @board.layout.has(thread) { panic("the thread was entered under another broker") }
+  thread.number
+}
+
+fn Broker.next_event(edit self, thread: Size) -> Event<Q, R> {
+  @wake_threads()
+  if @board.is_released(thread) { return :released }
+  if take @board.take_outcome(thread) is some(outcome) { return :settled(outcome) }
+  :run(@board.start_next(thread) else return :sleep)
+}
+
+fn Broker.wake_threads(edit self) {
+  @board.release_if_quiet()
+  while @board.next_to_wake() is some(thread) { @bells[thread].wake_all() }
+}

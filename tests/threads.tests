@@ -1,0 +1,128 @@
+// Uses the package as a program would, with threads that act at the same time.
+
+import broker { Broker, Call, CallError, Calls, Home, Object, Policy, Resident }
+import cores
+import net { ThisCore }
+
+// `visit` passes along a route of objects, by their numbers, and replies with the route's tag.
+type Request = visit(Int, List<Size>) | refuse
+
+// Each thread has one of these, which checks the broker's promises from the inside.
+type Relay { number: Size, objects: List<Object>, chains: List<Int> = [], tags: List<Int> = [] }
+
+Relay is Resident<Request, Int> {
+  fn answer(edit self, edit call: Call<Request, Int>, take request: Request) -> Int {
+    expect ThisCore.me() == @number and call.target == @objects[@number]
+    match call.target.policy {
+      :any_chain => {}
+      :own_chain => expect @chains.all(chain => chain == call.chain)
+      :no_reentry => expect @chains.is_empty()
+    }
+
+    @chains.push(call.chain)
+    reply = @act(edit call, request) catch error {
+      _ = @chains.pop()
+      fail error
+    }
+
+    _ = @chains.pop()
+    reply
+  }
+}
+
+fn Relay.act(edit self, edit call: Call<Request, Int>, request: Request) -> Int {
+  match request {
+    :visit(tag, route) => {
+      @tags.push(tag)
+      next = @objects[route.first() else return tag]
+      call.ask(edit self, next, :visit(tag, copy route[1..]))
+    }
+    :refuse => fail call.refusal("not today")
+  }
+}
+
+fn Relay.ask(edit self, edit home: Home<Request, Int>, to: Size, take request: Request) -> Int {
+  target = @objects[to]
+  home.ask(edit self, target, request)
+}
+
+// Makes a call that has to fail.
+fn Relay.error(edit self, edit home: Home<Request, Int>, to: Size, request: Request) -> CallError {
+  _ = @ask(edit home, to, request) catch error { return error }
+  panic("the call should have failed")
+}
+
+// Makes `count` threads, named t0 and so on, with an object on each, named o0 and so on.
+fn set_up(count: Size, policy: Policy = :own_chain) -> (Broker<Request, Int>, List<Object>) {
+  var layout = broker.new_layout(), objects = List<Object>()
+  for number in 0..count {
+    thread = layout.add_thread("t{number}", policy)
+    objects.push(layout.add_object("o{number}", thread, policy))
+  }
+
+  (Broker.new(layout), objects)
+}
+
+// Runs `body` on each object's thread, in many different orders.
+fn on_threads<E: Copy>(
+  objects: [Object],
+  body: concurrent fn(edit Home<Request, Int>, edit Relay) fails E,
+) {
+  simulate(only: [], () => cores.each(objects.size, number => {
+    broker.enter(objects[number].home, (edit home: Home<Request, Int>) => {
+      var relay = Relay { number, objects }
+      body(edit home, edit relay)
+    })
+  }))
+}
+
+test "a chain of callbacks crosses three threads and comes back" {
+  (calls, objects) = set_up(3)
+  with Calls = take calls {
+    on_threads(objects, (edit home, edit relay) => {
+      if relay.number == 0 {
+        expect relay.ask(edit home, 1, :visit(7, [2, 0, 0, 1, 0])) == 7
+      }
+
+      home.serve(edit relay)
+      expect relay.tags.size == [3, 2, 1][relay.number]
+    })
+  }
+}
+
+test "a refusal reaches the caller, with its stack" {
+  (calls, objects) = set_up(2)
+  with Calls = take calls {
+    on_threads(objects, (edit home, edit relay) => {
+      if relay.number == 1 { return home.serve(edit relay) }
+      expect "{relay.error(edit home, 1, :refuse)}" == """
+        refused: not today
+        chain 1:
+          at o1.refuse on thread t1
+          at thread t0's own code
+        """
+    })
+  }
+}
+
+test "a call fails if its thread ends without serving it" {
+  (calls, objects) = set_up(2)
+  with Calls = take calls {
+    on_threads(objects, (edit home, edit relay) => {
+      if relay.number == 1 { return }
+      error = relay.error(edit home, 1, :refuse)
+      expect error.reason == :thread_ended and not error.had_started
+    })
+  }
+}
+
+test "an error that's passed up a chain doesn't say that the outer call never started" {
+  (calls, objects) = set_up(2, :no_reentry)
+  with Calls = take calls {
+    on_threads(objects, (edit home, edit relay) => {
+      if relay.number == 1 { return home.serve(edit relay) }
+      error = relay.error(edit home, 1, :visit(7, [0, 1]))
+      expect error.reason == :reentry and error.had_started
+    })
+  }
+}
