@@ -3,9 +3,11 @@
 import broker { Broker, Call, CallError, Calls, Home, Object, Policy, Resident }
 import cores
 import net { ThisCore }
+import sim
+import tasks
 
 // `visit` passes along a route of objects, by their numbers, and replies with the route's tag.
-type Request = visit(Int, List<Size>) | refuse
+type Request = visit(Int, List<Size>) | refuse | crash
 
 // Each thread has one of these, which checks the broker's promises from the inside.
 type Relay { number: Size, objects: List<Object>, chains: List<Int> = [], tags: List<Int> = [] }
@@ -38,6 +40,7 @@ fn Relay.act(edit self, edit call: Call<Request, Int>, request: Request) -> Int 
       call.ask(edit self, next, :visit(tag, copy route[1..]))
     }
     :refuse => fail call.refusal("not today")
+    :crash => panic("as requested")
   }
 }
 
@@ -126,3 +129,106 @@ test "an error that's passed up a chain doesn't say that the outer call never st
     })
   }
 }
+
+test "of two threads that call each other at once, the younger fails and the older is answered" {
+  (calls, objects) = set_up(2)
+  with Calls = take calls, Ledger = Entries {} {
+    on_threads(objects, (edit home, edit relay) => {
+      reply = relay.ask(edit home, 1 - relay.number, :visit(7, [])) catch error {
+        expect error.reason is :deadlock([younger, older])
+          and (younger.waiting.chain, older.waiting.chain) == (2, 1)
+        home.serve(edit relay)
+        return Ledger.add(:failed(relay.tags.size))
+      }
+
+      Ledger.add(:replied(reply))
+    })
+
+    expect Set.of(Ledger.all()) == Set.of([Entry.failed(1), :replied(7)])
+  }
+}
+
+type Entry = replied(Int) | failed(Int) | said_to_have_run(Int) | ran(Int)
+type Entries { entries: List<Entry> = [] }
+
+fn Entries.add(edit self, entry: Entry) { @entries.push(entry) }
+fn Entries.all(self) -> List<Entry> { @entries }
+
+locked port Ledger = Entries { add, all }
+
+type Stop = Int where 0 <= it < 3
+type Route = List<Stop> where it.size <= 4
+data Trip { from: Stop, to: Stop, route: Route }
+type Trips = List<Trip> where it.size <= 8
+
+test "when every thread calls at once, each call gets its own outcome and runs at most once" (
+  policy: Policy,
+  trips: Trips,
+) {
+  (calls, objects) = set_up(3, policy)
+  with Calls = take calls, Ledger = Entries {} {
+    on_threads(objects, (edit home, edit relay) => {
+      for tag, trip in trips {
+        if trip.from != relay.number { continue }
+        reply = relay.ask(
+          edit home,
+          trip.to,
+          :visit(tag, trip.route.map(stop => Size(stop))),
+        ) catch error {
+          expect policy is not :any_chain
+          expect error.reason is :deadlock(_)
+            or (error.reason is :reentry and policy is :no_reentry)
+
+          // Each step that led to the failed call was run, and that call itself wasn't.
+          for _ in 0..error.stack.steps.size - 2 { Ledger.add(:said_to_have_run(tag)) }
+          continue
+        }
+
+        expect reply == tag
+        for _ in 0..=trip.route.size { Ledger.add(:said_to_have_run(tag)) }
+      }
+
+      home.serve(edit relay)
+      for tag in relay.tags { Ledger.add(:ran(tag)) }
+    })
+
+    entries = Ledger.all()
+    for tag in 0..trips.size {
+      expect entries.count(each => each == :ran(tag))
+        == entries.count(each => each == :said_to_have_run(tag))
+    }
+  }
+}
+
+test "an object's panic fails its caller and its own thread, and the other threads go on" {
+  sim.allow_panics(1)
+  (calls, objects) = set_up(3)
+  with Calls = take calls {
+    cores.each(3, number => {
+      broker.enter(objects[number].home, (edit home: Home<Request, Int>) => {
+        var relay = Relay { number, objects }
+        if number != 0 { return home.serve(edit relay) }
+        error = relay.error(edit home, 1, :crash)
+        expect error.reason == :thread_ended and error.had_started
+        expect relay.ask(edit home, 2, :visit(7, [])) == 7
+      }) catch tasks.StopReport(_) {
+        expect number == 1
+        return
+      }
+
+      expect number != 1
+    })
+  }
+}
+
+test "a home can't be entered twice, or through another broker" {
+  (calls, objects) = set_up(1)
+  (_, strangers) = set_up(1)
+  with Calls = take calls {
+    broker.enter(objects[0].home, do_nothing)
+    expect broker.enter(objects[0].home, do_nothing) fails :already_entered
+    expect broker.enter(strangers[0].home, do_nothing) fails :other_layout
+  }
+}
+
+fn do_nothing(edit _home: Home<Request, Int>) {}
