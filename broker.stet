@@ -96,6 +96,30 @@ pub fn Home.serve<Q, R, S: Resident<Q, R>>(edit self, edit resident: S) fails ta
   Calls<Q, R>.end_serving(thread)
 }
 
+// Answers as many calls as are waiting now, and doesn't wait for more.
+pub fn Home.serve_pending<Q, R, S: Resident<Q, R>>(edit self, edit resident: S) uses Calls {
+  for _ in 0..Calls<Q, R>.queued_count(@line.thread) {
+    if not @line.serve_one(edit resident) { return }
+  }
+}
+
+// Answers calls until `duration` has passed, for a thread that has a loop of its own. It answers
+// those that are waiting even if no time is left, so a loop that's running late starves nobody. It
+// fails if the task is canceled.
+pub fn Home.serve_for<Q, R, S: Resident<Q, R>>(edit self, edit resident: S, duration: Duration)
+    fails tasks.CancelReason uses Calls, Clock, tasks {
+  // This isn't a task's deadline, since that would cut short the calls that are being answered.
+  end = Clock.monotonic() + duration
+  @serve_pending(edit resident)
+  while tasks.may_wait() {
+    left = end - Clock.monotonic()
+    if left <= 0s { return }
+    if not @line.serve_one(edit resident) { _ = @line.bell.wait(left) }
+  }
+
+  fail why_interrupted()
+}
+
 // The call that an object is answering. `chain` is the one that it arrived in.
 pub unique type Call<Q: Owned + Copy + Shown, R: Owned + Copy> {
   line: Line<Q, R>,
@@ -129,16 +153,29 @@ fn Line.ask<Q, R, S: Resident<Q, R>>(self, edit resident: S, take message: Messa
     fails CallError {
   if not @thread.shares_layout(message.target.home) { panic("the object is from another layout") }
 
-  var event = Calls<Q, R>.send(@thread, message)
+  var event = match tasks.cancel_reason() {
+    some(why) => Calls<Q, R>.send_failed(@thread, message, reason_for(why))
+    none => Calls<Q, R>.send(@thread, message)
+  }
+
   loop {
     event = match take event {
       :settled(:replied(reply)) => return reply
       :settled(:failed(error)) => fail CallError { ..error }
       other => @advance(edit resident, other) catch why {
-        Calls<Q, R>.give_up(@thread, if why is :timed_out { :timed_out } else { :canceled })
+        Calls<Q, R>.give_up(@thread, reason_for(why))
       }
     }
   }
+}
+
+fn why_interrupted() -> tasks.CancelReason {
+  tasks.cancel_reason() else panic("only a cancel or a deadline interrupts a wait")
+}
+
+table reason_for(why: tasks.CancelReason) -> Reason {
+  :timed_out                                => :timed_out
+  :disconnected or :shutdown or :by_sibling => :canceled
 }
 
 // Runs the event's call, or sleeps if it has none, and returns the next event.
@@ -157,7 +194,14 @@ fn Line.advance<Q, R, S: Resident<Q, R>>(
     return Calls<Q, R>.poll(@thread)
   }
 
-  fail tasks.cancel_reason() else panic("only a cancel or a deadline interrupts a wait")
+  fail why_interrupted()
+}
+
+// Returns false if there was no call to answer.
+fn Line.serve_one<Q, R, S: Resident<Q, R>>(self, edit resident: S) -> Bool {
+  :run(queued) = Calls<Q, R>.poll(@thread) else return false
+  Calls<Q, R>.finish(@thread, @run(edit resident, queued))
+  true
 }
 
 fn Line.run<Q, R, S: Resident<Q, R>>(self, edit resident: S, take queued: Queued<Q>) -> Outcome<R> {

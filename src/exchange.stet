@@ -16,11 +16,13 @@ pub port Calls<Q: Owned + Copy + Shown, R: Owned + Copy> {
 
   // Each of these also returns the next event, to save taking the lock again.
   internal send(thread: Thread, take message: Message<Q>) -> Event<Q, R>
+  internal send_failed(thread: Thread, take message: Message<Q>, take reason: Reason) -> Event<Q, R>
   internal give_up(thread: Thread, take reason: Reason) -> Event<Q, R>
   internal finish_and_poll(thread: Thread, take outcome: Outcome<R>) -> Event<Q, R>
 
   internal finish(thread: Thread, take outcome: Outcome<R>)
   internal poll(thread: Thread) -> Event<Q, R>
+  internal queued_count(thread: Thread) -> Size
   internal stack(thread: Thread) -> Stack
 }
 
@@ -57,6 +59,17 @@ pub Broker<Q, R> is Calls<Q, R> {
     @next_event(number)
   }
 
+  fn send_failed(
+    edit self,
+    thread: Thread,
+    take message: Message<Q>,
+    take reason: Reason,
+  ) -> Event<Q, R> uses tasks {
+    number = @number_of(thread)
+    @board.send_failed(thread, message, reason)
+    @next_event(number)
+  }
+
   fn give_up(edit self, thread: Thread, take reason: Reason) -> Event<Q, R> uses tasks {
     @board.give_up(@number_of(thread), reason)
     @next_event(@number_of(thread))
@@ -74,6 +87,8 @@ pub Broker<Q, R> is Calls<Q, R> {
   }
 
   fn poll(edit self, thread: Thread) -> Event<Q, R> uses tasks { @next_event(@number_of(thread)) }
+
+  fn queued_count(self, thread: Thread) -> Size { @board.lanes[@number_of(thread)].inbox.size }
 
   fn stack(self, thread: Thread) -> Stack { @board.stack(@number_of(thread)) }
 }

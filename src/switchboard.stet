@@ -32,27 +32,27 @@ pub fn Switchboard.new(take layout: Layout) -> Switchboard<Q, R> {
 // Makes a call for the thread's top frame. If it has none, the call is from its own code, and
 // begins a chain.
 pub fn Switchboard.send(edit self, thread: Thread, take message: Message<Q>) {
-  if @lanes[thread.number].frames.is_empty() {
-    frame = Frame<Q, R> { message: none, policy: thread.policy, chain: @new_chain(), caller: none }
-    @lanes[thread.number].frames.push(frame)
-  }
-
-  caller = @top(thread.number)
-  if @frame(caller).slot is not :empty { panic("a frame makes one call at a time") }
-
   home = message.target.home.number
-  call = Queued { message, chain: @frame(caller).chain, caller }
-  is_deferred = @lanes[home].blocker_of(call) is not none
-  @frame(caller).slot = :queued(home)
-  @lanes[home].enqueue(call)
+  caller = @enqueue(thread, message)
   if @phases[home] is :ended {
     @fail_call(caller, :thread_ended)
-  } else if is_deferred {
+  } else if @lanes[home].blocker_of(@lanes[home].call_from(caller)) is none {
+    @to_wake.push(home)
+  } else {
     @suspects.push(caller)
     @break_deadlocks()
-  } else {
-    @to_wake.push(home)
   }
+}
+
+// Makes a call that fails at once, before it can start or get in another chain's way.
+pub fn Switchboard.send_failed(
+  edit self,
+  thread: Thread,
+  take message: Message<Q>,
+  take reason: Reason,
+) {
+  caller = @enqueue(thread, message)
+  @fail_call(caller, reason)
 }
 
 // Starts the oldest call that the thread may run now.
@@ -133,6 +133,23 @@ pub fn Switchboard.next_to_wake(edit self) -> Size? { @to_wake.pop() }
 
 // Returns the steps that led to the call that the thread is running.
 pub fn Switchboard.stack(self, thread: Size) -> Stack { @stack_from(@top(thread)) }
+
+// Queues a call, and returns the frame that's now waiting for it.
+fn Switchboard.enqueue(edit self, thread: Thread, take message: Message<Q>) -> Place {
+  if @lanes[thread.number].frames.is_empty() {
+    frame = Frame<Q, R> { message: none, policy: thread.policy, chain: @new_chain(), caller: none }
+    @lanes[thread.number].frames.push(frame)
+  }
+
+  caller = @top(thread.number)
+  if @frame(caller).slot is not :empty { panic("a frame makes one call at a time") }
+
+  home = message.target.home.number
+  call = Queued { message, chain: @frame(caller).chain, caller }
+  @frame(caller).slot = :queued(home)
+  @lanes[home].enqueue(call)
+  caller
+}
 
 fn Switchboard.new_chain(edit self) -> Chain {
   @last_chain += 1

@@ -7,7 +7,7 @@ import sim
 import tasks
 
 // `visit` passes along a route of objects, by their numbers, and replies with the route's tag.
-type Request = visit(Int, List<Size>) | refuse | crash
+type Request = visit(Int, List<Size>) | refuse | crash | sleep(Duration)
 
 // Each thread has one of these, which checks the broker's promises from the inside.
 type Relay { number: Size, objects: List<Object>, chains: List<Int> = [], tags: List<Int> = [] }
@@ -40,6 +40,10 @@ fn Relay.act(edit self, edit call: Call<Request, Int>, request: Request) -> Int 
       call.ask(edit self, next, :visit(tag, copy route[1..]))
     }
     :refuse => fail call.refusal("not today")
+    :sleep(duration) => {
+      _ = tasks.sleep(duration)
+      -1
+    }
     :crash => panic("as requested")
   }
 }
@@ -232,3 +236,81 @@ test "a home can't be entered twice, or through another broker" {
 }
 
 fn do_nothing(edit _home: Home<Request, Int>) {}
+
+test "a call that outlasts its time limit fails, and the next call gets its own reply" {
+  (calls, objects) = set_up(2)
+  with Calls = take calls {
+    on_threads(objects, (edit home, edit relay) => {
+      if relay.number == 1 { return home.serve(edit relay) }
+      error = tasks.limit_waits(1h, () => relay.error(edit home, 1, :sleep(2h)))
+      expect error.reason == :timed_out and error.had_started
+      expect relay.ask(edit home, 1, :visit(7, [0])) == 7
+    })
+  }
+}
+
+test "a caller that's already out of time sends nothing" {
+  (calls, objects) = set_up(2)
+  with Calls = take calls {
+    on_threads(objects, (edit home, edit relay) => {
+      error = tasks.limit_waits(0s, () => relay.error(edit home, 1, :visit(7, [])))
+      expect error.reason == :timed_out and not error.had_started
+      home.serve(edit relay)
+      expect relay.tags.is_empty()
+    })
+  }
+}
+
+data Broken {}
+
+test "when one thread fails, the others stop calling and serving" {
+  // The fourth thread never begins, so only the cancel can end these waits.
+  (calls, objects) = set_up(4)
+  with Calls = take calls {
+    expect on_threads(objects[..3], (edit home, edit relay) => match relay.number {
+      0 => expect home.ask(edit relay, objects[3], :refuse) fails CallError {
+        reason: :canceled,
+        ..,
+      }
+      1 => expect home.serve(edit relay) fails :by_sibling
+      else => {
+        _ = tasks.sleep(1h)
+        fail Broken {}
+      }
+    }) fails Broken {}
+  }
+}
+
+test "a thread with a loop of its own serves calls between its steps" {
+  (calls, objects) = set_up(2)
+  with Calls = take calls {
+    on_threads(objects, (edit home, edit relay) => {
+      if relay.number == 0 {
+        for tag in 0..3 { expect relay.ask(edit home, 1, :visit(tag, [0])) == tag }
+        return
+      }
+
+      start = Clock.monotonic()
+      home.serve_for(edit relay, 1h)
+      expect relay.tags == [0, 1, 2] and 1h <= Clock.monotonic() - start < 2h
+      expect tasks.limit_waits(1s, () => home.serve_for(edit relay, forever)) fails :timed_out
+    })
+  }
+}
+
+test "a thread with no time to spare answers the calls that are waiting, and no others" {
+  (calls, objects) = set_up(3)
+  with Calls = take calls {
+    on_threads(objects, (edit home, edit relay) => {
+      if relay.number != 0 {
+        expect relay.ask(edit home, 0, :visit(7, [])) == 7
+        expect relay.error(edit home, 0, :visit(8, [])).reason == :thread_ended
+        return
+      }
+
+      _ = tasks.sleep(1h)
+      home.serve_for(edit relay, 0s)
+      expect relay.tags == [7, 7]
+    })
+  }
+}
