@@ -85,7 +85,7 @@ pub fn Home.serve<Q, R, S: Resident<Q, R>>(edit self, edit resident: S) fails ta
     uses Calls, tasks {
   thread = @line.thread
   Calls<Q, R>.begin_serving(thread)
-  var event = Calls<Q, R>.poll(thread)
+  var event = Calls<Q, R>.poll(thread).begin()
   while event is not :released {
     event = @line.advance(edit resident, event) catch reason {
       Calls<Q, R>.end_serving(thread)
@@ -97,7 +97,7 @@ pub fn Home.serve<Q, R, S: Resident<Q, R>>(edit self, edit resident: S) fails ta
 }
 
 // Answers as many calls as are waiting now, and doesn't wait for more.
-pub fn Home.serve_pending<Q, R, S: Resident<Q, R>>(edit self, edit resident: S) uses Calls {
+pub fn Home.serve_pending<Q, R, S: Resident<Q, R>>(edit self, edit resident: S) uses Calls, tasks {
   for _ in 0..Calls<Q, R>.queued_count(@line.thread) {
     if not @line.serve_one(edit resident) { return }
   }
@@ -154,8 +154,8 @@ fn Line.ask<Q, R, S: Resident<Q, R>>(self, edit resident: S, take message: Messa
   if not @thread.shares_layout(message.target.home) { panic("the object is from another layout") }
 
   var event = match tasks.cancel_reason() {
-    some(why) => Calls<Q, R>.send_failed(@thread, message, reason_for(why))
-    none => Calls<Q, R>.send(@thread, message)
+    some(why) => Calls<Q, R>.send_failed(@thread, message, reason_for(why)).begin()
+    none => Calls<Q, R>.send(@thread, message).begin()
   }
 
   loop {
@@ -163,7 +163,7 @@ fn Line.ask<Q, R, S: Resident<Q, R>>(self, edit resident: S, take message: Messa
       :settled(:replied(reply)) => return reply
       :settled(:failed(error)) => fail CallError { ..error }
       other => @advance(edit resident, other) catch why {
-        Calls<Q, R>.give_up(@thread, reason_for(why))
+        Calls<Q, R>.give_up(@thread, reason_for(why)).begin()
       }
     }
   }
@@ -188,10 +188,10 @@ fn Line.advance<Q, R, S: Resident<Q, R>>(
     outcome = @run(edit resident, queued)
 
     // A thread that's never idle has to notice a cancel too.
-    if tasks.may_wait() { return Calls<Q, R>.finish_and_poll(@thread, outcome) }
+    if tasks.may_wait() { return Calls<Q, R>.finish_and_poll(@thread, outcome).begin() }
     Calls<Q, R>.finish(@thread, outcome)
   } else if @bell.wait() is :woke {
-    return Calls<Q, R>.poll(@thread)
+    return Calls<Q, R>.poll(@thread).begin()
   }
 
   fail why_interrupted()
@@ -199,7 +199,7 @@ fn Line.advance<Q, R, S: Resident<Q, R>>(
 
 // Returns false if there was no call to answer.
 fn Line.serve_one<Q, R, S: Resident<Q, R>>(self, edit resident: S) -> Bool {
-  :run(queued) = Calls<Q, R>.poll(@thread) else return false
+  :run(queued) = Calls<Q, R>.poll(@thread).begin() else return false
   Calls<Q, R>.finish(@thread, @run(edit resident, queued))
   true
 }

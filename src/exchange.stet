@@ -5,6 +5,15 @@ part of broker
 // What a thread should do next.
 type Event<Q, R> = run(Queued<Q>) | settled(Outcome<R>) | released | sleep
 
+// An event, and the bell of a thread that has to be woken first. Ringing that under the lock would
+// only have the woken thread queue for the lock.
+data Turn<Q, R> { event: Event<Q, R>, bell: tasks.Notify? }
+
+fn Turn.begin(take self) -> Event<Q, R> {
+  if @bell is some(bell) { bell.wake_all() }
+  @event
+}
+
 // The port that threads reach their broker through. Provide it with a `Broker`, around the call
 // that starts the threads.
 pub port Calls<Q: Owned + Copy + Shown, R: Owned + Copy> {
@@ -14,14 +23,14 @@ pub port Calls<Q: Owned + Copy + Shown, R: Owned + Copy> {
   internal begin_serving(thread: Thread)
   internal end_serving(thread: Thread)
 
-  // Each of these also returns the next event, to save taking the lock again.
-  internal send(thread: Thread, take message: Message<Q>) -> Event<Q, R>
-  internal send_failed(thread: Thread, take message: Message<Q>, take reason: Reason) -> Event<Q, R>
-  internal give_up(thread: Thread, take reason: Reason) -> Event<Q, R>
-  internal finish_and_poll(thread: Thread, take outcome: Outcome<R>) -> Event<Q, R>
+  // Each of these also returns the next turn, to save taking the lock again.
+  internal send(thread: Thread, take message: Message<Q>) -> Turn<Q, R>
+  internal send_failed(thread: Thread, take message: Message<Q>, take reason: Reason) -> Turn<Q, R>
+  internal give_up(thread: Thread, take reason: Reason) -> Turn<Q, R>
+  internal finish_and_poll(thread: Thread, take outcome: Outcome<R>) -> Turn<Q, R>
 
   internal finish(thread: Thread, take outcome: Outcome<R>)
-  internal poll(thread: Thread) -> Event<Q, R>
+  internal poll(thread: Thread) -> Turn<Q, R>
   internal queued_count(thread: Thread) -> Size
   internal stack(thread: Thread) -> Stack
 }
@@ -47,16 +56,19 @@ pub Broker<Q, R> is Calls<Q, R> {
   fn end_thread(edit self, thread: Thread) uses tasks {
     @board.end_thread(@number_of(thread))
     @wake_threads()
+
+    // The thread may have been stopped with a turn that it hadn't begun.
+    for bell in @bells { bell.wake_all() }
   }
 
   fn begin_serving(edit self, thread: Thread) { @board.begin_serving(@number_of(thread)) }
 
   fn end_serving(edit self, thread: Thread) { @board.end_serving(@number_of(thread)) }
 
-  fn send(edit self, thread: Thread, take message: Message<Q>) -> Event<Q, R> uses tasks {
+  fn send(edit self, thread: Thread, take message: Message<Q>) -> Turn<Q, R> uses tasks {
     number = @number_of(thread)
     @board.send(thread, message)
-    @next_event(number)
+    @next_turn(number)
   }
 
   fn send_failed(
@@ -64,21 +76,20 @@ pub Broker<Q, R> is Calls<Q, R> {
     thread: Thread,
     take message: Message<Q>,
     take reason: Reason,
-  ) -> Event<Q, R> uses tasks {
+  ) -> Turn<Q, R> uses tasks {
     number = @number_of(thread)
     @board.send_failed(thread, message, reason)
-    @next_event(number)
+    @next_turn(number)
   }
 
-  fn give_up(edit self, thread: Thread, take reason: Reason) -> Event<Q, R> uses tasks {
+  fn give_up(edit self, thread: Thread, take reason: Reason) -> Turn<Q, R> uses tasks {
     @board.give_up(@number_of(thread), reason)
-    @next_event(@number_of(thread))
+    @next_turn(@number_of(thread))
   }
 
-  fn finish_and_poll(edit self, thread: Thread, take outcome: Outcome<R>) -> Event<Q, R>
-      uses tasks {
+  fn finish_and_poll(edit self, thread: Thread, take outcome: Outcome<R>) -> Turn<Q, R> uses tasks {
     @board.finish(@number_of(thread), outcome)
-    @next_event(@number_of(thread))
+    @next_turn(@number_of(thread))
   }
 
   fn finish(edit self, thread: Thread, take outcome: Outcome<R>) uses tasks {
@@ -86,7 +97,7 @@ pub Broker<Q, R> is Calls<Q, R> {
     @wake_threads()
   }
 
-  fn poll(edit self, thread: Thread) -> Event<Q, R> uses tasks { @next_event(@number_of(thread)) }
+  fn poll(edit self, thread: Thread) -> Turn<Q, R> uses tasks { @next_turn(@number_of(thread)) }
 
   fn queued_count(self, thread: Thread) -> Size { @board.lanes[@number_of(thread)].inbox.size }
 
@@ -99,8 +110,14 @@ fn Broker.number_of(self, thread: Thread) -> Size {
   thread.number
 }
 
-fn Broker.next_event(edit self, thread: Size) -> Event<Q, R> {
+fn Broker.next_turn(edit self, thread: Size) -> Turn<Q, R> {
+  var bell: tasks.Notify? = none
+  if @board.next_to_wake() is some(other) and other != thread { bell = @bells[other] }
   @wake_threads()
+  Turn { event: @next_event(thread), bell }
+}
+
+fn Broker.next_event(edit self, thread: Size) -> Event<Q, R> {
   if @board.is_released(thread) { return :released }
   if take @board.take_outcome(thread) is some(outcome) { return :settled(outcome) }
   :run(@board.start_next(thread) else return :sleep)
