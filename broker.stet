@@ -34,6 +34,15 @@ pub trait Resident<Q: Owned + Copy + Shown, R: Owned + Copy> {
   answer(edit self, edit call: Call<Q, R>, take request: Q) -> R fails CallError
 }
 
+// The resident of a thread that only makes calls.
+pub data NoObjects {}
+
+pub NoObjects is Resident {
+  fn answer(edit self, edit call: Call<Q, R>, take _request: Q) -> R uses Calls {
+    fail call.refusal("this thread has no objects")
+  }
+}
+
 pub type EnterError = other_layout | already_entered
 
 EnterError is Shown {

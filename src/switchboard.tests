@@ -1,3 +1,4 @@
+import sim
 import ./layout { Policy, new_layout }
 
 // Threads 0, 1 and 2, which are named a, b and c. Each has one object, named A, B or C.
