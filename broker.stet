@@ -152,7 +152,7 @@ pub fn Call.stack(self) -> Stack uses Calls { Calls<Q, R>.stack(@line.thread) }
 
 // Returns an error for the object to fail with, as in `fail call.refusal("no such team")`.
 pub fn Call.refusal(self, message: Str) -> CallError uses Calls {
-  CallError { reason: :refused(message), stack: @stack(), had_started: true }
+  CallError { reason: :refused(message), stack: Frozen.of(@stack()), had_started: true }
 }
 
 // One thread's connection to the broker.

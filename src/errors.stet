@@ -12,7 +12,8 @@ Step is Shown {
   }
 }
 
-// The steps that led to a call, across threads, with the newest first.
+// The steps that led to a call, across threads, with the newest first. An error keeps one in a
+// Frozen, since it's copied at each step of its way up a chain.
 pub data Stack { chain: Chain, steps: List<Step> }
 
 Stack is Shown {
@@ -26,7 +27,7 @@ Stack is Shown {
 // One link in a deadlock. The newest call in `waiting` can't be answered until `behind` returns.
 // If `is_deferred`, that's because of `behind`'s policy. Otherwise the call has started, and
 // `behind` is running on top of it.
-pub data Holdup { waiting: Stack, behind: Step, behind_chain: Chain, is_deferred: Bool }
+pub data Holdup { waiting: Frozen<Stack>, behind: Step, behind_chain: Chain, is_deferred: Bool }
 
 Holdup is Shown {
   fn text(self) -> Text {
@@ -54,7 +55,7 @@ pub type Reason =
 // A call's failure. If objects passed it up the chain, `reason` and `stack` are about the call that
 // failed first. `had_started` is always about the call that you made: if it's false, the object
 // never saw the request, and never will.
-pub data CallError { reason: Reason, stack: Stack, had_started: Bool }
+pub data CallError { reason: Reason, stack: Frozen<Stack>, had_started: Bool }
 
 CallError is Shown {
   fn text(self) -> Text {

@@ -4,7 +4,7 @@ test "an error reads as its reason and then its stack" {
     Step { thread: "score", code: none },
   ]
 
-  stack = Stack { chain: 7, steps }
+  stack = Frozen.of(Stack { chain: 7, steps })
   error = CallError { reason: :refused("it's half time"), stack, had_started: true }
   expect "{error}" == """
     refused: it's half time

@@ -97,12 +97,17 @@ pub fn Switchboard.end_thread(edit self, thread: Size) {
   @phases[thread] = :ended
   for caller in @lanes[thread].inbox.map(call => call.caller) { @fail_call(caller, :thread_ended) }
 
-  // Frames are left only after a panic. The newest goes first, while its stack is still whole.
+  // Frames are left only after a panic. A chain's callers all get the error of its newest call
+  // here, since a stack for each would take memory by the square of the chain's length.
+  var errors_by_chain = Map<Chain, CallError>()
   while not @lanes[thread].frames.is_empty() {
     top = @top(thread)
-    if @frame(top).caller is some(caller) { @fail_call(caller, :thread_ended) }
-    @fail_call(top, :thread_ended)
-    _ = @lanes[thread].frames.pop()
+    @drop_call(top)
+    error = errors_by_chain.get_or_insert_by(@frame(top).chain, () => {
+      CallError { reason: :thread_ended, stack: Frozen.of(@stack_from(top)), had_started: true }
+    })
+
+    @finish(thread, :failed(Box.of(error)))
   }
 
   @suspects.retain(suspect => suspect.thread != thread)
@@ -172,16 +177,24 @@ fn Switchboard.settle(edit self, caller: Place, take outcome: Outcome<R>) {
   @to_wake.push(caller.thread)
 }
 
-// Fails the call that the frame is waiting for, if there is one. A queued call is withdrawn. One
-// that has started can't be stopped, so it runs on with no caller.
+// Fails the call that the frame is waiting for, if there is one.
 fn Switchboard.fail_call(edit self, caller: Place, take reason: Reason) {
   if not @frame(caller).is_waiting() { return }
 
   had_started = @frame(caller).slot is :running(_)
   error = CallError { reason, stack: @stack_of_call(caller), had_started }
-  if @frame(caller).slot is :queued(home) { @lanes[home].withdraw(caller) }
-  if @frame(caller).slot is :running(callee) { @detach(callee) }
+  @drop_call(caller)
   @settle(caller, :failed(Box.of(error)))
+}
+
+// Makes sure that the frame's call never replies. A queued call is withdrawn. One that has started
+// can't be stopped, so it runs on with no caller.
+fn Switchboard.drop_call(edit self, caller: Place) {
+  match @frame(caller).slot {
+    :queued(home) => @lanes[home].withdraw(caller)
+    :running(callee) => @detach(callee)
+    :empty | :settled(_) => {}
+  }
 }
 
 // Cuts a frame off from its caller, so that its reply can't land in a slot that has been reused.
@@ -242,7 +255,7 @@ fn Switchboard.holdup(self, wait: Wait, next: Wait) -> Holdup? {
 }
 
 // Returns the steps up to and including the call that the frame is waiting for.
-fn Switchboard.stack_of_call(self, caller: Place) -> Stack {
+fn Switchboard.stack_of_call(self, caller: Place) -> Frozen<Stack> {
   var stack = @stack_from(caller)
   stack.steps.insert(0, match @frame(caller).slot {
     :queued(home) => @step(home, @lanes[home].call_from(caller).message)
@@ -250,7 +263,7 @@ fn Switchboard.stack_of_call(self, caller: Place) -> Stack {
     :empty | :settled(_) => panic("the frame is waiting for a call")
   })
 
-  stack
+  Frozen.of(stack)
 }
 
 fn Switchboard.stack_from(self, newest: Place) -> Stack {

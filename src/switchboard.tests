@@ -250,3 +250,18 @@ test "serving goes on while a thread might call, or a call is running" {
   rig.board.release_if_quiet()
   expect rig.board.is_released(b) and rig.board.is_released(c)
 }
+
+test "a thread that ends deep in a chain gives all of its callers one stack" {
+  var rig = Rig.new()
+  for _ in 0..500 {
+    rig.enter(a, b)
+    rig.enter(b, a)
+  }
+
+  expect sim.bytes_allocated(() => rig.board.end_thread(b)) < 1_000_000
+  for _ in 0..500 {
+    rig.board.finish(a, :replied(0))
+    error = rig.error(a)
+    expect error.reason == :thread_ended and error.stack.steps.size == 1000
+  }
+}

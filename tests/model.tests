@@ -152,7 +152,7 @@ fn Game.end_thread(edit self, thread: Size) {
   }
 
   while model.stacks[thread].pop() is some(id) {
-    if model.jobs[id].result is none { model.fail_call(id) }
+    if model.jobs[id].result is none { model.jobs[id].result = :error }
     call = model.jobs[id].awaited else continue
     if model.jobs[call].result is none { model.fail_call(call) }
   }
