@@ -43,12 +43,29 @@ fn Frame.allows(self, call: Queued<Q>) -> Bool {
   }
 }
 
+// The chains that a thread's strict frames may belong to. A frame is strict unless its policy is
+// `any_chain`. This is only narrowed again when the stack empties.
+type StrictChains = no_chain | only(Chain) | unknown
+
+// Whether no strict frame belongs to a chain other than this one.
+fn StrictChains.are_all(self, chain: Chain) -> Bool { self is :no_chain or self == :only(chain) }
+
 pub type Lane<Q: Owned + Copy, R: Owned + Copy> {
   pub readonly thread: Size,
   pub readonly inbox: List<Queued<Q>> = [],  // Oldest first. A chain has at most one queued call.
-  pub frames: List<Frame<Q, R>> = [],
+  pub readonly frames: List<Frame<Q, R>> = [],
+  strict_chains: StrictChains = :no_chain,
 }
   claim every call in @inbox { call.message.target.home.number == @thread }
+  // An object only ever has a frame on its home thread, and under its own policy.
+  claim every frame in @frames {
+    if frame.message is some(message) {
+      message.target.home.number == @thread and frame.policy == message.target.policy
+    }
+  }
+  claim every frame in @frames {
+    frame.policy is :any_chain or @strict_chains is :unknown or @strict_chains == :only(frame.chain)
+  }
 
 pub fn Lane.new(thread: Size) -> Lane<Q, R> { Lane { thread } }
 
@@ -66,7 +83,7 @@ pub fn Lane.call_from(self, caller: Place) -> read Queued<Q> { @inbox[@position_
 pub fn Lane.withdraw(edit self, caller: Place) { @inbox.remove(@position_of(caller)) }
 
 // Moves the queued call that this frame made to another chain.
-pub fn Lane.retag(edit self, caller: Place, chain: Chain) {
+pub fn Lane.retag_call(edit self, caller: Place, chain: Chain) {
   position = @position_of(caller)
   @inbox[position].chain = chain
 }
@@ -78,6 +95,13 @@ fn Lane.position_of(self, caller: Place) -> Size {
 // Returns the level of the lowest frame that forbids the call, which is deferred until that frame
 // has returned.
 pub fn Lane.blocker_of(self, call: Queued<Q>) -> Size? {
+  claim result == @frames.find_where(frame => is_harmed(frame, call))
+
+  // This spares most callbacks a search, which would make a long chain take quadratic time.
+  if @strict_chains.are_all(call.chain) and call.message.target.policy is not :no_reentry {
+    return none
+  }
+
   @frames.find_where(frame => not frame.allows(call))
 }
 
@@ -114,7 +138,7 @@ pub fn Lane.start_next(edit self) -> Queued<Q>? {
 
   position = try @inbox.find_where(call => @blocker_of(call) is none)
   call = @inbox.remove(position)
-  @frames.push(Frame {
+  @push(Frame {
     message: call.message,
     policy: call.message.target.policy,
     chain: call.chain,
@@ -122,6 +146,65 @@ pub fn Lane.start_next(edit self) -> Queued<Q>? {
   })
 
   call
+}
+
+// Adds a frame for the thread's own code, which is about to make a call.
+pub fn Lane.begin_chain(edit self, chain: Chain, policy: Policy) {
+  @push(Frame { message: none, policy, chain, caller: none })
+}
+
+fn Lane.push(edit self, take frame: Frame<Q, R>) {
+  proved require if frame.message is some(message) {
+    message.target.home.number == @thread and frame.policy == message.target.policy
+  }
+
+  if frame.policy is not :any_chain {
+    @strict_chains = if @strict_chains.are_all(frame.chain) { :only(frame.chain) } else { :unknown }
+  }
+
+  @frames.push(frame)
+}
+
+// Removes the top frame, and returns the frame that's waiting for its reply.
+pub fn Lane.pop(edit self) -> Place? {
+  frame = @frames.pop() else panic("a thread only leaves a frame that it entered")
+  if @frames.is_empty() { @strict_chains = :no_chain }
+  frame.caller
+}
+
+// Moves a frame to another chain, in which `caller` is waiting for it.
+pub fn Lane.retag_frame(edit self, level: Size, chain: Chain, caller: Place?) {
+  @strict_chains = :unknown
+  @frames[level].chain = chain
+  @frames[level].caller = caller
+}
+
+// The next three move a frame's slot along. Each checks the step, so that a bug in the broker would
+// panic before it gave a call a second outcome.
+
+pub fn Lane.mark_queued(edit self, level: Size, home: Size) {
+  if @frames[level].slot is not :empty { panic("a frame makes one call at a time") }
+  @frames[level].slot = :queued(home)
+}
+
+pub fn Lane.mark_running(edit self, level: Size, callee: Place) {
+  if @frames[level].slot is not :queued(_) { panic("a call starts only once") }
+  @frames[level].slot = :running(callee)
+}
+
+pub fn Lane.settle(edit self, level: Size, take outcome: Outcome<R>) {
+  if not @frames[level].is_waiting() { panic("a call gets only one outcome") }
+  @frames[level].slot = :settled(outcome)
+}
+
+// Takes the outcome of the top frame's call, if it has come, and so frees that frame's slot. If the
+// call was from the thread's own code, that ends its chain.
+pub fn Lane.take_outcome(edit self) -> Outcome<R>? {
+  edit top = try @frames.last()
+  if top.slot is not :settled(_) { return none }
+  :settled(outcome) = replace(edit top.slot, :empty) else panic("it was settled just above")
+  if top.message is none { _ = @pop() }
+  outcome
 }
 
 // Whether running the call on top of the frame would break what the frame's object relies on.

@@ -53,6 +53,6 @@ test "a callback overtakes deferred calls, which then start in the order they ca
   for chain in [3, 2, 1] { lane.enqueue(call_to(busy, chain)) }
   for chain in [1, 3, 2] {
     expect lane.start_next()?.chain == chain
-    lane.frames.clear()
+    while not lane.frames.is_empty() { _ = lane.pop() }
   }
 }

@@ -59,24 +59,18 @@ pub fn Switchboard.send_failed(
 pub fn Switchboard.start_next(edit self, thread: Size) -> Queued<Q>? {
   call = try @lanes[thread].start_next()
   callee = @top(thread)
-  @frame(call.caller).slot = :running(callee)
+  @lanes[call.caller.thread].mark_running(call.caller.level, callee)
   call
 }
 
 // Ends the call that the thread started last, and gives its outcome to the caller.
 pub fn Switchboard.finish(edit self, thread: Size, take outcome: Outcome<R>) {
-  frame = @lanes[thread].frames.pop() else panic("a thread only finishes a call that it started")
-  if frame.caller is some(caller) { @settle(caller, outcome) }
+  if @lanes[thread].pop() is some(caller) { @settle(caller, outcome) }
 }
 
-// Takes the outcome of the top frame's call, if it has come, and so frees that frame's slot.
+// Takes the outcome of the top frame's call, if it has come.
 pub fn Switchboard.take_outcome(edit self, thread: Size) -> Outcome<R>? {
-  edit frames = @lanes[thread].frames
-  edit top = try frames.last()
-  if top.slot is not :settled(_) { return none }
-  :settled(outcome) = replace(edit top.slot, :empty) else panic("it was settled just above")
-  if top.message is none { _ = frames.pop() }
-  outcome
+  @lanes[thread].take_outcome()
 }
 
 // Fails the top frame's call, unless its outcome has already come.
@@ -142,16 +136,14 @@ pub fn Switchboard.stack(self, thread: Size) -> Stack { @stack_from(@top(thread)
 // Queues a call, and returns the frame that's now waiting for it.
 fn Switchboard.enqueue(edit self, thread: Thread, take message: Message<Q>) -> Place {
   if @lanes[thread.number].frames.is_empty() {
-    frame = Frame<Q, R> { message: none, policy: thread.policy, chain: @new_chain(), caller: none }
-    @lanes[thread.number].frames.push(frame)
+    chain = @new_chain()
+    @lanes[thread.number].begin_chain(chain, thread.policy)
   }
 
   caller = @top(thread.number)
-  if @frame(caller).slot is not :empty { panic("a frame makes one call at a time") }
-
   home = message.target.home.number
   call = Queued { message, chain: @frame(caller).chain, caller }
-  @frame(caller).slot = :queued(home)
+  @lanes[caller.thread].mark_queued(caller.level, home)
   @lanes[home].enqueue(call)
   caller
 }
@@ -165,15 +157,13 @@ fn Switchboard.top(self, thread: Size) -> Place {
   Place { thread, level: @lanes[thread].frames.size - 1 }
 }
 
-fn Switchboard.frame(self, place: Place) -> edit Frame<Q, R> {
+fn Switchboard.frame(self, place: Place) -> read Frame<Q, R> {
   @lanes[place.thread].frames[place.level]
 }
 
 // Every reply and error is delivered through here.
 fn Switchboard.settle(edit self, caller: Place, take outcome: Outcome<R>) {
-  edit frame = @frame(caller)
-  if not frame.is_waiting() { panic("a call gets only one outcome") }
-  frame.slot = :settled(outcome)
+  @lanes[caller.thread].settle(caller.level, outcome)
   @to_wake.push(caller.thread)
 }
 
@@ -201,17 +191,17 @@ fn Switchboard.drop_call(edit self, caller: Place) {
 // The frame and the calls it's waiting for become a chain of their own, since they now run
 // alongside whatever the caller does next, and mustn't pass for its callbacks.
 fn Switchboard.detach(edit self, first: Place) {
-  @frame(first).caller = none
   chain = @new_chain()
-  var place = first
+  var place = first, caller: Place? = none
   loop {
-    @frame(place).chain = chain
+    @lanes[place.thread].retag_frame(place.level, chain, caller)
     :running(callee) = @frame(place).slot else break
+    caller = place
     place = callee
   }
 
   if @frame(place).slot is :queued(home) {
-    @lanes[home].retag(place, chain)
+    @lanes[home].retag_call(place, chain)
     @suspects.push(place)
   }
 }
