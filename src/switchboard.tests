@@ -265,3 +265,33 @@ test "a thread that ends deep in a chain gives all of its callers one stack" {
     expect error.reason == :thread_ended and error.stack.steps.size == 1000
   }
 }
+
+// A callback, while a third thread's call is deferred and searched for a deadlock.
+fn round_trips(edit board: Switchboard<Int, Int>, objects: [Object]) {
+  for (from, to) in [(a, b), (c, a), (b, a)] {
+    board.send(objects[from].home, Message { target: objects[to], request: 0 })
+    expect (board.start_next(to) is none) == (from == c)
+  }
+
+  for (from, to) in [(b, a), (a, b), (c, a)] {
+    if from == c { expect board.start_next(to) is not none }
+    board.finish(to, :replied(0))
+    expect board.take_outcome(from) is some(:replied(0))
+  }
+
+  while board.next_to_wake() is not none {}
+}
+
+test "once the slots exist, round trips allocate nothing" {
+  var layout = new_layout()
+  objects = List.filled_by(3, _ => {
+    home = layout.add_thread("thread")
+    layout.add_object("object", home)
+  })
+
+  var board = Switchboard<Int, Int>.new(layout)
+  round_trips(edit board, objects)
+  expect sim.bytes_allocated(() => {
+    for _ in 0..1000 { round_trips(edit board, objects) }
+  }) == 0
+}
