@@ -314,3 +314,24 @@ test "a thread with no time to spare answers the calls that are waiting, and no 
     })
   }
 }
+
+test "a reply that's ready when time runs out is still delivered" {
+  (calls, objects) = set_up(1)
+  with Calls = take calls {
+    on_threads(objects, (edit home, edit relay) => {
+      expect tasks.limit_waits(1h, () => relay.ask(edit home, 0, :sleep(2h))) == -1
+    })
+  }
+}
+
+test "a call to another layout's object panics, and isn't given to one with the same number" {
+  sim.allow_panics(1)
+  (calls, objects) = set_up(1)
+  (_, strangers) = set_up(1)
+  with Calls = take calls {
+    expect broker.enter(objects[0].home, (edit home: Home<Request, Int>) => {
+      var nobody = broker.NoObjects {}
+      _ = home.ask(edit nobody, strangers[0], :refuse)
+    }) fails tasks.StopReport { .. }
+  }
+}
