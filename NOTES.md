@@ -11,3 +11,12 @@
 3. A callback gets through to a waiting thread, unless its object forbids reentry, and deferred calls are served in the order they came.
 4. Chains never block each other forever. The youngest fails and is told why, and no call fails for a deadlock that isn't one.
 5. Every call gets exactly one reply or error, and never another call's.
+
+## Other rules
+- A chain's age is set when a thread's own code makes its first call. A retry is a new chain, and so the youngest.
+- A call that has started can't be stopped. If it fails for a time limit or a deadlock, or its caller's thread ends, it runs on and its reply is dropped. From then on it's a new chain, so it can't call back into objects that only allow its old one.
+- If one call closes several cycles, the one whose youngest chain is oldest is broken first, since that may spare the others.
+- A reply that has come when a time limit is noticed is delivered. A caller that's already canceled or out of time sends nothing.
+- A call to an object on the caller's own thread follows the same rules as any other.
+- An error that objects pass up a chain keeps the reason and the stack of the call that failed first.
+- Using an object with a broker that wasn't made from its layout is a panic.
