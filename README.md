@@ -119,7 +119,7 @@ Each frame has one reply slot, which it reuses, so round trips allocate nothing 
 A broker has one lock, so give unrelated groups of threads a broker each. With more busy threads than cores, a round trip waits for the system's scheduler, and took 80 µs on a single core.
 
 ## What's proved
-- A thread's queue and stack only ever hold calls to the objects that live on it.
+- A thread only starts calls to the objects that live on it. That rests on a check of each call as it's queued.
 - When a thread starts a call, nothing in progress there forbids it, and it's the oldest queued call of which that's true. If there's such a call, one is started.
 - Given a cycle of blocked calls, the one that's chosen to fail is in its youngest chain.
 
