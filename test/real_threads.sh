@@ -1,6 +1,6 @@
 #!/bin/sh
-# Runs the benchmark, which checks each reply, on real threads. A lost wake or a missed deadlock
-# would hang it.
+# Runs the benchmarks, which check their replies, on real threads. A lost wake or a missed deadlock
+# would hang them.
 set -e
 
 folder=$(mktemp -d)
@@ -9,3 +9,7 @@ trap 'rm -rf "$folder"' EXIT
 stet build bench/main.stet -o "$folder/bench"
 timeout 120 "$folder/bench" 10000 > "$folder/times"
 test "$(grep -c ' ns$' "$folder/times")" = 7
+
+stet build bench/studio.stet -o "$folder/studio"
+timeout 120 "$folder/studio" 8000 > "$folder/times"
+test "$(grep -c ' ms$' "$folder/times")" = 4
