@@ -11,6 +11,7 @@ import tasks
 import ./src/errors
 import ./src/lane { Message, Outcome, Queued }
 import ./src/layout as layouts
+import ./src/spinner { Spinner }
 import ./src/switchboard { Switchboard }
 
 pub type Layout = layouts.Layout
@@ -156,9 +157,13 @@ pub fn Call.refusal(self, message: Str) -> CallError uses Calls {
 }
 
 // One thread's connection to the broker.
-type Line<Q: Owned + Copy + Shown, R: Owned + Copy> { thread: Thread, bell: tasks.Notify }
+type Line<Q: Owned + Copy + Shown, R: Owned + Copy> {
+  thread: Thread,
+  bell: tasks.Notify,
+  spinner: Spinner = Spinner.new(),
+}
 
-fn Line.ask<Q, R, S: Resident<Q, R>>(self, edit resident: S, take message: Message<Q>) -> R
+fn Line.ask<Q, R, S: Resident<Q, R>>(edit self, edit resident: S, take message: Message<Q>) -> R
     fails CallError {
   if not @thread.shares_layout(message.target.home) { panic("the object is from another layout") }
 
@@ -189,7 +194,7 @@ table reason_for(why: tasks.CancelReason) -> Reason {
 
 // Runs the event's call, or sleeps if it has none, and returns the next event.
 fn Line.advance<Q, R, S: Resident<Q, R>>(
-  self,
+  edit self,
   edit resident: S,
   take event: Event<Q, R>,
 ) -> Event<Q, R> fails tasks.CancelReason {
@@ -199,7 +204,7 @@ fn Line.advance<Q, R, S: Resident<Q, R>>(
     // A thread that's never idle has to notice a cancel too.
     if tasks.may_wait() { return Calls<Q, R>.finish_and_poll(@thread, outcome).begin() }
     Calls<Q, R>.finish(@thread, outcome)
-  } else if @bell.wait() is :woke {
+  } else if @spinner.wait(@bell) is :woke {
     return Calls<Q, R>.poll(@thread).begin()
   }
 
@@ -207,17 +212,22 @@ fn Line.advance<Q, R, S: Resident<Q, R>>(
 }
 
 // Returns false if there was no call to answer.
-fn Line.serve_one<Q, R, S: Resident<Q, R>>(self, edit resident: S) -> Bool {
+fn Line.serve_one<Q, R, S: Resident<Q, R>>(edit self, edit resident: S) -> Bool {
   :run(queued) = Calls<Q, R>.poll(@thread).begin() else return false
   Calls<Q, R>.finish(@thread, @run(edit resident, queued))
   true
 }
 
-fn Line.run<Q, R, S: Resident<Q, R>>(self, edit resident: S, take queued: Queued<Q>) -> Outcome<R> {
+fn Line.run<Q, R, S: Resident<Q, R>>(
+  edit self,
+  edit resident: S,
+  take queued: Queued<Q>,
+) -> Outcome<R> {
   var call = Call { line: self, target: queued.message.target, chain: queued.chain }
-  reply = resident.answer(edit call, queued.message.request) catch error {
-    return :failed(Box.of(CallError { ..error, had_started: true }))
+  outcome = Outcome<R>.replied(resident.answer(edit call, queued.message.request)) catch error {
+    :failed(Box.of(CallError { ..error, had_started: true }))
   }
 
-  :replied(reply)
+  @spinner = call.line.spinner
+  outcome
 }

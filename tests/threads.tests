@@ -335,3 +335,23 @@ test "a call to another layout's object panics, and isn't given to one with the 
     }) fails tasks.StopReport { .. }
   }
 }
+
+// A thread only spins once it has made some dozens of calls.
+fn Relay.warm_up(edit self, edit home: Home<Request, Int>, partner: Size) {
+  for tag in 0..60 {
+    expect @ask(edit home, partner, :visit(tag, [@number])) == tag
+  }
+}
+
+test "threads that have been busy still notice a time limit, and still end" {
+  (calls, objects) = set_up(2)
+  with Calls = take calls {
+    on_threads(objects, (edit home, edit relay) => {
+      if relay.number == 1 { return home.serve(edit relay) }
+      relay.warm_up(edit home, 1)
+      error = tasks.limit_waits(1h, () => relay.error(edit home, 1, :sleep(2h)))
+      expect error.reason == :timed_out and error.had_started
+      relay.warm_up(edit home, 1)
+    })
+  }
+}

@@ -1,0 +1,80 @@
+// Waits for a wake by spinning, for as long as that pays.
+//
+// The runtime spins too, but stops after a few long waits. If several threads take turns, each
+// one's sleep then makes the others' waits long, and none of them starts spinning again.
+//
+// Time is counted in spins, of some 60 ns each. Nothing here decides what a thread does, only how
+// soon it hears of it.
+
+import tasks { WaitEnd }
+
+const longest_spin = 2_000
+const sleep_cost = 200     // What a spin saves, if the wake comes.
+const sleep_allowance = 4  // What each sleep puts aside, for trying to spin again.
+
+// The system takes a few of its ticks to move two spinning threads off one processor, and this
+// outlasts that.
+const most_credit = 300_000
+
+// One thread's account of the time that spinning has saved it, which is all that it may waste. When
+// that runs out, as it does on a single core, the thread sleeps until it has saved up its `stake`.
+pub type Spinner {
+  credit: Int = 0,
+  stake: Int = sleep_cost,
+  is_saving: Bool = true,
+  has_just_failed: Bool = false,
+}
+
+pub fn Spinner.new() -> Spinner { Spinner {} }
+
+// As `bell.wait()`. A wake that a spin misses isn't lost, since a spin that fails returns `:woke`
+// too. So the caller always looks for work just before the real sleep.
+pub fn Spinner.wait(edit self, bell: tasks.Notify) -> WaitEnd uses tasks {
+  limit = @next_limit()
+  if limit == 0 { return bell.wait() }
+
+  (spins, end) = bell.watch(watch => {
+    for spins in 0..limit {
+      if watch.was_woken() { return (spins, WaitEnd.woke) }
+
+      // This lets in wakes from other cores, and this core's other tasks.
+      end = tasks.sleep(0s)
+      if end is not :woke { return (spins, end) }
+    }
+
+    (limit, WaitEnd.woke)
+  })
+
+  if end is :woke and spins < limit { @succeed(spins) } else { @waste(spins) }
+  end
+}
+
+// Returns the most spins that the next wait may take, which is 0 if it should sleep.
+fn Spinner.next_limit(edit self) -> Int {
+  if replace(edit @has_just_failed, false) { return 0 }
+  if @is_saving {
+    @credit += sleep_allowance
+    if @credit < @stake { return 0 }
+    @is_saving = false
+  }
+
+  min(@credit, longest_spin)
+}
+
+fn Spinner.succeed(edit self, spins: Int) {
+  // A wake that had already come would have spared it the sleep anyway.
+  if spins > 2 { @book(sleep_cost - spins) }
+}
+
+fn Spinner.waste(edit self, spins: Int) {
+  @has_just_failed = true
+  @book(-spins)
+}
+
+fn Spinner.book(edit self, gain: Int) {
+  @credit = min(@credit + gain, most_credit)
+  if @credit <= 0 {
+    @is_saving = true
+    @stake = min(4 * @stake, most_credit)
+  }
+}
