@@ -1,0 +1,272 @@
+// The switchboard as it was before it was tuned, which makes each move in full and at once.
+// tests/same_as_plain.tests compares the two, so don't share code between them.
+
+import ./deadlock { Search, Wait }
+import ../../src/errors { CallError, Chain, Holdup, Reason, Stack, Step }
+import ./lane { Frame, Lane, Message, Outcome, Place, Queued }
+import ../../src/layout { Layout, Object, Thread }
+
+// - `absent`: the thread hasn't begun yet, so calls to it wait.
+// - `working`: its own code may begin chains.
+// - `serving`: it only answers calls, until it's released.
+// - `released`: it has been told to stop serving, and hasn't yet.
+// - `ended`: calls to it fail.
+type Phase = absent | working | serving | released | ended
+
+pub type Switchboard<Q: Owned + Copy + Shown, R: Owned + Copy> {
+  pub readonly layout: Layout,
+  pub readonly lanes: List<Lane<Q, R>>,
+  phases: List<Phase>,
+  last_chain: Chain = 0,
+  to_wake: List<Size> = [],    // The threads that may have something new to do.
+  suspects: List<Place> = [],  // The callers whose calls may have closed a cycle.
+  search: Search = Search.new(),
+}
+
+pub fn Switchboard.new(take layout: Layout) -> Switchboard<Q, R> {
+  count = layout.thread_count()
+  lanes = List.filled_by(count, thread => Lane<Q, R>.new(thread))
+  Switchboard { layout, lanes, phases: List.filled(count, Phase.absent) }
+}
+
+// Makes a call for the thread's top frame. If it has none, the call is from its own code, and
+// begins a chain.
+pub fn Switchboard.send(edit self, thread: Thread, take message: Message<Q>) {
+  home = message.target.home.number
+  caller = @enqueue(thread, message)
+  if @phases[home] is :ended {
+    @fail_call(caller, :thread_ended)
+  } else if @lanes[home].blocker_of(@lanes[home].call_from(caller)) is none {
+    @to_wake.push(home)
+  } else {
+    @suspects.push(caller)
+    @break_deadlocks()
+  }
+}
+
+// Makes a call that fails at once, before it can start or get in another chain's way.
+pub fn Switchboard.send_failed(
+  edit self,
+  thread: Thread,
+  take message: Message<Q>,
+  take reason: Reason,
+) {
+  caller = @enqueue(thread, message)
+  @fail_call(caller, reason)
+}
+
+// Starts the oldest call that the thread may run now.
+pub fn Switchboard.start_next(edit self, thread: Size) -> Queued<Q>? {
+  call = try @lanes[thread].start_next()
+  callee = @top(thread)
+  @lanes[call.caller.thread].mark_running(call.caller.level, callee)
+  call
+}
+
+// Ends the call that the thread started last, and gives its outcome to the caller.
+pub fn Switchboard.finish(edit self, thread: Size, take outcome: Outcome<R>) {
+  if @lanes[thread].pop() is some(caller) { @settle(caller, outcome) }
+}
+
+// Takes the outcome of the top frame's call, if it has come.
+pub fn Switchboard.take_outcome(edit self, thread: Size) -> Outcome<R>? {
+  @lanes[thread].take_outcome()
+}
+
+// Fails the top frame's call, unless its outcome has already come.
+pub fn Switchboard.give_up(edit self, thread: Size, take reason: Reason) {
+  @fail_call(@top(thread), reason)
+  @break_deadlocks()
+}
+
+// Returns false if the thread has begun before.
+pub fn Switchboard.begin_thread(edit self, thread: Size) -> Bool {
+  if @phases[thread] is not :absent { return false }
+  @phases[thread] = :working
+  true
+}
+
+// Fails the calls that the thread was running, those that are queued for it, and all later ones.
+pub fn Switchboard.end_thread(edit self, thread: Size) {
+  @phases[thread] = :ended
+  for caller in @lanes[thread].inbox.map(call => call.caller) { @fail_call(caller, :thread_ended) }
+
+  // Frames are left only after a panic. A chain's callers all get the error of its newest call
+  // here, since a stack for each would take memory by the square of the chain's length.
+  var errors_by_chain = Map<Chain, CallError>()
+  while not @lanes[thread].frames.is_empty() {
+    top = @top(thread)
+    @drop_call(top)
+    error = errors_by_chain.get_or_insert_by(@frame(top).chain, () => {
+      CallError { reason: :thread_ended, stack: Frozen.of(@stack_from(top)), had_started: true }
+    })
+
+    @finish(thread, :failed(Box.of(error)))
+  }
+
+  @suspects.retain(suspect => suspect.thread != thread)
+  @break_deadlocks()
+}
+
+pub fn Switchboard.begin_serving(edit self, thread: Size) { @phases[thread] = :serving }
+
+pub fn Switchboard.end_serving(edit self, thread: Size) { @phases[thread] = :working }
+
+pub fn Switchboard.is_released(self, thread: Size) -> Bool { @phases[thread] is :released }
+
+// Releases all the serving threads if no call is in progress, and no thread is left to make one.
+pub fn Switchboard.release_if_quiet(edit self) {
+  if not @phases.all(phase => phase is :serving | :ended) { return }
+  if not @lanes.all(each => each.frames.is_empty()) { return }
+
+  for thread, edit phase in @phases {
+    if phase is :serving {
+      phase = :released
+      @to_wake.push(thread)
+    }
+  }
+}
+
+// Returns a thread that should be woken, if any is left since the last move.
+pub fn Switchboard.next_to_wake(edit self) -> Size? { @to_wake.pop() }
+
+// Returns the steps that led to the call that the thread is running.
+pub fn Switchboard.stack(self, thread: Size) -> Stack { @stack_from(@top(thread)) }
+
+// Queues a call, and returns the frame that's now waiting for it.
+fn Switchboard.enqueue(edit self, thread: Thread, take message: Message<Q>) -> Place {
+  if @lanes[thread.number].frames.is_empty() {
+    chain = @new_chain()
+    @lanes[thread.number].begin_chain(chain, thread.policy)
+  }
+
+  caller = @top(thread.number)
+  home = message.target.home.number
+  call = Queued { message, chain: @frame(caller).chain, caller }
+  @lanes[caller.thread].mark_queued(caller.level, home)
+  @lanes[home].enqueue(call)
+  caller
+}
+
+fn Switchboard.new_chain(edit self) -> Chain {
+  @last_chain += 1
+  @last_chain
+}
+
+fn Switchboard.top(self, thread: Size) -> Place {
+  Place { thread, level: @lanes[thread].frames.size - 1 }
+}
+
+fn Switchboard.frame(self, place: Place) -> read Frame<Q, R> {
+  @lanes[place.thread].frames[place.level]
+}
+
+// Every reply and error is delivered through here.
+fn Switchboard.settle(edit self, caller: Place, take outcome: Outcome<R>) {
+  @lanes[caller.thread].settle(caller.level, outcome)
+  @to_wake.push(caller.thread)
+}
+
+// Fails the call that the frame is waiting for, if there is one.
+fn Switchboard.fail_call(edit self, caller: Place, take reason: Reason) {
+  if not @frame(caller).is_waiting() { return }
+
+  had_started = @frame(caller).slot is :running(_)
+  error = CallError { reason, stack: @stack_of_call(caller), had_started }
+  @drop_call(caller)
+  @settle(caller, :failed(Box.of(error)))
+}
+
+// Makes sure that the frame's call never replies. A queued call is withdrawn. One that has started
+// can't be stopped, so it runs on with no caller.
+fn Switchboard.drop_call(edit self, caller: Place) {
+  match @frame(caller).slot {
+    :queued(home) => @lanes[home].withdraw(caller)
+    :running(callee) => @detach(callee)
+    :empty | :settled(_) => {}
+  }
+}
+
+// Cuts a frame off from its caller, so that its reply can't land in a slot that has been reused.
+// The frame and the calls it's waiting for become a chain of their own, since they now run
+// alongside whatever the caller does next, and mustn't pass for its callbacks.
+fn Switchboard.detach(edit self, first: Place) {
+  chain = @new_chain()
+  var place = first, caller: Place? = none
+  loop {
+    @lanes[place.thread].retag_frame(place.level, chain, caller)
+    :running(callee) = @frame(place).slot else break
+    caller = place
+    place = callee
+  }
+
+  if @frame(place).slot is :queued(home) {
+    @lanes[home].retag_call(place, chain)
+    @suspects.push(place)
+  }
+}
+
+// Fails calls until no cycle is left. Only a deferred call can close a cycle, when it's sent or
+// changes chain: a frame that has just started waits for nothing, and nor does an allowed call.
+fn Switchboard.break_deadlocks(edit self) {
+  while @suspects.pop() is some(suspect) {
+    while @search.find_cycle(@lanes, suspect) is some(cycle) {
+      victim = deadlock.victim(cycle)
+      @fail_call(victim.caller, @explain(cycle, victim))
+    }
+  }
+}
+
+fn Switchboard.explain(self, cycle: [Wait], victim: Wait) -> Reason {
+  if victim.is_deferred and @frame(victim.obstacle).chain == victim.chain { return :reentry }
+
+  start = cycle.find(victim) else panic("the victim comes from the cycle")
+  var holdups = List<Holdup>()
+  for at in start..start + cycle.size {
+    wait = cycle[at % cycle.size]
+    next = cycle[(at + 1) % cycle.size]
+    if @holdup(wait, next) is some(holdup) { holdups.push(holdup) }
+  }
+
+  :deadlock(holdups)
+}
+
+// Returns none for a call that's only waiting for the rest of its own chain.
+fn Switchboard.holdup(self, wait: Wait, next: Wait) -> Holdup? {
+  if not wait.is_deferred and next.chain == wait.chain { return none }
+
+  behind = if wait.is_deferred { wait.obstacle } else { next.caller }
+  Holdup {
+    waiting: @stack_of_call(wait.caller),
+    behind: @step(behind.thread, @frame(behind).message),
+    behind_chain: @frame(behind).chain,
+    is_deferred: wait.is_deferred,
+  }
+}
+
+// Returns the steps up to and including the call that the frame is waiting for.
+fn Switchboard.stack_of_call(self, caller: Place) -> Frozen<Stack> {
+  var stack = @stack_from(caller)
+  stack.steps.insert(0, match @frame(caller).slot {
+    :queued(home) => @step(home, @lanes[home].call_from(caller).message)
+    :running(callee) => @step(callee.thread, @frame(callee).message)
+    :empty | :settled(_) => panic("the frame is waiting for a call")
+  })
+
+  Frozen.of(stack)
+}
+
+fn Switchboard.stack_from(self, newest: Place) -> Stack {
+  var steps = List<Step>(), next: Place? = newest
+  while next is some(place) {
+    steps.push(@step(place.thread, @frame(place).message))
+    next = @frame(place).caller
+  }
+
+  Stack { chain: @frame(newest).chain, steps }
+}
+
+fn Switchboard.step(self, thread: Size, message: Message<Q>?) -> Step {
+  code = message.map(each => "{@layout.object_name(each.target)}.{each.request}")
+  Step { thread: @layout.thread_name(thread), code }
+}
