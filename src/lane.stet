@@ -17,6 +17,8 @@ pub type Outcome<R> = replied(R) | failed(Box<CallError>)
 
 // A reply slot, which follows a call from the thread that it's queued for, to the frame that runs
 // it, to its outcome. Calls block, so a frame needs just one slot, and uses it for all of them.
+//
+// A slot goes on saying `queued` after its call has started, until `Switchboard.catch_up` is run.
 pub type Slot<R> = empty | queued(Size) | running(Place) | settled(Outcome<R>)
 
 // Code that has started on a thread and hasn't returned.
@@ -54,7 +56,9 @@ pub type Lane<Q: Owned + Copy, R: Owned + Copy> {
   pub readonly thread: Size,
   pub readonly inbox: List<Queued<Q>> = [],  // Oldest first. A chain has at most one queued call.
   pub readonly frames: List<Frame<Q, R>> = [],
+  pub readonly marked: Size = 0,  // How many frames, from the bottom, their callers' slots know of.
   strict_chains: StrictChains = :no_chain,
+  padding: [u64; 8] = [0; 8],  // This keeps the next thread's lane off this one's cache lines.
 }
   claim every call in @inbox { call.message.target.home.number == @thread }
   // An object only ever has a frame on its home thread, and under its own policy.
@@ -169,8 +173,12 @@ fn Lane.push(edit self, take frame: Frame<Q, R>) {
 pub fn Lane.pop(edit self) -> Place? {
   frame = @frames.pop() else panic("a thread only leaves a frame that it entered")
   if @frames.is_empty() { @strict_chains = :no_chain }
+  @marked = min(@marked, @frames.size)
   frame.caller
 }
+
+// Records that the callers of all this thread's frames have had their slots marked as running.
+pub fn Lane.set_all_marked(edit self) { @marked = @frames.size }
 
 // Moves a frame to another chain, in which `caller` is waiting for it.
 pub fn Lane.retag_frame(edit self, level: Size, chain: Chain, caller: Place?) {

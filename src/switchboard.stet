@@ -38,7 +38,8 @@ pub fn Switchboard.send(edit self, thread: Thread, take message: Message<Q>) {
     @fail_call(caller, :thread_ended)
   } else if @lanes[home].blocker_of(@lanes[home].call_from(caller)) is none {
     @to_wake.push(home)
-  } else {
+  } else if @may_be_waited_for(caller) {
+    @catch_up()
     @suspects.push(caller)
     @break_deadlocks()
   }
@@ -56,12 +57,7 @@ pub fn Switchboard.send_failed(
 }
 
 // Starts the oldest call that the thread may run now.
-pub fn Switchboard.start_next(edit self, thread: Size) -> Queued<Q>? {
-  call = try @lanes[thread].start_next()
-  callee = @top(thread)
-  @lanes[call.caller.thread].mark_running(call.caller.level, callee)
-  call
-}
+pub fn Switchboard.start_next(edit self, thread: Size) -> Queued<Q>? { @lanes[thread].start_next() }
 
 // Ends the call that the thread started last, and gives its outcome to the caller.
 pub fn Switchboard.finish(edit self, thread: Size, take outcome: Outcome<R>) {
@@ -75,6 +71,7 @@ pub fn Switchboard.take_outcome(edit self, thread: Size) -> Outcome<R>? {
 
 // Fails the top frame's call, unless its outcome has already come.
 pub fn Switchboard.give_up(edit self, thread: Size, take reason: Reason) {
+  @catch_up()
   @fail_call(@top(thread), reason)
   @break_deadlocks()
 }
@@ -88,6 +85,7 @@ pub fn Switchboard.begin_thread(edit self, thread: Size) -> Bool {
 
 // Fails the calls that the thread was running, those that are queued for it, and all later ones.
 pub fn Switchboard.end_thread(edit self, thread: Size) {
+  @catch_up()
   @phases[thread] = :ended
   for caller in @lanes[thread].inbox.map(call => call.caller) { @fail_call(caller, :thread_ended) }
 
@@ -159,6 +157,28 @@ fn Switchboard.top(self, thread: Size) -> Place {
 
 fn Switchboard.frame(self, place: Place) -> read Frame<Q, R> {
   @lanes[place.thread].frames[place.level]
+}
+
+// Tells each caller's slot which frame is running its call. That's needed only to fail a call or to
+// search for a cycle, so a call that goes well never has its thread write to the caller's memory.
+fn Switchboard.catch_up(edit self) {
+  for thread in 0..@lanes.size {
+    (marked, depth) = (@lanes[thread].marked, @lanes[thread].frames.size)
+    if marked == depth { continue }
+    for level in marked..depth {
+      callee = Place { thread, level }
+      caller = @frame(callee).caller else continue
+      @lanes[caller.thread].mark_running(caller.level, callee)
+    }
+
+    @lanes[thread].set_all_marked()
+  }
+}
+
+// This is false for a thread's own code if no call is queued for that thread. Such a frame is in
+// nobody's way, so its call can't close a cycle.
+fn Switchboard.may_be_waited_for(self, top: Place) -> Bool {
+  @frame(top).message is not none or not @lanes[top.thread].inbox.is_empty()
 }
 
 // Every reply and error is delivered through here.
