@@ -99,7 +99,7 @@ pub Broker<Q, R> is Calls<Q, R> {
 
   fn poll(edit self, thread: Thread) -> Turn<Q, R> uses tasks { @next_turn(@number_of(thread)) }
 
-  fn queued_count(self, thread: Thread) -> Size { @board.lanes[@number_of(thread)].inbox.size }
+  fn queued_count(self, thread: Thread) -> Size { @board.queued_count(@number_of(thread)) }
 
   fn stack(self, thread: Thread) -> Stack { @board.stack(@number_of(thread)) }
 }

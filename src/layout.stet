@@ -13,7 +13,7 @@ pub type Policy = any_chain | own_chain | no_reentry
 pub type Thread { layout_key: tasks.Notify, pub readonly number: Size, pub readonly policy: Policy }
 
 // An object's address, which any thread may copy and call.
-pub type Object { number: Size, pub readonly home: Thread, pub readonly policy: Policy }
+pub type Object { internal number: Size, pub readonly home: Thread, pub readonly policy: Policy }
 
 Thread is Equal
 Object is Equal
@@ -26,6 +26,7 @@ pub unique type Layout {
   key: tasks.Notify,  // Nothing waits on this. It's a value that no other layout has.
   thread_names: List<Text> = [],
   object_names: List<Text> = [],
+  objects: List<Object> = [],
 }
 
 pub fn new_layout() -> Layout uses tasks { Layout { key: tasks.Notify.new() } }
@@ -45,8 +46,10 @@ pub fn Layout.add_object(
 ) -> Object {
   require @has(home)
 
+  object = Object { number: @objects.size, home, policy }
   @object_names.push(name)
-  Object { number: @object_names.size - 1, home, policy }
+  @objects.push(object)
+  object
 }
 
 // Whether the thread came from this layout.
@@ -59,6 +62,8 @@ pub fn Layout.thread_name(self, number: Size) -> Str {
 
   @thread_names[number]
 }
+
+internal fn Layout.object(self, number: Size) -> Object { @objects[number] }
 
 pub fn Layout.object_name(self, object: Object) -> Str {
   require @has(object.home)

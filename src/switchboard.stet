@@ -5,6 +5,7 @@ import ./deadlock { Search, Wait }
 import ./errors { CallError, Chain, Holdup, Reason, Stack, Step }
 import ./lane { Frame, Lane, Message, Outcome, Place, Queued }
 import ./layout { Layout, Object, Thread }
+import ./postbox { Postbox }
 
 // - `absent`: the thread hasn't begun yet, so calls to it wait.
 // - `working`: its own code may begin chains.
@@ -13,27 +14,48 @@ import ./layout { Layout, Object, Thread }
 // - `ended`: calls to it fail.
 type Phase = absent | working | serving | released | ended
 
+// All that two threads both write to, while one chain has the broker to itself. It's boxed to give
+// it a cache line of its own.
+//
+// Nothing can deadlock then, so a call or a reply may lie in the postbox until its receiver looks.
+// Any other move that could depend on it delivers it first.
+data Traffic<Q: Owned + Copy, R: Owned + Copy> {
+  postbox: Postbox<Q, R> = Postbox.new(),
+  chains: u32 = 0,             // How many are in progress.
+  no_reentry_frames: u32 = 0,  // How many calls to `no_reentry` objects are running.
+}
+
 pub type Switchboard<Q: Owned + Copy + Shown, R: Owned + Copy> {
   pub readonly layout: Layout,
   pub readonly lanes: List<Lane<Q, R>>,
   phases: List<Phase>,
-  last_chain: Chain = 0,
+  traffic: Box<Traffic<Q, R>>,
   to_wake: List<Size> = [],    // The threads that may have something new to do.
   suspects: List<Place> = [],  // The callers whose calls may have closed a cycle.
   search: Search = Search.new(),
+  padding: [u64; 7] = [0; 7],  // Each new chain writes `last_chain`, and every move reads the rest.
+  last_chain: Chain = 0,
 }
 
 pub fn Switchboard.new(take layout: Layout) -> Switchboard<Q, R> {
   count = layout.thread_count()
   lanes = List.filled_by(count, thread => Lane<Q, R>.new(thread))
-  Switchboard { layout, lanes, phases: List.filled(count, Phase.absent) }
+  Switchboard {
+    layout,
+    lanes,
+    phases: List.filled(count, Phase.absent),
+    traffic: Box.of(Traffic<Q, R> {}),
+  }
 }
 
 // Makes a call for the thread's top frame. If it has none, the call is from its own code, and
 // begins a chain.
 pub fn Switchboard.send(edit self, thread: Thread, take message: Message<Q>) {
-  home = message.target.home.number
-  caller = @enqueue(thread, message)
+  call = @begin_call(thread, message)
+  if @is_surely_allowed(call.message.target) { return @traffic.postbox.put_call(call) }
+
+  home = call.message.target.home.number
+  caller = @enqueue(call)
   if @phases[home] is :ended {
     @fail_call(caller, :thread_ended)
   } else if @lanes[home].blocker_of(@lanes[home].call_from(caller)) is none {
@@ -52,25 +74,43 @@ pub fn Switchboard.send_failed(
   take message: Message<Q>,
   take reason: Reason,
 ) {
-  caller = @enqueue(thread, message)
-  @fail_call(caller, reason)
+  @fail_call(@enqueue(@begin_call(thread, message)), reason)
 }
 
 // Starts the oldest call that the thread may run now.
-pub fn Switchboard.start_next(edit self, thread: Size) -> Queued<Q>? { @lanes[thread].start_next() }
+pub fn Switchboard.start_next(edit self, thread: Size) -> Queued<Q>? {
+  if @traffic.postbox.has_post_for(thread) { @deliver() }
+  call = try @lanes[thread].start_next()
+  if call.message.target.policy is :no_reentry { @traffic.no_reentry_frames += 1 }
+  call
+}
 
 // Ends the call that the thread started last, and gives its outcome to the caller.
 pub fn Switchboard.finish(edit self, thread: Size, take outcome: Outcome<R>) {
-  if @lanes[thread].pop() is some(caller) { @settle(caller, outcome) }
+  @deliver()
+  caller = @pop(thread) else return
+  if @traffic.chains == 1 {
+    @traffic.postbox.put_reply(thread, caller, outcome)
+  } else {
+    @settle(caller, outcome)
+  }
 }
 
 // Takes the outcome of the top frame's call, if it has come.
 pub fn Switchboard.take_outcome(edit self, thread: Size) -> Outcome<R>? {
-  @lanes[thread].take_outcome()
+  if @traffic.postbox.has_post_for(thread) { @deliver() }
+  outcome = try @lanes[thread].take_outcome()
+  if @lanes[thread].frames.is_empty() { @traffic.chains -= 1 }
+  outcome
+}
+
+pub fn Switchboard.queued_count(self, thread: Size) -> Size {
+  @lanes[thread].inbox.size + Int(@traffic.postbox.has_call_for(thread))
 }
 
 // Fails the top frame's call, unless its outcome has already come.
 pub fn Switchboard.give_up(edit self, thread: Size, take reason: Reason) {
+  @deliver()
   @catch_up()
   @fail_call(@top(thread), reason)
   @break_deadlocks()
@@ -85,6 +125,7 @@ pub fn Switchboard.begin_thread(edit self, thread: Size) -> Bool {
 
 // Fails the calls that the thread was running, those that are queued for it, and all later ones.
 pub fn Switchboard.end_thread(edit self, thread: Size) {
+  @deliver()
   @catch_up()
   @phases[thread] = :ended
   for caller in @lanes[thread].inbox.map(call => call.caller) { @fail_call(caller, :thread_ended) }
@@ -99,7 +140,7 @@ pub fn Switchboard.end_thread(edit self, thread: Size) {
       CallError { reason: :thread_ended, stack: Frozen.of(@stack_from(top)), had_started: true }
     })
 
-    @finish(thread, :failed(Box.of(error)))
+    if @pop(thread) is some(caller) { @settle(caller, :failed(Box.of(error))) }
   }
 
   @suspects.retain(suspect => suspect.thread != thread)
@@ -114,8 +155,7 @@ pub fn Switchboard.is_released(self, thread: Size) -> Bool { @phases[thread] is 
 
 // Releases all the serving threads if no call is in progress, and no thread is left to make one.
 pub fn Switchboard.release_if_quiet(edit self) {
-  if not @phases.all(phase => phase is :serving | :ended) { return }
-  if not @lanes.all(each => each.frames.is_empty()) { return }
+  if @traffic.chains > 0 or not @phases.all(phase => phase is :serving | :ended) { return }
 
   for thread, edit phase in @phases {
     if phase is :serving {
@@ -126,27 +166,62 @@ pub fn Switchboard.release_if_quiet(edit self) {
 }
 
 // Returns a thread that should be woken, if any is left since the last move.
-pub fn Switchboard.next_to_wake(edit self) -> Size? { @to_wake.pop() }
+pub fn Switchboard.next_to_wake(edit self) -> Size? {
+  @traffic.postbox.next_to_wake() else @to_wake.pop()
+}
 
 // Returns the steps that led to the call that the thread is running.
 pub fn Switchboard.stack(self, thread: Size) -> Stack { @stack_from(@top(thread)) }
 
-// Queues a call, and returns the frame that's now waiting for it.
-fn Switchboard.enqueue(edit self, thread: Thread, take message: Message<Q>) -> Place {
+// Has the thread's top frame wait for a call, which is returned for passing on.
+fn Switchboard.begin_call(edit self, thread: Thread, take message: Message<Q>) -> Queued<Q> {
+  @deliver()
   if @lanes[thread.number].frames.is_empty() {
     chain = @new_chain()
     @lanes[thread.number].begin_chain(chain, thread.policy)
   }
 
   caller = @top(thread.number)
-  home = message.target.home.number
-  call = Queued { message, chain: @frame(caller).chain, caller }
-  @lanes[caller.thread].mark_queued(caller.level, home)
+  @lanes[caller.thread].mark_queued(caller.level, message.target.home.number)
+  Queued { message, chain: @frame(caller).chain, caller }
+}
+
+// Whether a new call to the object can be known to run, without a look at its thread's lane.
+fn Switchboard.is_surely_allowed(self, target: Object) -> Bool {
+  @traffic.chains == 1
+    and (target.policy is not :no_reentry or @traffic.no_reentry_frames == 0)
+    and @phases[target.home.number] is not :ended
+}
+
+// Queues a call, and returns the frame that's waiting for it.
+fn Switchboard.enqueue(edit self, take call: Queued<Q>) -> Place {
+  (caller, home) = (call.caller, call.message.target.home.number)
   @lanes[home].enqueue(call)
   caller
 }
 
+// Empties the postbox into its receiver's lane.
+inline fn Switchboard.deliver(edit self) {
+  if @traffic.postbox.is_empty() { return }
+  if @traffic.postbox.next_to_wake() is some(thread) { @to_wake.push(thread) }
+  match take @traffic.postbox.take_post(@layout) {
+    some(:call(call)) => _ = @enqueue(call)
+    some(:reply(caller, outcome)) => @lanes[caller.thread].settle(caller.level, outcome)
+    none => {}
+  }
+}
+
+// Removes the thread's top frame, and returns the frame that's waiting for its reply. If none is,
+// that ends a chain.
+fn Switchboard.pop(edit self, thread: Size) -> Place? {
+  if @frame(@top(thread)).message?.target.policy == :no_reentry { @traffic.no_reentry_frames -= 1 }
+  caller = @lanes[thread].pop()
+  if caller is none { @traffic.chains -= 1 }
+  caller
+}
+
 fn Switchboard.new_chain(edit self) -> Chain {
+  @traffic.chains += 1
   @last_chain += 1
   @last_chain
 }
@@ -181,7 +256,6 @@ fn Switchboard.may_be_waited_for(self, top: Place) -> Bool {
   @frame(top).message is not none or not @lanes[top.thread].inbox.is_empty()
 }
 
-// Every reply and error is delivered through here.
 fn Switchboard.settle(edit self, caller: Place, take outcome: Outcome<R>) {
   @lanes[caller.thread].settle(caller.level, outcome)
   @to_wake.push(caller.thread)

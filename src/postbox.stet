@@ -1,0 +1,76 @@
+// Holds one call or reply on its way to another thread.
+//
+// Most of a hand-off's time goes on moving cache lines between processors. If the sender leaves its
+// message here, and the receiver files it in its own lane, only this has to move. So its numbers
+// are narrow, to fit it in one line along with a request of 16 bytes.
+
+import ./errors { Chain }
+import ./lane { Message, Outcome, Place, Queued }
+import ./layout { Layout }
+
+pub type Post<Q, R> = call(Queued<Q>) | reply(Place, Outcome<R>)
+
+type Contents<Q, R> = nothing | request(Q) | outcome(Outcome<R>)
+
+pub type Postbox<Q: Owned + Copy, R: Owned + Copy> {
+  contents: Contents<Q, R> = :nothing,
+  chain: Chain = 0,
+  object: u32 = 0,
+  sender: u32 = 0,
+  receiver: u32 = 0,
+  caller_level: u32 = 0,
+  needs_wake: Bool = false,
+}
+
+pub fn Postbox.new() -> Postbox<Q, R> { Postbox {} }
+
+pub fn Postbox.is_empty(self) -> Bool { @contents is :nothing }
+
+pub fn Postbox.has_post_for(self, thread: Size) -> Bool { @receiver == thread and not @is_empty() }
+
+pub fn Postbox.has_call_for(self, thread: Size) -> Bool {
+  @receiver == thread and @contents is :request(_)
+}
+
+pub fn Postbox.put_call(edit self, take call: Queued<Q>) {
+  require @is_empty()
+
+  @address(call.caller.thread, call.message.target.home.number, call.caller.level)
+  @chain = call.chain
+  @object = u32(call.message.target.number)
+  @contents = :request(take call.message.request)
+}
+
+pub fn Postbox.put_reply(edit self, sender: Size, caller: Place, take outcome: Outcome<R>) {
+  require @is_empty()
+
+  @address(sender, caller.thread, caller.level)
+  @contents = :outcome(outcome)
+}
+
+fn Postbox.address(edit self, sender: Size, receiver: Size, caller_level: Size) {
+  @sender = u32(sender)
+  @receiver = u32(receiver)
+  @caller_level = u32(caller_level)
+  @needs_wake = true
+}
+
+// Returns the latest post's receiver, once.
+pub fn Postbox.next_to_wake(edit self) -> Size? {
+  if not @needs_wake { return none }
+  @needs_wake = false
+  Size(@receiver)
+}
+
+// Takes out what's here. `layout` is the one that a call's object came from.
+pub fn Postbox.take_post(edit self, layout: Layout) -> Post<Q, R>? {
+  match take replace(edit @contents, :nothing) {
+    :nothing => none
+    :request(request) => Post.call(Queued {
+      message: Message { target: layout.object(@object), request },
+      chain: @chain,
+      caller: Place { thread: @sender, level: @caller_level },
+    })
+    :outcome(outcome) => Post.reply(Place { thread: @receiver, level: @caller_level }, outcome)
+  }
+}
