@@ -8,6 +8,7 @@ pub module
 part src/exchange
 
 import tasks
+import ./src/backoff { Backoff }
 import ./src/errors
 import ./src/lane { Message, Outcome, Queued }
 import ./src/layout as layouts
@@ -76,17 +77,34 @@ pub fn enter<Q: Owned + Copy + Shown, R: Owned + Copy, E: Copy>(
 
 // Lets a thread's own code make calls and serve them. Objects get a `Call` instead, so they can't
 // serve in the middle of their work.
-pub unique type Home<Q: Owned + Copy + Shown, R: Owned + Copy> { line: Line<Q, R> }
+pub unique type Home<Q: Owned + Copy + Shown, R: Owned + Copy> {
+  line: Line<Q, R>,
+  backoff: Backoff = Backoff.new(),
+}
 
 // Calls `target` in a new chain, and returns its reply. `resident` answers the calls that are let
-// through meanwhile. To limit the wait, use `tasks.limit_waits`.
+// through meanwhile. To limit the wait, use `tasks.limit_waits`. If a thread with no objects keeps
+// losing deadlocks, their errors come up to 4 ms late.
 pub fn Home.ask<Q, R, S: Resident<Q, R>>(
   edit self,
   edit resident: S,
   target: Object,
   take request: Q,
 ) -> R fails CallError uses Calls, tasks {
-  @line.ask(edit resident, Message { target, request })
+  reply = @line.ask(edit resident, Message { target, request }) catch error {
+    if error.reason is :deadlock(_) and @backoff.note_deadlock() { @pause() }
+    fail error
+  }
+
+  @backoff.note_reply()
+  reply
+}
+
+// The chain has ended by now, so the thread is in nobody's way.
+fn Home.pause(self) {
+  duration = Calls<Q, R>.begin_pause(@line.thread) else return
+  _ = tasks.sleep(duration)
+  Calls<Q, R>.end_pause()
 }
 
 // Answers calls until no more can come, because every thread has ended or is idle in `serve` too.
@@ -192,22 +210,32 @@ table reason_for(why: tasks.CancelReason) -> Reason {
   :disconnected or :shutdown or :by_sibling => :canceled
 }
 
-// Runs the event's call, or sleeps if it has none, and returns the next event.
+// Runs the event's call, or waits if it has none, and returns the next event.
 fn Line.advance<Q, R, S: Resident<Q, R>>(
   edit self,
   edit resident: S,
   take event: Event<Q, R>,
 ) -> Event<Q, R> fails tasks.CancelReason {
-  if take event is :run(queued) {
-    outcome = @run(edit resident, queued)
-
-    // A thread that's never idle has to notice a cancel too.
-    if tasks.may_wait() { return Calls<Q, R>.finish_and_poll(@thread, outcome).begin() }
-    Calls<Q, R>.finish(@thread, outcome)
-  } else if @spinner.wait(@bell) is :woke {
-    return Calls<Q, R>.poll(@thread).begin()
+  end = match take event {
+    :run(queued) => return @run_and_poll(edit resident, queued)
+    :spin => @spinner.wait(@bell)
+    else => @bell.wait()
   }
 
+  if end is not :woke { fail why_interrupted() }
+  Calls<Q, R>.poll(@thread).begin()
+}
+
+fn Line.run_and_poll<Q, R, S: Resident<Q, R>>(
+  edit self,
+  edit resident: S,
+  take queued: Queued<Q>,
+) -> Event<Q, R> fails tasks.CancelReason {
+  outcome = @run(edit resident, queued)
+
+  // A thread that's never idle has to notice a cancel too.
+  if tasks.may_wait() { return Calls<Q, R>.finish_and_poll(@thread, outcome).begin() }
+  Calls<Q, R>.finish(@thread, outcome)
   fail why_interrupted()
 }
 

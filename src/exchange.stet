@@ -2,8 +2,8 @@
 
 part of broker
 
-// What a thread should do next.
-type Event<Q, R> = run(Queued<Q>) | settled(Outcome<R>) | released | sleep
+// What a thread should do next. With `spin` or `sleep`, that's to wait for its bell.
+type Event<Q, R> = run(Queued<Q>) | settled(Outcome<R>) | released | spin | sleep
 
 // An event, and the bell of a thread that has to be woken first. Ringing that under the lock would
 // only have the woken thread queue for the lock.
@@ -23,6 +23,10 @@ pub port Calls<Q: Owned + Copy + Shown, R: Owned + Copy> {
   internal begin_serving(thread: Thread)
   internal end_serving(thread: Thread)
 
+  // Returns how long the thread should pause, or none if it has objects, which others may need.
+  internal begin_pause(thread: Thread) -> Duration?
+  internal end_pause()
+
   // Each of these also returns the next turn, to save taking the lock again.
   internal send(thread: Thread, take message: Message<Q>) -> Turn<Q, R>
   internal send_failed(thread: Thread, take message: Message<Q>, take reason: Reason) -> Turn<Q, R>
@@ -37,13 +41,14 @@ pub port Calls<Q: Owned + Copy + Shown, R: Owned + Copy> {
 
 // Carries requests of type `Q`, and replies of type `R`, between the threads of one layout.
 pub locked type Broker<Q: Owned + Copy + Shown, R: Owned + Copy> {
-  board: Switchboard<Q, R>,
   bells: List<tasks.Notify>,
+  board: Switchboard<Q, R>,
+  pausing: Size = 0,
 }
 
 pub fn Broker.new(take layout: Layout) -> Broker<Q, R> uses tasks {
   bells = List.filled_by(layout.thread_count(), _ => tasks.Notify.new())
-  Broker { board: Switchboard.new(layout), bells }
+  Broker { bells, board: Switchboard.new(layout) }
 }
 
 pub Broker<Q, R> is Calls<Q, R> {
@@ -64,6 +69,14 @@ pub Broker<Q, R> is Calls<Q, R> {
   fn begin_serving(edit self, thread: Thread) { @board.begin_serving(@number_of(thread)) }
 
   fn end_serving(edit self, thread: Thread) { @board.end_serving(@number_of(thread)) }
+
+  fn begin_pause(edit self, thread: Thread) -> Duration? {
+    if @board.has_objects[@number_of(thread)] { return none }
+    @pausing += 1
+    backoff.pause(@pausing)
+  }
+
+  fn end_pause(edit self) { @pausing -= 1 }
 
   fn send(edit self, thread: Thread, take message: Message<Q>) -> Turn<Q, R> uses tasks {
     number = @number_of(thread)
@@ -120,7 +133,10 @@ fn Broker.next_turn(edit self, thread: Size) -> Turn<Q, R> {
 fn Broker.next_event(edit self, thread: Size) -> Event<Q, R> {
   if @board.is_released(thread) { return :released }
   if take @board.take_outcome(thread) is some(outcome) { return :settled(outcome) }
-  :run(@board.start_next(thread) else return :sleep)
+  if take @board.start_next(thread) is some(call) { return :run(call) }
+
+  // There may be many callers like this, and their spinning would keep the objects off the cores.
+  if @board.is_one_of_several_callers(thread) { :sleep } else { :spin }
 }
 
 fn Broker.wake_threads(edit self) {

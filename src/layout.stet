@@ -65,6 +65,13 @@ pub fn Layout.thread_name(self, number: Size) -> Str {
 
 internal fn Layout.object(self, number: Size) -> Object { @objects[number] }
 
+// Returns, for each thread, whether any object lives on it.
+internal fn Layout.which_have_objects(self) -> List<Bool> {
+  var has_objects = List.filled(@thread_count(), false)
+  for object in @objects { has_objects[object.home.number] = true }
+  has_objects
+}
+
 pub fn Layout.object_name(self, object: Object) -> Str {
   require @has(object.home)
 

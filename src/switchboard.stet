@@ -28,6 +28,7 @@ data Traffic<Q: Owned + Copy, R: Owned + Copy> {
 pub type Switchboard<Q: Owned + Copy + Shown, R: Owned + Copy> {
   pub readonly layout: Layout,
   pub readonly lanes: List<Lane<Q, R>>,
+  pub readonly has_objects: List<Bool>,
   phases: List<Phase>,
   traffic: Box<Traffic<Q, R>>,
   to_wake: List<Size> = [],    // The threads that may have something new to do.
@@ -40,9 +41,11 @@ pub type Switchboard<Q: Owned + Copy + Shown, R: Owned + Copy> {
 pub fn Switchboard.new(take layout: Layout) -> Switchboard<Q, R> {
   count = layout.thread_count()
   lanes = List.filled_by(count, thread => Lane<Q, R>.new(thread))
+  has_objects = layout.which_have_objects()
   Switchboard {
     layout,
     lanes,
+    has_objects,
     phases: List.filled(count, Phase.absent),
     traffic: Box.of(Traffic<Q, R> {}),
   }
@@ -102,6 +105,11 @@ pub fn Switchboard.take_outcome(edit self, thread: Size) -> Outcome<R>? {
   outcome = try @lanes[thread].take_outcome()
   if @lanes[thread].frames.is_empty() { @traffic.chains -= 1 }
   outcome
+}
+
+// Whether the thread's own code is waiting for a call, and other chains are in progress too.
+pub fn Switchboard.is_one_of_several_callers(self, thread: Size) -> Bool {
+  @traffic.chains > 1 and @lanes[thread].frames.first() is some(frame) and frame.message is none
 }
 
 pub fn Switchboard.queued_count(self, thread: Size) -> Size {
