@@ -15,6 +15,8 @@ import ./src/layout as layouts
 import ./src/spinner { Spinner }
 import ./src/switchboard { Switchboard }
 
+const most_looks = 3
+
 pub type Layout = layouts.Layout
 pub type Thread = layouts.Thread
 pub type Object = layouts.Object
@@ -218,11 +220,27 @@ fn Line.advance<Q, R, S: Resident<Q, R>>(
 ) -> Event<Q, R> fails tasks.CancelReason {
   end = match take event {
     :run(queued) => return @run_and_poll(edit resident, queued)
+    :look => return @look()
     :spin => @spinner.wait(@bell)
     else => @bell.wait()
   }
 
   if end is not :woke { fail why_interrupted() }
+  Calls<Q, R>.poll(@thread).begin()
+}
+
+// Looks for the answer in a rally, which comes too soon to be worth waiting for a bell.
+fn Line.look(edit self) -> Event<Q, R> fails tasks.CancelReason {
+  // A rally has no other waits, at which a cancel could arrive or another task could run.
+  if not tasks.may_wait() { fail why_interrupted() }
+
+  for _ in 1..most_looks {
+    @spinner.idle_for_one_turn()
+    event = Calls<Q, R>.look(@thread).begin()
+    if event is not :look { return event }
+  }
+
+  @spinner.idle_for_one_turn()
   Calls<Q, R>.poll(@thread).begin()
 }
 

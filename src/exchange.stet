@@ -2,8 +2,9 @@
 
 part of broker
 
-// What a thread should do next. With `spin` or `sleep`, that's to wait for its bell.
-type Event<Q, R> = run(Queued<Q>) | settled(Outcome<R>) | released | spin | sleep
+// What a thread should do next. With `spin` or `sleep`, that's to wait for its bell. With
+// `look`, the bell may not ring, so it has to ask again in a moment.
+type Event<Q, R> = run(Queued<Q>) | settled(Outcome<R>) | released | look | spin | sleep
 
 // An event, and the bell of a thread that has to be woken first. Ringing that under the lock would
 // only have the woken thread queue for the lock.
@@ -35,6 +36,7 @@ pub port Calls<Q: Owned + Copy + Shown, R: Owned + Copy> {
 
   internal finish(thread: Thread, take outcome: Outcome<R>)
   internal poll(thread: Thread) -> Turn<Q, R>
+  internal look(thread: Thread) -> Turn<Q, R>  // Unlike `poll`, this may say to look again.
   internal queued_count(thread: Thread) -> Size
   internal stack(thread: Thread) -> Stack
 }
@@ -81,7 +83,7 @@ pub Broker<Q, R> is Calls<Q, R> {
   fn send(edit self, thread: Thread, take message: Message<Q>) -> Turn<Q, R> uses tasks {
     number = @number_of(thread)
     @board.send(thread, message)
-    @next_turn(number)
+    @next_turn(number, may_look: true)
   }
 
   fn send_failed(
@@ -102,7 +104,7 @@ pub Broker<Q, R> is Calls<Q, R> {
 
   fn finish_and_poll(edit self, thread: Thread, take outcome: Outcome<R>) -> Turn<Q, R> uses tasks {
     @board.finish(@number_of(thread), outcome)
-    @next_turn(@number_of(thread))
+    @next_turn(@number_of(thread), may_look: true)
   }
 
   fn finish(edit self, thread: Thread, take outcome: Outcome<R>) uses tasks {
@@ -111,6 +113,10 @@ pub Broker<Q, R> is Calls<Q, R> {
   }
 
   fn poll(edit self, thread: Thread) -> Turn<Q, R> uses tasks { @next_turn(@number_of(thread)) }
+
+  fn look(edit self, thread: Thread) -> Turn<Q, R> uses tasks {
+    @next_turn(@number_of(thread), may_look: true)
+  }
 
   fn queued_count(self, thread: Thread) -> Size { @board.queued_count(@number_of(thread)) }
 
@@ -123,17 +129,20 @@ fn Broker.number_of(self, thread: Thread) -> Size {
   thread.number
 }
 
-fn Broker.next_turn(edit self, thread: Size) -> Turn<Q, R> {
+fn Broker.next_turn(edit self, thread: Size, may_look: Bool = false) -> Turn<Q, R> {
   var bell: tasks.Notify? = none
   if @board.next_to_wake() is some(other) and other != thread { bell = @bells[other] }
   @wake_threads()
-  Turn { event: @next_event(thread), bell }
+  Turn { event: @next_event(thread, may_look), bell }
 }
 
-fn Broker.next_event(edit self, thread: Size) -> Event<Q, R> {
+fn Broker.next_event(edit self, thread: Size, may_look: Bool) -> Event<Q, R> {
   if @board.is_released(thread) { return :released }
   if take @board.take_outcome(thread) is some(outcome) { return :settled(outcome) }
   if take @board.start_next(thread) is some(call) { return :run(call) }
+
+  if may_look and @board.start_looking(thread) { return :look }
+  @board.stop_looking(thread)
 
   // There may be many callers like this, and their spinning would keep the objects off the cores.
   if @board.is_one_of_several_callers(thread) { :sleep } else { :spin }

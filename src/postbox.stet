@@ -3,10 +3,15 @@
 // Most of a hand-off's time goes on moving cache lines between processors. If the sender leaves its
 // message here, and the receiver files it in its own lane, only this has to move. So its numbers
 // are narrow, to fit it in one line along with a request of 16 bytes.
+//
+// When two threads have passed posts back and forth for a while, they're in a *rally*. The sender
+// may then promise to look for the answer by itself, which is quicker than being woken.
 
 import ./errors { Chain }
 import ./lane { Message, Outcome, Place, Queued }
 import ./layout { Layout }
+
+const rally_size = 16
 
 pub type Post<Q, R> = call(Queued<Q>) | reply(Place, Outcome<R>)
 
@@ -20,6 +25,8 @@ pub type Postbox<Q: Owned + Copy, R: Owned + Copy> {
   receiver: u32 = 0,
   caller_level: u32 = 0,
   needs_wake: Bool = false,
+  returns: u8 = 0,  // How many posts in a row went back to the last sender, up to `rally_size`.
+  sender_will_look: Bool = false,
 }
 
 pub fn Postbox.new() -> Postbox<Q, R> { Postbox {} }
@@ -49,10 +56,28 @@ pub fn Postbox.put_reply(edit self, sender: Size, caller: Place, take outcome: O
 }
 
 fn Postbox.address(edit self, sender: Size, receiver: Size, caller_level: Size) {
+  is_return = receiver == @sender and sender == @receiver and sender != receiver
+  @returns = if is_return { min(@returns + 1, rally_size) } else { 0 }
+  @needs_wake = not (is_return and @sender_will_look)
+  @sender_will_look = false
   @sender = u32(sender)
   @receiver = u32(receiver)
   @caller_level = u32(caller_level)
-  @needs_wake = true
+}
+
+// Returns whether the thread sent the latest post of a rally. If so, it isn't woken for the answer
+// until it calls `stop_looking`.
+pub fn Postbox.start_looking(edit self, thread: Size) -> Bool {
+  if @sender != thread or @returns < rally_size { return false }
+  @sender_will_look = true
+  true
+}
+
+// A thread has to call this before it sleeps. If its answer hadn't come, the rally is over.
+pub fn Postbox.stop_looking(edit self, thread: Size) {
+  if @sender != thread or not @sender_will_look { return }
+  @sender_will_look = false
+  @returns = 0
 }
 
 // Returns the latest post's receiver, once.

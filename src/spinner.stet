@@ -16,6 +16,10 @@ const sleep_allowance = 4  // What each sleep puts aside, for trying to spin aga
 // outlasts that.
 const most_credit = 300_000
 
+// This takes about 0.6 us. A look that comes sooner is likely to find the lock still held by the
+// thread that's answering, and waiting for a lock takes longer than that.
+const steps_per_turn = 440
+
 // One thread's account of the time that spinning has saved it, which is all that it may waste. When
 // that runs out, as it does on a single core, the thread sleeps until it has saved up its `stake`.
 pub type Spinner {
@@ -23,6 +27,7 @@ pub type Spinner {
   stake: Int = sleep_cost,
   is_saving: Bool = true,
   has_just_failed: Bool = false,
+  scratch: u64 = 1,
 }
 
 pub fn Spinner.new() -> Spinner { Spinner {} }
@@ -47,6 +52,14 @@ pub fn Spinner.wait(edit self, bell: tasks.Notify) -> WaitEnd uses tasks {
 
   if end is :woke and spins < limit { @succeed(spins) } else { @waste(spins) }
   end
+}
+
+// Lets the time pass in which another thread can answer a call, and touches no shared memory.
+pub fn Spinner.idle_for_one_turn(edit self) {
+  // Each step needs the one before it, so they can't be skipped or overlapped.
+  var noise = @scratch
+  for _ in 0..steps_per_turn { noise = noise *% noise +% 1 }
+  @scratch = noise
 }
 
 // Returns the most spins that the next wait may take, which is 0 if it should sleep.

@@ -107,6 +107,14 @@ pub fn Switchboard.take_outcome(edit self, thread: Size) -> Outcome<R>? {
   outcome
 }
 
+// Returns true if the thread should soon look for work again, since it may not be woken.
+pub fn Switchboard.start_looking(edit self, thread: Size) -> Bool {
+  @traffic.postbox.start_looking(thread)
+}
+
+// Makes sure that the thread is woken for any new work.
+pub fn Switchboard.stop_looking(edit self, thread: Size) { @traffic.postbox.stop_looking(thread) }
+
 // Whether the thread's own code is waiting for a call, and other chains are in progress too.
 pub fn Switchboard.is_one_of_several_callers(self, thread: Size) -> Bool {
   @traffic.chains > 1 and @lanes[thread].frames.first() is some(frame) and frame.message is none

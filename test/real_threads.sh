@@ -13,3 +13,6 @@ test "$(grep -c ' ns$' "$folder/times")" = 7
 stet build bench/studio.stet -o "$folder/studio"
 timeout 120 "$folder/studio" 8000 > "$folder/times"
 test "$(grep -c ' ms$' "$folder/times")" = 4
+
+stet build tests/rallies/main.stet -o "$folder/rallies"
+timeout 120 "$folder/rallies"

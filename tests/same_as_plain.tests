@@ -21,6 +21,7 @@ type Twins {
   is_asleep: List<Bool>,
   moves: Int = 0,
   errors: Int = 0,
+  looks: Int = 0,
 }
 
 // Thread `n` has the policy `policies[n]`, and so does each object `n`, `n + threads` and so on.
@@ -73,7 +74,9 @@ fn Twins.send(edit self, thread: Size, object: Size, is_late: Bool = false) {
     @plain.send(plain_from.home, plain_message)
   }
 
+  @looks += Int(@fast.start_looking(thread))
   @stacks[thread].push(:waiting)
+  @is_asleep[thread] = false
   @end_move()
 }
 
@@ -81,6 +84,7 @@ fn Twins.finish(edit self, thread: Size) {
   expect @fast.stack(thread) == @plain.stack(thread)
   @fast.finish(thread, :replied(@moves))
   @plain.finish(thread, :replied(@moves))
+  @looks += Int(@fast.start_looking(thread))
   _ = @stacks[thread].pop()
   @end_move()
 }
@@ -119,6 +123,7 @@ fn Twins.poll(edit self, thread: Size) {
   expect @fast.queued_count(thread) == @plain.lanes[thread].inbox.size
   has_work = @leave_serving(thread) or @collect(thread) or @start(thread)
   expect not (has_work and @is_asleep[thread])
+  if not has_work { @fast.stop_looking(thread) }
   @is_asleep[thread] = not has_work
   @end_move()
 }
@@ -171,10 +176,7 @@ fn Twins.move_at_random(edit self, edit rng: random.Rng, eagerness: Int) {
     :answering if roll < 55 => @finish(thread)
     :own_code if roll == 99 => @serve(thread)
     :own_code if roll >= eagerness => @poll(thread)
-    :own_code | :answering => {
-      @is_asleep[thread] = false
-      @send(thread, object, is_late: rng.below(40) == 0)
-    }
+    :own_code | :answering => @send(thread, object, is_late: rng.below(40) == 0)
   }
 }
 
@@ -192,6 +194,29 @@ test "the switchboard agrees with its plain version on random moves" (seed: u64)
 
 test "it agrees in hundreds of fixed games, which reach many errors" {
   expect List.filled_by(300, seed => play(u64(seed)).errors).sum() > 3000
+}
+
+// Threads 0 and 1 mostly take turns, and now and then any thread makes any move.
+fn play_rally(seed: u64) -> Twins {
+  var rng = random.new(seed)
+  var twins = Twins.new(3, List.filled_by(3, _ => Policy.all[rng.below(2)]))
+  for step in 0..600 {
+    if rng.below(40) == 0 { twins.move_at_random(edit rng, 30) }
+    thread = if rng.below(50) == 0 { rng.below(3) } else { step % 2 }
+    if twins.doing(thread) is not :answering | :ended { twins.poll(thread) }
+    match twins.doing(thread) {
+      :own_code if thread == 0 => twins.send(0, 1)
+      :answering if thread < 2 and rng.below(4) == 0 => twins.send(thread, 1 - thread)
+      :answering => twins.finish(thread)
+      else => {}
+    }
+  }
+
+  twins
+}
+
+test "it agrees in rallies, and wakes a thread that has stopped looking" {
+  expect List.filled_by(100, seed => play_rally(u64(seed)).looks).sum() > 10_000
 }
 
 const renderer = 0
