@@ -271,7 +271,7 @@ fn Line.run<Q, R, S: Resident<Q, R>>(
 ) -> Outcome<R> {
   var call = Call { line: self, target: queued.message.target, chain: queued.chain }
   outcome = Outcome<R>.replied(resident.answer(edit call, queued.message.request)) catch error {
-    :failed(Box.of(CallError { ..error, had_started: true }))
+    :failed(Frozen.of(CallError { ..error, had_started: true }))
   }
 
   @spinner = call.line.spinner

@@ -12,8 +12,9 @@ pub data Message<Q> { target: Object, request: Q }
 // A call that hasn't started.
 pub data Queued<Q> { message: Message<Q>, chain: Chain, caller: Place }
 
-// The error is boxed to keep frames small, since their memory passes between processors.
-pub type Outcome<R> = replied(R) | failed(Box<CallError>)
+// The error is frozen to keep frames small, and so that it isn't copied on its way through the
+// lock.
+pub type Outcome<R> = replied(R) | failed(Frozen<CallError>)
 
 // A reply slot, which follows a call from the thread that it's queued for, to the frame that runs
 // it, to its outcome. Calls block, so a frame needs just one slot, and uses it for all of them.

@@ -31,8 +31,9 @@ pub type Switchboard<Q: Owned + Copy + Shown, R: Owned + Copy> {
   pub readonly has_objects: List<Bool>,
   phases: List<Phase>,
   traffic: Box<Traffic<Q, R>>,
-  to_wake: List<Size> = [],    // The threads that may have something new to do.
-  suspects: List<Place> = [],  // The callers whose calls may have closed a cycle.
+  to_wake: List<Size> = [],               // The threads that may have something new to do.
+  suspects: List<Place> = [],             // The callers whose calls may have closed a cycle.
+  last_errors: List<Frozen<CallError>?>,  // For each thread. See `keep_if_error`.
   search: Search = Search.new(),
   padding: [u64; 7] = [0; 7],  // Each new chain writes `last_chain`, and every move reads the rest.
   last_chain: Chain = 0,
@@ -46,6 +47,7 @@ pub fn Switchboard.new(take layout: Layout) -> Switchboard<Q, R> {
     layout,
     lanes,
     has_objects,
+    last_errors: List.filled(count, none),
     phases: List.filled(count, Phase.absent),
     traffic: Box.of(Traffic<Q, R> {}),
   }
@@ -92,6 +94,7 @@ pub fn Switchboard.start_next(edit self, thread: Size) -> Queued<Q>? {
 pub fn Switchboard.finish(edit self, thread: Size, take outcome: Outcome<R>) {
   @deliver()
   caller = @pop(thread) else return
+  @keep_if_error(caller.thread, outcome)
   if @traffic.chains == 1 {
     @traffic.postbox.put_reply(thread, caller, outcome)
   } else {
@@ -156,7 +159,7 @@ pub fn Switchboard.end_thread(edit self, thread: Size) {
       CallError { reason: :thread_ended, stack: Frozen.of(@stack_from(top)), had_started: true }
     })
 
-    if @pop(thread) is some(caller) { @settle(caller, :failed(Box.of(error))) }
+    if @pop(thread) is some(caller) { @settle(caller, :failed(Frozen.of(error))) }
   }
 
   @suspects.retain(suspect => suspect.thread != thread)
@@ -277,14 +280,23 @@ fn Switchboard.settle(edit self, caller: Place, take outcome: Outcome<R>) {
   @to_wake.push(caller.thread)
 }
 
+// Keeps an error until the next one for the same thread, so that it's freed by a thread that makes
+// errors. A thread that only receives them would fill its allocator's cache with blocks that it
+// never uses, which came to 0.3 MB for each busy feed.
+fn Switchboard.keep_if_error(edit self, receiver: Size, outcome: Outcome<R>) {
+  if outcome is :failed(error) { @last_errors[receiver] = error }
+}
+
 // Fails the call that the frame is waiting for, if there is one.
 fn Switchboard.fail_call(edit self, caller: Place, take reason: Reason) {
   if not @frame(caller).is_waiting() { return }
 
   had_started = @frame(caller).slot is :running(_)
   error = CallError { reason, stack: @stack_of_call(caller), had_started }
+  outcome = Outcome<R>.failed(Frozen.of(error))
   @drop_call(caller)
-  @settle(caller, :failed(Box.of(error)))
+  @keep_if_error(caller.thread, outcome)
+  @settle(caller, outcome)
 }
 
 // Makes sure that the frame's call never replies. A queued call is withdrawn. One that has started
