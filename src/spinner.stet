@@ -8,8 +8,8 @@
 
 import tasks { WaitEnd }
 
-const longest_spin = 2_000
-const sleep_cost = 200     // What a spin saves, if the wake comes.
+const longest_spin = 800
+const sleep_cost = 200     // What a spin is taken to save, if the wake comes.
 const sleep_allowance = 4  // What each sleep puts aside, for trying to spin again.
 
 // The system takes a few of its ticks to move two spinning threads off one processor, and this
@@ -75,8 +75,9 @@ fn Spinner.next_limit(edit self) -> Int {
 }
 
 fn Spinner.succeed(edit self, spins: Int) {
-  // A wake that had already come would have spared it the sleep anyway.
-  if spins > 2 { @book(sleep_cost - spins) }
+  // A wake that had already come would have spared it the sleep anyway. A slow one earns as much as
+  // a quick one, since it's often from a thread that would be quick if it were spinning too.
+  if spins > 2 { @book(sleep_cost) }
 }
 
 fn Spinner.waste(edit self, spins: Int) {

@@ -25,6 +25,12 @@ test "a thread whose wakes come quickly spins for them, even after a long wait" 
   expect spinner.play_many(1000, 20) == 1000 * 20
 }
 
+test "a thread keeps spinning while the others are still slow to wake" {
+  var spinner = Spinner.new()
+  _ = spinner.play_many(1000, 20)
+  expect spinner.play_many(10_000, 700) == 10_000 * 700
+}
+
 test "a thread that never gains by spinning wastes no more than its allowance" {
   var spinner = Spinner.new(), spins = 0
   for _ in 0..50_000 { spins += spinner.play(1_000_000) + spinner.play(0) }
