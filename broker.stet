@@ -7,6 +7,7 @@ pub module
 
 part src/exchange
 
+import hint
 import tasks
 import ./src/backoff { Backoff }
 import ./src/errors
@@ -177,6 +178,9 @@ pub fn Call.refusal(self, message: Str) -> CallError uses Calls {
 }
 
 // One thread's connection to the broker.
+//
+// `ask`, `advance` and `run` are on the stack once for each callback in a chain. The other steps
+// say `no_inline`, so that their locals aren't.
 type Line<Q: Owned + Copy + Shown, R: Owned + Copy> {
   thread: Thread,
   bell: tasks.Notify,
@@ -185,22 +189,29 @@ type Line<Q: Owned + Copy + Shown, R: Owned + Copy> {
 
 fn Line.ask<Q, R, S: Resident<Q, R>>(edit self, edit resident: S, take message: Message<Q>) -> R
     fails CallError {
-  if not @thread.shares_layout(message.target.home) { panic("the object is from another layout") }
-
-  var event = match tasks.cancel_reason() {
-    some(why) => Calls<Q, R>.send_failed(@thread, message, reason_for(why)).begin()
-    none => Calls<Q, R>.send(@thread, message).begin()
-  }
-
+  var event = @send(message)
   loop {
     event = match take event {
       :settled(:replied(reply)) => return reply
       :settled(:failed(error)) => fail CallError { ..error }
-      other => @advance(edit resident, other) catch why {
-        Calls<Q, R>.give_up(@thread, reason_for(why)).begin()
-      }
+      other => @advance(edit resident, other) catch why { @give_up(why) }
     }
   }
+}
+
+fn Line.send(self, take message: Message<Q>) -> Event<Q, R> {
+  hint.no_inline()
+  if not @thread.shares_layout(message.target.home) { panic("the object is from another layout") }
+
+  match tasks.cancel_reason() {
+    some(why) => Calls<Q, R>.send_failed(@thread, message, reason_for(why)).begin()
+    none => Calls<Q, R>.send(@thread, message).begin()
+  }
+}
+
+fn Line.give_up(self, why: tasks.CancelReason) -> Event<Q, R> {
+  hint.no_inline()
+  Calls<Q, R>.give_up(@thread, reason_for(why)).begin()
 }
 
 fn why_interrupted() -> tasks.CancelReason {
@@ -218,11 +229,31 @@ fn Line.advance<Q, R, S: Resident<Q, R>>(
   edit resident: S,
   take event: Event<Q, R>,
 ) -> Event<Q, R> fails tasks.CancelReason {
-  end = match take event {
-    :run(queued) => return @run_and_poll(edit resident, queued)
+  match take event {
+    :run(queued) => {
+      outcome = @run(edit resident, queued)
+      @reply(outcome)
+    }
+    :wait(how) => @wait(how)
+    :settled(_) | :released => panic("the caller handles these")
+  }
+}
+
+fn Line.reply(self, take outcome: Outcome<R>) -> Event<Q, R> fails tasks.CancelReason {
+  hint.no_inline()
+
+  // A thread that's never idle has to notice a cancel too.
+  if tasks.may_wait() { return Calls<Q, R>.finish_and_poll(@thread, outcome).begin() }
+  Calls<Q, R>.finish(@thread, outcome)
+  fail why_interrupted()
+}
+
+fn Line.wait(edit self, how: Wait) -> Event<Q, R> fails tasks.CancelReason {
+  hint.no_inline()
+  end = match how {
     :look => return @look()
     :spin => @spinner.wait(@bell)
-    else => @bell.wait()
+    :sleep => @bell.wait()
   }
 
   if end is not :woke { fail why_interrupted() }
@@ -237,24 +268,11 @@ fn Line.look(edit self) -> Event<Q, R> fails tasks.CancelReason {
   for _ in 1..most_looks {
     @spinner.idle_for_one_turn()
     event = Calls<Q, R>.look(@thread).begin()
-    if event is not :look { return event }
+    if event is not :wait(:look) { return event }
   }
 
   @spinner.idle_for_one_turn()
   Calls<Q, R>.poll(@thread).begin()
-}
-
-fn Line.run_and_poll<Q, R, S: Resident<Q, R>>(
-  edit self,
-  edit resident: S,
-  take queued: Queued<Q>,
-) -> Event<Q, R> fails tasks.CancelReason {
-  outcome = @run(edit resident, queued)
-
-  // A thread that's never idle has to notice a cancel too.
-  if tasks.may_wait() { return Calls<Q, R>.finish_and_poll(@thread, outcome).begin() }
-  Calls<Q, R>.finish(@thread, outcome)
-  fail why_interrupted()
 }
 
 // Returns false if there was no call to answer.

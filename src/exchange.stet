@@ -2,9 +2,12 @@
 
 part of broker
 
-// What a thread should do next. With `spin` or `sleep`, that's to wait for its bell. With
-// `look`, the bell may not ring, so it has to ask again in a moment.
-type Event<Q, R> = run(Queued<Q>) | settled(Outcome<R>) | released | look | spin | sleep
+// What a thread should do next.
+type Event<Q, R> = run(Queued<Q>) | settled(Outcome<R>) | released | wait(Wait)
+
+// With `spin` or `sleep`, a thread waits for its bell. With `look` the bell may not ring, so it has
+// to ask again in a moment.
+type Wait = look | spin | sleep
 
 // An event, and the bell of a thread that has to be woken first. Ringing that under the lock would
 // only have the woken thread queue for the lock.
@@ -141,11 +144,11 @@ fn Broker.next_event(edit self, thread: Size, may_look: Bool) -> Event<Q, R> {
   if take @board.take_outcome(thread) is some(outcome) { return :settled(outcome) }
   if take @board.start_next(thread) is some(call) { return :run(call) }
 
-  if may_look and @board.start_looking(thread) { return :look }
+  if may_look and @board.start_looking(thread) { return :wait(:look) }
   @board.stop_looking(thread)
 
   // There may be many callers like this, and their spinning would keep the objects off the cores.
-  if @board.is_one_of_several_callers(thread) { :sleep } else { :spin }
+  :wait(if @board.is_one_of_several_callers(thread) { :sleep } else { :spin })
 }
 
 fn Broker.wake_threads(edit self) {
