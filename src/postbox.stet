@@ -11,7 +11,11 @@ import ./errors { Chain }
 import ./lane { Message, Outcome, Place, Queued }
 import ./layout { Layout }
 
+// These count posts in a row that went back to the last sender. A rally that ends before it's
+// `established` was no use, as when its threads share a core, so the next needs a longer run-up.
 const rally_size = 16
+const established = 20
+const longer_run_up = 200
 
 pub type Post<Q, R> = call(Queued<Q>) | reply(Place, Outcome<R>)
 
@@ -24,8 +28,8 @@ pub type Postbox<Q: Owned + Copy, R: Owned + Copy> {
   sender: u32 = 0,
   receiver: u32 = 0,
   caller_level: u32 = 0,
+  returns: i16 = 0,  // The count toward a rally.
   needs_wake: Bool = false,
-  returns: u8 = 0,  // How many posts in a row went back to the last sender, up to `rally_size`.
   sender_will_look: Bool = false,
 }
 
@@ -57,7 +61,7 @@ pub fn Postbox.put_reply(edit self, sender: Size, caller: Place, take outcome: O
 
 fn Postbox.address(edit self, sender: Size, receiver: Size, caller_level: Size) {
   is_return = receiver == @sender and sender == @receiver and sender != receiver
-  @returns = if is_return { min(@returns + 1, rally_size) } else { 0 }
+  @returns = if is_return { min(@returns + 1, established) } else { 0 }
   @needs_wake = not (is_return and @sender_will_look)
   @sender_will_look = false
   @sender = u32(sender)
@@ -77,7 +81,7 @@ pub fn Postbox.start_looking(edit self, thread: Size) -> Bool {
 pub fn Postbox.stop_looking(edit self, thread: Size) {
   if @sender != thread or not @sender_will_look { return }
   @sender_will_look = false
-  @returns = 0
+  @returns = if @returns < established { -longer_run_up } else { 0 }
 }
 
 // Returns the latest post's receiver, once.
