@@ -10,6 +10,7 @@ import tasks { WaitEnd }
 
 const longest_spin = 800
 const sleep_cost = 200     // What a spin is taken to save, if the wake comes.
+const needless_cost = 50   // What a spin is charged, if the wake comes at once.
 const sleep_allowance = 4  // What each sleep puts aside, for trying to spin again.
 
 // The system takes a few of its ticks to move two spinning threads off one processor, and this
@@ -75,9 +76,9 @@ fn Spinner.next_limit(edit self) -> Int {
 }
 
 fn Spinner.succeed(edit self, spins: Int) {
-  // A wake that had already come would have spared it the sleep anyway. A slow one earns as much as
-  // a quick one, since it's often from a thread that would be quick if it were spinning too.
-  if spins > 2 { @book(sleep_cost) }
+  // A wake that comes at once would have spared it the sleep anyway. A slow one earns as much as a
+  // quick one, since it's often from a thread that would be quick if it were spinning too.
+  @book(if spins > 2 { sleep_cost } else { -needless_cost })
 }
 
 fn Spinner.waste(edit self, spins: Int) {

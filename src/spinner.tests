@@ -37,6 +37,11 @@ test "a thread that never gains by spinning wastes no more than its allowance" {
   expect spins <= 100_000 * sleep_allowance
 }
 
+test "a thread whose wakes come at once, as from its own core, seldom spins" {
+  var spinner = Spinner.new()
+  expect spinner.play_many(10_000, 1) < 1000
+}
+
 test "a thread that gave up spinning takes it up again" {
   var spinner = Spinner.new()
   _ = spinner.play_many(200_000, 1_000_000)
