@@ -4,6 +4,7 @@
 - **Which policies are there?** The spec names none. There are three: `any_chain`, `own_chain` (the default) and `no_reentry`.
 - **Is a call to an object's neighbor an interruption?** Taken as yes. It would run on top of the waiting object and hold it up, so it has to be allowed by everything that is in progress on that thread.
 - **What does it mean for a chain to fail?** Taken as: one of its calls fails, and the error passes up the chain unless an object catches it.
+- **How soon must the youngest chain hear that it failed?** The spec doesn't say. Taken as: its call fails at once, but a caller that keeps losing may be told up to 4 ms late. Without that, sixteen feeds that retry have about five deadlocks for each request.
 
 ## Rules that must always hold
 1. My object's code runs only on its home thread.
@@ -14,6 +15,7 @@
 
 ## Other rules
 - A chain's age is set when a thread's own code makes its first call. A retry is a new chain, and so the youngest.
+- A deadlock's error is held back only on a thread with no objects, only if fewer than 100 of its calls have been answered since its last deadlock, and only once between two replies. The pause is 0.25 ms for each thread that's pausing, up to 4 ms, and a time limit or a cancel ends it early with the same error.
 - A call that has started can't be stopped. If it fails for a time limit or a deadlock, or its caller's thread ends, it runs on and its reply is dropped. From then on it's a new chain, so it can't call back into objects that only allow its old one.
 - If one call closes several cycles, the one whose youngest chain is oldest is broken first, since that may spare the others.
 - A reply that has come when a time limit is noticed is delivered. A caller that's already canceled or out of time sends nothing.

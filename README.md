@@ -102,6 +102,7 @@ chain 3:
   is deferred by renderer.redraw on thread render, in chain 4
 ```
 - **To retry after a deadlock,** let the error pass up to `home.ask`, and call `serve_pending` before you ask again. Until then, your chain or your thread is still in the older one's way.
+- **A thread with no objects that keeps losing deadlocks** pauses for up to 4 ms before `home.ask` fails, so that the other callers get through. The cycle is still broken at once, and a rare deadlock is reported at once.
 - **To limit a wait,** put `tasks.limit_waits` around `ask`. The deadline also applies to the calls that the thread serves meanwhile.
 - **A panic in an object** ends that thread's `enter`, which fails, and its callers get `:thread_ended`.
 - **The broker sees only its own waits.** A call to a thread that's never entered, or that never serves, waits until its time limit.
@@ -111,19 +112,32 @@ Each frame has one reply slot, which it reuses, so round trips allocate nothing 
 
 | | |
 |-|-|
-| A call on the same thread | 0.15 µs |
-| A round trip to another thread | 1.6 µs |
-| The same with a callback | 3 µs |
-| A round trip while another pair of threads is busy | 3 µs |
+| A call on the same thread | 0.19 µs |
+| A round trip to another thread | 0.8 µs |
+| The same with a callback | 1.6 µs |
+| A round trip while another pair of threads is busy | 4 µs |
 
-A broker has one lock, so give unrelated groups of threads a broker each. With more busy threads than cores, a round trip waits for the system's scheduler, and took 80 µs on a single core.
+bench/studio.stet has feeds make 200,000 requests of a renderer, a scoreboard and a clock, which call each other back. It peaks at 5.5 MB.
+
+| | |
+|-|-|
+| One feed | 1.0 s |
+| Four feeds | 1.5 s |
+| Sixteen feeds | 2.0 s |
+| 2,000,000 round trips, half with a callback | 2.2 s |
+
+- **A broker is quickest while it has one chain in progress,** and it has one lock. So give unrelated groups of threads a broker each.
+- **A waiting thread spins** for up to about 50 µs before it sleeps, so busy homes each keep a core busy. It stops spinning where that doesn't pay, as on a single core, where a round trip takes 3 µs.
 
 ## What's proved
 - A thread only starts calls to the objects that live on it. That rests on a check of each call as it's queued.
 - When a thread starts a call, nothing in progress there forbids it, and it's the oldest queued call of which that's true. If there's such a call, one is started.
 - Given a cycle of blocked calls, the one that's chosen to fail is in its youngest chain.
+- The pause that's chosen for a thread that keeps losing deadlocks is at most 4 ms. The system may wake it later.
 
 ## What's only tested or checked
 - Finding every cycle and no false ones, tagging each call with the right chain, and giving each call exactly one outcome, its own, are tested against a slow model on random moves (tests/model.tests). That no slot is filled twice is also checked on every call.
-- That each real thread works from its own queue and is woken when it has work, along with time limits, cancels and panics, is tested on simulated threads (tests/threads.tests). test/real_threads.sh runs calls, callbacks and deadlocks on real ones.
+- A lone chain's calls and replies take a shortcut on their way to a thread's queue or slot. That this changes no outcome, order or error is tested against the plain version in tests/plain, on random moves and a studio's (tests/same_as_plain.tests).
+- That each real thread works from its own queue and is woken when it has work, along with time limits, cancels and panics, is tested on simulated threads (tests/threads.tests). test/real_threads.sh runs calls, callbacks, deadlocks, time limits and cancels on real ones.
+- When a thread pauses, and when it spins, are tested by example.
 - The wording of stacks and errors, and that routing a call allocates nothing, are tested by example.
