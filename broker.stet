@@ -7,7 +7,6 @@ pub module
 
 part src/exchange
 
-import hint
 import tasks
 import ./src/backoff { Backoff }
 import ./src/errors
@@ -116,12 +115,16 @@ pub fn Home.serve<Q, R, S: Resident<Q, R>>(edit self, edit resident: S) fails ta
     uses Calls, tasks {
   thread = @line.thread
   Calls<Q, R>.begin_serving(thread)
-  var event = Calls<Q, R>.poll(thread).begin()
-  while event is not :released {
-    event = @line.advance(edit resident, event) catch reason {
+  var move = Move<Q, R>.poll
+  loop {
+    event = @line.play(move) catch reason {
       Calls<Q, R>.end_serving(thread)
       fail reason
     }
+
+    // A serving thread has no call of its own, so its only other event is to be released.
+    :run(queued) = take event else break
+    move = :reply(@line.run(edit resident, queued))
   }
 
   Calls<Q, R>.end_serving(thread)
@@ -178,40 +181,33 @@ pub fn Call.refusal(self, message: Str) -> CallError uses Calls {
 }
 
 // One thread's connection to the broker.
-//
-// `ask`, `advance` and `run` are on the stack once for each callback in a chain. The other steps
-// say `no_inline`, so that their locals aren't.
 type Line<Q: Owned + Copy + Shown, R: Owned + Copy> {
   thread: Thread,
   bell: tasks.Notify,
   spinner: Spinner = Spinner.new(),
 }
 
+// What a thread has to tell the broker, before it waits for its next event.
+type Move<Q, R> = send(Message<Q>) | reply(Outcome<R>) | give_up(tasks.CancelReason) | poll
+
+// This is on the stack once for each callback in a chain, so it leaves all that it can to `play`.
 fn Line.ask<Q, R, S: Resident<Q, R>>(edit self, edit resident: S, take message: Message<Q>) -> R
     fails CallError {
-  var event = @send(message)
-  loop {
-    event = match take event {
-      :settled(:replied(reply)) => return reply
-      :settled(:failed(error)) => fail CallError { ..error }
-      other => @advance(edit resident, other) catch why { @give_up(why) }
-    }
-  }
-}
-
-fn Line.send(self, take message: Message<Q>) -> Event<Q, R> {
-  hint.no_inline()
   if not @thread.shares_layout(message.target.home) { panic("the object is from another layout") }
 
-  match tasks.cancel_reason() {
-    some(why) => Calls<Q, R>.send_failed(@thread, message, reason_for(why)).begin()
-    none => Calls<Q, R>.send(@thread, message).begin()
-  }
-}
+  var move = Move<Q, R>.send(message)
+  loop {
+    event = @play(move) catch why {
+      @play(:give_up(why)) catch _ { panic("a call that's given up has an outcome") }
+    }
 
-fn Line.give_up(self, why: tasks.CancelReason) -> Event<Q, R> {
-  hint.no_inline()
-  Calls<Q, R>.give_up(@thread, reason_for(why)).begin()
+    move = match take event {
+      :settled(:replied(reply)) => return reply
+      :settled(:failed(error)) => fail CallError { ..error }
+      :run(queued) => :reply(@run(edit resident, queued))
+      :released | :wait(_) => panic("a caller is only woken by a call or an outcome")
+    }
+  }
 }
 
 fn why_interrupted() -> tasks.CancelReason {
@@ -223,25 +219,27 @@ table reason_for(why: tasks.CancelReason) -> Reason {
   :disconnected or :shutdown or :by_sibling => :canceled
 }
 
-// Runs the event's call, or waits if it has none, and returns the next event.
-fn Line.advance<Q, R, S: Resident<Q, R>>(
-  edit self,
-  edit resident: S,
-  take event: Event<Q, R>,
-) -> Event<Q, R> fails tasks.CancelReason {
-  match take event {
-    :run(queued) => {
-      outcome = @run(edit resident, queued)
-      @reply(outcome)
-    }
-    :wait(how) => @wait(how)
-    :settled(_) | :released => panic("the caller handles these")
+// Makes the move, and waits until the thread has something to do.
+fn Line.play(edit self, take move: Move<Q, R>) -> Event<Q, R> fails tasks.CancelReason {
+  var event = match take move {
+    :send(message) => @send(message)
+    :reply(outcome) => @reply(outcome)
+    :give_up(why) => Calls<Q, R>.give_up(@thread, reason_for(why)).begin()
+    :poll => Calls<Q, R>.poll(@thread).begin()
+  }
+
+  while event is :wait(how) { event = @wait(how) }
+  event
+}
+
+fn Line.send(self, take message: Message<Q>) -> Event<Q, R> {
+  match tasks.cancel_reason() {
+    some(why) => Calls<Q, R>.send_failed(@thread, message, reason_for(why)).begin()
+    none => Calls<Q, R>.send(@thread, message).begin()
   }
 }
 
 fn Line.reply(self, take outcome: Outcome<R>) -> Event<Q, R> fails tasks.CancelReason {
-  hint.no_inline()
-
   // A thread that's never idle has to notice a cancel too.
   if tasks.may_wait() { return Calls<Q, R>.finish_and_poll(@thread, outcome).begin() }
   Calls<Q, R>.finish(@thread, outcome)
@@ -249,7 +247,6 @@ fn Line.reply(self, take outcome: Outcome<R>) -> Event<Q, R> fails tasks.CancelR
 }
 
 fn Line.wait(edit self, how: Wait) -> Event<Q, R> fails tasks.CancelReason {
-  hint.no_inline()
   end = match how {
     :look => return @look()
     :spin => @spinner.wait(@bell)

@@ -23,12 +23,13 @@ const steps_per_turn = 440
 
 // One thread's account of the time that spinning has saved it, which is all that it may waste. When
 // that runs out, as it does on a single core, the thread sleeps until it has saved up its `stake`.
+// It's kept small, since each running call has a copy.
 pub type Spinner {
-  credit: Int = 0,
-  stake: Int = sleep_cost,
+  credit: i32 = 0,
+  stake: i32 = sleep_cost,
   is_saving: Bool = true,
   has_just_failed: Bool = false,
-  scratch: u64 = 1,
+  scratch: u32 = 1,
 }
 
 pub fn Spinner.new() -> Spinner { Spinner {} }
@@ -87,7 +88,7 @@ fn Spinner.waste(edit self, spins: Int) {
 }
 
 fn Spinner.book(edit self, gain: Int) {
-  @credit = min(@credit + gain, most_credit)
+  @credit = i32(min(Int(@credit) + gain, most_credit))
   if @credit <= 0 {
     @is_saving = true
     @stake = min(4 * @stake, most_credit)
