@@ -113,8 +113,8 @@ Each frame has one reply slot, which it reuses, so round trips allocate nothing 
 | | |
 |-|-|
 | A call on the same thread | 0.19 µs |
-| A round trip to another thread | 0.8 µs |
-| The same with a callback | 1.6 µs |
+| A round trip to another thread | 0.9 µs |
+| The same with a callback | 1.8 µs |
 | A round trip while another pair of threads is busy | 4 µs |
 
 bench/studio.stet has feeds make 200,000 requests of a renderer, a scoreboard and a clock, which call each other back. It peaks at 5.5 MB.
@@ -124,7 +124,7 @@ bench/studio.stet has feeds make 200,000 requests of a renderer, a scoreboard an
 | One feed | 1.0 s |
 | Four feeds | 1.5 s |
 | Sixteen feeds | 2.0 s |
-| 2,000,000 round trips, half with a callback | 2.2 s |
+| 2,000,000 round trips, half with a callback | 2.3 s |
 
 - **A broker is quickest while it has one chain in progress,** and it has one lock. So give unrelated groups of threads a broker each.
 - **A waiting thread spins** for up to about 50 µs before it sleeps, so busy homes each keep a core busy. It stops spinning where that doesn't pay, as on a single core, where a round trip takes 3 µs.

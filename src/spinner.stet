@@ -19,7 +19,7 @@ const most_credit = 300_000
 
 // This takes about 0.6 us. A look that comes sooner is likely to find the lock still held by the
 // thread that's answering, and waiting for a lock takes longer than that.
-const steps_per_turn = 440
+const steps_per_turn = 350
 
 // One thread's account of the time that spinning has saved it, which is all that it may waste. When
 // that runs out, as it does on a single core, the thread sleeps until it has saved up its `stake`.
