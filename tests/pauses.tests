@@ -1,6 +1,6 @@
 // Has a feed lose deadlocks again and again, and times its errors.
 
-import broker { Broker, Call, Calls, Home, NoObjects, Object, Resident }
+import broker { Broker, Call, CallError, Calls, Home, NoObjects, Object, Resident }
 import cores
 import sim
 import tasks
@@ -24,37 +24,67 @@ fn into_second(start: MonotonicTime) -> Duration {
   Duration.from_ms((Clock.monotonic() - start).ms() % 1000)
 }
 
-// Returns, for each of three deadlocks, whether its error came late.
-fn lose_three(edit home: Home<Request, Int>, target: Object, start: MonotonicTime) -> List<Bool> {
-  var nobody = NoObjects {}, were_late = List<Bool>()
-  for second in 1..=3 {
-    _ = tasks.sleep(500ms)
-    expect home.ask(edit nobody, target, :cross) fails broker.CallError { reason: :deadlock(_), .. }
-    delay = Clock.monotonic() - start - 1s * second
-    expect 0s <= delay <= 4ms
-    were_late.push(delay > 0s)
-  }
-
-  were_late
-}
-
-test "a feed's second deadlock in a row is reported late, unless an object lives on its thread" {
+// Runs `lose_three` on a feed's thread, with an object to send `cross` to. An operator's older
+// chain crosses the other way in each of the first three seconds.
+fn run_feed(scene: Scene) {
   sim.set_max_delay(0ms)
-  has_object = each(false, true)
   var layout = broker.new_layout()
   threads = ["left", "right", "operator", "feed"].map(name => layout.add_thread(name))
   objects = [layout.add_object("left", threads[0]), layout.add_object("right", threads[1])]
-  if has_object { _ = layout.add_object("ticker", threads[3]) }
+  if scene is :has_object { _ = layout.add_object("ticker", threads[3]) }
 
   start = Clock.monotonic()
   with Calls = Broker<Request, Int>.new(layout) {
+    // The simulated clock counts milliseconds, so have eleven other feeds make the pause longer.
+    for _ in 0..11 { _ = Calls<Request, Int>.begin_pause(threads[2]) }
+
     cores.each(4, number => broker.enter(threads[number], (edit home: Home<Request, Int>) => {
       var crosser = Crosser { other: objects[1 - number % 2], start }
       match number {
         0 | 1 => home.serve(edit crosser)
         2 => for _ in 0..3 { _ = home.ask(edit crosser, objects[0], :cross) }
-        else => expect lose_three(edit home, objects[1], start) == [false, not has_object, false]
+        else => lose_three(edit home, objects[1], start, scene)
       }
     }))
+
+    // However the pause ended, the feed no longer counts toward the next one's length.
+    expect Calls<Request, Int>.begin_pause(threads[2]) == 3ms
   }
+}
+
+// `delay` is how late the second error comes. A time limit or a cancel comes 1 ms into the pause.
+table Scene   | delay: Duration {
+  undisturbed | 3ms
+  has_object  | 0s
+  time_limit  | 1ms
+  cancel      | 1ms
+}
+
+fn lose_three(edit home: Home<Request, Int>, target: Object, start: MonotonicTime, scene: Scene) {
+  expect lose(edit home, target, start) == 0s
+  delay = match scene {
+    :undisturbed | :has_object => lose(edit home, target, start)
+    :time_limit => tasks.limit_waits(1s + 1ms, () => lose(edit home, target, start))
+    :cancel => tasks.race(() => lose(edit home, target, start), () => Timer.sleep(1s + 1ms)).0
+  }
+
+  expect delay == scene.delay
+  expect lose(edit home, target, start) == 0s
+}
+
+// Loses a deadlock at the next whole second, and returns how long after that its error came.
+fn lose(edit home: Home<Request, Int>, target: Object, start: MonotonicTime) -> Duration {
+  var nobody = NoObjects {}
+  _ = tasks.sleep(500ms)
+  due = start + 1s * ((Clock.monotonic() - start).seconds() + 1)
+  expect home.ask(edit nobody, target, :cross) fails CallError { reason: :deadlock([_, _]), .. }
+  Clock.monotonic() - due
+}
+
+test "a feed's second deadlock in a row is reported late, unless an object lives on its thread" {
+  run_feed(each(:undisturbed, :has_object))
+}
+
+test "a time limit or a cancel ends a pause early, with the same error" {
+  run_feed(each(:time_limit, :cancel))
 }
