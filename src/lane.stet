@@ -217,8 +217,33 @@ pub fn Lane.take_outcome(edit self) -> Outcome<R>? {
 }
 
 // Whether running the call on top of the frame would break what the frame's object relies on.
-spec fn is_harmed<Q, R>(frame: Frame<Q, R>, call: Queued<Q>) -> Bool {
+pub spec fn is_harmed<Q, R>(frame: Frame<Q, R>, call: Queued<Q>) -> Bool {
   is_unrelated = call.chain != frame.chain
   is_reentry = frame.message is some(message) and message.target == call.message.target
   (is_unrelated and frame.policy != :any_chain) or (is_reentry and frame.policy == :no_reentry)
+}
+
+// The queued call that this frame made, if it's here.
+pub spec fn Lane.call_of(self, caller: Place) -> Queued<Q>? {
+  if @inbox.find_where(call => call.caller == caller) is some(at) { @inbox[at] } else { none }
+}
+
+pub spec fn frame_at<Q: Owned + Copy, R: Owned + Copy>(
+  lanes: [Lane<Q, R>],
+  place: Place,
+) -> Frame<Q, R>? {
+  if place.thread < lanes.size and place.level < lanes[place.thread].frames.size {
+    lanes[place.thread].frames[place.level]
+  } else {
+    none
+  }
+}
+
+// The call from `caller` that's queued for `thread`.
+pub spec fn queued_at<Q: Owned + Copy, R: Owned + Copy>(
+  lanes: [Lane<Q, R>],
+  thread: Size,
+  caller: Place,
+) -> Queued<Q>? {
+  if thread < lanes.size { lanes[thread].call_of(caller) } else { none }
 }
