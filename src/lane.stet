@@ -62,6 +62,11 @@ pub type Lane<Q: Owned + Copy, R: Owned + Copy> {
   padding: [u64; 8] = [0; 8],  // This keeps the next thread's lane off this one's cache lines.
 }
   claim every call in @inbox { call.message.target.home.number == @thread }
+  // A frame has at most one call here.
+  claim every late in 0..@inbox.size {
+    every early in 0..late { @inbox[early].caller != @inbox[late].caller }
+  }
+  claim @marked <= @frames.size
   // An object only ever has a frame on its home thread, and under its own policy.
   claim every frame in @frames {
     if frame.message is some(message) {
@@ -76,7 +81,14 @@ pub fn Lane.new(thread: Size) -> Lane<Q, R> { Lane { thread } }
 
 pub fn Lane.enqueue(edit self, take call: Queued<Q>) {
   require call.message.target.home.number == @thread
+  proved require @call_of(call.caller) is none
   claim identical(@inbox, old @inbox + [old call])
+  claim every caller: Place {
+    identical(
+      @call_of(caller),
+      if caller == call.caller { some(call) } else { (old self).call_of(caller) },
+    )
+  }
 
   @inbox.push(call)
 }
@@ -85,10 +97,22 @@ pub fn Lane.enqueue(edit self, take call: Queued<Q>) {
 pub fn Lane.call_from(self, caller: Place) -> read Queued<Q> { @inbox[@position_of(caller)] }
 
 // Takes the call that this frame made out of the inbox.
-pub fn Lane.withdraw(edit self, caller: Place) { @inbox.remove(@position_of(caller)) }
+pub fn Lane.withdraw(edit self, caller: Place) {
+  claim every other: Place {
+    identical(@call_of(other), if other == caller { none } else { (old self).call_of(other) })
+  }
+
+  @inbox.remove(@position_of(caller))
+}
 
 // Moves the queued call that this frame made to another chain.
 pub fn Lane.retag_call(edit self, caller: Place, chain: Chain) {
+  claim (old self).call_of(caller) is some(call)
+    and identical(@call_of(caller), some(Queued { ..call, chain }))
+  claim every other: Place {
+    other == caller or identical(@call_of(other), (old self).call_of(other))
+  }
+
   position = @position_of(caller)
   @inbox[position].chain = chain
 }
@@ -141,6 +165,16 @@ pub fn Lane.start_next(edit self) -> Queued<Q>? {
     result is none and identical(self, old self)
   }
 
+  // The call leaves the inbox as it starts.
+  claim if result is some(call) {
+    identical((old self).call_of(call.caller), result) and every caller: Place {
+      identical(
+        @call_of(caller),
+        if caller == call.caller { none } else { (old self).call_of(caller) },
+      )
+    }
+  }
+
   position = try @inbox.find_where(call => @blocker_of(call) is none)
   call = @inbox.remove(position)
   @push(Frame {
@@ -178,8 +212,12 @@ pub fn Lane.pop(edit self) -> Place? {
   frame.caller
 }
 
-// Records that the callers of all this thread's frames have had their slots marked as running.
-pub fn Lane.set_all_marked(edit self) { @marked = @frames.size }
+// Records that one more frame's caller has had its slot marked as running.
+pub fn Lane.count_as_marked(edit self) {
+  require @marked < @frames.size
+
+  @marked += 1
+}
 
 // Moves a frame to another chain, in which `caller` is waiting for it.
 pub fn Lane.retag_frame(edit self, level: Size, chain: Chain, caller: Place?) {
@@ -232,6 +270,7 @@ pub spec fn frame_at<Q: Owned + Copy, R: Owned + Copy>(
   lanes: [Lane<Q, R>],
   place: Place,
 ) -> Frame<Q, R>? {
+  opaque
   if place.thread < lanes.size and place.level < lanes[place.thread].frames.size {
     lanes[place.thread].frames[place.level]
   } else {
@@ -245,5 +284,12 @@ pub spec fn queued_at<Q: Owned + Copy, R: Owned + Copy>(
   thread: Size,
   caller: Place,
 ) -> Queued<Q>? {
+  opaque
   if thread < lanes.size { lanes[thread].call_of(caller) } else { none }
+}
+
+// Whether the frame's caller has had its slot marked as running.
+pub spec fn is_marked<Q: Owned + Copy, R: Owned + Copy>(lanes: [Lane<Q, R>], place: Place) -> Bool {
+  opaque
+  place.thread < lanes.size and place.level < lanes[place.thread].marked
 }

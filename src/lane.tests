@@ -1,7 +1,11 @@
 import ./layout { new_layout }
 
 fn call_to(target: Object, chain: Chain) -> Queued<Int> {
-  Queued { message: Message { target, request: 0 }, chain, caller: Place { thread: 1, level: 0 } }
+  Queued {
+    message: Message { target, request: 0 },
+    chain,
+    caller: Place { thread: 1, level: chain },
+  }
 }
 
 // Returns a lane on which an object with this policy is working for chain 1, that object, and an

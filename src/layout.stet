@@ -65,6 +65,14 @@ pub fn Layout.thread_name(self, number: Size) -> Str {
 
 internal fn Layout.object(self, number: Size) -> Object { @objects[number] }
 
+internal spec fn Layout.object_at(self, number: Size) -> Object? {
+  if number < @objects.size { @objects[number] } else { none }
+}
+
+internal fn Layout.has_object(self, object: Object) -> Bool {
+  object.number < @objects.size and @objects[object.number] == object
+}
+
 // Returns, for each thread, whether any object lives on it.
 internal fn Layout.which_have_objects(self) -> List<Bool> {
   var has_objects = List.filled(@thread_count(), false)

@@ -103,3 +103,23 @@ pub fn Postbox.take_post(edit self, layout: Layout) -> Post<Q, R>? {
     :outcome(outcome) => Post.reply(Place { thread: @receiver, level: @caller_level }, outcome)
   }
 }
+
+// What `take_post` would return.
+pub spec fn Postbox.post(self, layout: Layout) -> Post<Q, R>? {
+  match @contents {
+    :nothing => none
+    :request(request) => {
+      target = layout.object_at(@object) else return none
+      caller = Place { thread: @sender, level: @caller_level }
+      Post.call(Queued { message: Message { target, request }, chain: @chain, caller })
+    }
+    :outcome(outcome) => Post.reply(Place { thread: @receiver, level: @caller_level }, outcome)
+  }
+}
+
+// Whether any call that's here is addressed to its object's thread.
+pub spec fn Postbox.is_addressed(self, layout: Layout) -> Bool {
+  if @contents is :request(_) {
+    layout.object_at(@object) is some(target) and target.home.number == @receiver
+  }
+}

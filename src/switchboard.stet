@@ -1,11 +1,13 @@
 // The state of every call, and the moves that change it. Nothing here waits or locks, so a test can
 // play all of the threads' parts, in any order.
 
+part rules, proofs/switchboard
+
 import ./deadlock { Search, Wait }
 import ./errors { CallError, Chain, Holdup, Reason, Stack, Step }
-import ./lane { Frame, Lane, Message, Outcome, Place, Queued }
+import ./lane { Frame, Lane, Message, Outcome, Place, Queued, Slot, frame_at, is_marked, queued_at }
 import ./layout { Layout, Object, Thread }
-import ./postbox { Postbox }
+import ./postbox { Post, Postbox }
 
 // - `absent`: the thread hasn't begun yet, so calls to it wait.
 // - `working`: its own code may begin chains.
@@ -37,9 +39,13 @@ pub type Switchboard<Q: Owned + Copy + Shown, R: Owned + Copy> {
   search: Search = Search.new(),
   padding: [u64; 7] = [0; 7],  // Each new chain writes `last_chain`, and every move reads the rest.
   last_chain: Chain = 0,
+  stages: ProofOnly<SpecMap<Place, Stage<Q, R>>> = proof_only(SpecMap<Place, Stage<Q, R>>()),
+  depths: ProofOnly<Depths> = proof_only(Depths {}),
 }
 
 pub fn Switchboard.new(take layout: Layout) -> Switchboard<Q, R> {
+  claim result.is_sound()
+
   count = layout.thread_count()
   lanes = List.filled_by(count, thread => Lane<Q, R>.new(thread))
   has_objects = layout.which_have_objects()
@@ -56,11 +62,21 @@ pub fn Switchboard.new(take layout: Layout) -> Switchboard<Q, R> {
 // Makes a call for the thread's top frame. If it has none, the call is from its own code, and
 // begins a chain.
 pub fn Switchboard.send(edit self, thread: Thread, take message: Message<Q>) {
-  call = @begin_call(thread, message)
-  if @is_surely_allowed(call.message.target) { return @traffic.postbox.put_call(call) }
+  require @layout.has_object(message.target)
+  proved require @is_sound()
+  claim @is_sound()
 
-  home = call.message.target.home.number
-  caller = @enqueue(call)
+  // The caller's slot was free, and now has this call or its error. Other calls can only fail.
+  spec sender = (old self).top_of(thread.number)
+  claim (old self).stage(sender) is :idle
+  claim identical(@stage(sender), :sent(message)) or @stage(sender) is :answered(:failed(_))
+  claim every other: Place { other == sender or @is_as_in_or_failed(old self, other) }
+
+  caller = @prepare_call(thread)
+  if @is_surely_allowed(message.target) { return @post_call(caller, message) }
+
+  home = message.target.home.number
+  @queue_call(caller, message)
   if @phases[home] is :ended {
     @fail_call(caller, :thread_ended)
   } else if @lanes[home].blocker_of(@lanes[home].call_from(caller)) is none {
@@ -79,34 +95,90 @@ pub fn Switchboard.send_failed(
   take message: Message<Q>,
   take reason: Reason,
 ) {
-  @fail_call(@enqueue(@begin_call(thread, message)), reason)
+  proved require @is_sound()
+  claim @is_sound()
+  spec sender = (old self).top_of(thread.number)
+  claim (old self).stage(sender) is :idle and @stage(sender) is :answered(:failed(_))
+  claim every other: Place { other == sender or @is_as_in(old self, other) }
+
+  caller = @prepare_call(thread)
+  @queue_call(caller, message)
+  @fail_call(caller, reason)
 }
 
 // Starts the oldest call that the thread may run now.
 pub fn Switchboard.start_next(edit self, thread: Size) -> Queued<Q>? {
+  proved require @is_sound()
+  claim @is_sound()
+
+  // A call starts only if it hasn't yet, and only as its caller sent it, with that caller's chain.
+  claim if result is some(call) {
+    (old self).books().is_sent(call)
+      and @books().is_running(call.caller, @top_of(thread))
+      and call.message.target.home.number == thread
+  }
+
+  claim every other: Place { result?.caller == other or @is_as_in(old self, other) }
+
   if @traffic.postbox.has_post_for(thread) { @deliver() }
+  spec before = @books()
   call = try @lanes[thread].start_next()
   if call.message.target.policy is :no_reentry { @traffic.no_reentry_frames += 1 }
+  @stages = proof_only(@stages.with_entry(call.caller, :running(@top_of(thread))))
+  @depths = proof_only(@depths.with_depth(@top_of(thread), @books().depth(call.caller) + 1))
+  proof call_starts(before, @books(), call, @top_of(thread))
+  proof look_up(before, call.caller)
   call
 }
 
 // Ends the call that the thread started last, and gives its outcome to the caller.
 pub fn Switchboard.finish(edit self, thread: Size, take outcome: Outcome<R>) {
-  @deliver()
-  caller = @pop(thread) else return
-  @keep_if_error(caller.thread, outcome)
-  if @traffic.chains == 1 {
-    @traffic.postbox.put_reply(thread, caller, outcome)
-  } else {
-    @settle(caller, outcome)
+  proved require @is_sound()
+  claim @is_sound()
+
+  // The outcome goes to the call that the frame was running, unless that has failed, and to no
+  // other.
+  claim every caller: Place {
+    if (old self).books().is_running(caller, (old self).top_of(thread)) {
+      identical(@stage(caller), :answered(outcome))
+    } else {
+      @is_as_in(old self, caller)
+    }
   }
+
+  @deliver()
+  if @frame(@top(thread)).slot is not :empty { panic("a frame returns only once its own call has") }
+  proof look_up(@books(), @top_of(thread))
+  @leave(thread, outcome)
 }
 
 // Takes the outcome of the top frame's call, if it has come.
 pub fn Switchboard.take_outcome(edit self, thread: Size) -> Outcome<R>? {
+  proved require @is_sound()
+  claim @is_sound()
+
+  // The caller gets its own call's outcome as soon as there is one, and only once.
+  spec caller = (old self).top_of(thread)
+  claim if (old self).stage(caller) is :answered(outcome) {
+    identical(result, some(outcome)) and @stage(caller) is :idle
+  } else {
+    result is none and @is_as_in(old self, caller)
+  }
+
+  claim every other: Place { other == caller or @is_as_in(old self, other) }
+
   if @traffic.postbox.has_post_for(thread) { @deliver() }
+  spec before = @books()
+  proof look_up(before, caller)
   outcome = try @lanes[thread].take_outcome()
   if @lanes[thread].frames.is_empty() { @traffic.chains -= 1 }
+  @stages = proof_only(@stages.without(caller))
+  proof if before.at(caller)?.message is none {
+    chain_ends(before, @books(), caller)
+  } else {
+    slot_is_freed(before, @books(), caller)
+  }
+
   outcome
 }
 
@@ -129,6 +201,11 @@ pub fn Switchboard.queued_count(self, thread: Size) -> Size {
 
 // Fails the top frame's call, unless its outcome has already come.
 pub fn Switchboard.give_up(edit self, thread: Size, take reason: Reason) {
+  proved require @is_sound()
+  claim @is_sound()
+  claim not @books().is_waiting((old self).top_of(thread))
+  claim every caller: Place { @is_as_in_or_failed(old self, caller) }
+
   @deliver()
   @catch_up()
   @fail_call(@top(thread), reason)
@@ -144,22 +221,46 @@ pub fn Switchboard.begin_thread(edit self, thread: Size) -> Bool {
 
 // Fails the calls that the thread was running, those that are queued for it, and all later ones.
 pub fn Switchboard.end_thread(edit self, thread: Size) {
+  proved require @is_sound()
+  claim @is_sound()
+  claim every caller: Place { queued_at(@lanes, thread, caller) is none }
+  claim every caller: Place {
+    caller.thread == thread or @is_as_in_or_failed(old self, caller)
+  }
+
   @deliver()
   @catch_up()
   @phases[thread] = :ended
-  for caller in @lanes[thread].inbox.map(call => call.caller) { @fail_call(caller, :thread_ended) }
+  while @lanes[thread].inbox.first()?.caller is some(caller) {
+    invariant @is_sound() and @books().is_caught_up()
+    invariant every other: Place { @is_as_in_or_failed(old self, other) }
+
+    @fail_call(caller, :thread_ended)
+  }
 
   // Frames are left only after a panic. A chain's callers all get the error of its newest call
   // here, since a stack for each would take memory by the square of the chain's length.
-  var errors_by_chain = Map<Chain, CallError>()
+  var errors_by_chain = Map<Chain, Frozen<CallError>>()
   while not @lanes[thread].frames.is_empty() {
+    invariant @is_sound() and @books().is_caught_up()
+    invariant every caller: Place { queued_at(@lanes, thread, caller) is none }
+    invariant every caller: Place {
+      caller.thread == thread or @is_as_in_or_failed(old self, caller)
+    }
+
     top = @top(thread)
-    @drop_call(top)
     error = errors_by_chain.get_or_insert_by(@frame(top).chain, () => {
-      CallError { reason: :thread_ended, stack: Frozen.of(@stack_from(top)), had_started: true }
+      Frozen.of(CallError {
+        reason: :thread_ended,
+        stack: Frozen.of(@stack_from(top)),
+        had_started: true,
+      })
     })
 
-    if @pop(thread) is some(caller) { @settle(caller, :failed(Frozen.of(error))) }
+    proof look_up(@books(), top)
+    if @frame(top).is_waiting() { @cut_off(top, error) }
+    @leave(thread, :failed(error))
+    @deliver()
   }
 
   @suspects.retain(suspect => suspect.thread != thread)
@@ -192,16 +293,73 @@ pub fn Switchboard.next_to_wake(edit self) -> Size? {
 // Returns the steps that led to the call that the thread is running.
 pub fn Switchboard.stack(self, thread: Size) -> Stack { @stack_from(@top(thread)) }
 
-// Has the thread's top frame wait for a call, which is returned for passing on.
-fn Switchboard.begin_call(edit self, thread: Thread, take message: Message<Q>) -> Queued<Q> {
+// Returns the frame that the thread's next call is from. If it has none, this begins a chain.
+fn Switchboard.prepare_call(edit self, thread: Thread) -> Place {
+  proved require @is_sound()
+  claim @is_sound()
+  claim result == (old self).top_of(thread.number)
+    and result == @top_of(thread.number)
+    and @books().at(result) is not none
+  claim @books().post is none
+    and identical(@stages, old @stages)
+    and identical(@layout, old @layout)
+
   @deliver()
   if @lanes[thread.number].frames.is_empty() {
+    spec before = @books()
     chain = @new_chain()
     @lanes[thread.number].begin_chain(chain, thread.policy)
+    @depths = proof_only(@depths.with_depth(@top_of(thread.number), 0))
+    proof chain_begins(before, @books(), @top_of(thread.number))
   }
 
-  caller = @top(thread.number)
+  @top(thread.number)
+}
+
+// Sends a call by way of the postbox.
+fn Switchboard.post_call(edit self, caller: Place, take message: Message<Q>) {
+  proved require @books().post is none and @layout.has_object(message.target)
+  proved require @is_sound()
+  claim @is_sound()
+  claim (old self).stage(caller) is :idle
+    and identical(@stages, (old @stages).with_entry(caller, :sent(message)))
+
+  proof look_up(@books(), caller)
+  call = @begin_call(caller, message)
+  spec sent = call
+  @traffic.postbox.put_call(call)
+  proof call_is_sent((old self).books(), @books(), sent)
+}
+
+// Sends a call straight to its thread's inbox.
+fn Switchboard.queue_call(edit self, caller: Place, take message: Message<Q>) {
+  proved require @books().post is none
+  proved require @is_sound()
+  claim @is_sound()
+  claim (old self).stage(caller) is :idle
+    and identical(@stages, (old @stages).with_entry(caller, :sent(message)))
+  claim @books().post is none
+
+  proof look_up(@books(), caller)
+  call = @begin_call(caller, message)
+  spec sent = call
+  @enqueue(call)
+  proof call_is_sent((old self).books(), @books(), sent)
+}
+
+// Has the frame wait for a call, which is returned for passing on.
+fn Switchboard.begin_call(edit self, caller: Place, take message: Message<Q>) -> Queued<Q> {
+  spec before = (old self).books()
+  claim before.at(caller) is some(frame)
+    and frame.slot is :empty
+    and identical(result, Queued { message, chain: frame.chain, caller })
+  claim @books().has_new_slot(before, caller, :queued(message.target.home.number))
+    and @books().keeps_frames_but(before, caller, none)
+  claim @books().keeps_queues(before) and @books().keeps_marks(before)
+  claim identical(@stages, before.stages.with_entry(caller, :sent(message)))
+
   @lanes[caller.thread].mark_queued(caller.level, message.target.home.number)
+  @stages = proof_only(@stages.with_entry(caller, :sent(message)))
   Queued { message, chain: @frame(caller).chain, caller }
 }
 
@@ -212,27 +370,88 @@ fn Switchboard.is_surely_allowed(self, target: Object) -> Bool {
     and @phases[target.home.number] is not :ended
 }
 
-// Queues a call, and returns the frame that's waiting for it.
-fn Switchboard.enqueue(edit self, take call: Queued<Q>) -> Place {
-  (caller, home) = (call.caller, call.message.target.home.number)
+inline fn Switchboard.enqueue(edit self, take call: Queued<Q>) {
+  home = call.message.target.home.number
   @lanes[home].enqueue(call)
-  caller
 }
 
 // Empties the postbox into its receiver's lane.
 inline fn Switchboard.deliver(edit self) {
+  spec before = (old self).books()
+  proved require @is_sound()
+  claim @is_sound()
+    and @books().post is none
+    and identical(@stages, old @stages)
+    and identical(@layout, old @layout)
+  claim every thread: Size { @top_of(thread) == (old self).top_of(thread) }
+  claim every place: Place { @books().at(place)?.chain == before.at(place)?.chain }
+  claim if before.are_all_marked() { @books().are_all_marked() }
+  claim if before.post is not some(:call(_)) { @books().keeps_queues(before) }
+
   if @traffic.postbox.is_empty() { return }
   if @traffic.postbox.next_to_wake() is some(thread) { @to_wake.push(thread) }
   match take @traffic.postbox.take_post(@layout) {
-    some(:call(call)) => _ = @enqueue(call)
-    some(:reply(caller, outcome)) => @lanes[caller.thread].settle(caller.level, outcome)
+    some(:call(call)) => {
+      spec filed = call
+      proof look_up(before, call.caller)
+      @enqueue(call)
+      proof call_is_filed(before, @books(), filed)
+    }
+    some(:reply(caller, outcome)) => {
+      spec filed = outcome
+      @lanes[caller.thread].settle(caller.level, outcome)
+      proof reply_is_filed(before, @books(), caller, filed)
+    }
     none => {}
   }
+}
+
+// Removes the thread's top frame, and gives the outcome to its caller.
+fn Switchboard.leave(edit self, thread: Size, take outcome: Outcome<R>) {
+  spec before = (old self).books()
+  spec top = (old self).top_of(thread)
+  proved require @is_sound() and before.post is none and not before.is_waiting(top)
+  claim @is_sound() and @stage(top) is :idle and @books().post is not some(:call(_))
+  claim every caller: Place {
+    if before.is_running(caller, top) {
+      identical(@stage(caller), :answered(outcome))
+    } else {
+      caller == top or @is_as_in(old self, caller)
+    }
+  }
+
+  claim if before.are_all_marked() { @books().are_all_marked() }
+  claim @books().keeps_queues(before)
+
+  proof look_up(before, top)
+  @stages = proof_only(@stages.without(top))
+  caller = @pop(thread) else {
+    proof chain_ends(before, @books(), top)
+    return
+  }
+
+  spec given = outcome
+  @keep_if_error(caller.thread, outcome)
+  if @traffic.chains == 1 {
+    @stages = proof_only(@stages.with_entry(caller, :answered(outcome)))
+    @traffic.postbox.put_reply(thread, caller, outcome)
+  } else {
+    @settle(caller, outcome)
+  }
+
+  proof frame_returns(before, @books(), top, caller, given)
 }
 
 // Removes the thread's top frame, and returns the frame that's waiting for its reply. If none is,
 // that ends a chain.
 fn Switchboard.pop(edit self, thread: Size) -> Place? {
+  spec before = (old self).books()
+  spec top = (old self).top_of(thread)
+  claim before.at(top) is some(frame) and result == frame.caller and @books().at(top) is none
+  claim @books().keeps_frames_but(before, top, none)
+    and @books().keeps_queues(before)
+    and @books().keeps_marks_but(before, top)
+
   if @frame(@top(thread)).message?.target.policy == :no_reentry { @traffic.no_reentry_frames -= 1 }
   caller = @lanes[thread].pop()
   if caller is none { @traffic.chains -= 1 }
@@ -256,17 +475,42 @@ fn Switchboard.frame(self, place: Place) -> read Frame<Q, R> {
 // Tells each caller's slot which frame is running its call. That's needed only to fail a call or to
 // search for a cycle, so a call that goes well never has its thread write to the caller's memory.
 fn Switchboard.catch_up(edit self) {
-  for thread in 0..@lanes.size {
-    (marked, depth) = (@lanes[thread].marked, @lanes[thread].frames.size)
-    if marked == depth { continue }
-    for level in marked..depth {
-      callee = Place { thread, level }
-      caller = @frame(callee).caller else continue
-      @lanes[caller.thread].mark_running(caller.level, callee)
-    }
+  proved require @books().post is none
+  proved require @is_sound()
+  claim @is_sound()
+  claim @books().is_caught_up() and identical(@stages, old @stages)
 
-    @lanes[thread].set_all_marked()
+  for thread in 0..@lanes.size {
+    invariant @is_sound() and @books().post is none and identical(@stages, old @stages)
+
+    invariant every done in 0..thread { @lanes[done].marked == @lanes[done].frames.size }
+
+    while @lanes[thread].marked < @lanes[thread].frames.size {
+      invariant @is_sound() and @books().post is none and identical(@stages, old @stages)
+
+      invariant every done in 0..thread { @lanes[done].marked == @lanes[done].frames.size }
+
+      @mark_next(thread)
+    }
   }
+}
+
+fn Switchboard.mark_next(edit self, thread: Size) {
+  proved require @books().post is none
+  proved require @is_sound()
+  claim @is_sound()
+  claim @books().post is none and identical(@stages, old @stages)
+  claim every other in 0..@lanes.size {
+    other == thread or @lanes[other].marked == (old @lanes)[other].marked
+  }
+
+  callee = Place { thread, level: @lanes[thread].marked }
+  if @frame(callee).caller is some(caller) {
+    @lanes[caller.thread].mark_running(caller.level, callee)
+  }
+
+  @lanes[thread].count_as_marked()
+  proof frame_is_marked((old self).books(), @books(), callee)
 }
 
 // This is false for a thread's own code if no call is queued for that thread. Such a frame is in
@@ -276,6 +520,13 @@ fn Switchboard.may_be_waited_for(self, top: Place) -> Bool {
 }
 
 fn Switchboard.settle(edit self, caller: Place, take outcome: Outcome<R>) {
+  spec before = (old self).books()
+  claim @books().has_new_slot(before, caller, :settled(outcome))
+    and @books().keeps_frames_but(before, caller, none)
+  claim @books().keeps_queues(before) and @books().keeps_marks(before)
+  claim identical(@stages, before.stages.with_entry(caller, :answered(outcome)))
+
+  @stages = proof_only(@stages.with_entry(caller, :answered(outcome)))
   @lanes[caller.thread].settle(caller.level, outcome)
   @to_wake.push(caller.thread)
 }
@@ -289,23 +540,59 @@ fn Switchboard.keep_if_error(edit self, receiver: Size, outcome: Outcome<R>) {
 
 // Fails the call that the frame is waiting for, if there is one.
 fn Switchboard.fail_call(edit self, caller: Place, take reason: Reason) {
+  proved require @books().is_caught_up() or (@books().post is none and @stage(caller) is :sent(_))
+  proved require @is_sound()
+  claim @is_sound()
+  claim @books().post is none and if (old self).books().is_caught_up() { @books().is_caught_up() }
+  claim @books().queues_only_shrink((old self).books())
+
+  claim every other: Place { other == caller or @is_as_in(old self, other) }
+
+  // The error says truly whether the object saw the request.
+  claim if (old self).books().is_waiting(caller) {
+    @stage(caller) is :answered(:failed(error))
+      and error.had_started == ((old self).stage(caller) is :running(_))
+  } else {
+    @is_as_in(old self, caller)
+  }
+
+  proof look_up(@books(), caller)
   if not @frame(caller).is_waiting() { return }
 
   had_started = @frame(caller).slot is :running(_)
-  error = CallError { reason, stack: @stack_of_call(caller), had_started }
-  outcome = Outcome<R>.failed(Frozen.of(error))
-  @drop_call(caller)
-  @keep_if_error(caller.thread, outcome)
-  @settle(caller, outcome)
+  error = Frozen.of(CallError { reason, stack: @stack_of_call(caller), had_started })
+  @keep_if_error(caller.thread, :failed(error))
+  @cut_off(caller, error)
 }
 
-// Makes sure that the frame's call never replies. A queued call is withdrawn. One that has started
-// can't be stopped, so it runs on with no caller.
-fn Switchboard.drop_call(edit self, caller: Place) {
+// Gives the frame's call an error, and makes sure that it never replies. A queued call is
+// withdrawn. One that has started can't be stopped, so it runs on with no caller.
+fn Switchboard.cut_off(edit self, caller: Place, take error: Frozen<CallError>) {
+  proved require @books().is_waiting(caller)
+  proved require @books().is_caught_up() or (@books().post is none and @stage(caller) is :sent(_))
+  proved require @is_sound()
+  claim @is_sound()
+  claim @books().post is none and if (old self).books().is_caught_up() { @books().is_caught_up() }
+  claim @books().queues_only_shrink((old self).books())
+
+  claim identical(@stages, (old @stages).with_entry(caller, :answered(:failed(error))))
+
+  spec before = @books()
+  spec outcome = Outcome<R>.failed(error)
+  proof look_up(before, caller)
   match @frame(caller).slot {
     :queued(home) => @lanes[home].withdraw(caller)
     :running(callee) => @detach(callee)
-    :empty | :settled(_) => {}
+    :empty | :settled(_) => panic("the frame is waiting for a call")
+  }
+
+  @settle(caller, :failed(error))
+  proof if before.stage(caller) is :running(callee) {
+    call_is_detached(before, @books(), caller, callee, outcome)
+  }
+
+  proof if before.stage(caller) is :sent(message) {
+    call_is_withdrawn(before, @books(), caller, message.target.home.number, outcome)
   }
 }
 
@@ -313,26 +600,95 @@ fn Switchboard.drop_call(edit self, caller: Place) {
 // The frame and the calls it's waiting for become a chain of their own, since they now run
 // alongside whatever the caller does next, and mustn't pass for its callbacks.
 fn Switchboard.detach(edit self, first: Place) {
+  spec before = (old self).books()
+  proved require @is_sound() and before.is_caught_up() and before.at(first) is not none
+  claim @books().keeps_marks(before) and @last_chain == before.last_chain + 1
+  claim identical(@traffic.postbox, old @traffic.postbox) and identical(@layout, old @layout)
+  claim identical(@stages, before.stages) and identical(@depths, before.depths)
+  claim every place: Place {
+    if before.follows(place, first) {
+      @books().has_moved(before, place, first)
+    } else {
+      identical(@books().at(place), before.at(place))
+    }
+  }
+
+  claim @books().has_moved_queued(before, first)
+
   chain = @new_chain()
   var place = first, caller: Place? = none
   loop {
+    invariant @books().keeps_marks(before) and @books().keeps_queues(before)
+    invariant before.follows(place, first)
+    invariant caller == if place == first { none } else { before.at(place)?.caller }
+    invariant every other: Place {
+      if before.follows(other, first) and before.depth(other) < before.depth(place) {
+        @books().has_moved(before, other, first)
+      } else {
+        identical(@books().at(other), before.at(other))
+      }
+    }
+
+    spec earlier = @books()
+    proof look_up(before, place)
+    proof chain_goes_on(before, first, place)
     @lanes[place.thread].retag_frame(place.level, chain, caller)
+    prove @books().has_moved(before, place, first)
+      and @books().keeps_frames_but(earlier, place, none)
+    prove @books().keeps_queues(earlier) and @books().keeps_marks(earlier)
     :running(callee) = @frame(place).slot else break
     caller = place
     place = callee
   }
 
+  spec moved = @books()
+  prove before.stage(place) is not :running(_)
+  prove every other: Place {
+    if before.follows(other, first) {
+      moved.has_moved(before, other, first)
+    } else {
+      identical(moved.at(other), before.at(other))
+    }
+  }
+
+  prove every other: Place {
+    every thread: Size {
+      if before.follows(other, first) and before.queued(thread, other) is not none {
+        other == place
+          and moved.at(place) is some(tip)
+          and tip.slot is :queued(home)
+          and home == thread
+      }
+    }
+  }
+
   if @frame(place).slot is :queued(home) {
     @lanes[home].retag_call(place, chain)
     @suspects.push(place)
+    prove @books().keeps_frames(moved) and @books().keeps_marks(moved)
+    prove moved.queued(home, place) is some(call)
+      and @books().has_queue_change(moved, home, place, Queued { ..call, chain })
   }
 }
 
 // Fails calls until no cycle is left. Only a deferred call can close a cycle, when it's sent or
 // changes chain: a frame that has just started waits for nothing, and nor does an allowed call.
 fn Switchboard.break_deadlocks(edit self) {
+  proved require @is_sound() and @books().is_caught_up()
+  claim @is_sound() and @books().is_caught_up()
+  claim every caller: Place { @is_as_in_or_failed(old self, caller) }
+  claim @books().queues_only_shrink((old self).books())
+
   while @suspects.pop() is some(suspect) {
+    invariant @is_sound() and @books().is_caught_up()
+    invariant every caller: Place { @is_as_in_or_failed(old self, caller) }
+    invariant @books().queues_only_shrink((old self).books())
+
     while @search.find_cycle(@lanes, suspect) is some(cycle) {
+      invariant @is_sound() and @books().is_caught_up()
+      invariant every caller: Place { @is_as_in_or_failed(old self, caller) }
+      invariant @books().queues_only_shrink((old self).books())
+
       victim = deadlock.victim(cycle)
       @fail_call(victim.caller, @explain(cycle, victim))
     }

@@ -1,0 +1,157 @@
+// What's true of the switchboard between moves, in the words that its claims use. None of it is
+// built into the program.
+
+part of switchboard
+
+// How far a frame's call has got. The code keeps this in several places, and some of them lag.
+pub type Stage<Q, R> = idle | sent(Message<Q>) | running(Place) | answered(Outcome<R>)
+
+// What the switchboard has on record about calls.
+pub spec data Books<Q: Owned + Copy, R: Owned + Copy> {
+  lanes: List<Lane<Q, R>>,
+  post: Post<Q, R>?,
+  stages: SpecMap<Place, Stage<Q, R>>,
+  depths: Depths,
+  last_chain: Chain,
+}
+
+pub spec fn Switchboard.books(self) -> Books<Q, R> {
+  Books {
+    lanes: @lanes,
+    post: @traffic.postbox.post(@layout),
+    stages: @stages,
+    depths: @depths,
+    last_chain: @last_chain,
+  }
+}
+
+pub spec fn Switchboard.is_sound(self) -> Bool {
+  @traffic.postbox.is_addressed(@layout) and @books().is_sound()
+}
+
+pub spec fn Switchboard.stage(self, caller: Place) -> Stage<Q, R> { @books().stage(caller) }
+
+// The place of the thread's top frame, or of the one that its own code would get.
+pub spec fn Switchboard.top_of(self, thread: Size) -> Place {
+  Place {
+    thread,
+    level: if thread < @lanes.size { max(@lanes[thread].frames.size - 1, 0) } else { 0 },
+  }
+}
+
+spec fn Books.is_sound(self) -> Bool {
+  opaque
+  @are_calls_accounted_for() and @are_chains_paths()
+}
+
+pub spec fn Books.stage(self, caller: Place) -> Stage<Q, R> { @stages.get(caller) else :idle }
+
+pub spec fn Books.at(self, place: Place) -> Frame<Q, R>? { frame_at(@lanes, place) }
+
+pub spec fn Books.queued(self, thread: Size, caller: Place) -> Queued<Q>? {
+  queued_at(@lanes, thread, caller)
+}
+
+// A frame is one deeper than its caller.
+spec fn Books.depth(self, place: Place) -> Int { @depths.of(place) }
+
+// Each call is in just one place, which is the one that its stage says, and nothing is anywhere
+// without a caller that's waiting for it.
+spec fn Books.are_calls_accounted_for(self) -> Bool {
+  (every caller: Place { @is_at_its_stage(caller) })
+    and (every callee: Place {
+      if @at(callee) is some(frame) and frame.caller is some(caller) { @is_running(caller, callee) }
+    })
+    and (every thread: Size {
+      every caller: Place {
+        if @queued(thread, caller) is some(call) {
+          @is_sent(call) and call.caller == caller and call.message.target.home.number == thread
+        }
+      }
+    })
+    and @is_post_expected()
+}
+
+spec fn Books.is_post_expected(self) -> Bool {
+  match @post {
+    none => true
+    some(:call(call)) =>
+      @is_sent(call) and @queued(call.message.target.home.number, call.caller) is none
+    some(:reply(caller, outcome)) => @stage(caller) is :answered(given)
+      and identical(given, outcome)
+      and @at(caller) is some(frame)
+      and frame.slot is :queued(_) | :running(_)
+  }
+}
+
+spec fn Books.is_at_its_stage(self, caller: Place) -> Bool {
+  frame = @at(caller) else return @stage(caller) is :idle
+  match @stage(caller) {
+    :idle => frame.slot is :empty
+    :sent(message) => frame.slot is :queued(home)
+      and home == message.target.home.number
+      and (@queued(home, caller) is not none
+        or (@post is some(:call(call)) and call.caller == caller))
+    :running(callee) => @at(callee) is some(running)
+      and running.caller == caller
+      and ((frame.slot is :running(marked) and marked == callee)
+        or (frame.slot is :queued(_) and not is_marked(@lanes, callee)))
+    :answered(outcome) => (frame.slot is :settled(kept) and identical(kept, outcome))
+      or (@post is some(:reply(receiver, _)) and receiver == caller)
+  }
+}
+
+// Whether this is the call that its caller sent, and is tagged with that caller's chain.
+pub spec fn Books.is_sent(self, call: Queued<Q>) -> Bool {
+  @stage(call.caller) is :sent(message)
+    and identical(message, call.message)
+    and @at(call.caller) is some(frame)
+    and frame.chain == call.chain
+}
+
+pub spec fn Books.is_running(self, caller: Place, callee: Place) -> Bool {
+  @stage(caller) is :running(place) and place == callee
+}
+
+pub spec fn Books.is_waiting(self, caller: Place) -> Bool {
+  @stage(caller) is :sent(_) | :running(_)
+}
+
+// The frames that have one tag are a single line of callers and callees.
+spec fn Books.are_chains_paths(self) -> Bool {
+  (every place: Place { @is_linked(place) }) and every early: Place {
+    every late: Place {
+      if early != late
+          and @at(early) is some(first)
+          and @at(late) is some(second)
+          and first.chain == second.chain
+          and @depth(early) <= @depth(late) {
+        @depth(early) < @depth(late) and @stage(early) is :running(_) and second.caller is not none
+      }
+    }
+  }
+}
+
+spec fn Books.is_linked(self, place: Place) -> Bool {
+  if @at(place) is some(frame) {
+    frame.chain <= @last_chain
+      and @depth(place) >= 0
+      and (if frame.message is none { place.level == 0 and frame.caller is none })
+      and if frame.caller is some(caller) {
+        @at(caller) is some(calling)
+          and calling.chain == frame.chain
+          and @depth(place) == @depth(caller) + 1
+      }
+  }
+}
+
+// Whether the call is at the stage that it was at.
+pub spec fn Switchboard.is_as_in(self, before: Switchboard<Q, R>, caller: Place) -> Bool {
+  identical(@stage(caller), before.stage(caller))
+}
+
+// Whether the call is at the stage that it was at, or else was waiting and has now failed.
+pub spec fn Switchboard.is_as_in_or_failed(self, before: Switchboard<Q, R>, caller: Place) -> Bool {
+  @is_as_in(before, caller)
+    or (before.books().is_waiting(caller) and @stage(caller) is :answered(:failed(_)))
+}
