@@ -26,7 +26,25 @@ pub spec fn Switchboard.books(self) -> Books<Q, R> {
 }
 
 pub spec fn Switchboard.is_sound(self) -> Bool {
-  @traffic.postbox.is_addressed(@layout) and @books().is_sound()
+  @traffic.postbox.is_addressed(@layout) and @books().is_sound() and @are_counters_right()
+}
+
+// A chain has one frame that nobody is waiting for, which is its first.
+spec fn Switchboard.are_counters_right(self) -> Bool {
+  @traffic.chains == count_first_frames(@lanes)
+    and @traffic.no_reentry_frames == count_no_reentry_frames(@lanes)
+}
+
+spec fn count_first_frames<Q: Owned + Copy, R: Owned + Copy>(lanes: [Lane<Q, R>]) -> Int {
+  lanes.sum(lane => lane.frames.count(frame => frame.caller is none))
+}
+
+spec fn count_no_reentry_frames<Q: Owned + Copy, R: Owned + Copy>(lanes: [Lane<Q, R>]) -> Int {
+  lanes.sum(
+    lane => lane.frames.count(
+      frame => frame.message is some(message) and message.target.policy is :no_reentry
+    )
+  )
 }
 
 pub spec fn Switchboard.stage(self, caller: Place) -> Stage<Q, R> { @books().stage(caller) }
@@ -75,8 +93,9 @@ spec fn Books.are_calls_accounted_for(self) -> Bool {
 spec fn Books.is_post_expected(self) -> Bool {
   match @post {
     none => true
-    some(:call(call)) =>
-      @is_sent(call) and @queued(call.message.target.home.number, call.caller) is none
+    some(:call(call)) => @is_sent(call)
+      and @allows(call)
+      and @queued(call.message.target.home.number, call.caller) is none
     some(:reply(caller, outcome)) => @stage(caller) is :answered(given)
       and identical(given, outcome)
       and @at(caller) is some(frame)
@@ -107,6 +126,15 @@ pub spec fn Books.is_sent(self, call: Queued<Q>) -> Bool {
     and identical(message, call.message)
     and @at(call.caller) is some(frame)
     and frame.chain == call.chain
+}
+
+// Whether nothing that's in progress on the call's thread forbids it.
+spec fn Books.allows(self, call: Queued<Q>) -> Bool {
+  every place: Place {
+    if place.thread == call.message.target.home.number and @at(place) is some(frame) {
+      not is_harmed(frame, call)
+    }
+  }
 }
 
 pub spec fn Books.is_running(self, caller: Place, callee: Place) -> Bool {
@@ -143,6 +171,30 @@ spec fn Books.is_linked(self, place: Place) -> Bool {
           and @depth(place) == @depth(caller) + 1
       }
   }
+}
+
+// The frame that set off the calls which led to this one.
+pub spec fn Books.origin(self, place: Place) -> Place {
+  decreases max(@depth(place), 0)
+
+  caller = @at(place)?.caller else return place
+  if 0 <= @depth(caller) < @depth(place) { @origin(caller) } else { place }
+}
+
+// Two frames have the same tag if they have the same cause, and only then.
+pub proof fn tags_tell_causes<Q: Owned + Copy, R: Owned + Copy>(
+  books: Books<Q, R>,
+  one: Place,
+  other: Place,
+) {
+  require books.is_sound()
+  claim if books.at(one) is some(first) and books.at(other) is some(second) {
+    (first.chain == second.chain) == (books.origin(one) == books.origin(other))
+  }
+
+  origin_is_first(books, one)
+  origin_is_first(books, other)
+  unfold books.is_sound()
 }
 
 // Whether the call is at the stage that it was at.

@@ -1,11 +1,13 @@
 // The state of every call, and the moves that change it. Nothing here waits or locks, so a test can
 // play all of the threads' parts, in any order.
 
-part rules, proofs/switchboard
+part rules, proofs/switchboard, proofs/counters
 
 import ./deadlock { Search, Wait }
 import ./errors { CallError, Chain, Holdup, Reason, Stack, Step }
-import ./lane { Frame, Lane, Message, Outcome, Place, Queued, Slot, frame_at, is_marked, queued_at }
+import ./lane {
+  Frame, Lane, Message, Outcome, Place, Queued, Slot, frame_at, is_harmed, is_marked, queued_at,
+}
 import ./layout { Layout, Object, Thread }
 import ./postbox { Post, Postbox }
 
@@ -73,7 +75,7 @@ pub fn Switchboard.send(edit self, thread: Thread, take message: Message<Q>) {
   claim every other: Place { other == sender or @is_as_in_or_failed(old self, other) }
 
   caller = @prepare_call(thread)
-  if @is_surely_allowed(message.target) { return @post_call(caller, message) }
+  if @is_surely_allowed(caller, message) { return @post_call(caller, message) }
 
   home = message.target.home.number
   @queue_call(caller, message)
@@ -275,9 +277,24 @@ pub fn Switchboard.is_released(self, thread: Size) -> Bool { @phases[thread] is 
 
 // Releases all the serving threads if no call is in progress, and no thread is left to make one.
 pub fn Switchboard.release_if_quiet(edit self) {
+  proved require @is_sound()
+  claim @is_sound() and identical(@books(), (old self).books())
+  spec is_quiet = (old @phases).all(phase => phase is :serving | :ended)
+    and every place: Place { (old self).books().at(place) is none }
+  claim @phases.size == old @phases.size
+  claim every thread, phase in old @phases {
+    @phases[thread] == if is_quiet and phase is :serving { :released } else { phase }
+  }
+
+  proof no_chain_means_no_frame(@books())
   if @traffic.chains > 0 or not @phases.all(phase => phase is :serving | :ended) { return }
 
   for thread, edit phase in @phases {
+    invariant @phases.size == old @phases.size
+    invariant every each, was in old @phases {
+      @phases[each] == if each < thread and was is :serving { :released } else { was }
+    }
+
     if phase is :serving {
       phase = :released
       @to_wake.push(thread)
@@ -319,6 +336,8 @@ fn Switchboard.prepare_call(edit self, thread: Thread) -> Place {
 // Sends a call by way of the postbox.
 fn Switchboard.post_call(edit self, caller: Place, take message: Message<Q>) {
   proved require @books().post is none and @layout.has_object(message.target)
+  proved require @books().at(caller) is some(frame)
+    and @books().allows(Queued { message, chain: frame.chain, caller })
   proved require @is_sound()
   claim @is_sound()
   claim (old self).stage(caller) is :idle
@@ -357,6 +376,7 @@ fn Switchboard.begin_call(edit self, caller: Place, take message: Message<Q>) ->
     and @books().keeps_frames_but(before, caller, none)
   claim @books().keeps_queues(before) and @books().keeps_marks(before)
   claim identical(@stages, before.stages.with_entry(caller, :sent(message)))
+  claim if (old self).are_counters_right() { @are_counters_right() }
 
   @lanes[caller.thread].mark_queued(caller.level, message.target.home.number)
   @stages = proof_only(@stages.with_entry(caller, :sent(message)))
@@ -364,10 +384,17 @@ fn Switchboard.begin_call(edit self, caller: Place, take message: Message<Q>) ->
 }
 
 // Whether a new call to the object can be known to run, without a look at its thread's lane.
-fn Switchboard.is_surely_allowed(self, target: Object) -> Bool {
+fn Switchboard.is_surely_allowed(self, _caller: Place, message: Message<Q>) -> Bool {
+  proved require @is_sound()
+  claim if result and @books().at(_caller) is some(frame) {
+    @books().allows(Queued { message, chain: frame.chain, caller: _caller })
+  }
+
+  proof lone_chain_has_every_frame(@books(), _caller)
+  proof no_reentry_frames_are_counted(@lanes)
   @traffic.chains == 1
-    and (target.policy is not :no_reentry or @traffic.no_reentry_frames == 0)
-    and @phases[target.home.number] is not :ended
+    and (message.target.policy is not :no_reentry or @traffic.no_reentry_frames == 0)
+    and @phases[message.target.home.number] is not :ended
 }
 
 inline fn Switchboard.enqueue(edit self, take call: Queued<Q>) {
@@ -447,6 +474,7 @@ fn Switchboard.leave(edit self, thread: Size, take outcome: Outcome<R>) {
 fn Switchboard.pop(edit self, thread: Size) -> Place? {
   spec before = (old self).books()
   spec top = (old self).top_of(thread)
+  claim if (old self).are_counters_right() { @are_counters_right() }
   claim before.at(top) is some(frame) and result == frame.caller and @books().at(top) is none
   claim @books().keeps_frames_but(before, top, none)
     and @books().keeps_queues(before)
@@ -525,6 +553,7 @@ fn Switchboard.settle(edit self, caller: Place, take outcome: Outcome<R>) {
     and @books().keeps_frames_but(before, caller, none)
   claim @books().keeps_queues(before) and @books().keeps_marks(before)
   claim identical(@stages, before.stages.with_entry(caller, :answered(outcome)))
+  claim if (old self).are_counters_right() { @are_counters_right() }
 
   @stages = proof_only(@stages.with_entry(caller, :answered(outcome)))
   @lanes[caller.thread].settle(caller.level, outcome)
@@ -601,7 +630,8 @@ fn Switchboard.cut_off(edit self, caller: Place, take error: Frozen<CallError>) 
 // alongside whatever the caller does next, and mustn't pass for its callbacks.
 fn Switchboard.detach(edit self, first: Place) {
   spec before = (old self).books()
-  proved require @is_sound() and before.is_caught_up() and before.at(first) is not none
+  proved require @is_sound() and before.is_caught_up() and before.at(first)?.caller is not none
+  claim @are_counters_right()
   claim @books().keeps_marks(before) and @last_chain == before.last_chain + 1
   claim identical(@traffic.postbox, old @traffic.postbox) and identical(@layout, old @layout)
   claim identical(@stages, before.stages) and identical(@depths, before.depths)
@@ -620,6 +650,8 @@ fn Switchboard.detach(edit self, first: Place) {
   loop {
     invariant @books().keeps_marks(before) and @books().keeps_queues(before)
     invariant before.follows(place, first)
+    invariant count_first_frames(@lanes) == count_first_frames(before.lanes) + Int(place != first)
+    invariant count_no_reentry_frames(@lanes) == count_no_reentry_frames(before.lanes)
     invariant caller == if place == first { none } else { before.at(place)?.caller }
     invariant every other: Place {
       if before.follows(other, first) and before.depth(other) < before.depth(place) {

@@ -186,6 +186,8 @@ proof fn call_is_sent<Q: Owned + Copy, R: Owned + Copy>(
   require after.keeps_marks(before), after.keeps_chains(before)
   require identical(after.stages, before.stages.with_entry(call.caller, :sent(call.message)))
 
+  require after.post is none or before.allows(call)
+
   claim after.is_sound()
 
   unfold before.is_sound()
@@ -253,6 +255,7 @@ proof fn call_starts<Q: Owned + Copy, R: Owned + Copy>(
   require identical(after.post, before.post), after.last_chain == before.last_chain
   require identical(after.stages, before.stages.with_entry(call.caller, :running(top)))
   require identical(after.depths, before.depths.with_depth(top, before.depth(call.caller) + 1))
+  require if before.post is some(:call(posted)) { posted.message.target.home.number != top.thread }
   claim after.is_sound() and before.is_sent(call)
 
   unfold before.is_sound()
