@@ -51,7 +51,7 @@ pub locked type Broker<Q: Owned + Copy + Shown, R: Owned + Copy> {
   pausing: Size = 0,
 }
   // The rules in src/rules.stet hold whenever the lock is free.
-  claim @board.is_sound()
+  claim @board.is_sound() and @board.has_no_deadlock()
 
 pub fn Broker.new(take layout: Layout) -> Broker<Q, R> uses tasks {
   bells = List.filled_by(layout.thread_count(), _ => tasks.Notify.new())

@@ -29,6 +29,11 @@ pub spec fn Switchboard.is_sound(self) -> Bool {
   @traffic.postbox.is_addressed(@layout) and @books().is_sound() and @are_counters_right()
 }
 
+// Whether no calls are waiting for each other in a cycle.
+pub spec fn Switchboard.has_no_deadlock(self) -> Bool {
+  @suspects.is_empty() and are_cycles_suspected(@lanes, @suspects, none)
+}
+
 // A chain has one frame that nobody is waiting for, which is its first.
 spec fn Switchboard.are_counters_right(self) -> Bool {
   @traffic.chains == count_first_frames(@lanes)
@@ -49,6 +54,8 @@ spec fn count_no_reentry_frames<Q: Owned + Copy, R: Owned + Copy>(lanes: [Lane<Q
 
 pub spec fn Switchboard.stage(self, caller: Place) -> Stage<Q, R> { @books().stage(caller) }
 
+pub spec fn Switchboard.has_ended(self, thread: Size) -> Bool { @phases.get(thread) == :ended }
+
 // The place of the thread's top frame, or of the one that its own code would get.
 pub spec fn Switchboard.top_of(self, thread: Size) -> Place {
   Place {
@@ -68,6 +75,10 @@ pub spec fn Books.at(self, place: Place) -> Frame<Q, R>? { frame_at(@lanes, plac
 
 pub spec fn Books.queued(self, thread: Size, caller: Place) -> Queued<Q>? {
   queued_at(@lanes, thread, caller)
+}
+
+pub spec fn Books.has_empty_inbox(self, thread: Size) -> Bool {
+  every caller: Place { @queued(thread, caller) is none }
 }
 
 // A frame is one deeper than its caller.
@@ -206,4 +217,12 @@ pub spec fn Switchboard.is_as_in(self, before: Switchboard<Q, R>, caller: Place)
 pub spec fn Switchboard.is_as_in_or_failed(self, before: Switchboard<Q, R>, caller: Place) -> Bool {
   @is_as_in(before, caller)
     or (before.books().is_waiting(caller) and @stage(caller) is :answered(:failed(_)))
+}
+
+pub proof fn no_deadlock_means_no_cycle<Q: Owned + Copy + Shown, R: Owned + Copy>(
+  board: Switchboard<Q, R>,
+  waits: List<Wait>,
+) {
+  require board.has_no_deadlock()
+  claim not is_cycle(board.lanes, waits)
 }

@@ -1,9 +1,12 @@
 // The state of every call, and the moves that change it. Nothing here waits or locks, so a test can
 // play all of the threads' parts, in any order.
 
-part rules, proofs/switchboard, proofs/counters
+part rules, proofs/switchboard, proofs/counters, proofs/cycles
 
-import ./deadlock { Search, Wait }
+import ./deadlock {
+  Search, Wait, are_slots_current, has_true_chains, holds_up, is_cycle, is_in_no_cycle, is_ring,
+  leads_to,
+}
 import ./errors { CallError, Chain, Holdup, Reason, Stack, Step }
 import ./lane {
   Frame, Lane, Message, Outcome, Place, Queued, Slot, frame_at, is_harmed, is_marked, queued_at,
@@ -44,9 +47,13 @@ pub type Switchboard<Q: Owned + Copy + Shown, R: Owned + Copy> {
   stages: ProofOnly<SpecMap<Place, Stage<Q, R>>> = proof_only(SpecMap<Place, Stage<Q, R>>()),
   depths: ProofOnly<Depths> = proof_only(Depths {}),
 }
+  // No move leaves a cycle behind.
+  claim every pub method {
+    if (old self).has_no_deadlock() { @has_no_deadlock() }
+  }
 
 pub fn Switchboard.new(take layout: Layout) -> Switchboard<Q, R> {
-  claim result.is_sound()
+  claim result.is_sound() and result.has_no_deadlock()
 
   count = layout.thread_count()
   lanes = List.filled_by(count, thread => Lane<Q, R>.new(thread))
@@ -74,6 +81,11 @@ pub fn Switchboard.send(edit self, thread: Thread, take message: Message<Q>) {
   claim identical(@stage(sender), :sent(message)) or @stage(sender) is :answered(:failed(_))
   claim every other: Place { other == sender or @is_as_in_or_failed(old self, other) }
 
+  // No call fails unless its thread has ended, or it's chosen to break a cycle.
+  claim Switchboard.break_cycle called
+    or (old self).has_ended(message.target.home.number)
+    or identical(@stages, (old @stages).with_entry(sender, :sent(message)))
+
   caller = @prepare_call(thread)
   if @is_surely_allowed(caller, message) { return @post_call(caller, message) }
 
@@ -81,13 +93,16 @@ pub fn Switchboard.send(edit self, thread: Thread, take message: Message<Q>) {
   @queue_call(caller, message)
   if @phases[home] is :ended {
     @fail_call(caller, :thread_ended)
-  } else if @lanes[home].blocker_of(@lanes[home].call_from(caller)) is none {
+  } else if @is_allowed(home, caller) {
     @to_wake.push(home)
   } else if @may_be_waited_for(caller) {
     @catch_up()
     @suspects.push(caller)
-    @break_deadlocks()
+    return @break_deadlocks()
   }
+
+  proof needs_no_search(@books(), caller)
+  proof suspects_change(@lanes, [caller], none, @suspects, none)
 }
 
 // Makes a call that fails at once, before it can start or get in another chain's way.
@@ -106,6 +121,8 @@ pub fn Switchboard.send_failed(
   caller = @prepare_call(thread)
   @queue_call(caller, message)
   @fail_call(caller, reason)
+  proof needs_no_search(@books(), caller)
+  proof suspects_change(@lanes, [caller], none, @suspects, none)
 }
 
 // Starts the oldest call that the thread may run now.
@@ -225,7 +242,7 @@ pub fn Switchboard.begin_thread(edit self, thread: Size) -> Bool {
 pub fn Switchboard.end_thread(edit self, thread: Size) {
   proved require @is_sound()
   claim @is_sound()
-  claim every caller: Place { queued_at(@lanes, thread, caller) is none }
+  claim @books().has_empty_inbox(thread)
   claim every caller: Place {
     caller.thread == thread or @is_as_in_or_failed(old self, caller)
   }
@@ -236,6 +253,7 @@ pub fn Switchboard.end_thread(edit self, thread: Size) {
   while @lanes[thread].inbox.first()?.caller is some(caller) {
     invariant @is_sound() and @books().is_caught_up()
     invariant every other: Place { @is_as_in_or_failed(old self, other) }
+    invariant @suspects_its_new_cycles(old self)
 
     @fail_call(caller, :thread_ended)
   }
@@ -245,7 +263,8 @@ pub fn Switchboard.end_thread(edit self, thread: Size) {
   var errors_by_chain = Map<Chain, Frozen<CallError>>()
   while not @lanes[thread].frames.is_empty() {
     invariant @is_sound() and @books().is_caught_up()
-    invariant every caller: Place { queued_at(@lanes, thread, caller) is none }
+    invariant @books().has_empty_inbox(thread)
+    invariant @suspects_its_new_cycles(old self)
     invariant every caller: Place {
       caller.thread == thread or @is_as_in_or_failed(old self, caller)
     }
@@ -265,7 +284,16 @@ pub fn Switchboard.end_thread(edit self, thread: Size) {
     @deliver()
   }
 
+  spec earlier = @suspects
   @suspects.retain(suspect => suspect.thread != thread)
+  prove every place: Place {
+    if place.thread == thread { is_in_no_cycle(@lanes, place) }
+  } by {
+    look_up(@books(), place)
+    needs_no_search(@books(), place)
+  }
+
+  proof suspects_change(@lanes, earlier, none, @suspects, none)
   @break_deadlocks()
 }
 
@@ -313,6 +341,7 @@ pub fn Switchboard.stack(self, thread: Size) -> Stack { @stack_from(@top(thread)
 // Returns the frame that the thread's next call is from. If it has none, this begins a chain.
 fn Switchboard.prepare_call(edit self, thread: Thread) -> Place {
   proved require @is_sound()
+  claim @books().adds_no_cycle((old self).books())
   claim @is_sound()
   claim result == (old self).top_of(thread.number)
     and result == @top_of(thread.number)
@@ -339,6 +368,7 @@ fn Switchboard.post_call(edit self, caller: Place, take message: Message<Q>) {
   proved require @books().at(caller) is some(frame)
     and @books().allows(Queued { message, chain: frame.chain, caller })
   proved require @is_sound()
+  claim @books().adds_no_cycle((old self).books())
   claim @is_sound()
   claim (old self).stage(caller) is :idle
     and identical(@stages, (old @stages).with_entry(caller, :sent(message)))
@@ -354,6 +384,7 @@ fn Switchboard.post_call(edit self, caller: Place, take message: Message<Q>) {
 fn Switchboard.queue_call(edit self, caller: Place, take message: Message<Q>) {
   proved require @books().post is none
   proved require @is_sound()
+  claim if (old self).has_no_deadlock() { are_cycles_suspected(@lanes, [caller], none) }
   claim @is_sound()
   claim (old self).stage(caller) is :idle
     and identical(@stages, (old @stages).with_entry(caller, :sent(message)))
@@ -364,6 +395,9 @@ fn Switchboard.queue_call(edit self, caller: Place, take message: Message<Q>) {
   spec sent = call
   @enqueue(call)
   proof call_is_sent((old self).books(), @books(), sent)
+  proof if @suspects.is_empty() {
+    new_cycles_are_suspected((old self).books(), @books(), @suspects, [caller], none)
+  }
 }
 
 // Has the frame wait for a call, which is returned for passing on.
@@ -381,6 +415,16 @@ fn Switchboard.begin_call(edit self, caller: Place, take message: Message<Q>) ->
   @lanes[caller.thread].mark_queued(caller.level, message.target.home.number)
   @stages = proof_only(@stages.with_entry(caller, :sent(message)))
   Queued { message, chain: @frame(caller).chain, caller }
+}
+
+fn Switchboard.is_allowed(self, home: Size, caller: Place) -> Bool {
+  proved require @is_sound()
+  claim @books().queued(home, caller) is some(call) and result == @books().allows(call)
+
+  proof look_up(@books(), caller)
+  blocker = @lanes[home].blocker_of(@lanes[home].call_from(caller))
+  proof if blocker is some(level) { prove @books().at(Place { thread: home, level }) is not none }
+  blocker is none
 }
 
 // Whether a new call to the object can be known to run, without a look at its thread's lane.
@@ -406,6 +450,7 @@ inline fn Switchboard.enqueue(edit self, take call: Queued<Q>) {
 inline fn Switchboard.deliver(edit self) {
   spec before = (old self).books()
   proved require @is_sound()
+  claim @books().adds_no_cycle((old self).books())
   claim @is_sound()
     and @books().post is none
     and identical(@stages, old @stages)
@@ -438,6 +483,7 @@ fn Switchboard.leave(edit self, thread: Size, take outcome: Outcome<R>) {
   spec before = (old self).books()
   spec top = (old self).top_of(thread)
   proved require @is_sound() and before.post is none and not before.is_waiting(top)
+  claim @books().adds_no_cycle((old self).books())
   claim @is_sound() and @stage(top) is :idle and @books().post is not some(:call(_))
   claim every caller: Place {
     if before.is_running(caller, top) {
@@ -505,17 +551,20 @@ fn Switchboard.frame(self, place: Place) -> read Frame<Q, R> {
 fn Switchboard.catch_up(edit self) {
   proved require @books().post is none
   proved require @is_sound()
+  claim @books().adds_no_cycle((old self).books())
   claim @is_sound()
   claim @books().is_caught_up() and identical(@stages, old @stages)
 
   for thread in 0..@lanes.size {
     invariant @is_sound() and @books().post is none and identical(@stages, old @stages)
 
+    invariant @books().adds_no_cycle((old self).books())
     invariant every done in 0..thread { @lanes[done].marked == @lanes[done].frames.size }
 
     while @lanes[thread].marked < @lanes[thread].frames.size {
       invariant @is_sound() and @books().post is none and identical(@stages, old @stages)
 
+      invariant @books().adds_no_cycle((old self).books())
       invariant every done in 0..thread { @lanes[done].marked == @lanes[done].frames.size }
 
       @mark_next(thread)
@@ -526,6 +575,7 @@ fn Switchboard.catch_up(edit self) {
 fn Switchboard.mark_next(edit self, thread: Size) {
   proved require @books().post is none
   proved require @is_sound()
+  claim @books().adds_no_cycle((old self).books())
   claim @is_sound()
   claim @books().post is none and identical(@stages, old @stages)
   claim every other in 0..@lanes.size {
@@ -544,6 +594,11 @@ fn Switchboard.mark_next(edit self, thread: Size) {
 // This is false for a thread's own code if no call is queued for that thread. Such a frame is in
 // nobody's way, so its call can't close a cycle.
 fn Switchboard.may_be_waited_for(self, top: Place) -> Bool {
+  claim result
+    or (@books().at(top) is some(frame)
+      and frame.message is none
+      and @books().has_empty_inbox(top.thread))
+
   @frame(top).message is not none or not @lanes[top.thread].inbox.is_empty()
 }
 
@@ -571,6 +626,11 @@ fn Switchboard.keep_if_error(edit self, receiver: Size, outcome: Outcome<R>) {
 fn Switchboard.fail_call(edit self, caller: Place, take reason: Reason) {
   proved require @books().is_caught_up() or (@books().post is none and @stage(caller) is :sent(_))
   proved require @is_sound()
+  claim @suspects_its_new_cycles(old self)
+  claim if (old self).stage(caller) is :sent(_) {
+    @suspects == old @suspects and @books().adds_no_cycle((old self).books())
+  }
+
   claim @is_sound()
   claim @books().post is none and if (old self).books().is_caught_up() { @books().is_caught_up() }
   claim @books().queues_only_shrink((old self).books())
@@ -600,6 +660,11 @@ fn Switchboard.cut_off(edit self, caller: Place, take error: Frozen<CallError>) 
   proved require @books().is_waiting(caller)
   proved require @books().is_caught_up() or (@books().post is none and @stage(caller) is :sent(_))
   proved require @is_sound()
+  claim @suspects_its_new_cycles(old self)
+  claim if (old self).stage(caller) is :sent(_) {
+    @suspects == old @suspects and @books().adds_no_cycle((old self).books())
+  }
+
   claim @is_sound()
   claim @books().post is none and if (old self).books().is_caught_up() { @books().is_caught_up() }
   claim @books().queues_only_shrink((old self).books())
@@ -617,7 +682,14 @@ fn Switchboard.cut_off(edit self, caller: Place, take error: Frozen<CallError>) 
 
   @settle(caller, :failed(error))
   proof if before.stage(caller) is :running(callee) {
-    call_is_detached(before, @books(), caller, callee, outcome)
+    call_is_detached(before, @books(), caller, callee, outcome, @suspects)
+    prove every current: Place? {
+      if are_cycles_suspected(before.lanes, old @suspects, current) {
+        are_cycles_suspected(@lanes, @suspects, current)
+      }
+    } by {
+      new_cycles_are_suspected(before, @books(), old @suspects, @suspects, current)
+    }
   }
 
   proof if before.stage(caller) is :sent(message) {
@@ -631,6 +703,8 @@ fn Switchboard.cut_off(edit self, caller: Place, take error: Frozen<CallError>) 
 fn Switchboard.detach(edit self, first: Place) {
   spec before = (old self).books()
   proved require @is_sound() and before.is_caught_up() and before.at(first)?.caller is not none
+  claim before.are_queued_suspects(first, @suspects)
+    and every suspect in old @suspects { @suspects.has(suspect) }
   claim @are_counters_right()
   claim @books().keeps_marks(before) and @last_chain == before.last_chain + 1
   claim identical(@traffic.postbox, old @traffic.postbox) and identical(@layout, old @layout)
@@ -706,25 +780,60 @@ fn Switchboard.detach(edit self, first: Place) {
 // Fails calls until no cycle is left. Only a deferred call can close a cycle, when it's sent or
 // changes chain: a frame that has just started waits for nothing, and nor does an allowed call.
 fn Switchboard.break_deadlocks(edit self) {
+  spec were_suspected = are_cycles_suspected(old @lanes, old @suspects, none)
   proved require @is_sound() and @books().is_caught_up()
-  claim @is_sound() and @books().is_caught_up()
+  claim if were_suspected { @has_no_deadlock() }
+  claim @is_sound() and @books().is_caught_up() and @books().queues_only_shrink((old self).books())
   claim every caller: Place { @is_as_in_or_failed(old self, caller) }
-  claim @books().queues_only_shrink((old self).books())
+  claim Switchboard.break_cycle called or identical(@stages, old @stages)
 
-  while @suspects.pop() is some(suspect) {
-    invariant @is_sound() and @books().is_caught_up()
+  while not @suspects.is_empty() {
+    invariant @is_sound()
+      and @books().is_caught_up()
+      and @books().queues_only_shrink((old self).books())
     invariant every caller: Place { @is_as_in_or_failed(old self, caller) }
-    invariant @books().queues_only_shrink((old self).books())
+    invariant Switchboard.break_cycle called or identical(@stages, old @stages)
+    invariant if were_suspected { are_cycles_suspected(@lanes, @suspects, none) }
 
-    while @search.find_cycle(@lanes, suspect) is some(cycle) {
-      invariant @is_sound() and @books().is_caught_up()
+    spec earlier = @suspects
+    suspect = @suspects.remove(@suspects.size - 1)
+    proof suspects_change(@lanes, earlier, none, @suspects, suspect)
+    loop {
+      invariant @is_sound()
+        and @books().is_caught_up()
+        and @books().queues_only_shrink((old self).books())
       invariant every caller: Place { @is_as_in_or_failed(old self, caller) }
-      invariant @books().queues_only_shrink((old self).books())
+      invariant Switchboard.break_cycle called or identical(@stages, old @stages)
+      invariant if were_suspected { are_cycles_suspected(@lanes, @suspects, suspect) }
 
-      victim = deadlock.victim(cycle)
-      @fail_call(victim.caller, @explain(cycle, victim))
+      proof slots_are_current(@books())
+      cycle = @search.find_cycle(@lanes, suspect) else break
+      @break_cycle(cycle)
     }
+
+    proof suspects_change(@lanes, @suspects, suspect, @suspects, none)
   }
+}
+
+fn Switchboard.break_cycle(edit self, cycle: [Wait]) {
+  spec before = (old self).books()
+  proved require @is_sound() and before.is_caught_up()
+
+  // The cycle is a real one, and the only call that fails is in its youngest chain.
+  proved require is_cycle(@lanes, cycle) and has_true_chains(@lanes, cycle)
+  claim every caller: Place {
+    @is_as_in(old self, caller)
+      or (cycle.any(wait => wait.caller == caller)
+        and before.at(caller) is some(failed)
+        and every wait in cycle { wait.chain <= failed.chain })
+  }
+
+  claim @is_sound() and @books().is_caught_up() and @books().queues_only_shrink(before)
+  claim every caller: Place { @is_as_in_or_failed(old self, caller) }
+  claim @suspects_its_new_cycles(old self)
+
+  victim = deadlock.victim(cycle)
+  @fail_call(victim.caller, @explain(cycle, victim))
 }
 
 fn Switchboard.explain(self, cycle: [Wait], victim: Wait) -> Reason {

@@ -157,11 +157,15 @@ proof fn chain_begins<Q: Owned + Copy, R: Owned + Copy>(
     identical(after.stages, before.stages)
   require after.last_chain == before.last_chain + 1,
     identical(after.depths, before.depths.with_depth(top, 0))
+  require before.is_vacant_from(top)
   claim after.is_sound()
+  claim after.adds_no_cycle(before)
 
   unfold before.is_sound()
   prove after.are_calls_accounted_for()
   prove after.are_chains_paths()
+  prove after.is_free_from(top)
+  no_cycle_forms(before, after)
 }
 
 proof fn call_is_sent<Q: Owned + Copy, R: Owned + Copy>(
@@ -189,11 +193,17 @@ proof fn call_is_sent<Q: Owned + Copy, R: Owned + Copy>(
   require after.post is none or before.allows(call)
 
   claim after.is_sound()
+  claim if after.post is none {
+    after.has_only_old_holdups(before, [call.caller])
+  } else {
+    after.adds_no_cycle(before)
+  }
 
   unfold before.is_sound()
   prove before.stage(call.caller) is :idle
   prove after.are_calls_accounted_for()
   prove after.are_chains_paths()
+  if after.post is not none { no_cycle_forms(before, after) }
 }
 
 proof fn call_is_filed<Q: Owned + Copy, R: Owned + Copy>(
@@ -208,10 +218,12 @@ proof fn call_is_filed<Q: Owned + Copy, R: Owned + Copy>(
     after.keeps_chains(before),
     identical(after.stages, before.stages)
   claim after.is_sound()
+  claim after.adds_no_cycle(before)
 
   unfold before.is_sound()
   prove after.are_calls_accounted_for()
   prove after.are_chains_paths()
+  no_cycle_forms(before, after)
 }
 
 proof fn reply_is_filed<Q: Owned + Copy, R: Owned + Copy>(
@@ -230,10 +242,12 @@ proof fn reply_is_filed<Q: Owned + Copy, R: Owned + Copy>(
     after.keeps_chains(before),
     identical(after.stages, before.stages)
   claim after.is_sound()
+  claim after.adds_no_cycle(before)
 
   unfold before.is_sound()
   prove after.are_calls_accounted_for()
   prove after.are_chains_paths()
+  no_cycle_forms(before, after)
 }
 
 proof fn call_starts<Q: Owned + Copy, R: Owned + Copy>(
@@ -256,12 +270,16 @@ proof fn call_starts<Q: Owned + Copy, R: Owned + Copy>(
   require identical(after.stages, before.stages.with_entry(call.caller, :running(top)))
   require identical(after.depths, before.depths.with_depth(top, before.depth(call.caller) + 1))
   require if before.post is some(:call(posted)) { posted.message.target.home.number != top.thread }
+  require before.is_vacant_from(top)
   claim after.is_sound() and before.is_sent(call)
+  claim after.adds_no_cycle(before)
 
   unfold before.is_sound()
   prove before.is_sent(call) and before.stage(top) is :idle
   prove after.are_calls_accounted_for()
   prove after.are_chains_paths()
+  prove after.is_free_from(top)
+  no_cycle_forms(before, after)
 }
 
 // The outcome goes into the caller's slot, or else into the postbox.
@@ -285,11 +303,13 @@ proof fn frame_returns<Q: Owned + Copy, R: Owned + Copy>(
   require after.keeps_queues(before), after.keeps_marks_but(before, top), after.keeps_chains(before)
   require identical(after.stages, before.stages.without(top).with_entry(caller, :answered(outcome)))
   claim after.is_sound()
+  claim after.adds_no_cycle(before)
 
   unfold before.is_sound()
   prove before.is_running(caller, top) and caller != top
   prove after.are_calls_accounted_for()
   prove after.are_chains_paths()
+  no_cycle_forms(before, after)
 }
 
 proof fn chain_ends<Q: Owned + Copy, R: Owned + Copy>(
@@ -305,11 +325,13 @@ proof fn chain_ends<Q: Owned + Copy, R: Owned + Copy>(
   require after.keeps_queues(before), after.keeps_marks_but(before, top), after.keeps_chains(before)
   require identical(after.stages, before.stages.without(top))
   claim after.is_sound()
+  claim after.adds_no_cycle(before)
 
   unfold before.is_sound()
   prove not before.is_waiting(top)
   prove after.are_calls_accounted_for()
   prove after.are_chains_paths()
+  no_cycle_forms(before, after)
 }
 
 proof fn slot_is_freed<Q: Owned + Copy, R: Owned + Copy>(
@@ -323,11 +345,13 @@ proof fn slot_is_freed<Q: Owned + Copy, R: Owned + Copy>(
   require after.keeps_queues(before), after.keeps_marks(before), after.keeps_chains(before)
   require identical(after.stages, before.stages.without(top))
   claim after.is_sound()
+  claim after.adds_no_cycle(before)
 
   unfold before.is_sound()
   prove before.stage(top) is :answered(_)
   prove after.are_calls_accounted_for()
   prove after.are_chains_paths()
+  no_cycle_forms(before, after)
 }
 
 proof fn frame_is_marked<Q: Owned + Copy, R: Owned + Copy>(
@@ -349,10 +373,12 @@ proof fn frame_is_marked<Q: Owned + Copy, R: Owned + Copy>(
     after.keeps_chains(before),
     identical(after.stages, before.stages)
   claim after.is_sound()
+  claim after.adds_no_cycle(before)
 
   unfold before.is_sound()
   prove after.are_calls_accounted_for()
   prove after.are_chains_paths()
+  no_cycle_forms(before, after)
 }
 
 proof fn call_is_withdrawn<Q: Owned + Copy, R: Owned + Copy>(
@@ -373,11 +399,13 @@ proof fn call_is_withdrawn<Q: Owned + Copy, R: Owned + Copy>(
     after.keeps_chains(before)
   require identical(after.stages, before.stages.with_entry(caller, :answered(outcome)))
   claim after.is_sound()
+  claim after.adds_no_cycle(before)
 
   unfold before.is_sound()
   prove before.stage(caller) is :sent(_)
   prove after.are_calls_accounted_for()
   prove after.are_chains_paths()
+  no_cycle_forms(before, after)
 }
 
 // Whether the frame at `place` is `first`, or is running a call that `first` led to.
@@ -414,12 +442,21 @@ spec fn Books.has_moved_queued(self, before: Books<Q, R>, first: Place) -> Bool 
   }
 }
 
+spec fn Books.are_queued_suspects(self, first: Place, suspects: [Place]) -> Bool {
+  every thread: Size {
+    every caller: Place {
+      if @queued(thread, caller) is not none and @follows(caller, first) { suspects.has(caller) }
+    }
+  }
+}
+
 proof fn call_is_detached<Q: Owned + Copy, R: Owned + Copy>(
   before: Books<Q, R>,
   after: Books<Q, R>,
   caller: Place,
   first: Place,
   outcome: Outcome<R>,
+  suspects: [Place],
 ) {
   require before.is_sound(),
     before.post is none,
@@ -437,10 +474,19 @@ proof fn call_is_detached<Q: Owned + Copy, R: Owned + Copy>(
   require after.has_moved_queued(before, first), after.keeps_marks(before)
   require identical(after.depths, before.depths), after.last_chain == before.last_chain + 1
   require identical(after.stages, before.stages.with_entry(caller, :answered(outcome)))
+  require before.are_queued_suspects(first, suspects)
   claim after.is_sound()
+  claim after.has_only_old_holdups(before, suspects)
 
   unfold before.is_sound()
   prove before.follows(first, first) and not before.follows(caller, first)
   prove after.are_calls_accounted_for()
   prove after.are_chains_paths()
+  prove every thread: Size {
+    every sender: Place {
+      if before.queued(thread, sender) is some(call) and not before.follows(sender, first) {
+        call.chain <= before.last_chain and before.at(first)?.chain != call.chain
+      }
+    }
+  }
 }
