@@ -14,9 +14,14 @@ type Wait = look | spin | sleep
 data Turn<Q, R> { event: Event<Q, R>, bell: tasks.Notify? }
 
 fn Turn.begin(take self) -> Event<Q, R> {
-  if @bell is some(bell) { bell.wake_all() }
+  claim if @bell is some(bell) { ring(bell) called }
+
+  if @bell is some(bell) { ring(bell) }
   @event
 }
+
+// This is here so that claims can name it.
+fn ring(bell: tasks.Notify) { bell.wake_all() }
 
 // The port that threads reach their broker through. Provide it with a `Broker`, around the call
 // that starts the threads.
@@ -49,11 +54,23 @@ pub locked type Broker<Q: Owned + Copy + Shown, R: Owned + Copy> {
   bells: List<tasks.Notify>,
   board: Switchboard<Q, R>,
   pausing: Size = 0,
+
+  // The threads that have been told to wait for their bells, and haven't been rung since.
+  sleepers: ProofOnly<SpecSet<Size>> = proof_only(SpecSet<Size>()),
 }
   // The rules in src/rules.stet hold whenever the lock is free.
   claim @board.is_sound() and @board.has_no_deadlock()
+  // No thread is left asleep while it has work, or after it has promised to look for an answer.
+  claim every thread: Size {
+    if @sleepers.has(thread) { @board.may_sleep(thread) }
+  }
+  claim every pub method {
+    if (old @board).has_no_wakes_due() { @board.has_no_wakes_due() }
+  }
 
 pub fn Broker.new(take layout: Layout) -> Broker<Q, R> uses tasks {
+  claim result.board.has_no_wakes_due()
+
   bells = List.filled_by(layout.thread_count(), _ => tasks.Notify.new())
   Broker { bells, board: Switchboard.new(layout) }
 }
@@ -66,11 +83,12 @@ pub Broker<Q, R> is Calls<Q, R> {
   }
 
   fn end_thread(edit self, thread: Thread) uses tasks {
-    @board.end_thread(@number_of(thread))
+    number = @begin_move(thread)
+    @board.end_thread(number)
     @wake_threads()
 
     // The thread may have been stopped with a turn that it hadn't begun.
-    for bell in @bells { bell.wake_all() }
+    for bell in @bells { ring(bell) }
   }
 
   fn begin_serving(edit self, thread: Thread) { @board.begin_serving(@number_of(thread)) }
@@ -86,7 +104,7 @@ pub Broker<Q, R> is Calls<Q, R> {
   fn end_pause(edit self) { @pausing -= 1 }
 
   fn send(edit self, thread: Thread, take message: Message<Q>) -> Turn<Q, R> uses tasks {
-    number = @number_of(thread)
+    number = @begin_move(thread)
     @board.send(thread, message)
     @next_turn(number, may_look: true)
   }
@@ -97,30 +115,37 @@ pub Broker<Q, R> is Calls<Q, R> {
     take message: Message<Q>,
     take reason: Reason,
   ) -> Turn<Q, R> uses tasks {
-    number = @number_of(thread)
+    number = @begin_move(thread)
     @board.send_failed(thread, message, reason)
     @next_turn(number)
   }
 
   fn give_up(edit self, thread: Thread, take reason: Reason) -> Turn<Q, R> uses tasks {
-    @board.give_up(@number_of(thread), reason)
-    @next_turn(@number_of(thread))
+    number = @begin_move(thread)
+    @board.give_up(number, reason)
+    @next_turn(number)
   }
 
   fn finish_and_poll(edit self, thread: Thread, take outcome: Outcome<R>) -> Turn<Q, R> uses tasks {
-    @board.finish(@number_of(thread), outcome)
-    @next_turn(@number_of(thread), may_look: true)
+    number = @begin_move(thread)
+    @board.finish(number, outcome)
+    @next_turn(number, may_look: true)
   }
 
   fn finish(edit self, thread: Thread, take outcome: Outcome<R>) uses tasks {
-    @board.finish(@number_of(thread), outcome)
+    number = @begin_move(thread)
+    @board.finish(number, outcome)
     @wake_threads()
   }
 
-  fn poll(edit self, thread: Thread) -> Turn<Q, R> uses tasks { @next_turn(@number_of(thread)) }
+  fn poll(edit self, thread: Thread) -> Turn<Q, R> uses tasks {
+    number = @begin_move(thread)
+    @next_turn(number)
+  }
 
   fn look(edit self, thread: Thread) -> Turn<Q, R> uses tasks {
-    @next_turn(@number_of(thread), may_look: true)
+    number = @begin_move(thread)
+    @next_turn(number, may_look: true)
   }
 
   fn queued_count(self, thread: Thread) -> Size { @board.queued_count(@number_of(thread)) }
@@ -134,26 +159,75 @@ fn Broker.number_of(self, thread: Thread) -> Size {
   thread.number
 }
 
+// Returns the number of a thread that's making a move, and so is awake.
+fn Broker.begin_move(edit self, thread: Thread) -> Size {
+  @sleepers = proof_only(@sleepers.without(thread.number))
+  @number_of(thread)
+}
+
 fn Broker.next_turn(edit self, thread: Size, may_look: Bool = false) -> Turn<Q, R> {
+  proved require not @sleepers.has(thread)
+  claim @board.has_no_wakes_due()
+
+  // A thread that's told to wait for its bell is a sleeper, until that's rung or handed out to be.
+  claim (result.event is :wait(:spin | :sleep)) == @sleepers.has(thread)
+  claim may_look or result.event is not :wait(:look)
+  claim every other: Size {
+    if (old @sleepers).has(other) and not @sleepers.has(other) {
+      @bells.get(other) is some(rung) and (result.bell == rung or ring(rung) called)
+    }
+  }
+
   var bell: tasks.Notify? = none
-  if @board.next_to_wake() is some(other) and other != thread { bell = @bells[other] }
+  if @board.next_to_wake() is some(other) and other != thread {
+    bell = @bells[other]
+    @sleepers = proof_only(@sleepers.without(other))
+  }
+
   @wake_threads()
   Turn { event: @next_event(thread, may_look), bell }
 }
 
 fn Broker.next_event(edit self, thread: Size, may_look: Bool) -> Event<Q, R> {
+  proved require not @sleepers.has(thread) and @board.has_no_wakes_due()
+  claim @board.has_no_wakes_due() and (may_look or result is not :wait(:look))
+  claim every other: Size {
+    @sleepers.has(other)
+      == if other == thread { result is :wait(:spin | :sleep) } else { (old @sleepers).has(other) }
+  }
+
   if @board.is_released(thread) { return :released }
   if take @board.take_outcome(thread) is some(outcome) { return :settled(outcome) }
   if take @board.start_next(thread) is some(call) { return :run(call) }
 
   if may_look and @board.start_looking(thread) { return :wait(:look) }
   @board.stop_looking(thread)
+  @sleepers = proof_only(@sleepers.with_key(thread))
 
   // There may be many callers like this, and their spinning would keep the objects off the cores.
   :wait(if @board.is_one_of_several_callers(thread) { :sleep } else { :spin })
 }
 
 fn Broker.wake_threads(edit self) {
+  claim @board.has_no_wakes_due()
+  claim every thread: Size {
+    @sleepers.has(thread) == (old @sleepers).has(thread)
+      or ((old @sleepers).has(thread) and @bells.get(thread) is some(rung) and ring(rung) called)
+  }
+
   @board.release_if_quiet()
-  while @board.next_to_wake() is some(thread) { @bells[thread].wake_all() }
+  while @board.next_to_wake() is some(thread) {
+    invariant @board.is_sound() and @board.has_no_deadlock()
+    invariant every each: Size {
+      if @sleepers.has(each) { @board.may_sleep(each) }
+    }
+
+    invariant every each: Size {
+      @sleepers.has(each) == (old @sleepers).has(each)
+        or ((old @sleepers).has(each) and @bells.get(each) is some(rung) and ring(rung) called)
+    }
+
+    ring(@bells[thread])
+    @sleepers = proof_only(@sleepers.without(thread))
+  }
 }

@@ -123,3 +123,13 @@ pub spec fn Postbox.is_addressed(self, layout: Layout) -> Bool {
     layout.object_at(@object) is some(target) and target.home.number == @receiver
   }
 }
+
+// The thread that `next_to_wake` would return.
+pub spec fn Postbox.due_a_wake(self) -> Size? {
+  if @needs_wake { Size(@receiver) } else { none }
+}
+
+// The thread that won't be woken for an answer, since it has promised to look for one.
+pub spec fn Postbox.looker(self) -> Size? {
+  if @sender_will_look { Size(@sender) } else { none }
+}

@@ -26,7 +26,10 @@ pub spec fn Switchboard.books(self) -> Books<Q, R> {
 }
 
 pub spec fn Switchboard.is_sound(self) -> Bool {
-  @traffic.postbox.is_addressed(@layout) and @books().is_sound() and @are_counters_right()
+  @traffic.postbox.is_addressed(@layout)
+    and @books().is_sound()
+    and @are_counters_right()
+    and (@books().post is not none or @traffic.postbox.due_a_wake() is none)
 }
 
 // Whether no calls are waiting for each other in a cycle.
@@ -225,4 +228,53 @@ pub proof fn no_deadlock_means_no_cycle<Q: Owned + Copy + Shown, R: Owned + Copy
 ) {
   require board.has_no_deadlock()
   claim not is_cycle(board.lanes, waits)
+}
+
+// Whether the thread has nothing to do and would be woken for any work, or else is due a wake now.
+pub spec fn Switchboard.may_sleep(self, thread: Size) -> Bool {
+  @is_due_a_wake(thread) or (@is_resting(thread) and @books().has_no_work(thread))
+}
+
+// Whether `next_to_wake` has yet to return the thread.
+pub spec fn Switchboard.is_due_a_wake(self, thread: Size) -> Bool {
+  @to_wake.has(thread) or @traffic.postbox.due_a_wake() == thread
+}
+
+pub spec fn Switchboard.has_no_wakes_due(self) -> Bool {
+  @to_wake.is_empty() and @traffic.postbox.due_a_wake() is none
+}
+
+// Whether the thread hasn't been released from serving, and hasn't promised to look for work.
+pub spec fn Switchboard.is_resting(self, thread: Size) -> Bool {
+  @phases.get(thread) != :released and @traffic.postbox.looker() != thread
+}
+
+pub spec fn Books.has_no_work(self, thread: Size) -> Bool {
+  opaque
+  @has_no_post(thread) and @has_no_outcome(thread) and @has_no_call_to_start(thread)
+}
+
+pub spec fn Books.has_no_post(self, thread: Size) -> Bool {
+  match @post {
+    none => true
+    some(:call(call)) => call.message.target.home.number != thread
+    some(:reply(caller, _)) => caller.thread != thread
+  }
+}
+
+// An outcome is of no use to a thread while another frame is on top of the caller.
+pub spec fn Books.has_no_outcome(self, thread: Size) -> Bool {
+  every caller: Place {
+    if caller.thread == thread and @stage(caller) is :answered(_) {
+      any above: Place {
+        above.thread == thread and above.level > caller.level and @at(above) is not none
+      }
+    }
+  }
+}
+
+pub spec fn Books.has_no_call_to_start(self, thread: Size) -> Bool {
+  every caller: Place {
+    if @queued(thread, caller) is some(call) { not @allows(call) }
+  }
 }

@@ -1,7 +1,7 @@
 // The state of every call, and the moves that change it. Nothing here waits or locks, so a test can
 // play all of the threads' parts, in any order.
 
-part rules, proofs/switchboard, proofs/counters, proofs/cycles
+part rules, proofs/switchboard, proofs/counters, proofs/cycles, proofs/wakes
 
 import ./deadlock {
   Search, Wait, are_slots_current, has_true_chains, holds_up, is_cycle, is_in_no_cycle, is_ring,
@@ -53,6 +53,7 @@ pub type Switchboard<Q: Owned + Copy + Shown, R: Owned + Copy> {
   }
 
 pub fn Switchboard.new(take layout: Layout) -> Switchboard<Q, R> {
+  claim result.has_no_wakes_due()
   claim result.is_sound() and result.has_no_deadlock()
 
   count = layout.thread_count()
@@ -73,6 +74,7 @@ pub fn Switchboard.new(take layout: Layout) -> Switchboard<Q, R> {
 pub fn Switchboard.send(edit self, thread: Thread, take message: Message<Q>) {
   require @layout.has_object(message.target)
   proved require @is_sound()
+  claim @keeps_sleepers(old self, thread.number)
   claim @is_sound()
 
   // The caller's slot was free, and now has this call or its error. Other calls can only fail.
@@ -91,6 +93,10 @@ pub fn Switchboard.send(edit self, thread: Thread, take message: Message<Q>) {
 
   home = message.target.home.number
   @queue_call(caller, message)
+  proof if @books().queued(home, caller) is not none {
+    deferred_call_is_no_work(@books(), home, caller)
+  }
+
   if @phases[home] is :ended {
     @fail_call(caller, :thread_ended)
   } else if @is_allowed(home, caller) {
@@ -113,6 +119,7 @@ pub fn Switchboard.send_failed(
   take reason: Reason,
 ) {
   proved require @is_sound()
+  claim @keeps_sleepers(old self, thread.number)
   claim @is_sound()
   spec sender = (old self).top_of(thread.number)
   claim (old self).stage(sender) is :idle and @stage(sender) is :answered(:failed(_))
@@ -128,6 +135,13 @@ pub fn Switchboard.send_failed(
 // Starts the oldest call that the thread may run now.
 pub fn Switchboard.start_next(edit self, thread: Size) -> Queued<Q>? {
   proved require @is_sound()
+  claim if result is none { @books().has_no_call_to_start(thread) }
+  claim if result is none and (old self).books().has_no_post(thread) {
+    identical(@books(), (old self).books())
+  }
+
+  claim if (old self).has_no_wakes_due() { @has_no_wakes_due() }
+  claim @keeps_sleepers(old self, thread)
   claim @is_sound()
 
   // A call starts only if it hasn't yet, and only as its caller sent it, with that caller's chain.
@@ -141,8 +155,11 @@ pub fn Switchboard.start_next(edit self, thread: Size) -> Queued<Q>? {
 
   if @traffic.postbox.has_post_for(thread) { @deliver() }
   spec before = @books()
+  proof if thread < @lanes.size { blocked_calls_cant_start(before, thread) }
+
   call = try @lanes[thread].start_next()
   if call.message.target.policy is :no_reentry { @traffic.no_reentry_frames += 1 }
+  prove @are_counters_right()
   @stages = proof_only(@stages.with_entry(call.caller, :running(@top_of(thread))))
   @depths = proof_only(@depths.with_depth(@top_of(thread), @books().depth(call.caller) + 1))
   proof call_starts(before, @books(), call, @top_of(thread))
@@ -153,6 +170,7 @@ pub fn Switchboard.start_next(edit self, thread: Size) -> Queued<Q>? {
 // Ends the call that the thread started last, and gives its outcome to the caller.
 pub fn Switchboard.finish(edit self, thread: Size, take outcome: Outcome<R>) {
   proved require @is_sound()
+  claim @keeps_sleepers(old self, thread)
   claim @is_sound()
 
   // The outcome goes to the call that the frame was running, unless that has failed, and to no
@@ -174,6 +192,12 @@ pub fn Switchboard.finish(edit self, thread: Size, take outcome: Outcome<R>) {
 // Takes the outcome of the top frame's call, if it has come.
 pub fn Switchboard.take_outcome(edit self, thread: Size) -> Outcome<R>? {
   proved require @is_sound()
+  claim if result is none {
+    @books().has_no_post(thread) and @books().has_no_outcome(thread)
+  }
+
+  claim if (old self).has_no_wakes_due() { @has_no_wakes_due() }
+  claim @keeps_sleepers(old self, thread)
   claim @is_sound()
 
   // The caller gets its own call's outcome as soon as there is one, and only once.
@@ -189,6 +213,8 @@ pub fn Switchboard.take_outcome(edit self, thread: Size) -> Outcome<R>? {
   if @traffic.postbox.has_post_for(thread) { @deliver() }
   spec before = @books()
   proof look_up(before, caller)
+  proof top_has_the_only_outcome(self, thread)
+
   outcome = try @lanes[thread].take_outcome()
   if @lanes[thread].frames.is_empty() { @traffic.chains -= 1 }
   @stages = proof_only(@stages.without(caller))
@@ -221,6 +247,7 @@ pub fn Switchboard.queued_count(self, thread: Size) -> Size {
 // Fails the top frame's call, unless its outcome has already come.
 pub fn Switchboard.give_up(edit self, thread: Size, take reason: Reason) {
   proved require @is_sound()
+  claim @keeps_sleepers(old self, none)
   claim @is_sound()
   claim not @books().is_waiting((old self).top_of(thread))
   claim every caller: Place { @is_as_in_or_failed(old self, caller) }
@@ -241,6 +268,7 @@ pub fn Switchboard.begin_thread(edit self, thread: Size) -> Bool {
 // Fails the calls that the thread was running, those that are queued for it, and all later ones.
 pub fn Switchboard.end_thread(edit self, thread: Size) {
   proved require @is_sound()
+  claim @keeps_sleepers(old self, thread)
   claim @is_sound()
   claim @books().has_empty_inbox(thread)
   claim every caller: Place {
@@ -253,6 +281,7 @@ pub fn Switchboard.end_thread(edit self, thread: Size) {
   while @lanes[thread].inbox.first()?.caller is some(caller) {
     invariant @is_sound() and @books().is_caught_up()
     invariant every other: Place { @is_as_in_or_failed(old self, other) }
+    invariant @keeps_sleepers(old self, thread)
     invariant @suspects_its_new_cycles(old self)
 
     @fail_call(caller, :thread_ended)
@@ -264,6 +293,7 @@ pub fn Switchboard.end_thread(edit self, thread: Size) {
   while not @lanes[thread].frames.is_empty() {
     invariant @is_sound() and @books().is_caught_up()
     invariant @books().has_empty_inbox(thread)
+    invariant @keeps_sleepers(old self, thread)
     invariant @suspects_its_new_cycles(old self)
     invariant every caller: Place {
       caller.thread == thread or @is_as_in_or_failed(old self, caller)
@@ -306,6 +336,7 @@ pub fn Switchboard.is_released(self, thread: Size) -> Bool { @phases[thread] is 
 // Releases all the serving threads if no call is in progress, and no thread is left to make one.
 pub fn Switchboard.release_if_quiet(edit self) {
   proved require @is_sound()
+  claim @keeps_sleepers(old self, none)
   claim @is_sound() and identical(@books(), (old self).books())
   spec is_quiet = (old @phases).all(phase => phase is :serving | :ended)
     and every place: Place { (old self).books().at(place) is none }
@@ -319,6 +350,12 @@ pub fn Switchboard.release_if_quiet(edit self) {
 
   for thread, edit phase in @phases {
     invariant @phases.size == old @phases.size
+    invariant every each: Size {
+      if (old @to_wake).has(each) or (each < thread and (old @phases).get(each) == :serving) {
+        @to_wake.has(each)
+      }
+    }
+
     invariant every each, was in old @phases {
       @phases[each] == if each < thread and was is :serving { :released } else { was }
     }
@@ -341,6 +378,7 @@ pub fn Switchboard.stack(self, thread: Size) -> Stack { @stack_from(@top(thread)
 // Returns the frame that the thread's next call is from. If it has none, this begins a chain.
 fn Switchboard.prepare_call(edit self, thread: Thread) -> Place {
   proved require @is_sound()
+  claim @keeps_sleepers(old self, thread.number)
   claim @books().adds_no_cycle((old self).books())
   claim @is_sound()
   claim result == (old self).top_of(thread.number)
@@ -368,6 +406,7 @@ fn Switchboard.post_call(edit self, caller: Place, take message: Message<Q>) {
   proved require @books().at(caller) is some(frame)
     and @books().allows(Queued { message, chain: frame.chain, caller })
   proved require @is_sound()
+  claim @keeps_sleepers(old self, none)
   claim @books().adds_no_cycle((old self).books())
   claim @is_sound()
   claim (old self).stage(caller) is :idle
@@ -384,6 +423,10 @@ fn Switchboard.post_call(edit self, caller: Place, take message: Message<Q>) {
 fn Switchboard.queue_call(edit self, caller: Place, take message: Message<Q>) {
   proved require @books().post is none
   proved require @is_sound()
+  claim every thread: Size {
+    if (old self).may_sleep(thread) { @may_sleep_but_for(thread, caller) }
+  }
+
   claim if (old self).has_no_deadlock() { are_cycles_suspected(@lanes, [caller], none) }
   claim @is_sound()
   claim (old self).stage(caller) is :idle
@@ -450,6 +493,8 @@ inline fn Switchboard.enqueue(edit self, take call: Queued<Q>) {
 inline fn Switchboard.deliver(edit self) {
   spec before = (old self).books()
   proved require @is_sound()
+  claim if (old self).has_no_wakes_due() { @has_no_wakes_due() }
+  claim @keeps_sleepers(old self, none)
   claim @books().adds_no_cycle((old self).books())
   claim @is_sound()
     and @books().post is none
@@ -483,6 +528,7 @@ fn Switchboard.leave(edit self, thread: Size, take outcome: Outcome<R>) {
   spec before = (old self).books()
   spec top = (old self).top_of(thread)
   proved require @is_sound() and before.post is none and not before.is_waiting(top)
+  claim @keeps_sleepers(old self, thread)
   claim @books().adds_no_cycle((old self).books())
   claim @is_sound() and @stage(top) is :idle and @books().post is not some(:call(_))
   claim every caller: Place {
@@ -551,6 +597,7 @@ fn Switchboard.frame(self, place: Place) -> read Frame<Q, R> {
 fn Switchboard.catch_up(edit self) {
   proved require @books().post is none
   proved require @is_sound()
+  claim @keeps_sleepers(old self, none)
   claim @books().adds_no_cycle((old self).books())
   claim @is_sound()
   claim @books().is_caught_up() and identical(@stages, old @stages)
@@ -558,12 +605,14 @@ fn Switchboard.catch_up(edit self) {
   for thread in 0..@lanes.size {
     invariant @is_sound() and @books().post is none and identical(@stages, old @stages)
 
+    invariant @keeps_sleepers(old self, none)
     invariant @books().adds_no_cycle((old self).books())
     invariant every done in 0..thread { @lanes[done].marked == @lanes[done].frames.size }
 
     while @lanes[thread].marked < @lanes[thread].frames.size {
       invariant @is_sound() and @books().post is none and identical(@stages, old @stages)
 
+      invariant @keeps_sleepers(old self, none)
       invariant @books().adds_no_cycle((old self).books())
       invariant every done in 0..thread { @lanes[done].marked == @lanes[done].frames.size }
 
@@ -575,6 +624,7 @@ fn Switchboard.catch_up(edit self) {
 fn Switchboard.mark_next(edit self, thread: Size) {
   proved require @books().post is none
   proved require @is_sound()
+  claim @keeps_sleepers(old self, none)
   claim @books().adds_no_cycle((old self).books())
   claim @is_sound()
   claim @books().post is none and identical(@stages, old @stages)
@@ -604,6 +654,7 @@ fn Switchboard.may_be_waited_for(self, top: Place) -> Bool {
 
 fn Switchboard.settle(edit self, caller: Place, take outcome: Outcome<R>) {
   spec before = (old self).books()
+  claim @to_wake == old @to_wake + [caller.thread]
   claim @books().has_new_slot(before, caller, :settled(outcome))
     and @books().keeps_frames_but(before, caller, none)
   claim @books().keeps_queues(before) and @books().keeps_marks(before)
@@ -626,6 +677,13 @@ fn Switchboard.keep_if_error(edit self, receiver: Size, outcome: Outcome<R>) {
 fn Switchboard.fail_call(edit self, caller: Place, take reason: Reason) {
   proved require @books().is_caught_up() or (@books().post is none and @stage(caller) is :sent(_))
   proved require @is_sound()
+  claim every thread: Size {
+    if (old self).stage(caller) is :sent(_) and (old self).may_sleep_but_for(thread, caller) {
+      @may_sleep(thread)
+    }
+  }
+
+  claim @keeps_sleepers(old self, none)
   claim @suspects_its_new_cycles(old self)
   claim if (old self).stage(caller) is :sent(_) {
     @suspects == old @suspects and @books().adds_no_cycle((old self).books())
@@ -660,6 +718,13 @@ fn Switchboard.cut_off(edit self, caller: Place, take error: Frozen<CallError>) 
   proved require @books().is_waiting(caller)
   proved require @books().is_caught_up() or (@books().post is none and @stage(caller) is :sent(_))
   proved require @is_sound()
+  claim every thread: Size {
+    if (old self).stage(caller) is :sent(_) and (old self).may_sleep_but_for(thread, caller) {
+      @may_sleep(thread)
+    }
+  }
+
+  claim @keeps_sleepers(old self, none)
   claim @suspects_its_new_cycles(old self)
   claim if (old self).stage(caller) is :sent(_) {
     @suspects == old @suspects and @books().adds_no_cycle((old self).books())
@@ -782,6 +847,7 @@ fn Switchboard.detach(edit self, first: Place) {
 fn Switchboard.break_deadlocks(edit self) {
   spec were_suspected = are_cycles_suspected(old @lanes, old @suspects, none)
   proved require @is_sound() and @books().is_caught_up()
+  claim @keeps_sleepers(old self, none)
   claim if were_suspected { @has_no_deadlock() }
   claim @is_sound() and @books().is_caught_up() and @books().queues_only_shrink((old self).books())
   claim every caller: Place { @is_as_in_or_failed(old self, caller) }
@@ -792,6 +858,7 @@ fn Switchboard.break_deadlocks(edit self) {
       and @books().is_caught_up()
       and @books().queues_only_shrink((old self).books())
     invariant every caller: Place { @is_as_in_or_failed(old self, caller) }
+    invariant @keeps_sleepers(old self, none)
     invariant Switchboard.break_cycle called or identical(@stages, old @stages)
     invariant if were_suspected { are_cycles_suspected(@lanes, @suspects, none) }
 
@@ -803,6 +870,7 @@ fn Switchboard.break_deadlocks(edit self) {
         and @books().is_caught_up()
         and @books().queues_only_shrink((old self).books())
       invariant every caller: Place { @is_as_in_or_failed(old self, caller) }
+      invariant @keeps_sleepers(old self, none)
       invariant Switchboard.break_cycle called or identical(@stages, old @stages)
       invariant if were_suspected { are_cycles_suspected(@lanes, @suspects, suspect) }
 
@@ -821,6 +889,7 @@ fn Switchboard.break_cycle(edit self, cycle: [Wait]) {
 
   // The cycle is a real one, and the only call that fails is in its youngest chain.
   proved require is_cycle(@lanes, cycle) and has_true_chains(@lanes, cycle)
+  claim @keeps_sleepers(old self, none)
   claim every caller: Place {
     @is_as_in(old self, caller)
       or (cycle.any(wait => wait.caller == caller)

@@ -160,6 +160,7 @@ proof fn chain_begins<Q: Owned + Copy, R: Owned + Copy>(
   require before.is_vacant_from(top)
   claim after.is_sound()
   claim after.adds_no_cycle(before)
+  claim after.gives_work_only_to(before, top.thread, none)
 
   unfold before.is_sound()
   prove after.are_calls_accounted_for()
@@ -199,6 +200,13 @@ proof fn call_is_sent<Q: Owned + Copy, R: Owned + Copy>(
     after.adds_no_cycle(before)
   }
 
+  claim after.gives_work_only_to(before, home, none)
+  claim every thread: Size {
+    if after.post is none and before.has_no_work(thread) {
+      after.has_no_work_but(thread, call.caller)
+    }
+  }
+
   unfold before.is_sound()
   prove before.stage(call.caller) is :idle
   prove after.are_calls_accounted_for()
@@ -219,6 +227,7 @@ proof fn call_is_filed<Q: Owned + Copy, R: Owned + Copy>(
     identical(after.stages, before.stages)
   claim after.is_sound()
   claim after.adds_no_cycle(before)
+  claim after.gives_work_only_to(before, none, none)
 
   unfold before.is_sound()
   prove after.are_calls_accounted_for()
@@ -243,6 +252,7 @@ proof fn reply_is_filed<Q: Owned + Copy, R: Owned + Copy>(
     identical(after.stages, before.stages)
   claim after.is_sound()
   claim after.adds_no_cycle(before)
+  claim after.gives_work_only_to(before, none, none)
 
   unfold before.is_sound()
   prove after.are_calls_accounted_for()
@@ -273,6 +283,7 @@ proof fn call_starts<Q: Owned + Copy, R: Owned + Copy>(
   require before.is_vacant_from(top)
   claim after.is_sound() and before.is_sent(call)
   claim after.adds_no_cycle(before)
+  claim after.gives_work_only_to(before, top.thread, none)
 
   unfold before.is_sound()
   prove before.is_sent(call) and before.stage(top) is :idle
@@ -304,6 +315,7 @@ proof fn frame_returns<Q: Owned + Copy, R: Owned + Copy>(
   require identical(after.stages, before.stages.without(top).with_entry(caller, :answered(outcome)))
   claim after.is_sound()
   claim after.adds_no_cycle(before)
+  claim after.gives_work_only_to(before, top.thread, caller.thread)
 
   unfold before.is_sound()
   prove before.is_running(caller, top) and caller != top
@@ -326,6 +338,7 @@ proof fn chain_ends<Q: Owned + Copy, R: Owned + Copy>(
   require identical(after.stages, before.stages.without(top))
   claim after.is_sound()
   claim after.adds_no_cycle(before)
+  claim after.gives_work_only_to(before, top.thread, none)
 
   unfold before.is_sound()
   prove not before.is_waiting(top)
@@ -346,6 +359,7 @@ proof fn slot_is_freed<Q: Owned + Copy, R: Owned + Copy>(
   require identical(after.stages, before.stages.without(top))
   claim after.is_sound()
   claim after.adds_no_cycle(before)
+  claim after.gives_work_only_to(before, top.thread, none)
 
   unfold before.is_sound()
   prove before.stage(top) is :answered(_)
@@ -374,6 +388,7 @@ proof fn frame_is_marked<Q: Owned + Copy, R: Owned + Copy>(
     identical(after.stages, before.stages)
   claim after.is_sound()
   claim after.adds_no_cycle(before)
+  claim after.gives_work_only_to(before, none, none)
 
   unfold before.is_sound()
   prove after.are_calls_accounted_for()
@@ -400,6 +415,12 @@ proof fn call_is_withdrawn<Q: Owned + Copy, R: Owned + Copy>(
   require identical(after.stages, before.stages.with_entry(caller, :answered(outcome)))
   claim after.is_sound()
   claim after.adds_no_cycle(before)
+  claim after.gives_work_only_to(before, caller.thread, none)
+  claim every thread: Size {
+    if thread != caller.thread and before.has_no_work_but(thread, caller) {
+      after.has_no_work(thread)
+    }
+  }
 
   unfold before.is_sound()
   prove before.stage(caller) is :sent(_)
@@ -477,6 +498,7 @@ proof fn call_is_detached<Q: Owned + Copy, R: Owned + Copy>(
   require before.are_queued_suspects(first, suspects)
   claim after.is_sound()
   claim after.has_only_old_holdups(before, suspects)
+  claim after.gives_work_only_to(before, caller.thread, none)
 
   unfold before.is_sound()
   prove before.follows(first, first) and not before.follows(caller, first)
