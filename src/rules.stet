@@ -6,6 +6,17 @@ part of switchboard
 // How far a frame's call has got. The code keeps this in several places, and some of them lag.
 pub type Stage<Q, R> = idle | sent(Message<Q>) | running(Place) | answered(Outcome<R>)
 
+// Whether a call can go from one stage to the other in a move. It's idle again once its caller has
+// taken the outcome.
+spec fn may_follow<Q, R>(stage: Stage<Q, R>, next: Stage<Q, R>) -> Bool {
+  match stage {
+    :idle => next is :sent(_) | :answered(:failed(_))
+    :sent(_) => next is :running(_) | :answered(:failed(_))
+    :running(_) => next is :answered(_)
+    :answered(_) => next is :idle
+  }
+}
+
 // What the switchboard has on record about calls.
 pub spec data Books<Q: Owned + Copy, R: Owned + Copy> {
   lanes: List<Lane<Q, R>>,
@@ -277,4 +288,8 @@ pub spec fn Books.has_no_call_to_start(self, thread: Size) -> Bool {
   every caller: Place {
     if @queued(thread, caller) is some(call) { not @allows(call) }
   }
+}
+
+pub spec fn Switchboard.adds_no_wakes(self, before: Switchboard<Q, R>) -> Bool {
+  if before.has_no_wakes_due() { @has_no_wakes_due() }
 }

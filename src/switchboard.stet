@@ -1,7 +1,7 @@
 // The state of every call, and the moves that change it. Nothing here waits or locks, so a test can
 // play all of the threads' parts, in any order.
 
-part rules, proofs/switchboard, proofs/counters, proofs/cycles, proofs/wakes
+part rules, proofs/steps, proofs/helpers, proofs/counters, proofs/cycles, proofs/wakes
 
 import ./deadlock {
   Search, Wait, are_slots_current, has_true_chains, holds_up, is_cycle, is_in_no_cycle, is_ring,
@@ -44,6 +44,8 @@ pub type Switchboard<Q: Owned + Copy + Shown, R: Owned + Copy> {
   search: Search = Search.new(),
   padding: [u64; 7] = [0; 7],  // Each new chain writes `last_chain`, and every move reads the rest.
   last_chain: Chain = 0,
+
+  // Only proofs see these. See rules.stet.
   stages: ProofOnly<SpecMap<Place, Stage<Q, R>>> = proof_only(SpecMap<Place, Stage<Q, R>>()),
   depths: ProofOnly<Depths> = proof_only(Depths {}),
 }
@@ -51,10 +53,15 @@ pub type Switchboard<Q: Owned + Copy + Shown, R: Owned + Copy> {
   claim every pub method {
     if (old self).has_no_deadlock() { @has_no_deadlock() }
   }
+  // A call never goes back a stage, so it starts at most once and gets at most one outcome.
+  claim every pub method except [end_thread] {
+    every caller: Place {
+      @is_as_in(old self, caller) or may_follow((old self).stage(caller), @stage(caller))
+    }
+  }
 
 pub fn Switchboard.new(take layout: Layout) -> Switchboard<Q, R> {
-  claim result.has_no_wakes_due()
-  claim result.is_sound() and result.has_no_deadlock()
+  claim result.is_sound() and result.has_no_deadlock() and result.has_no_wakes_due()
 
   count = layout.thread_count()
   lanes = List.filled_by(count, thread => Lane<Q, R>.new(thread))
@@ -74,8 +81,7 @@ pub fn Switchboard.new(take layout: Layout) -> Switchboard<Q, R> {
 pub fn Switchboard.send(edit self, thread: Thread, take message: Message<Q>) {
   require @layout.has_object(message.target)
   proved require @is_sound()
-  claim @keeps_sleepers(old self, thread.number)
-  claim @is_sound()
+  claim @is_sound() and @keeps_sleepers(old self, thread.number)
 
   // The caller's slot was free, and now has this call or its error. Other calls can only fail.
   spec sender = (old self).top_of(thread.number)
@@ -119,8 +125,7 @@ pub fn Switchboard.send_failed(
   take reason: Reason,
 ) {
   proved require @is_sound()
-  claim @keeps_sleepers(old self, thread.number)
-  claim @is_sound()
+  claim @is_sound() and @keeps_sleepers(old self, thread.number)
   spec sender = (old self).top_of(thread.number)
   claim (old self).stage(sender) is :idle and @stage(sender) is :answered(:failed(_))
   claim every other: Place { other == sender or @is_as_in(old self, other) }
@@ -134,24 +139,20 @@ pub fn Switchboard.send_failed(
 
 // Starts the oldest call that the thread may run now.
 pub fn Switchboard.start_next(edit self, thread: Size) -> Queued<Q>? {
+  spec earlier = (old self).books()
   proved require @is_sound()
-  claim if result is none { @books().has_no_call_to_start(thread) }
-  claim if result is none and (old self).books().has_no_post(thread) {
-    identical(@books(), (old self).books())
-  }
-
-  claim if (old self).has_no_wakes_due() { @has_no_wakes_due() }
-  claim @keeps_sleepers(old self, thread)
-  claim @is_sound()
+  claim @is_sound() and @keeps_sleepers(old self, thread) and @adds_no_wakes(old self)
 
   // A call starts only if it hasn't yet, and only as its caller sent it, with that caller's chain.
   claim if result is some(call) {
-    (old self).books().is_sent(call)
+    earlier.is_sent(call)
       and @books().is_running(call.caller, @top_of(thread))
       and call.message.target.home.number == thread
   }
 
   claim every other: Place { result?.caller == other or @is_as_in(old self, other) }
+  claim if result is none { @books().has_no_call_to_start(thread) }
+  claim if result is none and earlier.has_no_post(thread) { identical(@books(), earlier) }
 
   if @traffic.postbox.has_post_for(thread) { @deliver() }
   spec before = @books()
@@ -170,8 +171,7 @@ pub fn Switchboard.start_next(edit self, thread: Size) -> Queued<Q>? {
 // Ends the call that the thread started last, and gives its outcome to the caller.
 pub fn Switchboard.finish(edit self, thread: Size, take outcome: Outcome<R>) {
   proved require @is_sound()
-  claim @keeps_sleepers(old self, thread)
-  claim @is_sound()
+  claim @is_sound() and @keeps_sleepers(old self, thread)
 
   // The outcome goes to the call that the frame was running, unless that has failed, and to no
   // other.
@@ -192,13 +192,8 @@ pub fn Switchboard.finish(edit self, thread: Size, take outcome: Outcome<R>) {
 // Takes the outcome of the top frame's call, if it has come.
 pub fn Switchboard.take_outcome(edit self, thread: Size) -> Outcome<R>? {
   proved require @is_sound()
-  claim if result is none {
-    @books().has_no_post(thread) and @books().has_no_outcome(thread)
-  }
-
-  claim if (old self).has_no_wakes_due() { @has_no_wakes_due() }
-  claim @keeps_sleepers(old self, thread)
-  claim @is_sound()
+  claim @is_sound() and @keeps_sleepers(old self, thread) and @adds_no_wakes(old self)
+  claim result is not none or (@books().has_no_post(thread) and @books().has_no_outcome(thread))
 
   // The caller gets its own call's outcome as soon as there is one, and only once.
   spec caller = (old self).top_of(thread)
@@ -247,8 +242,7 @@ pub fn Switchboard.queued_count(self, thread: Size) -> Size {
 // Fails the top frame's call, unless its outcome has already come.
 pub fn Switchboard.give_up(edit self, thread: Size, take reason: Reason) {
   proved require @is_sound()
-  claim @keeps_sleepers(old self, none)
-  claim @is_sound()
+  claim @is_sound() and @keeps_sleepers(old self, none)
   claim not @books().is_waiting((old self).top_of(thread))
   claim every caller: Place { @is_as_in_or_failed(old self, caller) }
 
@@ -268,9 +262,10 @@ pub fn Switchboard.begin_thread(edit self, thread: Size) -> Bool {
 // Fails the calls that the thread was running, those that are queued for it, and all later ones.
 pub fn Switchboard.end_thread(edit self, thread: Size) {
   proved require @is_sound()
-  claim @keeps_sleepers(old self, thread)
-  claim @is_sound()
-  claim @books().has_empty_inbox(thread)
+  claim @is_sound() and @keeps_sleepers(old self, thread)
+
+  // Nothing is left for the thread to answer, so all of its callers have their errors.
+  claim @books().has_empty_inbox(thread) and @books().is_vacant_from(Place { thread, level: 0 })
   claim every caller: Place {
     caller.thread == thread or @is_as_in_or_failed(old self, caller)
   }
@@ -278,11 +273,9 @@ pub fn Switchboard.end_thread(edit self, thread: Size) {
   @deliver()
   @catch_up()
   @phases[thread] = :ended
+  spec start = self
   while @lanes[thread].inbox.first()?.caller is some(caller) {
-    invariant @is_sound() and @books().is_caught_up()
-    invariant every other: Place { @is_as_in_or_failed(old self, other) }
-    invariant @keeps_sleepers(old self, thread)
-    invariant @suspects_its_new_cycles(old self)
+    invariant @has_only_failed_calls(start) and @suspects_its_new_cycles(start)
 
     @fail_call(caller, :thread_ended)
   }
@@ -291,10 +284,8 @@ pub fn Switchboard.end_thread(edit self, thread: Size) {
   // here, since a stack for each would take memory by the square of the chain's length.
   var errors_by_chain = Map<Chain, Frozen<CallError>>()
   while not @lanes[thread].frames.is_empty() {
-    invariant @is_sound() and @books().is_caught_up()
-    invariant @books().has_empty_inbox(thread)
-    invariant @keeps_sleepers(old self, thread)
-    invariant @suspects_its_new_cycles(old self)
+    invariant @is_sound() and @books().is_caught_up() and @books().has_empty_inbox(thread)
+    invariant @keeps_sleepers(old self, thread) and @suspects_its_new_cycles(old self)
     invariant every caller: Place {
       caller.thread == thread or @is_as_in_or_failed(old self, caller)
     }
@@ -316,13 +307,7 @@ pub fn Switchboard.end_thread(edit self, thread: Size) {
 
   spec earlier = @suspects
   @suspects.retain(suspect => suspect.thread != thread)
-  prove every place: Place {
-    if place.thread == thread { is_in_no_cycle(@lanes, place) }
-  } by {
-    look_up(@books(), place)
-    needs_no_search(@books(), place)
-  }
-
+  proof empty_lane_is_in_no_cycle(@books(), thread)
   proof suspects_change(@lanes, earlier, none, @suspects, none)
   @break_deadlocks()
 }
@@ -377,16 +362,19 @@ pub fn Switchboard.stack(self, thread: Size) -> Stack { @stack_from(@top(thread)
 
 // Returns the frame that the thread's next call is from. If it has none, this begins a chain.
 fn Switchboard.prepare_call(edit self, thread: Thread) -> Place {
+  spec earlier = (old self).books()
   proved require @is_sound()
-  claim @keeps_sleepers(old self, thread.number)
-  claim @books().adds_no_cycle((old self).books())
-  claim @is_sound()
-  claim result == (old self).top_of(thread.number)
-    and result == @top_of(thread.number)
-    and @books().at(result) is not none
+  claim @is_sound() and @keeps_sleepers(old self, thread.number) and @books().adds_no_cycle(earlier)
   claim @books().post is none
     and identical(@stages, old @stages)
     and identical(@layout, old @layout)
+  claim result == (old self).top_of(thread.number)
+    and result == @top_of(thread.number)
+    and @books().at(result) is not none
+
+  // A new chain is the youngest.
+  claim earlier.at(result) is not none
+    or (@books().at(result) is some(frame) and frame.chain > earlier.last_chain)
 
   @deliver()
   if @lanes[thread.number].frames.is_empty() {
@@ -402,15 +390,12 @@ fn Switchboard.prepare_call(edit self, thread: Thread) -> Place {
 
 // Sends a call by way of the postbox.
 fn Switchboard.post_call(edit self, caller: Place, take message: Message<Q>) {
-  proved require @books().post is none and @layout.has_object(message.target)
-  proved require @books().at(caller) is some(frame)
-    and @books().allows(Queued { message, chain: frame.chain, caller })
-  proved require @is_sound()
-  claim @keeps_sleepers(old self, none)
-  claim @books().adds_no_cycle((old self).books())
-  claim @is_sound()
-  claim (old self).stage(caller) is :idle
-    and identical(@stages, (old @stages).with_entry(caller, :sent(message)))
+  spec before = (old self).books()
+  proved require @is_sound() and before.post is none and @layout.has_object(message.target)
+  proved require before.at(caller) is some(frame)
+    and before.allows(Queued { message, chain: frame.chain, caller })
+  claim @has_sent(old self, caller, message) and @keeps_sleepers(old self, none)
+  claim @books().adds_no_cycle(before)
 
   proof look_up(@books(), caller)
   call = @begin_call(caller, message)
@@ -421,17 +406,12 @@ fn Switchboard.post_call(edit self, caller: Place, take message: Message<Q>) {
 
 // Sends a call straight to its thread's inbox.
 fn Switchboard.queue_call(edit self, caller: Place, take message: Message<Q>) {
-  proved require @books().post is none
-  proved require @is_sound()
+  proved require @is_sound() and @books().post is none
+  claim @has_sent(old self, caller, message) and @books().post is none
+  claim if (old self).has_no_deadlock() { are_cycles_suspected(@lanes, [caller], none) }
   claim every thread: Size {
     if (old self).may_sleep(thread) { @may_sleep_but_for(thread, caller) }
   }
-
-  claim if (old self).has_no_deadlock() { are_cycles_suspected(@lanes, [caller], none) }
-  claim @is_sound()
-  claim (old self).stage(caller) is :idle
-    and identical(@stages, (old @stages).with_entry(caller, :sent(message)))
-  claim @books().post is none
 
   proof look_up(@books(), caller)
   call = @begin_call(caller, message)
@@ -439,7 +419,7 @@ fn Switchboard.queue_call(edit self, caller: Place, take message: Message<Q>) {
   @enqueue(call)
   proof call_is_sent((old self).books(), @books(), sent)
   proof if @suspects.is_empty() {
-    new_cycles_are_suspected((old self).books(), @books(), @suspects, [caller], none)
+    new_cycles_are_suspected((old self).books(), @books(), @suspects, [caller])
   }
 }
 
@@ -449,11 +429,8 @@ fn Switchboard.begin_call(edit self, caller: Place, take message: Message<Q>) ->
   claim before.at(caller) is some(frame)
     and frame.slot is :empty
     and identical(result, Queued { message, chain: frame.chain, caller })
-  claim @books().has_new_slot(before, caller, :queued(message.target.home.number))
-    and @books().keeps_frames_but(before, caller, none)
-  claim @books().keeps_queues(before) and @books().keeps_marks(before)
+  claim @has_only_set_slot(old self, caller, :queued(message.target.home.number))
   claim identical(@stages, before.stages.with_entry(caller, :sent(message)))
-  claim if (old self).are_counters_right() { @are_counters_right() }
 
   @lanes[caller.thread].mark_queued(caller.level, message.target.home.number)
   @stages = proof_only(@stages.with_entry(caller, :sent(message)))
@@ -493,13 +470,7 @@ inline fn Switchboard.enqueue(edit self, take call: Queued<Q>) {
 inline fn Switchboard.deliver(edit self) {
   spec before = (old self).books()
   proved require @is_sound()
-  claim if (old self).has_no_wakes_due() { @has_no_wakes_due() }
-  claim @keeps_sleepers(old self, none)
-  claim @books().adds_no_cycle((old self).books())
-  claim @is_sound()
-    and @books().post is none
-    and identical(@stages, old @stages)
-    and identical(@layout, old @layout)
+  claim @has_only_tidied(old self) and @adds_no_wakes(old self) and identical(@layout, old @layout)
   claim every thread: Size { @top_of(thread) == (old self).top_of(thread) }
   claim every place: Place { @books().at(place)?.chain == before.at(place)?.chain }
   claim if before.are_all_marked() { @books().are_all_marked() }
@@ -528,9 +499,8 @@ fn Switchboard.leave(edit self, thread: Size, take outcome: Outcome<R>) {
   spec before = (old self).books()
   spec top = (old self).top_of(thread)
   proved require @is_sound() and before.post is none and not before.is_waiting(top)
-  claim @keeps_sleepers(old self, thread)
-  claim @books().adds_no_cycle((old self).books())
-  claim @is_sound() and @stage(top) is :idle and @books().post is not some(:call(_))
+  claim @is_sound() and @keeps_sleepers(old self, thread) and @books().adds_no_cycle(before)
+  claim @stage(top) is :idle and @books().post is not some(:call(_))
   claim every caller: Place {
     if before.is_running(caller, top) {
       identical(@stage(caller), :answered(outcome))
@@ -595,25 +565,15 @@ fn Switchboard.frame(self, place: Place) -> read Frame<Q, R> {
 // Tells each caller's slot which frame is running its call. That's needed only to fail a call or to
 // search for a cycle, so a call that goes well never has its thread write to the caller's memory.
 fn Switchboard.catch_up(edit self) {
-  proved require @books().post is none
-  proved require @is_sound()
-  claim @keeps_sleepers(old self, none)
-  claim @books().adds_no_cycle((old self).books())
-  claim @is_sound()
-  claim @books().is_caught_up() and identical(@stages, old @stages)
+  proved require @is_sound() and @books().post is none
+  claim @has_only_tidied(old self) and @books().are_all_marked()
 
   for thread in 0..@lanes.size {
-    invariant @is_sound() and @books().post is none and identical(@stages, old @stages)
-
-    invariant @keeps_sleepers(old self, none)
-    invariant @books().adds_no_cycle((old self).books())
+    invariant @has_only_tidied(old self)
     invariant every done in 0..thread { @lanes[done].marked == @lanes[done].frames.size }
 
     while @lanes[thread].marked < @lanes[thread].frames.size {
-      invariant @is_sound() and @books().post is none and identical(@stages, old @stages)
-
-      invariant @keeps_sleepers(old self, none)
-      invariant @books().adds_no_cycle((old self).books())
+      invariant @has_only_tidied(old self)
       invariant every done in 0..thread { @lanes[done].marked == @lanes[done].frames.size }
 
       @mark_next(thread)
@@ -622,12 +582,8 @@ fn Switchboard.catch_up(edit self) {
 }
 
 fn Switchboard.mark_next(edit self, thread: Size) {
-  proved require @books().post is none
-  proved require @is_sound()
-  claim @keeps_sleepers(old self, none)
-  claim @books().adds_no_cycle((old self).books())
-  claim @is_sound()
-  claim @books().post is none and identical(@stages, old @stages)
+  proved require @is_sound() and @books().post is none
+  claim @has_only_tidied(old self)
   claim every other in 0..@lanes.size {
     other == thread or @lanes[other].marked == (old @lanes)[other].marked
   }
@@ -653,13 +609,9 @@ fn Switchboard.may_be_waited_for(self, top: Place) -> Bool {
 }
 
 fn Switchboard.settle(edit self, caller: Place, take outcome: Outcome<R>) {
-  spec before = (old self).books()
+  claim @has_only_set_slot(old self, caller, :settled(outcome))
+  claim identical(@stages, (old @stages).with_entry(caller, :answered(outcome)))
   claim @to_wake == old @to_wake + [caller.thread]
-  claim @books().has_new_slot(before, caller, :settled(outcome))
-    and @books().keeps_frames_but(before, caller, none)
-  claim @books().keeps_queues(before) and @books().keeps_marks(before)
-  claim identical(@stages, before.stages.with_entry(caller, :answered(outcome)))
-  claim if (old self).are_counters_right() { @are_counters_right() }
 
   @stages = proof_only(@stages.with_entry(caller, :answered(outcome)))
   @lanes[caller.thread].settle(caller.level, outcome)
@@ -675,24 +627,8 @@ fn Switchboard.keep_if_error(edit self, receiver: Size, outcome: Outcome<R>) {
 
 // Fails the call that the frame is waiting for, if there is one.
 fn Switchboard.fail_call(edit self, caller: Place, take reason: Reason) {
-  proved require @books().is_caught_up() or (@books().post is none and @stage(caller) is :sent(_))
-  proved require @is_sound()
-  claim every thread: Size {
-    if (old self).stage(caller) is :sent(_) and (old self).may_sleep_but_for(thread, caller) {
-      @may_sleep(thread)
-    }
-  }
-
-  claim @keeps_sleepers(old self, none)
-  claim @suspects_its_new_cycles(old self)
-  claim if (old self).stage(caller) is :sent(_) {
-    @suspects == old @suspects and @books().adds_no_cycle((old self).books())
-  }
-
-  claim @is_sound()
-  claim @books().post is none and if (old self).books().is_caught_up() { @books().is_caught_up() }
-  claim @books().queues_only_shrink((old self).books())
-
+  proved require @may_cut_off(caller)
+  claim @has_cut_off(old self, caller)
   claim every other: Place { other == caller or @is_as_in(old self, other) }
 
   // The error says truly whether the object saw the request.
@@ -715,25 +651,8 @@ fn Switchboard.fail_call(edit self, caller: Place, take reason: Reason) {
 // Gives the frame's call an error, and makes sure that it never replies. A queued call is
 // withdrawn. One that has started can't be stopped, so it runs on with no caller.
 fn Switchboard.cut_off(edit self, caller: Place, take error: Frozen<CallError>) {
-  proved require @books().is_waiting(caller)
-  proved require @books().is_caught_up() or (@books().post is none and @stage(caller) is :sent(_))
-  proved require @is_sound()
-  claim every thread: Size {
-    if (old self).stage(caller) is :sent(_) and (old self).may_sleep_but_for(thread, caller) {
-      @may_sleep(thread)
-    }
-  }
-
-  claim @keeps_sleepers(old self, none)
-  claim @suspects_its_new_cycles(old self)
-  claim if (old self).stage(caller) is :sent(_) {
-    @suspects == old @suspects and @books().adds_no_cycle((old self).books())
-  }
-
-  claim @is_sound()
-  claim @books().post is none and if (old self).books().is_caught_up() { @books().is_caught_up() }
-  claim @books().queues_only_shrink((old self).books())
-
+  proved require @may_cut_off(caller) and @books().is_waiting(caller)
+  claim @has_cut_off(old self, caller)
   claim identical(@stages, (old @stages).with_entry(caller, :answered(:failed(error))))
 
   spec before = @books()
@@ -748,13 +667,7 @@ fn Switchboard.cut_off(edit self, caller: Place, take error: Frozen<CallError>) 
   @settle(caller, :failed(error))
   proof if before.stage(caller) is :running(callee) {
     call_is_detached(before, @books(), caller, callee, outcome, @suspects)
-    prove every current: Place? {
-      if are_cycles_suspected(before.lanes, old @suspects, current) {
-        are_cycles_suspected(@lanes, @suspects, current)
-      }
-    } by {
-      new_cycles_are_suspected(before, @books(), old @suspects, @suspects, current)
-    }
+    new_cycles_are_suspected(before, @books(), old @suspects, @suspects)
   }
 
   proof if before.stage(caller) is :sent(message) {
@@ -774,15 +687,7 @@ fn Switchboard.detach(edit self, first: Place) {
   claim @books().keeps_marks(before) and @last_chain == before.last_chain + 1
   claim identical(@traffic.postbox, old @traffic.postbox) and identical(@layout, old @layout)
   claim identical(@stages, before.stages) and identical(@depths, before.depths)
-  claim every place: Place {
-    if before.follows(place, first) {
-      @books().has_moved(before, place, first)
-    } else {
-      identical(@books().at(place), before.at(place))
-    }
-  }
-
-  claim @books().has_moved_queued(before, first)
+  claim @books().has_moved_frames(before, first) and @books().has_moved_queued(before, first)
 
   chain = @new_chain()
   var place = first, caller: Place? = none
@@ -800,46 +705,45 @@ fn Switchboard.detach(edit self, first: Place) {
       }
     }
 
-    spec earlier = @books()
     proof look_up(before, place)
     proof chain_goes_on(before, first, place)
-    @lanes[place.thread].retag_frame(place.level, chain, caller)
-    prove @books().has_moved(before, place, first)
-      and @books().keeps_frames_but(earlier, place, none)
-    prove @books().keeps_queues(earlier) and @books().keeps_marks(earlier)
+    @retag_frame(place, chain, caller)
     :running(callee) = @frame(place).slot else break
     caller = place
     place = callee
   }
 
   spec moved = @books()
-  prove before.stage(place) is not :running(_)
-  prove every other: Place {
-    if before.follows(other, first) {
-      moved.has_moved(before, other, first)
-    } else {
-      identical(moved.at(other), before.at(other))
-    }
-  }
-
-  prove every other: Place {
-    every thread: Size {
-      if before.follows(other, first) and before.queued(thread, other) is not none {
-        other == place
-          and moved.at(place) is some(tip)
-          and tip.slot is :queued(home)
-          and home == thread
-      }
-    }
-  }
-
+  proof chain_ends_here(before, first, place)
+  prove moved.has_moved_frames(before, first)
   if @frame(place).slot is :queued(home) {
-    @lanes[home].retag_call(place, chain)
+    @retag_call(home, place, chain)
     @suspects.push(place)
-    prove @books().keeps_frames(moved) and @books().keeps_marks(moved)
-    prove moved.queued(home, place) is some(call)
-      and @books().has_queue_change(moved, home, place, Queued { ..call, chain })
   }
+}
+
+fn Switchboard.retag_frame(edit self, place: Place, chain: Chain, caller: Place?) {
+  spec before = (old self).books()
+  claim before.at(place) is some(frame)
+    and identical(@books().at(place), some(Frame { ..frame, chain, caller }))
+    and count_first_frames(@lanes)
+      == count_first_frames(before.lanes) + Int(caller is none) - Int(frame.caller is none)
+  claim @books().keeps_frames_but(before, place, none)
+    and @books().keeps_queues(before)
+    and @books().keeps_marks(before)
+  claim count_no_reentry_frames(@lanes) == count_no_reentry_frames(before.lanes)
+
+  @lanes[place.thread].retag_frame(place.level, chain, caller)
+}
+
+fn Switchboard.retag_call(edit self, home: Size, caller: Place, chain: Chain) {
+  spec before = (old self).books()
+  claim before.queued(home, caller) is some(call)
+    and @books().has_queue_change(before, home, caller, Queued { ..call, chain })
+  claim @books().keeps_frames(before) and @books().keeps_marks(before)
+  claim if (old self).are_counters_right() { @are_counters_right() }
+
+  @lanes[home].retag_call(caller, chain)
 }
 
 // Fails calls until no cycle is left. Only a deferred call can close a cycle, when it's sent or
@@ -847,18 +751,13 @@ fn Switchboard.detach(edit self, first: Place) {
 fn Switchboard.break_deadlocks(edit self) {
   spec were_suspected = are_cycles_suspected(old @lanes, old @suspects, none)
   proved require @is_sound() and @books().is_caught_up()
-  claim @keeps_sleepers(old self, none)
+  claim @has_only_failed_calls(old self)
   claim if were_suspected { @has_no_deadlock() }
-  claim @is_sound() and @books().is_caught_up() and @books().queues_only_shrink((old self).books())
-  claim every caller: Place { @is_as_in_or_failed(old self, caller) }
   claim Switchboard.break_cycle called or identical(@stages, old @stages)
+  claim never uses Switchboard.fail_call except [Switchboard.break_cycle]
 
   while not @suspects.is_empty() {
-    invariant @is_sound()
-      and @books().is_caught_up()
-      and @books().queues_only_shrink((old self).books())
-    invariant every caller: Place { @is_as_in_or_failed(old self, caller) }
-    invariant @keeps_sleepers(old self, none)
+    invariant @has_only_failed_calls(old self)
     invariant Switchboard.break_cycle called or identical(@stages, old @stages)
     invariant if were_suspected { are_cycles_suspected(@lanes, @suspects, none) }
 
@@ -866,11 +765,7 @@ fn Switchboard.break_deadlocks(edit self) {
     suspect = @suspects.remove(@suspects.size - 1)
     proof suspects_change(@lanes, earlier, none, @suspects, suspect)
     loop {
-      invariant @is_sound()
-        and @books().is_caught_up()
-        and @books().queues_only_shrink((old self).books())
-      invariant every caller: Place { @is_as_in_or_failed(old self, caller) }
-      invariant @keeps_sleepers(old self, none)
+      invariant @has_only_failed_calls(old self)
       invariant Switchboard.break_cycle called or identical(@stages, old @stages)
       invariant if were_suspected { are_cycles_suspected(@lanes, @suspects, suspect) }
 
@@ -886,10 +781,14 @@ fn Switchboard.break_deadlocks(edit self) {
 fn Switchboard.break_cycle(edit self, cycle: [Wait]) {
   spec before = (old self).books()
   proved require @is_sound() and before.is_caught_up()
+  claim @has_only_failed_calls(old self) and @suspects_its_new_cycles(old self)
 
-  // The cycle is a real one, and the only call that fails is in its youngest chain.
+  // The cycle is a real one. One of its calls fails, and that's in its youngest chain.
   proved require is_cycle(@lanes, cycle) and has_true_chains(@lanes, cycle)
-  claim @keeps_sleepers(old self, none)
+  claim any wait in cycle {
+    before.is_waiting(wait.caller) and not @books().is_waiting(wait.caller)
+  }
+
   claim every caller: Place {
     @is_as_in(old self, caller)
       or (cycle.any(wait => wait.caller == caller)
@@ -897,10 +796,7 @@ fn Switchboard.break_cycle(edit self, cycle: [Wait]) {
         and every wait in cycle { wait.chain <= failed.chain })
   }
 
-  claim @is_sound() and @books().is_caught_up() and @books().queues_only_shrink(before)
-  claim every caller: Place { @is_as_in_or_failed(old self, caller) }
-  claim @suspects_its_new_cycles(old self)
-
+  proof held_up_calls_are_waiting(before)
   victim = deadlock.victim(cycle)
   @fail_call(victim.caller, @explain(cycle, victim))
 }

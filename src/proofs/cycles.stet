@@ -85,12 +85,13 @@ proof fn new_cycles_are_suspected<Q: Owned + Copy, R: Owned + Copy>(
   after: Books<Q, R>,
   earlier: [Place],
   suspects: [Place],
-  current: Place?,
 ) {
   require after.is_sound(), after.has_only_old_holdups(before, suspects)
   require every suspect in earlier { suspects.has(suspect) }
-  claim if are_cycles_suspected(before.lanes, earlier, current) {
-    are_cycles_suspected(after.lanes, suspects, current)
+  claim every current: Place? {
+    if are_cycles_suspected(before.lanes, earlier, current) {
+      are_cycles_suspected(after.lanes, suspects, current)
+    }
   }
 
   held_up_calls_are_waiting(after)
@@ -116,7 +117,7 @@ proof fn no_cycle_forms<Q: Owned + Copy, R: Owned + Copy>(before: Books<Q, R>, a
       }
     }
   } by {
-    new_cycles_are_suspected(before, after, suspects, suspects, current)
+    new_cycles_are_suspected(before, after, suspects, suspects)
   }
 }
 
@@ -172,6 +173,19 @@ proof fn needs_no_search<Q: Owned + Copy, R: Owned + Copy>(books: Books<Q, R>, c
     if books.at(obstacle)?.caller == caller { books.is_running(caller, obstacle) }
   } by {
     look_up(books, obstacle)
+  }
+}
+
+proof fn empty_lane_is_in_no_cycle<Q: Owned + Copy, R: Owned + Copy>(
+  books: Books<Q, R>,
+  thread: Size,
+) {
+  require books.is_sound(), books.is_vacant_from(Place { thread, level: 0 })
+  claim every place: Place {
+    if place.thread == thread { is_in_no_cycle(books.lanes, place) }
+  } by {
+    look_up(books, place)
+    needs_no_search(books, place)
   }
 }
 

@@ -76,14 +76,6 @@ proof fn chain_goes_on<Q: Owned + Copy, R: Owned + Copy>(
     }
   }
 
-  claim every other: Place {
-    every thread: Size {
-      if books.follows(other, first) and books.queued(thread, other) is not none {
-        books.depth(other) >= books.depth(place)
-      }
-    }
-  }
-
   unfold books.is_sound()
 }
 
@@ -437,6 +429,31 @@ spec fn Books.follows(self, place: Place, first: Place) -> Bool {
     and @depth(place) >= @depth(first)
 }
 
+// Only a chain's last frame can have a call queued.
+proof fn chain_ends_here<Q: Owned + Copy, R: Owned + Copy>(
+  books: Books<Q, R>,
+  first: Place,
+  last: Place,
+) {
+  require books.is_sound(), books.follows(last, first), books.stage(last) is not :running(_)
+  claim every other: Place {
+    if books.follows(other, first) { other == last or books.depth(other) < books.depth(last) }
+  }
+
+  claim every other: Place {
+    every thread: Size {
+      if books.follows(other, first) and books.queued(thread, other) is not none {
+        other == last
+          and books.at(last) is some(frame)
+          and frame.slot is :queued(home)
+          and home == thread
+      }
+    }
+  }
+
+  unfold books.is_sound()
+}
+
 // Whether the frame is as it was, apart from being in the newest chain, which begins at `first`.
 spec fn Books.has_moved(self, before: Books<Q, R>, place: Place, first: Place) -> Bool {
   before.at(place) is some(frame)
@@ -448,6 +465,16 @@ spec fn Books.has_moved(self, before: Books<Q, R>, place: Place, first: Place) -
         caller: if place == first { none } else { frame.caller },
       }),
     )
+}
+
+spec fn Books.has_moved_frames(self, before: Books<Q, R>, first: Place) -> Bool {
+  every place: Place {
+    if before.follows(place, first) {
+      @has_moved(before, place, first)
+    } else {
+      identical(@at(place), before.at(place))
+    }
+  }
 }
 
 // Whether the queued calls are as they were, apart from any that follows `first`.
