@@ -10,14 +10,16 @@ type Event<Q, R> = run(Queued<Q>) | settled(Outcome<R>) | released | wait(Wait)
 type Wait = look | spin | sleep
 
 // An event, and the bell of a thread that has to be woken first. Ringing that under the lock would
-// only have the woken thread queue for the lock.
-data Turn<Q, R> { event: Event<Q, R>, bell: tasks.Notify? }
+// only have the woken thread queue for the lock. A turn can't be dropped, or that wake would be
+// lost.
+unique type Turn<Q, R> { event: Event<Q, R>, bell: tasks.Notify? } must finish
 
 fn Turn.begin(take self) -> Event<Q, R> {
   claim if @bell is some(bell) { ring(bell) called }
 
-  if @bell is some(bell) { ring(bell) }
-  @event
+  Turn { event, bell } = take self
+  if bell is some(rung) { ring(rung) }
+  event
 }
 
 // This is here so that claims can name it.
@@ -77,6 +79,8 @@ pub fn Broker.new(take layout: Layout) -> Broker<Q, R> uses tasks {
 
 pub Broker<Q, R> is Calls<Q, R> {
   fn begin_thread(edit self, thread: Thread) -> tasks.Notify fails EnterError {
+    claim if succeeds { @bells.get(thread.number) == result }
+
     if not @board.layout.has(thread) { fail EnterError.other_layout }
     if not @board.begin_thread(thread.number) { fail EnterError.already_entered }
     @bells[thread.number]
@@ -155,6 +159,8 @@ pub Broker<Q, R> is Calls<Q, R> {
 
 // Without this check, a `Home` under another broker's `with` would take some other thread's calls.
 fn Broker.number_of(self, thread: Thread) -> Size {
+  claim @board.layout.has(thread) and result == thread.number
+
   if not @board.layout.has(thread) { panic("the thread was entered under another broker") }
   thread.number
 }
