@@ -32,6 +32,7 @@ pub fn Backoff.note_deadlock(edit self) -> Bool {
 // longer each stays away, so that they come back at about the same rate.
 pub fn pause(threads: Size) -> Duration {
   claim result <= 4ms
+  claim if threads <= 16 { result == 250us * threads } else { result == 4ms }
 
   min(pause_per_thread * threads, longest_pause)
 }

@@ -48,3 +48,32 @@ test "a thread that gave up spinning takes it up again" {
   _ = spinner.play_many(most_credit / sleep_allowance, 20)
   expect spinner.play(20) == 20
 }
+
+// Returns a spinner whose next wait spins this many times before it gives up.
+fn spinner_with(spins: i32) -> Spinner { Spinner { credit: spins, is_saving: false } }
+
+type Flag { is_set: Bool = false }
+
+fn Flag.set(edit self) { @is_set = true }
+fn Flag.get(self) -> Bool { @is_set }
+
+locked port Work = Flag { set, get }
+
+test "a wake isn't lost, at whichever spin it comes" with Work = Flag {} {
+  delay = each(0..8)
+  bell = tasks.Notify.new()
+  var spinner = spinner_with(4)
+  _ = tasks.all(
+    () => while not Work.get() { expect spinner.wait(bell) == :woke },
+    () => {
+      for _ in 0..delay { _ = tasks.sleep(0s) }
+      Work.set()
+      bell.wake_all()
+    },
+  )
+}
+
+test "a spinning thread notices that it's out of time" {
+  var spinner = spinner_with(100)
+  expect tasks.limit_waits(0s, () => spinner.wait(tasks.Notify.new())) != :woke
+}

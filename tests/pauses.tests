@@ -6,13 +6,14 @@ import sim
 import tasks
 
 // `cross` holds its object until the next whole second, and then calls the other one.
-type Request = cross | touch
+type Request = cross | touch | refuse
 
 type Crosser { other: Object, start: MonotonicTime }
 
 Crosser is Resident<Request, Int> {
   fn answer(edit self, edit call: Call<Request, Int>, take request: Request) -> Int {
     if request is :touch { return 0 }
+    if request is :refuse { fail call.refusal("not today") }
     _ = tasks.sleep(1s - into_second(@start))
 
     // allow(may-not-terminate): `touch` makes no calls.
@@ -24,8 +25,8 @@ fn into_second(start: MonotonicTime) -> Duration {
   Duration.from_ms((Clock.monotonic() - start).ms() % 1000)
 }
 
-// Runs `lose_three` on a feed's thread, with an object to send `cross` to. An operator's older
-// chain crosses the other way in each of the first three seconds.
+// Runs `lose_four` on a feed's thread, with an object to send `cross` to. An operator's older
+// chain crosses the other way in each of the first four seconds.
 fn run_feed(scene: Scene) {
   sim.set_max_delay(0ms)
   var layout = broker.new_layout()
@@ -42,8 +43,8 @@ fn run_feed(scene: Scene) {
       var crosser = Crosser { other: objects[1 - number % 2], start }
       match number {
         0 | 1 => home.serve(edit crosser)
-        2 => for _ in 0..3 { _ = home.ask(edit crosser, objects[0], :cross) }
-        else => lose_three(edit home, objects[1], start, scene)
+        2 => for _ in 0..4 { _ = home.ask(edit crosser, objects[0], :cross) }
+        else => lose_four(edit home, objects[1], start, scene)
       }
     }))
 
@@ -60,7 +61,13 @@ table Scene   | delay: Duration {
   cancel      | 1ms
 }
 
-fn lose_three(edit home: Home<Request, Int>, target: Object, start: MonotonicTime, scene: Scene) {
+fn lose_four(edit home: Home<Request, Int>, target: Object, start: MonotonicTime, scene: Scene) {
+  // Other errors don't count as losses.
+  var nobody = NoObjects {}
+  for _ in 0..2 {
+    expect home.ask(edit nobody, target, :refuse) fails CallError { reason: :refused(_), .. }
+  }
+
   expect lose(edit home, target, start) == 0s
   delay = match scene {
     :undisturbed | :has_object => lose(edit home, target, start)
@@ -69,7 +76,11 @@ fn lose_three(edit home: Home<Request, Int>, target: Object, start: MonotonicTim
   }
 
   expect delay == scene.delay
+
+  // It doesn't pause again until it has had a reply.
   expect lose(edit home, target, start) == 0s
+  expect home.ask(edit nobody, target, :touch) == 0
+  expect lose(edit home, target, start) == if scene is :has_object { 0s } else { 3ms }
 }
 
 // Loses a deadlock at the next whole second, and returns how long after that its error came.

@@ -355,3 +355,63 @@ test "threads that have been busy still notice a time limit, and still end" {
     })
   }
 }
+
+test "a thread's own code can call again after it has served, however that ended" {
+  (calls, objects) = set_up(2)
+  with Calls = take calls {
+    on_threads(objects, (edit home, edit relay) => {
+      if relay.number == 1 {
+        _ = tasks.sleep(2h)
+        for _ in 0..2 { home.serve(edit relay) }
+        expect relay.tags == [7, 8]
+        return
+      }
+
+      expect tasks.limit_waits(1h, () => home.serve(edit relay)) fails :timed_out
+      _ = tasks.sleep(2h)
+      expect relay.ask(edit home, 1, :visit(7, [])) == 7
+      home.serve(edit relay)
+      expect relay.ask(edit home, 1, :visit(8, [])) == 8
+    })
+  }
+}
+
+test "a serving thread that's out of time finishes its call, and starts no other" {
+  (calls, objects) = set_up(3)
+  with Calls = take calls {
+    on_threads(objects, (edit home, edit relay) => match relay.number {
+      0 => expect tasks.limit_waits(2h, () => home.serve(edit relay)) fails :timed_out
+      1 => expect relay.ask(edit home, 0, :sleep(3h)) == -1
+      else => {
+        _ = tasks.sleep(1h)
+        error = relay.error(edit home, 0, :visit(7, []))
+        expect error.reason == :thread_ended and not error.had_started
+      }
+    })
+  }
+}
+
+test "a reply isn't lost if its thread is stopped before it can wake the caller" {
+  sim.allow_panics(1)
+  (calls, objects) = set_up(2)
+  with Calls = take calls {
+    cores.each(2, number => {
+      thread = objects[number].home
+      broker.enter(thread, (edit home: Home<Request, Int>) => {
+        var relay = Relay { number, objects }
+        if number == 0 {
+          expect relay.ask(edit home, 1, :refuse) == 7
+          return
+        }
+
+        // These are the moves of `serve`, without the wakes that follow them.
+        _ = tasks.sleep(1h)
+        _started = Calls<Request, Int>.poll(thread)
+        _finished = Calls<Request, Int>.finish_and_poll(thread, :replied(7))
+        panic("stopped")
+      }) catch tasks.StopReport(_) {
+        expect number == 1
+      }
+    })
+  }
+}
