@@ -93,6 +93,9 @@ pub fn Switchboard.send(edit self, thread: Thread, take message: Message<Q>) {
   claim Switchboard.break_cycle called
     or (old self).has_ended(message.target.home.number)
     or identical(@stages, (old @stages).with_entry(sender, :sent(message)))
+  claim if (old self).has_ended(message.target.home.number) {
+    @stage(sender) is :answered(:failed(_))
+  }
 
   caller = @prepare_call(thread)
   if @is_surely_allowed(caller, message) { return @post_call(caller, message) }
@@ -244,6 +247,10 @@ pub fn Switchboard.give_up(edit self, thread: Size, take reason: Reason) {
   proved require @is_sound()
   claim @is_sound() and @keeps_sleepers(old self, none)
   claim not @books().is_waiting((old self).top_of(thread))
+  claim Switchboard.break_cycle called or every other: Place {
+    other == (old self).top_of(thread) or @is_as_in(old self, other)
+  }
+
   claim every caller: Place { @is_as_in_or_failed(old self, caller) }
 
   @deliver()
@@ -437,6 +444,7 @@ fn Switchboard.begin_call(edit self, caller: Place, take message: Message<Q>) ->
   Queued { message, chain: @frame(caller).chain, caller }
 }
 
+// Whether nothing forbids the queued call that this frame made.
 fn Switchboard.is_allowed(self, home: Size, caller: Place) -> Bool {
   proved require @is_sound()
   claim @books().queued(home, caller) is some(call) and result == @books().allows(call)
@@ -447,7 +455,8 @@ fn Switchboard.is_allowed(self, home: Size, caller: Place) -> Bool {
   blocker is none
 }
 
-// Whether a new call to the object can be known to run, without a look at its thread's lane.
+// Whether a new call can be known to run, without a look at its thread's lane. Only the claim needs
+// to know the caller.
 fn Switchboard.is_surely_allowed(self, _caller: Place, message: Message<Q>) -> Bool {
   proved require @is_sound()
   claim if result and @books().at(_caller) is some(frame) {
@@ -581,6 +590,7 @@ fn Switchboard.catch_up(edit self) {
   }
 }
 
+// Does that for the thread's lowest frame that isn't marked yet.
 fn Switchboard.mark_next(edit self, thread: Size) {
   proved require @is_sound() and @books().post is none
   claim @has_only_tidied(old self)
@@ -802,6 +812,8 @@ fn Switchboard.break_cycle(edit self, cycle: [Wait]) {
 }
 
 fn Switchboard.explain(self, cycle: [Wait], victim: Wait) -> Reason {
+  proved require is_cycle(@lanes, cycle) and cycle.has(victim)
+
   if victim.is_deferred and @frame(victim.obstacle).chain == victim.chain { return :reentry }
 
   start = cycle.find(victim) else panic("the victim comes from the cycle")
