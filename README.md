@@ -130,14 +130,26 @@ bench/studio.stet has feeds make 200,000 requests of a renderer, a scoreboard an
 - **A waiting thread spins** for up to about 50 µs before it sleeps, so busy homes each keep a core busy. It stops spinning where that doesn't pay, as on a single core, where a round trip takes 3 µs.
 
 ## What's proved
-- A thread only starts calls to the objects that live on it. That rests on a check of each call as it's queued.
-- When a thread starts a call, nothing in progress there forbids it, and it's the oldest queued call of which that's true. If there's such a call, one is started.
-- Given a cycle of blocked calls, the one that's chosen to fail is in its youngest chain.
-- The pause that's chosen for a thread that keeps losing deadlocks is at most 4 ms. The system may wake it later.
+The proofs cover all that happens under the broker's lock, shortcuts included, for any layout and in any order of the threads' moves. src/rules.stet has the terms that the claims use.
+
+- **Home threads.** A thread only starts calls to the objects that live on it.
+- **No interruptions.** When a thread starts a call, nothing in progress there forbids it, and it's the oldest queued call of which that's true. If there's such a call, one is started. A call that's taken as surely allowed, on the word of two counters, is allowed.
+- **Chains.** A call carries its caller's chain. Two calls in progress have the same chain if the same cause led to both, and only then. A new chain is the youngest.
+- **One start and one outcome.** A call starts at most once, as it was sent, and never after it has failed. Until it has an outcome, it's on its way, queued or running. That outcome is the one that its own run ended with, or else the broker's error, and its caller can take it just once. When a thread ends, no call is left waiting for it, and one that's sent to an ended thread fails.
+- **No deadlock is missed.** No move leaves calls waiting for each other in a cycle, even where the search is skipped.
+- **No deadlock is made up.** A call is only chosen to break a cycle if that's a real one, and the call is in its youngest chain. If there's no cycle to break, sending a call fails none, unless its object's thread has ended.
+- **No wake is lost.** A thread that's told to wait for its bell has nothing to do until that bell is rung, or is handed to another thread to ring. In a rally, the wake is only skipped for a thread that hasn't been told to wait.
+- **Serving** is only ended by the broker if no call is in progress, and every thread is serving or has ended.
+- **A loser's pause** is chosen as 0.25 ms for each thread that's counted as pausing, up to 4 ms. The system may wake it later.
+
+Where the proofs stop:
+- They're about moves that return. That a move never panics, and that the search for cycles ends, are only tested.
+- They stop at the lock. They say what a thread is told, and not that it goes on to do that, or that an object ever returns.
+- They're proved here for the request and reply types of the demo and the benchmarks. Your program's `stet prove` or `stet release` checks the main ones again for its own types, which takes about half a minute the first time.
 
 ## What's only tested or checked
-- Finding every cycle and no false ones, tagging each call with the right chain, and giving each call exactly one outcome, its own, are tested against a slow model on random moves (tests/model.tests). That no slot is filled twice is also checked on every call.
-- A lone chain's calls and replies take a shortcut on their way to a thread's queue or slot. That this changes no outcome, order or error is tested against the plain version in tests/plain, on random moves and a studio's (tests/same_as_plain.tests).
-- That each real thread works from its own queue and is woken when it has work, along with time limits, cancels and panics, is tested on simulated threads (tests/threads.tests). test/real_threads.sh runs calls, callbacks, deadlocks, time limits and cancels on real ones.
-- When a thread pauses, and when it spins, are tested by example.
+- **Checked on every call,** and relied on by the proofs: the thread and the object are from this broker's layout, a call is queued on its object's thread, a frame makes one call at a time and returns only after it, and no slot is filled twice.
+- **The threads' side of the lock** is tested on simulated threads (tests/threads.tests and tests/impatient.tests). That's running the call that a thread is given and passing on its answer, looking again in a rally, sleeping and waking, time limits, cancels and panics. test/real_threads.sh runs calls, callbacks, deadlocks, time limits and cancels on real ones.
+- **Which error a call gets,** which of several cycles is broken first, that serving does end, and that the postbox keeps calls in order, are tested on random moves. Those are compared with a slow model (tests/model.tests), and with the version from before the tuning (tests/same_as_plain.tests).
+- When a thread pauses and is counted as pausing, that a time limit or a cancel ends the pause, and when a thread spins, are tested by example.
 - The wording of stacks and errors, and that routing a call allocates nothing, are tested by example.
