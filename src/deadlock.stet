@@ -43,10 +43,6 @@ pub fn Search.find_cycle<Q: Owned + Copy, R: Owned + Copy>(
   first = try wait_at(lanes, start)
   var cycle = try @shortest_cycle(lanes, first, Int.max_value())
   loop {
-    invariant if are_slots_current(lanes) {
-      is_cycle(lanes, cycle) and has_true_chains(lanes, cycle)
-    }
-
     youngest = victim(cycle).chain
     if youngest == first.chain { return cycle }
     cycle = @shortest_cycle(lanes, first, youngest - 1) else return cycle
@@ -93,7 +89,7 @@ fn Search.shortest_cycle<Q: Owned + Copy, R: Owned + Copy>(
 
   var at: Size = 0
   while at < @visits.size {
-    invariant @floors.size == lanes.size and at <= @visits.size
+    // Each visit is a real call, and its parents lead back to the first.
     invariant is_tree(lanes, @visits, first)
     invariant first.caller.level < @floors[first.caller.thread]
     invariant every done in 0..at { is_above(@floors, @visits[done].wait.obstacle) }
@@ -107,10 +103,7 @@ fn Search.shortest_cycle<Q: Owned + Copy, R: Owned + Copy>(
     if thread == first.caller.thread and level <= first.caller.level { return @path_to(at) }
 
     // The top comes first, so that a chain which loses several calls loses its newest first.
-    spec before = @visits
     for above in reverse level..@floors[thread] {
-      invariant before.size <= @visits.size
-      invariant every i in 0..before.size { @visits[i] == before[i] }
       invariant is_tree(lanes, @visits, first)
       invariant if limit == Int.max_value() {
         every place: Place {
@@ -143,7 +136,6 @@ fn Search.path_to(self, last: Size) -> List<Wait> {
 
   var path = List<Wait>(), next: Size? = last
   while next is some(at) {
-    invariant if next is some(at) { at < @visits.size }
     invariant if path.is_empty() {
       next == last
     } else {

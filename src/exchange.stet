@@ -224,14 +224,6 @@ fn Broker.wake_threads(edit self) {
   @board.release_if_quiet()
   while @board.next_to_wake() is some(thread) {
     invariant @board.is_sound() and @board.has_no_deadlock()
-    invariant every each: Size {
-      if @sleepers.has(each) { @board.may_sleep(each) }
-    }
-
-    invariant every each: Size {
-      @sleepers.has(each) == (old @sleepers).has(each)
-        or ((old @sleepers).has(each) and @bells.get(each) is some(rung) and ring(rung) called)
-    }
 
     ring(@bells[thread])
     @sleepers = proof_only(@sleepers.without(thread))

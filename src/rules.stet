@@ -217,9 +217,9 @@ pub proof fn tags_tell_causes<Q: Owned + Copy, R: Owned + Copy>(
     (first.chain == second.chain) == (books.origin(one) == books.origin(other))
   }
 
+  // Each frame's origin is the first frame of its chain, and a chain has only one of those.
   origin_is_first(books, one)
   origin_is_first(books, other)
-  unfold books.is_sound()
 }
 
 // Whether the call is at the stage that it was at.

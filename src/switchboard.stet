@@ -293,9 +293,6 @@ pub fn Switchboard.end_thread(edit self, thread: Size) {
   while not @lanes[thread].frames.is_empty() {
     invariant @is_sound() and @books().is_caught_up() and @books().has_empty_inbox(thread)
     invariant @keeps_sleepers(old self, thread) and @suspects_its_new_cycles(old self)
-    invariant every caller: Place {
-      caller.thread == thread or @is_as_in_or_failed(old self, caller)
-    }
 
     top = @top(thread)
     error = errors_by_chain.get_or_insert_by(@frame(top).chain, () => {
@@ -341,17 +338,6 @@ pub fn Switchboard.release_if_quiet(edit self) {
   if @traffic.chains > 0 or not @phases.all(phase => phase is :serving | :ended) { return }
 
   for thread, edit phase in @phases {
-    invariant @phases.size == old @phases.size
-    invariant every each: Size {
-      if (old @to_wake).has(each) or (each < thread and (old @phases).get(each) == :serving) {
-        @to_wake.has(each)
-      }
-    }
-
-    invariant every each, was in old @phases {
-      @phases[each] == if each < thread and was is :serving { :released } else { was }
-    }
-
     if phase is :serving {
       phase = :released
       @to_wake.push(thread)
@@ -404,7 +390,6 @@ fn Switchboard.post_call(edit self, caller: Place, take message: Message<Q>) {
   claim @has_sent(old self, caller, message) and @keeps_sleepers(old self, none)
   claim @books().adds_no_cycle(before)
 
-  proof look_up(@books(), caller)
   call = @begin_call(caller, message)
   spec sent = call
   @traffic.postbox.put_call(call)
@@ -581,12 +566,7 @@ fn Switchboard.catch_up(edit self) {
     invariant @has_only_tidied(old self)
     invariant every done in 0..thread { @lanes[done].marked == @lanes[done].frames.size }
 
-    while @lanes[thread].marked < @lanes[thread].frames.size {
-      invariant @has_only_tidied(old self)
-      invariant every done in 0..thread { @lanes[done].marked == @lanes[done].frames.size }
-
-      @mark_next(thread)
-    }
+    while @lanes[thread].marked < @lanes[thread].frames.size { @mark_next(thread) }
   }
 }
 
@@ -703,9 +683,7 @@ fn Switchboard.detach(edit self, first: Place) {
   var place = first, caller: Place? = none
   loop {
     invariant @books().keeps_marks(before) and @books().keeps_queues(before)
-    invariant before.follows(place, first)
     invariant count_first_frames(@lanes) == count_first_frames(before.lanes) + Int(place != first)
-    invariant count_no_reentry_frames(@lanes) == count_no_reentry_frames(before.lanes)
     invariant caller == if place == first { none } else { before.at(place)?.caller }
     invariant every other: Place {
       if before.follows(other, first) and before.depth(other) < before.depth(place) {
@@ -767,24 +745,17 @@ fn Switchboard.break_deadlocks(edit self) {
   claim never uses Switchboard.fail_call except [Switchboard.break_cycle]
 
   while not @suspects.is_empty() {
-    invariant @has_only_failed_calls(old self)
-    invariant Switchboard.break_cycle called or identical(@stages, old @stages)
     invariant if were_suspected { are_cycles_suspected(@lanes, @suspects, none) }
 
-    spec earlier = @suspects
     suspect = @suspects.remove(@suspects.size - 1)
-    proof suspects_change(@lanes, earlier, none, @suspects, suspect)
     loop {
       invariant @has_only_failed_calls(old self)
-      invariant Switchboard.break_cycle called or identical(@stages, old @stages)
       invariant if were_suspected { are_cycles_suspected(@lanes, @suspects, suspect) }
 
       proof slots_are_current(@books())
       cycle = @search.find_cycle(@lanes, suspect) else break
       @break_cycle(cycle)
     }
-
-    proof suspects_change(@lanes, @suspects, suspect, @suspects, none)
   }
 }
 

@@ -11,11 +11,7 @@ proof fn origin_is_first<Q: Owned + Copy, R: Owned + Copy>(books: Books<Q, R>, p
       and first.chain == frame.chain
   }
 
-  look_up(books, place)
-  if books.at(place)?.caller is some(caller) {
-    look_up(books, caller)
-    origin_is_first(books, caller)
-  }
+  if books.at(place)?.caller is some(caller) { origin_is_first(books, caller) }
 }
 
 proof fn first_frames_are_counted<Q: Owned + Copy, R: Owned + Copy>(
@@ -26,12 +22,6 @@ proof fn first_frames_are_counted<Q: Owned + Copy, R: Owned + Copy>(
   require frame_at(lanes, one) is some(frame) and frame.caller is none
   require frame_at(lanes, other) is some(frame) and frame.caller is none
   claim count_first_frames(lanes) >= if one == other { 1 } else { 2 }
-
-  prove lanes[one.thread].frames.count(frame => frame.caller is none) >= 1
-  prove lanes[other.thread].frames.count(frame => frame.caller is none) >= 1
-  prove if one.thread == other.thread and one.level != other.level {
-    lanes[one.thread].frames.count(frame => frame.caller is none) >= 2
-  }
 }
 
 proof fn lone_chain_has_every_frame<Q: Owned + Copy, R: Owned + Copy>(
@@ -47,7 +37,6 @@ proof fn lone_chain_has_every_frame<Q: Owned + Copy, R: Owned + Copy>(
     }
   } by {
     origin_is_first(books, one)
-    origin_is_first(books, other)
     first_frames_are_counted(books.lanes, books.origin(one), books.origin(other))
   }
 }
@@ -60,7 +49,6 @@ proof fn no_chain_means_no_frame<Q: Owned + Copy, R: Owned + Copy>(books: Books<
     if books.at(place) is not none { count_first_frames(books.lanes) > 0 }
   } by {
     origin_is_first(books, place)
-    first_frames_are_counted(books.lanes, books.origin(place), books.origin(place))
   }
 
   if books.lanes.find_where(lane => lane.frames.size > 0) is some(thread) {

@@ -64,9 +64,6 @@ proof fn ring_has_neighbors(waits: [Wait], at: Int) {
   require is_ring(waits), 0 <= at < waits.size
   claim any next in waits { leads_to(waits[at], next) }
   claim any previous in waits { leads_to(previous, waits[at]) }
-
-  prove leads_to(waits[at], waits[if at + 1 == waits.size { 0 } else { at + 1 }])
-  prove leads_to(waits[if at == 0 { waits.size - 1 } else { at - 1 }], waits[at])
 }
 
 proof fn held_up_calls_are_waiting<Q: Owned + Copy, R: Owned + Copy>(books: Books<Q, R>) {
@@ -76,8 +73,6 @@ proof fn held_up_calls_are_waiting<Q: Owned + Copy, R: Owned + Copy>(books: Book
       if holds_up(books.lanes, obstacle, caller) { books.is_waiting(caller) }
     }
   }
-
-  unfold books.is_sound()
 }
 
 proof fn new_cycles_are_suspected<Q: Owned + Copy, R: Owned + Copy>(
@@ -100,6 +95,7 @@ proof fn new_cycles_are_suspected<Q: Owned + Copy, R: Owned + Copy>(
       is_cycle(before.lanes, waits)
     }
   } by {
+    // A frame that's free to go on is in no cycle, since the next call would have to be waiting.
     prove every at in 0..waits.size { not after.is_free_from(waits[at].obstacle) } by {
       ring_has_neighbors(waits, at)
     }
@@ -183,15 +179,10 @@ proof fn empty_lane_is_in_no_cycle<Q: Owned + Copy, R: Owned + Copy>(
   require books.is_sound(), books.is_vacant_from(Place { thread, level: 0 })
   claim every place: Place {
     if place.thread == thread { is_in_no_cycle(books.lanes, place) }
-  } by {
-    look_up(books, place)
-    needs_no_search(books, place)
   }
 }
 
 proof fn slots_are_current<Q: Owned + Copy, R: Owned + Copy>(books: Books<Q, R>) {
   require books.is_sound(), books.is_caught_up()
   claim are_slots_current(books.lanes)
-
-  unfold books.is_sound()
 }

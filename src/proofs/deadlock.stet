@@ -110,7 +110,6 @@ proof fn fence_holds<Q: Owned + Copy, R: Owned + Copy>(
   require are_slots_current(lanes), is_fenced_off(lanes, floors, start)
   claim is_in_no_cycle(lanes, start)
 
-  slots_show_obstacles(lanes)
   prove every waits: List<Wait> {
     if is_cycle(lanes, waits) {
       every wait in waits { wait.caller != start }

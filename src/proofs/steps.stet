@@ -58,8 +58,6 @@ proof fn look_up<Q: Owned + Copy, R: Owned + Copy>(books: Books<Q, R>, place: Pl
 
   claim books.is_linked(place)
   claim if books.stage(place) is :running(callee) { books.is_linked(callee) }
-
-  unfold books.is_sound()
 }
 
 // A frame is the next in its chain after its caller, and one that has no callee is the last.
@@ -75,8 +73,6 @@ proof fn chain_goes_on<Q: Owned + Copy, R: Owned + Copy>(
         or (books.depth(other) > books.depth(place) and books.stage(place) is :running(_))
     }
   }
-
-  unfold books.is_sound()
 }
 
 spec fn Books.keeps_frames(self, before: Books<Q, R>) -> Bool {
@@ -154,10 +150,9 @@ proof fn chain_begins<Q: Owned + Copy, R: Owned + Copy>(
   claim after.adds_no_cycle(before)
   claim after.gives_work_only_to(before, top.thread, none)
 
-  unfold before.is_sound()
   prove after.are_calls_accounted_for()
   prove after.are_chains_paths()
-  prove after.is_free_from(top)
+
   no_cycle_forms(before, after)
 }
 
@@ -221,9 +216,6 @@ proof fn call_is_filed<Q: Owned + Copy, R: Owned + Copy>(
   claim after.adds_no_cycle(before)
   claim after.gives_work_only_to(before, none, none)
 
-  unfold before.is_sound()
-  prove after.are_calls_accounted_for()
-  prove after.are_chains_paths()
   no_cycle_forms(before, after)
 }
 
@@ -246,9 +238,8 @@ proof fn reply_is_filed<Q: Owned + Copy, R: Owned + Copy>(
   claim after.adds_no_cycle(before)
   claim after.gives_work_only_to(before, none, none)
 
-  unfold before.is_sound()
   prove after.are_calls_accounted_for()
-  prove after.are_chains_paths()
+
   no_cycle_forms(before, after)
 }
 
@@ -277,11 +268,11 @@ proof fn call_starts<Q: Owned + Copy, R: Owned + Copy>(
   claim after.adds_no_cycle(before)
   claim after.gives_work_only_to(before, top.thread, none)
 
-  unfold before.is_sound()
   prove before.is_sent(call) and before.stage(top) is :idle
   prove after.are_calls_accounted_for()
   prove after.are_chains_paths()
   prove after.is_free_from(top)
+
   no_cycle_forms(before, after)
 }
 
@@ -309,10 +300,9 @@ proof fn frame_returns<Q: Owned + Copy, R: Owned + Copy>(
   claim after.adds_no_cycle(before)
   claim after.gives_work_only_to(before, top.thread, caller.thread)
 
-  unfold before.is_sound()
   prove before.is_running(caller, top) and caller != top
   prove after.are_calls_accounted_for()
-  prove after.are_chains_paths()
+
   no_cycle_forms(before, after)
 }
 
@@ -353,10 +343,9 @@ proof fn slot_is_freed<Q: Owned + Copy, R: Owned + Copy>(
   claim after.adds_no_cycle(before)
   claim after.gives_work_only_to(before, top.thread, none)
 
-  unfold before.is_sound()
   prove before.stage(top) is :answered(_)
   prove after.are_calls_accounted_for()
-  prove after.are_chains_paths()
+
   no_cycle_forms(before, after)
 }
 
@@ -382,9 +371,9 @@ proof fn frame_is_marked<Q: Owned + Copy, R: Owned + Copy>(
   claim after.adds_no_cycle(before)
   claim after.gives_work_only_to(before, none, none)
 
-  unfold before.is_sound()
   prove after.are_calls_accounted_for()
   prove after.are_chains_paths()
+
   no_cycle_forms(before, after)
 }
 
@@ -414,10 +403,9 @@ proof fn call_is_withdrawn<Q: Owned + Copy, R: Owned + Copy>(
     }
   }
 
-  unfold before.is_sound()
   prove before.stage(caller) is :sent(_)
   prove after.are_calls_accounted_for()
-  prove after.are_chains_paths()
+
   no_cycle_forms(before, after)
 }
 
@@ -450,8 +438,6 @@ proof fn chain_ends_here<Q: Owned + Copy, R: Owned + Copy>(
       }
     }
   }
-
-  unfold books.is_sound()
 }
 
 // Whether the frame is as it was, apart from being in the newest chain, which begins at `first`.
@@ -527,10 +513,8 @@ proof fn call_is_detached<Q: Owned + Copy, R: Owned + Copy>(
   claim after.has_only_old_holdups(before, suspects)
   claim after.gives_work_only_to(before, caller.thread, none)
 
-  unfold before.is_sound()
   prove before.follows(first, first) and not before.follows(caller, first)
   prove after.are_calls_accounted_for()
-  prove after.are_chains_paths()
   prove every thread: Size {
     every sender: Place {
       if before.queued(thread, sender) is some(call) and not before.follows(sender, first) {

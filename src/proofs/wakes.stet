@@ -40,8 +40,6 @@ proof fn deferred_call_is_no_work<Q: Owned + Copy, R: Owned + Copy>(
       books.has_no_work(thread)
     }
   }
-
-  look_up(books, caller)
 }
 
 proof fn blocked_calls_cant_start<Q: Owned + Copy, R: Owned + Copy>(
@@ -57,7 +55,6 @@ proof fn blocked_calls_cant_start<Q: Owned + Copy, R: Owned + Copy>(
     prove every caller: Place {
       if books.queued(thread, caller) is some(call) { not books.allows(call) }
     } by {
-      look_up(books, caller)
       if books.queued(thread, caller) is some(call)
           and frames.find_where(frame => is_harmed(frame, call)) is some(level) {
         prove books.at(Place { thread, level }) is some(frame) and is_harmed(frame, call)
@@ -75,16 +72,4 @@ proof fn top_has_the_only_outcome<Q: Owned + Copy + Shown, R: Owned + Copy>(
   require books.is_sound()
 
   claim if books.stage(board.top_of(thread)) is not :answered(_) { books.has_no_outcome(thread) }
-
-  prove every place: Place {
-    if books.stage(place) is :answered(_) { books.at(place) is not none }
-  } by {
-    look_up(books, place)
-  }
-
-  prove every place: Place {
-    if place.thread == thread and books.at(place) is not none {
-      place.level <= board.top_of(thread).level and books.at(board.top_of(thread)) is not none
-    }
-  }
 }
