@@ -225,6 +225,33 @@ test "an object's panic fails its caller and its own thread, and the other threa
   }
 }
 
+test "a call fails if the work around its thread's `enter` is stopped" {
+  sim.allow_panics(1)
+  (calls, objects) = set_up(2)
+  with Calls = take calls {
+    cores.each(2, number => if number == 0 {
+      broker.enter(objects[0].home, (edit home: Home<Request, Int>) => {
+        var relay = Relay { number, objects }
+        error = tasks.limit_waits(3h, () => relay.error(edit home, 1, :sleep(2h)))
+        expect error.reason == :thread_ended and error.had_started
+      })
+    } else {
+      expect tasks.isolated(
+        () => tasks.all(
+          () => broker.enter(objects[1].home, (edit home: Home<Request, Int>) => {
+            var relay = Relay { number, objects }
+            home.serve(edit relay)
+          }),
+          () => {
+            _ = tasks.sleep(1h)
+            panic("a helper has a bug")
+          },
+        )
+      ) fails tasks.StopReport { .. }
+    })
+  }
+}
+
 test "a home can't be entered twice, or through another broker" {
   (calls, objects) = set_up(1)
   (_, strangers) = set_up(1)
