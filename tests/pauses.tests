@@ -33,32 +33,44 @@ fn run_feed(scene: Scene) {
   threads = ["left", "right", "operator", "feed"].map(name => layout.add_thread(name))
   objects = [layout.add_object("left", threads[0]), layout.add_object("right", threads[1])]
   if scene is :has_object { _ = layout.add_object("ticker", threads[3]) }
+  other_feeds = List.filled_by(11, _ => layout.add_thread("other feed"))
 
   start = Clock.monotonic()
   with Calls = Broker<Request, Int>.new(layout) {
     // The simulated clock counts milliseconds, so have eleven other feeds make the pause longer.
-    for _ in 0..11 { _ = Calls<Request, Int>.begin_pause(threads[2]) }
+    // They're ended first, or serving would wait for them.
+    for other in other_feeds {
+      Calls<Request, Int>.end_thread(other)
+      _ = Calls<Request, Int>.begin_pause(other)
+    }
 
-    cores.each(4, number => broker.enter(threads[number], (edit home: Home<Request, Int>) => {
-      var crosser = Crosser { other: objects[1 - number % 2], start }
-      match number {
-        0 | 1 => home.serve(edit crosser)
-        2 => for _ in 0..4 { _ = home.ask(edit crosser, objects[0], :cross) }
-        else => lose_four(edit home, objects[1], start, scene)
-      }
-    }))
+    cores.each(
+      4,
+      number => broker.enter(threads[number], (edit home: Home<Request, Int>) => {
+        var crosser = Crosser { other: objects[1 - number % 2], start }
+        match number {
+          0 | 1 => home.serve(edit crosser)
+          2 => for _ in 0..4 { _ = home.ask(edit crosser, objects[0], :cross) }
+          else => lose_four(edit home, objects[1], start, scene)
+        }
+      }) catch tasks.StopReport(_) {
+        expect number == 3 and scene is :stop
+      },
+    )
 
     // However the pause ended, the feed no longer counts toward the next one's length.
     expect Calls<Request, Int>.begin_pause(threads[2]) == 3ms
   }
 }
 
-// `delay` is how late the second error comes. A time limit or a cancel comes 1 ms into the pause.
+// `delay` is how late the second error comes. A time limit, a cancel or a panic comes 1 ms into the
+// pause.
 table Scene   | delay: Duration {
   undisturbed | 3ms
   has_object  | 0s
   time_limit  | 1ms
   cancel      | 1ms
+  stop        | 1ms
 }
 
 fn lose_four(edit home: Home<Request, Int>, target: Object, start: MonotonicTime, scene: Scene) {
@@ -73,6 +85,7 @@ fn lose_four(edit home: Home<Request, Int>, target: Object, start: MonotonicTime
     :undisturbed | :has_object => lose(edit home, target, start)
     :time_limit => tasks.limit_waits(1s + 1ms, () => lose(edit home, target, start))
     :cancel => tasks.race(() => lose(edit home, target, start), () => Timer.sleep(1s + 1ms)).0
+    :stop => tasks.race(() => lose(edit home, target, start), () => panic_after(1s + 1ms)).0
   }
 
   expect delay == scene.delay
@@ -81,6 +94,11 @@ fn lose_four(edit home: Home<Request, Int>, target: Object, start: MonotonicTime
   expect lose(edit home, target, start) == 0s
   expect home.ask(edit nobody, target, :touch) == 0
   expect lose(edit home, target, start) == if scene is :has_object { 0s } else { 3ms }
+}
+
+fn panic_after(duration: Duration) {
+  _ = tasks.sleep(duration)
+  panic("a helper has a bug")
 }
 
 // Loses a deadlock at the next whole second, and returns how long after that its error came.
@@ -98,4 +116,9 @@ test "a feed's second deadlock in a row is reported late, unless an object lives
 
 test "a time limit or a cancel ends a pause early, with the same error" {
   run_feed(each(:time_limit, :cancel))
+}
+
+test "a thread that's stopped in its pause doesn't make later pauses longer" {
+  sim.allow_panics(1)
+  run_feed(:stop)
 }
