@@ -104,7 +104,7 @@ chain 3:
 - **To retry after a deadlock,** let the error pass up to `home.ask`, and call `serve_pending` before you ask again. Until then, your chain or your thread is still in the older one's way.
 - **A thread with no objects that keeps losing deadlocks** pauses for up to 4 ms before `home.ask` fails, so that the other callers get through. The cycle is still broken at once, and a rare deadlock is reported at once.
 - **To limit a wait,** put `tasks.limit_waits` around `ask`. The deadline also applies to the calls that the thread serves meanwhile.
-- **A panic in an object** ends that thread's `enter`, which fails, and its callers get `:thread_ended`.
+- **A panic in an object** ends that thread's `enter`, which fails, and its callers get `:thread_ended`. They also get that if a panic or a limit stops the work around `enter`.
 - **The broker sees only its own waits.** A call to a thread that's never entered, or that never serves, waits until its time limit.
 
 ## Speed
@@ -149,7 +149,7 @@ Where the proofs stop:
 
 ## What's only tested or checked
 - **Checked on every call,** and relied on by the proofs: the thread and the object are from this broker's layout, a call is queued on its object's thread, a frame makes one call at a time and returns only after it, and no slot is filled twice.
-- **The threads' side of the lock** is tested on simulated threads (tests/threads.tests and tests/impatient.tests). That's running the call that a thread is given and passing on its answer, looking again in a rally, sleeping and waking, time limits, cancels and panics. test/real_threads.sh runs calls, callbacks, deadlocks, time limits and cancels on real ones.
+- **The threads' side of the lock** is tested on simulated threads (tests/threads.tests, tests/impatient.tests and tests/endings.tests). That's running the call that a thread is given and passing on its answer, looking again in a rally, sleeping and waking, time limits, cancels, panics, and noticing that a thread has been stopped. test/real_threads.sh runs calls, callbacks, deadlocks, time limits, cancels and a stop on real ones.
 - **Which error a call gets,** which of several cycles is broken first, that serving does end, and that the postbox keeps calls in order, are tested on random moves. Those are compared with a slow model (tests/model.tests), and with the version from before the tuning (tests/same_as_plain.tests).
 - When a thread pauses and is counted as pausing, that a time limit or a cancel ends the pause, and when a thread spins, are tested by example.
 - The wording of stacks and errors, and that routing a call allocates nothing, are tested by example.

@@ -60,21 +60,36 @@ EnterError is Shown {
 
 // Makes the calling thread the home `thread` while `body` runs. Calls that came earlier have waited
 // for it. However `body` ends, the calls that it hasn't answered fail, and so do all later ones. If
-// `body` or an object panics, this fails with a `tasks.StopReport`.
+// `body` or an object panics, this fails with a `tasks.StopReport`. If a panic or a limit stops the
+// work around this call, the thread's callers get their errors all the same.
 pub fn enter<Q: Owned + Copy + Shown, R: Owned + Copy, E: Copy>(
   thread: Thread,
   body: concurrent fn(edit Home<Q, R>) fails E,
 ) fails E | EnterError | tasks.StopReport uses Calls, tasks {
   line = Line<Q, R> { thread, bell: Calls<Q, R>.begin_thread(thread) }
-  tasks.isolated(() => {
-    var home = Home { line }
-    body(edit home)
-  }) catch failure {
+  tasks.cancel_when(
+    () => tasks.isolated(() => {
+      var home = Home { line }
+      body(edit home)
+    }),
+    watch_for_stops<Q, R>,
+  ) catch failure {
     Calls<Q, R>.end_thread(thread)
     fail failure
   }
 
   Calls<Q, R>.end_thread(thread)
+}
+
+// A thread can't end itself once the work around its `enter` is stopped, and a cleanup can't call a
+// generic port. So every thread has a task that's woken to do that for the others.
+fn watch_for_stops<Q: Owned + Copy + Shown, R: Owned + Copy>() {
+  loop {
+    // This looks even when it's canceled, in case it took the only wake.
+    stop_bell = Calls<Q, R>.end_stopped_threads()
+    if tasks.is_canceled() { return }
+    _ = stop_bell.wait()
+  }
 }
 
 // Lets a thread's own code make calls and serve them. Objects get a `Call` instead, so they can't
@@ -106,7 +121,7 @@ pub fn Home.ask<Q, R, S: Resident<Q, R>>(
 fn Home.pause(self) {
   duration = Calls<Q, R>.begin_pause(@line.thread) else return
   _ = tasks.sleep(duration)
-  Calls<Q, R>.end_pause()
+  Calls<Q, R>.end_pause(@line.thread)
 }
 
 // Answers calls until no more can come, because every thread has ended or is idle in `serve` too.

@@ -34,9 +34,12 @@ pub port Calls<Q: Owned + Copy + Shown, R: Owned + Copy> {
   internal begin_serving(thread: Thread)
   internal end_serving(thread: Thread)
 
+  // Ends the threads that a panic or a limit has stopped. Returns what's rung for the next one.
+  internal end_stopped_threads() -> tasks.Notify
+
   // Returns how long the thread should pause, or none if it has objects, which others may need.
   internal begin_pause(thread: Thread) -> Duration?
-  internal end_pause()
+  internal end_pause(thread: Thread)
 
   // Each of these also returns the next turn, to save taking the lock again.
   internal send(thread: Thread, take message: Message<Q>) -> Turn<Q, R>
@@ -51,11 +54,16 @@ pub port Calls<Q: Owned + Copy + Shown, R: Owned + Copy> {
   internal stack(thread: Thread) -> Stack
 }
 
+// A thread that's in `enter`, the work that it was entered from, and the wake for that work's end.
+type Stay { thread: Thread, work: tasks.UnitId, wake: tasks.EndWake }
+
 // Carries requests of type `Q`, and replies of type `R`, between the threads of one layout.
 pub locked type Broker<Q: Owned + Copy + Shown, R: Owned + Copy> {
   bells: List<tasks.Notify>,
   board: Switchboard<Q, R>,
-  pausing: Size = 0,
+  pausing: Set<Size> = Set<Size>(),
+  stays: Map<Size, Stay> = Map<Size, Stay>(),
+  stop_bell: tasks.Notify,
 
   // The threads that have been told to wait for their bells, and haven't been rung since.
   sleepers: ProofOnly<SpecSet<Size>> = proof_only(SpecSet<Size>()),
@@ -74,25 +82,34 @@ pub fn Broker.new(take layout: Layout) -> Broker<Q, R> uses tasks {
   claim result.board.has_no_wakes_due()
 
   bells = List.filled_by(layout.thread_count(), _ => tasks.Notify.new())
-  Broker { bells, board: Switchboard.new(layout) }
+  Broker { bells, board: Switchboard.new(layout), stop_bell: tasks.Notify.new() }
 }
 
 pub Broker<Q, R> is Calls<Q, R> {
-  fn begin_thread(edit self, thread: Thread) -> tasks.Notify fails EnterError {
+  fn begin_thread(edit self, thread: Thread) -> tasks.Notify fails EnterError uses tasks {
     claim if succeeds { @bells.get(thread.number) == result }
 
     if not @board.layout.has(thread) { fail EnterError.other_layout }
     if not @board.begin_thread(thread.number) { fail EnterError.already_entered }
+    stay = Stay { thread, work: tasks.current_unit(), wake: @stop_bell.wake_one_at_end() }
+    @stays[thread.number] = stay
     @bells[thread.number]
   }
 
   fn end_thread(edit self, thread: Thread) uses tasks {
     number = @begin_move(thread)
+    if @stays.swap_remove(number) is some(stay) { stay.wake.cancel() }
+    @end_pause(thread)
     @board.end_thread(number)
     @wake_threads()
 
     // The thread may have been stopped with a turn that it hadn't begun.
     for bell in @bells { ring(bell) }
+  }
+
+  fn end_stopped_threads(edit self) -> tasks.Notify uses tasks {
+    for stay in @stays.values().filter(each => each.work.has_ended()) { @end_thread(stay.thread) }
+    @stop_bell
   }
 
   fn begin_serving(edit self, thread: Thread) { @board.begin_serving(@number_of(thread)) }
@@ -101,11 +118,11 @@ pub Broker<Q, R> is Calls<Q, R> {
 
   fn begin_pause(edit self, thread: Thread) -> Duration? {
     if @board.has_objects[@number_of(thread)] { return none }
-    @pausing += 1
-    backoff.pause(@pausing)
+    @pausing.add(thread.number)
+    backoff.pause(@pausing.size)
   }
 
-  fn end_pause(edit self) { @pausing -= 1 }
+  fn end_pause(edit self, thread: Thread) { _ = @pausing.swap_remove(thread.number) }
 
   fn send(edit self, thread: Thread, take message: Message<Q>) -> Turn<Q, R> uses tasks {
     number = @begin_move(thread)

@@ -8,7 +8,8 @@ import tasks
 // - `time_limit`: the caller runs out of time.
 // - `cancel`: a third thread fails.
 // - `visitor`: a third thread calls in now and then, and some of the answers are slow.
-type Interruption = time_limit | cancel | visitor
+// - `stop`: the answering thread passes a CPU limit that's set around its `enter`.
+type Interruption = time_limit | cancel | visitor | stop
 
 data Broken {}
 
@@ -42,24 +43,32 @@ fn run(interruption: Interruption) {
   threads = ["echo", "caller", "third"].map(name => layout.add_thread(name))
   echo = layout.add_object("echo", threads[0])
   with Calls = Broker<Int, Int>.new(layout) {
-    cores.each(3, number => broker.enter(threads[number], (edit home: Home<Int, Int>) => {
-      match (number, interruption) {
-        (0, _) => {
-          var state = Echo { is_uneven: interruption is :visitor }
-          home.serve(edit state)
-        }
-        (1, :time_limit) => tasks.limit_waits(50ms, () => call_until(edit home, echo, :timed_out))
-        (1, :cancel) => call_until(edit home, echo, :canceled)
-        (1, :visitor) => call_often(edit home, echo, 100_000)
-        (_, :time_limit) => {}
-        (_, :cancel) => {
-          _ = tasks.sleep(50ms)
-          fail Broken {}
-        }
-        (_, :visitor) => call_often(edit home, echo, 1000, gap: 100us)
-      }
-    })) catch Broken(_) {}
+    cores.each(3, number => if number == 0 and interruption is :stop {
+      limits = tasks.Limits { cpu: :total(50ms) }
+      tasks.isolated(limits, () => live(threads[number], echo, interruption) catch _ {}) catch _ {}
+    } else {
+      live(threads[number], echo, interruption)
+    }) catch Broken(_) {}
   }
+}
+
+fn live(thread: broker.Thread, echo: Object, interruption: Interruption) {
+  broker.enter(thread, (edit home: Home<Int, Int>) => match (thread.number, interruption) {
+    (0, _) => {
+      var state = Echo { is_uneven: interruption is :visitor }
+      home.serve(edit state)
+    }
+    (1, :time_limit) => tasks.limit_waits(50ms, () => call_until(edit home, echo, :timed_out))
+    (1, :cancel) => call_until(edit home, echo, :canceled)
+    (1, :visitor) => call_often(edit home, echo, 100_000)
+    (1, :stop) => call_until(edit home, echo, :thread_ended)
+    (_, :time_limit | :stop) => {}
+    (_, :cancel) => {
+      _ = tasks.sleep(50ms)
+      fail Broken {}
+    }
+    (_, :visitor) => call_often(edit home, echo, 1000, gap: 100us)
+  })
 }
 
 fn main() {
