@@ -266,6 +266,25 @@ test "a thread that ends deep in a chain gives all of its callers one stack" {
   }
 }
 
+test "a time limit in a long chain takes memory in proportion to the chain" {
+  var rig = Rig.new()
+  for _ in 0..1000 {
+    rig.enter(a, b)
+    rig.enter(b, a)
+  }
+
+  // Thread a gives up on each of its calls, before b can pass the last error on.
+  expect sim.bytes_allocated(() => {
+    for _ in 0..1000 {
+      rig.board.finish(a, :replied(0))
+      rig.board.give_up(a, :timed_out)
+      expect rig.error(a).reason == :timed_out
+      expect rig.board.take_outcome(b) is not none
+      rig.board.finish(b, :replied(0))
+    }
+  }) < 20_000_000
+}
+
 // A callback, while a third thread's call is deferred and searched for a deadlock.
 fn round_trips(edit board: Switchboard<Int, Int>, objects: [Object]) {
   for (from, to) in [(a, b), (c, a), (b, a)] {
