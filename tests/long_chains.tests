@@ -1,0 +1,50 @@
+// Has things go wrong at the far end of a long chain of calls.
+
+import broker { Broker, Call, CallError, Calls, Home, Object, Resident }
+import sim
+import tasks
+
+// The ways for an error to begin, without a search for a cycle.
+type Mishap = refusal | ended_thread | out_of_time_already | time_runs_out
+
+// This calls itself as often as its request says. Then it has its mishap, and replies with the
+// bytes that took. `gone` is on a thread that has ended, and `absent` on one that never begins.
+type Diver { mishap: Mishap, gone: Object, absent: Object }
+
+Diver is Resident<Int, Int> {
+  fn answer(edit self, edit call: Call<Int, Int>, take left: Int) -> Int {
+    itself = call.target
+    if left > 0 { return call.ask(edit self, itself, left - 1) }
+    sim.bytes_allocated(() => expect @stumble(edit call) fails _)
+  }
+}
+
+fn Diver.stumble(edit self, edit call: Call<Int, Int>) -> Int {
+  gone = @gone
+  absent = @absent
+  match @mishap {
+    :refusal => fail call.refusal("too deep")
+    :ended_thread => call.ask(edit self, gone, 0)
+    :out_of_time_already => tasks.limit_waits(0s, () => call.ask(edit self, absent, 0))
+    :time_runs_out => tasks.limit_waits(1s, () => call.ask(edit self, absent, 0))
+  }
+}
+
+// Every level of a chain may have an error of its own, so they would add up to its length squared.
+test "an error costs no more in a very long chain than in a long one" {
+  mishap = each(Mishap.all)
+  var layout = broker.new_layout()
+  objects = ["diver", "gone", "absent"].map(name => {
+    thread = layout.add_thread(name)
+    layout.add_object(name, thread)
+  })
+
+  with Calls = Broker<Int, Int>.new(layout) {
+    broker.enter(objects[1].home, (edit _home: Home<Int, Int>) => {})
+    broker.enter(objects[0].home, (edit home: Home<Int, Int>) => {
+      var diver = Diver { mishap, gone: objects[1], absent: objects[2] }
+      bytes = [200, 1000].map(depth => home.ask(edit diver, objects[0], depth))
+      expect bytes[1] < 2 * bytes[0]
+    })
+  }
+}
