@@ -188,11 +188,12 @@ pub fn Call.ask<Q, R, S: Resident<Q, R>>(
 }
 
 // Returns the calls that led to this one, across all threads.
-pub fn Call.stack(self) -> Stack uses Calls { Calls<Q, R>.stack(@line.thread) }
+pub fn Call.stack(self) -> Stack uses Calls { Calls<Q, R>.stack(@line.thread, most_steps: none) }
 
 // Returns an error for the object to fail with, as in `fail call.refusal("no such team")`.
 pub fn Call.refusal(self, message: Str) -> CallError uses Calls {
-  CallError { reason: :refused(message), stack: Frozen.of(@stack()), had_started: true }
+  stack = Calls<Q, R>.stack(@line.thread, errors.most_steps_in_error)
+  CallError { reason: :refused(message), stack: Frozen.of(stack), had_started: true }
 }
 
 // One thread's connection to the broker.

@@ -12,14 +12,20 @@ Step is Shown {
   }
 }
 
-// The steps that led to a call, across threads, with the newest first. An error keeps one in a
-// Frozen, since it's copied at each step of its way up a chain.
-pub data Stack { chain: Chain, steps: List<Step> }
+// The steps that led to a call, across threads, with the newest first. If `is_partial`, older ones
+// were left out. An error keeps one in a Frozen, since it's copied at each step of its way up a
+// chain.
+pub data Stack { chain: Chain, steps: List<Step>, is_partial: Bool = false }
+
+// Every call in a chain may fail with an error of its own, so whole stacks would take time by the
+// square of the chain's length.
+pub const most_steps_in_error = 100
 
 Stack is Shown {
   fn text(self) -> Text {
     var text = "chain {@chain}:"
     for step in @steps { text.add("\n  at {step}") }
+    if @is_partial { text.add("\n  (older steps are left out)") }
     text
   }
 }

@@ -51,7 +51,7 @@ pub port Calls<Q: Owned + Copy + Shown, R: Owned + Copy> {
   internal poll(thread: Thread) -> Turn<Q, R>
   internal look(thread: Thread) -> Turn<Q, R>  // Unlike `poll`, this may say to look again.
   internal queued_count(thread: Thread) -> Size
-  internal stack(thread: Thread) -> Stack
+  internal stack(thread: Thread, most_steps: Size?) -> Stack
 }
 
 // A thread that's in `enter`, the work that it was entered from, and the wake for that work's end.
@@ -171,7 +171,9 @@ pub Broker<Q, R> is Calls<Q, R> {
 
   fn queued_count(self, thread: Thread) -> Size { @board.queued_count(@number_of(thread)) }
 
-  fn stack(self, thread: Thread) -> Stack { @board.stack(@number_of(thread)) }
+  fn stack(self, thread: Thread, most_steps: Size?) -> Stack {
+    @board.stack(@number_of(thread), most_steps)
+  }
 }
 
 // Without this check, a `Home` under another broker's `with` would take some other thread's calls.

@@ -7,7 +7,7 @@ import ./deadlock {
   Search, Wait, are_slots_current, has_true_chains, holds_up, is_cycle, is_in_no_cycle, is_ring,
   leads_to,
 }
-import ./errors { CallError, Chain, Holdup, Reason, Stack, Step }
+import ./errors { CallError, Chain, Holdup, Reason, Stack, Step, most_steps_in_error }
 import ./lane {
   Frame, Lane, Message, Outcome, Place, Queued, Slot, frame_at, is_harmed, is_marked, queued_at,
 }
@@ -298,7 +298,7 @@ pub fn Switchboard.end_thread(edit self, thread: Size) {
     error = errors_by_chain.get_or_insert_by(@frame(top).chain, () => {
       Frozen.of(CallError {
         reason: :thread_ended,
-        stack: Frozen.of(@stack_from(top)),
+        stack: Frozen.of(@stack_from(top, most_steps: none)),
         had_started: true,
       })
     })
@@ -351,7 +351,9 @@ pub fn Switchboard.next_to_wake(edit self) -> Size? {
 }
 
 // Returns the steps that led to the call that the thread is running.
-pub fn Switchboard.stack(self, thread: Size) -> Stack { @stack_from(@top(thread)) }
+pub fn Switchboard.stack(self, thread: Size, most_steps: Size? = none) -> Stack {
+  @stack_from(@top(thread), most_steps)
+}
 
 // Returns the frame that the thread's next call is from. If it has none, this begins a chain.
 fn Switchboard.prepare_call(edit self, thread: Thread) -> Place {
@@ -811,9 +813,9 @@ fn Switchboard.holdup(self, wait: Wait, next: Wait) -> Holdup? {
   }
 }
 
-// Returns the steps up to and including the call that the frame is waiting for.
+// Returns the last steps up to and including the call that the frame is waiting for.
 fn Switchboard.stack_of_call(self, caller: Place) -> Frozen<Stack> {
-  var stack = @stack_from(caller)
+  var stack = @stack_from(caller, most_steps_in_error - 1)
   stack.steps.insert(0, match @frame(caller).slot {
     :queued(home) => @step(home, @lanes[home].call_from(caller).message)
     :running(callee) => @step(callee.thread, @frame(callee).message)
@@ -823,14 +825,14 @@ fn Switchboard.stack_of_call(self, caller: Place) -> Frozen<Stack> {
   Frozen.of(stack)
 }
 
-fn Switchboard.stack_from(self, newest: Place) -> Stack {
+fn Switchboard.stack_from(self, newest: Place, most_steps: Size?) -> Stack {
   var steps = List<Step>(), next: Place? = newest
-  while next is some(place) {
+  while next is some(place) and steps.size != most_steps {
     steps.push(@step(place.thread, @frame(place).message))
     next = @frame(place).caller
   }
 
-  Stack { chain: @frame(newest).chain, steps }
+  Stack { chain: @frame(newest).chain, steps, is_partial: next is not none }
 }
 
 fn Switchboard.step(self, thread: Size, message: Message<Q>?) -> Step {

@@ -266,6 +266,22 @@ test "a thread that ends deep in a chain gives all of its callers one stack" {
   }
 }
 
+test "an error has the newest 100 steps of its stack, and says if there were more" {
+  depth = each(98, 99)
+  var rig = Rig.new()
+  for level in 0..depth { rig.enter(a, a, "{level}") }
+  rig.send(a, b, "last")
+  rig.board.give_up(a, :timed_out)
+
+  stack = rig.error(a).stack
+  expect stack.steps.size == 100 and stack.steps[0].code == "B.last"
+  expect stack.steps[1..] == rig.board.stack(a).steps[..99]
+  expect "{stack}".ends_with(match depth {
+    98 => "at A.0 on thread a\n  at thread a's own code"
+    else => "at A.0 on thread a\n  (older steps are left out)"
+  })
+}
+
 test "a time limit in a long chain takes memory in proportion to the chain" {
   var rig = Rig.new()
   for _ in 0..1000 {
