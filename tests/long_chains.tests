@@ -48,3 +48,27 @@ test "an error costs no more in a very long chain than in a long one" {
     })
   }
 }
+
+// This calls itself as often as its request says, and then keeps its thread busy for a minute.
+data Plodder {}
+
+Plodder is Resident<Int, Int> {
+  fn answer(edit self, edit call: Call<Int, Int>, take left: Int) -> Int {
+    itself = call.target
+    if left > 0 { return call.ask(edit self, itself, left - 1) }
+    sim.block_core(60s)
+    7
+  }
+}
+
+test "a long chain that's far past its time limit returns, and its thread lives on" {
+  var layout = broker.new_layout()
+  thread = layout.add_thread("plodder")
+  object = layout.add_object("plodder", thread)
+  with Calls = Broker<Int, Int>.new(layout) {
+    broker.enter(thread, (edit home: Home<Int, Int>) => {
+      var plodder = Plodder {}
+      expect tasks.limit_waits(1s, () => home.ask(edit plodder, object, 1500)) == 7
+    })
+  }
+}
