@@ -49,26 +49,52 @@ test "an error costs no more in a very long chain than in a long one" {
   }
 }
 
+// What each call does once the one that it made has returned.
+type WayBack = reply | refuse | ask_again
+
 // This calls itself as often as its request says, and then keeps its thread busy for a minute.
-data Plodder {}
+data Plodder { way_back: WayBack }
 
 Plodder is Resident<Int, Int> {
   fn answer(edit self, edit call: Call<Int, Int>, take left: Int) -> Int {
+    if left == 0 {
+      _ = tasks.sleep(2s)
+      sim.block_core(60s)
+      return 7
+    }
+
     itself = call.target
-    if left > 0 { return call.ask(edit self, itself, left - 1) }
-    sim.block_core(60s)
-    7
+    reply = call.ask(edit self, itself, left - 1) catch _ { 0 }
+    match @way_back {
+      :reply => reply
+      :refuse => fail call.refusal("too late")
+      :ask_again => call.ask(edit self, itself, 0)
+    }
   }
 }
 
-test "a long chain that's far past its time limit returns, and its thread lives on" {
+fn plod(edit home: Home<Int, Int>, object: Object, way_back: WayBack, why: broker.Reason) {
+  var plodder = Plodder { way_back }
+  reply = home.ask(edit plodder, object, 1500) catch error {
+    expect way_back is not :reply
+    expect error.reason == if way_back is :refuse { :refused("too late") } else { why }
+    return
+  }
+
+  expect way_back is :reply and reply == 7
+}
+
+test "a long chain that's far past a time limit or a cancel returns, and its thread lives on" {
+  way_back = each(WayBack.all)
+  why: broker.Reason = each(:timed_out, :canceled)
   var layout = broker.new_layout()
   thread = layout.add_thread("plodder")
   object = layout.add_object("plodder", thread)
   with Calls = Broker<Int, Int>.new(layout) {
-    broker.enter(thread, (edit home: Home<Int, Int>) => {
-      var plodder = Plodder {}
-      expect tasks.limit_waits(1s, () => home.ask(edit plodder, object, 1500)) == 7
+    broker.enter(thread, (edit home: Home<Int, Int>) => if why is :timed_out {
+      tasks.limit_waits(1s, () => plod(edit home, object, way_back, why))
+    } else {
+      tasks.cancel_when(() => plod(edit home, object, way_back, why), () => { _ = tasks.sleep(1s) })
     })
   }
 }
