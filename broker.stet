@@ -226,6 +226,10 @@ fn Line.ask<Q, R, S: Resident<Q, R>>(edit self, edit resident: S, take message: 
   }
 }
 
+// As `tasks.may_wait`, which lets a cancel arrive. But that stops a task which calls it 1,000 times
+// after a cancel, and a chain that's returning may be longer.
+fn may_go_on() -> Bool { not tasks.is_canceled() and tasks.may_wait() }
+
 fn why_interrupted() -> tasks.CancelReason {
   tasks.cancel_reason() else panic("only a cancel or a deadline interrupts a wait")
 }
@@ -257,7 +261,7 @@ fn Line.send(self, take message: Message<Q>) -> Event<Q, R> {
 
 fn Line.reply(self, take outcome: Outcome<R>) -> Event<Q, R> fails tasks.CancelReason {
   // A thread that's never idle has to notice a cancel too.
-  if tasks.may_wait() { return Calls<Q, R>.finish_and_poll(@thread, outcome).begin() }
+  if may_go_on() { return Calls<Q, R>.finish_and_poll(@thread, outcome).begin() }
   Calls<Q, R>.finish(@thread, outcome)
   fail why_interrupted()
 }
