@@ -16,3 +16,6 @@ test "$(grep -c ' ms$' "$folder/times")" = 4
 
 stet build tests/rallies/main.stet -o "$folder/rallies"
 timeout 120 "$folder/rallies"
+
+stet build tests/retries/main.stet -o "$folder/retries"
+timeout 120 "$folder/retries"
