@@ -219,7 +219,11 @@ fn Line.ask<Q, R, S: Resident<Q, R>>(edit self, edit resident: S, take message: 
 
     move = match take event {
       :settled(:replied(reply)) => return reply
-      :settled(:failed(error)) => fail CallError { ..error }
+      :settled(:failed(error)) => {
+        // A call can fail with no wait, and a loop that retries it has to notice a cancel too.
+        _ = may_go_on()
+        fail CallError { ..error }
+      }
       :run(queued) => :reply(@run(edit resident, queued))
       :released | :wait(_) => panic("a caller is only woken by a call or an outcome")
     }
