@@ -131,12 +131,12 @@ bench/studio.stet has feeds make 200,000 requests of a renderer, a scoreboard an
 - **A waiting thread spins** for up to about 50 µs before it sleeps, so busy homes each keep a core busy. It stops spinning where that doesn't pay, as on a single core, where a round trip takes 3 µs.
 
 ## What's proved
-The proofs cover all that happens under the broker's lock, shortcuts included, for any layout and in any order of the threads' moves. src/rules.stet has the terms that the claims use.
+The proofs cover how calls are routed under the broker's lock, shortcuts included, for any layout and in any order of the threads' moves. src/rules.stet has the terms that the claims use.
 
-- **Home threads.** A thread only starts calls to the objects that live on it.
+- **Home threads.** A thread only starts calls to the objects that live on it, and is only handed those, or the outcome of its own last call.
 - **No interruptions.** When a thread starts a call, nothing in progress there forbids it, and it's the oldest queued call of which that's true. If there's such a call, one is started. A call that's taken as surely allowed, on the word of two counters, is allowed.
-- **Chains.** A call carries its caller's chain. Two calls in progress have the same chain if the same cause led to both, and only then. A new chain is the youngest.
-- **One start and one outcome.** A call starts at most once, as it was sent, and never after it has failed. Until it has an outcome, it's on its way, queued or running. That outcome is the one that its own run ended with, or else the broker's error, and its caller can take it just once. When a thread ends, no call is left waiting for it, and one that's sent to an ended thread fails.
+- **Chains.** A call carries its caller's chain. Two calls in progress have the same chain if the same cause led to both, and only then. A new chain is the youngest. A call that runs on after it has failed counts as a new cause.
+- **One start and one outcome.** A call starts at most once, as it was sent, and never after it has failed. Until it has an outcome, it's on its way, queued or running. That outcome is the one that its own run ended with, or else the broker's error, and its caller can take it just once. When a thread ends, no call is left waiting for it, and one that's sent to it later fails.
 - **No deadlock is missed.** No move leaves calls waiting for each other in a cycle, even where the search is skipped.
 - **No deadlock is made up.** A call is only chosen to break a cycle if that's a real one, and the call is in its youngest chain. If there's no cycle to break, sending a call fails none, unless its object's thread has ended.
 - **No wake is lost.** A thread that's told to wait for its bell has nothing to do until that bell is rung, or is handed to another thread to ring. In a rally, the wake is only skipped for a thread that hasn't been told to wait.
@@ -145,6 +145,7 @@ The proofs cover all that happens under the broker's lock, shortcuts included, f
 
 Where the proofs stop:
 - They're about moves that return. That a move never panics, and that the search for cycles ends, are only tested.
+- That the lock's methods in src/exchange.stet pass each request, reply and reason on unchanged is only tested.
 - They stop at the lock. They say what a thread is told, and not that it goes on to do that, or that an object ever returns.
 - They're proved here for the request and reply types of the demo and the benchmarks. Your program's `stet prove` or `stet release` checks the main ones again for its own types, which takes about half a minute the first time.
 

@@ -193,6 +193,7 @@ fn Broker.begin_move(edit self, thread: Thread) -> Size {
 fn Broker.next_turn(edit self, thread: Size, may_look: Bool = false) -> Turn<Q, R> {
   proved require not @sleepers.has(thread)
   claim @board.has_no_wakes_due()
+  claim is_meant_for(thread, result.event, old @board, @board)
 
   // A thread that's told to wait for its bell is a sleeper, until that's rung or handed out to be.
   claim (result.event is :wait(:spin | :sleep)) == @sleepers.has(thread)
@@ -216,6 +217,7 @@ fn Broker.next_turn(edit self, thread: Size, may_look: Bool = false) -> Turn<Q, 
 fn Broker.next_event(edit self, thread: Size, may_look: Bool) -> Event<Q, R> {
   proved require not @sleepers.has(thread) and @board.has_no_wakes_due()
   claim @board.has_no_wakes_due() and (may_look or result is not :wait(:look))
+  claim is_meant_for(thread, result, old @board, @board)
   claim every other: Size {
     @sleepers.has(other)
       == if other == thread { result is :wait(:spin | :sleep) } else { (old @sleepers).has(other) }
@@ -231,6 +233,25 @@ fn Broker.next_event(edit self, thread: Size, may_look: Bool) -> Event<Q, R> {
 
   // There may be many callers like this, and their spinning would keep the objects off the cores.
   :wait(if @board.is_one_of_several_callers(thread) { :sleep } else { :spin })
+}
+
+// Whether the thread is handed only what's its own: a call to one of its objects that it has just
+// started, or the outcome of the call that it made last.
+spec fn is_meant_for<Q: Owned + Copy + Shown, R: Owned + Copy>(
+  thread: Size,
+  event: Event<Q, R>,
+  before: Switchboard<Q, R>,
+  after: Switchboard<Q, R>,
+) -> Bool {
+  match event {
+    :run(call) => call.message.target.home.number == thread
+      and identical(before.stage(call.caller), :sent(call.message))
+      and after.books().is_running(call.caller, after.top_of(thread))
+    :settled(outcome) => identical(before.stage(before.top_of(thread)), :answered(outcome))
+      and after.stage(before.top_of(thread)) is :idle
+    :released => after.is_released(thread)
+    :wait(_) => true
+  }
 }
 
 fn Broker.wake_threads(edit self) {

@@ -59,6 +59,18 @@ pub type Switchboard<Q: Owned + Copy + Shown, R: Owned + Copy> {
       @is_as_in(old self, caller) or may_follow((old self).stage(caller), @stage(caller))
     }
   }
+  // Nothing else tells a thread to stop serving.
+  claim every pub method except [release_if_quiet] {
+    every thread: Size {
+      if @phases.get(thread) == :released { (old @phases).get(thread) == :released }
+    }
+  }
+  // Nothing brings an ended thread back, unless it goes on to serve.
+  claim every pub method except [begin_serving, end_serving] {
+    every thread: Size {
+      if (old self).has_ended(thread) { @has_ended(thread) }
+    }
+  }
 
 pub fn Switchboard.new(take layout: Layout) -> Switchboard<Q, R> {
   claim result.is_sound() and result.has_no_deadlock() and result.has_no_wakes_due()
@@ -270,6 +282,7 @@ pub fn Switchboard.begin_thread(edit self, thread: Size) -> Bool {
 pub fn Switchboard.end_thread(edit self, thread: Size) {
   proved require @is_sound()
   claim @is_sound() and @keeps_sleepers(old self, thread)
+  claim @has_ended(thread)
 
   // Nothing is left for the thread to answer, so all of its callers have their errors.
   claim @books().has_empty_inbox(thread) and @books().is_vacant_from(Place { thread, level: 0 })
@@ -367,9 +380,11 @@ fn Switchboard.prepare_call(edit self, thread: Thread) -> Place {
     and result == @top_of(thread.number)
     and @books().at(result) is not none
 
-  // A new chain is the youngest.
+  // A new chain is the youngest, and the thread's own code waits under the thread's policy.
   claim earlier.at(result) is not none
-    or (@books().at(result) is some(frame) and frame.chain > earlier.last_chain)
+    or (@books().at(result) is some(frame)
+      and frame.chain > earlier.last_chain
+      and frame.policy == thread.policy)
 
   @deliver()
   if @lanes[thread.number].frames.is_empty() {
