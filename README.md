@@ -75,7 +75,7 @@ demo/main.stet adds a clock, an advert that waits its turn, and a deadlock. Run 
 | `call.target`, `call.chain`, `call.stack()` | Say which of the thread's objects was called, and what led to that. |
 | `fail call.refusal("why")` | Answers with an error. |
 
-Requests and replies are copied on their way, so put a large one in a `Frozen`. Stacks print each request, so give its type a line for `Shown` if it's long or private.
+Requests and replies are copied on their way, so put a large one in a `Frozen`. Stacks print each request, so give its type a line for `Shown` if it's long or private. That code runs under the broker's lock, where a panic ends the whole process, so begin it with `claim never panics`.
 
 ## Policies
 | While an object waits, its policy | lets these calls run on its thread |
@@ -103,7 +103,7 @@ chain 3:
 ```
 - **To retry after a deadlock,** let the error pass up to `home.ask`, and call `serve_pending` before you ask again. Until then, your chain or your thread is still in the older one's way.
 - **A thread with no objects that keeps losing deadlocks** pauses for up to 4 ms before `home.ask` fails, so that the other callers get through. The cycle is still broken at once, and a rare deadlock is reported at once.
-- **To limit a wait,** put `tasks.limit_waits` around `ask`. The deadline also applies to the calls that the thread serves meanwhile.
+- **To limit a wait,** put `tasks.limit_waits` around `ask`. The deadline also applies to the calls that the thread serves meanwhile, so their callers may get `:timed_out` too.
 - **An error in a very long chain** may have only the newest 100 steps of its stack, and then `stack.is_partial` is true. `call.stack()` has them all.
 - **A panic in an object** ends that thread's `enter`, which fails, and its callers get `:thread_ended`. They also get that if a panic or a limit stops the work around `enter`.
 - **The broker sees only its own waits.** A call to a thread that's never entered, or that never serves, waits until its time limit.
@@ -144,7 +144,7 @@ The proofs cover how calls are routed under the broker's lock, shortcuts include
 - **A loser's pause** is chosen as 0.25 ms for each thread that's counted as pausing, up to 4 ms. The system may wake it later.
 
 Where the proofs stop:
-- They're about moves that return. That a move never panics, and that the search for cycles ends, are only tested.
+- They're about moves that return. That the broker's own code never panics in one, and that the search for cycles ends, are only tested. Nothing here checks your requests' `Shown` code.
 - That the lock's methods in src/exchange.stet pass each request, reply and reason on unchanged is only tested.
 - They stop at the lock. They say what a thread is told, and not that it goes on to do that, or that an object ever returns.
 - They're proved here for the request and reply types of the demo and the benchmarks. Your program's `stet prove` or `stet release` checks the main ones again for its own types, which takes about half a minute the first time.
@@ -154,4 +154,4 @@ Where the proofs stop:
 - **The threads' side of the lock** is tested on simulated threads (tests/threads.tests, tests/impatient.tests and tests/endings.tests). That's running the call that a thread is given and passing on its answer, looking again in a rally, sleeping and waking, time limits, cancels, panics, and noticing that a thread has been stopped. test/real_threads.sh runs calls, callbacks, deadlocks, time limits, cancels and a stop on real ones.
 - **Which error a call gets,** which of several cycles is broken first, that serving does end, and that the postbox keeps calls in order, are tested on random moves. Those are compared with a slow model (tests/model.tests), and with the version from before the tuning (tests/same_as_plain.tests).
 - When a thread pauses and is counted as pausing, that a time limit or a cancel ends the pause, and when a thread spins, are tested by example.
-- The wording of stacks and errors, and that routing a call allocates nothing, are tested by example.
+- The wording of stacks and errors, what errors cost in a long chain, and that routing a call allocates nothing, are tested by example.
