@@ -1,13 +1,15 @@
-// Has every thread call at once, with slow objects, time limits and a mix of policies. Then it
-// compares what each caller was told with what the objects saw.
+// Has every thread call at once, with slow objects, time limits, a mix of policies and requests
+// that can't be printed. Then it compares what each caller was told with what the objects saw.
 
-import broker { Broker, Call, CallError, Calls, Home, Object, Policy, Resident }
+import broker { Broker, Call, CallError, Calls, Home, Object, Policy, Resident, Stack, Step }
 import cores
+import sim
 import tasks
 
 type Stop = Int where 0 <= it < 3
 type Seconds = Int where 0 <= it <= 3
-data Leg { to: Stop, delay: Seconds }
+type Answer = reply | read_stack_and_reply | refuse
+data Leg { to: Stop, delay: Seconds, answer: Answer = :reply, is_printable: Bool = true }
 type Legs = List<Leg> where 1 <= it.size <= 4
 
 // A trip calls each leg's object from the one before. With no `patience`, it has no time limit.
@@ -15,10 +17,26 @@ data Trip { from: Stop, legs: Legs, patience: Seconds? }
 type Trips = List<Trip> where it.size <= 8
 
 // One call, which is both its request and its reply.
-data Ticket { trip: Size, leg: Size }
+data Ticket { trip: Size, leg: Size, is_printable: Bool }
+
+fn Ticket.new(trips: [Trip], trip: Size, leg: Size) -> Ticket {
+  Ticket { trip, leg, is_printable: trips[trip].legs[leg].is_printable }
+}
+
+Ticket is Shown {
+  fn text(self) -> Text {
+    if not @is_printable { panic("the ticket can't be printed") }
+    "leg {@leg} of trip {@trip}"
+  }
+}
 
 // A `ran` has the chain that the call arrived in.
-type Entry = ran(Ticket, broker.Chain) | replied(Ticket) | failed(Ticket, CallError)
+type Entry =
+  | ran(Ticket, broker.Chain)
+  | replied(Ticket)
+  | failed(Ticket, CallError)
+  | saw(Ticket, Stack)
+
 type Entries { entries: List<Entry> = [] }
 
 fn Entries.add(edit self, entry: Entry) { @entries.push(entry) }
@@ -33,10 +51,16 @@ Guide is Resident<Ticket, Ticket> {
     Ledger.add(:ran(ticket, call.chain))
     expect call.target == @target_of(ticket)
     _ = tasks.sleep(1s * @trips[ticket.trip].legs[ticket.leg].delay)
-    next = Ticket { ..ticket, leg: ticket.leg + 1 }
-    if next.leg < @trips[ticket.trip].legs.size {
+    if ticket.leg + 1 < @trips[ticket.trip].legs.size {
+      next = Ticket.new(@trips, ticket.trip, ticket.leg + 1)
       target = @target_of(next)
       record(next, () => call.ask(edit self, target, next))
+    }
+
+    match @trips[ticket.trip].legs[ticket.leg].answer {
+      :reply => {}
+      :read_stack_and_reply => Ledger.add(:saw(ticket, call.stack()))
+      :refuse => fail call.refusal("no")
     }
 
     ticket
@@ -56,7 +80,7 @@ fn record(ticket: Ticket, ask: fn() -> Ticket fails CallError) {
 fn Guide.make_trips(edit self, edit home: Home<Ticket, Ticket>, number: Size) {
   for at, trip in copy @trips {
     if trip.from != number { continue }
-    ticket = Ticket { trip: at, leg: 0 }
+    ticket = Ticket.new(@trips, at, 0)
     target = @target_of(ticket)
     limit = trip.patience.map(seconds => 1s * seconds) else forever
     tasks.limit_waits(limit, () => record(ticket, () => home.ask(edit self, target, ticket)))
@@ -66,10 +90,11 @@ fn Guide.make_trips(edit self, edit home: Home<Ticket, Ticket>, number: Size) {
 }
 
 fn travel(policies: [Policy; 3], trips: [Trip]) -> List<Entry> {
+  sim.allow_panics(1000)  // One that ends a thread still fails its `enter`, and so the test.
   var layout = broker.new_layout()
-  objects = policies.map(policy => {
-    thread = layout.add_thread("thread", policy)
-    layout.add_object("guide", thread, policy)
+  objects = List.filled_by(3, number => {
+    thread = layout.add_thread("t{number}", policies[number])
+    layout.add_object("guide{number}", thread, policies[number])
   })
 
   with Calls = Broker<Ticket, Ticket>.new(layout), Ledger = Entries {} {
@@ -88,7 +113,7 @@ fn check(entries: [Entry], trips: [Trip]) {
   for at, trip in trips {
     var is_sent = true
     for leg in 0..trip.legs.size {
-      ticket = Ticket { trip: at, leg }
+      ticket = Ticket.new(trips, at, leg)
       runs = entries.count(entry => entry is :ran(each, _) and each == ticket)
       replies = entries.count(entry => entry is :replied(each) and each == ticket)
       errors = entries.filter_map(entry => if entry is :failed(each, error) and each == ticket {
@@ -111,11 +136,53 @@ fn check(entries: [Entry], trips: [Trip]) {
     none
   })
 
-  is_any_cut_off = entries.any(entry => entry is :failed(_, error) and error.had_started)
+  is_any_cut_off = entries.any(
+    entry => entry is :failed(_, error) and error.had_started and error.reason is not :refused(_)
+  )
   for (trip, chain) in runs {
     for (other_trip, other_chain) in runs {
       if trip != other_trip { expect chain != other_chain }
       if trip == other_trip and not is_any_cut_off { expect chain == other_chain }
+    }
+  }
+}
+
+// The steps that led to a call, with the newest first.
+fn steps_to(trips: [Trip], trip: Size, newest: Size) -> List<Step> {
+  var steps: List<Step> = [Step { thread: "t{trips[trip].from}", code: none }]
+  for at, leg in trips[trip].legs[..=newest] {
+    request: Text = if leg.is_printable {
+      "leg {at} of trip {trip}"
+    } else {
+      "(unprintable request)"
+    }
+
+    steps.push(Step { thread: "t{leg.to}", code: "guide{leg.to}.{request}" })
+  }
+
+  steps.reversed()
+}
+
+// A stack stops short if one of its calls has lost its caller.
+fn has_newest_of(stack: Stack, steps: [Step]) -> Bool {
+  not stack.steps.is_empty() and stack.steps == steps.first_items(stack.steps.size)
+}
+
+fn check_stacks(entries: [Entry], trips: [Trip]) {
+  paths = List.filled_by(trips.size, trip => {
+    List.filled_by(trips[trip].legs.size, leg => steps_to(trips, trip, leg))
+  })
+
+  all_paths = paths.flat_map(each => each)
+  for entry in entries {
+    if entry is :saw(ticket, stack) { expect has_newest_of(stack, paths[ticket.trip][ticket.leg]) }
+    :failed(ticket, error) = entry else continue
+    expect error.reason is not :thread_ended
+    expect has_newest_of(error.stack.value, paths[ticket.trip][ticket.leg])
+    :deadlock(holdups) = error.reason else continue
+    for holdup in holdups {
+      expect all_paths.any(path => has_newest_of(holdup.waiting.value, path))
+      expect all_paths.any(path => path.has(holdup.behind))
     }
   }
 }
@@ -133,4 +200,11 @@ test "that holds when a caller gives up on a slow object, which then calls it ba
   entries = travel([:own_chain, :own_chain, :own_chain], trips)
   check(entries, trips)
   expect entries.any(entry => entry is :failed(_, CallError { reason: :timed_out, .. }))
+}
+
+test "whichever requests can't be printed, no thread ends, and only their steps say so" (
+  policies: [Policy; 3],
+  trips: Trips,
+) {
+  check_stacks(travel(policies, trips), trips)
 }
