@@ -233,7 +233,7 @@ pub spec fn Switchboard.is_as_in_or_failed(self, before: Switchboard<Q, R>, call
     or (before.books().is_waiting(caller) and @stage(caller) is :answered(:failed(_)))
 }
 
-pub proof fn no_deadlock_means_no_cycle<Q: Owned + Copy + Shown, R: Owned + Copy>(
+pub proof fn no_deadlock_means_no_cycle<Q: Owned + Copy, R: Owned + Copy>(
   board: Switchboard<Q, R>,
   waits: List<Wait>,
 ) {

@@ -32,7 +32,8 @@ data Traffic<Q: Owned + Copy, R: Owned + Copy> {
   no_reentry_frames: u32 = 0,  // How many calls to `no_reentry` objects are running.
 }
 
-pub type Switchboard<Q: Owned + Copy + Shown, R: Owned + Copy> {
+// Q isn't `Shown` here. Printing a request may panic, which under the lock would end the process.
+pub type Switchboard<Q: Owned + Copy, R: Owned + Copy> {
   pub readonly layout: Layout,
   pub readonly lanes: List<Lane<Q, R>>,
   pub readonly has_objects: List<Bool>,

@@ -63,7 +63,7 @@ proof fn blocked_calls_cant_start<Q: Owned + Copy, R: Owned + Copy>(
   }
 }
 
-proof fn top_has_the_only_outcome<Q: Owned + Copy + Shown, R: Owned + Copy>(
+proof fn top_has_the_only_outcome<Q: Owned + Copy, R: Owned + Copy>(
   board: Switchboard<Q, R>,
   thread: Size,
 ) {
