@@ -1,7 +1,7 @@
 # Notes
 
 ## Open questions about the spec
-- **May a request's `Shown` code end the process?** It runs under the lock, so a panic there does, even while an object's own panic is being reported. The alternative is to keep requests in errors, and print them outside the lock.
+None.
 
 ## Rules that must always hold
 1. My object's code runs only on its home thread.
@@ -9,6 +9,7 @@
 3. A callback gets through to a waiting thread, unless its object forbids reentry, and deferred calls are served in the order they came.
 4. Chains never block each other forever. The youngest fails and is told why, and no call fails for a deadlock that isn't one.
 5. Every call gets exactly one reply or error, and never another call's.
+6. A panic in printing a request never ends the process or a thread, and never changes how a call ends.
 
 ## Other rules
 - There are three policies: `any_chain`, `own_chain` (the default) and `no_reentry`.

@@ -75,7 +75,7 @@ demo/main.stet adds a clock, an advert that waits its turn, and a deadlock. Run 
 | `call.target`, `call.chain`, `call.stack()` | Say which of the thread's objects was called, and what led to that. |
 | `fail call.refusal("why")` | Answers with an error. |
 
-Requests and replies are copied on their way, so put a large one in a `Frozen`. Stacks print each request, so give its type a line for `Shown` if it's long or private. That code runs under the broker's lock, where a panic ends the whole process, so begin it with `claim never panics`.
+Requests and replies are copied on their way, so put a large one in a `Frozen`. Stacks print each request, so give its type a line for `Shown` if it's long or private. If that code panics, the step has `(unprintable request)` in place of the request's text, and the call ends as it would have. The panic may still be reported on standard error. A call that gets a reply prints no request, unless an object asks for the stack.
 
 ## Policies
 | While an object waits, its policy | lets these calls run on its thread |

@@ -5,10 +5,11 @@
 
 pub module
 
-part src/exchange
+part src/exchange, src/printing
 
 import tasks
 import ./src/backoff { Backoff }
+import ./src/drafts { Blank, ErrorDraft, FrameId, StackDraft }
 import ./src/errors
 import ./src/lane { Message, Outcome, Queued }
 import ./src/layout as layouts
@@ -42,7 +43,7 @@ pub trait Resident<Q: Owned + Copy + Shown, R: Owned + Copy> {
 pub data NoObjects {}
 
 pub NoObjects is Resident {
-  fn answer(edit self, edit call: Call<Q, R>, take _request: Q) -> R uses Calls {
+  fn answer(edit self, edit call: Call<Q, R>, take _request: Q) -> R uses Calls, tasks {
     fail call.refusal("this thread has no objects")
   }
 }
@@ -188,11 +189,11 @@ pub fn Call.ask<Q, R, S: Resident<Q, R>>(
 }
 
 // Returns the calls that led to this one, across all threads.
-pub fn Call.stack(self) -> Stack uses Calls { Calls<Q, R>.stack(@line.thread, most_steps: none) }
+pub fn Call.stack(self) -> Stack uses Calls, tasks { @line.stack(most_steps: none) }
 
 // Returns an error for the object to fail with, as in `fail call.refusal("no such team")`.
-pub fn Call.refusal(self, message: Str) -> CallError uses Calls {
-  stack = Calls<Q, R>.stack(@line.thread, errors.most_steps_in_error)
+pub fn Call.refusal(self, message: Str) -> CallError uses Calls, tasks {
+  stack = @line.stack(errors.most_steps_in_error)
   CallError { reason: :refused(message), stack: Frozen.of(stack), had_started: true }
 }
 
@@ -204,7 +205,11 @@ type Line<Q: Owned + Copy + Shown, R: Owned + Copy> {
 }
 
 // What a thread has to tell the broker, before it waits for its next event.
-type Move<Q, R> = send(Message<Q>) | reply(Outcome<R>) | give_up(tasks.CancelReason) | poll
+type Move<Q: Owned, R> =
+  | send(Message<Q>)
+  | reply(Outcome<Q, R>)
+  | give_up(tasks.CancelReason)
+  | poll
 
 // This is on the stack once for each callback in a chain, so it leaves all that it can to `play`.
 fn Line.ask<Q, R, S: Resident<Q, R>>(edit self, edit resident: S, take message: Message<Q>) -> R
@@ -219,10 +224,10 @@ fn Line.ask<Q, R, S: Resident<Q, R>>(edit self, edit resident: S, take message: 
 
     move = match take event {
       :settled(:replied(reply)) => return reply
-      :settled(:failed(error)) => {
+      :settled(:failed(draft)) => {
         // A call can fail with no wait, and a loop that retries it has to notice a cancel too.
         _ = may_go_on()
-        fail CallError { ..error }
+        fail @complete_error(draft.value)
       }
       :run(queued) => :reply(@run(edit resident, queued))
       :released | :wait(_) => panic("a caller is only woken by a call or an outcome")
@@ -263,7 +268,7 @@ fn Line.send(self, take message: Message<Q>) -> Event<Q, R> {
   }
 }
 
-fn Line.reply(self, take outcome: Outcome<R>) -> Event<Q, R> fails tasks.CancelReason {
+fn Line.reply(self, take outcome: Outcome<Q, R>) -> Event<Q, R> fails tasks.CancelReason {
   // A thread that's never idle has to notice a cancel too.
   if may_go_on() { return Calls<Q, R>.finish_and_poll(@thread, outcome).begin() }
   Calls<Q, R>.finish(@thread, outcome)
@@ -307,10 +312,10 @@ fn Line.run<Q, R, S: Resident<Q, R>>(
   edit self,
   edit resident: S,
   take queued: Queued<Q>,
-) -> Outcome<R> {
+) -> Outcome<Q, R> {
   var call = Call { line: self, target: queued.message.target, chain: queued.chain }
-  outcome = Outcome<R>.replied(resident.answer(edit call, queued.message.request)) catch error {
-    :failed(Frozen.of(CallError { ..error, had_started: true }))
+  outcome = Outcome<Q, R>.replied(resident.answer(edit call, queued.message.request)) catch error {
+    :failed(Frozen.of(ErrorDraft<Q> { outline: CallError { ..error, had_started: true } }))
   }
 
   @spinner = call.line.spinner

@@ -3,7 +3,7 @@
 part of broker
 
 // What a thread should do next.
-type Event<Q, R> = run(Queued<Q>) | settled(Outcome<R>) | released | wait(Wait)
+type Event<Q: Owned, R> = run(Queued<Q>) | settled(Outcome<Q, R>) | released | wait(Wait)
 
 // With `spin` or `sleep`, a thread waits for its bell. With `look` the bell may not ring, so it has
 // to ask again in a moment.
@@ -12,7 +12,7 @@ type Wait = look | spin | sleep
 // An event, and the bell of a thread that has to be woken first. Ringing that under the lock would
 // only have the woken thread queue for the lock. A turn can't be dropped, or that wake would be
 // lost.
-unique type Turn<Q, R> { event: Event<Q, R>, bell: tasks.Notify? } must finish
+unique type Turn<Q: Owned, R> { event: Event<Q, R>, bell: tasks.Notify? } must finish
 
 fn Turn.begin(take self) -> Event<Q, R> {
   claim if @bell is some(bell) { ring(bell) called }
@@ -45,13 +45,14 @@ pub port Calls<Q: Owned + Copy + Shown, R: Owned + Copy> {
   internal send(thread: Thread, take message: Message<Q>) -> Turn<Q, R>
   internal send_failed(thread: Thread, take message: Message<Q>, take reason: Reason) -> Turn<Q, R>
   internal give_up(thread: Thread, take reason: Reason) -> Turn<Q, R>
-  internal finish_and_poll(thread: Thread, take outcome: Outcome<R>) -> Turn<Q, R>
+  internal finish_and_poll(thread: Thread, take outcome: Outcome<Q, R>) -> Turn<Q, R>
 
-  internal finish(thread: Thread, take outcome: Outcome<R>)
+  internal finish(thread: Thread, take outcome: Outcome<Q, R>)
   internal poll(thread: Thread) -> Turn<Q, R>
   internal look(thread: Thread) -> Turn<Q, R>  // Unlike `poll`, this may say to look again.
   internal queued_count(thread: Thread) -> Size
-  internal stack(thread: Thread, most_steps: Size?) -> Stack
+  internal stack(thread: Thread, most_steps: Size?) -> StackDraft<Q>
+  internal record_codes(frames: [FrameId?], codes: [Text])
 }
 
 // A thread that's in `enter`, the work that it was entered from, and the wake for that work's end.
@@ -147,13 +148,14 @@ pub Broker<Q, R> is Calls<Q, R> {
     @next_turn(number)
   }
 
-  fn finish_and_poll(edit self, thread: Thread, take outcome: Outcome<R>) -> Turn<Q, R> uses tasks {
+  fn finish_and_poll(edit self, thread: Thread, take outcome: Outcome<Q, R>) -> Turn<Q, R>
+      uses tasks {
     number = @begin_move(thread)
     @board.finish(number, outcome)
     @next_turn(number, may_look: true)
   }
 
-  fn finish(edit self, thread: Thread, take outcome: Outcome<R>) uses tasks {
+  fn finish(edit self, thread: Thread, take outcome: Outcome<Q, R>) uses tasks {
     number = @begin_move(thread)
     @board.finish(number, outcome)
     @wake_threads()
@@ -171,8 +173,12 @@ pub Broker<Q, R> is Calls<Q, R> {
 
   fn queued_count(self, thread: Thread) -> Size { @board.queued_count(@number_of(thread)) }
 
-  fn stack(self, thread: Thread, most_steps: Size?) -> Stack {
+  fn stack(edit self, thread: Thread, most_steps: Size?) -> StackDraft<Q> {
     @board.stack(@number_of(thread), most_steps)
+  }
+
+  fn record_codes(edit self, frames: [FrameId?], codes: [Text]) {
+    @board.record_codes(frames, codes)
   }
 }
 

@@ -1,7 +1,8 @@
 // What the broker knows about one thread: the calls that are queued for it, and those that it's in
 // the middle of. This is where it's decided which call a thread may run.
 
-import ./errors { CallError, Chain }
+import ./drafts { ErrorDraft }
+import ./errors { Chain }
 import ./layout { Object, Policy }
 
 // Where a frame is: its thread's number, and its position from the bottom of that thread's stack.
@@ -14,21 +15,21 @@ pub data Queued<Q> { message: Message<Q>, chain: Chain, caller: Place }
 
 // The error is frozen to keep frames small, and so that it isn't copied on its way through the
 // lock.
-pub type Outcome<R> = replied(R) | failed(Frozen<CallError>)
+pub type Outcome<Q: Owned, R> = replied(R) | failed(Frozen<ErrorDraft<Q>>)
 
 // A reply slot, which follows a call from the thread that it's queued for, to the frame that runs
 // it, to its outcome. Calls block, so a frame needs just one slot, and uses it for all of them.
 //
 // A slot goes on saying `queued` after its call has started, until `Switchboard.catch_up` is run.
-pub type Slot<R> = empty | queued(Size) | running(Place) | settled(Outcome<R>)
+pub type Slot<Q: Owned, R> = empty | queued(Size) | running(Place) | settled(Outcome<Q, R>)
 
 // Code that has started on a thread and hasn't returned.
-pub data Frame<Q, R> {
+pub data Frame<Q: Owned, R> {
   message: Message<Q>?,  // This is none for the thread's own code.
   policy: Policy,
   chain: Chain,
   caller: Place?,  // This is none if nobody is waiting for a reply.
-  slot: Slot<R> = :empty,
+  slot: Slot<Q, R> = :empty,
 }
 
 pub fn Frame.is_waiting(self) -> Bool { @slot is :queued(_) | :running(_) }
@@ -239,14 +240,14 @@ pub fn Lane.mark_running(edit self, level: Size, callee: Place) {
   @frames[level].slot = :running(callee)
 }
 
-pub fn Lane.settle(edit self, level: Size, take outcome: Outcome<R>) {
+pub fn Lane.settle(edit self, level: Size, take outcome: Outcome<Q, R>) {
   if not @frames[level].is_waiting() { panic("a call gets only one outcome") }
   @frames[level].slot = :settled(outcome)
 }
 
 // Takes the outcome of the top frame's call, if it has come, and so frees that frame's slot. If the
 // call was from the thread's own code, that ends its chain.
-pub fn Lane.take_outcome(edit self) -> Outcome<R>? {
+pub fn Lane.take_outcome(edit self) -> Outcome<Q, R>? {
   edit top = try @frames.last()
   if top.slot is not :settled(_) { return none }
   :settled(outcome) = replace(edit top.slot, :empty) else panic("it was settled just above")
@@ -255,7 +256,7 @@ pub fn Lane.take_outcome(edit self) -> Outcome<R>? {
 }
 
 // Whether running the call on top of the frame would break what the frame's object relies on.
-pub spec fn is_harmed<Q, R>(frame: Frame<Q, R>, call: Queued<Q>) -> Bool {
+pub spec fn is_harmed<Q: Owned, R>(frame: Frame<Q, R>, call: Queued<Q>) -> Bool {
   is_unrelated = call.chain != frame.chain
   is_reentry = frame.message is some(message) and message.target == call.message.target
   (is_unrelated and frame.policy != :any_chain) or (is_reentry and frame.policy == :no_reentry)

@@ -17,9 +17,9 @@ const rally_size = 16
 const established = 20
 const longer_run_up = 200
 
-pub type Post<Q, R> = call(Queued<Q>) | reply(Place, Outcome<R>)
+pub type Post<Q: Owned, R> = call(Queued<Q>) | reply(Place, Outcome<Q, R>)
 
-type Contents<Q, R> = nothing | request(Q) | outcome(Outcome<R>)
+type Contents<Q: Owned, R> = nothing | request(Q) | outcome(Outcome<Q, R>)
 
 pub type Postbox<Q: Owned + Copy, R: Owned + Copy> {
   contents: Contents<Q, R> = :nothing,
@@ -52,7 +52,7 @@ pub fn Postbox.put_call(edit self, take call: Queued<Q>) {
   @contents = :request(take call.message.request)
 }
 
-pub fn Postbox.put_reply(edit self, sender: Size, caller: Place, take outcome: Outcome<R>) {
+pub fn Postbox.put_reply(edit self, sender: Size, caller: Place, take outcome: Outcome<Q, R>) {
   require @is_empty()
 
   @address(sender, caller.thread, caller.level)

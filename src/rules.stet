@@ -4,11 +4,11 @@
 part of switchboard
 
 // How far a frame's call has got. The code keeps this in several places, and some of them lag.
-pub type Stage<Q, R> = idle | sent(Message<Q>) | running(Place) | answered(Outcome<R>)
+pub type Stage<Q: Owned, R> = idle | sent(Message<Q>) | running(Place) | answered(Outcome<Q, R>)
 
 // Whether a call can go from one stage to the other in a move. It's idle again once its caller has
 // taken the outcome.
-spec fn may_follow<Q, R>(stage: Stage<Q, R>, next: Stage<Q, R>) -> Bool {
+spec fn may_follow<Q: Owned, R>(stage: Stage<Q, R>, next: Stage<Q, R>) -> Bool {
   match stage {
     :idle => next is :sent(_) | :answered(:failed(_))
     :sent(_) => next is :running(_) | :answered(:failed(_))

@@ -7,6 +7,7 @@ import ./deadlock {
   Search, Wait, are_slots_current, has_true_chains, holds_up, is_cycle, is_in_no_cycle, is_ring,
   leads_to,
 }
+import ./drafts { Blank, ErrorDraft, FrameId, StackDraft, Transcript, blank_code }
 import ./errors { CallError, Chain, Holdup, Reason, Stack, Step, most_steps_in_error }
 import ./lane {
   Frame, Lane, Message, Outcome, Place, Queued, Slot, frame_at, is_harmed, is_marked, queued_at,
@@ -39,10 +40,11 @@ pub type Switchboard<Q: Owned + Copy, R: Owned + Copy> {
   pub readonly has_objects: List<Bool>,
   phases: List<Phase>,
   traffic: Box<Traffic<Q, R>>,
-  to_wake: List<Size> = [],               // The threads that may have something new to do.
-  suspects: List<Place> = [],             // The callers whose calls may have closed a cycle.
-  last_errors: List<Frozen<CallError>?>,  // For each thread. See `keep_if_error`.
+  to_wake: List<Size> = [],                   // The threads that may have something new to do.
+  suspects: List<Place> = [],                 // The callers whose calls may have closed a cycle.
+  last_errors: List<Frozen<ErrorDraft<Q>>?>,  // For each thread. See `keep_if_error`.
   search: Search = Search.new(),
+  transcript: Transcript = Transcript.new(),
   padding: [u64; 7] = [0; 7],  // Each new chain writes `last_chain`, and every move reads the rest.
   last_chain: Chain = 0,
 
@@ -185,7 +187,7 @@ pub fn Switchboard.start_next(edit self, thread: Size) -> Queued<Q>? {
 }
 
 // Ends the call that the thread started last, and gives its outcome to the caller.
-pub fn Switchboard.finish(edit self, thread: Size, take outcome: Outcome<R>) {
+pub fn Switchboard.finish(edit self, thread: Size, take outcome: Outcome<Q, R>) {
   proved require @is_sound()
   claim @is_sound() and @keeps_sleepers(old self, thread)
 
@@ -206,7 +208,7 @@ pub fn Switchboard.finish(edit self, thread: Size, take outcome: Outcome<R>) {
 }
 
 // Takes the outcome of the top frame's call, if it has come.
-pub fn Switchboard.take_outcome(edit self, thread: Size) -> Outcome<R>? {
+pub fn Switchboard.take_outcome(edit self, thread: Size) -> Outcome<Q, R>? {
   proved require @is_sound()
   claim @is_sound() and @keeps_sleepers(old self, thread) and @adds_no_wakes(old self)
   claim result is not none or (@books().has_no_post(thread) and @books().has_no_outcome(thread))
@@ -303,18 +305,17 @@ pub fn Switchboard.end_thread(edit self, thread: Size) {
 
   // Frames are left only after a panic. A chain's callers all get the error of its newest call
   // here, since a stack for each would take memory by the square of the chain's length.
-  var errors_by_chain = Map<Chain, Frozen<CallError>>()
+  var errors_by_chain = Map<Chain, Frozen<ErrorDraft<Q>>>()
   while not @lanes[thread].frames.is_empty() {
     invariant @is_sound() and @books().is_caught_up() and @books().has_empty_inbox(thread)
     invariant @keeps_sleepers(old self, thread) and @suspects_its_new_cycles(old self)
 
     top = @top(thread)
     error = errors_by_chain.get_or_insert_by(@frame(top).chain, () => {
-      Frozen.of(CallError {
-        reason: :thread_ended,
-        stack: Frozen.of(@stack_from(top, most_steps: none)),
-        had_started: true,
-      })
+      var blanks = List<Blank<Q>>()
+      stack = Frozen.of(@stack_from(top, edit blanks, most_steps: none))
+      outline = CallError { reason: :thread_ended, stack, had_started: true }
+      Frozen.of(ErrorDraft { outline, blanks })
     })
 
     proof look_up(@books(), top)
@@ -365,8 +366,15 @@ pub fn Switchboard.next_to_wake(edit self) -> Size? {
 }
 
 // Returns the steps that led to the call that the thread is running.
-pub fn Switchboard.stack(self, thread: Size, most_steps: Size? = none) -> Stack {
-  @stack_from(@top(thread), most_steps)
+pub fn Switchboard.stack(edit self, thread: Size, most_steps: Size? = none) -> StackDraft<Q> {
+  var blanks = List<Blank<Q>>()
+  outline = @stack_from(@top(thread), edit blanks, most_steps)
+  StackDraft { outline, blanks }
+}
+
+// Keeps the codes that were printed for a draft's blanks, so that later drafts can have them.
+pub fn Switchboard.record_codes(edit self, frames: [FrameId?], codes: [Text]) {
+  @transcript.record(frames, codes)
 }
 
 // Returns the frame that the thread's next call is from. If it has none, this begins a chain.
@@ -507,7 +515,7 @@ inline fn Switchboard.deliver(edit self) {
 }
 
 // Removes the thread's top frame, and gives the outcome to its caller.
-fn Switchboard.leave(edit self, thread: Size, take outcome: Outcome<R>) {
+fn Switchboard.leave(edit self, thread: Size, take outcome: Outcome<Q, R>) {
   spec before = (old self).books()
   spec top = (old self).top_of(thread)
   proved require @is_sound() and before.post is none and not before.is_waiting(top)
@@ -555,6 +563,7 @@ fn Switchboard.pop(edit self, thread: Size) -> Place? {
     and @books().keeps_marks_but(before, top)
 
   if @frame(@top(thread)).message?.target.policy == :no_reentry { @traffic.no_reentry_frames -= 1 }
+  @transcript.forget(@top(thread))
   caller = @lanes[thread].pop()
   if caller is none { @traffic.chains -= 1 }
   caller
@@ -616,7 +625,7 @@ fn Switchboard.may_be_waited_for(self, top: Place) -> Bool {
   @frame(top).message is not none or not @lanes[top.thread].inbox.is_empty()
 }
 
-fn Switchboard.settle(edit self, caller: Place, take outcome: Outcome<R>) {
+fn Switchboard.settle(edit self, caller: Place, take outcome: Outcome<Q, R>) {
   claim @has_only_set_slot(old self, caller, :settled(outcome))
   claim identical(@stages, (old @stages).with_entry(caller, :answered(outcome)))
   claim @to_wake == old @to_wake + [caller.thread]
@@ -629,12 +638,18 @@ fn Switchboard.settle(edit self, caller: Place, take outcome: Outcome<R>) {
 // Keeps an error until the next one for the same thread, so that it's freed by a thread that makes
 // errors. A thread that only receives them would fill its allocator's cache with blocks that it
 // never uses, which came to 0.3 MB for each busy feed.
-fn Switchboard.keep_if_error(edit self, receiver: Size, outcome: Outcome<R>) {
+fn Switchboard.keep_if_error(edit self, receiver: Size, outcome: Outcome<Q, R>) {
   if outcome is :failed(error) { @last_errors[receiver] = error }
 }
 
-// Fails the call that the frame is waiting for, if there is one.
-fn Switchboard.fail_call(edit self, caller: Place, take reason: Reason) {
+// Fails the call that the frame is waiting for, if there is one. `reason_blanks` are those of the
+// steps in the reason.
+fn Switchboard.fail_call(
+  edit self,
+  caller: Place,
+  take reason: Reason,
+  take reason_blanks: List<Blank<Q>> = [],
+) {
   proved require @may_cut_off(caller)
   claim @has_cut_off(old self, caller)
   claim every other: Place { other == caller or @is_as_in(old self, other) }
@@ -642,7 +657,7 @@ fn Switchboard.fail_call(edit self, caller: Place, take reason: Reason) {
   // The error says truly whether the object saw the request.
   claim if (old self).books().is_waiting(caller) {
     @stage(caller) is :answered(:failed(error))
-      and error.had_started == ((old self).stage(caller) is :running(_))
+      and error.outline.had_started == ((old self).stage(caller) is :running(_))
   } else {
     @is_as_in(old self, caller)
   }
@@ -651,20 +666,22 @@ fn Switchboard.fail_call(edit self, caller: Place, take reason: Reason) {
   if not @frame(caller).is_waiting() { return }
 
   had_started = @frame(caller).slot is :running(_)
-  error = Frozen.of(CallError { reason, stack: @stack_of_call(caller), had_started })
+  var blanks = reason_blanks
+  outline = CallError { reason, stack: @stack_of_call(caller, edit blanks), had_started }
+  error = Frozen.of(ErrorDraft { outline, blanks })
   @keep_if_error(caller.thread, :failed(error))
   @cut_off(caller, error)
 }
 
 // Gives the frame's call an error, and makes sure that it never replies. A queued call is
 // withdrawn. One that has started can't be stopped, so it runs on with no caller.
-fn Switchboard.cut_off(edit self, caller: Place, take error: Frozen<CallError>) {
+fn Switchboard.cut_off(edit self, caller: Place, take error: Frozen<ErrorDraft<Q>>) {
   proved require @may_cut_off(caller) and @books().is_waiting(caller)
   claim @has_cut_off(old self, caller)
   claim identical(@stages, (old @stages).with_entry(caller, :answered(:failed(error))))
 
   spec before = @books()
-  spec outcome = Outcome<R>.failed(error)
+  spec outcome = Outcome<Q, R>.failed(error)
   proof look_up(before, caller)
   match @frame(caller).slot {
     :queued(home) => @lanes[home].withdraw(caller)
@@ -797,10 +814,20 @@ fn Switchboard.break_cycle(edit self, cycle: [Wait]) {
 
   proof held_up_calls_are_waiting(before)
   victim = deadlock.victim(cycle)
-  @fail_call(victim.caller, @explain(cycle, victim))
+  var blanks = List<Blank<Q>>()
+  reason = @explain(cycle, victim, edit blanks)
+  @fail_call(victim.caller, reason, blanks)
 }
 
-fn Switchboard.explain(self, cycle: [Wait], victim: Wait) -> Reason {
+// The functions from here on make outlines, and add to `blanks` for each step that they leave
+// blank.
+
+fn Switchboard.explain(
+  edit self,
+  cycle: [Wait],
+  victim: Wait,
+  edit blanks: List<Blank<Q>>,
+) -> Reason {
   proved require is_cycle(@lanes, cycle) and cycle.has(victim)
 
   if victim.is_deferred and @frame(victim.obstacle).chain == victim.chain { return :reentry }
@@ -810,48 +837,78 @@ fn Switchboard.explain(self, cycle: [Wait], victim: Wait) -> Reason {
   for at in start..start + cycle.size {
     wait = cycle[at % cycle.size]
     next = cycle[(at + 1) % cycle.size]
-    if @holdup(wait, next) is some(holdup) { holdups.push(holdup) }
+    if @holdup(wait, next, edit blanks) is some(holdup) { holdups.push(holdup) }
   }
 
   :deadlock(holdups)
 }
 
 // Returns none for a call that's only waiting for the rest of its own chain.
-fn Switchboard.holdup(self, wait: Wait, next: Wait) -> Holdup? {
+fn Switchboard.holdup(edit self, wait: Wait, next: Wait, edit blanks: List<Blank<Q>>) -> Holdup? {
   if not wait.is_deferred and next.chain == wait.chain { return none }
 
   behind = if wait.is_deferred { wait.obstacle } else { next.caller }
   Holdup {
-    waiting: @stack_of_call(wait.caller),
-    behind: @step(behind.thread, @frame(behind).message),
+    waiting: @stack_of_call(wait.caller, edit blanks),
+    behind: @step_at(behind, edit blanks),
     behind_chain: @frame(behind).chain,
     is_deferred: wait.is_deferred,
   }
 }
 
 // Returns the last steps up to and including the call that the frame is waiting for.
-fn Switchboard.stack_of_call(self, caller: Place) -> Frozen<Stack> {
-  var stack = @stack_from(caller, most_steps_in_error - 1)
-  stack.steps.insert(0, match @frame(caller).slot {
-    :queued(home) => @step(home, @lanes[home].call_from(caller).message)
-    :running(callee) => @step(callee.thread, @frame(callee).message)
+fn Switchboard.stack_of_call(
+  edit self,
+  caller: Place,
+  edit blanks: List<Blank<Q>>,
+) -> Frozen<Stack> {
+  newest = match @frame(caller).slot {
+    :queued(home) => @blank_step(@lanes[home].call_from(caller).message, none, edit blanks)
+    :running(callee) => @step_at(callee, edit blanks)
     :empty | :settled(_) => panic("the frame is waiting for a call")
-  })
+  }
 
+  var stack = @stack_from(caller, edit blanks, most_steps_in_error - 1)
+  stack.steps.insert(0, newest)
   Frozen.of(stack)
 }
 
-fn Switchboard.stack_from(self, newest: Place, most_steps: Size?) -> Stack {
+fn Switchboard.stack_from(
+  edit self,
+  newest: Place,
+  edit blanks: List<Blank<Q>>,
+  most_steps: Size?,
+) -> Stack {
   var steps = List<Step>(), next: Place? = newest
   while next is some(place) and steps.size != most_steps {
-    steps.push(@step(place.thread, @frame(place).message))
+    steps.push(@step_at(place, edit blanks))
     next = @frame(place).caller
   }
 
   Stack { chain: @frame(newest).chain, steps, is_partial: next is not none }
 }
 
-fn Switchboard.step(self, thread: Size, message: Message<Q>?) -> Step {
-  code = message.map(each => "{@layout.object_name(each.target)}.{each.request}")
-  Step { thread: @layout.thread_name(thread), code }
+fn Switchboard.step_at(edit self, place: Place, edit blanks: List<Blank<Q>>) -> Step {
+  code = @transcript.code_at(place)
+  if code is none and @lanes[place.thread].frames[place.level].message is some(message) {
+    frame = @transcript.identify(place)
+    return @blank_step(message, frame, edit blanks)
+  }
+
+  Step { thread: @layout.thread_name(place.thread), code }
+}
+
+fn Switchboard.blank_step(
+  self,
+  message: Message<Q>,
+  frame: FrameId?,
+  edit blanks: List<Blank<Q>>,
+) -> Step {
+  blanks.push(Blank {
+    object: @layout.object_name(message.target),
+    request: message.request,
+    frame,
+  })
+
+  Step { thread: @layout.thread_name(message.target.home.number), code: blank_code }
 }

@@ -1,4 +1,5 @@
 import sim
+import ./drafts
 import ./layout { Policy, new_layout }
 
 // Threads 0, 1 and 2, which are named a, b and c. Each has one object, named A, B or C.
@@ -34,8 +35,19 @@ fn Rig.reply(edit self, thread: Size) -> Int? {
 }
 
 fn Rig.error(edit self, thread: Size) -> CallError {
-  some(:failed(error)) = @board.take_outcome(thread) else panic("the call should have failed")
-  error
+  some(:failed(draft)) = @board.take_outcome(thread) else panic("the call should have failed")
+  draft.complete(@print(draft.blanks))
+}
+
+fn Rig.stack(edit self, thread: Size) -> Stack {
+  draft = @board.stack(thread)
+  draft.complete(@print(draft.blanks))
+}
+
+fn Rig.print(edit self, blanks: [Blank<Text>]) -> List<Text> {
+  codes = drafts.print(blanks)
+  @board.record_codes(blanks.map(blank => blank.frame), codes)
+  codes
 }
 
 test "a reply reaches its caller once" {
@@ -67,7 +79,7 @@ test "a stack follows the chain across threads" {
   rig.enter(a, b, "first")
   rig.enter(b, c, "second")
   rig.enter(c, b, "third")
-  expect "{rig.board.stack(b)}" == """
+  expect "{rig.stack(b)}" == """
     chain 1:
       at B.third on thread b
       at C.second on thread c
@@ -275,7 +287,7 @@ test "an error has the newest 100 steps of its stack, and says if there were mor
 
   stack = rig.error(a).stack
   expect stack.steps.size == 100 and stack.steps[0].code == "B.last"
-  expect stack.steps[1..] == rig.board.stack(a).steps[..99]
+  expect stack.steps[1..] == rig.stack(a).steps[..99]
   expect "{stack}".ends_with(match depth {
     98 => "at A.0 on thread a\n  at thread a's own code"
     else => "at A.0 on thread a\n  (older steps are left out)"
@@ -299,6 +311,31 @@ test "a time limit in a long chain takes memory in proportion to the chain" {
       rig.board.finish(b, :replied(0))
     }
   }) < 20_000_000
+}
+
+test "a running call's request is left out of drafts once it has been printed" {
+  var rig = Rig.new()
+  rig.enter(a, b, "first")
+  _ = rig.stack(b)
+  rig.enter(b, c, "second")
+  expect rig.board.stack(c).blanks.map(blank => blank.request) == ["second"]
+  expect rig.stack(c).steps.map(step => step.code) == ["C.second", "B.first", none]
+}
+
+test "a call isn't given the code of one that had its place, however late that's printed" {
+  var rig = Rig.new()
+  rig.enter(a, b, "first")
+  blanks = rig.board.stack(b).blanks
+  moment = each(0..4)
+  if moment == 0 { _ = rig.print(blanks) }
+  rig.board.finish(b, :replied(0))
+  expect rig.reply(a) == 0
+  if moment == 1 { _ = rig.print(blanks) }
+  rig.enter(a, b, "second")
+  if moment == 2 { _ = rig.print(blanks) }
+  _ = rig.board.stack(b)
+  if moment == 3 { _ = rig.print(blanks) }
+  expect rig.stack(b).steps[0].code == "B.second"
 }
 
 // A callback, while a third thread's call is deferred and searched for a deadlock.

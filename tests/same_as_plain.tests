@@ -4,6 +4,7 @@
 import random
 import ./plain/lane as plain_lane
 import ./plain/switchboard as plain
+import ../src/drafts { Blank }
 import ../src/errors { CallError }
 import ../src/lane { Message }
 import ../src/layout { Layout, Object, Policy, new_layout }
@@ -80,8 +81,16 @@ fn Twins.send(edit self, thread: Size, object: Size, is_late: Bool = false) {
   @end_move()
 }
 
+// Prints the blanks of a draft from the fast board.
+fn Twins.print(edit self, blanks: [Blank<Int>]) -> List<Text> {
+  codes = blanks.map(blank => "{blank.object}.{blank.request}")
+  @fast.record_codes(blanks.map(blank => blank.frame), codes)
+  codes
+}
+
 fn Twins.finish(edit self, thread: Size) {
-  expect @fast.stack(thread) == @plain.stack(thread)
+  draft = @fast.stack(thread)
+  expect draft.complete(@print(draft.blanks)) == @plain.stack(thread)
   @fast.finish(thread, :replied(@moves))
   @plain.finish(thread, :replied(@moves))
   @looks += Int(@fast.start_looking(thread))
@@ -140,8 +149,8 @@ fn Twins.collect(edit self, thread: Size) -> Bool {
   match (@fast.take_outcome(thread), @plain.take_outcome(thread)) {
     (none, none) => return false
     (some(:replied(reply)), some(:replied(expected))) => expect reply == expected
-    (some(:failed(error)), some(:failed(expected))) => {
-      expect CallError { ..error } == CallError { ..expected }
+    (some(:failed(draft)), some(:failed(expected))) => {
+      expect draft.complete(@print(draft.blanks)) == CallError { ..expected }
       @errors += 1
     }
     else => panic("the outcomes are of different kinds")

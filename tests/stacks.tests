@@ -219,3 +219,21 @@ test "an object can read a stack that has a request which can't be printed" {
     })
   }
 }
+
+test "a caller that's far past its time limit can have any number of errors, and they read as usual" {
+  (calls, studio) = set_up()
+  with Calls = take calls {
+    studio.run((edit home, role) => if role is :feed {
+      tasks.limit_waits(0s, () => {
+        sim.block_core(60s)
+        for _ in 0..1100 {
+          error = error_of(edit home, studio.scoreboard, :goal(1))
+          expect error.stack.steps[0].code == "scoreboard.goal for away"
+        }
+
+        error = error_of(edit home, studio.scoreboard, :goal(2))
+        expect error.stack.steps[0].code == "scoreboard.(unprintable request)"
+      })
+    })
+  }
+}

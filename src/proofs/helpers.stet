@@ -15,7 +15,7 @@ spec fn Switchboard.has_only_set_slot(
   self,
   before: Switchboard<Q, R>,
   place: Place,
-  slot: Slot<R>,
+  slot: Slot<Q, R>,
 ) -> Bool {
   @books().has_new_slot(before.books(), place, slot)
     and @books().keeps_frames_but(before.books(), place, none)

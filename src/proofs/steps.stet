@@ -85,7 +85,7 @@ spec fn Books.keeps_frames_but(self, before: Books<Q, R>, one: Place, other: Pla
   }
 }
 
-spec fn Books.has_new_slot(self, before: Books<Q, R>, place: Place, slot: Slot<R>) -> Bool {
+spec fn Books.has_new_slot(self, before: Books<Q, R>, place: Place, slot: Slot<Q, R>) -> Bool {
   before.at(place) is some(frame) and identical(@at(place), some(Frame { ..frame, slot }))
 }
 
@@ -223,7 +223,7 @@ proof fn reply_is_filed<Q: Owned + Copy, R: Owned + Copy>(
   before: Books<Q, R>,
   after: Books<Q, R>,
   caller: Place,
-  outcome: Outcome<R>,
+  outcome: Outcome<Q, R>,
 ) {
   require before.is_sound(),
     identical(before.post, some(Post<Q, R>.reply(caller, outcome))),
@@ -282,7 +282,7 @@ proof fn frame_returns<Q: Owned + Copy, R: Owned + Copy>(
   after: Books<Q, R>,
   top: Place,
   caller: Place,
-  outcome: Outcome<R>,
+  outcome: Outcome<Q, R>,
 ) {
   require before.is_sound(), before.post is none, not before.is_waiting(top)
   require before.at(top) is some(frame) and frame.caller == caller, after.at(top) is none
@@ -382,7 +382,7 @@ proof fn call_is_withdrawn<Q: Owned + Copy, R: Owned + Copy>(
   after: Books<Q, R>,
   caller: Place,
   home: Size,
-  outcome: Outcome<R>,
+  outcome: Outcome<Q, R>,
 ) {
   require before.is_sound(),
     before.post is none,
@@ -489,7 +489,7 @@ proof fn call_is_detached<Q: Owned + Copy, R: Owned + Copy>(
   after: Books<Q, R>,
   caller: Place,
   first: Place,
-  outcome: Outcome<R>,
+  outcome: Outcome<Q, R>,
   suspects: [Place],
 ) {
   require before.is_sound(),
