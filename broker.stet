@@ -11,7 +11,7 @@ import tasks
 import ./src/backoff { Backoff }
 import ./src/drafts { Blank, ErrorDraft, FrameId, StackDraft }
 import ./src/errors
-import ./src/lane { Message, Outcome, Queued }
+import ./src/lane { Message, Outcome, Place, Queued }
 import ./src/layout as layouts
 import ./src/spinner { Spinner }
 import ./src/switchboard { Switchboard }

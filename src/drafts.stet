@@ -20,7 +20,14 @@ pub data StackDraft<Q> { outline: Stack, blanks: List<Blank<Q>> }
 
 // The blanks of a deadlock's holdups come first, with each one's `waiting` before its `behind`, and
 // then those of the stack. An error that an object failed with has none.
-pub data ErrorDraft<Q> { outline: CallError, blanks: List<Blank<Q>> = [] }
+//
+// When a thread ends, many calls may get the same long draft. That has a `shared_key`, so that they
+// can share the completed error too. It's the place of its newest frame, which is never used again.
+pub data ErrorDraft<Q> {
+  outline: CallError,
+  blanks: List<Blank<Q>> = [],
+  shared_key: Place? = none,
+}
 
 // Returns the code for each blank.
 pub fn print<Q: Owned + Shown>(blanks: [Blank<Q>]) -> List<Text> uses tasks {

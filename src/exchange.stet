@@ -52,7 +52,11 @@ pub port Calls<Q: Owned + Copy + Shown, R: Owned + Copy> {
   internal look(thread: Thread) -> Turn<Q, R>  // Unlike `poll`, this may say to look again.
   internal queued_count(thread: Thread) -> Size
   internal stack(thread: Thread, most_steps: Size?) -> StackDraft<Q>
+
+  // These keep what one thread has printed, to spare the next.
   internal record_codes(frames: [FrameId?], codes: [Text])
+  internal share_error(key: Place, take error: CallError)
+  internal shared_error(key: Place) -> CallError?
 }
 
 // A thread that's in `enter`, the work that it was entered from, and the wake for that work's end.
@@ -65,6 +69,7 @@ pub locked type Broker<Q: Owned + Copy + Shown, R: Owned + Copy> {
   pausing: Set<Size> = Set<Size>(),
   stays: Map<Size, Stay> = Map<Size, Stay>(),
   stop_bell: tasks.Notify,
+  shared_errors: Map<Place, CallError> = Map<Place, CallError>(),
 
   // The threads that have been told to wait for their bells, and haven't been rung since.
   sleepers: ProofOnly<SpecSet<Size>> = proof_only(SpecSet<Size>()),
@@ -180,6 +185,10 @@ pub Broker<Q, R> is Calls<Q, R> {
   fn record_codes(edit self, frames: [FrameId?], codes: [Text]) {
     @board.record_codes(frames, codes)
   }
+
+  fn share_error(edit self, key: Place, take error: CallError) { @shared_errors[key] = error }
+
+  fn shared_error(self, key: Place) -> CallError? { @shared_errors.get(key) }
 }
 
 // Without this check, a `Home` under another broker's `with` would take some other thread's calls.

@@ -10,7 +10,11 @@ fn Line.stack(self, most_steps: Size?) -> Stack {
 
 fn Line.complete_error(self, draft: ErrorDraft<Q>) -> CallError {
   if draft.blanks.is_empty() { return draft.outline }
-  draft.complete(@print(draft.blanks))
+  if draft.shared_key is some(key) and Calls<Q, R>.shared_error(key) is some(error) { return error }
+
+  error = draft.complete(@print(draft.blanks))
+  if draft.shared_key is some(key) { Calls<Q, R>.share_error(key, error) }
+  error
 }
 
 fn Line.print(self, blanks: [Blank<Q>]) -> List<Text> {

@@ -315,7 +315,7 @@ pub fn Switchboard.end_thread(edit self, thread: Size) {
       var blanks = List<Blank<Q>>()
       stack = Frozen.of(@stack_from(top, edit blanks, most_steps: none))
       outline = CallError { reason: :thread_ended, stack, had_started: true }
-      Frozen.of(ErrorDraft { outline, blanks })
+      Frozen.of(ErrorDraft { outline, blanks, shared_key: top })
     })
 
     proof look_up(@books(), top)

@@ -1,6 +1,7 @@
 // Has things go wrong at the far end of a long chain of calls.
 
 import broker { Broker, Call, CallError, Calls, Home, Object, Resident }
+import cores
 import sim
 import tasks
 
@@ -97,4 +98,47 @@ test "a long chain that's far past a time limit or a cancel returns, and its thr
       tasks.cancel_when(() => plod(edit home, object, way_back, why), () => { _ = tasks.sleep(1s) })
     })
   }
+}
+
+// Two of these call each other as often as the request says. The last one panics, which fails all
+// of the other's calls at once.
+type Juggler { partner: Object, steps: Size }
+
+Juggler is Resident<Int, Int> {
+  fn answer(edit self, edit call: Call<Int, Int>, take left: Int) -> Int {
+    if left == 0 { panic("dropped") }
+    call.ask(edit self, @partner, left - 1) catch error {
+      expect error.reason == :thread_ended and error.stack.steps.size == @steps
+      expect error.stack.steps[left].code == "near.{left}"
+      fail error
+    }
+  }
+}
+
+fn bytes_to_drop(depth: Size) -> Int {
+  var layout = broker.new_layout()
+  objects = ["near", "far"].map(name => {
+    thread = layout.add_thread(name)
+    layout.add_object(name, thread)
+  })
+
+  with Calls = Broker<Int, Int>.new(layout) {
+    sim.bytes_allocated(() => cores.each(2, number => {
+      broker.enter(objects[number].home, (edit home: Home<Int, Int>) => {
+        var juggler = Juggler { partner: objects[1 - number], steps: depth + 2 }
+        if number == 1 { return home.serve(edit juggler) }
+        expect home.ask(edit juggler, objects[1], depth) fails CallError {
+          reason: :thread_ended,
+          ..,
+        }
+      }) catch _ {
+        expect number == 1
+      }
+    }))
+  }
+}
+
+test "when a thread ends in a long chain, its callers' errors cost no more than the chain" {
+  sim.allow_panics(2)
+  expect bytes_to_drop(1000) < 10 * bytes_to_drop(200)
 }
