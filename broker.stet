@@ -33,6 +33,19 @@ pub type Chain = errors.Chain
 // Returns a layout with no threads or objects yet.
 pub fn new_layout() -> Layout uses tasks { layouts.new_layout() }
 
+// Carries requests of type `Q`, and replies of type `R`, between the threads of one layout. The
+// field is only public because `with` lends it.
+pub type Broker<Q: Owned + Copy + Shown, R: Owned + Copy> { pub exchange: Exchange<Q, R> }
+
+pub fn Broker.new(take layout: Layout) -> Broker<Q, R> uses tasks {
+  Broker { exchange: Exchange.new(layout) }
+}
+
+pub Broker<Q, R> is Calls<Q, R> {
+  with Calls = edit @exchange
+  with Calls = Printer<Q, R> {}
+}
+
 // The state and code of the objects that live on one thread. If there are several, `call.target`
 // says which was called.
 pub trait Resident<Q: Owned + Copy + Shown, R: Owned + Copy> {
@@ -43,7 +56,7 @@ pub trait Resident<Q: Owned + Copy + Shown, R: Owned + Copy> {
 pub data NoObjects {}
 
 pub NoObjects is Resident {
-  fn answer(edit self, edit call: Call<Q, R>, take _request: Q) -> R uses Calls, tasks {
+  fn answer(edit self, edit call: Call<Q, R>, take _request: Q) -> R uses Calls {
     fail call.refusal("this thread has no objects")
   }
 }
@@ -189,10 +202,10 @@ pub fn Call.ask<Q, R, S: Resident<Q, R>>(
 }
 
 // Returns the calls that led to this one, across all threads.
-pub fn Call.stack(self) -> Stack uses Calls, tasks { @line.stack(most_steps: none) }
+pub fn Call.stack(self) -> Stack uses Calls { @line.stack(most_steps: none) }
 
 // Returns an error for the object to fail with, as in `fail call.refusal("no such team")`.
-pub fn Call.refusal(self, message: Str) -> CallError uses Calls, tasks {
+pub fn Call.refusal(self, message: Str) -> CallError uses Calls {
   stack = @line.stack(errors.most_steps_in_error)
   CallError { reason: :refused(message), stack: Frozen.of(stack), had_started: true }
 }
@@ -227,7 +240,7 @@ fn Line.ask<Q, R, S: Resident<Q, R>>(edit self, edit resident: S, take message: 
       :settled(:failed(draft)) => {
         // A call can fail with no wait, and a loop that retries it has to notice a cancel too.
         _ = may_go_on()
-        fail @complete_error(draft.value)
+        fail complete_error<Q, R>(draft.value)
       }
       :run(queued) => :reply(@run(edit resident, queued))
       :released | :wait(_) => panic("a caller is only woken by a call or an outcome")

@@ -27,7 +27,7 @@ fn ring(bell: tasks.Notify) { bell.wake_all() }
 
 // The port that threads reach their broker through. Provide it with a `Broker`, around the call
 // that starts the threads.
-pub port Calls<Q: Owned + Copy + Shown, R: Owned + Copy> {
+pub port Calls<Q: Owned + Copy, R: Owned + Copy> {
   // Returns what the thread should sleep on.
   internal begin_thread(thread: Thread) -> tasks.Notify fails EnterError
   internal end_thread(thread: Thread)
@@ -51,7 +51,8 @@ pub port Calls<Q: Owned + Copy + Shown, R: Owned + Copy> {
   internal poll(thread: Thread) -> Turn<Q, R>
   internal look(thread: Thread) -> Turn<Q, R>  // Unlike `poll`, this may say to look again.
   internal queued_count(thread: Thread) -> Size
-  internal stack(thread: Thread, most_steps: Size?) -> StackDraft<Q>
+  internal draft_stack(thread: Thread, most_steps: Size?) -> StackDraft<Q>
+  internal stack(take order: StackOrder) within forever -> Stack  // See `Printer`.
 
   // These keep what one thread has printed, to spare the next.
   internal record_codes(frames: [FrameId?], codes: [Text])
@@ -62,8 +63,8 @@ pub port Calls<Q: Owned + Copy + Shown, R: Owned + Copy> {
 // A thread that's in `enter`, the work that it was entered from, and the wake for that work's end.
 type Stay { thread: Thread, work: tasks.UnitId, wake: tasks.EndWake }
 
-// Carries requests of type `Q`, and replies of type `R`, between the threads of one layout.
-pub locked type Broker<Q: Owned + Copy + Shown, R: Owned + Copy> {
+// The part of a `Broker` that's behind its lock. It can't print a request, since Q isn't `Shown`.
+pub locked type Exchange<Q: Owned + Copy, R: Owned + Copy> {
   bells: List<tasks.Notify>,
   board: Switchboard<Q, R>,
   pausing: Set<Size> = Set<Size>(),
@@ -84,14 +85,14 @@ pub locked type Broker<Q: Owned + Copy + Shown, R: Owned + Copy> {
     if (old @board).has_no_wakes_due() { @board.has_no_wakes_due() }
   }
 
-pub fn Broker.new(take layout: Layout) -> Broker<Q, R> uses tasks {
+fn Exchange.new(take layout: Layout) -> Exchange<Q, R> uses tasks {
   claim result.board.has_no_wakes_due()
 
   bells = List.filled_by(layout.thread_count(), _ => tasks.Notify.new())
-  Broker { bells, board: Switchboard.new(layout), stop_bell: tasks.Notify.new() }
+  Exchange { bells, board: Switchboard.new(layout), stop_bell: tasks.Notify.new() }
 }
 
-pub Broker<Q, R> is Calls<Q, R> {
+pub Exchange<Q, R> is Calls<Q, R> {
   fn begin_thread(edit self, thread: Thread) -> tasks.Notify fails EnterError uses tasks {
     claim if succeeds { @bells.get(thread.number) == result }
 
@@ -178,7 +179,9 @@ pub Broker<Q, R> is Calls<Q, R> {
 
   fn queued_count(self, thread: Thread) -> Size { @board.queued_count(@number_of(thread)) }
 
-  fn stack(edit self, thread: Thread, most_steps: Size?) -> StackDraft<Q> {
+  fn stack(self, take _order: StackOrder) -> Calls.stack<Q, R> { panic("the printer answers this") }
+
+  fn draft_stack(edit self, thread: Thread, most_steps: Size?) -> StackDraft<Q> {
     @board.stack(@number_of(thread), most_steps)
   }
 
@@ -192,7 +195,7 @@ pub Broker<Q, R> is Calls<Q, R> {
 }
 
 // Without this check, a `Home` under another broker's `with` would take some other thread's calls.
-fn Broker.number_of(self, thread: Thread) -> Size {
+fn Exchange.number_of(self, thread: Thread) -> Size {
   claim @board.layout.has(thread) and result == thread.number
 
   if not @board.layout.has(thread) { panic("the thread was entered under another broker") }
@@ -200,12 +203,12 @@ fn Broker.number_of(self, thread: Thread) -> Size {
 }
 
 // Returns the number of a thread that's making a move, and so is awake.
-fn Broker.begin_move(edit self, thread: Thread) -> Size {
+fn Exchange.begin_move(edit self, thread: Thread) -> Size {
   @sleepers = proof_only(@sleepers.without(thread.number))
   @number_of(thread)
 }
 
-fn Broker.next_turn(edit self, thread: Size, may_look: Bool = false) -> Turn<Q, R> {
+fn Exchange.next_turn(edit self, thread: Size, may_look: Bool = false) -> Turn<Q, R> {
   proved require not @sleepers.has(thread)
   claim @board.has_no_wakes_due()
   claim is_meant_for(thread, result.event, old @board, @board)
@@ -229,7 +232,7 @@ fn Broker.next_turn(edit self, thread: Size, may_look: Bool = false) -> Turn<Q, 
   Turn { event: @next_event(thread, may_look), bell }
 }
 
-fn Broker.next_event(edit self, thread: Size, may_look: Bool) -> Event<Q, R> {
+fn Exchange.next_event(edit self, thread: Size, may_look: Bool) -> Event<Q, R> {
   proved require not @sleepers.has(thread) and @board.has_no_wakes_due()
   claim @board.has_no_wakes_due() and (may_look or result is not :wait(:look))
   claim is_meant_for(thread, result, old @board, @board)
@@ -252,7 +255,7 @@ fn Broker.next_event(edit self, thread: Size, may_look: Bool) -> Event<Q, R> {
 
 // Whether the thread is handed only what's its own: a call to one of its objects that it has just
 // started, or the outcome of the call that it made last.
-spec fn is_meant_for<Q: Owned + Copy + Shown, R: Owned + Copy>(
+spec fn is_meant_for<Q: Owned + Copy, R: Owned + Copy>(
   thread: Size,
   event: Event<Q, R>,
   before: Switchboard<Q, R>,
@@ -269,7 +272,7 @@ spec fn is_meant_for<Q: Owned + Copy + Shown, R: Owned + Copy>(
   }
 }
 
-fn Broker.wake_threads(edit self) {
+fn Exchange.wake_threads(edit self) {
   claim @board.has_no_wakes_due()
   claim every thread: Size {
     @sleepers.has(thread) == (old @sleepers).has(thread)

@@ -45,8 +45,8 @@ Actor is Resident<Request, Int> {
 type Role = score | render | time | feed
 data Studio { threads: List<Thread>, scoreboard: Object, renderer: Object, clock: Object }
 
-fn set_up() -> (Broker<Request, Int>, Studio) {
-  sim.allow_panics(10)
+fn set_up(panics: Int = 10) -> (Broker<Request, Int>, Studio) {
+  sim.allow_panics(panics)
   sim.set_max_delay(0ms)
   var layout = broker.new_layout()
   threads = Role.all.map(role => layout.add_thread(role.name))
@@ -234,6 +234,30 @@ test "a caller that's far past its time limit can have any number of errors, and
         error = error_of(edit home, studio.scoreboard, :goal(2))
         expect error.stack.steps[0].code == "scoreboard.(unprintable request)"
       })
+    })
+  }
+}
+
+// A program's lists are held to what the package does, so this wouldn't build if that needed more.
+fn refuse_with_stack(call: Call) -> CallError uses Calls { call.refusal("{call.stack().steps[0]}") }
+
+data Refuser {}
+
+Refuser is Resident<Request, Int> {
+  fn answer(edit self, edit call: Call, take _request: Request) -> Int {
+    fail refuse_with_stack(call)
+  }
+}
+
+test "an object that only uses `Calls` can refuse and read its stack, whatever faults are simulated" {
+  (calls, studio) = set_up(panics: 0)
+  with Calls = take calls {
+    broker.enter(studio.scoreboard.home, (edit home: Home) => {
+      var refuser = Refuser {}
+      expect simulate(
+        except: [:task_panic],
+        () => home.ask(edit refuser, studio.scoreboard, :goal(0)),
+      ) fails error and error.reason == :refused("scoreboard.goal for home on thread score")
     })
   }
 }
