@@ -142,3 +142,42 @@ test "when a thread ends in a long chain, its callers' errors cost no more than 
   sim.allow_panics(2)
   expect bytes_to_drop(1000) < 10 * bytes_to_drop(200)
 }
+
+// A large request, which can't be printed.
+data Parcel { left: Int, contents: List<u8> }
+
+Parcel is Shown {
+  fn text(self) -> Text { panic("the parcel can't be printed") }
+}
+
+// This passes a parcel to itself as often as that says, and refuses each one on the way back.
+data Courier {}
+
+Courier is Resident<Parcel, Int> {
+  fn answer(edit self, edit call: Call<Parcel, Int>, take parcel: Parcel) -> Int {
+    itself = call.target
+    if parcel.left > 0 {
+      expect call.ask(edit self, itself, Parcel { ..parcel, left: parcel.left - 1 }) fails _
+    }
+
+    fail call.refusal("not known here")
+  }
+}
+
+test "a request isn't copied and printed again for each error that it's in" {
+  (depth, size) = (300, 100_000)
+  sim.allow_panics(2 * depth)
+  var layout = broker.new_layout()
+  thread = layout.add_thread("depot")
+  object = layout.add_object("courier", thread)
+  with Calls = Broker<Parcel, Int>.new(layout) {
+    bytes = sim.bytes_allocated(() => broker.enter(thread, (edit home: Home<Parcel, Int>) => {
+      var courier = Courier {}
+      parcel = Parcel { left: depth - 1, contents: List.filled(size, u8(0)) }
+      expect home.ask(edit courier, object, parcel) fails error
+        and error.stack.steps[0].code == "courier.(unprintable request)"
+    }))
+
+    expect bytes < 20 * depth * size
+  }
+}

@@ -261,3 +261,15 @@ test "an object that only uses `Calls` can refuse and read its stack, whatever f
     })
   }
 }
+
+test "a call that gets a reply prints no request" {
+  (calls, studio) = set_up(panics: 0)
+  with Calls = take calls {
+    studio.run((edit home, role) => match role {
+      :score => serve(edit home, :redraws(studio.renderer))
+      :render => serve(edit home, :replies(5))
+      :feed => expect ask(edit home, studio.scoreboard, :goal(2)) == 5
+      :time => {}
+    })
+  }
+}
