@@ -14,7 +14,8 @@ fn complete_error<Q: Owned + Copy + Shown, R: Owned + Copy>(draft: ErrorDraft<Q>
 fn print_and_record<Q: Owned + Copy + Shown, R: Owned + Copy>(blanks: [Blank<Q>]) -> List<Text> {
   if blanks.is_empty() { return [] }
   codes = drafts.print(blanks)
-  Calls<Q, R>.record_codes(blanks.map(blank => blank.frame), codes)
+  frames = blanks.map(blank => blank.frame)
+  if frames.any(frame => frame is not none) { Calls<Q, R>.record_codes(frames, codes) }
   codes
 }
 
