@@ -23,17 +23,27 @@ Request is Shown {
   }
 }
 
-// What an object does about any request but `score`, which it answers with 0.
-type Actor = replies(Int) | refuses | panics | redraws(Object) | expects_stack(Text)
+// What an object does about a request. One that refuses still answers `score`, with 0.
+type Actor =
+  | replies(Int)
+  | takes(Duration)
+  | refuses
+  | panics
+  | asks(Object, Request)
+  | expects_stack(Text)
 
 Actor is Resident<Request, Int> {
   fn answer(edit self, edit call: Call, take request: Request) -> Int {
-    if request is :score { return 0 }
     match copy self {
       :replies(reply) => reply
+      :takes(time) => {
+        _ = tasks.sleep(time)
+        0
+      }
+      :refuses if request is :score => 0
       :refuses => fail call.refusal("no such team")
       :panics => panic("the object has a bug")
-      :redraws(renderer) => call.ask(edit self, renderer, :redraw)
+      :asks(target, next) => call.ask(edit self, target, next)
       :expects_stack(text) => {
         expect "{call.stack()}" == text
         5
@@ -45,15 +55,17 @@ Actor is Resident<Request, Int> {
 type Role = score | render | time | feed
 data Studio { threads: List<Thread>, scoreboard: Object, renderer: Object, clock: Object }
 
-fn set_up(panics: Int = 10) -> (Broker<Request, Int>, Studio) {
+fn set_up(panics: Int = 10, render: Policy = :own_chain) -> (Broker<Request, Int>, Studio) {
   sim.allow_panics(panics)
   sim.set_max_delay(0ms)
   var layout = broker.new_layout()
-  threads = Role.all.map(role => layout.add_thread(role.name))
+  threads = Role.all.map(
+    role => layout.add_thread(role.name, if role is :render { render } else { :own_chain })
+  )
   studio = Studio {
     threads,
     scoreboard: layout.add_object("scoreboard", threads[0]),
-    renderer: layout.add_object("renderer", threads[1]),
+    renderer: layout.add_object("renderer", threads[1], render),
     clock: layout.add_object("clock", threads[2]),
   }
 
@@ -132,7 +144,8 @@ test "a request that can't be printed can run out of time, or be canceled" {
         }
 
         expect error.reason == why and not error.had_started
-        expect "{error.stack}" == bad_goal_stack
+        what = if why is :timed_out { "ran out of time" } else { "was canceled" }
+        expect "{error}" == "the caller on thread feed {what}\n{bad_goal_stack}"
       }
       else => {}
     })
@@ -212,7 +225,7 @@ test "an object can read a stack that has a request which can't be printed" {
   (calls, studio) = set_up()
   with Calls = take calls {
     studio.run((edit home, role) => match role {
-      :score => serve(edit home, :redraws(studio.renderer))
+      :score => serve(edit home, :asks(studio.renderer, :redraw))
       :render => serve(edit home, :expects_stack(stack))
       :feed => expect ask(edit home, studio.scoreboard, :goal(2)) == 5
       :time => {}
@@ -266,10 +279,39 @@ test "a call that gets a reply prints no request" {
   (calls, studio) = set_up(panics: 0)
   with Calls = take calls {
     studio.run((edit home, role) => match role {
-      :score => serve(edit home, :redraws(studio.renderer))
+      :score => serve(edit home, :asks(studio.renderer, :redraw))
       :render => serve(edit home, :replies(5))
       :feed => expect ask(edit home, studio.scoreboard, :goal(2)) == 5
       :time => {}
+    })
+  }
+}
+
+test "a feed with no limit is told that it was the render thread's time that ran out" {
+  (calls, studio) = set_up(panics: 0, render: :any_chain)
+  with Calls = take calls {
+    studio.run((edit home, role) => match role {
+      :score => serve(edit home, :takes(400ms))
+      :time => serve(edit home, :takes(200ms))
+      :render => {
+        var renderer = Actor.asks(studio.clock, :minute)
+        expect tasks.limit_waits(
+          100ms,
+          () => home.ask(edit renderer, studio.scoreboard, :score),
+        ) fails error and error.reason == :timed_out
+      }
+      :feed => {
+        _ = tasks.sleep(50ms)
+        error = error_of(edit home, studio.renderer, :redraw)
+        expect error.reason == :timed_out and error.had_started
+        expect "{error}" == """
+          the caller on thread render ran out of time
+          chain 2:
+            at clock.minute on thread time
+            at renderer.redraw on thread render
+            at thread feed's own code
+          """
+      }
     })
   }
 }
