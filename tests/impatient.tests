@@ -1,5 +1,6 @@
-// Has every thread call at once, with slow objects, time limits, a mix of policies and requests
-// that can't be printed. Then it compares what each caller was told with what the objects saw.
+// Has every thread call at once, with slow objects, time limits, cancels, a mix of policies and
+// requests that can't be printed. Then it compares what each caller was told with what the objects
+// saw.
 
 import broker { Broker, Call, CallError, Calls, Home, Object, Policy, Resident, Stack, Step }
 import cores
@@ -8,12 +9,13 @@ import tasks
 
 type Stop = Int where 0 <= it < 3
 type Seconds = Int where 0 <= it <= 3
-type Answer = reply | read_stack_and_reply | refuse
+type Answer = reply | read_stack_and_reply | refuse | pass_error_up
 data Leg { to: Stop, delay: Seconds, answer: Answer = :reply, is_printable: Bool = true }
 type Legs = List<Leg> where 1 <= it.size <= 4
 
-// A trip calls each leg's object from the one before. With no `patience`, it has no time limit.
-data Trip { from: Stop, legs: Legs, patience: Seconds? }
+// A trip calls each leg's object from the one before. When its `patience` ends, it runs out of time
+// or is canceled.
+data Trip { from: Stop, legs: Legs, patience: Seconds?, ends_in_cancel: Bool = false }
 type Trips = List<Trip> where it.size <= 8
 
 // One call, which is both its request and its reply.
@@ -51,14 +53,17 @@ Guide is Resident<Ticket, Ticket> {
     Ledger.add(:ran(ticket, call.chain))
     expect call.target == @target_of(ticket)
     _ = tasks.sleep(1s * @trips[ticket.trip].legs[ticket.leg].delay)
+    answer = @trips[ticket.trip].legs[ticket.leg].answer
     if ticket.leg + 1 < @trips[ticket.trip].legs.size {
       next = Ticket.new(@trips, ticket.trip, ticket.leg + 1)
       target = @target_of(next)
-      record(next, () => call.ask(edit self, target, next))
+      record(next, () => call.ask(edit self, target, next)) catch error {
+        if answer is :pass_error_up { fail error }
+      }
     }
 
-    match @trips[ticket.trip].legs[ticket.leg].answer {
-      :reply => {}
+    match answer {
+      :reply | :pass_error_up => {}
       :read_stack_and_reply => Ledger.add(:saw(ticket, call.stack()))
       :refuse => fail call.refusal("no")
     }
@@ -72,7 +77,11 @@ fn Guide.target_of(self, ticket: Ticket) -> Object {
 }
 
 fn record(ticket: Ticket, ask: fn() -> Ticket fails CallError) {
-  reply = ask() catch error { return Ledger.add(:failed(ticket, error)) }
+  reply = ask() catch error {
+    Ledger.add(:failed(ticket, error))
+    fail error
+  }
+
   expect reply == ticket
   Ledger.add(:replied(ticket))
 }
@@ -83,7 +92,11 @@ fn Guide.make_trips(edit self, edit home: Home<Ticket, Ticket>, number: Size) {
     ticket = Ticket.new(@trips, at, 0)
     target = @target_of(ticket)
     limit = trip.patience.map(seconds => 1s * seconds) else forever
-    tasks.limit_waits(limit, () => record(ticket, () => home.ask(edit self, target, ticket)))
+    record(ticket, () => if trip.ends_in_cancel {
+      tasks.cancel_when(() => home.ask(edit self, target, ticket), () => { _ = tasks.sleep(limit) })
+    } else {
+      tasks.limit_waits(limit, () => home.ask(edit self, target, ticket))
+    }) catch _ {}
   }
 
   home.serve(edit self)
@@ -168,6 +181,29 @@ fn has_newest_of(stack: Stack, steps: [Step]) -> Bool {
   not stack.steps.is_empty() and stack.steps == steps.first_items(stack.steps.size)
 }
 
+// Returns the call that the error was passed up from.
+fn first_to_fail(entries: [Entry], error: CallError) -> Ticket {
+  for entry in entries {
+    if entry is :failed(ticket, other) and other.stack == error.stack { return ticket }
+  }
+
+  panic("every error is in the ledger")
+}
+
+fn check_first_lines(entries: [Entry], trips: [Trip]) {
+  for entry in entries {
+    :failed(_, error) = entry else continue
+    Ticket { trip, leg, .. } = first_to_fail(entries, error)
+    caller = if leg == 0 { trips[trip].from } else { trips[trip].legs[leg - 1].to }
+    text = "{error}"
+    match error.reason {
+      :timed_out => expect text.lines()[0] == "the caller on thread t{caller} ran out of time"
+      :canceled => expect text.lines()[0] == "the caller on thread t{caller} was canceled"
+      else => {}
+    }
+  }
+}
+
 fn check_stacks(entries: [Entry], trips: [Trip]) {
   paths = List.filled_by(trips.size, trip => {
     List.filled_by(trips[trip].legs.size, leg => steps_to(trips, trip, leg))
@@ -178,7 +214,7 @@ fn check_stacks(entries: [Entry], trips: [Trip]) {
     if entry is :saw(ticket, stack) { expect has_newest_of(stack, paths[ticket.trip][ticket.leg]) }
     :failed(ticket, error) = entry else continue
     expect error.reason is not :thread_ended
-    expect has_newest_of(error.stack.value, paths[ticket.trip][ticket.leg])
+    expect has_newest_of(error.stack.value, paths[ticket.trip][first_to_fail(entries, error).leg])
     :deadlock(holdups) = error.reason else continue
     for holdup in holdups {
       expect all_paths.any(path => has_newest_of(holdup.waiting.value, path))
@@ -207,4 +243,11 @@ test "whichever requests can't be printed, no thread ends, and only their steps 
   trips: Trips,
 ) {
   check_stacks(travel(policies, trips), trips)
+}
+
+test "a timeout or a cancel names the thread that made the call which failed first" (
+  policies: [Policy; 3],
+  trips: Trips,
+) {
+  check_first_lines(travel(policies, trips), trips)
 }
