@@ -10,6 +10,7 @@ None.
 4. Chains never block each other forever. The youngest fails and is told why, and no call fails for a deadlock that isn't one.
 5. Every call gets exactly one reply or error, and never another call's.
 6. A panic in printing a request never ends the process or a thread, and never changes how a call ends.
+7. A timeout or a cancel names the thread that it happened to.
 
 ## Other rules
 - There are three policies: `any_chain`, `own_chain` (the default) and `no_reentry`.

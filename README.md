@@ -104,6 +104,7 @@ chain 3:
 - **To retry after a deadlock,** let the error pass up to `home.ask`, and call `serve_pending` before you ask again. Until then, your chain or your thread is still in the older one's way.
 - **A thread with no objects that keeps losing deadlocks** pauses for up to 4 ms before `home.ask` fails, so that the other callers get through. The cycle is still broken at once, and a rare deadlock is reported at once.
 - **To limit a wait,** put `tasks.limit_waits` around `ask`. The deadline also applies to the calls that the thread serves meanwhile, so their callers may get `:timed_out` too.
+- **A timeout or a cancel says whose it was,** as in `the caller on thread render ran out of time` or `the caller on thread render was canceled`. That's the thread that made the call which failed first, however far the error is passed up.
 - **An error in a very long chain** may have only the newest 100 steps of its stack, and then `stack.is_partial` is true. `call.stack()` has them all.
 - **A panic in an object** ends that thread's `enter`, which fails, and its callers get `:thread_ended`. They also get that if a panic or a limit stops the work around `enter`.
 - **The broker sees only its own waits.** A call to a thread that's never entered, or that never serves, waits until its time limit.

@@ -73,8 +73,15 @@ CallError is Shown {
       :reentry => "the object is waiting for this chain, and forbids reentry\n{@stack}"
       :refused(message) => "refused: {message}\n{@stack}"
       :thread_ended => "the object's thread has ended\n{@stack}"
-      :timed_out => "the caller ran out of time\n{@stack}"
-      :canceled => "the caller was canceled\n{@stack}"
+      :timed_out => "{@caller()} ran out of time\n{@stack}"
+      :canceled => "{@caller()} was canceled\n{@stack}"
     }
   }
+}
+
+// Says who made the call that failed first. That call is the stack's newest step, so it's the next.
+// Only an error that a program has built for itself can lack one.
+fn CallError.caller(self) -> Text {
+  step = @stack.steps.get(1) else return "the caller"
+  "the caller on thread {step.thread}"
 }

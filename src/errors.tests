@@ -13,3 +13,9 @@ test "an error reads as its reason and then its stack" {
       at thread score's own code
     """
 }
+
+test "a timeout that a program has built with no steps names no thread" {
+  stack = Frozen.of(Stack { chain: 7, steps: [] })
+  error = CallError { reason: :timed_out, stack, had_started: false }
+  expect "{error}" == "the caller ran out of time\nchain 7:"
+}
