@@ -24,7 +24,7 @@ None.
 - A time limit covers all that its thread serves meanwhile, unrelated calls included.
 - There's no default time limit. A call to a thread that's never entered, or never serves, waits until its caller's limit, or forever.
 - A reply that has come when a time limit is noticed is delivered. A caller that's already canceled or out of time sends nothing.
-- A thread's other tasks may run during any `ask`, even one that fails at once.
+- A thread's other tasks may run during any `ask`, even one that fails at once, and during `call.stack()` or `call.refusal`. So none of those can be called where waiting isn't allowed, as in a `nonblocking` closure.
 - A call to an object on the caller's own thread follows the same rules as any other.
 - An error that objects pass up a chain keeps the reason and the stack of the call that failed first.
 - An error's stack may keep only its newest 100 steps.

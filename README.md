@@ -129,6 +129,7 @@ bench/studio.stet has feeds make 200,000 requests of a renderer, a scoreboard an
 | 2,000,000 round trips, half with a callback | 2.3 s |
 
 - **A broker is quickest while it has one chain in progress,** and it has one lock. So give unrelated groups of threads a broker each.
+- **An error takes a few microseconds more than a reply,** since its requests are printed in a task of their own.
 - **A waiting thread spins** for up to about 50 µs before it sleeps, so busy homes each keep a core busy. It stops spinning where that doesn't pay, as on a single core, where a round trip takes 3 µs.
 
 ## What's proved
@@ -145,7 +146,7 @@ The proofs cover how calls are routed under the broker's lock, shortcuts include
 - **A loser's pause** is chosen as 0.25 ms for each thread that's counted as pausing, up to 4 ms. The system may wake it later.
 
 Where the proofs stop:
-- They're about moves that return. That the broker's own code never panics in one, and that the search for cycles ends, are only tested. Nothing here checks your requests' `Shown` code.
+- They're about moves that return. That the broker's own code never panics in one, and that the search for cycles ends, are only tested.
 - That the lock's methods in src/exchange.stet pass each request, reply and reason on unchanged is only tested.
 - They stop at the lock. They say what a thread is told, and not that it goes on to do that, or that an object ever returns.
 - They're proved here for the request and reply types of the demo and the benchmarks. Your program's `stet prove` or `stet release` checks the main ones again for its own types, which takes about half a minute the first time.
@@ -153,6 +154,7 @@ Where the proofs stop:
 ## What's only tested or checked
 - **Checked on every call,** and relied on by the proofs: the thread and the object are from this broker's layout, a call is queued on its object's thread, a frame makes one call at a time and returns only after it, and no slot is filled twice.
 - **The threads' side of the lock** is tested on simulated threads (tests/threads.tests, tests/impatient.tests and tests/endings.tests). That's running the call that a thread is given and passing on its answer, looking again in a rally, sleeping and waking, time limits, cancels, panics, and noticing that a thread has been stopped. test/real_threads.sh runs calls, callbacks, deadlocks, time limits, cancels and a stop on real ones.
+- **Printing requests.** The compiler checks that no code under the lock can print one. That a panic in printing costs only that step's text, and that a timeout or a cancel names the right thread, are tested by example (tests/stacks.tests) and on random calls (tests/impatient.tests).
 - **Which error a call gets,** which of several cycles is broken first, that serving does end, and that the postbox keeps calls in order, are tested on random moves. Those are compared with a slow model (tests/model.tests), and with the version from before the tuning (tests/same_as_plain.tests).
 - When a thread pauses and is counted as pausing, that a time limit or a cancel ends the pause, and when a thread spins, are tested by example.
 - The wording of stacks and errors, what errors cost in a long chain, and that routing a call allocates nothing, are tested by example.
