@@ -119,7 +119,7 @@ Each frame has one reply slot, which it reuses, so round trips allocate nothing 
 | The same with a callback | 1.8 µs |
 | A round trip while another pair of threads is busy | 4 µs |
 
-bench/studio.stet has feeds make 200,000 requests of a renderer, a scoreboard and a clock, which call each other back. It peaks at 5.5 MB.
+bench/studio.stet has feeds make 200,000 requests of a renderer, a scoreboard and a clock, which call each other back. It peaks at 5.8 MB.
 
 | | |
 |-|-|
