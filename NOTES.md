@@ -11,6 +11,8 @@ None.
 5. Every call gets exactly one reply or error, and never another call's.
 6. A panic in printing a request never ends the process or a thread, and never changes how a call ends.
 7. A timeout or a cancel names the thread that it happened to.
+8. An accepted post is never lost in silence. It starts at most once, with its newest request, and either it's answered with a reply or its failure is kept or counted.
+9. Rules 1 to 7 hold when posts and calls are mixed.
 
 ## Other rules
 - There are three policies: `any_chain`, `own_chain` (the default) and `no_reentry`.
@@ -29,3 +31,14 @@ None.
 - An error that objects pass up a chain keeps the reason and the stack of the call that failed first.
 - An error's stack may keep only its newest 100 steps.
 - Using an object with a broker that wasn't made from its layout is a panic.
+- A thread's own code, or an object, may post to any object, even itself, and even when it's canceled or out of time. Posting waits for no object and serves nothing.
+- An accepted post is a new chain, numbered at that moment, and outlives its poster. One that's merged or turned down takes no number.
+- Posts and calls wait in one order, and a thread starts the oldest that's allowed. A waiting post is never part of a deadlock.
+- The broker doesn't end serving while a post is waiting or running. Once it has ended it, a new post doesn't take that back, even for a thread that hasn't left `serve` yet.
+- `serve_pending` goes by the number of calls and posts that were waiting. If some of those are withdrawn, or are served while a lenient object waits, newer ones may be served in their place.
+- A post with a key, which may be any `Int`, merges with one that's still waiting for the same object under that key. The waiting one keeps its place and chain, and takes the new request and poster.
+- An object has room for 1,000 waiting posts, unless the layout gives it another number, from 1 up. Calls, merges and posts that have started need no room.
+- A post to a thread that's never entered stays waiting, and so doesn't fail.
+- A post fails if its object answers with an error, or its thread ends first. When a thread ends, its running posts fail first, innermost first, and then its waiting ones, oldest first.
+- The broker keeps up to 1,000 failures, in the order that they happened, and counts the rest. Taking them resets both.
+- A post's whole stack ends with who posted it, which counts as one of its steps. A call that runs on after it has failed is a new chain, so its stack names no poster, and its error isn't kept.
