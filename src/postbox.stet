@@ -1,23 +1,23 @@
-// Holds one call or reply on its way to another thread.
+// Holds one *letter*, which is a call or a reply on its way to another thread.
 //
 // Most of a hand-off's time goes on moving cache lines between processors. If the sender leaves its
 // message here, and the receiver files it in its own lane, only this has to move. So its numbers
 // are narrow, to fit it in one line along with a request of 16 bytes.
 //
-// When two threads have passed posts back and forth for a while, they're in a *rally*. The sender
+// When two threads have passed letters back and forth for a while, they're in a *rally*. The sender
 // may then promise to look for the answer by itself, which is quicker than being woken.
 
 import ./errors { Chain }
 import ./lane { Message, Outcome, Place, Queued }
 import ./layout { Layout }
 
-// These count posts in a row that went back to the last sender. A rally that ends before it's
+// These count letters in a row that went back to the last sender. A rally that ends before it's
 // `established` was no use, as when its threads share a core, so the next needs a longer run-up.
 const rally_size = 16
 const established = 20
 const longer_run_up = 200
 
-pub type Post<Q: Owned, R> = call(Queued<Q>) | reply(Place, Outcome<Q, R>)
+pub type Letter<Q: Owned, R> = call(Queued<Q>) | reply(Place, Outcome<Q, R>)
 
 type Contents<Q: Owned, R> = nothing | request(Q) | outcome(Outcome<Q, R>)
 
@@ -37,7 +37,9 @@ pub fn Postbox.new() -> Postbox<Q, R> { Postbox {} }
 
 pub fn Postbox.is_empty(self) -> Bool { @contents is :nothing }
 
-pub fn Postbox.has_post_for(self, thread: Size) -> Bool { @receiver == thread and not @is_empty() }
+pub fn Postbox.has_letter_for(self, thread: Size) -> Bool {
+  @receiver == thread and not @is_empty()
+}
 
 pub fn Postbox.has_call_for(self, thread: Size) -> Bool {
   @receiver == thread and @contents is :request(_)
@@ -69,8 +71,8 @@ fn Postbox.address(edit self, sender: Size, receiver: Size, caller_level: Size) 
   @caller_level = u32(caller_level)
 }
 
-// Returns whether the thread sent the latest post of a rally. If so, it isn't woken for the answer
-// until it calls `stop_looking`.
+// Returns whether the thread sent the latest letter of a rally. If so, it isn't woken for the
+// answer until it calls `stop_looking`.
 pub fn Postbox.start_looking(edit self, thread: Size) -> Bool {
   if @sender != thread or @returns < rally_size { return false }
   @sender_will_look = true
@@ -84,7 +86,7 @@ pub fn Postbox.stop_looking(edit self, thread: Size) {
   @returns = if @returns < established { -longer_run_up } else { 0 }
 }
 
-// Returns the latest post's receiver, once.
+// Returns the latest letter's receiver, once.
 pub fn Postbox.next_to_wake(edit self) -> Size? {
   if not @needs_wake { return none }
   @needs_wake = false
@@ -92,28 +94,28 @@ pub fn Postbox.next_to_wake(edit self) -> Size? {
 }
 
 // Takes out what's here. `layout` is the one that a call's object came from.
-pub fn Postbox.take_post(edit self, layout: Layout) -> Post<Q, R>? {
+pub fn Postbox.take_letter(edit self, layout: Layout) -> Letter<Q, R>? {
   match take replace(edit @contents, :nothing) {
     :nothing => none
-    :request(request) => Post.call(Queued {
+    :request(request) => Letter.call(Queued {
       message: Message { target: layout.object(@object), request },
       chain: @chain,
       caller: Place { thread: @sender, level: @caller_level },
     })
-    :outcome(outcome) => Post.reply(Place { thread: @receiver, level: @caller_level }, outcome)
+    :outcome(outcome) => Letter.reply(Place { thread: @receiver, level: @caller_level }, outcome)
   }
 }
 
-// What `take_post` would return.
-pub spec fn Postbox.post(self, layout: Layout) -> Post<Q, R>? {
+// What `take_letter` would return.
+pub spec fn Postbox.letter(self, layout: Layout) -> Letter<Q, R>? {
   match @contents {
     :nothing => none
     :request(request) => {
       target = layout.object_at(@object) else return none
       caller = Place { thread: @sender, level: @caller_level }
-      Post.call(Queued { message: Message { target, request }, chain: @chain, caller })
+      Letter.call(Queued { message: Message { target, request }, chain: @chain, caller })
     }
-    :outcome(outcome) => Post.reply(Place { thread: @receiver, level: @caller_level }, outcome)
+    :outcome(outcome) => Letter.reply(Place { thread: @receiver, level: @caller_level }, outcome)
   }
 }
 

@@ -20,7 +20,7 @@ spec fn may_follow<Q: Owned, R>(stage: Stage<Q, R>, next: Stage<Q, R>) -> Bool {
 // What the switchboard has on record about calls.
 pub spec data Books<Q: Owned + Copy, R: Owned + Copy> {
   lanes: List<Lane<Q, R>>,
-  post: Post<Q, R>?,
+  letter: Letter<Q, R>?,
   stages: SpecMap<Place, Stage<Q, R>>,
   depths: Depths,
   last_chain: Chain,
@@ -29,7 +29,7 @@ pub spec data Books<Q: Owned + Copy, R: Owned + Copy> {
 pub spec fn Switchboard.books(self) -> Books<Q, R> {
   Books {
     lanes: @lanes,
-    post: @traffic.postbox.post(@layout),
+    letter: @traffic.postbox.letter(@layout),
     stages: @stages,
     depths: @depths,
     last_chain: @last_chain,
@@ -40,7 +40,7 @@ pub spec fn Switchboard.is_sound(self) -> Bool {
   @traffic.postbox.is_addressed(@layout)
     and @books().is_sound()
     and @are_counters_right()
-    and (@books().post is not none or @traffic.postbox.due_a_wake() is none)
+    and (@books().letter is not none or @traffic.postbox.due_a_wake() is none)
 }
 
 // Whether no calls are waiting for each other in a cycle.
@@ -112,11 +112,11 @@ spec fn Books.are_calls_accounted_for(self) -> Bool {
         }
       }
     })
-    and @is_post_expected()
+    and @is_letter_expected()
 }
 
-spec fn Books.is_post_expected(self) -> Bool {
-  match @post {
+spec fn Books.is_letter_expected(self) -> Bool {
+  match @letter {
     none => true
     some(:call(call)) => @is_sent(call)
       and @allows(call)
@@ -135,13 +135,13 @@ spec fn Books.is_at_its_stage(self, caller: Place) -> Bool {
     :sent(message) => frame.slot is :queued(home)
       and home == message.target.home.number
       and (@queued(home, caller) is not none
-        or (@post is some(:call(call)) and call.caller == caller))
+        or (@letter is some(:call(call)) and call.caller == caller))
     :running(callee) => @at(callee) is some(running)
       and running.caller == caller
       and ((frame.slot is :running(marked) and marked == callee)
         or (frame.slot is :queued(_) and not is_marked(@lanes, callee)))
     :answered(outcome) => (frame.slot is :settled(kept) and identical(kept, outcome))
-      or (@post is some(:reply(receiver, _)) and receiver == caller)
+      or (@letter is some(:reply(receiver, _)) and receiver == caller)
   }
 }
 
@@ -262,11 +262,11 @@ pub spec fn Switchboard.is_resting(self, thread: Size) -> Bool {
 
 pub spec fn Books.has_no_work(self, thread: Size) -> Bool {
   opaque
-  @has_no_post(thread) and @has_no_outcome(thread) and @has_no_call_to_start(thread)
+  @has_no_letter(thread) and @has_no_outcome(thread) and @has_no_call_to_start(thread)
 }
 
-pub spec fn Books.has_no_post(self, thread: Size) -> Bool {
-  match @post {
+pub spec fn Books.has_no_letter(self, thread: Size) -> Bool {
+  match @letter {
     none => true
     some(:call(call)) => call.message.target.home.number != thread
     some(:reply(caller, _)) => caller.thread != thread

@@ -13,7 +13,7 @@ import ./lane {
   Frame, Lane, Message, Outcome, Place, Queued, Slot, frame_at, is_harmed, is_marked, queued_at,
 }
 import ./layout { Layout, Object, Thread }
-import ./postbox { Post, Postbox }
+import ./postbox { Letter, Postbox }
 
 // - `absent`: the thread hasn't begun yet, so calls to it wait.
 // - `working`: its own code may begin chains.
@@ -113,7 +113,7 @@ pub fn Switchboard.send(edit self, thread: Thread, take message: Message<Q>) {
   }
 
   caller = @prepare_call(thread)
-  if @is_surely_allowed(caller, message) { return @post_call(caller, message) }
+  if @is_surely_allowed(caller, message) { return @mail_call(caller, message) }
 
   home = message.target.home.number
   @queue_call(caller, message)
@@ -170,9 +170,9 @@ pub fn Switchboard.start_next(edit self, thread: Size) -> Queued<Q>? {
 
   claim every other: Place { result?.caller == other or @is_as_in(old self, other) }
   claim if result is none { @books().has_no_call_to_start(thread) }
-  claim if result is none and earlier.has_no_post(thread) { identical(@books(), earlier) }
+  claim if result is none and earlier.has_no_letter(thread) { identical(@books(), earlier) }
 
-  if @traffic.postbox.has_post_for(thread) { @deliver() }
+  if @traffic.postbox.has_letter_for(thread) { @deliver() }
   spec before = @books()
   proof if thread < @lanes.size { blocked_calls_cant_start(before, thread) }
 
@@ -211,7 +211,7 @@ pub fn Switchboard.finish(edit self, thread: Size, take outcome: Outcome<Q, R>) 
 pub fn Switchboard.take_outcome(edit self, thread: Size) -> Outcome<Q, R>? {
   proved require @is_sound()
   claim @is_sound() and @keeps_sleepers(old self, thread) and @adds_no_wakes(old self)
-  claim result is not none or (@books().has_no_post(thread) and @books().has_no_outcome(thread))
+  claim result is not none or (@books().has_no_letter(thread) and @books().has_no_outcome(thread))
 
   // The caller gets its own call's outcome as soon as there is one, and only once.
   spec caller = (old self).top_of(thread)
@@ -223,7 +223,7 @@ pub fn Switchboard.take_outcome(edit self, thread: Size) -> Outcome<Q, R>? {
 
   claim every other: Place { other == caller or @is_as_in(old self, other) }
 
-  if @traffic.postbox.has_post_for(thread) { @deliver() }
+  if @traffic.postbox.has_letter_for(thread) { @deliver() }
   spec before = @books()
   proof look_up(before, caller)
   proof top_has_the_only_outcome(self, thread)
@@ -382,7 +382,7 @@ fn Switchboard.prepare_call(edit self, thread: Thread) -> Place {
   spec earlier = (old self).books()
   proved require @is_sound()
   claim @is_sound() and @keeps_sleepers(old self, thread.number) and @books().adds_no_cycle(earlier)
-  claim @books().post is none
+  claim @books().letter is none
     and identical(@stages, old @stages)
     and identical(@layout, old @layout)
   claim result == (old self).top_of(thread.number)
@@ -408,9 +408,9 @@ fn Switchboard.prepare_call(edit self, thread: Thread) -> Place {
 }
 
 // Sends a call by way of the postbox.
-fn Switchboard.post_call(edit self, caller: Place, take message: Message<Q>) {
+fn Switchboard.mail_call(edit self, caller: Place, take message: Message<Q>) {
   spec before = (old self).books()
-  proved require @is_sound() and before.post is none and @layout.has_object(message.target)
+  proved require @is_sound() and before.letter is none and @layout.has_object(message.target)
   proved require before.at(caller) is some(frame)
     and before.allows(Queued { message, chain: frame.chain, caller })
   claim @has_sent(old self, caller, message) and @keeps_sleepers(old self, none)
@@ -424,8 +424,8 @@ fn Switchboard.post_call(edit self, caller: Place, take message: Message<Q>) {
 
 // Sends a call straight to its thread's inbox.
 fn Switchboard.queue_call(edit self, caller: Place, take message: Message<Q>) {
-  proved require @is_sound() and @books().post is none
-  claim @has_sent(old self, caller, message) and @books().post is none
+  proved require @is_sound() and @books().letter is none
+  claim @has_sent(old self, caller, message) and @books().letter is none
   claim if (old self).has_no_deadlock() { are_cycles_suspected(@lanes, [caller], none) }
   claim every thread: Size {
     if (old self).may_sleep(thread) { @may_sleep_but_for(thread, caller) }
@@ -494,11 +494,11 @@ inline fn Switchboard.deliver(edit self) {
   claim every thread: Size { @top_of(thread) == (old self).top_of(thread) }
   claim every place: Place { @books().at(place)?.chain == before.at(place)?.chain }
   claim if before.are_all_marked() { @books().are_all_marked() }
-  claim if before.post is not some(:call(_)) { @books().keeps_queues(before) }
+  claim if before.letter is not some(:call(_)) { @books().keeps_queues(before) }
 
   if @traffic.postbox.is_empty() { return }
   if @traffic.postbox.next_to_wake() is some(thread) { @to_wake.push(thread) }
-  match take @traffic.postbox.take_post(@layout) {
+  match take @traffic.postbox.take_letter(@layout) {
     some(:call(call)) => {
       spec filed = call
       proof look_up(before, call.caller)
@@ -518,9 +518,9 @@ inline fn Switchboard.deliver(edit self) {
 fn Switchboard.leave(edit self, thread: Size, take outcome: Outcome<Q, R>) {
   spec before = (old self).books()
   spec top = (old self).top_of(thread)
-  proved require @is_sound() and before.post is none and not before.is_waiting(top)
+  proved require @is_sound() and before.letter is none and not before.is_waiting(top)
   claim @is_sound() and @keeps_sleepers(old self, thread) and @books().adds_no_cycle(before)
-  claim @stage(top) is :idle and @books().post is not some(:call(_))
+  claim @stage(top) is :idle and @books().letter is not some(:call(_))
   claim every caller: Place {
     if before.is_running(caller, top) {
       identical(@stage(caller), :answered(outcome))
@@ -586,7 +586,7 @@ fn Switchboard.frame(self, place: Place) -> read Frame<Q, R> {
 // Tells each caller's slot which frame is running its call. That's needed only to fail a call or to
 // search for a cycle, so a call that goes well never has its thread write to the caller's memory.
 fn Switchboard.catch_up(edit self) {
-  proved require @is_sound() and @books().post is none
+  proved require @is_sound() and @books().letter is none
   claim @has_only_tidied(old self) and @books().are_all_marked()
 
   for thread in 0..@lanes.size {
@@ -599,7 +599,7 @@ fn Switchboard.catch_up(edit self) {
 
 // Does that for the thread's lowest frame that isn't marked yet.
 fn Switchboard.mark_next(edit self, thread: Size) {
-  proved require @is_sound() and @books().post is none
+  proved require @is_sound() and @books().letter is none
   claim @has_only_tidied(old self)
   claim every other in 0..@lanes.size {
     other == thread or @lanes[other].marked == (old @lanes)[other].marked

@@ -5,7 +5,7 @@ part of switchboard
 // Whether it has only moved its records about, and left the postbox empty.
 spec fn Switchboard.has_only_tidied(self, before: Switchboard<Q, R>) -> Bool {
   @is_sound()
-    and @books().post is none
+    and @books().letter is none
     and identical(@stages, before.stages)
     and @books().adds_no_cycle(before.books())
     and @keeps_sleepers(before, none)
@@ -38,13 +38,13 @@ spec fn Switchboard.has_sent(
 // Whether the caller's slot can be trusted to say where its call is.
 spec fn Switchboard.may_cut_off(self, caller: Place) -> Bool {
   @is_sound()
-    and @books().post is none
+    and @books().letter is none
     and (@books().are_all_marked() or @stage(caller) is :sent(_))
 }
 
 spec fn Switchboard.has_cut_off(self, before: Switchboard<Q, R>, caller: Place) -> Bool {
   @is_sound()
-    and @books().post is none
+    and @books().letter is none
     and (if before.books().are_all_marked() { @books().are_all_marked() })
     and @books().queues_only_shrink(before.books())
     and @books().keeps_places(before.books())

@@ -26,7 +26,7 @@ spec fn Depths.with_depth(self, place: Place, value: Int) -> Depths {
   Depths { entries: [Depth { place, value }] + @entries }
 }
 
-spec fn Books.is_caught_up(self) -> Bool { @post is none and @are_all_marked() }
+spec fn Books.is_caught_up(self) -> Bool { @letter is none and @are_all_marked() }
 
 spec fn Books.are_all_marked(self) -> Bool {
   every place: Place {
@@ -45,7 +45,7 @@ spec fn Books.queues_only_shrink(self, before: Books<Q, R>) -> Bool {
 // What sound books say about one frame and its call.
 proof fn look_up<Q: Owned + Copy, R: Owned + Copy>(books: Books<Q, R>, place: Place) {
   require books.is_sound()
-  claim books.is_at_its_stage(place) and books.is_post_expected()
+  claim books.is_at_its_stage(place) and books.is_letter_expected()
   claim every thread: Size {
     if books.queued(thread, place) is some(call) {
       books.is_sent(call) and call.caller == place and call.message.target.home.number == thread
@@ -133,7 +133,7 @@ proof fn chain_begins<Q: Owned + Copy, R: Owned + Copy>(
   after: Books<Q, R>,
   top: Place,
 ) {
-  require before.is_sound(), before.post is none, after.post is none
+  require before.is_sound(), before.letter is none, after.letter is none
   require before.at(top) is none, top.level == 0, after.keeps_frames_but(before, top, none)
   require after.at(top) is some(frame)
     and frame.message is none
@@ -163,25 +163,25 @@ proof fn call_is_sent<Q: Owned + Copy, R: Owned + Copy>(
 ) {
   home = call.message.target.home.number
 
-  require before.is_sound(), before.post is none
+  require before.is_sound(), before.letter is none
   require before.at(call.caller) is some(frame)
     and frame.slot is :empty
     and frame.chain == call.chain
   require after.has_new_slot(before, call.caller, :queued(home)),
     after.keeps_frames_but(before, call.caller, none)
-  require if after.post is none {
+  require if after.letter is none {
     after.has_queue_change(before, home, call.caller, call)
   } else {
-    identical(after.post, some(Post<Q, R>.call(call))) and after.keeps_queues(before)
+    identical(after.letter, some(Letter<Q, R>.call(call))) and after.keeps_queues(before)
   }
 
   require after.keeps_marks(before), after.keeps_chains(before)
   require identical(after.stages, before.stages.with_entry(call.caller, :sent(call.message)))
 
-  require after.post is none or before.allows(call)
+  require after.letter is none or before.allows(call)
 
   claim after.is_sound()
-  claim if after.post is none {
+  claim if after.letter is none {
     after.has_only_old_holdups(before, [call.caller])
   } else {
     after.adds_no_cycle(before)
@@ -189,7 +189,7 @@ proof fn call_is_sent<Q: Owned + Copy, R: Owned + Copy>(
 
   claim after.gives_work_only_to(before, home, none)
   claim every thread: Size {
-    if after.post is none and before.has_no_work(thread) {
+    if after.letter is none and before.has_no_work(thread) {
       after.has_no_work_but(thread, call.caller)
     }
   }
@@ -198,7 +198,7 @@ proof fn call_is_sent<Q: Owned + Copy, R: Owned + Copy>(
   prove before.stage(call.caller) is :idle
   prove after.are_calls_accounted_for()
   prove after.are_chains_paths()
-  if after.post is not none { no_cycle_forms(before, after) }
+  if after.letter is not none { no_cycle_forms(before, after) }
 }
 
 proof fn call_is_filed<Q: Owned + Copy, R: Owned + Copy>(
@@ -206,7 +206,9 @@ proof fn call_is_filed<Q: Owned + Copy, R: Owned + Copy>(
   after: Books<Q, R>,
   call: Queued<Q>,
 ) {
-  require before.is_sound(), identical(before.post, some(Post<Q, R>.call(call))), after.post is none
+  require before.is_sound(),
+    identical(before.letter, some(Letter<Q, R>.call(call))),
+    after.letter is none
   require after.has_queue_change(before, call.message.target.home.number, call.caller, call)
   require after.keeps_frames(before),
     after.keeps_marks(before),
@@ -226,8 +228,8 @@ proof fn reply_is_filed<Q: Owned + Copy, R: Owned + Copy>(
   outcome: Outcome<Q, R>,
 ) {
   require before.is_sound(),
-    identical(before.post, some(Post<Q, R>.reply(caller, outcome))),
-    after.post is none
+    identical(before.letter, some(Letter<Q, R>.reply(caller, outcome))),
+    after.letter is none
   require after.has_new_slot(before, caller, :settled(outcome)),
     after.keeps_frames_but(before, caller, none)
   require after.keeps_queues(before),
@@ -259,10 +261,13 @@ proof fn call_starts<Q: Owned + Copy, R: Owned + Copy>(
     and frame.slot is :empty
     and frame.chain == call.chain
   require after.has_queue_change(before, top.thread, call.caller, none), after.keeps_marks(before)
-  require identical(after.post, before.post), after.last_chain == before.last_chain
+  require identical(after.letter, before.letter), after.last_chain == before.last_chain
   require identical(after.stages, before.stages.with_entry(call.caller, :running(top)))
   require identical(after.depths, before.depths.with_depth(top, before.depth(call.caller) + 1))
-  require if before.post is some(:call(posted)) { posted.message.target.home.number != top.thread }
+  require if before.letter is some(:call(mailed)) {
+    mailed.message.target.home.number != top.thread
+  }
+
   require before.is_vacant_from(top)
   claim after.is_sound() and before.is_sent(call)
   claim after.adds_no_cycle(before)
@@ -284,13 +289,13 @@ proof fn frame_returns<Q: Owned + Copy, R: Owned + Copy>(
   caller: Place,
   outcome: Outcome<Q, R>,
 ) {
-  require before.is_sound(), before.post is none, not before.is_waiting(top)
+  require before.is_sound(), before.letter is none, not before.is_waiting(top)
   require before.at(top) is some(frame) and frame.caller == caller, after.at(top) is none
-  require if after.post is none {
+  require if after.letter is none {
     after.has_new_slot(before, caller, :settled(outcome))
       and after.keeps_frames_but(before, top, caller)
   } else {
-    identical(after.post, some(Post<Q, R>.reply(caller, outcome)))
+    identical(after.letter, some(Letter<Q, R>.reply(caller, outcome)))
       and after.keeps_frames_but(before, top, none)
   }
 
@@ -311,7 +316,7 @@ proof fn chain_ends<Q: Owned + Copy, R: Owned + Copy>(
   after: Books<Q, R>,
   top: Place,
 ) {
-  require before.is_sound(), identical(after.post, before.post)
+  require before.is_sound(), identical(after.letter, before.letter)
   require before.at(top) is some(frame)
     and frame.caller is none
     and frame.slot is :empty | :settled(_)
@@ -334,7 +339,7 @@ proof fn slot_is_freed<Q: Owned + Copy, R: Owned + Copy>(
   after: Books<Q, R>,
   top: Place,
 ) {
-  require before.is_sound(), identical(after.post, before.post)
+  require before.is_sound(), identical(after.letter, before.letter)
   require before.at(top) is some(frame) and frame.slot is :settled(_)
   require after.has_new_slot(before, top, :empty), after.keeps_frames_but(before, top, none)
   require after.keeps_queues(before), after.keeps_marks(before), after.keeps_chains(before)
@@ -354,7 +359,7 @@ proof fn frame_is_marked<Q: Owned + Copy, R: Owned + Copy>(
   after: Books<Q, R>,
   callee: Place,
 ) {
-  require before.is_sound(), before.post is none, after.post is none
+  require before.is_sound(), before.letter is none, after.letter is none
   require before.at(callee) is some(frame)
     and if frame.caller is some(caller) {
       after.has_new_slot(before, caller, :running(callee))
@@ -385,8 +390,8 @@ proof fn call_is_withdrawn<Q: Owned + Copy, R: Owned + Copy>(
   outcome: Outcome<Q, R>,
 ) {
   require before.is_sound(),
-    before.post is none,
-    after.post is none,
+    before.letter is none,
+    after.letter is none,
     before.queued(home, caller) is not none
   require after.has_new_slot(before, caller, :settled(outcome)),
     after.keeps_frames_but(before, caller, none)
@@ -493,8 +498,8 @@ proof fn call_is_detached<Q: Owned + Copy, R: Owned + Copy>(
   suspects: [Place],
 ) {
   require before.is_sound(),
-    before.post is none,
-    after.post is none,
+    before.letter is none,
+    after.letter is none,
     before.is_running(caller, first)
   require after.has_new_slot(before, caller, :settled(outcome))
   require every place: Place {

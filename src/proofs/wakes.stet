@@ -16,7 +16,7 @@ spec fn Switchboard.may_sleep_but_for(self, thread: Size, caller: Place) -> Bool
 
 spec fn Books.has_no_work_but(self, thread: Size, ignored: Place) -> Bool {
   opaque
-  @has_no_post(thread) and @has_no_outcome(thread) and every caller: Place {
+  @has_no_letter(thread) and @has_no_outcome(thread) and every caller: Place {
     if caller != ignored and @queued(thread, caller) is some(call) { not @allows(call) }
   }
 }
