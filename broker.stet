@@ -22,6 +22,7 @@ pub type Layout = layouts.Layout
 pub type Thread = layouts.Thread
 pub type Object = layouts.Object
 pub type Policy = layouts.Policy
+pub type Room = layouts.Room
 
 pub type CallError = errors.CallError
 pub type Reason = errors.Reason

@@ -10,6 +10,9 @@ pub data Place { thread: Size, level: Size }
 
 pub data Message<Q> { target: Object, request: Q }
 
+// Who made a post: a thread's own code or an object, by its number.
+pub type Poster = thread(Size) | object(Size)
+
 // A call that hasn't started.
 pub data Queued<Q> { message: Message<Q>, chain: Chain, caller: Place }
 

@@ -9,6 +9,9 @@ import tasks
 // - `no_reentry`: the same as `own_chain`, apart from calls to this object itself.
 pub type Policy = any_chain | own_chain | no_reentry
 
+// How many posts may be waiting for one object.
+pub type Room = Int where it >= 1
+
 // Stands for a home thread. `policy` applies while the thread's own code waits for a reply.
 pub type Thread { layout_key: tasks.Notify, pub readonly number: Size, pub readonly policy: Policy }
 
@@ -27,6 +30,7 @@ pub unique type Layout {
   thread_names: List<Text> = [],
   object_names: List<Text> = [],
   objects: List<Object> = [],
+  rooms: List<Room> = [],
 }
 
 pub fn new_layout() -> Layout uses tasks { Layout { key: tasks.Notify.new() } }
@@ -37,18 +41,20 @@ pub fn Layout.add_thread(edit self, name: Str, policy: Policy = :own_chain) -> T
   Thread { layout_key: @key, number: @thread_names.size - 1, policy }
 }
 
-// Adds an object that lives on `home`.
+// Adds an object that lives on `home`, and has `room` for that many waiting posts.
 pub fn Layout.add_object(
   edit self,
   name: Str,
   home: Thread,
   policy: Policy = :own_chain,
+  room: Room = 1000,
 ) -> Object {
   require @has(home)
 
   object = Object { number: @objects.size, home, policy }
   @object_names.push(name)
   @objects.push(object)
+  @rooms.push(room)
   object
 }
 
@@ -72,6 +78,8 @@ internal spec fn Layout.object_at(self, number: Size) -> Object? {
 internal fn Layout.has_object(self, object: Object) -> Bool {
   object.number < @objects.size and @objects[object.number] == object
 }
+
+internal fn Layout.room(self, object: Object) -> Room { @rooms[object.number] }
 
 // Returns, for each thread, whether any object lives on it.
 internal fn Layout.which_have_objects(self) -> List<Bool> {

@@ -17,3 +17,11 @@ test "a thread of another layout isn't mistaken for one with the same number" {
   theirs = second.add_thread("render")
   expect first.has(ours) and not first.has(theirs) and ours != theirs
 }
+
+test "an object has room for 1,000 posts, unless it's given another number" {
+  var layout = new_layout()
+  render = layout.add_thread("render")
+  renderer = layout.add_object("renderer", render)
+  ticker = layout.add_object("ticker", render, room: 1)
+  expect layout.room(renderer) == 1000 and layout.room(ticker) == 1
+}
