@@ -11,7 +11,7 @@ import tasks
 import ./src/backoff { Backoff }
 import ./src/drafts { Blank, ErrorDraft, FrameId, StackDraft }
 import ./src/errors
-import ./src/lane { Message, Outcome, Place, Queued }
+import ./src/lane { Job, Message, Outcome, Place }
 import ./src/layout as layouts
 import ./src/spinner { Spinner }
 import ./src/switchboard { Switchboard }
@@ -153,8 +153,8 @@ pub fn Home.serve<Q, R, S: Resident<Q, R>>(edit self, edit resident: S) fails ta
     }
 
     // A serving thread has no call of its own, so its only other event is to be released.
-    :run(queued) = take event else break
-    move = :reply(@line.run(edit resident, queued))
+    :run(job) = take event else break
+    move = :reply(@line.run(edit resident, job))
   }
 
   Calls<Q, R>.end_serving(thread)
@@ -243,7 +243,7 @@ fn Line.ask<Q, R, S: Resident<Q, R>>(edit self, edit resident: S, take message: 
         _ = may_go_on()
         fail complete_error<Q, R>(draft.value)
       }
-      :run(queued) => :reply(@run(edit resident, queued))
+      :run(job) => :reply(@run(edit resident, job))
       :released | :wait(_) => panic("a caller is only woken by a call or an outcome")
     }
   }
@@ -317,18 +317,18 @@ fn Line.look(edit self) -> Event<Q, R> fails tasks.CancelReason {
 
 // Returns false if there was no call to answer.
 fn Line.serve_one<Q, R, S: Resident<Q, R>>(edit self, edit resident: S) -> Bool {
-  :run(queued) = Calls<Q, R>.poll(@thread).begin() else return false
-  Calls<Q, R>.finish(@thread, @run(edit resident, queued))
+  :run(job) = Calls<Q, R>.poll(@thread).begin() else return false
+  Calls<Q, R>.finish(@thread, @run(edit resident, job))
   true
 }
 
 fn Line.run<Q, R, S: Resident<Q, R>>(
   edit self,
   edit resident: S,
-  take queued: Queued<Q>,
+  take job: Job<Q>,
 ) -> Outcome<Q, R> {
-  var call = Call { line: self, target: queued.message.target, chain: queued.chain }
-  outcome = Outcome<Q, R>.replied(resident.answer(edit call, queued.message.request)) catch error {
+  var call = Call { line: self, target: job.message.target, chain: job.chain }
+  outcome = Outcome<Q, R>.replied(resident.answer(edit call, job.message.request)) catch error {
     :failed(Frozen.of(ErrorDraft<Q> { outline: CallError { ..error, had_started: true } }))
   }
 

@@ -1,6 +1,7 @@
 // What a failed call reports, and how that reads.
 
-// The calls that one call by a thread's own code has caused. A later chain has a higher number.
+// The calls that one post, or one call by a thread's own code, has caused. A later chain has a
+// higher number.
 pub type Chain = Int
 
 // One step of a chain. `code` is a call such as `clock.stop`, or none for the thread's own code.
@@ -84,4 +85,16 @@ CallError is Shown {
 fn CallError.caller(self) -> Text {
   step = @stack.steps.get(1) else return "the caller"
   "the caller on thread {step.thread}"
+}
+
+// Why a post was turned down. `no_room` has the object's name.
+pub type PostError = no_room(Text) | thread_ended
+
+PostError is Shown {
+  fn text(self) -> Text {
+    match self {
+      :no_room(object) => "{object} has no room for more posts"
+      :thread_ended => "the object's thread has ended"
+    }
+  }
 }

@@ -3,7 +3,7 @@
 part of broker
 
 // What a thread should do next.
-type Event<Q: Owned, R> = run(Queued<Q>) | settled(Outcome<Q, R>) | released | wait(Wait)
+type Event<Q: Owned, R> = run(Job<Q>) | settled(Outcome<Q, R>) | released | wait(Wait)
 
 // With `spin` or `sleep`, a thread waits for its bell. With `look` the bell may not ring, so it has
 // to ask again in a moment.
@@ -263,8 +263,10 @@ spec fn is_meant_for<Q: Owned + Copy, R: Owned + Copy>(
 ) -> Bool {
   match event {
     :run(call) => call.message.target.home.number == thread
-      and identical(before.stage(call.caller), :sent(call.message))
-      and after.books().is_running(call.caller, after.top_of(thread))
+      and if call.caller is some(caller) {
+        identical(before.stage(caller), :sent(call.message))
+          and after.books().is_running(caller, after.top_of(thread))
+      }
     :settled(outcome) => identical(before.stage(before.top_of(thread)), :answered(outcome))
       and after.stage(before.top_of(thread)) is :idle
     :released => after.is_released(thread)

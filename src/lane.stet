@@ -13,8 +13,12 @@ pub data Message<Q> { target: Object, request: Q }
 // Who made a post: a thread's own code or an object, by its number.
 pub type Poster = thread(Size) | object(Size)
 
-// A call that hasn't started.
-pub data Queued<Q> { message: Message<Q>, chain: Chain, caller: Place }
+// A call that hasn't started. `newest_post` is the chain of the last post that was accepted before
+// it was sent, which gives posts and calls one order.
+pub data Queued<Q> { message: Message<Q>, chain: Chain, caller: Place, newest_post: Chain = 0 }
+
+// A call that has just started, for its thread to run. If it has no caller, it's a post.
+pub data Job<Q> { message: Message<Q>, chain: Chain, caller: Place? }
 
 // The error is frozen to keep frames small, and so that it isn't copied on its way through the
 // lock.
@@ -31,7 +35,8 @@ pub data Frame<Q: Owned, R> {
   message: Message<Q>?,  // This is none for the thread's own code.
   policy: Policy,
   chain: Chain,
-  caller: Place?,  // This is none if nobody is waiting for a reply.
+  caller: Place?,          // This is none if nobody is waiting for a reply.
+  poster: Poster? = none,  // This is none unless the frame is running a post.
   slot: Slot<Q, R> = :empty,
 }
 
@@ -63,6 +68,7 @@ pub type Lane<Q: Owned + Copy, R: Owned + Copy> {
   pub readonly frames: List<Frame<Q, R>> = [],
   pub readonly marked: Size = 0,  // How many frames, from the bottom, their callers' slots know of.
   strict_chains: StrictChains = :no_chain,
+  strict_frames: Size = 0,
   padding: [u64; 8] = [0; 8],  // This keeps the next thread's lane off this one's cache lines.
 }
   claim every call in @inbox { call.message.target.home.number == @thread }
@@ -138,6 +144,9 @@ pub fn Lane.blocker_of(self, call: Queued<Q>) -> Size? {
   @frames.find_where(frame => not frame.allows(call))
 }
 
+// Whether a chain that has no frames yet, such as a waiting post's, may run here.
+pub fn Lane.allows_any_chain(self) -> Bool { @strict_frames == 0 }
+
 // Starts the oldest call that every frame allows, as a new frame on top, and returns that call.
 pub fn Lane.start_next(edit self) -> Queued<Q>? {
   // An object's code runs only on its home thread.
@@ -196,6 +205,11 @@ pub fn Lane.begin_chain(edit self, chain: Chain, policy: Policy) {
   @push(Frame { message: none, policy, chain, caller: none })
 }
 
+pub fn Lane.start_post(edit self, chain: Chain, take message: Message<Q>, poster: Poster) {
+  policy = message.target.policy
+  @push(Frame { message, policy, chain, caller: none, poster })
+}
+
 fn Lane.push(edit self, take frame: Frame<Q, R>) {
   proved require if frame.message is some(message) {
     message.target.home.number == @thread and frame.policy == message.target.policy
@@ -203,6 +217,7 @@ fn Lane.push(edit self, take frame: Frame<Q, R>) {
 
   if frame.policy is not :any_chain {
     @strict_chains = if @strict_chains.are_all(frame.chain) { :only(frame.chain) } else { :unknown }
+    @strict_frames += 1
   }
 
   @frames.push(frame)
@@ -211,6 +226,7 @@ fn Lane.push(edit self, take frame: Frame<Q, R>) {
 // Removes the top frame, and returns the frame that's waiting for its reply.
 pub fn Lane.pop(edit self) -> Place? {
   frame = @frames.pop() else panic("a thread only leaves a frame that it entered")
+  if frame.policy is not :any_chain { @strict_frames -= 1 }
   if @frames.is_empty() { @strict_chains = :no_chain }
   @marked = min(@marked, @frames.size)
   frame.caller

@@ -93,27 +93,34 @@ pub fn Postbox.next_to_wake(edit self) -> Size? {
   Size(@receiver)
 }
 
-// Takes out what's here. `layout` is the one that a call's object came from.
-pub fn Postbox.take_letter(edit self, layout: Layout) -> Letter<Q, R>? {
+// Takes out what's here. `layout` is the one that a call's object came from. There's no space for
+// its `newest_post`, so that mustn't have changed.
+pub fn Postbox.take_letter(edit self, layout: Layout, newest_post: Chain) -> Letter<Q, R>? {
   match take replace(edit @contents, :nothing) {
     :nothing => none
     :request(request) => Letter.call(Queued {
       message: Message { target: layout.object(@object), request },
       chain: @chain,
       caller: Place { thread: @sender, level: @caller_level },
+      newest_post,
     })
     :outcome(outcome) => Letter.reply(Place { thread: @receiver, level: @caller_level }, outcome)
   }
 }
 
 // What `take_letter` would return.
-pub spec fn Postbox.letter(self, layout: Layout) -> Letter<Q, R>? {
+pub spec fn Postbox.letter(self, layout: Layout, newest_post: Chain) -> Letter<Q, R>? {
   match @contents {
     :nothing => none
     :request(request) => {
       target = layout.object_at(@object) else return none
       caller = Place { thread: @sender, level: @caller_level }
-      Letter.call(Queued { message: Message { target, request }, chain: @chain, caller })
+      Letter.call(Queued {
+        message: Message { target, request },
+        chain: @chain,
+        caller,
+        newest_post,
+      })
     }
     :outcome(outcome) => Letter.reply(Place { thread: @receiver, level: @caller_level }, outcome)
   }

@@ -10,7 +10,7 @@ fn bounce(looks_in_vain: Bool) -> (Int, Int) {
     wakes += Int(postbox.next_to_wake() is not none)
     looks += Int(postbox.start_looking(sender))
     if looks_in_vain { postbox.stop_looking(sender) }
-    expect postbox.take_letter(layout) is some(:reply(_, :replied(reply))) and reply == turn
+    expect postbox.take_letter(layout, 0) is some(:reply(_, :replied(reply))) and reply == turn
   }
 
   (wakes, looks)

@@ -29,7 +29,7 @@ pub spec data Books<Q: Owned + Copy, R: Owned + Copy> {
 pub spec fn Switchboard.books(self) -> Books<Q, R> {
   Books {
     lanes: @lanes,
-    letter: @traffic.postbox.letter(@layout),
+    letter: @traffic.postbox.letter(@layout, @backlog.newest),
     stages: @stages,
     depths: @depths,
     last_chain: @last_chain,

@@ -1,16 +1,18 @@
-// The state of every call, and the moves that change it. Nothing here waits or locks, so a test can
-// play all of the threads' parts, in any order.
+// The state of every call and post, and the moves that change it. Nothing here waits or locks, so a
+// test can play all of the threads' parts, in any order.
 
-part rules, proofs/steps, proofs/helpers, proofs/counters, proofs/cycles, proofs/wakes
+part posts, rules, proofs/steps, proofs/helpers, proofs/counters, proofs/cycles, proofs/wakes
 
+import ./backlog { Backlog, Post }
 import ./deadlock {
   Search, Wait, are_slots_current, has_true_chains, holds_up, is_cycle, is_in_no_cycle, is_ring,
   leads_to,
 }
 import ./drafts { Blank, ErrorDraft, FrameId, StackDraft, Transcript, blank_code }
-import ./errors { CallError, Chain, Holdup, Reason, Stack, Step, most_steps_in_error }
+import ./errors { CallError, Chain, Holdup, PostError, Reason, Stack, Step, most_steps_in_error }
 import ./lane {
-  Frame, Lane, Message, Outcome, Place, Queued, Slot, frame_at, is_harmed, is_marked, queued_at,
+  Frame, Job, Lane, Message, Outcome, Place, Queued, Slot, frame_at, is_harmed, is_marked,
+  queued_at,
 }
 import ./layout { Layout, Object, Thread }
 import ./postbox { Letter, Postbox }
@@ -29,7 +31,7 @@ type Phase = absent | working | serving | released | ended
 // Any other move that could depend on it delivers it first.
 data Traffic<Q: Owned + Copy, R: Owned + Copy> {
   postbox: Postbox<Q, R> = Postbox.new(),
-  chains: u32 = 0,             // How many are in progress.
+  chains: u32 = 0,             // How many are in progress. A waiting post's isn't yet.
   no_reentry_frames: u32 = 0,  // How many calls to `no_reentry` objects are running.
 }
 
@@ -40,6 +42,7 @@ pub type Switchboard<Q: Owned + Copy, R: Owned + Copy> {
   pub readonly has_objects: List<Bool>,
   phases: List<Phase>,
   traffic: Box<Traffic<Q, R>>,
+  backlog: Backlog<Q>,
   to_wake: List<Size> = [],                   // The threads that may have something new to do.
   suspects: List<Place> = [],                 // The callers whose calls may have closed a cycle.
   last_errors: List<Frozen<ErrorDraft<Q>>?>,  // For each thread. See `keep_if_error`.
@@ -88,6 +91,7 @@ pub fn Switchboard.new(take layout: Layout) -> Switchboard<Q, R> {
     last_errors: List.filled(count, none),
     phases: List.filled(count, Phase.absent),
     traffic: Box.of(Traffic<Q, R> {}),
+    backlog: Backlog.new(count),
   }
 }
 
@@ -155,8 +159,18 @@ pub fn Switchboard.send_failed(
   proof suspects_change(@lanes, [caller], none, @suspects, none)
 }
 
+// Starts the oldest call or post that the thread may run now.
+pub fn Switchboard.start_next(edit self, thread: Size) -> Job<Q>? {
+  proved require @is_sound()
+
+  if @traffic.postbox.has_letter_for(thread) { @deliver() }
+  if @is_post_next(thread) { return @start_post(thread) }
+  call = try @start_call(thread)
+  Job { message: take call.message, chain: call.chain, caller: call.caller }
+}
+
 // Starts the oldest call that the thread may run now.
-pub fn Switchboard.start_next(edit self, thread: Size) -> Queued<Q>? {
+fn Switchboard.start_call(edit self, thread: Size) -> Queued<Q>? {
   spec earlier = (old self).books()
   proved require @is_sound()
   claim @is_sound() and @keeps_sleepers(old self, thread) and @adds_no_wakes(old self)
@@ -172,7 +186,6 @@ pub fn Switchboard.start_next(edit self, thread: Size) -> Queued<Q>? {
   claim if result is none { @books().has_no_call_to_start(thread) }
   claim if result is none and earlier.has_no_letter(thread) { identical(@books(), earlier) }
 
-  if @traffic.postbox.has_letter_for(thread) { @deliver() }
   spec before = @books()
   proof if thread < @lanes.size { blocked_calls_cant_start(before, thread) }
 
@@ -253,8 +266,9 @@ pub fn Switchboard.is_one_of_several_callers(self, thread: Size) -> Bool {
   @traffic.chains > 1 and @lanes[thread].frames.first() is some(frame) and frame.message is none
 }
 
+// Counts the calls and posts that are waiting for the thread.
 pub fn Switchboard.queued_count(self, thread: Size) -> Size {
-  @lanes[thread].inbox.size + Int(@traffic.postbox.has_call_for(thread))
+  @lanes[thread].inbox.size + Int(@traffic.postbox.has_call_for(thread)) + @backlog.count_on(thread)
 }
 
 // Fails the top frame's call, unless its outcome has already come.
@@ -337,7 +351,8 @@ pub fn Switchboard.end_serving(edit self, thread: Size) { @phases[thread] = :wor
 
 pub fn Switchboard.is_released(self, thread: Size) -> Bool { @phases[thread] is :released }
 
-// Releases all the serving threads if no call is in progress, and no thread is left to make one.
+// Releases all the serving threads if no call or post is waiting or running, and no thread is left
+// to make one.
 pub fn Switchboard.release_if_quiet(edit self) {
   proved require @is_sound()
   claim @keeps_sleepers(old self, none)
@@ -350,7 +365,8 @@ pub fn Switchboard.release_if_quiet(edit self) {
   }
 
   proof no_chain_means_no_frame(@books())
-  if @traffic.chains > 0 or not @phases.all(phase => phase is :serving | :ended) { return }
+  if @traffic.chains > 0 or not @backlog.is_empty() { return }
+  if not @phases.all(phase => phase is :serving | :ended) { return }
 
   for thread, edit phase in @phases {
     if phase is :serving {
@@ -444,15 +460,19 @@ fn Switchboard.queue_call(edit self, caller: Place, take message: Message<Q>) {
 // Has the frame wait for a call, which is returned for passing on.
 fn Switchboard.begin_call(edit self, caller: Place, take message: Message<Q>) -> Queued<Q> {
   spec before = (old self).books()
-  claim before.at(caller) is some(frame)
-    and frame.slot is :empty
-    and identical(result, Queued { message, chain: frame.chain, caller })
+  claim before.at(caller) is some(frame) and frame.slot is :empty and identical(result, Queued {
+    message,
+    chain: frame.chain,
+    caller,
+    newest_post: @backlog.newest,
+  })
+
   claim @has_only_set_slot(old self, caller, :queued(message.target.home.number))
   claim identical(@stages, before.stages.with_entry(caller, :sent(message)))
 
   @lanes[caller.thread].mark_queued(caller.level, message.target.home.number)
   @stages = proof_only(@stages.with_entry(caller, :sent(message)))
-  Queued { message, chain: @frame(caller).chain, caller }
+  Queued { message, chain: @frame(caller).chain, caller, newest_post: @backlog.newest }
 }
 
 // Whether nothing forbids the queued call that this frame made.
@@ -498,7 +518,7 @@ inline fn Switchboard.deliver(edit self) {
 
   if @traffic.postbox.is_empty() { return }
   if @traffic.postbox.next_to_wake() is some(thread) { @to_wake.push(thread) }
-  match take @traffic.postbox.take_letter(@layout) {
+  match take @traffic.postbox.take_letter(@layout, @backlog.newest) {
     some(:call(call)) => {
       spec filed = call
       proof look_up(before, call.caller)

@@ -27,8 +27,15 @@ fn Rig.send(edit self, from: Size, to: Size, request: Str = "go") {
 // Sends a call, which has to start at once.
 fn Rig.enter(edit self, from: Size, to: Size, request: Str = "go") {
   @send(from, to, request)
-  expect @board.start_next(to)?.caller.thread == from
+  expect @board.start_next(to)?.caller?.thread == from
 }
+
+fn Rig.post(edit self, from: Size, to: Size, request: Str = "go") {
+  message = Message { target: @objects[to], request: Text(request) }
+  expect @board.post(Post { message, poster: :thread(from), key: none }) returns :accepted
+}
+
+fn Rig.start(edit self, thread: Size) -> Text? { @board.start_next(thread)?.message.request }
 
 fn Rig.reply(edit self, thread: Size) -> Int? {
   if try @board.take_outcome(thread) is :replied(reply) { reply } else { none }
@@ -366,4 +373,66 @@ test "once the slots exist, round trips allocate nothing" {
   expect sim.bytes_allocated(() => {
     for _ in 0..1000 { round_trips(edit board, objects) }
   }) == 0
+}
+
+test "posts and calls start in the order they came, even if a call is still in the postbox" {
+  var rig = Rig.new()
+  rig.post(c, b, "first")
+  rig.send(a, b, "second")
+  rig.post(c, b, "third")
+  rig.send(c, b, "fourth")
+  expect rig.board.queued_count(b) == 4
+  for at, request in ["first", "second", "third", "fourth"] {
+    job = rig.board.start_next(b)
+    expect job?.message.request == request and job?.chain == at + 1
+    rig.board.finish(b, :replied(0))
+  }
+}
+
+test "a callback overtakes a post, even one from its own chain" {
+  var rig = Rig.new()
+  rig.enter(a, b)
+  rig.post(b, a, "post")
+  expect rig.start(a) is none
+
+  rig.enter(b, a, "callback")
+  rig.board.finish(a, :replied(1))
+  expect rig.reply(b) == 1 and rig.start(a) is none
+  rig.board.finish(b, :replied(2))
+  expect rig.reply(a) == 2 and rig.start(a) == "post"
+}
+
+test "a post is as old as its acceptance, however late it starts" {
+  var rig = Rig.new()
+  rig.post(c, b)
+  rig.send(a, b)
+  expect rig.board.start_next(b)?.chain == 1
+  rig.send(b, a)
+  error = rig.error(a)
+  expect error.reason is :deadlock(_) and error.stack.chain == 2
+}
+
+test "a running post is protected from reentry" {
+  var rig = Rig.new([:own_chain, :no_reentry, :own_chain])
+  rig.post(a, b)
+  expect rig.start(b) == "go"
+  rig.enter(b, c)
+  rig.send(c, b)
+  expect rig.error(c).reason == :reentry
+}
+
+test "serving goes on while a post is waiting or running" {
+  var rig = Rig.new()
+  rig.post(a, b)
+  rig.board.end_thread(a)
+  rig.board.begin_serving(b)
+  rig.board.begin_serving(c)
+  rig.board.release_if_quiet()
+  expect rig.start(b) == "go"
+  rig.board.release_if_quiet()
+  expect not rig.board.is_released(b) and not rig.board.is_released(c)
+
+  rig.board.finish(b, :replied(1))
+  rig.board.release_if_quiet()
+  expect rig.board.is_released(b) and rig.board.is_released(c)
 }
