@@ -5,11 +5,20 @@
 pub type Chain = Int
 
 // One step of a chain. `code` is a call such as `clock.stop`, or none for the thread's own code.
+//
+// A post's stack ends with a step for its poster. That has a code such as `posted by clock`, or
+// just `posted by` for the thread's own code. A new field would break programs that match on these.
 pub data Step { thread: Text, code: Text? }
+
+pub const posted_by = "posted by"
 
 Step is Shown {
   fn text(self) -> Text {
-    if @code is some(code) { "{code} on thread {@thread}" } else { "thread {@thread}'s own code" }
+    match @code {
+      none => "thread {@thread}'s own code"
+      some(code) if code == posted_by => "{code} thread {@thread}'s own code"
+      some(code) => "{code} on thread {@thread}"
+    }
   }
 }
 
@@ -25,10 +34,18 @@ pub const most_steps_in_error = 100
 Stack is Shown {
   fn text(self) -> Text {
     var text = "chain {@chain}:"
-    for step in @steps { text.add("\n  at {step}") }
+    for at, step in @steps {
+      text.add(if @is_poster(at) { "\n  {step}" } else { "\n  at {step}" })
+    }
+
     if @is_partial { text.add("\n  (older steps are left out)") }
     text
   }
+}
+
+fn Stack.is_poster(self, at: Size) -> Bool {
+  if @is_partial or at == 0 or at < @steps.size - 1 { return false }
+  @steps[at].code is some(code) and code.starts_with(posted_by)
 }
 
 // One link in a deadlock. The newest call in `waiting` can't be answered until `behind` returns.

@@ -11,7 +11,7 @@ import ./deadlock {
 import ./drafts { Blank, ErrorDraft, FrameId, StackDraft, Transcript, blank_code }
 import ./errors { CallError, Chain, Holdup, PostError, Reason, Stack, Step, most_steps_in_error }
 import ./lane {
-  Frame, Job, Lane, Message, Outcome, Place, Queued, Slot, frame_at, is_harmed, is_marked,
+  Frame, Job, Lane, Message, Outcome, Place, Poster, Queued, Slot, frame_at, is_harmed, is_marked,
   queued_at,
 }
 import ./layout { Layout, Object, Thread }
@@ -899,13 +899,26 @@ fn Switchboard.stack_from(
   edit blanks: List<Blank<Q>>,
   most_steps: Size?,
 ) -> Stack {
-  var steps = List<Step>(), next: Place? = newest
+  var steps = List<Step>(), next: Place? = newest, poster: Poster? = none
   while next is some(place) and steps.size != most_steps {
     steps.push(@step_at(place, edit blanks))
     next = @frame(place).caller
+    poster = copy @frame(place).poster
   }
 
-  Stack { chain: @frame(newest).chain, steps, is_partial: next is not none }
+  if steps.size != most_steps and poster.take() is some(oldest) { steps.push(@step_for(oldest)) }
+  Stack { chain: @frame(newest).chain, steps, is_partial: next is not none or poster is not none }
+}
+
+fn Switchboard.step_for(self, poster: Poster) -> Step {
+  match poster {
+    :thread(number) => Step { thread: @layout.thread_name(number), code: errors.posted_by }
+    :object(number) => {
+      object = @layout.object(number)
+      code = "{errors.posted_by} {@layout.object_name(object)}"
+      Step { thread: @layout.thread_name(object.home.number), code }
+    }
+  }
 }
 
 fn Switchboard.step_at(edit self, place: Place, edit blanks: List<Blank<Q>>) -> Step {

@@ -436,3 +436,47 @@ test "serving goes on while a post is waiting or running" {
   rig.board.release_if_quiet()
   expect rig.board.is_released(b) and rig.board.is_released(c)
 }
+
+test "a post's stack ends with the object that posted it, and not with that object's callers" {
+  var rig = Rig.new()
+  rig.enter(a, b)
+  message = Message { target: rig.objects[c], request: Text("posted") }
+  _ = rig.board.post(Post { message, poster: :object(b), key: none })
+  expect rig.start(c) == "posted"
+  rig.enter(c, c, "asked")
+  expect "{rig.stack(c)}" == """
+    chain 2:
+      at C.asked on thread c
+      at C.posted on thread c
+      posted by B on thread b
+    """
+}
+
+test "an error only names the poster if its stack is whole" {
+  depth = each(97, 98, 99)
+  var rig = Rig.new()
+  rig.post(c, a, "posted")
+  expect rig.start(a) == "posted"
+  for level in 0..depth { rig.enter(a, a, "{level}") }
+  rig.send(a, b)
+  rig.board.give_up(a, :timed_out)
+
+  error = rig.error(a)
+  expect error.stack.steps.size == 100 and "{error}".starts_with("the caller on thread a ran")
+  expect "{error}".ends_with(match depth {
+    97 => "at A.posted on thread a\n  posted by thread c's own code"
+    98 => "at A.posted on thread a\n  (older steps are left out)"
+    else => "at A.0 on thread a\n  (older steps are left out)"
+  })
+
+  expect "{rig.stack(a)}".ends_with("posted by thread c's own code")
+}
+
+test "a call that a post has given up on names no poster" {
+  var rig = Rig.new()
+  rig.post(c, a)
+  expect rig.start(a) == "go"
+  rig.enter(a, b)
+  rig.board.give_up(a, :timed_out)
+  expect "{rig.stack(b)}" == "chain 2:\n  at B.go on thread b"
+}
