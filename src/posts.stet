@@ -21,6 +21,10 @@ pub fn Switchboard.post(edit self, take post: Post<Q>) -> Posted fails PostError
   :accepted
 }
 
+pub fn Switchboard.take_failures(edit self) -> Failures<Q> {
+  replace(edit @failures, Failures.new())
+}
+
 fn Switchboard.accept(edit self, take post: Post<Q>) {
   // If an older post is waiting, the thread has been woken for that, or can start neither.
   home = post.message.target.home.number
@@ -46,4 +50,18 @@ fn Switchboard.start_post(edit self, thread: Size) -> Job<Q> {
   @traffic.chains += 1
   if post.message.target.policy is :no_reentry { @traffic.no_reentry_frames += 1 }
   Job { message: take post.message, chain, caller: none }
+}
+
+fn Switchboard.fail_waiting_posts(edit self, thread: Size) {
+  while @backlog.take_oldest(thread) is some((chain, post)) {
+    @failures.add(@error_before_start(chain, post))
+  }
+}
+
+fn Switchboard.error_before_start(self, chain: Chain, post: Post<Q>) -> Frozen<ErrorDraft<Q>> {
+  var blanks = List<Blank<Q>>()
+  steps: List<Step> = [@blank_step(post.message, none, edit blanks), @step_for(post.poster)]
+  stack = Frozen.of(Stack { chain, steps })
+  outline = CallError { reason: :thread_ended, stack, had_started: false }
+  Frozen.of(ErrorDraft { outline, blanks })
 }

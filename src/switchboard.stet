@@ -10,6 +10,7 @@ import ./deadlock {
 }
 import ./drafts { Blank, ErrorDraft, FrameId, StackDraft, Transcript, blank_code }
 import ./errors { CallError, Chain, Holdup, PostError, Reason, Stack, Step, most_steps_in_error }
+import ./failures { Failures }
 import ./lane {
   Frame, Job, Lane, Message, Outcome, Place, Poster, Queued, Slot, frame_at, is_harmed, is_marked,
   queued_at,
@@ -43,6 +44,7 @@ pub type Switchboard<Q: Owned + Copy, R: Owned + Copy> {
   phases: List<Phase>,
   traffic: Box<Traffic<Q, R>>,
   backlog: Backlog<Q>,
+  failures: Failures<Q> = Failures.new(),
   to_wake: List<Size> = [],                   // The threads that may have something new to do.
   suspects: List<Place> = [],                 // The callers whose calls may have closed a cycle.
   last_errors: List<Frozen<ErrorDraft<Q>>?>,  // For each thread. See `keep_if_error`.
@@ -295,7 +297,8 @@ pub fn Switchboard.begin_thread(edit self, thread: Size) -> Bool {
   true
 }
 
-// Fails the calls that the thread was running, those that are queued for it, and all later ones.
+// Fails the calls and posts that the thread was running, those that are waiting for it, and all
+// later calls.
 pub fn Switchboard.end_thread(edit self, thread: Size) {
   proved require @is_sound()
   claim @is_sound() and @keeps_sleepers(old self, thread)
@@ -337,6 +340,8 @@ pub fn Switchboard.end_thread(edit self, thread: Size) {
     @leave(thread, :failed(error))
     @deliver()
   }
+
+  @fail_waiting_posts(thread)
 
   spec earlier = @suspects
   @suspects.retain(suspect => suspect.thread != thread)
@@ -534,7 +539,7 @@ inline fn Switchboard.deliver(edit self) {
   }
 }
 
-// Removes the thread's top frame, and gives the outcome to its caller.
+// Removes the thread's top frame, and gives the outcome to its caller. A post's error is kept.
 fn Switchboard.leave(edit self, thread: Size, take outcome: Outcome<Q, R>) {
   spec before = (old self).books()
   spec top = (old self).top_of(thread)
@@ -553,6 +558,7 @@ fn Switchboard.leave(edit self, thread: Size, take outcome: Outcome<Q, R>) {
   claim @books().keeps_queues(before)
 
   proof look_up(before, top)
+  if outcome is :failed(error) and @frame(@top(thread)).poster is not none { @failures.add(error) }
   @stages = proof_only(@stages.without(top))
   caller = @pop(thread) else {
     proof chain_ends(before, @books(), top)

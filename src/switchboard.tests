@@ -46,6 +46,10 @@ fn Rig.error(edit self, thread: Size) -> CallError {
   draft.complete(@print(draft.blanks))
 }
 
+fn Rig.failures(edit self) -> List<CallError> {
+  @board.take_failures().kept.map(draft => draft.complete(drafts.print(draft.blanks)))
+}
+
 fn Rig.stack(edit self, thread: Size) -> Stack {
   draft = @board.stack(thread)
   draft.complete(@print(draft.blanks))
@@ -479,4 +483,32 @@ test "a call that a post has given up on names no poster" {
   rig.enter(a, b)
   rig.board.give_up(a, :timed_out)
   expect "{rig.stack(b)}" == "chain 2:\n  at B.go on thread b"
+}
+
+test "when a thread ends, its running posts fail from the top down, and then its waiting ones" {
+  var rig = Rig.new([:own_chain, :any_chain, :own_chain])
+  for request in ["lower", "upper", "older", "newer"] { rig.post(a, b, request) }
+  rig.post(b, c, "elsewhere")
+  expect rig.start(b) == "lower"
+  rig.send(b, a)
+  expect rig.start(b) == "upper"
+  rig.board.end_thread(b)
+
+  kept = rig.failures()
+  expect kept.all(error => error.reason == :thread_ended)
+  expect kept.map(error => (error.stack.chain, error.had_started))
+    == [(2, true), (1, true), (3, false), (4, false)]
+  expect rig.failures().is_empty() and rig.start(c) == "elsewhere"
+}
+
+test "a post whose thread ends in a callback fails once, with the error that its callers get" {
+  var rig = Rig.new()
+  rig.post(c, a)
+  expect rig.start(a) == "go"
+  rig.enter(a, b)
+  rig.enter(b, a)
+  rig.board.end_thread(a)
+  error = rig.error(b)
+  rig.board.finish(b, :failed(Frozen.of(ErrorDraft<Text> { outline: error })))
+  expect rig.failures() == [error] and error.stack.steps.size == 4
 }
