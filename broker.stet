@@ -1,17 +1,20 @@
 // A call broker for objects that must stay on their home threads.
 //
 // A call blocks until its reply comes. Meanwhile its thread serves the callbacks that the call has
-// caused, and defers unrelated calls, as its objects' policies say.
+// caused, and defers unrelated calls, as its objects' policies say. A post is a request that nobody
+// waits for.
 
 pub module
 
 part src/exchange, src/printing
 
 import tasks
+import ./src/backlog { Post }
 import ./src/backoff { Backoff }
 import ./src/drafts { Blank, ErrorDraft, FrameId, StackDraft }
 import ./src/errors
-import ./src/lane { Job, Message, Outcome, Place }
+import ./src/failures { Failures }
+import ./src/lane { Job, Message, Outcome, Place, Poster }
 import ./src/layout as layouts
 import ./src/spinner { Spinner }
 import ./src/switchboard { Switchboard }
@@ -30,6 +33,9 @@ pub type Holdup = errors.Holdup
 pub type Stack = errors.Stack
 pub type Step = errors.Step
 pub type Chain = errors.Chain
+
+pub type Posted = switchboard.Posted
+pub type PostError = errors.PostError
 
 // Returns a layout with no threads or objects yet.
 pub fn new_layout() -> Layout uses tasks { layouts.new_layout() }
@@ -139,8 +145,34 @@ fn Home.pause(self) {
   Calls<Q, R>.end_pause(@line.thread)
 }
 
-// Answers calls until no more can come, because every thread has ended or is idle in `serve` too.
-// It fails if the task is canceled.
+// Leaves a request for `target` in a new chain, and returns at once. It serves nothing, and works
+// after a cancel or a deadline too. If a post with the same `key` is still waiting for `target`,
+// that takes this request instead. The reply is dropped, and an error is kept for `take_failures`.
+pub fn Home.post(self, target: Object, take request: Q, key: Int? = none) -> ignorable Posted
+    fails PostError uses Calls {
+  @line.post(Post {
+    message: Message { target, request },
+    poster: :thread(@line.thread.number),
+    key,
+  })
+}
+
+// The errors of posts that have failed, with the oldest first. The broker keeps 1,000 at a time,
+// and `not_kept` counts those that came while it was full.
+pub data PostFailures { errors: List<CallError>, not_kept: Int }
+
+// Returns the failures since the last time that any thread took them. It can be called inside
+// `enter` or outside it, even when all the threads have ended.
+pub fn take_failures<Q: Owned + Copy + Shown, R: Owned + Copy>() -> PostFailures uses Calls, tasks {
+  taken = Calls<Q, R>.take_failures()
+  PostFailures {
+    errors: taken.kept.map(draft => complete_error<Q, R>(draft.value)),
+    not_kept: taken.not_kept,
+  }
+}
+
+// Answers calls and posts until no more can come, because every thread has ended or is idle in
+// `serve` too. It fails if the task is canceled.
 pub fn Home.serve<Q, R, S: Resident<Q, R>>(edit self, edit resident: S) fails tasks.CancelReason
     uses Calls, tasks {
   thread = @line.thread
@@ -160,16 +192,16 @@ pub fn Home.serve<Q, R, S: Resident<Q, R>>(edit self, edit resident: S) fails ta
   Calls<Q, R>.end_serving(thread)
 }
 
-// Answers as many calls as are waiting now, and doesn't wait for more.
+// Answers as many calls and posts as are waiting now, and doesn't wait for more.
 pub fn Home.serve_pending<Q, R, S: Resident<Q, R>>(edit self, edit resident: S) uses Calls, tasks {
   for _ in 0..Calls<Q, R>.queued_count(@line.thread) {
     if not @line.serve_one(edit resident) { return }
   }
 }
 
-// Answers calls until `duration` has passed, for a thread that has a loop of its own. It answers
-// those that are waiting even if no time is left, so a loop that's running late starves nobody. It
-// fails if the task is canceled.
+// Answers calls and posts until `duration` has passed, for a thread that has a loop of its own. It
+// answers those that are waiting even if no time is left, so a loop that's running late starves
+// nobody. It fails if the task is canceled.
 pub fn Home.serve_for<Q, R, S: Resident<Q, R>>(edit self, edit resident: S, duration: Duration)
     fails tasks.CancelReason uses Calls, Clock, tasks {
   // This isn't a task's deadline, since that would cut short the calls that are being answered.
@@ -184,7 +216,7 @@ pub fn Home.serve_for<Q, R, S: Resident<Q, R>>(edit self, edit resident: S, dura
   fail why_interrupted()
 }
 
-// The call that an object is answering. `chain` is the one that it arrived in.
+// The call or post that an object is answering. `chain` is the one that it arrived in.
 pub unique type Call<Q: Owned + Copy + Shown, R: Owned + Copy> {
   line: Line<Q, R>,
   pub readonly target: Object,
@@ -200,6 +232,12 @@ pub fn Call.ask<Q, R, S: Resident<Q, R>>(
   take request: Q,
 ) -> R fails CallError uses Calls, tasks {
   @line.ask(edit resident, Message { target, request })
+}
+
+// As `Home.post`. The post isn't part of this call's chain, and may run after this call has ended.
+pub fn Call.post(self, target: Object, take request: Q, key: Int? = none) -> ignorable Posted
+    fails PostError uses Calls {
+  @line.post(Post { message: Message { target, request }, poster: Poster.of(@target), key })
 }
 
 // Returns the calls that led to this one, across all threads.
@@ -228,7 +266,7 @@ type Move<Q: Owned, R> =
 // This is on the stack once for each callback in a chain, so it leaves all that it can to `play`.
 fn Line.ask<Q, R, S: Resident<Q, R>>(edit self, edit resident: S, take message: Message<Q>) -> R
     fails CallError {
-  if not @thread.shares_layout(message.target.home) { panic("the object is from another layout") }
+  @check_target(message.target)
 
   var move = Move<Q, R>.send(message)
   loop {
@@ -247,6 +285,16 @@ fn Line.ask<Q, R, S: Resident<Q, R>>(edit self, edit resident: S, take message: 
       :released | :wait(_) => panic("a caller is only woken by a call or an outcome")
     }
   }
+}
+
+fn Line.post(self, take post: Post<Q>) -> Posted fails PostError {
+  @check_target(post.message.target)
+  Calls<Q, R>.post(@thread, post)
+}
+
+// Under the lock, this panic would end the process.
+fn Line.check_target(self, target: Object) {
+  if not @thread.shares_layout(target.home) { panic("the object is from another layout") }
 }
 
 // As `tasks.may_wait`, which lets a cancel arrive. But that stops a task which calls it 1,000 times

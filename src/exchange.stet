@@ -54,6 +54,9 @@ pub port Calls<Q: Owned + Copy, R: Owned + Copy> {
   internal draft_stack(thread: Thread, most_steps: Size?) -> StackDraft<Q>
   internal stack(take order: StackOrder) within forever -> Stack  // See `Printer`.
 
+  internal post(thread: Thread, take post: Post<Q>) -> Posted fails PostError
+  internal take_failures() -> Failures<Q>
+
   // These keep what one thread has printed, to spare the next.
   internal record_codes(frames: [FrameId?], codes: [Text])
   internal share_error(key: Place, take error: CallError)
@@ -183,6 +186,19 @@ pub Exchange<Q, R> is Calls<Q, R> {
 
   fn draft_stack(edit self, thread: Thread, most_steps: Size?) -> StackDraft<Q> {
     @board.stack(@number_of(thread), most_steps)
+  }
+
+  fn post(edit self, thread: Thread, take post: Post<Q>) -> Posted fails PostError uses tasks {
+    _ = @begin_move(thread)
+    posted = @board.post(post)
+    @wake_threads()
+    posted
+  }
+
+  fn take_failures(edit self) -> Failures<Q> uses tasks {
+    // If the last thread was stopped, there was no other to notice that and fail its posts.
+    _ = @end_stopped_threads()
+    @board.take_failures()
   }
 
   fn record_codes(edit self, frames: [FrameId?], codes: [Text]) {

@@ -13,6 +13,8 @@ pub data Message<Q> { target: Object, request: Q }
 // Who made a post: a thread's own code or an object, by its number.
 pub type Poster = thread(Size) | object(Size)
 
+pub fn Poster.of(object: Object) -> Poster { :object(object.number) }
+
 // A call that hasn't started. `newest_post` is the chain of the last post that was accepted before
 // it was sent, which gives posts and calls one order.
 pub data Queued<Q> { message: Message<Q>, chain: Chain, caller: Place, newest_post: Chain = 0 }

@@ -1,0 +1,129 @@
+// A studio for tests of posts. Its objects do what the test's script says, and note what they see.
+
+import broker { Broker, Calls, Object, Policy, PostFailures, Resident, Thread }
+import cores
+import sim
+import tasks
+
+pub type Request =
+  | goal(Int)
+  | score
+  | redraw
+  | advert
+  | width
+  | caption(Int)
+  | logo
+  | scroll
+  | stop
+  | minute
+  | crash
+
+Request is Shown {
+  fn text(self) -> Text {
+    match self {
+      :goal(2) => panic("there's no team to print")
+      :goal(team) => "goal({team})"
+      :score => "score"
+      :redraw => "redraw"
+      :advert => "advert"
+      :width => "width"
+      :caption(number) => "caption({number})"
+      :logo => "logo"
+      :scroll => "scroll"
+      :stop => "stop"
+      :minute => "minute"
+      :crash => "crash"
+    }
+  }
+}
+
+pub type Call = broker.Call<Request, Int>
+pub type Home = broker.Home<Request, Int>
+
+// The threads, by their names.
+pub type Desk = score | render | time | feed
+
+pub data Cast {
+  scoreboard: Object,
+  renderer: Object,
+  ticker: Object,
+  clock: Object,
+  threads: List<Thread>,
+}
+
+// One thing that an object does as it answers. `ask` has the reply to expect.
+pub type Action =
+  | ask(Object, Request, Int)
+  | post(Object, Request, Int?)
+  | sleep(Duration)
+  | note(Text)
+  | note_stack
+  | refuse(Text)
+  | reply(Int)
+
+// The objects of one thread. They answer a request by taking the script's actions for it in order.
+pub data Crew { script: List<(Request, Action)> = [], seen: List<Text> = [] }
+
+pub fn Crew.on(edit self, request: Request, actions: [Action]) {
+  for action in actions { @script.push((request, action)) }
+}
+
+pub Crew is Resident<Request, Int> {
+  fn answer(edit self, edit call: Call, take request: Request) -> Int {
+    if request is :crash { panic("as requested") }
+    if request is not :goal(2) { @seen.push("{request}") }
+    for (cue, action) in copy @script {
+      if cue != request { continue }
+      match action {
+        :ask(target, next, reply) => {
+          answer = call.ask(edit self, target, next)
+          expect answer == reply
+        }
+        :post(target, next, key) => expect call.post(target, next, key) returns :accepted
+        :sleep(duration) => _ = tasks.sleep(duration)
+        :note(text) => @seen.push(text)
+        :note_stack => @seen.push("{call.stack()}")
+        :refuse(why) => fail call.refusal(why)
+        :reply(reply) => return reply
+      }
+    }
+
+    0
+  }
+}
+
+// The renderer has `policy`. It and the scoreboard have `room`.
+pub fn set_up(
+  policy: Policy = :own_chain,
+  room: broker.Room = 1000,
+) -> (Broker<Request, Int>, Cast) {
+  var layout = broker.new_layout()
+  threads = Desk.all.map(desk => layout.add_thread(desk.name))
+  cast = Cast {
+    scoreboard: layout.add_object("scoreboard", threads[0], room: room),
+    renderer: layout.add_object("renderer", threads[1], policy, room),
+    ticker: layout.add_object("ticker", threads[1]),
+    clock: layout.add_object("clock", threads[2]),
+    threads,
+  }
+
+  (Broker.new(layout), cast)
+}
+
+// Runs `body` on each thread, in many different orders.
+pub fn Cast.run<E: Copy>(self, body: concurrent fn(Desk, edit Home, edit Crew) fails E) {
+  simulate(only: [], () => cores.each(@threads.size, number => {
+    broker.enter(@threads[number], (edit home: Home) => {
+      var crew = Crew {}
+      body(Desk.all[number], edit home, edit crew)
+    }) catch tasks.StopReport(_) {}  // A panic fails any test that hasn't allowed it.
+  }))
+}
+
+pub fn take_failures() -> PostFailures { broker.take_failures<Request, Int>() }
+
+pub fn expect_no_failures() {
+  expect take_failures() == PostFailures { errors: [], not_kept: 0 }
+}
+
+pub fn pause(duration: Duration = 1h) { _ = tasks.sleep(duration) }
