@@ -1,7 +1,9 @@
 // Posts as a program would, with threads that act at the same time.
 
 import broker { Calls }
-import ./studio { expect_no_failures, pause, set_up }
+import sim
+import tasks
+import ./studio { Home, Request, expect_no_failures, pause, set_up }
 
 test "a post outlives its poster's chain, and serving only ends after it" {
   (calls, cast) = set_up()
@@ -51,6 +53,159 @@ test "a post is unrelated to its poster's chain, so it only interrupts a lenient
         }
       }
     })
+
+    expect_no_failures()
+  }
+}
+
+test "a merged post keeps its place, and one that has started doesn't merge" {
+  (calls, cast) = set_up()
+  with Calls = take calls {
+    cast.run((desk, edit home, edit crew) => match desk {
+      :feed => {
+        expect home.post(cast.renderer, :caption(1), key: 7) returns :accepted
+        expect home.post(cast.ticker, :caption(9), key: 7) returns :accepted
+        expect home.post(cast.renderer, :logo) returns :accepted
+        expect home.post(cast.renderer, :caption(2), key: 7) returns :merged
+        expect home.post(cast.renderer, :logo) returns :accepted
+        _ = home.ask(edit crew, cast.renderer, :width)
+      }
+      :render => {
+        crew.on(:caption(2), [:post(cast.renderer, :caption(3), 7)])
+        pause()
+        home.serve_pending(edit crew)
+        expect crew.seen == ["caption(2)", "caption(9)", "logo", "logo", "width"]
+        home.serve_pending(edit crew)
+        expect crew.seen[5..] == ["caption(3)"]
+      }
+      :score | :time => home.serve(edit crew)
+    })
+
+    expect_no_failures()
+  }
+}
+
+test "a merged post keeps its chain, and names its newest poster" {
+  (calls, cast) = set_up()
+  with Calls = take calls {
+    cast.run((desk, edit home, edit crew) => match desk {
+      :feed => home.post(cast.renderer, :caption(1), key: 7)
+      :time => {
+        pause()
+        expect home.post(cast.renderer, :caption(2), key: 7) returns :merged
+        home.post(cast.renderer, :caption(2))
+      }
+      :render => {
+        crew.on(:caption(2), [:note_stack])
+        pause(2h)
+        home.serve(edit crew)
+        steps = "at renderer.caption(2) on thread render\n  posted by thread time's own code"
+        expect crew.seen
+          == ["caption(2)", "chain 1:\n  {steps}", "caption(2)", "chain 2:\n  {steps}"]
+      }
+      :score => {}
+    })
+  }
+}
+
+test "a post needs room at its own object, and merges and calls need none" {
+  (calls, cast) = set_up(room: 2)
+  with Calls = take calls {
+    cast.run((desk, edit home, edit crew) => {
+      if desk is :feed {
+        expect home.post(cast.renderer, :caption(1), key: 7) returns :accepted
+        expect home.post(cast.renderer, :logo) returns :accepted
+        expect home.post(cast.renderer, :logo) fails error
+          and error is :no_room(_)
+          and "{error}" == "renderer has no room for more posts"
+        expect home.post(cast.renderer, :caption(2), key: 7) returns :merged
+        expect home.post(cast.ticker, :scroll) returns :accepted
+        _ = home.ask(edit crew, cast.renderer, :width)
+        expect home.post(cast.renderer, :logo) returns :accepted
+      }
+
+      if desk is :render { pause() }
+      home.serve(edit crew)
+      if desk is :render {
+        expect crew.seen == ["caption(2)", "logo", "scroll", "width", "logo"]
+      }
+    })
+
+    expect_no_failures()
+  }
+}
+
+test "a thread that's out of time or canceled can still post" {
+  reason = each(broker.Reason.timed_out, :canceled)
+  (calls, cast) = set_up()
+  with Calls = take calls {
+    cast.run((desk, edit home, edit crew) => {
+      if desk is :feed {
+        return tasks.cancel_when(
+          () => tasks.limit_waits(if reason is :timed_out { 10ms } else { forever }, () => {
+            expect home.ask(edit crew, cast.renderer, :width) fails error and error.reason == reason
+            expect home.post(cast.renderer, :logo) returns :accepted
+          }),
+          () => pause(if reason is :canceled { 10ms } else { forever }),
+        )
+      }
+
+      if desk is :render { pause(100ms) }
+      home.serve(edit crew)
+      if desk is :render { expect crew.seen == ["logo"] }
+    })
+
+    expect_no_failures()
+  }
+}
+
+test "`serve_for` serves the posts that are waiting, and is woken for later ones" {
+  (calls, cast) = set_up()
+  with Calls = take calls {
+    cast.run((desk, edit home, edit crew) => match desk {
+      :feed => {
+        home.post(cast.renderer, :logo)
+        pause(2h)
+        home.post(cast.ticker, :scroll)
+      }
+      :render => {
+        pause()
+        home.serve_for(edit crew, 0s)
+        expect crew.seen == ["logo"]
+        home.serve_for(edit crew, 2h)
+        expect crew.seen == ["logo", "scroll"]
+      }
+      :score | :time => {}
+    })
+
+    expect_no_failures()
+  }
+}
+
+// Printing this request would panic, which the test hasn't allowed.
+test "posting serves nothing, and a post that's answered prints no request" {
+  (calls, cast) = set_up()
+  with Calls = take calls {
+    cast.run((desk, edit home, edit crew) => if desk is :score {
+      crew.on(:goal(2), [:note("answered")])
+      for _ in 0..2 { home.post(cast.scoreboard, :goal(2)) }
+      expect crew.seen.is_empty()
+      home.serve(edit crew)
+      expect crew.seen == ["answered", "answered"]
+    })
+
+    expect_no_failures()
+  }
+}
+
+test "a post to another layout's object panics in its own thread" {
+  sim.allow_panics(1)
+  (calls, cast) = set_up()
+  (_, strangers) = set_up()
+  with Calls = take calls {
+    expect broker.enter(cast.clock.home, (edit home: Home) => {
+      home.post(strangers.clock, :stop)
+    }) fails tasks.StopReport { .. }
 
     expect_no_failures()
   }
