@@ -1,25 +1,41 @@
 // Plays random moves on the switchboard and on a slow model that's written from the spec. The model
-// keeps every call that was ever made, under an id that's never reused.
+// keeps every call and post that was ever made, under an id that's never reused.
 
 import random
+import ../src/backlog { Post }
+import ../src/drafts { ErrorDraft }
+import ../src/errors { CallError }
 import ../src/lane { Message }
 import ../src/layout { Object, Policy, Thread, new_layout }
 import ../src/switchboard { Switchboard }
 
 type Result = reply | error
 
-// A call, or the own code of a thread if `object` is none. Its id is its position in `Model.jobs`.
+// What a post was last given. `poster` is a thread.
+data Note { request: Size, key: Int?, poster: Size }
+
+data Failure { chain: Int, request: Size, poster: Text, had_started: Bool }
+
+// A call, a post if it has a `note`, or the own code of a thread if `object` is none. Its id is its
+// position in `Model.jobs`.
 data Job {
   thread: Size,
   object: Size?,
   policy: Policy,
   chain: Int,
+  note: Note? = none,
   has_started: Bool = false,
   result: Result? = none,
   awaited: Size? = none,  // Its own call, until it has collected the result.
 }
 
-type Model { jobs: List<Job> = [], stacks: List<List<Size>>, chain_count: Int = 0 }
+type Model {
+  jobs: List<Job> = [],
+  stacks: List<List<Size>>,
+  chain_count: Int = 0,
+  waiting_posts: List<Size> = [],
+  failures: List<Failure> = [],
+}
 
 fn Model.forbids(self, running: Size, call: Size) -> Bool {
   (held, new) = (@jobs[running], @jobs[call])
@@ -35,7 +51,7 @@ fn Model.unanswered(self) -> List<Size> {
 }
 
 fn Model.next_to_start(self, thread: Size) -> Size? {
-  @unanswered()
+  (@unanswered() + @waiting_posts)
     .filter(
       id => @jobs[id].thread == thread
         and not @jobs[id].has_started
@@ -75,11 +91,18 @@ fn Model.fail_call(edit self, call: Size) {
   }
 }
 
+// Does nothing unless the job is a post.
+fn Model.keep_failure(edit self, id: Size) {
+  Job { chain, has_started, note, .. } = @jobs[id]
+  Note { request, poster, .. } = note else return
+  @failures.push(Failure { chain, request, poster: "{poster}", had_started: has_started })
+}
+
 fn Model.awaited(self, thread: Size) -> Size? { @jobs[try @stacks[thread].last()].awaited }
 
 fn Model.result_for(self, thread: Size) -> Result? { @jobs[try @awaited(thread)].result }
 
-// A request is its call's id, and so is the reply.
+// A call's request is its id, and so is the reply. A post's is the number of posts before it.
 type Game {
   board: Switchboard<Size, Size>,
   model: Model,
@@ -89,15 +112,21 @@ type Game {
   ended: Set<Size> = Set(),
   failed_before_start: Int = 0,
   failed_after_start: Int = 0,
+  posts: List<Fate> = [],
+  failures: List<Failure> = [],
 }
+
+type Fate = accepted | merged | no_room | thread_ended
+
+fn room_of(object: Size) -> Int { 1 + object % 3 }
 
 fn Game.new(edit rng: random.Rng) -> Game {
   var layout = new_layout()
   count = 2 + rng.below(4)
-  threads = List.filled_by(count, _ => layout.add_thread("thread", any_policy(edit rng)))
+  threads = List.filled_by(count, at => layout.add_thread("{at}", any_policy(edit rng)))
   objects = List.filled_by(
     count + 2,
-    at => layout.add_object("object", threads[at % count], any_policy(edit rng)),
+    at => layout.add_object("object", threads[at % count], any_policy(edit rng), room_of(at)),
   )
   model = Model { stacks: List.filled(count, List<Size>()) }
   Game {
@@ -133,6 +162,68 @@ fn Game.send(edit self, thread: Size, object: Size) {
   @board.send(@threads[thread], Message { target, request: id })
 }
 
+fn Game.post(edit self, thread: Size, object: Size, key: Int?) {
+  note = Note { request: @posts.size, key, poster: thread }
+  message = Message { target: @objects[object], request: note.request }
+  post = Post { message, poster: :thread(thread), key }
+  fate = @post_in_model(object, note)
+  match fate {
+    :accepted => expect @board.post(post) returns :accepted
+    :merged => expect @board.post(post) returns :merged
+    :no_room => expect @board.post(post) fails :no_room(_)
+    :thread_ended => expect @board.post(post) fails :thread_ended
+  }
+
+  @posts.push(fate)
+}
+
+fn Game.post_in_model(edit self, object: Size, note: Note) -> Fate {
+  edit model = @model
+  (thread, policy) = (@objects[object].home.number, @objects[object].policy)
+  if @ended.has(thread) { return :thread_ended }
+
+  waiting = model.waiting_posts.filter(id => model.jobs[id].object == object)
+  for id in waiting {
+    if note.key is not none and model.jobs[id].note?.key == note.key {
+      model.jobs[id].note = note
+      return :merged
+    }
+  }
+
+  if waiting.size == room_of(object) { return :no_room }
+  model.chain_count += 1
+  model.waiting_posts.push(model.jobs.size)
+  model.jobs.push(Job { thread, object, policy, chain: model.chain_count, note })
+  :accepted
+}
+
+fn Game.refuse(edit self, thread: Size) {
+  id = @model.stacks[thread].pop() else panic("the thread is running a call")
+  if @model.jobs[id].result is none { @model.jobs[id].result = :error }
+  @model.keep_failure(id)
+
+  draft = @board.stack(thread)
+  outline = CallError { reason: :refused("no"), stack: Frozen.of(draft.outline), had_started: true }
+  @board.finish(thread, :failed(Frozen.of(ErrorDraft { outline, blanks: draft.blanks })))
+}
+
+// A post is the oldest request in its error's stack, and its poster is the oldest step.
+fn Game.take_failures(edit self) {
+  taken = @board.take_failures().kept.map(draft => {
+    stack = draft.outline.stack
+    Failure {
+      chain: stack.chain,
+      request: draft.blanks[draft.blanks.size - 1].request,
+      poster: stack.steps[stack.steps.size - 1].thread,
+      had_started: draft.outline.had_started,
+    }
+  })
+
+  expect taken == @model.failures
+  @model.failures.clear()
+  @failures.append(taken)
+}
+
 fn Game.finish(edit self, thread: Size) {
   id = @model.stacks[thread].pop() else panic("the thread is running a call")
   if @model.jobs[id].result is none { @model.jobs[id].result = :reply }
@@ -153,15 +244,20 @@ fn Game.end_thread(edit self, thread: Size) {
 
   while model.stacks[thread].pop() is some(id) {
     if model.jobs[id].result is none { model.jobs[id].result = :error }
+    model.keep_failure(id)
     call = model.jobs[id].awaited else continue
     if model.jobs[call].result is none { model.fail_call(call) }
   }
+
+  stranded = model.waiting_posts.filter(id => model.jobs[id].thread == thread)
+  for id in stranded { model.keep_failure(id) }
+  model.waiting_posts.retain(id => not stranded.has(id))
 
   @ended.add(thread)
   @board.end_thread(thread)
 }
 
-// Collects a result, or else starts a call, or else goes to sleep.
+// Collects a result, or else starts a call or a post, or else goes to sleep.
 fn Game.poll(edit self, thread: Size) {
   outcome = @board.take_outcome(thread)
   if @model.result_for(thread) is some(result) {
@@ -178,10 +274,13 @@ fn Game.poll(edit self, thread: Size) {
   }
 
   started = @board.start_next(thread)
-  expect outcome is none and started?.message.request == @model.next_to_start(thread)
+  next = @model.next_to_start(thread)
+  expect outcome is none
+    and started?.message.request == next.map(id => @model.jobs[id].note?.request else id)
   @is_asleep[thread] = started is none
-  id = started?.message.request else return
+  id = next else return
   expect started?.chain == @model.jobs[id].chain
+  @model.waiting_posts.retain(other => other != id)
   @model.jobs[id].has_started = true
   @model.stacks[thread].push(id)
 }
@@ -235,7 +334,7 @@ fn Game.check(edit self) {
   }
 }
 
-fn play(seed: u64) -> Game {
+fn play(seed: u64, has_posts: Bool = false) -> Game {
   var rng = random.new(seed)
   var game = Game.new(edit rng)
   for _ in 0..400 {
@@ -245,11 +344,17 @@ fn play(seed: u64) -> Game {
       game.end_thread(thread)
     } else if game.model.awaited(thread) is some(call) {
       if rng.below(20) == 0 { game.give_up(thread, call) } else { game.poll(thread) }
+    } else if has_posts and rng.below(3) == 0 {
+      game.is_asleep[thread] = false
+      game.post(thread, rng.below(game.objects.size), [none, some(0), some(1)][rng.below(3)])
+      if rng.below(10) == 0 { game.take_failures() }
     } else if rng.below(5) < 3 {
       game.is_asleep[thread] = false
       game.send(thread, rng.below(game.objects.size))
     } else if game.model.stacks[thread].is_empty() {
       game.poll(thread)
+    } else if has_posts and rng.below(3) == 0 {
+      game.refuse(thread)
     } else {
       game.finish(thread)
     }
@@ -257,6 +362,7 @@ fn play(seed: u64) -> Game {
     game.check()
   }
 
+  game.take_failures()
   game
 }
 
@@ -266,4 +372,19 @@ test "the games reach both kinds of deadlock" {
   games = List.filled_by(600, seed => play(u64(seed)))
   expect games.sum(game => game.failed_before_start) > 1000
   expect games.sum(game => game.failed_after_start) > 50
+}
+
+test "it agrees when posts and calls are mixed" (seed: u64) { _ = play(seed, has_posts: true) }
+
+test "the games with posts reach deadlocks, every fate and both kinds of failure" {
+  games = List.filled_by(600, seed => play(u64(seed), has_posts: true))
+  expect games.sum(game => game.failed_before_start) > 1000
+  expect games.sum(game => game.failed_after_start) > 30
+  for fate in Fate.all {
+    expect games.sum(game => game.posts.count(each => each == fate)) > 1000
+  }
+
+  for had_started in [true, false] {
+    expect games.sum(game => game.failures.count(each => each.had_started == had_started)) > 300
+  }
 }
