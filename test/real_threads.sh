@@ -19,3 +19,8 @@ timeout 120 "$folder/rallies"
 
 stet build tests/retries/main.stet -o "$folder/retries"
 timeout 120 "$folder/retries"
+
+# If any move looked through the waiting posts, a million of them would take too long.
+stet build bench/posts.stet -o "$folder/posts"
+timeout 120 "$folder/posts" > "$folder/times"
+test "$(grep -c ' [mn]s$' "$folder/times")" = 9
