@@ -20,30 +20,88 @@ pub type Backlog<Q: Owned + Copy> {
   by_topic: Map<Topic, Chain> = Map(),
   counts: Map<Size, Int> = Map(),  // By object.
 }
+  // A thread's queue has all of its waiting posts and no others, in the order of their chains.
+  claim every chain, post in @waiting {
+    chain <= @newest and post.home() < @queues.size and @queues[post.home()].items().has(chain)
+  }
+  claim every thread, queue in @queues {
+    every chain in queue.items() { @waiting.get(chain) is some(post) and post.home() == thread }
+  }
+  claim every queue in @queues { is_rising(queue.items()) }
+  // The other two indexes agree with the posts too.
+  claim every chain, post in @waiting {
+    if post.topic() is some(topic) { @by_topic.get(topic) == chain }
+  }
+  claim every topic, chain in @by_topic {
+    @waiting.get(chain) is some(post) and post.topic() == topic
+  }
+  claim every object: Size {
+    (@counts.get(object) else 0) == count_posts(@waiting, object)
+  }
+  // A post that has left never comes back, so it starts at most once.
+  claim every method {
+    @newest >= old @newest and every chain: Chain {
+      if chain <= old @newest and (old self).get(chain) is none { @get(chain) is none }
+    }
+  }
 
 pub fn Backlog.new(thread_count: Size) -> Backlog<Q> {
+  claim result.newest == 0 and result.size() == 0
+
   Backlog { queues: List.filled(thread_count, Deque<Chain>()) }
 }
 
-pub fn Backlog.is_empty(self) -> Bool { @waiting.is_empty() }
+pub fn Backlog.is_empty(self) -> Bool {
+  claim result == (@size() == 0)
+  claim if result {
+    every thread: Size { not @has_post_for(thread) }
+  }
+
+  @waiting.is_empty()
+}
 
 pub fn Backlog.count_on(self, thread: Size) -> Size { @queues[thread].size }
 
-pub fn Backlog.count_for(self, object: Object) -> Int { @counts.get(object.number) else 0 }
+pub fn Backlog.count_for(self, object: Object) -> Int {
+  claim result == @size_for(object)
 
-pub fn Backlog.oldest_on(self, thread: Size) -> Chain? { @queues[thread].first() }
+  @counts.get(object.number) else 0
+}
+
+pub fn Backlog.oldest_on(self, thread: Size) -> Chain? {
+  claim (result is not none) == @has_post_for(thread)
+
+  @queues[thread].first()
+}
 
 // Puts the post in the place of one that's waiting for the same object under the same key. If there
 // isn't one, it gives the post back.
 pub fn Backlog.merge(edit self, take post: Post<Q>) -> Post<Q>? {
+  claim (result is none) == (old self).has_match_for(post)
+  claim if result is some(returned) {
+    identical(returned, post) and identical(self, old self)
+  } else {
+    @has_merged(old self, post)
+  }
+
+  claim @has_no_new_posts(old self) and @size() == (old self).size()
+
   topic = post.topic() else return post
   chain = @by_topic.get(topic) else return post
-  @waiting[chain] = post
+  edit earlier = @waiting[chain]
+  earlier.poster = post.poster
+  earlier.message.request = take post.message.request
   none
 }
 
 // Adds a post that didn't merge.
 pub fn Backlog.add(edit self, chain: Chain, take post: Post<Q>) {
+  proved require chain > @newest and not @has_match_for(post)
+  claim @has_added(old self, chain, post) and @newest == chain and @size() == (old self).size() + 1
+  claim every thread: Size {
+    @has_post_for(thread) == ((old self).has_post_for(thread) or thread == post.home())
+  }
+
   target = post.message.target
   if post.topic() is some(topic) { @by_topic[topic] = chain }
   @counts[target.number] = (@counts.get(target.number) else 0) + 1
@@ -53,6 +111,20 @@ pub fn Backlog.add(edit self, chain: Chain, take post: Post<Q>) {
 }
 
 pub fn Backlog.take_oldest(edit self, thread: Size) -> (Chain, Post<Q>)? {
+  claim (result is not none) == (old self).has_post_for(thread)
+  claim if result is some((chain, post)) {
+    post.home() == thread
+      and (old self).has_added(self, chain, post)
+      and @size() == (old self).size() - 1
+      and every other: Chain {
+        if @get(other) is some(left) and left.home() == thread { chain < other }
+      }
+  } else {
+    identical(self, old self)
+  }
+
+  claim @has_no_new_posts(old self)
+
   chain = try @queues[thread].pop_front()
   post = @waiting.swap_remove(chain) else panic("a queued post is waiting")
   if post.topic() is some(topic) { @by_topic.swap_remove(topic) }
@@ -61,3 +133,82 @@ pub fn Backlog.take_oldest(edit self, thread: Size) -> (Chain, Post<Q>)? {
 }
 
 fn Post.topic(self) -> Topic? { Topic { object: @message.target.number, key: try @key } }
+
+pub spec fn Post.home(self) -> Size { @message.target.home.number }
+
+spec fn Post.matches(self, other: Post<Q>) -> Bool {
+  @key is not none and @key == other.key and @message.target.number == other.message.target.number
+}
+
+// The waiting post that has this chain.
+pub spec fn Backlog.get(self, chain: Chain) -> Post<Q>? {
+  opaque
+
+  claim result is none or chain <= @newest
+
+  @waiting.get(chain)
+}
+
+pub spec fn Backlog.size(self) -> Int { @waiting.size }
+
+pub spec fn Backlog.size_for(self, object: Object) -> Int {
+  opaque
+  count_posts(@waiting, object.number)
+}
+
+spec fn count_posts<Q: Owned + Copy>(posts: Map<Chain, Post<Q>>, object: Size) -> Int {
+  posts.values().count(post => post.message.target.number == object)
+}
+
+spec fn is_rising(chains: [Chain]) -> Bool {
+  every late in 0..chains.size {
+    every early in 0..late { chains[early] < chains[late] }
+  }
+}
+
+pub spec fn Backlog.has_post_for(self, thread: Size) -> Bool {
+  opaque
+  any chain: Chain { @get(chain) is some(post) and post.home() == thread }
+}
+
+pub spec fn Backlog.has_match_for(self, post: Post<Q>) -> Bool {
+  opaque
+  any chain: Chain { @get(chain) is some(earlier) and earlier.matches(post) }
+}
+
+pub spec fn Backlog.has_added(self, before: Backlog<Q>, chain: Chain, post: Post<Q>) -> Bool {
+  before.get(chain) is none
+    and identical(@get(chain), some(post))
+    and every other: Chain { other == chain or identical(@get(other), before.get(other)) }
+}
+
+// Whether the post's match has taken its request and its poster, and nothing else has changed.
+pub spec fn Backlog.has_merged(self, before: Backlog<Q>, post: Post<Q>) -> Bool {
+  opaque
+  every chain: Chain {
+    if before.get(chain) is some(earlier) and earlier.matches(post) {
+      message = Message { ..earlier.message, request: post.message.request }
+      identical(@get(chain), some(Post { ..earlier, message, poster: post.poster }))
+    } else {
+      identical(@get(chain), before.get(chain))
+    }
+  }
+}
+
+pub spec fn Backlog.has_no_new_posts(self, before: Backlog<Q>) -> Bool {
+  @newest == before.newest
+    and (every chain: Chain {
+      if before.get(chain) is none { @get(chain) is none }
+    })
+    and every thread: Size {
+      if @has_post_for(thread) { before.has_post_for(thread) }
+    }
+}
+
+// Whether the only change is that some of the thread's posts have left.
+pub spec fn Backlog.keeps_posts_but(self, before: Backlog<Q>, thread: Size) -> Bool {
+  @has_no_new_posts(before) and every chain: Chain {
+    identical(@get(chain), before.get(chain))
+      or (@get(chain) is none and before.get(chain) is some(post) and post.home() == thread)
+  }
+}

@@ -269,8 +269,8 @@ fn Exchange.next_event(edit self, thread: Size, may_look: Bool) -> Event<Q, R> {
   :wait(if @board.is_one_of_several_callers(thread) { :sleep } else { :spin })
 }
 
-// Whether the thread is handed only what's its own: a call to one of its objects that it has just
-// started, or the outcome of the call that it made last.
+// Whether the thread is handed only what's its own: a call or a post to one of its objects that it
+// has just started, or the outcome of the call that it made last.
 spec fn is_meant_for<Q: Owned + Copy, R: Owned + Copy>(
   thread: Size,
   event: Event<Q, R>,
@@ -278,11 +278,7 @@ spec fn is_meant_for<Q: Owned + Copy, R: Owned + Copy>(
   after: Switchboard<Q, R>,
 ) -> Bool {
   match event {
-    :run(call) => call.message.target.home.number == thread
-      and if call.caller is some(caller) {
-        identical(before.stage(caller), :sent(call.message))
-          and after.books().is_running(caller, after.top_of(thread))
-      }
+    :run(job) => after.has_started(before, thread, job)
     :settled(outcome) => identical(before.stage(before.top_of(thread)), :answered(outcome))
       and after.stage(before.top_of(thread)) is :idle
     :released => after.is_released(thread)

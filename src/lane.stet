@@ -88,6 +88,7 @@ pub type Lane<Q: Owned + Copy, R: Owned + Copy> {
   claim every frame in @frames {
     frame.policy is :any_chain or @strict_chains is :unknown or @strict_chains == :only(frame.chain)
   }
+  claim @strict_frames == @frames.count(frame => frame.policy is not :any_chain)
 
 pub fn Lane.new(thread: Size) -> Lane<Q, R> { Lane { thread } }
 
@@ -147,7 +148,11 @@ pub fn Lane.blocker_of(self, call: Queued<Q>) -> Size? {
 }
 
 // Whether a chain that has no frames yet, such as a waiting post's, may run here.
-pub fn Lane.allows_any_chain(self) -> Bool { @strict_frames == 0 }
+pub fn Lane.allows_any_chain(self) -> Bool {
+  claim result == @frames.all(frame => frame.policy is :any_chain)
+
+  @strict_frames == 0
+}
 
 // Starts the oldest call that every frame allows, as a new frame on top, and returns that call.
 pub fn Lane.start_next(edit self) -> Queued<Q>? {
@@ -208,6 +213,10 @@ pub fn Lane.begin_chain(edit self, chain: Chain, policy: Policy) {
 }
 
 pub fn Lane.start_post(edit self, chain: Chain, take message: Message<Q>, poster: Poster) {
+  // A post runs only on its object's thread, and interrupts nothing that forbids it.
+  require message.target.home.number == @thread
+  proved require every frame in @frames { frame.policy is :any_chain }
+
   policy = message.target.policy
   @push(Frame { message, policy, chain, caller: none, poster })
 }
@@ -269,6 +278,17 @@ pub fn Lane.settle(edit self, level: Size, take outcome: Outcome<Q, R>) {
 // Takes the outcome of the top frame's call, if it has come, and so frees that frame's slot. If the
 // call was from the thread's own code, that ends its chain.
 pub fn Lane.take_outcome(edit self) -> Outcome<Q, R>? {
+  claim if (old @frames).last() is some(top) and top.slot is :settled(outcome) {
+    below = (old @frames)[..old @frames.size - 1]
+    identical(result, some(outcome))
+      and identical(
+        @frames,
+        if top.message is none { below } else { below + [Frame { ..top, slot: :empty }] },
+      )
+  } else {
+    result is none and identical(self, old self)
+  }
+
   edit top = try @frames.last()
   if top.slot is not :settled(_) { return none }
   :settled(outcome) = replace(edit top.slot, :empty) else panic("it was settled just above")

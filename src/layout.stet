@@ -81,6 +81,10 @@ internal fn Layout.has_object(self, object: Object) -> Bool {
 
 internal fn Layout.room(self, object: Object) -> Room { @rooms[object.number] }
 
+internal spec fn Layout.room_at(self, number: Size) -> Room? {
+  if number < @rooms.size { @rooms[number] } else { none }
+}
+
 // Returns, for each thread, whether any object lives on it.
 internal fn Layout.which_have_objects(self) -> List<Bool> {
   var has_objects = List.filled(@thread_count(), false)

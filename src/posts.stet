@@ -8,10 +8,42 @@ pub type Posted = accepted | merged
 pub fn Switchboard.post(edit self, take post: Post<Q>) -> Posted fails PostError {
   require @layout.has_object(post.message.target)
   proved require @is_sound()
+  claim @is_sound() and @keeps_sleepers(old self, none) and identical(@stages, old @stages)
+
+  // A post is turned down only for these two reasons, and then nothing changes.
+  spec object = (old post).message.target
+  spec has_ended = (old self).has_ended(object.home.number)
+  spec has_match = (old @backlog).has_match_for(old post)
+  spec is_full =
+    (old @layout).room_at(object.number) is some(room) and (old @backlog).size_for(object) >= room
+  claim if has_ended {
+    fails :thread_ended
+  } else if is_full and not has_match {
+    fails :no_room(_)
+  } else {
+    succeeds
+  }
+
+  claim if fails { identical(self, old self) }
+  claim if succeeds {
+    if has_match {
+      result is :merged
+        and @backlog.has_merged(old @backlog, post)
+        and @last_chain == old @last_chain
+    } else {
+      result is :accepted
+        and @backlog.has_added(old @backlog, @last_chain, post)
+        and @last_chain == old @last_chain + 1
+    }
+  }
 
   target = post.message.target
   if @phases[target.home.number] is :ended { fail PostError.thread_ended }
-  unmerged = @backlog.merge(post) else return :merged
+  unmerged = @backlog.merge(post) else {
+    proof backlog_changes((old self).books(), @books())
+    return :merged
+  }
+
   if @backlog.count_for(target) >= @layout.room(target) {
     fail PostError.no_room(@layout.object_name(target))
   }
@@ -22,40 +54,84 @@ pub fn Switchboard.post(edit self, take post: Post<Q>) -> Posted fails PostError
 }
 
 pub fn Switchboard.take_failures(edit self) -> Failures<Q> {
+  claim identical(result, old @failures) and @failures.kept.is_empty() and @failures.not_kept == 0
+  claim if (old self).is_sound() { @is_sound() }
+
+  @tally = proof_only(Tally { ..@tally, reported: @tally.reported + @failures.count() })
   replace(edit @failures, Failures.new())
 }
 
 fn Switchboard.accept(edit self, take post: Post<Q>) {
+  proved require @is_sound() and @books().letter is none and not @backlog.has_match_for(post)
+  claim @is_sound() and @keeps_sleepers(old self, none)
+  claim @backlog.has_added(old @backlog, @last_chain, post) and @last_chain == old @last_chain + 1
+
   // If an older post is waiting, the thread has been woken for that, or can start neither.
   home = post.message.target.home.number
   if @backlog.oldest_on(home) is none and @lanes[home].allows_any_chain() { @to_wake.push(home) }
   @last_chain += 1
   @backlog.add(@last_chain, post)
+  @tally = proof_only(Tally { ..@tally, accepted: @tally.accepted + 1 })
+  proof lane_shows_policies(@books(), home)
+  proof backlog_changes((old self).books(), @books())
 }
 
 // Whether the oldest thing that the thread may run now is a post.
 fn Switchboard.is_post_next(self, thread: Size) -> Bool {
+  proved require @is_sound()
+  claim if result { @books().allows_any_chain(thread) }
+  claim result or @books().has_no_post_to_start(thread) or not @books().has_no_call_to_start(thread)
+
+  proof lane_shows_policies(@books(), thread)
   if @backlog.is_empty() or not @lanes[thread].allows_any_chain() { return false }
 
   // Every call is allowed too, so only the first can be ahead of the post.
   chain = @backlog.oldest_on(thread) else return false
   call = @lanes[thread].inbox.first() else return true
+  prove identical(@books().queued(thread, call.caller), some(call))
+  proof look_up(@books(), call.caller)
+  prove @books().allows(call)
   chain <= call.newest_post
 }
 
 // Starts the thread's oldest post.
 fn Switchboard.start_post(edit self, thread: Size) -> Job<Q> {
+  spec before = (old self).books()
+  proved require @is_sound() and before.has_no_letter(thread) and before.allows_any_chain(thread)
+  claim @is_sound() and @keeps_sleepers(old self, thread) and @books().adds_no_cycle(before)
+  claim result.caller is none and @has_started(old self, thread, result)
+
+  proof lane_shows_policies(before, thread)
   (chain, post) = @backlog.take_oldest(thread) else panic("a post is waiting")
   @lanes[thread].start_post(chain, post.message, post.poster)
   @traffic.chains += 1
   if post.message.target.policy is :no_reentry { @traffic.no_reentry_frames += 1 }
+  prove @are_counters_right()
+  @depths = proof_only(@depths.with_depth(@top_of(thread), 0))
+  proof post_starts(before, @books(), @top_of(thread))
   Job { message: take post.message, chain, caller: none }
 }
 
+fn Switchboard.end_post(edit self, outcome: Outcome<Q, R>) {
+  match outcome {
+    :replied(_) => @tally = proof_only(Tally { ..@tally, replied: @tally.replied + 1 })
+    :failed(error) => @failures.add(error)
+  }
+}
+
 fn Switchboard.fail_waiting_posts(edit self, thread: Size) {
+  proved require @is_sound()
+  claim @is_sound() and @keeps_sleepers(old self, none) and not @backlog.has_post_for(thread)
+  claim @backlog.keeps_posts_but(old @backlog, thread)
+
   while @backlog.take_oldest(thread) is some((chain, post)) {
+    invariant @backlog.keeps_posts_but(old @backlog, thread)
+    invariant @backlog.size() + @failures.count() == (old @backlog).size() + (old @failures).count()
+
     @failures.add(@error_before_start(chain, post))
   }
+
+  proof backlog_changes((old self).books(), @books())
 }
 
 fn Switchboard.error_before_start(self, chain: Chain, post: Post<Q>) -> Frozen<ErrorDraft<Q>> {

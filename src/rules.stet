@@ -17,10 +17,11 @@ spec fn may_follow<Q: Owned, R>(stage: Stage<Q, R>, next: Stage<Q, R>) -> Bool {
   }
 }
 
-// What the switchboard has on record about calls.
+// What the switchboard has on record about calls and posts.
 pub spec data Books<Q: Owned + Copy, R: Owned + Copy> {
   lanes: List<Lane<Q, R>>,
   letter: Letter<Q, R>?,
+  backlog: Backlog<Q>,
   stages: SpecMap<Place, Stage<Q, R>>,
   depths: Depths,
   last_chain: Chain,
@@ -30,6 +31,7 @@ pub spec fn Switchboard.books(self) -> Books<Q, R> {
   Books {
     lanes: @lanes,
     letter: @traffic.postbox.letter(@layout, @backlog.newest),
+    backlog: @backlog,
     stages: @stages,
     depths: @depths,
     last_chain: @last_chain,
@@ -50,8 +52,38 @@ pub spec fn Switchboard.has_no_deadlock(self) -> Bool {
 
 // A chain has one frame that nobody is waiting for, which is its first.
 spec fn Switchboard.are_counters_right(self) -> Bool {
+  opaque
   @traffic.chains == count_first_frames(@lanes)
     and @traffic.no_reentry_frames == count_no_reentry_frames(@lanes)
+    and @are_posts_accounted_for()
+}
+
+// How many posts have been accepted, have had a reply, and have had their failures taken.
+pub spec data Tally { accepted: Int = 0, replied: Int = 0, reported: Int = 0 }
+
+// No accepted post is lost. It's waiting, is running, has had a reply or has a failure on record.
+spec fn Switchboard.are_posts_accounted_for(self) -> Bool {
+  failed = @failures.count() + @tally.reported
+  @tally.accepted == @backlog.size() + count_post_frames(@lanes) + @tally.replied + failed
+}
+
+spec fn count_post_frames<Q: Owned + Copy, R: Owned + Copy>(lanes: [Lane<Q, R>]) -> Int {
+  lanes.sum(lane => lane.frames.count(frame => frame.poster is not none))
+}
+
+// Whether the outcome is a new failure if the frame was a post's, and there's no other change to
+// them.
+pub spec fn Switchboard.has_noted(
+  self,
+  before: Switchboard<Q, R>,
+  place: Place,
+  outcome: Outcome<Q, R>,
+) -> Bool {
+  if before.books().at(place)?.poster is not none and outcome is :failed(error) {
+    @failures.has_added(before.failures, error)
+  } else {
+    identical(@failures, before.failures)
+  }
 }
 
 spec fn count_first_frames<Q: Owned + Copy, R: Owned + Copy>(lanes: [Lane<Q, R>]) -> Int {
@@ -80,7 +112,17 @@ pub spec fn Switchboard.top_of(self, thread: Size) -> Place {
 
 spec fn Books.is_sound(self) -> Bool {
   opaque
-  @are_calls_accounted_for() and @are_chains_paths()
+  @are_calls_accounted_for() and @are_chains_paths() and @are_posts_apart()
+}
+
+// A waiting post has a chain to itself, and nobody waits for a running one.
+spec fn Books.are_posts_apart(self) -> Bool {
+  @backlog.newest <= @last_chain and every place: Place {
+    if @at(place) is some(frame) {
+      @backlog.get(frame.chain) is none
+        and (frame.poster is none or (frame.message is not none and frame.caller is none))
+    }
+  }
 }
 
 pub spec fn Books.stage(self, caller: Place) -> Stage<Q, R> { @stages.get(caller) else :idle }
@@ -262,7 +304,10 @@ pub spec fn Switchboard.is_resting(self, thread: Size) -> Bool {
 
 pub spec fn Books.has_no_work(self, thread: Size) -> Bool {
   opaque
-  @has_no_letter(thread) and @has_no_outcome(thread) and @has_no_call_to_start(thread)
+  @has_no_letter(thread)
+    and @has_no_outcome(thread)
+    and @has_no_call_to_start(thread)
+    and @has_no_post_to_start(thread)
 }
 
 pub spec fn Books.has_no_letter(self, thread: Size) -> Bool {
@@ -288,6 +333,41 @@ pub spec fn Books.has_no_call_to_start(self, thread: Size) -> Bool {
   every caller: Place {
     if @queued(thread, caller) is some(call) { not @allows(call) }
   }
+}
+
+pub spec fn Books.has_no_post_to_start(self, thread: Size) -> Bool {
+  not (@backlog.has_post_for(thread) and @allows_any_chain(thread))
+}
+
+pub spec fn Books.allows_any_chain(self, thread: Size) -> Bool {
+  every place: Place {
+    if place.thread == thread and @at(place) is some(frame) { frame.policy is :any_chain }
+  }
+}
+
+// Whether the job is the thread's new top frame. If it's a call, it hadn't started, and is as its
+// caller sent it, with that caller's chain. If it's a post, it has left the backlog with its newest
+// request.
+pub spec fn Switchboard.has_started(
+  self,
+  before: Switchboard<Q, R>,
+  thread: Size,
+  job: Job<Q>,
+) -> Bool {
+  job.message.target.home.number == thread
+    and if job.caller is some(caller) {
+      before.books().is_sent(Queued { message: job.message, chain: job.chain, caller })
+        and @books().is_running(caller, @top_of(thread))
+        and identical(@backlog, before.backlog)
+    } else {
+      before.backlog.get(job.chain) is some(post)
+        and identical(post.message, job.message)
+        and before.backlog.has_added(@backlog, job.chain, post)
+        and @books().at(@top_of(thread)) is some(frame)
+        and identical(frame.message, some(job.message))
+        and frame.chain == job.chain
+        and frame.poster == post.poster
+    }
 }
 
 pub spec fn Switchboard.adds_no_wakes(self, before: Switchboard<Q, R>) -> Bool {

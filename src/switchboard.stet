@@ -1,7 +1,14 @@
 // The state of every call and post, and the moves that change it. Nothing here waits or locks, so a
 // test can play all of the threads' parts, in any order.
 
-part posts, rules, proofs/steps, proofs/helpers, proofs/counters, proofs/cycles, proofs/wakes
+part posts
+part rules
+part proofs/steps
+part proofs/helpers
+part proofs/counters
+part proofs/cycles
+part proofs/wakes
+part proofs/posts
 
 import ./backlog { Backlog, Post }
 import ./deadlock {
@@ -56,6 +63,7 @@ pub type Switchboard<Q: Owned + Copy, R: Owned + Copy> {
   // Only proofs see these. See rules.stet.
   stages: ProofOnly<SpecMap<Place, Stage<Q, R>>> = proof_only(SpecMap<Place, Stage<Q, R>>()),
   depths: ProofOnly<Depths> = proof_only(Depths {}),
+  tally: ProofOnly<Tally> = proof_only(Tally {}),
 }
   // No move leaves a cycle behind.
   claim every pub method {
@@ -66,6 +74,11 @@ pub type Switchboard<Q: Owned + Copy, R: Owned + Copy> {
     every caller: Place {
       @is_as_in(old self, caller) or may_follow((old self).stage(caller), @stage(caller))
     }
+  }
+  // Nothing else touches a waiting post, or a failure that's been kept.
+  claim every pub method except [post, start_next, end_thread] { identical(@backlog, old @backlog) }
+  claim every pub method except [finish, end_thread, take_failures] {
+    identical(@failures, old @failures)
   }
   // Nothing else tells a thread to stop serving.
   claim every pub method except [release_if_quiet] {
@@ -163,7 +176,18 @@ pub fn Switchboard.send_failed(
 
 // Starts the oldest call or post that the thread may run now.
 pub fn Switchboard.start_next(edit self, thread: Size) -> Job<Q>? {
+  spec earlier = (old self).books()
   proved require @is_sound()
+  claim @is_sound() and @keeps_sleepers(old self, thread) and @adds_no_wakes(old self)
+  claim if result is some(job) { @has_started(old self, thread, job) }
+  claim every other: Place { result?.caller == other or @is_as_in(old self, other) }
+  claim if result is none {
+    @books().has_no_call_to_start(thread)
+      and @books().has_no_post_to_start(thread)
+      and identical(@backlog, old @backlog)
+  }
+
+  claim if result is none and earlier.has_no_letter(thread) { identical(@books(), earlier) }
 
   if @traffic.postbox.has_letter_for(thread) { @deliver() }
   if @is_post_next(thread) { return @start_post(thread) }
@@ -173,22 +197,22 @@ pub fn Switchboard.start_next(edit self, thread: Size) -> Job<Q>? {
 
 // Starts the oldest call that the thread may run now.
 fn Switchboard.start_call(edit self, thread: Size) -> Queued<Q>? {
-  spec earlier = (old self).books()
-  proved require @is_sound()
-  claim @is_sound() and @keeps_sleepers(old self, thread) and @adds_no_wakes(old self)
+  spec before = (old self).books()
+  proved require @is_sound() and before.has_no_letter(thread)
+  claim @is_sound() and @keeps_sleepers(old self, thread) and @books().adds_no_cycle(before)
 
   // A call starts only if it hasn't yet, and only as its caller sent it, with that caller's chain.
   claim if result is some(call) {
-    earlier.is_sent(call)
+    before.is_sent(call)
       and @books().is_running(call.caller, @top_of(thread))
       and call.message.target.home.number == thread
   }
 
   claim every other: Place { result?.caller == other or @is_as_in(old self, other) }
-  claim if result is none { @books().has_no_call_to_start(thread) }
-  claim if result is none and earlier.has_no_letter(thread) { identical(@books(), earlier) }
+  claim if result is none {
+    @books().has_no_call_to_start(thread) and identical(@books(), before)
+  }
 
-  spec before = @books()
   proof if thread < @lanes.size { blocked_calls_cant_start(before, thread) }
 
   call = try @lanes[thread].start_next()
@@ -215,6 +239,9 @@ pub fn Switchboard.finish(edit self, thread: Size, take outcome: Outcome<Q, R>) 
       @is_as_in(old self, caller)
     }
   }
+
+  // If the frame was running a post, its error is kept or counted.
+  claim @has_noted(old self, (old self).top_of(thread), outcome)
 
   @deliver()
   if @frame(@top(thread)).slot is not :empty { panic("a frame returns only once its own call has") }
@@ -243,8 +270,7 @@ pub fn Switchboard.take_outcome(edit self, thread: Size) -> Outcome<Q, R>? {
   proof look_up(before, caller)
   proof top_has_the_only_outcome(self, thread)
 
-  outcome = try @lanes[thread].take_outcome()
-  if @lanes[thread].frames.is_empty() { @traffic.chains -= 1 }
+  outcome = try @free_slot(thread)
   @stages = proof_only(@stages.without(caller))
   proof if before.at(caller)?.message is none {
     chain_ends(before, @books(), caller)
@@ -303,6 +329,7 @@ pub fn Switchboard.end_thread(edit self, thread: Size) {
   proved require @is_sound()
   claim @is_sound() and @keeps_sleepers(old self, thread)
   claim @has_ended(thread)
+  claim not @backlog.has_post_for(thread) and @backlog.keeps_posts_but(old @backlog, thread)
 
   // Nothing is left for the thread to answer, so all of its callers have their errors.
   claim @books().has_empty_inbox(thread) and @books().is_vacant_from(Place { thread, level: 0 })
@@ -363,6 +390,7 @@ pub fn Switchboard.release_if_quiet(edit self) {
   claim @keeps_sleepers(old self, none)
   claim @is_sound() and identical(@books(), (old self).books())
   spec is_quiet = (old @phases).all(phase => phase is :serving | :ended)
+    and (old @backlog).size() == 0
     and every place: Place { (old self).books().at(place) is none }
   claim @phases.size == old @phases.size
   claim every thread, phase in old @phases {
@@ -417,15 +445,26 @@ fn Switchboard.prepare_call(edit self, thread: Thread) -> Place {
       and frame.policy == thread.policy)
 
   @deliver()
-  if @lanes[thread.number].frames.is_empty() {
-    spec before = @books()
-    chain = @new_chain()
-    @lanes[thread.number].begin_chain(chain, thread.policy)
-    @depths = proof_only(@depths.with_depth(@top_of(thread.number), 0))
-    proof chain_begins(before, @books(), @top_of(thread.number))
-  }
-
+  if @lanes[thread.number].frames.is_empty() { @begin_chain(thread) }
   @top(thread.number)
+}
+
+// Gives the thread's own code a frame.
+inline fn Switchboard.begin_chain(edit self, thread: Thread) {
+  spec before = (old self).books()
+  spec top = Place { thread: thread.number, level: 0 }
+  proved require @is_sound() and before.letter is none and before.at(top) is none
+  claim @is_sound() and @keeps_sleepers(old self, thread.number) and @books().adds_no_cycle(before)
+  claim @top_of(thread.number) == top
+    and @books().at(top) is some(frame)
+    and frame.chain > before.last_chain
+    and frame.policy == thread.policy
+
+  chain = @new_chain()
+  @lanes[thread.number].begin_chain(chain, thread.policy)
+  prove @are_counters_right()
+  @depths = proof_only(@depths.with_depth(top, 0))
+  proof chain_begins(before, @books(), top)
 }
 
 // Sends a call by way of the postbox.
@@ -518,6 +557,7 @@ inline fn Switchboard.deliver(edit self) {
   claim @has_only_tidied(old self) and @adds_no_wakes(old self) and identical(@layout, old @layout)
   claim every thread: Size { @top_of(thread) == (old self).top_of(thread) }
   claim every place: Place { @books().at(place)?.chain == before.at(place)?.chain }
+  claim every place: Place { @books().at(place)?.poster == before.at(place)?.poster }
   claim if before.are_all_marked() { @books().are_all_marked() }
   claim if before.letter is not some(:call(_)) { @books().keeps_queues(before) }
 
@@ -539,7 +579,7 @@ inline fn Switchboard.deliver(edit self) {
   }
 }
 
-// Removes the thread's top frame, and gives the outcome to its caller. A post's error is kept.
+// Removes the thread's top frame, and gives the outcome to its caller.
 fn Switchboard.leave(edit self, thread: Size, take outcome: Outcome<Q, R>) {
   spec before = (old self).books()
   spec top = (old self).top_of(thread)
@@ -555,12 +595,11 @@ fn Switchboard.leave(edit self, thread: Size, take outcome: Outcome<Q, R>) {
   }
 
   claim if before.are_all_marked() { @books().are_all_marked() }
-  claim @books().keeps_queues(before)
+  claim @books().keeps_queues(before) and @has_noted(old self, top, outcome)
 
   proof look_up(before, top)
-  if outcome is :failed(error) and @frame(@top(thread)).poster is not none { @failures.add(error) }
   @stages = proof_only(@stages.without(top))
-  caller = @pop(thread) else {
+  caller = @pop(thread, outcome) else {
     proof chain_ends(before, @books(), top)
     return
   }
@@ -578,8 +617,8 @@ fn Switchboard.leave(edit self, thread: Size, take outcome: Outcome<Q, R>) {
 }
 
 // Removes the thread's top frame, and returns the frame that's waiting for its reply. If none is,
-// that ends a chain.
-fn Switchboard.pop(edit self, thread: Size) -> Place? {
+// that ends a chain. If that's a post's, the outcome is noted.
+fn Switchboard.pop(edit self, thread: Size, outcome: Outcome<Q, R>) -> Place? {
   spec before = (old self).books()
   spec top = (old self).top_of(thread)
   claim if (old self).are_counters_right() { @are_counters_right() }
@@ -587,12 +626,44 @@ fn Switchboard.pop(edit self, thread: Size) -> Place? {
   claim @books().keeps_frames_but(before, top, none)
     and @books().keeps_queues(before)
     and @books().keeps_marks_but(before, top)
+  claim @has_noted(old self, top, outcome)
 
+  if @frame(@top(thread)).poster is not none { @end_post(outcome) }
   if @frame(@top(thread)).message?.target.policy == :no_reentry { @traffic.no_reentry_frames -= 1 }
   @transcript.forget(@top(thread))
   caller = @lanes[thread].pop()
   if caller is none { @traffic.chains -= 1 }
   caller
+}
+
+// Takes the outcome from the top frame's slot. If that's the thread's own code, this ends a chain.
+inline fn Switchboard.free_slot(edit self, thread: Size) -> Outcome<Q, R>? {
+  spec before = (old self).books()
+  spec top = (old self).top_of(thread)
+  proved require @are_counters_right()
+  proved require if before.at(top) is some(frame) and frame.message is none {
+    top.level == 0 and frame.caller is none and frame.poster is none
+  }
+
+  claim @are_counters_right()
+  claim if before.at(top)?.slot is some(:settled(outcome)) {
+    identical(result, some(outcome))
+  } else {
+    result is none and identical(self, old self)
+  }
+
+  claim @books().keeps_frames_but(before, top, none) and @books().keeps_queues(before)
+  claim if result is not none {
+    if before.at(top)?.message is none {
+      @books().at(top) is none and @books().keeps_marks_but(before, top)
+    } else {
+      @books().has_new_slot(before, top, :empty) and @books().keeps_marks(before)
+    }
+  }
+
+  outcome = try @lanes[thread].take_outcome()
+  if @lanes[thread].frames.is_empty() { @traffic.chains -= 1 }
+  outcome
 }
 
 fn Switchboard.new_chain(edit self) -> Chain {
@@ -632,12 +703,16 @@ fn Switchboard.mark_next(edit self, thread: Size) {
   }
 
   callee = Place { thread, level: @lanes[thread].marked }
-  if @frame(callee).caller is some(caller) {
-    @lanes[caller.thread].mark_running(caller.level, callee)
-  }
-
+  if @frame(callee).caller is some(caller) { @mark_running(caller, callee) }
   @lanes[thread].count_as_marked()
+  prove @are_counters_right()
   proof frame_is_marked((old self).books(), @books(), callee)
+}
+
+fn Switchboard.mark_running(edit self, caller: Place, callee: Place) {
+  claim @has_only_set_slot(old self, caller, :running(callee))
+
+  @lanes[caller.thread].mark_running(caller.level, callee)
 }
 
 // This is false for a thread's own code if no call is queued for that thread. Such a frame is in
@@ -710,7 +785,7 @@ fn Switchboard.cut_off(edit self, caller: Place, take error: Frozen<ErrorDraft<Q
   spec outcome = Outcome<Q, R>.failed(error)
   proof look_up(before, caller)
   match @frame(caller).slot {
-    :queued(home) => @lanes[home].withdraw(caller)
+    :queued(home) => @withdraw(home, caller)
     :running(callee) => @detach(callee)
     :empty | :settled(_) => panic("the frame is waiting for a call")
   }
@@ -724,6 +799,15 @@ fn Switchboard.cut_off(edit self, caller: Place, take error: Frozen<ErrorDraft<Q
   proof if before.stage(caller) is :sent(message) {
     call_is_withdrawn(before, @books(), caller, message.target.home.number, outcome)
   }
+}
+
+fn Switchboard.withdraw(edit self, home: Size, caller: Place) {
+  spec before = (old self).books()
+  claim @books().has_queue_change(before, home, caller, none)
+  claim @books().keeps_frames(before) and @books().keeps_marks(before)
+  claim if (old self).are_counters_right() { @are_counters_right() }
+
+  @lanes[home].withdraw(caller)
 }
 
 // Cuts a frame off from its caller, so that its reply can't land in a slot that has been reused.
@@ -781,6 +865,7 @@ fn Switchboard.retag_frame(edit self, place: Place, chain: Chain, caller: Place?
     and @books().keeps_queues(before)
     and @books().keeps_marks(before)
   claim count_no_reentry_frames(@lanes) == count_no_reentry_frames(before.lanes)
+  claim count_post_frames(@lanes) == count_post_frames(before.lanes)
 
   @lanes[place.thread].retag_frame(place.level, chain, caller)
 }

@@ -57,6 +57,7 @@ proof fn look_up<Q: Owned + Copy, R: Owned + Copy>(books: Books<Q, R>, place: Pl
   }
 
   claim books.is_linked(place)
+  claim books.at(place)?.poster is none or books.at(place)?.message is not none
   claim if books.stage(place) is :running(callee) { books.is_linked(callee) }
 }
 
@@ -125,7 +126,9 @@ spec fn Books.keeps_marks_but(self, before: Books<Q, R>, one: Place) -> Bool {
 }
 
 spec fn Books.keeps_chains(self, before: Books<Q, R>) -> Bool {
-  identical(@depths, before.depths) and @last_chain == before.last_chain
+  identical(@depths, before.depths)
+    and @last_chain == before.last_chain
+    and identical(@backlog, before.backlog)
 }
 
 proof fn chain_begins<Q: Owned + Copy, R: Owned + Copy>(
@@ -138,6 +141,7 @@ proof fn chain_begins<Q: Owned + Copy, R: Owned + Copy>(
   require after.at(top) is some(frame)
     and frame.message is none
     and frame.caller is none
+    and frame.poster is none
     and frame.slot is :empty
     and frame.chain == after.last_chain
   require after.keeps_queues(before),
@@ -145,7 +149,7 @@ proof fn chain_begins<Q: Owned + Copy, R: Owned + Copy>(
     identical(after.stages, before.stages)
   require after.last_chain == before.last_chain + 1,
     identical(after.depths, before.depths.with_depth(top, 0))
-  require before.is_vacant_from(top)
+  require before.is_vacant_from(top), identical(after.backlog, before.backlog)
   claim after.is_sound()
   claim after.adds_no_cycle(before)
   claim after.gives_work_only_to(before, top.thread, none)
@@ -258,6 +262,7 @@ proof fn call_starts<Q: Owned + Copy, R: Owned + Copy>(
   require after.at(top) is some(frame)
     and frame.message is not none
     and frame.caller == call.caller
+    and frame.poster is none
     and frame.slot is :empty
     and frame.chain == call.chain
   require after.has_queue_change(before, top.thread, call.caller, none), after.keeps_marks(before)
@@ -268,7 +273,7 @@ proof fn call_starts<Q: Owned + Copy, R: Owned + Copy>(
     mailed.message.target.home.number != top.thread
   }
 
-  require before.is_vacant_from(top)
+  require before.is_vacant_from(top), identical(after.backlog, before.backlog)
   claim after.is_sound() and before.is_sent(call)
   claim after.adds_no_cycle(before)
   claim after.gives_work_only_to(before, top.thread, none)
@@ -513,7 +518,7 @@ proof fn call_is_detached<Q: Owned + Copy, R: Owned + Copy>(
   require after.has_moved_queued(before, first), after.keeps_marks(before)
   require identical(after.depths, before.depths), after.last_chain == before.last_chain + 1
   require identical(after.stages, before.stages.with_entry(caller, :answered(outcome)))
-  require before.are_queued_suspects(first, suspects)
+  require before.are_queued_suspects(first, suspects), identical(after.backlog, before.backlog)
   claim after.is_sound()
   claim after.has_only_old_holdups(before, suspects)
   claim after.gives_work_only_to(before, caller.thread, none)

@@ -16,9 +16,12 @@ spec fn Switchboard.may_sleep_but_for(self, thread: Size, caller: Place) -> Bool
 
 spec fn Books.has_no_work_but(self, thread: Size, ignored: Place) -> Bool {
   opaque
-  @has_no_letter(thread) and @has_no_outcome(thread) and every caller: Place {
-    if caller != ignored and @queued(thread, caller) is some(call) { not @allows(call) }
-  }
+  @has_no_letter(thread)
+    and @has_no_outcome(thread)
+    and @has_no_post_to_start(thread)
+    and every caller: Place {
+      if caller != ignored and @queued(thread, caller) is some(call) { not @allows(call) }
+    }
 }
 
 spec fn Books.gives_work_only_to(self, before: Books<Q, R>, one: Size?, other: Size?) -> Bool {

@@ -1,0 +1,71 @@
+// The steps that only posts take, as in steps.stet.
+
+part of switchboard
+
+// Posts come, merge or go, and any that comes has a new chain.
+proof fn backlog_changes<Q: Owned + Copy, R: Owned + Copy>(
+  before: Books<Q, R>,
+  after: Books<Q, R>,
+) {
+  require before.is_sound()
+  require identical(after, Books { ..before, backlog: after.backlog, last_chain: after.last_chain })
+  require before.last_chain <= after.last_chain, after.backlog.newest <= after.last_chain
+  require every chain: Chain {
+    if chain <= before.last_chain and before.backlog.get(chain) is none {
+      after.backlog.get(chain) is none
+    }
+  }
+
+  claim after.is_sound()
+  claim every thread: Size {
+    if before.has_no_work(thread)
+        and (before.backlog.has_post_for(thread) or after.has_no_post_to_start(thread)) {
+      after.has_no_work(thread)
+    }
+  }
+
+  prove after.are_calls_accounted_for()
+  prove after.are_chains_paths()
+}
+
+proof fn post_starts<Q: Owned + Copy, R: Owned + Copy>(
+  before: Books<Q, R>,
+  after: Books<Q, R>,
+  top: Place,
+) {
+  require before.is_sound(), before.has_no_letter(top.thread), before.is_vacant_from(top)
+  require after.at(top) is some(frame)
+    and frame.message is not none
+    and frame.caller is none
+    and frame.slot is :empty
+    and before.backlog.get(frame.chain) is not none
+    and after.backlog.get(frame.chain) is none
+  require after.keeps_frames_but(before, top, none), after.backlog.has_no_new_posts(before.backlog)
+  require after.keeps_queues(before), after.keeps_marks(before)
+  require identical(after.letter, before.letter), identical(after.stages, before.stages)
+  require after.last_chain == before.last_chain
+  require identical(after.depths, before.depths.with_depth(top, 0))
+  claim after.is_sound()
+  claim after.adds_no_cycle(before)
+  claim after.gives_work_only_to(before, top.thread, none)
+
+  prove before.at(top) is none and before.stage(top) is :idle
+  prove after.are_calls_accounted_for()
+  prove after.are_chains_paths()
+  prove after.is_free_from(top)
+
+  no_cycle_forms(before, after)
+}
+
+proof fn lane_shows_policies<Q: Owned + Copy, R: Owned + Copy>(books: Books<Q, R>, thread: Size) {
+  claim if thread < books.lanes.size {
+    books.allows_any_chain(thread)
+      == books.lanes[thread].frames.all(frame => frame.policy is :any_chain)
+  }
+
+  if thread < books.lanes.size
+      and books.lanes[thread].frames.find_where(frame => frame.policy is not :any_chain)
+        is some(level) {
+    prove books.at(Place { thread, level }) is some(frame) and frame.policy is not :any_chain
+  }
+}
