@@ -36,6 +36,7 @@ None.
 - Posts and calls wait in one order, and a thread starts the oldest that's allowed. A waiting post is never part of a deadlock.
 - The broker doesn't end serving while a post is waiting or running. Once it has ended it, a new post doesn't take that back, even for a thread that hasn't left `serve` yet.
 - `serve_pending` goes by the number of calls and posts that were waiting. If some of those are withdrawn, or are served while a lenient object waits, newer ones may be served in their place.
+- Posting isn't a wait, so a loop that only posts lets none of its thread's other tasks run.
 - A post with a key, which may be any `Int`, merges with one that's still waiting for the same object under that key. The waiting one keeps its place and chain, and takes the new request and poster.
 - An object has room for 1,000 waiting posts, unless the layout gives it another number, from 1 up. Calls, merges and posts that have started need no room.
 - A post to a thread that's never entered stays waiting, and so doesn't fail.

@@ -1,5 +1,5 @@
 # broker
-A call broker for objects that must stay on their home threads. A call blocks until its reply comes, and is tagged with the *chain* of calls that caused it. Meanwhile the waiting thread serves its own chain's callbacks, and unrelated calls wait their turn.
+A call broker for objects that must stay on their home threads. A call blocks until its reply comes, and is tagged with the *chain* of calls that caused it. Meanwhile the waiting thread serves its own chain's callbacks, and unrelated calls wait their turn. A request that nobody needs to wait for can be *posted* instead.
 
 ## Start
 Add the package to your program with `stet add DIR studio/broker`, and write `may use Clock, tasks`, indented, below its entry in package.stet.
@@ -68,14 +68,49 @@ demo/main.stet adds a clock, an advert that waits its turn, and a deadlock. Run 
 |-|-|
 | `broker.enter(thread, body)` | Makes this thread that home, once, while `body` runs. Make the objects' state inside `body`, where no other thread can reach it. |
 | `home.ask(edit state, object, request)` | Calls an object in a new chain. A thread with no objects passes a `broker.NoObjects`. |
-| `home.serve(edit state)` | Answers calls until every thread has ended or is idle in `serve` too. |
-| `home.serve_for(edit state, 16ms)` | Answers calls for a while, as between a renderer's frames. |
-| `home.serve_pending(edit state)` | Answers the calls that are waiting now. |
+| `home.serve(edit state)` | Answers calls and posts until none is left, and every thread has ended or is idle in `serve` too. |
+| `home.serve_for(edit state, 16ms)` | Answers them for a while, as between a renderer's frames. |
+| `home.serve_pending(edit state)` | Answers those that are waiting now. |
 | `call.ask(edit self, object, request)` | Calls an object as part of this call's chain. |
 | `call.target`, `call.chain`, `call.stack()` | Say which of the thread's objects was called, and what led to that. |
 | `fail call.refusal("why")` | Answers with an error. |
 
-Requests and replies are copied on their way, so put a large one in a `Frozen`. Stacks print each request, so give its type a line for `Shown` if it's long or private. If that code panics, the step has `(unprintable request)` in place of the request's text, and the call ends as it would have. The panic may still be reported on standard error. A call that gets a reply prints no request, unless an object asks for the stack.
+Requests and replies are copied on their way, so put a large one in a `Frozen`. Stacks print each request, so give its type a line for `Shown` if it's long or private. If that code panics, the step has `(unprintable request)` in place of the request's text, and the call ends as it would have. The panic may still be reported on standard error. A call or a post that gets a reply prints no request, unless an object asks for the stack.
+
+## Posts
+**Call** when you need the reply, or can't go on until the work is done. **Post** when you only have something to tell, above all once you've changed your own state. The goal above waits for its redraw, so under load it can lose a deadlock after the score has changed, and a retry then counts it twice. This one waits for nothing:
+
+```stet
+Scoreboard is Resident<Request, Int> {
+  fn answer(edit self, edit call: Call, take request: Request) -> Int {
+    if request is :score { return @goals }
+    @goals += 1
+
+    // With a key, a burst of goals leaves one redraw waiting. The goal counts even if this fails.
+    _ = call.post(@renderer, :redraw, key: 1) catch error { Log.line("no redraw: {error}") }
+    @goals
+  }
+}
+```
+The renderer answers a post as it does a call, and its reply is dropped. Its thread has to serve for that, so add `home.serve(edit state)` after that thread's `ask`.
+```text
+1 on air
+chain 2:
+  at renderer.redraw on thread render
+  posted by scoreboard on thread score
+```
+
+| Call | What it does |
+|-|-|
+| `home.post(object, request)`, `call.post(object, request)` | Returns `:accepted` or `:merged` at once, or fails with a `PostError`, which is `:no_room(name)` or `:thread_ended`. It serves nothing, and works after a cancel or a deadline too. |
+| `broker.take_failures<Request, Reply>()` | Returns the `errors` of the posts that have failed since it was last called, oldest first. The broker keeps 1,000, and `not_kept` counts the rest. Call it anywhere inside `with Calls`, on a home thread or after they've all ended. |
+
+- **A post is a new chain,** so to the policies it's unrelated to its poster. Posts and calls wait in one order, but a callback can overtake a post that's deferred.
+- **Posts with the same `key` merge** while the first is still waiting for that object. It keeps its place and chain, and takes the new request and poster.
+- **An object has room for 1,000 waiting posts,** or for the number in `layout.add_object(name, thread, room: 50)`. Merges and calls need none. Posting isn't a wait, so sleep or serve before you try again.
+- **A post fails** if its object answers with an error, or its thread ends first. The `CallError` is the one that a caller would have had. Nothing else reports it, so take the failures now and then, and at the end.
+- **The last of a stack's `steps` is the poster.** Its `code` is like `posted by scoreboard`, or just `posted by` for a thread's own code.
+- **Keep the room small for an `:any_chain` object that makes calls.** Each time it waits, its next post starts on top of the last, so they can all be running at once. With 1,000 of those a callback took up to 11 µs, and with 10,000 up to 46 µs.
 
 ## Policies
 | While an object waits, its policy | lets these calls run on its thread |
@@ -84,7 +119,7 @@ Requests and replies are copied on their way, so put a large one in a `Frozen`. 
 | `:own_chain`, the default | those of its own chain |
 | `:no_reentry` | those of its own chain that are for other objects |
 
-A call runs only if everything that's in progress on its thread allows it. That includes the thread's own code while it's in `home.ask`, whose policy is given to `add_thread`.
+A call or a post runs only if everything that's in progress on its thread allows it. That includes the thread's own code while it's in `home.ask`, whose policy is given to `add_thread`.
 
 ## Errors
 A call returns its reply, or fails with a `CallError`. That has a `stack`, a `reason` (`:deadlock`, `:reentry`, `:refused`, `:thread_ended`, `:timed_out` or `:canceled`) and `had_started`, which is false if the object never saw the request. A deadlock is found as it forms, with no timer:
@@ -128,21 +163,31 @@ bench/studio.stet has feeds make 200,000 requests of a renderer, a scoreboard an
 | Sixteen feeds | 2.0 s |
 | 2,000,000 round trips, half with a callback | 2.3 s |
 
+In bench/posts.stet, goals and ticks post their redraws. Sixteen feeds then take 1.1 s, and no call fails. It also times these:
+
+| | No posts waiting | A million waiting |
+|-|-|-|
+| A round trip with a callback | 1.6 µs | 1.6 µs |
+| A post with a new key | 0.2 µs | 0.4 µs, or up to 1 µs while its tables grow |
+| A merge | 0.1 µs | 0.2 µs |
+
 - **A broker is quickest while it has one chain in progress,** and it has one lock. So give unrelated groups of threads a broker each.
 - **An error takes a few microseconds more than a reply,** since its requests are printed in a task of their own.
 - **A waiting thread spins** for up to about 50 µs before it sleeps, so busy homes each keep a core busy. It stops spinning where that doesn't pay, as on a single core, where a round trip takes 3 µs.
 
 ## What's proved
-The proofs cover how calls are routed under the broker's lock, shortcuts included, for any layout and in any order of the threads' moves. src/rules.stet has the terms that the claims use.
+The proofs cover how calls and posts are routed under the broker's lock, shortcuts included, for any layout and in any order of the threads' moves. src/rules.stet has the terms that the claims use.
 
-- **Home threads.** A thread only starts calls to the objects that live on it, and is only handed those, or the outcome of its own last call.
-- **No interruptions.** When a thread starts a call, nothing in progress there forbids it, and it's the oldest queued call of which that's true. If there's such a call, one is started. A call that's taken as surely allowed, on the word of two counters, is allowed.
-- **Chains.** A call carries its caller's chain. Two calls in progress have the same chain if the same cause led to both, and only then. A new chain is the youngest. A call that runs on after it has failed counts as a new cause.
+- **Home threads.** A thread only starts calls and posts to the objects that live on it, and is only handed those, or the outcome of its own last call.
+- **No interruptions.** When a thread starts a call, nothing in progress there forbids it, and it's the oldest queued call of which that's true. A post only starts if everything in progress there allows any chain. If there's such a call or post, one is started. A call that's taken as surely allowed, on the word of two counters, is allowed.
+- **Chains.** A call carries its caller's chain. Two calls in progress have the same chain if the same cause led to both, and only then. A new chain is the youngest. A post counts as a new cause, and so does a call that runs on after it has failed.
 - **One start and one outcome.** A call starts at most once, as it was sent, and never after it has failed. Until it has an outcome, it's on its way, queued or running. That outcome is the one that its own run ended with, or else the broker's error, and its caller can take it just once. When a thread ends, no call is left waiting for it, and one that's sent to it later fails.
+- **No post is lost.** The posts accepted always number as many as those that are waiting, are running, have had a reply, or have had a failure kept or counted. A post starts at most once, with its newest request and poster. If it ends with an error, that's kept after the earlier ones, or counted if there are 1,000 already. When a thread ends, no post is left waiting for it.
+- **Merging and room.** A post merges just if one with its key is waiting for its object, and changes only that one's request and poster. It's turned down just if the object's thread has ended, or if it doesn't merge and the object's room is full, and then nothing changes. Posting fails no call.
 - **No deadlock is missed.** No move leaves calls waiting for each other in a cycle, even where the search is skipped.
 - **No deadlock is made up.** A call is only chosen to break a cycle if that's a real one, and the call is in its youngest chain. If there's no cycle to break, sending a call fails none, unless its object's thread has ended.
 - **No wake is lost.** A thread that's told to wait for its bell has nothing to do until that bell is rung, or is handed to another thread to ring. In a rally, the wake is only skipped for a thread that hasn't been told to wait.
-- **Serving** is only ended by the broker if no call is in progress, and every thread is serving or has ended.
+- **Serving** is only ended by the broker if no call or post is waiting or running, and every thread is serving or has ended.
 - **A loser's pause** is chosen as 0.25 ms for each thread that's counted as pausing, up to 4 ms. The system may wake it later.
 
 Where the proofs stop:
@@ -154,6 +199,7 @@ Where the proofs stop:
 ## What's only tested or checked
 - **Checked on every call,** and relied on by the proofs: the thread and the object are from this broker's layout, a call is queued on its object's thread, a frame makes one call at a time and returns only after it, and no slot is filled twice.
 - **The threads' side of the lock** is tested on simulated threads (tests/threads.tests, tests/impatient.tests and tests/endings.tests). That's running the call that a thread is given and passing on its answer, looking again in a rally, sleeping and waking, time limits, cancels, panics, and noticing that a thread has been stopped. test/real_threads.sh runs calls, callbacks, deadlocks, time limits, cancels and a stop on real ones.
+- **Posts outside the lock** are tested by example (tests/posts.tests and tests/post_failures.tests), on random calls, posts and crashes (tests/mixed.tests), and on real threads. That includes handing the kept errors to the program. The order between a post and a call, and which errors posts get when their thread ends, are compared with the slow model.
 - **Printing requests.** The compiler checks that no code under the lock can print one. That a panic in printing costs only that step's text, and that a timeout or a cancel names the right thread, are tested by example (tests/stacks.tests) and on random calls (tests/impatient.tests).
 - **Which error a call gets,** which of several cycles is broken first, that serving does end, and that the postbox keeps calls in order, are tested on random moves. Those are compared with a slow model (tests/model.tests), and with the version from before the tuning (tests/same_as_plain.tests).
 - When a thread pauses and is counted as pausing, that a time limit or a cancel ends the pause, and when a thread spins, are tested by example.
