@@ -194,7 +194,7 @@ Where the proofs stop:
 - They're about moves that return. That the broker's own code never panics in one, and that the search for cycles ends, are only tested.
 - That the lock's methods in src/exchange.stet pass each request, reply and reason on unchanged is only tested.
 - They stop at the lock. They say what a thread is told, and not that it goes on to do that, or that an object ever returns.
-- They're proved here for the request and reply types of the demo and the benchmarks. Your program's `stet prove` or `stet release` checks the main ones again for its own types, which takes about half a minute the first time.
+- They're proved here for the request and reply types of the demo and the benchmarks. Your program's `stet prove` or `stet release` checks the main ones again for its own types, which takes under a minute the first time.
 
 ## What's only tested or checked
 - **Checked on every call,** and relied on by the proofs: the thread and the object are from this broker's layout, a call is queued on its object's thread, a frame makes one call at a time and returns only after it, and no slot is filled twice.

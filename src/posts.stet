@@ -89,8 +89,6 @@ fn Switchboard.is_post_next(self, thread: Size) -> Bool {
   chain = @backlog.oldest_on(thread) else return false
   call = @lanes[thread].inbox.first() else return true
   prove identical(@books().queued(thread, call.caller), some(call))
-  proof look_up(@books(), call.caller)
-  prove @books().allows(call)
   chain <= call.newest_post
 }
 

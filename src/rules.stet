@@ -261,7 +261,7 @@ pub proof fn tags_tell_causes<Q: Owned + Copy, R: Owned + Copy>(
 
   // Each frame's origin is the first frame of its chain, and a chain has only one of those.
   origin_is_first(books, one)
-  origin_is_first(books, other)
+  origin_is_first(books, other)  // Likewise.
 }
 
 // Whether the call is at the stage that it was at.

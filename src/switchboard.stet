@@ -524,7 +524,6 @@ fn Switchboard.is_allowed(self, home: Size, caller: Place) -> Bool {
   proved require @is_sound()
   claim @books().queued(home, caller) is some(call) and result == @books().allows(call)
 
-  proof look_up(@books(), caller)
   blocker = @lanes[home].blocker_of(@lanes[home].call_from(caller))
   proof if blocker is some(level) { prove @books().at(Place { thread: home, level }) is not none }
   blocker is none
@@ -687,7 +686,6 @@ fn Switchboard.catch_up(edit self) {
   claim @has_only_tidied(old self) and @books().are_all_marked()
 
   for thread in 0..@lanes.size {
-    invariant @has_only_tidied(old self)
     invariant every done in 0..thread { @lanes[done].marked == @lanes[done].frames.size }
 
     while @lanes[thread].marked < @lanes[thread].frames.size { @mark_next(thread) }

@@ -25,7 +25,6 @@ proof fn backlog_changes<Q: Owned + Copy, R: Owned + Copy>(
   }
 
   prove after.are_calls_accounted_for()
-  prove after.are_chains_paths()
 }
 
 proof fn post_starts<Q: Owned + Copy, R: Owned + Copy>(

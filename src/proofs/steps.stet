@@ -281,7 +281,6 @@ proof fn call_starts<Q: Owned + Copy, R: Owned + Copy>(
   prove before.is_sent(call) and before.stage(top) is :idle
   prove after.are_calls_accounted_for()
   prove after.are_chains_paths()
-  prove after.is_free_from(top)
 
   no_cycle_forms(before, after)
 }
