@@ -199,8 +199,8 @@ Where the proofs stop:
 ## What's only tested or checked
 - **Checked on every call,** and relied on by the proofs: the thread and the object are from this broker's layout, a call is queued on its object's thread, a frame makes one call at a time and returns only after it, and no slot is filled twice.
 - **The threads' side of the lock** is tested on simulated threads (tests/threads.tests, tests/impatient.tests and tests/endings.tests). That's running the call that a thread is given and passing on its answer, looking again in a rally, sleeping and waking, time limits, cancels, panics, and noticing that a thread has been stopped. test/real_threads.sh runs calls, callbacks, deadlocks, time limits, cancels and a stop on real ones.
-- **Posts outside the lock** are tested by example (tests/posts.tests and tests/post_failures.tests), on random calls, posts and crashes (tests/mixed.tests), and on real threads. That includes handing the kept errors to the program. The order between a post and a call, and which errors posts get when their thread ends, are compared with the slow model.
+- **Posts outside the lock** are tested by example (tests/posts.tests and tests/post_failures.tests), on random calls, posts and crashes (tests/mixed.tests), and on real threads. That includes the room that a layout gives each object, and handing the kept errors to the program. The order between a post and a call, and which errors posts get when their thread ends, are compared with the slow model.
 - **Printing requests.** The compiler checks that no code under the lock can print one. That a panic in printing costs only that step's text, and that a timeout or a cancel names the right thread, are tested by example (tests/stacks.tests) and on random calls (tests/impatient.tests).
-- **Which error a call gets,** which of several cycles is broken first, that serving does end, and that the postbox keeps calls in order, are tested on random moves. Those are compared with a slow model (tests/model.tests), and with the version from before the tuning (tests/same_as_plain.tests).
+- **Which error a call gets,** which of several cycles is broken first, that serving does end, and that the postbox keeps calls in order, are tested on random moves. Those are compared with a slow model (tests/model.tests), and with the version from before the tuning (tests/same_as_plain.tests), which has no posts.
 - When a thread pauses and is counted as pausing, that a time limit or a cancel ends the pause, and when a thread spins, are tested by example.
 - The wording of stacks and errors, what errors cost in a long chain, and that routing a call allocates nothing, are tested by example.

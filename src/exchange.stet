@@ -259,7 +259,7 @@ fn Exchange.next_event(edit self, thread: Size, may_look: Bool) -> Event<Q, R> {
 
   if @board.is_released(thread) { return :released }
   if take @board.take_outcome(thread) is some(outcome) { return :settled(outcome) }
-  if take @board.start_next(thread) is some(call) { return :run(call) }
+  if take @board.start_next(thread) is some(job) { return :run(job) }
 
   if may_look and @board.start_looking(thread) { return :wait(:look) }
   @board.stop_looking(thread)
