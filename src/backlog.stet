@@ -8,35 +8,34 @@ import ./lane { Message, Poster }
 import ./layout { Object }
 
 // A request that nobody waits for.
-pub data Post<Q> { message: Message<Q>, poster: Poster, key: Int? }
+pub data Post<Q> { message: Message<Q>, poster: Poster, key: Int?, is_urgent: Bool = false }
+  where key is none or not is_urgent
 
 // Posts merge if they have the same one of these.
 data Topic { object: Size, key: Int }
 
+// The order and the number of the urgent posts, or of the ordinary ones.
+type Tier {
+  queues: List<Deque<Chain>>,      // For each thread, with the oldest first.
+  counts: Map<Size, Int> = Map(),  // By object.
+}
+
 pub type Backlog<Q: Owned + Copy> {
   pub readonly newest: Chain = 0,  // The chain of the last post that was added.
   waiting: Map<Chain, Post<Q>> = Map(),
-  queues: List<Deque<Chain>>,  // For each thread, with the oldest first.
+  urgent: Tier,
+  ordinary: Tier,
   by_topic: Map<Topic, Chain> = Map(),
-  counts: Map<Size, Int> = Map(),  // By object.
 }
-  // A thread's queue has all of its waiting posts and no others, in the order of their chains.
-  claim every chain, post in @waiting {
-    chain <= @newest and post.home() < @queues.size and @queues[post.home()].items().has(chain)
-  }
-  claim every thread, queue in @queues {
-    every chain in queue.items() { @waiting.get(chain) is some(post) and post.home() == thread }
-  }
-  claim every queue in @queues { is_rising(queue.items()) }
-  // The other two indexes agree with the posts too.
+  claim every chain, _ in @waiting { chain <= @newest }
+  // The indexes agree with the posts.
+  claim @urgent.is_index_of(@waiting, is_urgent: true)
+  claim @ordinary.is_index_of(@waiting, is_urgent: false)
   claim every chain, post in @waiting {
     if post.topic() is some(topic) { @by_topic.get(topic) == chain }
   }
   claim every topic, chain in @by_topic {
     @waiting.get(chain) is some(post) and post.topic() == topic
-  }
-  claim every object: Size {
-    (@counts.get(object) else 0) == count_posts(@waiting, object)
   }
   // A post that has left never comes back, so it starts at most once.
   claim every method {
@@ -48,7 +47,8 @@ pub type Backlog<Q: Owned + Copy> {
 pub fn Backlog.new(thread_count: Size) -> Backlog<Q> {
   claim result.newest == 0 and result.size() == 0
 
-  Backlog { queues: List.filled(thread_count, Deque<Chain>()) }
+  empty = Tier { queues: List.filled(thread_count, Deque<Chain>()) }
+  Backlog { urgent: empty, ordinary: empty }
 }
 
 pub fn Backlog.is_empty(self) -> Bool {
@@ -60,18 +60,28 @@ pub fn Backlog.is_empty(self) -> Bool {
   @waiting.is_empty()
 }
 
-pub fn Backlog.count_on(self, thread: Size) -> Size { @queues[thread].size }
-
-pub fn Backlog.count_for(self, object: Object) -> Int {
-  claim result == @size_for(object)
-
-  @counts.get(object.number) else 0
+pub fn Backlog.count_on(self, thread: Size) -> Size {
+  @urgent.queues[thread].size + @ordinary.queues[thread].size
 }
 
-pub fn Backlog.oldest_on(self, thread: Size) -> Chain? {
+pub fn Backlog.count_for(self, object: Object, is_urgent: Bool) -> Int {
+  claim result == @size_for(object, is_urgent)
+
+  tier = if is_urgent { @urgent } else { @ordinary }
+  tier.counts.get(object.number) else 0
+}
+
+pub fn Backlog.has_urgent_on(self, thread: Size) -> Bool {
+  claim result == @has_urgent_post_for(thread)
+
+  not @urgent.queues[thread].is_empty()
+}
+
+// Returns the chain of the post that `take_next` would take.
+pub fn Backlog.next_on(self, thread: Size) -> Chain? {
   claim (result is not none) == @has_post_for(thread)
 
-  @queues[thread].first()
+  @urgent.queues[thread].first() else @ordinary.queues[thread].first()
 }
 
 // Puts the post in the place of one that's waiting for the same object under the same key. If there
@@ -104,31 +114,32 @@ pub fn Backlog.add(edit self, chain: Chain, take post: Post<Q>) {
 
   target = post.message.target
   if post.topic() is some(topic) { @by_topic[topic] = chain }
-  @counts[target.number] = (@counts.get(target.number) else 0) + 1
-  @queues[target.home.number].push_back(chain)
+  edit tier = if post.is_urgent { @urgent } else { @ordinary }
+  tier.counts[target.number] = (tier.counts.get(target.number) else 0) + 1
+  tier.queues[target.home.number].push_back(chain)
   @waiting[chain] = post
   @newest = chain
 }
 
-pub fn Backlog.take_oldest(edit self, thread: Size) -> (Chain, Post<Q>)? {
+// Takes the thread's oldest urgent post, or else its oldest ordinary one.
+pub fn Backlog.take_next(edit self, thread: Size) -> (Chain, Post<Q>)? {
   claim (result is not none) == (old self).has_post_for(thread)
   claim if result is some((chain, post)) {
     post.home() == thread
       and (old self).has_added(self, chain, post)
       and @size() == (old self).size() - 1
-      and every other: Chain {
-        if @get(other) is some(left) and left.home() == thread { chain < other }
-      }
+      and (old self).is_first_in_line(chain)
   } else {
     identical(self, old self)
   }
 
   claim @has_no_new_posts(old self)
 
-  chain = try @queues[thread].pop_front()
+  edit tier = if @has_urgent_on(thread) { @urgent } else { @ordinary }
+  chain = try tier.queues[thread].pop_front()
   post = @waiting.swap_remove(chain) else panic("a queued post is waiting")
   if post.topic() is some(topic) { @by_topic.swap_remove(topic) }
-  @counts[post.message.target.number] -= 1
+  tier.counts[post.message.target.number] -= 1
   (chain, post)
 }
 
@@ -151,13 +162,40 @@ pub spec fn Backlog.get(self, chain: Chain) -> Post<Q>? {
 
 pub spec fn Backlog.size(self) -> Int { @waiting.size }
 
-pub spec fn Backlog.size_for(self, object: Object) -> Int {
+pub spec fn Backlog.size_for(self, object: Object, is_urgent: Bool) -> Int {
   opaque
-  count_posts(@waiting, object.number)
+  count_posts(@waiting, object.number, is_urgent)
 }
 
-spec fn count_posts<Q: Owned + Copy>(posts: Map<Chain, Post<Q>>, object: Size) -> Int {
-  posts.values().count(post => post.message.target.number == object)
+spec fn count_posts<Q: Owned + Copy>(
+  posts: Map<Chain, Post<Q>>,
+  object: Size,
+  is_urgent: Bool,
+) -> Int {
+  posts.values().count(post => post.message.target.number == object and post.is_urgent == is_urgent)
+}
+
+// Whether each thread's queue has all of its posts of this kind and no others, in the order of
+// their chains, and each object's count is right.
+spec fn Tier.is_index_of<Q: Owned + Copy>(
+  self,
+  posts: Map<Chain, Post<Q>>,
+  is_urgent: Bool,
+) -> Bool {
+  (every chain, post in posts {
+    if post.is_urgent == is_urgent {
+      post.home() < @queues.size and @queues[post.home()].items().has(chain)
+    }
+  })
+    and (every thread, queue in @queues {
+      every chain in queue.items() {
+        posts.get(chain) is some(post) and post.home() == thread and post.is_urgent == is_urgent
+      }
+    })
+    and (every queue in @queues { is_rising(queue.items()) })
+    and every object: Size {
+      (@counts.get(object) else 0) == count_posts(posts, object, is_urgent)
+    }
 }
 
 spec fn is_rising(chains: [Chain]) -> Bool {
@@ -169,6 +207,23 @@ spec fn is_rising(chains: [Chain]) -> Bool {
 pub spec fn Backlog.has_post_for(self, thread: Size) -> Bool {
   opaque
   any chain: Chain { @get(chain) is some(post) and post.home() == thread }
+}
+
+pub spec fn Backlog.has_urgent_post_for(self, thread: Size) -> Bool {
+  opaque
+  any chain: Chain {
+    @get(chain) is some(post) and post.home() == thread and post.is_urgent
+  }
+}
+
+// Whether this post is the oldest of its kind on its thread, and is urgent if any there is.
+pub spec fn Backlog.is_first_in_line(self, chain: Chain) -> Bool {
+  opaque
+  @get(chain) is some(post) and every other: Chain {
+    if @get(other) is some(rival) and rival.home() == post.home() {
+      if rival.is_urgent == post.is_urgent { chain <= other } else { post.is_urgent }
+    }
+  }
 }
 
 pub spec fn Backlog.has_match_for(self, post: Post<Q>) -> Bool {

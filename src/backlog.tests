@@ -18,14 +18,14 @@ test "each thread's posts leave in the order they came, and free their object's 
   (renderer, ticker, clock) = cast()
   var backlog = Backlog<Int>.new(2)
   for at, target in [renderer, clock, ticker, renderer] { backlog.add(at + 1, post_to(target, at)) }
-  expect backlog.count_on(0) == 3 and backlog.count_for(renderer) == 2
+  expect backlog.count_on(0) == 3 and backlog.count_for(renderer, is_urgent: false) == 2
 
-  expect backlog.take_oldest(0) == (1, post_to(renderer, 0))
-  expect backlog.count_for(renderer) == 1 and backlog.oldest_on(0) == 3
-  expect backlog.take_oldest(0) == (3, post_to(ticker, 2))
-  expect backlog.take_oldest(0) == (4, post_to(renderer, 3))
-  expect backlog.take_oldest(0) is none and not backlog.is_empty()
-  expect backlog.take_oldest(1) == (2, post_to(clock, 1))
+  expect backlog.take_next(0) == (1, post_to(renderer, 0))
+  expect backlog.count_for(renderer, is_urgent: false) == 1 and backlog.next_on(0) == 3
+  expect backlog.take_next(0) == (3, post_to(ticker, 2))
+  expect backlog.take_next(0) == (4, post_to(renderer, 3))
+  expect backlog.take_next(0) is none and not backlog.is_empty()
+  expect backlog.take_next(1) == (2, post_to(clock, 1))
   expect backlog.is_empty()
 }
 
@@ -39,7 +39,29 @@ test "a post only merges with one that's still waiting for the same object under
   }
 
   newer = Post { ..post_to(renderer, 4, key: 7), poster: :object(1) }
-  expect backlog.merge(newer) is none and backlog.count_for(renderer) == 2
-  expect backlog.take_oldest(0) == (1, newer)
+  expect backlog.merge(newer) is none and backlog.count_for(renderer, is_urgent: false) == 2
+  expect backlog.take_next(0) == (1, newer)
   expect backlog.merge(newer) == newer
+}
+
+test "a thread's urgent posts leave first, and each kind keeps its own order and count" {
+  (renderer, ticker, clock) = cast()
+  var backlog = Backlog<Int>.new(2)
+  for at, target in [renderer, ticker, ticker, renderer, renderer] {
+    backlog.add(at + 1, Post { ..post_to(target, at), is_urgent: at % 2 == 1 })
+  }
+
+  backlog.add(6, post_to(clock, 5))
+  expect backlog.has_urgent_on(0) and not backlog.has_urgent_on(1) and backlog.count_on(0) == 5
+  expect [true, false].map(is_urgent => backlog.count_for(renderer, is_urgent)) == [1, 2]
+
+  for chain in [2, 4] {
+    expect backlog.next_on(0) == chain and backlog.take_next(0)?.0 == chain
+  }
+
+  expect not backlog.has_urgent_on(0)
+  expect [true, false].map(is_urgent => backlog.count_for(renderer, is_urgent)) == [0, 2]
+  for chain in [1, 3, 5] {
+    expect backlog.next_on(0) == chain and backlog.take_next(0)?.0 == chain
+  }
 }

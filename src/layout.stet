@@ -9,7 +9,7 @@ import tasks
 // - `no_reentry`: the same as `own_chain`, apart from calls to this object itself.
 pub type Policy = any_chain | own_chain | no_reentry
 
-// How many posts may be waiting for one object.
+// How many ordinary posts may be waiting for one object. As many urgent ones may be too.
 pub type Room = Int where it >= 1
 
 // Stands for a home thread. `policy` applies while the thread's own code waits for a reply.
@@ -41,7 +41,7 @@ pub fn Layout.add_thread(edit self, name: Str, policy: Policy = :own_chain) -> T
   Thread { layout_key: @key, number: @thread_names.size - 1, policy }
 }
 
-// Adds an object that lives on `home`, and has `room` for that many waiting posts.
+// Adds an object that lives on `home`, and has `room` for that many waiting posts of each kind.
 pub fn Layout.add_object(
   edit self,
   name: Str,

@@ -14,8 +14,8 @@ pub fn Switchboard.post(edit self, take post: Post<Q>) -> Posted fails PostError
   spec object = (old post).message.target
   spec has_ended = (old self).has_ended(object.home.number)
   spec has_match = (old @backlog).has_match_for(old post)
-  spec is_full =
-    (old @layout).room_at(object.number) is some(room) and (old @backlog).size_for(object) >= room
+  spec is_full = (old @layout).room_at(object.number) is some(room)
+    and (old @backlog).size_for(object, (old post).is_urgent) >= room
   claim if has_ended {
     fails :thread_ended
   } else if is_full and not has_match {
@@ -25,6 +25,7 @@ pub fn Switchboard.post(edit self, take post: Post<Q>) -> Posted fails PostError
   }
 
   claim if fails { identical(self, old self) }
+  claim if (old post).is_urgent { not has_match }
   claim if succeeds {
     if has_match {
       result is :merged
@@ -44,7 +45,7 @@ pub fn Switchboard.post(edit self, take post: Post<Q>) -> Posted fails PostError
     return :merged
   }
 
-  if @backlog.count_for(target) >= @layout.room(target) {
+  if @backlog.count_for(target, unmerged.is_urgent) >= @layout.room(target) {
     fail PostError.no_room(@layout.object_name(target))
   }
 
@@ -68,7 +69,7 @@ fn Switchboard.accept(edit self, take post: Post<Q>) {
 
   // If an older post is waiting, the thread has been woken for that, or can start neither.
   home = post.message.target.home.number
-  if @backlog.oldest_on(home) is none and @lanes[home].allows_any_chain() { @to_wake.push(home) }
+  if @backlog.next_on(home) is none and @lanes[home].allows_any_chain() { @to_wake.push(home) }
   @last_chain += 1
   @backlog.add(@last_chain, post)
   @tally = proof_only(Tally { ..@tally, accepted: @tally.accepted + 1 })
@@ -86,13 +87,13 @@ fn Switchboard.is_post_next(self, thread: Size) -> Bool {
   if @backlog.is_empty() or not @lanes[thread].allows_any_chain() { return false }
 
   // Every call is allowed too, so only the first can be ahead of the post.
-  chain = @backlog.oldest_on(thread) else return false
+  chain = @backlog.next_on(thread) else return false
   call = @lanes[thread].inbox.first() else return true
   prove identical(@books().queued(thread, call.caller), some(call))
   chain <= call.newest_post
 }
 
-// Starts the thread's oldest post.
+// Starts the first post in the thread's line.
 fn Switchboard.start_post(edit self, thread: Size) -> Job<Q> {
   spec before = (old self).books()
   proved require @is_sound() and before.has_no_letter(thread) and before.allows_any_chain(thread)
@@ -100,7 +101,7 @@ fn Switchboard.start_post(edit self, thread: Size) -> Job<Q> {
   claim result.caller is none and @has_started(old self, thread, result)
 
   proof lane_shows_policies(before, thread)
-  (chain, post) = @backlog.take_oldest(thread) else panic("a post is waiting")
+  (chain, post) = @backlog.take_next(thread) else panic("a post is waiting")
   @lanes[thread].start_post(chain, post.message, post.poster)
   @traffic.chains += 1
   if post.message.target.policy is :no_reentry { @traffic.no_reentry_frames += 1 }
@@ -122,7 +123,7 @@ fn Switchboard.fail_waiting_posts(edit self, thread: Size) {
   claim @is_sound() and @keeps_sleepers(old self, none) and not @backlog.has_post_for(thread)
   claim @backlog.keeps_posts_but(old @backlog, thread)
 
-  while @backlog.take_oldest(thread) is some((chain, post)) {
+  while @backlog.take_next(thread) is some((chain, post)) {
     invariant @backlog.keeps_posts_but(old @backlog, thread)
     invariant @backlog.size() + @failures.count() == (old @backlog).size() + (old @failures).count()
 
