@@ -77,14 +77,16 @@ fn Switchboard.accept(edit self, take post: Post<Q>) {
   proof backlog_changes((old self).books(), @books())
 }
 
-// Whether the oldest thing that the thread may run now is a post.
+// Whether the next thing that the thread should run is a post.
 fn Switchboard.is_post_next(self, thread: Size) -> Bool {
   proved require @is_sound()
   claim if result { @books().allows_any_chain(thread) }
+  claim if @books().has_urgent_post_to_start(thread) { result }
   claim result or @books().has_no_post_to_start(thread) or not @books().has_no_call_to_start(thread)
 
   proof lane_shows_policies(@books(), thread)
   if @backlog.is_empty() or not @lanes[thread].allows_any_chain() { return false }
+  if @backlog.has_urgent_on(thread) { return true }
 
   // Every call is allowed too, so only the first can be ahead of the post.
   chain = @backlog.next_on(thread) else return false

@@ -339,6 +339,10 @@ pub spec fn Books.has_no_post_to_start(self, thread: Size) -> Bool {
   not (@backlog.has_post_for(thread) and @allows_any_chain(thread))
 }
 
+pub spec fn Books.has_urgent_post_to_start(self, thread: Size) -> Bool {
+  @backlog.has_urgent_post_for(thread) and @allows_any_chain(thread)
+}
+
 pub spec fn Books.allows_any_chain(self, thread: Size) -> Bool {
   every place: Place {
     if place.thread == thread and @at(place) is some(frame) { frame.policy is :any_chain }

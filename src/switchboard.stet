@@ -174,7 +174,7 @@ pub fn Switchboard.send_failed(
   proof suspects_change(@lanes, [caller], none, @suspects, none)
 }
 
-// Starts the oldest call or post that the thread may run now.
+// Of what the thread may run now, starts the oldest urgent post, or else the oldest call or post.
 pub fn Switchboard.start_next(edit self, thread: Size) -> Job<Q>? {
   spec earlier = (old self).books()
   proved require @is_sound()

@@ -30,9 +30,14 @@ fn Rig.enter(edit self, from: Size, to: Size, request: Str = "go") {
   expect @board.start_next(to)?.caller?.thread == from
 }
 
-fn Rig.post(edit self, from: Size, to: Size, request: Str = "go") {
+fn Rig.post(edit self, from: Size, to: Size, request: Str = "go", is_urgent: Bool = false) {
   message = Message { target: @objects[to], request: Text(request) }
-  expect @board.post(Post { message, poster: :thread(from), key: none }) returns :accepted
+  expect @board.post(Post {
+    message,
+    poster: :thread(from),
+    key: none,
+    is_urgent,
+  }) returns :accepted
 }
 
 fn Rig.start(edit self, thread: Size) -> Text? { @board.start_next(thread)?.message.request }
@@ -511,4 +516,31 @@ test "a post whose thread ends in a callback fails once, with the error that its
   error = rig.error(b)
   rig.board.finish(b, :failed(Frozen.of(ErrorDraft<Text> { outline: error })))
   expect rig.failures() == [error] and error.stack.steps.size == 4
+}
+
+test "an urgent post overtakes posts and calls, even one in the postbox, and they keep their order" {
+  var rig = Rig.new()
+  rig.post(c, b, "older post")
+  rig.send(a, b, "call")
+  rig.post(c, b, "urgent", is_urgent: true)
+  rig.post(c, b, "newer post")
+  expect rig.board.queued_count(b) == 4
+  for request in ["urgent", "older post", "call", "newer post"] {
+    expect rig.start(b) == request
+    rig.board.finish(b, :replied(0))
+  }
+}
+
+test "an urgent post waits for a strict caller, and doesn't hold up its callbacks" {
+  var rig = Rig.new([each(Policy.own_chain, :no_reentry), :own_chain, :own_chain])
+  rig.enter(a, b)
+  rig.send(c, a, "deferred")
+  rig.post(b, a, "urgent", is_urgent: true)
+  expect rig.start(a) is none
+
+  rig.enter(b, a, "callback")
+  rig.board.finish(a, :replied(1))
+  expect rig.reply(b) == 1 and rig.start(a) is none
+  rig.board.finish(b, :replied(2))
+  expect rig.reply(a) == 2 and rig.start(a) == "urgent"
 }

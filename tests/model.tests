@@ -12,7 +12,7 @@ import ../src/switchboard { Switchboard }
 type Result = reply | error
 
 // What a post was last given. `poster` is a thread.
-data Note { request: Size, key: Int?, poster: Size }
+data Note { request: Size, key: Int?, poster: Size, is_urgent: Bool }
 
 data Failure { chain: Int, request: Size, poster: Text, had_started: Bool }
 
@@ -50,14 +50,21 @@ fn Model.unanswered(self) -> List<Size> {
     .sorted()
 }
 
+fn Model.is_urgent(self, id: Size) -> Bool { @jobs[id].note?.is_urgent == true }
+
+// Puts jobs in the order that they'd start in, if nothing forbade any.
+fn Model.in_line(self, ids: [Size]) -> List<Size> {
+  ids.filter(id => @is_urgent(id)).sorted() + ids.filter(id => not @is_urgent(id)).sorted()
+}
+
 fn Model.next_to_start(self, thread: Size) -> Size? {
-  (@unanswered() + @waiting_posts)
-    .filter(
-      id => @jobs[id].thread == thread
-        and not @jobs[id].has_started
-        and not @stacks[thread].any(running => @forbids(running, id))
-    )
-    .min()
+  allowed = (@unanswered() + @waiting_posts).filter(
+    id => @jobs[id].thread == thread
+      and not @jobs[id].has_started
+      and not @stacks[thread].any(running => @forbids(running, id))
+  )
+
+  @in_line(allowed).first()
 }
 
 // The calls that have to be answered before this one can be.
@@ -113,6 +120,8 @@ type Game {
   failed_before_start: Int = 0,
   failed_after_start: Int = 0,
   posts: List<Fate> = [],
+  urgent_posts: List<Fate> = [],
+  calls_overtaken: Int = 0,  // By urgent posts.
   failures: List<Failure> = [],
 }
 
@@ -162,10 +171,10 @@ fn Game.send(edit self, thread: Size, object: Size) {
   @board.send(@threads[thread], Message { target, request: id })
 }
 
-fn Game.post(edit self, thread: Size, object: Size, key: Int?) {
-  note = Note { request: @posts.size, key, poster: thread }
+fn Game.post(edit self, thread: Size, object: Size, key: Int?, is_urgent: Bool = false) {
+  note = Note { request: @posts.size, key, poster: thread, is_urgent }
   message = Message { target: @objects[object], request: note.request }
-  post = Post { message, poster: :thread(thread), key }
+  post = Post { message, poster: :thread(thread), key, is_urgent }
   fate = @post_in_model(object, note)
   match fate {
     :accepted => expect @board.post(post) returns :accepted
@@ -175,6 +184,7 @@ fn Game.post(edit self, thread: Size, object: Size, key: Int?) {
   }
 
   @posts.push(fate)
+  if is_urgent { @urgent_posts.push(fate) }
 }
 
 fn Game.post_in_model(edit self, object: Size, note: Note) -> Fate {
@@ -182,7 +192,9 @@ fn Game.post_in_model(edit self, object: Size, note: Note) -> Fate {
   (thread, policy) = (@objects[object].home.number, @objects[object].policy)
   if @ended.has(thread) { return :thread_ended }
 
-  waiting = model.waiting_posts.filter(id => model.jobs[id].object == object)
+  waiting = model.waiting_posts.filter(
+    id => model.jobs[id].object == object and model.is_urgent(id) == note.is_urgent
+  )
   for id in waiting {
     if note.key is not none and model.jobs[id].note?.key == note.key {
       model.jobs[id].note = note
@@ -250,7 +262,7 @@ fn Game.end_thread(edit self, thread: Size) {
   }
 
   stranded = model.waiting_posts.filter(id => model.jobs[id].thread == thread)
-  for id in stranded { model.keep_failure(id) }
+  for id in model.in_line(stranded) { model.keep_failure(id) }
   model.waiting_posts.retain(id => not stranded.has(id))
 
   @ended.add(thread)
@@ -280,6 +292,12 @@ fn Game.poll(edit self, thread: Size) {
   @is_asleep[thread] = started is none
   id = next else return
   expect started?.chain == @model.jobs[id].chain
+  if @model.is_urgent(id) {
+    @calls_overtaken += @model.unanswered().count(
+      call => call < id and @model.jobs[call].thread == thread and not @model.jobs[call].has_started
+    )
+  }
+
   @model.waiting_posts.retain(other => other != id)
   @model.jobs[id].has_started = true
   @model.stacks[thread].push(id)
@@ -334,7 +352,7 @@ fn Game.check(edit self) {
   }
 }
 
-fn play(seed: u64, has_posts: Bool = false) -> Game {
+fn play(seed: u64, has_posts: Bool = false, has_urgent: Bool = false) -> Game {
   var rng = random.new(seed)
   var game = Game.new(edit rng)
   for _ in 0..400 {
@@ -344,6 +362,9 @@ fn play(seed: u64, has_posts: Bool = false) -> Game {
       game.end_thread(thread)
     } else if game.model.awaited(thread) is some(call) {
       if rng.below(20) == 0 { game.give_up(thread, call) } else { game.poll(thread) }
+    } else if has_urgent and rng.below(6) == 0 {
+      game.is_asleep[thread] = false
+      game.post(thread, rng.below(game.objects.size), key: none, is_urgent: true)
     } else if has_posts and rng.below(3) == 0 {
       game.is_asleep[thread] = false
       game.post(thread, rng.below(game.objects.size), [none, some(0), some(1)][rng.below(3)])
@@ -386,5 +407,18 @@ test "the games with posts reach deadlocks, every fate and both kinds of failure
 
   for had_started in [true, false] {
     expect games.sum(game => game.failures.count(each => each.had_started == had_started)) > 300
+  }
+}
+
+test "it agrees when some posts are urgent" (seed: u64) {
+  _ = play(seed, has_posts: true, has_urgent: true)
+}
+
+test "the games' urgent posts overtake calls, and reach every fate but merging" {
+  games = List.filled_by(300, seed => play(u64(seed), has_posts: true, has_urgent: true))
+  expect games.sum(game => game.calls_overtaken) > 1000
+  for fate in Fate.all {
+    count = games.sum(game => game.urgent_posts.count(each => each == fate))
+    expect if fate is :merged { count == 0 } else { count > 200 }
   }
 }
