@@ -157,6 +157,13 @@ pub fn Home.post(self, target: Object, take request: Q, key: Int? = none) -> ign
   })
 }
 
+// As `post`, but it starts ahead of every call and ordinary post that's waiting on `target`'s
+// thread. It never merges, and has a room of its own. Like any post, it only interrupts `any_chain`
+// code.
+pub fn Home.post_urgent(self, target: Object, take request: Q) fails PostError uses Calls {
+  @line.post_urgent(Message { target, request }, :thread(@line.thread.number))
+}
+
 // The errors of posts that have failed, with the oldest first. The broker keeps 1,000 at a time,
 // and `not_kept` counts those that came while it was full.
 pub data PostFailures { errors: List<CallError>, not_kept: Int }
@@ -192,7 +199,8 @@ pub fn Home.serve<Q, R, S: Resident<Q, R>>(edit self, edit resident: S) fails ta
   Calls<Q, R>.end_serving(thread)
 }
 
-// Answers as many calls and posts as are waiting now, and doesn't wait for more.
+// Answers as many calls and posts as are waiting now, and doesn't wait for more. An urgent post
+// that comes meanwhile takes one of those turns.
 pub fn Home.serve_pending<Q, R, S: Resident<Q, R>>(edit self, edit resident: S) uses Calls, tasks {
   for _ in 0..Calls<Q, R>.queued_count(@line.thread) {
     if not @line.serve_one(edit resident) { return }
@@ -238,6 +246,11 @@ pub fn Call.ask<Q, R, S: Resident<Q, R>>(
 pub fn Call.post(self, target: Object, take request: Q, key: Int? = none) -> ignorable Posted
     fails PostError uses Calls {
   @line.post(Post { message: Message { target, request }, poster: Poster.of(@target), key })
+}
+
+// As `Home.post_urgent`. Like `Call.post`, it begins a new chain.
+pub fn Call.post_urgent(self, target: Object, take request: Q) fails PostError uses Calls {
+  @line.post_urgent(Message { target, request }, Poster.of(@target))
 }
 
 // Returns the calls that led to this one, across all threads.
@@ -290,6 +303,10 @@ fn Line.ask<Q, R, S: Resident<Q, R>>(edit self, edit resident: S, take message: 
 fn Line.post(self, take post: Post<Q>) -> Posted fails PostError {
   @check_target(post.message.target)
   Calls<Q, R>.post(@thread, post)
+}
+
+fn Line.post_urgent(self, take message: Message<Q>, poster: Poster) fails PostError {
+  _ = @post(Post { message, poster, key: none, is_urgent: true })
 }
 
 // Under the lock, this panic would end the process.

@@ -78,7 +78,7 @@ test "a merged post keeps its place, and one that has started doesn't merge" {
         home.serve_pending(edit crew)
         expect crew.seen[5..] == ["caption(3)"]
       }
-      :score | :time => home.serve(edit crew)
+      :score | :time | :operator => home.serve(edit crew)
     })
 
     expect_no_failures()
@@ -103,7 +103,7 @@ test "a merged post keeps its chain, and names its newest poster" {
         expect crew.seen
           == ["caption(2)", "chain 1:\n  {steps}", "caption(2)", "chain 2:\n  {steps}"]
       }
-      :score => {}
+      :score | :operator => {}
     })
   }
 }
@@ -175,7 +175,7 @@ test "`serve_for` serves the posts that are waiting, and is woken for later ones
         home.serve_for(edit crew, 2h)
         expect crew.seen == ["logo", "scroll"]
       }
-      :score | :time => {}
+      :score | :time | :operator => {}
     })
 
     expect_no_failures()

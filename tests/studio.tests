@@ -12,6 +12,7 @@ pub type Request =
   | advert
   | width
   | caption(Int)
+  | flash(Int)
   | logo
   | scroll
   | stop
@@ -28,6 +29,7 @@ Request is Shown {
       :advert => "advert"
       :width => "width"
       :caption(number) => "caption({number})"
+      :flash(number) => "flash({number})"
       :logo => "logo"
       :scroll => "scroll"
       :stop => "stop"
@@ -41,7 +43,7 @@ pub type Call = broker.Call<Request, Int>
 pub type Home = broker.Home<Request, Int>
 
 // The threads, by their names.
-pub type Desk = score | render | time | feed
+pub type Desk = score | render | time | feed | operator
 
 pub data Cast {
   scoreboard: Object,
@@ -55,6 +57,7 @@ pub data Cast {
 pub type Action =
   | ask(Object, Request, Int)
   | post(Object, Request, Int?)
+  | post_urgent(Object, Request)
   | sleep(Duration)
   | note(Text)
   | note_stack
@@ -80,6 +83,7 @@ pub Crew is Resident<Request, Int> {
           expect answer == reply
         }
         :post(target, next, key) => expect call.post(target, next, key) returns :accepted
+        :post_urgent(target, next) => expect call.post_urgent(target, next) returns _
         :sleep(duration) => _ = tasks.sleep(duration)
         :note(text) => @seen.push(text)
         :note_stack => @seen.push("{call.stack()}")
