@@ -148,13 +148,13 @@ pub Exchange<Q, R> is Calls<Q, R> {
   ) -> Turn<Q, R> uses tasks {
     number = @begin_move(thread)
     @board.send_failed(thread, message, reason)
-    @next_turn(number)
+    @next_turn(number, is_giving_up: true)
   }
 
   fn give_up(edit self, thread: Thread, take reason: Reason) -> Turn<Q, R> uses tasks {
     number = @begin_move(thread)
     @board.give_up(number, reason)
-    @next_turn(number)
+    @next_turn(number, is_giving_up: true)
   }
 
   fn finish_and_poll(edit self, thread: Thread, take outcome: Outcome<Q, R>) -> Turn<Q, R>
@@ -224,7 +224,12 @@ fn Exchange.begin_move(edit self, thread: Thread) -> Size {
   @number_of(thread)
 }
 
-fn Exchange.next_turn(edit self, thread: Size, may_look: Bool = false) -> Turn<Q, R> {
+fn Exchange.next_turn(
+  edit self,
+  thread: Size,
+  may_look: Bool = false,
+  is_giving_up: Bool = false,
+) -> Turn<Q, R> {
   proved require not @sleepers.has(thread)
   claim @board.has_no_wakes_due()
   claim is_meant_for(thread, result.event, old @board, @board)
@@ -245,10 +250,10 @@ fn Exchange.next_turn(edit self, thread: Size, may_look: Bool = false) -> Turn<Q
   }
 
   @wake_threads()
-  Turn { event: @next_event(thread, may_look), bell }
+  Turn { event: @next_event(thread, may_look, is_giving_up), bell }
 }
 
-fn Exchange.next_event(edit self, thread: Size, may_look: Bool) -> Event<Q, R> {
+fn Exchange.next_event(edit self, thread: Size, may_look: Bool, is_giving_up: Bool) -> Event<Q, R> {
   proved require not @sleepers.has(thread) and @board.has_no_wakes_due()
   claim @board.has_no_wakes_due() and (may_look or result is not :wait(:look))
   claim is_meant_for(thread, result, old @board, @board)
@@ -258,7 +263,14 @@ fn Exchange.next_event(edit self, thread: Size, may_look: Bool) -> Event<Q, R> {
   }
 
   if @board.is_released(thread) { return :released }
-  if take @board.take_outcome(thread) is some(outcome) { return :settled(outcome) }
+
+  // An urgent post goes ahead of an outcome too, since a lenient thread may have a whole backlog on
+  // its stack, with every reply in. But a caller that's canceled or out of time has to get away.
+  is_urgent_first = not is_giving_up and @board.can_start_urgent_post(thread)
+  if not is_urgent_first and take @board.take_outcome(thread) is some(outcome) {
+    return :settled(outcome)
+  }
+
   if take @board.start_next(thread) is some(job) { return :run(job) }
 
   if may_look and @board.start_looking(thread) { return :wait(:look) }

@@ -62,6 +62,13 @@ pub fn Switchboard.take_failures(edit self) -> Failures<Q> {
   replace(edit @failures, Failures.new())
 }
 
+pub fn Switchboard.can_start_urgent_post(self, thread: Size) -> Bool {
+  claim result == @books().has_urgent_post_to_start(thread)
+
+  proof lane_shows_policies(@books(), thread)
+  @backlog.has_urgent_on(thread) and @lanes[thread].allows_any_chain()
+}
+
 fn Switchboard.accept(edit self, take post: Post<Q>) {
   proved require @is_sound() and @books().letter is none and not @backlog.has_match_for(post)
   claim @is_sound() and @keeps_sleepers(old self, none)

@@ -269,10 +269,15 @@ fn Game.end_thread(edit self, thread: Size) {
   @board.end_thread(thread)
 }
 
-// Collects a result, or else starts a call or a post, or else goes to sleep.
+// Starts an urgent post, or else collects a result, or else starts a call or a post, or else goes
+// to sleep.
 fn Game.poll(edit self, thread: Size) {
-  outcome = @board.take_outcome(thread)
-  if @model.result_for(thread) is some(result) {
+  next = @model.next_to_start(thread)
+  is_urgent = next is some(first) and @model.is_urgent(first)
+  expect @board.can_start_urgent_post(thread) == is_urgent
+
+  outcome = if is_urgent { none } else { @board.take_outcome(thread) }
+  if not is_urgent and @model.result_for(thread) is some(result) {
     match result {
       :reply => expect outcome is some(:replied(id)) and id == @model.awaited(thread)
       :error => expect outcome is some(:failed(_))
@@ -286,13 +291,12 @@ fn Game.poll(edit self, thread: Size) {
   }
 
   started = @board.start_next(thread)
-  next = @model.next_to_start(thread)
   expect outcome is none
     and started?.message.request == next.map(id => @model.jobs[id].note?.request else id)
   @is_asleep[thread] = started is none
   id = next else return
   expect started?.chain == @model.jobs[id].chain
-  if @model.is_urgent(id) {
+  if is_urgent {
     @calls_overtaken += @model.unanswered().count(
       call => call < id and @model.jobs[call].thread == thread and not @model.jobs[call].has_started
     )

@@ -2,6 +2,7 @@
 
 import broker { Calls }
 import sim
+import tasks
 import ./studio { Crew, Home, expect_no_failures, pause, set_up, take_failures }
 
 test "an urgent post overtakes what's waiting for any object on its thread, and keeps its number" {
@@ -207,5 +208,63 @@ test "an urgent post only interrupts a lenient object, and names the object that
     })
 
     expect_no_failures()
+  }
+}
+
+// Each caption starts on top of the last, so the backlog is all on the renderer's stack.
+test "an urgent post doesn't wait for a lenient object's pile of replies" {
+  (calls, cast) = set_up(:any_chain)
+  with Calls = take calls {
+    cast.run((desk, edit home, edit crew) => {
+      for number in 1..=4 {
+        crew.on(:caption(number), [:ask(cast.scoreboard, :score, 0), :note("drew {number}")])
+      }
+
+      crew.on(:caption(3), [:post_urgent(cast.renderer, :flash(1))])
+      if desk is :feed {
+        for number in 1..=4 { home.post(cast.renderer, :caption(number)) }
+      }
+
+      if desk is :score { pause() }
+      home.serve(edit crew)
+      if desk is :render {
+        expect crew.seen[4..] == ["drew 4", "drew 3", "flash(1)", "drew 2", "drew 1"]
+      }
+    })
+
+    expect_no_failures()
+  }
+}
+
+test "a steady stream of urgent posts holds a reply back, but only until its caller is out of time" {
+  (calls, cast) = set_up(:any_chain)
+  with Calls = take calls {
+    broker.enter(cast.renderer.home, (edit home: Home) => {
+      var crew = Crew {}
+      crew.on(:advert, [:ask(cast.ticker, :scroll, 0), :note("advert ends")])
+      crew.on(:scroll, [:post_urgent(cast.renderer, :flash(1))])
+      crew.on(:flash(1), [:sleep(1h), :post_urgent(cast.renderer, :flash(1))])
+      home.post(cast.renderer, :advert)
+      tasks.limit_waits(90m, () => home.serve_pending(edit crew))
+      expect crew.seen == ["advert", "scroll", "flash(1)", "flash(1)", "advert ends"]
+    })
+  }
+}
+
+test "a caller that's already out of time starts no urgent post" {
+  (calls, cast) = set_up(:any_chain)
+  with Calls = take calls {
+    broker.enter(cast.renderer.home, (edit home: Home) => {
+      var crew = Crew {}
+      crew.on(:advert, [
+        :sleep(2h),
+        :post_urgent(cast.renderer, :flash(1)),
+        :ask(cast.clock, :minute, 0),
+      ])
+      home.post(cast.renderer, :advert)
+      tasks.limit_waits(1h, () => home.serve_pending(edit crew))
+      expect crew.seen == ["advert"]
+      expect take_failures().errors.map(error => error.reason) == [broker.Reason.timed_out]
+    })
   }
 }
