@@ -9,7 +9,7 @@ import tasks
 
 type Stop = Int where 0 <= it < 3
 type Seconds = Int where 0 <= it <= 3
-type Means = call | post | post_with_key
+type Means = call | post | post_with_key | post_urgent
 type Answer = reply | refuse | pass_error_up
 data Leg { to: Stop, means: Means, delay: Seconds, answer: Answer }
 type Legs = List<Leg> where 1 <= it.size <= 4
@@ -84,6 +84,8 @@ fn Runner.go_on(edit self, edit call: Call<Ticket, Ticket>, ticket: Ticket) -> C
   if leg.means is :call {
     reply = call.ask(edit self, target, next) catch error { return error }
     expect reply == next
+  } else if leg.means is :post_urgent {
+    record_urgent(next, () => call.post_urgent(target, next))
   } else {
     record(next, () => call.post(target, next, leg.key()))
   }
@@ -93,6 +95,13 @@ fn Runner.go_on(edit self, edit call: Call<Ticket, Ticket>, ticket: Ticket) -> C
 
 fn record(ticket: Ticket, post: fn() -> Posted fails broker.PostError) {
   Ledger.add(:posted(ticket, some(post()) catch _ { none }))
+}
+
+fn record_urgent(ticket: Ticket, post: fn() fails broker.PostError) {
+  record(ticket, () => {
+    post()
+    :accepted
+  })
 }
 
 fn record_failures() {
@@ -108,6 +117,8 @@ fn Runner.begin_errands(edit self, edit home: Home<Ticket, Ticket>, number: Size
       if leg.means is :call {
         reply = home.ask(edit self, target, ticket) catch _ { return }
         expect reply == ticket
+      } else if leg.means is :post_urgent {
+        record_urgent(ticket, () => home.post_urgent(target, ticket))
       } else {
         record(ticket, () => home.post(target, ticket, leg.key()))
       }
