@@ -24,3 +24,8 @@ timeout 120 "$folder/retries"
 stet build bench/posts.stet -o "$folder/posts"
 timeout 120 "$folder/posts" > "$folder/times"
 test "$(grep -c ' [mn]s$' "$folder/times")" = 9
+
+# The same goes for a million urgent posts among a million ordinary ones.
+stet build bench/urgent.stet -o "$folder/urgent"
+timeout 120 "$folder/urgent" > "$folder/times"
+test "$(grep -c ' ms$' "$folder/times")" = 4
