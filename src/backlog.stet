@@ -115,7 +115,7 @@ pub fn Backlog.add(edit self, chain: Chain, take post: Post<Q>) {
   target = post.message.target
   if post.topic() is some(topic) { @by_topic[topic] = chain }
   edit tier = if post.is_urgent { @urgent } else { @ordinary }
-  tier.counts[target.number] = (tier.counts.get(target.number) else 0) + 1
+  tier.counts.get_or_insert(target.number, 0) += 1
   tier.queues[target.home.number].push_back(chain)
   @waiting[chain] = post
   @newest = chain

@@ -62,11 +62,12 @@ pub fn Switchboard.take_failures(edit self) -> Failures<Q> {
   replace(edit @failures, Failures.new())
 }
 
+// Every move asks this, so it looks no further if no post is waiting.
 pub fn Switchboard.can_start_urgent_post(self, thread: Size) -> Bool {
   claim result == @books().has_urgent_post_to_start(thread)
 
   proof lane_shows_policies(@books(), thread)
-  @backlog.has_urgent_on(thread) and @lanes[thread].allows_any_chain()
+  not @backlog.is_empty() and @backlog.has_urgent_on(thread) and @lanes[thread].allows_any_chain()
 }
 
 fn Switchboard.accept(edit self, take post: Post<Q>) {
