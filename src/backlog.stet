@@ -77,9 +77,10 @@ pub fn Backlog.has_urgent_on(self, thread: Size) -> Bool {
   not @urgent.queues[thread].is_empty()
 }
 
-// Returns the chain of the post that `take_next` would take.
+// Returns the chain of the thread's oldest urgent post, or else of its oldest ordinary one.
 pub fn Backlog.next_on(self, thread: Size) -> Chain? {
   claim (result is not none) == @has_post_for(thread)
+  claim if result is some(chain) { @is_first_in_line(chain) }
 
   @urgent.queues[thread].first() else @ordinary.queues[thread].first()
 }
@@ -121,7 +122,6 @@ pub fn Backlog.add(edit self, chain: Chain, take post: Post<Q>) {
   @newest = chain
 }
 
-// Takes the thread's oldest urgent post, or else its oldest ordinary one.
 pub fn Backlog.take_next(edit self, thread: Size) -> (Chain, Post<Q>)? {
   claim (result is not none) == (old self).has_post_for(thread)
   claim if result is some((chain, post)) {
@@ -135,10 +135,11 @@ pub fn Backlog.take_next(edit self, thread: Size) -> (Chain, Post<Q>)? {
 
   claim @has_no_new_posts(old self)
 
-  edit tier = if @has_urgent_on(thread) { @urgent } else { @ordinary }
-  chain = try tier.queues[thread].pop_front()
+  chain = try @next_on(thread)
   post = @waiting.swap_remove(chain) else panic("a queued post is waiting")
   if post.topic() is some(topic) { @by_topic.swap_remove(topic) }
+  edit tier = if post.is_urgent { @urgent } else { @ordinary }
+  _ = tier.queues[thread].pop_front()
   tier.counts[post.message.target.number] -= 1
   (chain, post)
 }

@@ -233,6 +233,7 @@ fn Exchange.next_turn(
   proved require not @sleepers.has(thread)
   claim @board.has_no_wakes_due()
   claim is_meant_for(thread, result.event, old @board, @board)
+  claim is_giving_up or puts_urgent_first(thread, result.event, old @board)
 
   // A thread that's told to wait for its bell is a sleeper, until that's rung or handed out to be.
   claim (result.event is :wait(:spin | :sleep)) == @sleepers.has(thread)
@@ -257,6 +258,7 @@ fn Exchange.next_event(edit self, thread: Size, may_look: Bool, is_giving_up: Bo
   proved require not @sleepers.has(thread) and @board.has_no_wakes_due()
   claim @board.has_no_wakes_due() and (may_look or result is not :wait(:look))
   claim is_meant_for(thread, result, old @board, @board)
+  claim is_giving_up or puts_urgent_first(thread, result, old @board)
   claim every other: Size {
     @sleepers.has(other)
       == if other == thread { result is :wait(:spin | :sleep) } else { (old @sleepers).has(other) }
@@ -295,6 +297,18 @@ spec fn is_meant_for<Q: Owned + Copy, R: Owned + Copy>(
       and after.stage(before.top_of(thread)) is :idle
     :released => after.is_released(thread)
     :wait(_) => true
+  }
+}
+
+// Whether the thread is handed an urgent post if it may start one, unless its serving was over.
+spec fn puts_urgent_first<Q: Owned + Copy, R: Owned + Copy>(
+  thread: Size,
+  event: Event<Q, R>,
+  before: Switchboard<Q, R>,
+) -> Bool {
+  if before.books().has_urgent_post_to_start(thread) {
+    (event is :run(job) and before.books().is_urgent(job))
+      or (event is :released and before.is_released(thread))
   }
 }
 

@@ -25,7 +25,7 @@ pub fn Switchboard.post(edit self, take post: Post<Q>) -> Posted fails PostError
   }
 
   claim if fails { identical(self, old self) }
-  claim if (old post).is_urgent { not has_match }
+  claim if succeeds and (old post).is_urgent { result is :accepted }
   claim if succeeds {
     if has_match {
       result is :merged
@@ -109,6 +109,10 @@ fn Switchboard.start_post(edit self, thread: Size) -> Job<Q> {
   proved require @is_sound() and before.has_no_letter(thread) and before.allows_any_chain(thread)
   claim @is_sound() and @keeps_sleepers(old self, thread) and @books().adds_no_cycle(before)
   claim result.caller is none and @has_started(old self, thread, result)
+  claim if before.has_urgent_post_to_start(thread) { before.is_urgent(result) }
+
+  // The calls that it overtakes stay as they were, in their order.
+  claim every at, lane in before.lanes { identical(@lanes[at].inbox, lane.inbox) }
 
   proof lane_shows_policies(before, thread)
   (chain, post) = @backlog.take_next(thread) else panic("a post is waiting")

@@ -343,6 +343,10 @@ pub spec fn Books.has_urgent_post_to_start(self, thread: Size) -> Bool {
   @backlog.has_urgent_post_for(thread) and @allows_any_chain(thread)
 }
 
+pub spec fn Books.is_urgent(self, job: Job<Q>) -> Bool {
+  job.caller is none and @backlog.get(job.chain) is some(post) and post.is_urgent
+}
+
 pub spec fn Books.allows_any_chain(self, thread: Size) -> Bool {
   every place: Place {
     if place.thread == thread and @at(place) is some(frame) { frame.policy is :any_chain }
@@ -350,8 +354,8 @@ pub spec fn Books.allows_any_chain(self, thread: Size) -> Bool {
 }
 
 // Whether the job is the thread's new top frame. If it's a call, it hadn't started, and is as its
-// caller sent it, with that caller's chain. If it's a post, it has left the backlog with its newest
-// request.
+// caller sent it, with that caller's chain. If it's a post, it was first in line, and has left
+// the backlog with its newest request.
 pub spec fn Switchboard.has_started(
   self,
   before: Switchboard<Q, R>,
@@ -366,6 +370,7 @@ pub spec fn Switchboard.has_started(
     } else {
       before.backlog.get(job.chain) is some(post)
         and identical(post.message, job.message)
+        and before.backlog.is_first_in_line(job.chain)
         and before.backlog.has_added(@backlog, job.chain, post)
         and @books().at(@top_of(thread)) is some(frame)
         and identical(frame.message, some(job.message))

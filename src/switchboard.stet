@@ -189,6 +189,11 @@ pub fn Switchboard.start_next(edit self, thread: Size) -> Job<Q>? {
 
   claim if result is none and earlier.has_no_letter(thread) { identical(@books(), earlier) }
 
+  // Nothing overtakes an urgent post that may start.
+  claim if earlier.has_urgent_post_to_start(thread) {
+    result is some(job) and earlier.is_urgent(job)
+  }
+
   if @traffic.postbox.has_letter_for(thread) { @deliver() }
   if @is_post_next(thread) { return @start_post(thread) }
   call = try @start_call(thread)
@@ -557,6 +562,7 @@ inline fn Switchboard.deliver(edit self) {
   claim every thread: Size { @top_of(thread) == (old self).top_of(thread) }
   claim every place: Place { @books().at(place)?.chain == before.at(place)?.chain }
   claim every place: Place { @books().at(place)?.poster == before.at(place)?.poster }
+  claim every place: Place { @books().at(place)?.policy == before.at(place)?.policy }
   claim if before.are_all_marked() { @books().are_all_marked() }
   claim if before.letter is not some(:call(_)) { @books().keeps_queues(before) }
 
