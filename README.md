@@ -105,12 +105,27 @@ chain 2:
 | `home.post(object, request)`, `call.post(object, request)` | Returns `:accepted` or `:merged` at once, or fails with a `PostError`, which is `:no_room(name)` or `:thread_ended`. It serves nothing, and works after a cancel or a deadline too. |
 | `broker.take_failures<Request, Reply>()` | Returns the `errors` of the posts that have failed since it was last called, oldest first. The broker keeps 1,000, and `not_kept` counts the rest. Call it anywhere inside `with Calls`, on a home thread or after they've all ended. |
 
-- **A post is a new chain,** so to the policies it's unrelated to its poster. Posts and calls wait in one order, but a callback can overtake a post that's deferred.
+- **A post is a new chain,** so to the policies it's unrelated to its poster. Ordinary posts and calls wait in one order, but a callback can overtake a post that's deferred.
 - **Posts with the same `key` merge** while the first is still waiting for that object. It keeps its place and chain, and takes the new request and poster.
 - **An object has room for 1,000 waiting posts,** or for the number in `layout.add_object(name, thread, room: 50)`. Merges and calls need none. Posting isn't a wait, so sleep or serve before you try again.
 - **A post fails** if its object answers with an error, or its thread ends first. The `CallError` is the one that a caller would have had. Nothing else reports it, so take the failures now and then, and at the end.
 - **The last of a stack's `steps` is the poster.** Its `code` is like `posted by scoreboard`, or just `posted by` for a thread's own code.
 - **Keep the room small for an `:any_chain` object that makes calls.** Each time it waits, its next post starts on top of the last, so they can all be running at once. With 1,000 of those a callback took up to 11 µs, and with 10,000 up to 46 µs.
+
+### Urgent posts
+When the renderer is behind, an urgent post goes ahead of every call and ordinary post that's waiting for any object on its thread:
+
+```stet
+_ = call.post_urgent(@renderer, :flash) catch error { Log.line("no flash: {error}") }
+```
+A thread's own code has `home.post_urgent`. Both return nothing, and fail as `post` does. Behind 500 captions of a millisecond each, the flash waits only for the one that's being drawn.
+
+- **A steady stream of urgent posts holds other work back** for as long as it lasts. No call or ordinary post starts on that thread, and an `:any_chain` caller there isn't even given its reply, until its time limit. So keep them for what's rare.
+- **They start in the order that they were accepted.** They have no key, and never merge.
+- **Each object has a second room for them,** as large as its first. Neither kind takes the other's.
+- **The policies still apply.** While anything on the thread that isn't `:any_chain` is waiting for a reply, an urgent post waits too, and callbacks overtake it. That call isn't hurried, even if it's behind another thread's backlog.
+- **`serve_pending` goes by count.** An urgent post that comes meanwhile takes a turn, which leaves the last in line for next time.
+- **They're numbered, shown in stacks and kept on failure like any post.** When a thread ends, its waiting posts fail in the order that they would have started.
 
 ## Policies
 | While an object waits, its policy | lets these calls run on its thread |
@@ -171,6 +186,8 @@ In bench/posts.stet, goals and ticks post their redraws. Sixteen feeds then take
 | A post with a new key | 0.2 µs | 0.4 µs, or up to 1 µs while its tables grow |
 | A merge | 0.1 µs | 0.2 µs |
 
+In bench/urgent.stet, making and answering 200,000 posts takes about 0.1 s, and two million about 1 s. If half are urgent, that's up to a quarter longer.
+
 - **A broker is quickest while it has one chain in progress,** and it has one lock. So give unrelated groups of threads a broker each.
 - **An error takes a few microseconds more than a reply,** since its requests are printed in a task of their own.
 - **A waiting thread spins** for up to about 50 µs before it sleeps, so busy homes each keep a core busy. It stops spinning where that doesn't pay, as on a single core, where a round trip takes 3 µs.
@@ -179,11 +196,12 @@ In bench/posts.stet, goals and ticks post their redraws. Sixteen feeds then take
 The proofs cover how calls and posts are routed under the broker's lock, shortcuts included, for any layout and in any order of the threads' moves. src/rules.stet has the terms that the claims use.
 
 - **Home threads.** A thread only starts calls and posts to the objects that live on it, and is only handed those, or the outcome of its own last call.
-- **No interruptions.** When a thread starts a call, nothing in progress there forbids it, and it's the oldest queued call of which that's true. A post only starts if everything in progress there allows any chain. If there's such a call or post, one is started. A call that's taken as surely allowed, on the word of two counters, is allowed.
+- **No interruptions.** When a thread starts a call, nothing in progress there forbids it, and it's the oldest queued call of which that's true. A post, urgent or not, only starts if everything in progress there allows any chain. If there's such a call or post, one is started. A call that's taken as surely allowed, on the word of two counters, is allowed.
 - **Chains.** A call carries its caller's chain. Two calls in progress have the same chain if the same cause led to both, and only then. A new chain is the youngest. A post counts as a new cause, and so does a call that runs on after it has failed.
 - **One start and one outcome.** A call starts at most once, as it was sent, and never after it has failed. Until it has an outcome, it's on its way, queued or running. That outcome is the one that its own run ended with, or else the broker's error, and its caller can take it just once. When a thread ends, no call is left waiting for it, and one that's sent to it later fails.
 - **No post is lost.** The posts accepted always number as many as those that are waiting, are running, have had a reply, or have had a failure kept or counted. A post starts at most once, with its newest request and poster. If it ends with an error, that's kept after the earlier ones, or counted if there are 1,000 already. When a thread ends, no post is left waiting for it.
-- **Merging and room.** A post merges just if one with its key is waiting for its object, and changes only that one's request and poster. It's turned down just if the object's thread has ended, or if it doesn't merge and the object's room is full, and then nothing changes. Posting fails no call.
+- **Merging and room.** A post merges just if one with its key is waiting for its object, and changes only that one's request and poster. An urgent post never merges. A post is turned down just if the object's thread has ended, or if it doesn't merge and the object's room for its kind is full, and then nothing changes. Posting fails no call.
+- **Urgent posts go first.** If one is waiting, and everything in progress on its thread allows any chain, the next thing that the thread is handed is an urgent post, however much else is waiting. The exceptions are a thread that's giving up its call, and one whose serving has been ended. A thread's posts of each kind start in the order that they were accepted, and starting one leaves the other posts and the queued calls as they were.
 - **No deadlock is missed.** No move leaves calls waiting for each other in a cycle, even where the search is skipped.
 - **No deadlock is made up.** A call is only chosen to break a cycle if that's a real one, and the call is in its youngest chain. If there's no cycle to break, sending a call fails none, unless its object's thread has ended.
 - **No wake is lost.** A thread that's told to wait for its bell has nothing to do until that bell is rung, or is handed to another thread to ring. In a rally, the wake is only skipped for a thread that hasn't been told to wait.
@@ -194,12 +212,12 @@ Where the proofs stop:
 - They're about moves that return. That the broker's own code never panics in one, and that the search for cycles ends, are only tested.
 - That the lock's methods in src/exchange.stet pass each request, reply and reason on unchanged is only tested.
 - They stop at the lock. They say what a thread is told, and not that it goes on to do that, or that an object ever returns.
-- They're proved here for the request and reply types of the demo and the benchmarks. Your program's `stet prove` or `stet release` checks the main ones again for its own types, which takes under a minute the first time.
+- They're proved here for the request and reply types of the demo and the benchmarks. Your program's `stet prove` or `stet release` checks the main ones again for its own types, which takes a minute or two the first time.
 
 ## What's only tested or checked
 - **Checked on every call,** and relied on by the proofs: the thread and the object are from this broker's layout, a call is queued on its object's thread, a frame makes one call at a time and returns only after it, and no slot is filled twice.
 - **The threads' side of the lock** is tested on simulated threads (tests/threads.tests, tests/impatient.tests and tests/endings.tests). That's running the call that a thread is given and passing on its answer, looking again in a rally, sleeping and waking, time limits, cancels, panics, and noticing that a thread has been stopped. test/real_threads.sh runs calls, callbacks, deadlocks, time limits, cancels and a stop on real ones.
-- **Posts outside the lock** are tested by example (tests/posts.tests and tests/post_failures.tests), on random calls, posts and crashes (tests/mixed.tests), and on real threads. That includes the room that a layout gives each object, and handing the kept errors to the program. The order between a post and a call, and which errors posts get when their thread ends, are compared with the slow model.
+- **Posts outside the lock** are tested by example (tests/posts.tests, tests/urgent.tests and tests/post_failures.tests), on random calls, posts and crashes (tests/mixed.tests), and on real threads. That includes the room that a layout gives each object, that `post_urgent` marks its post, which moves count as giving up, the count that `serve_pending` goes by, and handing the kept errors to the program. The order between an ordinary post and a call, and which errors posts get when their thread ends and in what order, are compared with the slow model.
 - **Printing requests.** The compiler checks that no code under the lock can print one. That a panic in printing costs only that step's text, and that a timeout or a cancel names the right thread, are tested by example (tests/stacks.tests) and on random calls (tests/impatient.tests).
 - **Which error a call gets,** which of several cycles is broken first, that serving does end, and that the postbox keeps calls in order, are tested on random moves. Those are compared with a slow model (tests/model.tests), and with the version from before the tuning (tests/same_as_plain.tests), which has no posts.
 - When a thread pauses and is counted as pausing, that a time limit or a cancel ends the pause, and when a thread spins, are tested by example.
