@@ -186,7 +186,7 @@ In bench/posts.stet, goals and ticks post their redraws. Sixteen feeds then take
 | A post with a new key | 0.2 µs | 0.4 µs, or up to 1 µs while its tables grow |
 | A merge | 0.1 µs | 0.2 µs |
 
-In bench/urgent.stet, making and answering 200,000 posts takes about 0.1 s, and two million about 1 s. If half are urgent, that's up to a quarter longer.
+In bench/urgent.stet, making and answering 200,000 posts takes about 0.1 s, and two million about 1 s. If half are urgent, that's a tenth to a third longer.
 
 - **A broker is quickest while it has one chain in progress,** and it has one lock. So give unrelated groups of threads a broker each.
 - **An error takes a few microseconds more than a reply,** since its requests are printed in a task of their own.
