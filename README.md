@@ -193,32 +193,37 @@ In bench/urgent.stet, making and answering 200,000 posts takes about 0.1 s, and 
 - **A waiting thread spins** for up to about 50 µs before it sleeps, so busy homes each keep a core busy. It stops spinning where that doesn't pay, as on a single core, where a round trip takes 3 µs.
 
 ## What's proved
-The proofs cover how calls and posts are routed under the broker's lock, shortcuts included, for any layout and in any order of the threads' moves. src/rules.stet has the terms that the claims use.
+The proofs cover the decisions that the broker makes under its lock, for any layout and in whatever order the threads act. src/rules.stet has the terms that the claims use.
 
-- **Home threads.** A thread only starts calls and posts to the objects that live on it, and is only handed those, or the outcome of its own last call.
-- **No interruptions.** When a thread starts a call, nothing in progress there forbids it, and it's the oldest queued call of which that's true. A post, urgent or not, only starts if everything in progress there allows any chain. If there's such a call or post, one is started. A call that's taken as surely allowed, on the word of two counters, is allowed.
+- **Home threads.** A thread is only given calls and posts for the objects that live on it, or the reply or error of its own last call.
+- **No interruptions.** A call only starts if nothing in progress on its thread forbids it. A post, urgent or not, only starts if everything in progress there is `:any_chain`.
+- **Waiting in turn.** A thread that looks for work starts a call or a post if any is allowed. Of the calls, it takes the first in its queue that's allowed. That the queue stays in the order that they were sent is only tested.
 - **Chains.** A call carries its caller's chain. Two calls in progress have the same chain if the same cause led to both, and only then. A new chain is the youngest. A post counts as a new cause, and so does a call that runs on after it has failed.
-- **One start and one outcome.** A call starts at most once, as it was sent, and never after it has failed. Until it has an outcome, it's on its way, queued or running. That outcome is the one that its own run ended with, or else the broker's error, and its caller can take it just once. When a thread ends, no call is left waiting for it, and one that's sent to it later fails.
-- **No post is lost.** The posts accepted always number as many as those that are waiting, are running, have had a reply, or have had a failure kept or counted. A post starts at most once, with its newest request and poster. If it ends with an error, that's kept after the earlier ones, or counted if there are 1,000 already. When a thread ends, no post is left waiting for it.
-- **Merging and room.** A post merges just if one with its key is waiting for its object, and changes only that one's request and poster. An urgent post never merges. A post is turned down just if the object's thread has ended, or if it doesn't merge and the object's room for its kind is full, and then nothing changes. Posting fails no call.
-- **Urgent posts go first.** If one is waiting, and everything in progress on its thread allows any chain, the next thing that the thread is handed is an urgent post, however much else is waiting. The exceptions are a thread that's giving up its call, and one whose serving has been ended. A thread's posts of each kind start in the order that they were accepted, and starting one leaves the other posts and the queued calls as they were.
-- **No deadlock is missed.** No move leaves calls waiting for each other in a cycle, even where the search is skipped.
-- **No deadlock is made up.** A call is only chosen to break a cycle if that's a real one, and the call is in its youngest chain. If there's no cycle to break, sending a call fails none, unless its object's thread has ended.
-- **No wake is lost.** A thread that's told to wait for its bell has nothing to do until that bell is rung, or is handed to another thread to ring. In a rally, the wake is only skipped for a thread that hasn't been told to wait.
-- **Serving** is only ended by the broker if no call or post is waiting or running, and every thread is serving or has ended.
-- **A loser's pause** is chosen as 0.25 ms for each thread that's counted as pausing, up to 4 ms. The system may wake it later.
+- **One start and one outcome.** A call starts at most once, as it was sent, and never after it has failed. It's never dropped while it waits. Its caller gets just one outcome, which is what that call's own run ended with, or else an error from the broker.
+- **No post is lost.** Every accepted post is counted as waiting, running, answered or failed. It starts at most once, with its newest request and poster. If its object answers with an error, that's kept after the earlier ones, or counted if there are 1,000 already.
+- **When a thread ends,** no call or post is left waiting for it, and later ones fail. That this fails no unrelated call is only tested.
+- **Merging.** A post merges if one with its key is waiting for its object, and only then. That changes only the waiting one's request and poster. An urgent post never merges.
+- **Room.** A post is turned down if its object's thread has ended, or if it doesn't merge and the room for its kind is full, and only then. That changes nothing, and posting never fails a call.
+- **Urgent posts start first.** If one is waiting and is allowed, an urgent post is the next thing that its thread is given, however much else is waiting. The exceptions are a thread whose call has just been canceled or run out of time, and one that has been told to stop serving. Nothing is proved about how soon it finishes: if it makes a call from an `:any_chain` object, the whole backlog can run first.
+- **Posts keep their order.** A thread's posts of each kind start in the order that they were accepted. Starting one leaves the other posts and the queued calls as they were.
+- **No deadlock is missed.** Calls are never left waiting for each other in a cycle.
+- **No deadlock is made up.** A call only fails to break a cycle if that's a real one, and the call is in its youngest chain. If there's no cycle to break, sending a call fails none, unless its object's thread has ended.
+- **No thread sleeps through its work.** A thread is only told to sleep if it has nothing to do. When work comes, the broker wakes it, or has the thread that brought the work do so.
+- **Serving doesn't end early.** The broker only ends it if no call or post is waiting or running, and every thread is serving or has ended.
+- **A pause after a deadlock** is never chosen to be over 4 ms. The system may wake the thread later.
 
 Where the proofs stop:
-- They're about moves that return. That the broker's own code never panics in one, and that the search for cycles ends, are only tested.
-- That the lock's methods in src/exchange.stet pass each request, reply and reason on unchanged is only tested.
-- They stop at the lock. They say what a thread is told, and not that it goes on to do that, or that an object ever returns.
-- They're proved here for the request and reply types of the demo and the benchmarks. Your program's `stet prove` or `stet release` checks the main ones again for its own types, which takes a minute or two the first time.
+- **They start from what the broker's records are told.** That each call, post, answer, time limit and thread's end reaches those records, and does so unchanged, is only tested. That includes the lock's own methods, in src/exchange.stet.
+- **They say what a thread is told to do,** and not that it goes on to do that, or that an object ever returns.
+- **They assume that the broker's own code returns.** That it never panics, and that its search for cycles ends, are only tested.
+- **They set no limit on how many posts are running at once,** so a thread with an `:any_chain` object can run out of stack.
+- **They're for the request and reply types of the demo and the benchmarks.** Your program's `stet prove` or `stet release` checks the main ones again for its own types, which takes a minute or two the first time.
 
 ## What's only tested or checked
-- **Checked on every call,** and relied on by the proofs: the thread and the object are from this broker's layout, a call is queued on its object's thread, a frame makes one call at a time and returns only after it, and no slot is filled twice.
-- **The threads' side of the lock** is tested on simulated threads (tests/threads.tests, tests/impatient.tests and tests/endings.tests). That's running the call that a thread is given and passing on its answer, looking again in a rally, sleeping and waking, time limits, cancels, panics, and noticing that a thread has been stopped. test/real_threads.sh runs calls, callbacks, deadlocks, time limits, cancels and a stop on real ones.
-- **Posts outside the lock** are tested by example (tests/posts.tests, tests/urgent.tests and tests/post_failures.tests), on random calls, posts and crashes (tests/mixed.tests), and on real threads. That includes the room that a layout gives each object, that `post_urgent` marks its post, which moves count as giving up, the count that `serve_pending` goes by, and handing the kept errors to the program. The order between an ordinary post and a call, and which errors posts get when their thread ends and in what order, are compared with the slow model.
+- **Checked on every call,** and relied on by the proofs: the thread and the object are from this broker's layout, a call is queued on its object's thread, running code makes one call at a time and returns only after it, and no call is given two outcomes.
+- **The threads' side of the lock** is tested on simulated threads (tests/threads.tests, tests/impatient.tests and tests/endings.tests). That's running the call that a thread is given and passing on its answer, checking for a quick reply without being woken, sleeping and waking, time limits, cancels, panics, and noticing that a thread has been stopped. test/real_threads.sh runs calls, callbacks, deadlocks, time limits, cancels and a stop on real ones.
+- **Posts outside the lock** are tested by example (tests/posts.tests, tests/urgent.tests and tests/post_failures.tests), on random calls, posts and crashes (tests/mixed.tests), and on real threads. That includes the room that a layout gives each object, that `post_urgent` marks its post, that only a cancel or a time limit lets a caller pass an urgent post, the count that `serve_pending` goes by, and handing the kept errors to the program. The order between an ordinary post and a call, and which errors posts get when their thread ends and in what order, are compared with the slow model.
 - **Printing requests.** The compiler checks that no code under the lock can print one. That a panic in printing costs only that step's text, and that a timeout or a cancel names the right thread, are tested by example (tests/stacks.tests) and on random calls (tests/impatient.tests).
-- **Which error a call gets,** which of several cycles is broken first, that serving does end, and that the postbox keeps calls in order, are tested on random moves. Those are compared with a slow model (tests/model.tests), and with the version from before the tuning (tests/same_as_plain.tests), which has no posts.
-- When a thread pauses and is counted as pausing, that a time limit or a cancel ends the pause, and when a thread spins, are tested by example.
+- **Which error a call gets,** which of several cycles is broken first, that serving does end, and that queued calls stay in order, are tested on random sequences of events. Those are compared with a slow model (tests/model.tests), and with the version from before the tuning (tests/same_as_plain.tests), which has no posts.
+- When a thread pauses and for how long, that a time limit or a cancel ends the pause, and when a thread spins, are tested by example.
 - The wording of stacks and errors, what errors cost in a long chain, and that routing a call allocates nothing, are tested by example.
