@@ -20,6 +20,9 @@ timeout 120 "$folder/rallies"
 stet build tests/retries/main.stet -o "$folder/retries"
 timeout 120 "$folder/retries"
 
+stet build tests/quick_feed/main.stet -o "$folder/quick_feed"
+timeout 120 "$folder/quick_feed"
+
 # If any move looked through the waiting posts, a million of them would take too long.
 stet build bench/posts.stet -o "$folder/posts"
 timeout 120 "$folder/posts" > "$folder/times"

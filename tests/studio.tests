@@ -12,6 +12,7 @@ pub type Request =
   | advert
   | width
   | caption(Int)
+  | draw(Int)
   | flash(Int)
   | logo
   | scroll
@@ -29,6 +30,7 @@ Request is Shown {
       :advert => "advert"
       :width => "width"
       :caption(number) => "caption({number})"
+      :draw(number) => "draw({number})"
       :flash(number) => "flash({number})"
       :logo => "logo"
       :scroll => "scroll"

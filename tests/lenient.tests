@@ -1,0 +1,42 @@
+// Posts to lenient objects that make calls, so that only the limit on posts holds any back.
+
+import broker { Calls }
+import sim
+import ./studio { expect_no_failures, pause, set_up }
+
+test "a post that's held back takes room and merges, while a call and an urgent post overtake it" {
+  sim.set_max_delay(0ms)
+  (calls, cast) = set_up(:any_chain, room: 1)
+  with Calls = take calls {
+    cast.run((desk, edit home, edit crew) => {
+      for number in 1..=3 {
+        crew.on(:draw(number), [:ask(cast.scoreboard, :score, 0), :note("shows {number}")])
+      }
+
+      crew.on(:score, [:sleep(100ms)])
+      if desk is :feed {
+        home.post(cast.renderer, :draw(1), key: 7)
+        pause(10ms)
+        expect home.post(cast.renderer, :draw(2), key: 7) returns :accepted
+        pause(10ms)
+        expect home.post(cast.renderer, :draw(3), key: 7) returns :merged
+        expect home.post(cast.renderer, :logo) fails :no_room(_)
+        home.post_urgent(cast.renderer, :flash(1))
+      }
+
+      if desk is :operator {
+        start = Clock.monotonic()
+        pause(30ms)
+        _ = home.ask(edit crew, cast.renderer, :width)
+        expect Clock.monotonic() - start == 30ms
+      }
+
+      home.serve(edit crew)
+      if desk is :render {
+        expect crew.seen == ["draw(1)", "flash(1)", "width", "shows 1", "draw(3)", "shows 3"]
+      }
+    })
+
+    expect_no_failures()
+  }
+}
