@@ -2,7 +2,7 @@
 
 import broker { Calls }
 import sim
-import ./studio { expect_no_failures, pause, set_up }
+import ./studio { Action, expect_no_failures, pause, set_up }
 
 test "a post that's held back takes room and merges, while a call and an urgent post overtake it" {
   sim.set_max_delay(0ms)
@@ -35,6 +35,58 @@ test "a post that's held back takes room and merges, while a call and an urgent 
       if desk is :render {
         expect crew.seen == ["draw(1)", "flash(1)", "width", "shows 1", "draw(3)", "shows 3"]
       }
+    })
+
+    expect_no_failures()
+  }
+}
+
+// Whom a flash asks. With `scoreboard_like_the_captions`, the ticker is lenient too.
+type Question = ticker | scoreboard_which_calls_back | scoreboard_like_the_captions
+
+test "an urgent post that makes a call finishes before any waiting post starts" {
+  question = each(Question.all)
+  do_captions_ask = question is :scoreboard_like_the_captions
+  (calls, cast) =
+    set_up(:any_chain, ticker_policy: if do_captions_ask { :any_chain } else { :own_chain })
+  with Calls = take calls {
+    cast.run((desk, edit home, edit crew) => match desk {
+      :feed => {
+        for number in 1..=500 { home.post(cast.ticker, :caption(number)) }
+        for number in 1..=2 { home.post_urgent(cast.renderer, :flash(number)) }
+      }
+      :score => {
+        if question is :scoreboard_which_calls_back {
+          crew.on(:score, [:ask(cast.renderer, :width, 0)])
+        }
+
+        home.serve(edit crew)
+      }
+      :render => {
+        ask = if question is :ticker {
+          Action.ask(cast.ticker, :width, 0)
+        } else {
+          :ask(cast.scoreboard, :score, 0)
+        }
+
+        var expected = List<Text>()
+        for number in 1..=2 {
+          crew.on(:flash(number), [ask, :note("flashed")])
+          expected.push("flash({number})")
+          if not do_captions_ask { expected.push("width") }
+          expected.push("flashed")
+        }
+
+        for number in 1..=500 {
+          if do_captions_ask { crew.on(:caption(number), [ask]) }
+          expected.push("caption({number})")
+        }
+
+        pause()
+        home.serve(edit crew)
+        expect crew.seen == expected
+      }
+      :time | :operator => {}
     })
 
     expect_no_failures()

@@ -102,13 +102,14 @@ pub Crew is Resident<Request, Int> {
 pub fn set_up(
   policy: Policy = :own_chain,
   room: broker.Room = 1000,
+  ticker_policy: Policy = :own_chain,
 ) -> (Broker<Request, Int>, Cast) {
   var layout = broker.new_layout()
   threads = Desk.all.map(desk => layout.add_thread(desk.name))
   cast = Cast {
     scoreboard: layout.add_object("scoreboard", threads[0], room: room),
     renderer: layout.add_object("renderer", threads[1], policy, room),
-    ticker: layout.add_object("ticker", threads[1]),
+    ticker: layout.add_object("ticker", threads[1], ticker_policy),
     clock: layout.add_object("clock", threads[2]),
     threads,
   }
