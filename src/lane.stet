@@ -37,8 +37,9 @@ pub data Frame<Q: Owned, R> {
   message: Message<Q>?,  // This is none for the thread's own code.
   policy: Policy,
   chain: Chain,
-  caller: Place?,          // This is none if nobody is waiting for a reply.
-  poster: Poster? = none,  // This is none unless the frame is running a post.
+  caller: Place?,           // This is none if nobody is waiting for a reply.
+  poster: Poster? = none,   // This is none unless the frame is running a post.
+  is_urgent: Bool = false,  // This only matters for a post.
   slot: Slot<Q, R> = :empty,
 }
 
@@ -89,6 +90,15 @@ pub type Lane<Q: Owned + Copy, R: Owned + Copy> {
     frame.policy is :any_chain or @strict_chains is :unknown or @strict_chains == :only(frame.chain)
   }
   claim @strict_frames == @frames.count(frame => frame.policy is not :any_chain)
+  // The only post that's ever on top of another is an urgent one, on an ordinary one. So a thread
+  // has at most one of each in progress.
+  claim every upper in 0..@frames.size {
+    every lower in 0..upper {
+      if @frames[lower].poster is not none and @frames[upper].poster is not none {
+        @frames[upper].is_urgent and not @frames[lower].is_urgent
+      }
+    }
+  }
 
 pub fn Lane.new(thread: Size) -> Lane<Q, R> { Lane { thread } }
 
@@ -212,13 +222,19 @@ pub fn Lane.begin_chain(edit self, chain: Chain, policy: Policy) {
   @push(Frame { message: none, policy, chain, caller: none })
 }
 
-pub fn Lane.start_post(edit self, chain: Chain, take message: Message<Q>, poster: Poster) {
+pub fn Lane.start_post(
+  edit self,
+  chain: Chain,
+  take message: Message<Q>,
+  poster: Poster,
+  is_urgent: Bool,
+) {
   // A post runs only on its object's thread, and interrupts nothing that forbids it.
   require message.target.home.number == @thread
   proved require every frame in @frames { frame.policy is :any_chain }
 
   policy = message.target.policy
-  @push(Frame { message, policy, chain, caller: none, poster })
+  @push(Frame { message, policy, chain, caller: none, poster, is_urgent })
 }
 
 fn Lane.push(edit self, take frame: Frame<Q, R>) {

@@ -116,7 +116,7 @@ fn Switchboard.start_post(edit self, thread: Size) -> Job<Q> {
 
   proof lane_shows_policies(before, thread)
   (chain, post) = @backlog.take_next(thread) else panic("a post is waiting")
-  @lanes[thread].start_post(chain, post.message, post.poster)
+  @lanes[thread].start_post(chain, post.message, post.poster, post.is_urgent)
   @traffic.chains += 1
   if post.message.target.policy is :no_reentry { @traffic.no_reentry_frames += 1 }
   prove @are_counters_right()

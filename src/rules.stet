@@ -376,6 +376,7 @@ pub spec fn Switchboard.has_started(
         and identical(frame.message, some(job.message))
         and frame.chain == job.chain
         and frame.poster == post.poster
+        and frame.is_urgent == post.is_urgent
     }
 }
 

@@ -31,7 +31,12 @@ fn Entries.all(self) -> List<Entry> { @entries }
 
 locked port Ledger = Entries { add, all }
 
-type Runner { objects: List<Object>, errands: List<Errand>, causes: List<Ticket> = [] }
+type Runner {
+  objects: List<Object>,
+  errands: List<Errand>,
+  causes: List<Ticket> = [],
+  arrivals: List<Means> = [],  // How each request that's in progress came.
+}
 
 Runner is Resident<Ticket, Ticket> {
   fn answer(edit self, edit call: Call<Ticket, Ticket>, take ticket: Ticket) -> Ticket {
@@ -42,10 +47,18 @@ Runner is Resident<Ticket, Ticket> {
       :no_reentry => expect @causes.is_empty()
     }
 
+    match @leg(ticket).means {
+      :call => {}
+      :post | :post_with_key => expect @arrivals.all(means => means is :call)
+      :post_urgent => expect not @arrivals.has(:post_urgent)
+    }
+
     Ledger.add(:ran(ticket))
+    @arrivals.push(@leg(ticket).means)
     @causes.push(@cause_of(ticket))
     error = @go_on(edit call, ticket)
     _ = @causes.pop()
+    _ = @arrivals.pop()
     match @leg(ticket).answer {
       :reply => {}
       :refuse => fail call.refusal("no")

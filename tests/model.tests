@@ -57,10 +57,23 @@ fn Model.in_line(self, ids: [Size]) -> List<Size> {
   ids.filter(id => @is_urgent(id)).sorted() + ids.filter(id => not @is_urgent(id)).sorted()
 }
 
+// An ordinary post waits while any post is in progress on its thread, and an urgent one while an
+// urgent one is.
+fn Model.is_held_back(self, id: Size) -> Bool {
+  note = @jobs[id].note else return false
+  in_progress = @stacks[@jobs[id].thread].filter_map(running => @jobs[running].note)
+  if note.is_urgent {
+    in_progress.any(other => other.is_urgent)
+  } else {
+    not in_progress.is_empty()
+  }
+}
+
 fn Model.next_to_start(self, thread: Size) -> Size? {
   allowed = (@unanswered() + @waiting_posts).filter(
     id => @jobs[id].thread == thread
       and not @jobs[id].has_started
+      and not @is_held_back(id)
       and not @stacks[thread].any(running => @forbids(running, id))
   )
 
