@@ -1,8 +1,5 @@
 # Notes
 
-## Open questions about the spec
-- Should an urgent post interrupt an object that forbids it? Its ticket says that it goes ahead of every waiting call, and never waits for a backlog. Rules 2 and 3 are kept where they clash with that. So it waits while anything strict on its thread is waiting for a reply, even if that call is behind another thread's backlog, and callbacks overtake it meanwhile.
-
 ## Rules that must always hold
 1. My object's code runs only on its home thread.
 2. An unrelated call never interrupts an object that forbids it.
@@ -15,6 +12,7 @@
 9. Rules 1 to 7 hold when posts and calls are mixed. Here and in rule 8, that includes urgent posts.
 10. An urgent post never waits for a backlog on its thread to clear. It only waits for earlier urgent posts, for the code that's running, and for what rule 2 protects.
 11. What an urgent post overtakes keeps its own order, and none of it is lost.
+12. A thread never has more than one ordinary and one urgent post in progress, and no ordinary post starts on top of an urgent one.
 
 ## Other rules
 - There are three policies: `any_chain`, `own_chain` (the default) and `no_reentry`.
@@ -35,8 +33,10 @@
 - Using an object with a broker that wasn't made from its layout is a panic.
 - A thread's own code, or an object, may post to any object, even itself, and even when it's canceled or out of time. Posting waits for no object and serves nothing.
 - An accepted post is a new chain, numbered at that moment, and outlives its poster. One that's merged or turned down takes no number.
-- Ordinary posts and calls wait in one order, and a thread starts the oldest that's allowed, unless it can start an urgent post. Those start in the order that they were accepted. A waiting post is never part of a deadlock.
-- An urgent post that's allowed also starts before a waiting caller on its thread is given a reply or an error that has come, unless that caller has been seen to be canceled or out of time.
+- Ordinary posts and calls wait in one order, and a thread starts the oldest that's allowed and isn't held back, unless it can start an urgent post. Those start in the order that they were accepted. A waiting post is never part of a deadlock.
+- Whatever the policies and rooms, an ordinary post only starts if no post is in progress on its thread, and an urgent one if no urgent one is. One that's held back is waiting like any other, and calls that the policies allow overtake it.
+- An urgent post never interrupts code that forbids it, even if that's waiting behind another thread's backlog. Callbacks overtake it meanwhile.
+- An urgent post that's allowed, and isn't held back by another, also starts before a waiting caller on its thread is given a reply or an error that has come, unless that caller has been seen to be canceled or out of time.
 - An urgent post has no key and never merges. It's made, numbered, shown in stacks and kept on failure like any post.
 - The broker doesn't end serving while a post is waiting or running. Once it has ended it, a new post doesn't take that back, even for a thread that hasn't left `serve` yet.
 - `serve_pending` goes by the number of calls and posts that were waiting. If some of those are withdrawn, or are served while a lenient object waits, newer ones may be served in their place. Urgent posts count, and one that comes meanwhile takes a turn, which leaves the last in line for next time.

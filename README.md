@@ -105,12 +105,12 @@ chain 2:
 | `home.post(object, request)`, `call.post(object, request)` | Returns `:accepted` or `:merged` at once, or fails with a `PostError`, which is `:no_room(name)` or `:thread_ended`. It serves nothing, and works after a cancel or a deadline too. |
 | `broker.take_failures<Request, Reply>()` | Returns the `errors` of the posts that have failed since it was last called, oldest first. The broker keeps 1,000, and `not_kept` counts the rest. Call it anywhere inside `with Calls`, on a home thread or after they've all ended. |
 
-- **A post is a new chain,** so to the policies it's unrelated to its poster. Ordinary posts and calls wait in one order, but a callback can overtake a post that's deferred.
+- **A post is a new chain,** so to the policies it's unrelated to its poster. Ordinary posts and calls wait in one order, but a call that's allowed overtakes a post that isn't.
+- **A thread runs one ordinary post at a time,** whatever the policies. It starts none while any post is in progress there, even one that's waiting for a reply. A post that's held back takes room and can merge, and is never part of a deadlock.
 - **Posts with the same `key` merge** while the first is still waiting for that object. It keeps its place and chain, and takes the new request and poster.
 - **An object has room for 1,000 waiting posts,** or for the number in `layout.add_object(name, thread, room: 50)`. Merges and calls need none. Posting isn't a wait, so sleep or serve before you try again.
 - **A post fails** if its object answers with an error, or its thread ends first. The `CallError` is the one that a caller would have had. Nothing else reports it, so take the failures now and then, and at the end.
 - **The last of a stack's `steps` is the poster.** Its `code` is like `posted by scoreboard`, or just `posted by` for a thread's own code.
-- **Keep the room small for an `:any_chain` object that makes calls.** Each time it waits, its next post starts on top of the last, so they can all be running at once. With 1,000 of those a callback took up to 11 µs, and with 10,000 up to 46 µs.
 
 ### Urgent posts
 When the renderer is behind, an urgent post goes ahead of every call and ordinary post that's waiting for any object on its thread:
@@ -121,7 +121,7 @@ _ = call.post_urgent(@renderer, :flash) catch error { Log.line("no flash: {error
 A thread's own code has `home.post_urgent`. Both return nothing, and fail as `post` does. Behind 500 captions of a millisecond each, the flash waits only for the one that's being drawn.
 
 - **A steady stream of urgent posts holds other work back** for as long as it lasts. No call or ordinary post starts on that thread, and an `:any_chain` caller there isn't even given its reply, until its time limit. So keep them for what's rare.
-- **They start in the order that they were accepted.** They have no key, and never merge.
+- **They run one at a time, in the order that they were accepted.** One may start on top of an ordinary post, and it finishes before any waiting post starts. They have no key, and never merge.
 - **Each object has a second room for them,** as large as its first. Neither kind takes the other's.
 - **The policies still apply.** While anything on the thread that isn't `:any_chain` is waiting for a reply, an urgent post waits too, and callbacks overtake it. That call isn't hurried, even if it's behind another thread's backlog.
 - **`serve_pending` goes by count.** An urgent post that comes meanwhile takes a turn, which leaves the last in line for next time.
@@ -134,7 +134,7 @@ A thread's own code has `home.post_urgent`. Both return nothing, and fail as `po
 | `:own_chain`, the default | those of its own chain |
 | `:no_reentry` | those of its own chain that are for other objects |
 
-A call or a post runs only if everything that's in progress on its thread allows it. That includes the thread's own code while it's in `home.ask`, whose policy is given to `add_thread`.
+A call or a post runs only if everything that's in progress on its thread allows it. That includes the thread's own code while it's in `home.ask`, whose policy is given to `add_thread`. A post may also have to wait for another post, as above.
 
 ## Errors
 A call returns its reply, or fails with a `CallError`. That has a `stack`, a `reason` (`:deadlock`, `:reentry`, `:refused`, `:thread_ended`, `:timed_out` or `:canceled`) and `had_started`, which is false if the object never saw the request. A deadlock is found as it forms, with no timer:
@@ -197,14 +197,15 @@ The proofs cover the decisions that the broker makes under its lock, for any lay
 
 - **Home threads.** A thread is only given calls and posts for the objects that live on it, or the reply or error of its own last call.
 - **No interruptions.** A call only starts if nothing in progress on its thread forbids it. A post, urgent or not, only starts if everything in progress there is `:any_chain`.
-- **Waiting in turn.** A thread that looks for work starts a call or a post if any is allowed. Of the calls, it takes the first in its queue that's allowed. That the queue stays in the order that they were sent is only tested.
+- **Posts don't pile up.** A thread never has more than one ordinary and one urgent post in progress, and no ordinary post starts on top of an urgent one.
+- **Waiting in turn.** A thread that looks for work starts a call or a post if those two rules allow any. Of the calls, it takes the first in its queue that's allowed. That the queue stays in the order that they were sent is only tested.
 - **Chains.** A call carries its caller's chain. Two calls in progress have the same chain if the same cause led to both, and only then. A new chain is the youngest. A post counts as a new cause, and so does a call that runs on after it has failed.
 - **One start and one outcome.** A call starts at most once, as it was sent, and never after it has failed. It's never dropped while it waits. Its caller gets just one outcome, which is what that call's own run ended with, or else an error from the broker.
 - **No post is lost.** Every accepted post is counted as waiting, running, answered or failed. It starts at most once, with its newest request and poster. If its object answers with an error, that's kept after the earlier ones, or counted if there are 1,000 already.
 - **When a thread ends,** no call or post is left waiting for it, and later ones fail. That this fails no unrelated call is only tested.
 - **Merging.** A post merges if one with its key is waiting for its object, and only then. That changes only the waiting one's request and poster. An urgent post never merges.
 - **Room.** A post is turned down if its object's thread has ended, or if it doesn't merge and the room for its kind is full, and only then. That changes nothing, and posting never fails a call.
-- **Urgent posts start first.** If one is waiting and is allowed, an urgent post is the next thing that its thread is given, however much else is waiting. The exceptions are a thread whose call has just been canceled or run out of time, and one that has been told to stop serving. Nothing is proved about how soon it finishes: if it makes a call from an `:any_chain` object, the whole backlog can run first.
+- **Urgent posts start first.** If one is waiting, the policies allow it and no other is in progress on its thread, an urgent post is the next thing that its thread is given, however much else is waiting. The exceptions are a thread whose call has just been canceled or run out of time, and one that has been told to stop serving. No other post starts there until it has finished, though calls may.
 - **Posts keep their order.** A thread's posts of each kind start in the order that they were accepted. Starting one leaves the other posts and the queued calls as they were.
 - **No deadlock is missed.** Calls are never left waiting for each other in a cycle.
 - **No deadlock is made up.** A call only fails to break a cycle if that's a real one, and the call is in its youngest chain. If there's no cycle to break, sending a call fails none, unless its object's thread has ended.
@@ -216,13 +217,13 @@ Where the proofs stop:
 - **They start from what the broker's records are told.** That each call, post, answer, time limit and thread's end reaches those records, and does so unchanged, is only tested. That includes the lock's own methods, in src/exchange.stet.
 - **They say what a thread is told to do,** and not that it goes on to do that, or that an object ever returns.
 - **They assume that the broker's own code returns.** That it never panics, and that its search for cycles ends, are only tested.
-- **They set no limit on how many posts are running at once,** so a thread with an `:any_chain` object can run out of stack.
+- **They set no limit on how many calls are running at once,** so endless callbacks can run a thread out of stack.
 - **They're for the request and reply types of the demo and the benchmarks.** Your program's `stet prove` or `stet release` checks the main ones again for its own types, which takes a minute or two the first time.
 
 ## What's only tested or checked
 - **Checked on every call,** and relied on by the proofs: the thread and the object are from this broker's layout, a call is queued on its object's thread, running code makes one call at a time and returns only after it, and no call is given two outcomes.
 - **The threads' side of the lock** is tested on simulated threads (tests/threads.tests, tests/impatient.tests and tests/endings.tests). That's running the call that a thread is given and passing on its answer, checking for a quick reply without being woken, sleeping and waking, time limits, cancels, panics, and noticing that a thread has been stopped. test/real_threads.sh runs calls, callbacks, deadlocks, time limits, cancels and a stop on real ones.
-- **Posts outside the lock** are tested by example (tests/posts.tests, tests/urgent.tests and tests/post_failures.tests), on random calls, posts and crashes (tests/mixed.tests), and on real threads. That includes the room that a layout gives each object, that `post_urgent` marks its post, that only a cancel or a time limit lets a caller pass an urgent post, the count that `serve_pending` goes by, and handing the kept errors to the program. The order between an ordinary post and a call, and which errors posts get when their thread ends and in what order, are compared with the slow model.
+- **Posts outside the lock** are tested by example (tests/posts.tests, tests/urgent.tests, tests/lenient.tests and tests/post_failures.tests), on random calls, posts and crashes (tests/mixed.tests), and on real threads. That includes the room that a layout gives each object, that `post_urgent` marks its post, that only a cancel or a time limit lets a caller pass an urgent post, the count that `serve_pending` goes by, and handing the kept errors to the program. The order between an ordinary post and a call, and which errors posts get when their thread ends and in what order, are compared with the slow model.
 - **Printing requests.** The compiler checks that no code under the lock can print one. That a panic in printing costs only that step's text, and that a timeout or a cancel names the right thread, are tested by example (tests/stacks.tests) and on random calls (tests/impatient.tests).
 - **Which error a call gets,** which of several cycles is broken first, that serving does end, and that queued calls stay in order, are tested on random sequences of events. Those are compared with a slow model (tests/model.tests), and with the version from before the tuning (tests/same_as_plain.tests), which has no posts.
 - When a thread pauses and for how long, that a time limit or a cancel ends the pause, and when a thread spins, are tested by example.

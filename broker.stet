@@ -158,8 +158,8 @@ pub fn Home.post(self, target: Object, take request: Q, key: Int? = none) -> ign
 }
 
 // As `post`, but it starts ahead of every call and ordinary post that's waiting on `target`'s
-// thread. It never merges, and has a room of its own. Like any post, it only interrupts `any_chain`
-// code.
+// thread. It never merges, and has a room of its own. It only interrupts `any_chain` code, and
+// never another urgent post.
 pub fn Home.post_urgent(self, target: Object, take request: Q) fails PostError uses Calls {
   @line.post_urgent(Message { target, request }, :thread(@line.thread.number))
 }

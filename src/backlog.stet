@@ -111,6 +111,8 @@ pub fn Backlog.add(edit self, chain: Chain, take post: Post<Q>) {
   claim @has_added(old self, chain, post) and @newest == chain and @size() == (old self).size() + 1
   claim every thread: Size {
     @has_post_for(thread) == ((old self).has_post_for(thread) or thread == post.home())
+      and @has_urgent_post_for(thread)
+        == ((old self).has_urgent_post_for(thread) or (thread == post.home() and post.is_urgent))
   }
 
   target = post.message.target
@@ -257,7 +259,8 @@ pub spec fn Backlog.has_no_new_posts(self, before: Backlog<Q>) -> Bool {
       if before.get(chain) is none { @get(chain) is none }
     })
     and every thread: Size {
-      if @has_post_for(thread) { before.has_post_for(thread) }
+      (if @has_post_for(thread) { before.has_post_for(thread) })
+        and if @has_urgent_post_for(thread) { before.has_urgent_post_for(thread) }
     }
 }
 

@@ -266,7 +266,7 @@ fn Exchange.next_event(edit self, thread: Size, may_look: Bool, is_giving_up: Bo
 
   if @board.is_released(thread) { return :released }
 
-  // An urgent post goes ahead of an outcome too, since a lenient thread may have a whole backlog on
+  // An urgent post goes ahead of an outcome too, since a lenient thread may have many calls on
   // its stack, with every reply in. But a caller that's canceled or out of time has to get away.
   is_urgent_first = not is_giving_up and @board.can_start_urgent_post(thread)
   if not is_urgent_first and take @board.take_outcome(thread) is some(outcome) {

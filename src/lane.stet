@@ -72,6 +72,8 @@ pub type Lane<Q: Owned + Copy, R: Owned + Copy> {
   pub readonly marked: Size = 0,  // How many frames, from the bottom, their callers' slots know of.
   strict_chains: StrictChains = :no_chain,
   strict_frames: Size = 0,
+  post_frames: Size = 0,
+  urgent_frames: Size = 0,
   padding: [u64; 8] = [0; 8],  // This keeps the next thread's lane off this one's cache lines.
 }
   claim every call in @inbox { call.message.target.home.number == @thread }
@@ -90,6 +92,8 @@ pub type Lane<Q: Owned + Copy, R: Owned + Copy> {
     frame.policy is :any_chain or @strict_chains is :unknown or @strict_chains == :only(frame.chain)
   }
   claim @strict_frames == @frames.count(frame => frame.policy is not :any_chain)
+  claim @post_frames == @frames.count(frame => frame.poster is not none)
+  claim @urgent_frames == @frames.count(frame => frame.poster is not none and frame.is_urgent)
   // The only post that's ever on top of another is an urgent one, on an ordinary one. So a thread
   // has at most one of each in progress.
   claim every upper in 0..@frames.size {
@@ -157,11 +161,11 @@ pub fn Lane.blocker_of(self, call: Queued<Q>) -> Size? {
   @frames.find_where(frame => not frame.allows(call))
 }
 
-// Whether a chain that has no frames yet, such as a waiting post's, may run here.
-pub fn Lane.allows_any_chain(self) -> Bool {
-  claim result == @frames.all(frame => frame.policy is :any_chain)
+// Whether a waiting post of this kind may start here.
+pub fn Lane.allows_post(self, is_urgent: Bool) -> Bool {
+  claim result == @frames.all(frame => not holds_back_post(frame, is_urgent))
 
-  @strict_frames == 0
+  @strict_frames == 0 and if is_urgent { @urgent_frames == 0 } else { @post_frames == 0 }
 }
 
 // Starts the oldest call that every frame allows, as a new frame on top, and returns that call.
@@ -231,7 +235,7 @@ pub fn Lane.start_post(
 ) {
   // A post runs only on its object's thread, and interrupts nothing that forbids it.
   require message.target.home.number == @thread
-  proved require every frame in @frames { frame.policy is :any_chain }
+  proved require every frame in @frames { not holds_back_post(frame, is_urgent) }
 
   policy = message.target.policy
   @push(Frame { message, policy, chain, caller: none, poster, is_urgent })
@@ -242,9 +246,17 @@ fn Lane.push(edit self, take frame: Frame<Q, R>) {
     message.target.home.number == @thread and frame.policy == message.target.policy
   }
 
+  proved require frame.poster is none
+    or every below in @frames { not holds_back_post(below, frame.is_urgent) }
+
   if frame.policy is not :any_chain {
     @strict_chains = if @strict_chains.are_all(frame.chain) { :only(frame.chain) } else { :unknown }
     @strict_frames += 1
+  }
+
+  if frame.poster is not none {
+    @post_frames += 1
+    if frame.is_urgent { @urgent_frames += 1 }
   }
 
   @frames.push(frame)
@@ -254,6 +266,11 @@ fn Lane.push(edit self, take frame: Frame<Q, R>) {
 pub fn Lane.pop(edit self) -> Place? {
   frame = @frames.pop() else panic("a thread only leaves a frame that it entered")
   if frame.policy is not :any_chain { @strict_frames -= 1 }
+  if frame.poster is not none {
+    @post_frames -= 1
+    if frame.is_urgent { @urgent_frames -= 1 }
+  }
+
   if @frames.is_empty() { @strict_chains = :no_chain }
   @marked = min(@marked, @frames.size)
   frame.caller
@@ -317,6 +334,13 @@ pub spec fn is_harmed<Q: Owned, R>(frame: Frame<Q, R>, call: Queued<Q>) -> Bool 
   is_unrelated = call.chain != frame.chain
   is_reentry = frame.message is some(message) and message.target == call.message.target
   (is_unrelated and frame.policy != :any_chain) or (is_reentry and frame.policy == :no_reentry)
+}
+
+// Whether a post of this kind has to wait for the frame. A post is a new chain, so every strict
+// frame holds it back. So does another post, unless that's ordinary and this one is urgent.
+pub spec fn holds_back_post<Q: Owned, R>(frame: Frame<Q, R>, is_urgent: Bool) -> Bool {
+  frame.policy is not :any_chain
+    or (frame.poster is not none and (frame.is_urgent or not is_urgent))
 }
 
 // The queued call that this frame made, if it's here.

@@ -66,8 +66,10 @@ pub fn Switchboard.take_failures(edit self) -> Failures<Q> {
 pub fn Switchboard.can_start_urgent_post(self, thread: Size) -> Bool {
   claim result == @books().has_urgent_post_to_start(thread)
 
-  proof lane_shows_policies(@books(), thread)
-  not @backlog.is_empty() and @backlog.has_urgent_on(thread) and @lanes[thread].allows_any_chain()
+  proof lane_shows_posts_allowed(@books(), thread, is_urgent: true)
+  not @backlog.is_empty()
+    and @backlog.has_urgent_on(thread)
+    and @lanes[thread].allows_post(is_urgent: true)
 }
 
 fn Switchboard.accept(edit self, take post: Post<Q>) {
@@ -75,26 +77,33 @@ fn Switchboard.accept(edit self, take post: Post<Q>) {
   claim @is_sound() and @keeps_sleepers(old self, none)
   claim @backlog.has_added(old @backlog, @last_chain, post) and @last_chain == old @last_chain + 1
 
-  // If an older post is waiting, the thread has been woken for that, or can start neither.
+  // If a post is ahead of this one, the thread has been woken for that, or can start neither.
   home = post.message.target.home.number
-  if @backlog.next_on(home) is none and @lanes[home].allows_any_chain() { @to_wake.push(home) }
+  is_first = if post.is_urgent {
+    not @backlog.has_urgent_on(home)
+  } else {
+    @backlog.next_on(home) is none
+  }
+
+  if is_first and @lanes[home].allows_post(post.is_urgent) { @to_wake.push(home) }
   @last_chain += 1
   @backlog.add(@last_chain, post)
   @tally = proof_only(Tally { ..@tally, accepted: @tally.accepted + 1 })
-  proof lane_shows_policies(@books(), home)
+  proof lane_shows_posts_allowed(@books(), home, (old post).is_urgent)
   proof backlog_changes((old self).books(), @books())
 }
 
 // Whether the next thing that the thread should run is a post.
 fn Switchboard.is_post_next(self, thread: Size) -> Bool {
   proved require @is_sound()
-  claim if result { @books().allows_any_chain(thread) }
+  claim if result { not @books().has_no_post_to_start(thread) }
   claim if @books().has_urgent_post_to_start(thread) { result }
   claim result or @books().has_no_post_to_start(thread) or not @books().has_no_call_to_start(thread)
 
-  proof lane_shows_policies(@books(), thread)
-  if @backlog.is_empty() or not @lanes[thread].allows_any_chain() { return false }
-  if @backlog.has_urgent_on(thread) { return true }
+  proof lane_shows_posts_allowed(@books(), thread, is_urgent: false)
+  if @backlog.is_empty() { return false }
+  if @can_start_urgent_post(thread) { return true }
+  if not @lanes[thread].allows_post(is_urgent: false) { return false }
 
   // Every call is allowed too, so only the first can be ahead of the post.
   chain = @backlog.next_on(thread) else return false
@@ -106,7 +115,9 @@ fn Switchboard.is_post_next(self, thread: Size) -> Bool {
 // Starts the first post in the thread's line.
 fn Switchboard.start_post(edit self, thread: Size) -> Job<Q> {
   spec before = (old self).books()
-  proved require @is_sound() and before.has_no_letter(thread) and before.allows_any_chain(thread)
+  proved require @is_sound()
+    and before.has_no_letter(thread)
+    and not before.has_no_post_to_start(thread)
   claim @is_sound() and @keeps_sleepers(old self, thread) and @books().adds_no_cycle(before)
   claim result.caller is none and @has_started(old self, thread, result)
   claim if before.has_urgent_post_to_start(thread) { before.is_urgent(result) }
@@ -114,8 +125,8 @@ fn Switchboard.start_post(edit self, thread: Size) -> Job<Q> {
   // The calls that it overtakes stay as they were, in their order.
   claim every at, lane in before.lanes { identical(@lanes[at].inbox, lane.inbox) }
 
-  proof lane_shows_policies(before, thread)
   (chain, post) = @backlog.take_next(thread) else panic("a post is waiting")
+  proof lane_shows_posts_allowed(before, thread, post.is_urgent)
   @lanes[thread].start_post(chain, post.message, post.poster, post.is_urgent)
   @traffic.chains += 1
   if post.message.target.policy is :no_reentry { @traffic.no_reentry_frames += 1 }

@@ -336,20 +336,23 @@ pub spec fn Books.has_no_call_to_start(self, thread: Size) -> Bool {
 }
 
 pub spec fn Books.has_no_post_to_start(self, thread: Size) -> Bool {
-  not (@backlog.has_post_for(thread) and @allows_any_chain(thread))
+  not @has_urgent_post_to_start(thread)
+    and not (@backlog.has_post_for(thread) and @allows_post(thread, is_urgent: false))
 }
 
 pub spec fn Books.has_urgent_post_to_start(self, thread: Size) -> Bool {
-  @backlog.has_urgent_post_for(thread) and @allows_any_chain(thread)
+  @backlog.has_urgent_post_for(thread) and @allows_post(thread, is_urgent: true)
 }
 
 pub spec fn Books.is_urgent(self, job: Job<Q>) -> Bool {
   job.caller is none and @backlog.get(job.chain) is some(post) and post.is_urgent
 }
 
-pub spec fn Books.allows_any_chain(self, thread: Size) -> Bool {
+pub spec fn Books.allows_post(self, thread: Size, is_urgent: Bool) -> Bool {
   every place: Place {
-    if place.thread == thread and @at(place) is some(frame) { frame.policy is :any_chain }
+    if place.thread == thread and @at(place) is some(frame) {
+      not holds_back_post(frame, is_urgent)
+    }
   }
 }
 

@@ -19,8 +19,8 @@ import ./drafts { Blank, ErrorDraft, FrameId, StackDraft, Transcript, blank_code
 import ./errors { CallError, Chain, Holdup, PostError, Reason, Stack, Step, most_steps_in_error }
 import ./failures { Failures }
 import ./lane {
-  Frame, Job, Lane, Message, Outcome, Place, Poster, Queued, Slot, frame_at, is_harmed, is_marked,
-  queued_at,
+  Frame, Job, Lane, Message, Outcome, Place, Poster, Queued, Slot, frame_at, holds_back_post,
+  is_harmed, is_marked, queued_at,
 }
 import ./layout { Layout, Object, Thread }
 import ./postbox { Letter, Postbox }
@@ -562,6 +562,7 @@ inline fn Switchboard.deliver(edit self) {
   claim every thread: Size { @top_of(thread) == (old self).top_of(thread) }
   claim every place: Place { @books().at(place)?.chain == before.at(place)?.chain }
   claim every place: Place { @books().at(place)?.poster == before.at(place)?.poster }
+  claim every place: Place { @books().at(place)?.is_urgent == before.at(place)?.is_urgent }
   claim every place: Place { @books().at(place)?.policy == before.at(place)?.policy }
   claim if before.are_all_marked() { @books().are_all_marked() }
   claim if before.letter is not some(:call(_)) { @books().keeps_queues(before) }

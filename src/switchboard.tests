@@ -492,9 +492,11 @@ test "a call that a post has given up on names no poster" {
 
 test "when a thread ends, its running posts fail from the top down, and then its waiting ones" {
   var rig = Rig.new([:own_chain, :any_chain, :own_chain])
-  for request in ["lower", "upper", "older", "newer"] { rig.post(a, b, request) }
-  rig.post(b, c, "elsewhere")
+  rig.post(a, b, "lower")
   expect rig.start(b) == "lower"
+  rig.post(a, b, "upper", is_urgent: true)
+  for request in ["older", "newer"] { rig.post(a, b, request) }
+  rig.post(b, c, "elsewhere")
   rig.send(b, a)
   expect rig.start(b) == "upper"
   rig.board.end_thread(b)

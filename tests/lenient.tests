@@ -92,3 +92,31 @@ test "an urgent post that makes a call finishes before any waiting post starts" 
     expect_no_failures()
   }
 }
+
+test "an urgent post wakes a thread whose ordinary posts are held back" {
+  (calls, cast) = set_up(:any_chain)
+  with Calls = take calls {
+    cast.run((desk, edit home, edit crew) => {
+      crew.on(:draw(1), [:ask(cast.scoreboard, :score, 0), :note("shows 1")])
+      crew.on(:flash(1), [:post(cast.clock, :stop, none)])
+      crew.on(:score, [:sleep(9h)])
+      if desk is :feed {
+        for number in 1..=2 { home.post(cast.renderer, :draw(number)) }
+        pause()
+        home.post_urgent(cast.renderer, :flash(1))
+      }
+
+      if desk is :time {
+        home.serve_for(edit crew, 2h)
+        expect crew.seen == ["stop"]
+      }
+
+      home.serve(edit crew)
+      if desk is :render {
+        expect crew.seen == ["draw(1)", "flash(1)", "shows 1", "draw(2)"]
+      }
+    })
+
+    expect_no_failures()
+  }
+}

@@ -432,7 +432,7 @@ test "it agrees when some posts are urgent" (seed: u64) {
 }
 
 test "the games' urgent posts overtake calls, and reach every fate but merging" {
-  games = List.filled_by(300, seed => play(u64(seed), has_posts: true, has_urgent: true))
+  games = List.filled_by(400, seed => play(u64(seed), has_posts: true, has_urgent: true))
   expect games.sum(game => game.calls_overtaken) > 1000
   for fate in Fate.all {
     count = games.sum(game => game.urgent_posts.count(each => each == fate))

@@ -3,7 +3,7 @@
 import broker { Calls }
 import sim
 import tasks
-import ./studio { Crew, Home, expect_no_failures, pause, set_up, take_failures }
+import ./studio { Crew, Desk, Home, expect_no_failures, pause, set_up, take_failures }
 
 test "an urgent post overtakes what's waiting for any object on its thread, and keeps its number" {
   (calls, cast) = set_up()
@@ -211,7 +211,7 @@ test "an urgent post only interrupts a lenient object, and names the object that
   }
 }
 
-// Each caption starts on top of the last, so the backlog is all on the renderer's stack.
+// All but the first caption are calls, so each starts on top of the last.
 test "an urgent post doesn't wait for a lenient object's pile of replies" {
   (calls, cast) = set_up(:any_chain)
   with Calls = take calls {
@@ -221,11 +221,14 @@ test "an urgent post doesn't wait for a lenient object's pile of replies" {
       }
 
       crew.on(:caption(3), [:post_urgent(cast.renderer, :flash(1))])
-      if desk is :feed {
-        for number in 1..=4 { home.post(cast.renderer, :caption(number)) }
+      if desk is :feed { home.post(cast.renderer, :caption(1)) }
+      for (caller, number) in [(Desk.feed, 2), (:time, 3), (:operator, 4)] {
+        if desk != caller { continue }
+        pause(1h * number)
+        _ = home.ask(edit crew, cast.renderer, :caption(number))
       }
 
-      if desk is :score { pause() }
+      if desk is :score { pause(5h) }
       home.serve(edit crew)
       if desk is :render {
         expect crew.seen[4..] == ["drew 4", "drew 3", "flash(1)", "drew 2", "drew 1"]

@@ -18,9 +18,9 @@ proof fn backlog_changes<Q: Owned + Copy, R: Owned + Copy>(
 
   claim after.is_sound()
   claim every thread: Size {
-    if before.has_no_work(thread)
-        and (before.backlog.has_post_for(thread) or after.has_no_post_to_start(thread)) {
-      after.has_no_work(thread)
+    if before.has_no_work(thread) {
+      before.has_no_post_to_start(thread)
+        and after.has_no_work(thread) == after.has_no_post_to_start(thread)
     }
   }
 
@@ -56,15 +56,19 @@ proof fn post_starts<Q: Owned + Copy, R: Owned + Copy>(
   no_cycle_forms(before, after)
 }
 
-proof fn lane_shows_policies<Q: Owned + Copy, R: Owned + Copy>(books: Books<Q, R>, thread: Size) {
+proof fn lane_shows_posts_allowed<Q: Owned + Copy, R: Owned + Copy>(
+  books: Books<Q, R>,
+  thread: Size,
+  is_urgent: Bool,
+) {
   claim if thread < books.lanes.size {
-    books.allows_any_chain(thread)
-      == books.lanes[thread].frames.all(frame => frame.policy is :any_chain)
+    books.allows_post(thread, is_urgent)
+      == books.lanes[thread].frames.all(frame => not holds_back_post(frame, is_urgent))
   }
 
   if thread < books.lanes.size
-      and books.lanes[thread].frames.find_where(frame => frame.policy is not :any_chain)
+      and books.lanes[thread].frames.find_where(frame => holds_back_post(frame, is_urgent))
         is some(level) {
-    prove books.at(Place { thread, level }) is some(frame) and frame.policy is not :any_chain
+    prove books.at(Place { thread, level }) is some(frame) and holds_back_post(frame, is_urgent)
   }
 }
