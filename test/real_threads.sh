@@ -23,6 +23,9 @@ timeout 120 "$folder/retries"
 stet build tests/quick_feed/main.stet -o "$folder/quick_feed"
 timeout 120 "$folder/quick_feed"
 
+stet build tests/two_homes/main.stet -o "$folder/two_homes"
+timeout 120 "$folder/two_homes"
+
 # If any move looked through the waiting posts, a million of them would take too long.
 stet build bench/posts.stet -o "$folder/posts"
 timeout 120 "$folder/posts" > "$folder/times"

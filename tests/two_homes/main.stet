@@ -1,0 +1,123 @@
+// Has a feed post to a renderer, with no third home to notice anything for them. A simulated task
+// can't be busy while time passes, so test/real_threads.sh runs this.
+
+import broker { Broker, Calls, NoObjects, Object, PostError, Posted, Resident }
+import cores
+import tasks
+
+type Call = broker.Call<Int, Int>
+type Home = broker.Home<Int, Int>
+
+// What stops the work around the renderer's `enter`, after 100 ms.
+type Stop = panic_beside_it | cpu_limit
+
+type Kind = ordinary | with_key | urgent
+
+// What the feed does when there's no room.
+type Retry = after_serving_pending
+
+type Record { answered: Int = 0, is_stopped: Bool = false }
+
+fn Record.note_answer(edit self) { @answered += 1 }
+fn Record.note_stop(edit self) { @is_stopped = true }
+fn Record.all(self) -> Record { self }
+
+locked port Records = Record { note_answer, note_stop, all }
+
+data Renderer {}
+
+Renderer is Resident<Int, Int> {
+  fn answer(edit self, edit _call: Call, take _logo: Int) -> Int {
+    Records.note_answer()
+    0
+  }
+}
+
+fn render(renderer: Object) {
+  broker.enter(renderer.home, (edit home: Home) => {
+    var state = Renderer {}
+    home.serve(edit state)
+  })
+}
+
+fn render_until_stopped(renderer: Object, stop: Stop) {
+  limits = tasks.Limits { cpu: if stop is :cpu_limit { :total(100ms) } else { :unset } }
+  _ = tasks.isolated(limits, () => tasks.all(() => render(renderer), () => help(stop))) catch _ {
+    return Records.note_stop()
+  }
+
+  panic("the renderer's thread wasn't stopped")
+}
+
+fn help(stop: Stop) {
+  _ = tasks.sleep(100ms)
+  if stop is :panic_beside_it { panic("as planned") }
+  end = Clock.monotonic() + 1m
+  while Clock.monotonic() < end {}
+}
+
+fn post(home: Home, renderer: Object, logo: Int, kind: Kind) -> Posted fails PostError {
+  if kind is :urgent {
+    home.post_urgent(renderer, logo)
+    return :accepted
+  }
+
+  home.post(renderer, logo, if kind is :with_key { 7 } else { none })
+}
+
+fn prepare_to_retry(edit home: Home, retry: Retry) {
+  var nobody = NoObjects {}
+  match retry {
+    :after_serving_pending => home.serve_pending(edit nobody)
+  }
+}
+
+// Returns how many posts were accepted.
+fn post_until_told(edit home: Home, renderer: Object, kind: Kind, retry: Retry) -> Int {
+  var accepted = 0
+  loop {
+    was_stopped = Records.all().is_stopped
+    posted = some(post(home, renderer, 0, kind)) catch error {
+      if error is :thread_ended { return accepted }
+      prepare_to_retry(edit home, retry)
+      none
+    }
+
+    if was_stopped { panic("a post came after the stop, and wasn't told of it") }
+    accepted += Int(posted == :accepted)
+  }
+}
+
+fn check_none_was_lost(accepted: Int) {
+  failures = broker.take_failures<Int, Int>()
+
+  // A limit may stop a post after the renderer has counted it. The chains number the posts.
+  answered = if failures.errors.first() is some(first) and first.had_started {
+    first.stack.chain - 1
+  } else {
+    Records.all().answered
+  }
+
+  if accepted != answered + failures.errors.size + failures.not_kept { panic("a post was lost") }
+}
+
+fn run_with_stop(stop: Stop, kind: Kind, retry: Retry) {
+  var layout = broker.new_layout()
+  threads = ["render", "feed"].map(name => layout.add_thread(name))
+  renderer = layout.add_object("renderer", threads[0])
+  with Calls = Broker<Int, Int>.new(layout), Records = Record {} {
+    cores.each(2, number => if number == 0 {
+      render_until_stopped(renderer, stop)
+    } else {
+      broker.enter(threads[1], (edit home: Home) => {
+        check_none_was_lost(post_until_told(edit home, renderer, kind, retry))
+      })
+    })
+  }
+}
+
+fn main() {
+  for stop in Stop.all {
+    for kind in Kind.all { run_with_stop(stop, kind, :after_serving_pending) }
+  }
+}
