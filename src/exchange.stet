@@ -66,6 +66,8 @@ pub port Calls<Q: Owned + Copy, R: Owned + Copy> {
 // A thread that's in `enter`, the work that it was entered from, and the wake for that work's end.
 type Stay { thread: Thread, work: tasks.UnitId, wake: tasks.EndWake }
 
+fn Stay.is_stopped(self) -> Bool uses tasks { @work.has_ended() }
+
 // The part of a `Broker` that's behind its lock. It can't print a request, since Q isn't `Shown`.
 pub locked type Exchange<Q: Owned + Copy, R: Owned + Copy> {
   bells: List<tasks.Notify>,
@@ -118,7 +120,7 @@ pub Exchange<Q, R> is Calls<Q, R> {
   }
 
   fn end_stopped_threads(edit self) -> tasks.Notify uses tasks {
-    for stay in @stays.values().filter(each => each.work.has_ended()) { @end_thread(stay.thread) }
+    for stay in @stays.values().filter(each => each.is_stopped()) { @end_thread(stay.thread) }
     @stop_bell
   }
 
@@ -189,6 +191,11 @@ pub Exchange<Q, R> is Calls<Q, R> {
   }
 
   fn post(edit self, thread: Thread, take post: Post<Q>) -> Posted fails PostError uses tasks {
+    // A post to a thread that has been stopped gets no other answer.
+    claim if (old @stays).get((old post).home()) is some(stay) {
+      fails :thread_ended or Stay.is_stopped(stay) returned false
+    }
+
     _ = @begin_move(thread)
     posted = @board.post(post)
     @wake_threads()

@@ -97,3 +97,32 @@ test "however a thread ends, its caller is told at once, later calls fail, and s
     })
   }
 }
+
+// What a feed leaves for an object that has room for one post, and then goes on posting.
+type Posts = plain | keyed | urgent
+
+fn post(home: Home<Int, Int>, object: Object, posts: Posts) fails broker.PostError {
+  match posts {
+    :plain => _ = home.post(object, 1)
+    :keyed => _ = home.post(object, 1, key: 7)
+    :urgent => home.post_urgent(object, 1)
+  }
+}
+
+// The doomed thread is on the feed's core, so the feed can post before any other task has run.
+test "however a thread ends, the very next post is turned down, and an earlier one fails" {
+  (ending, posts, earlier) = (each(Ending.all), each(Posts.all), each(0, 1))
+  sim.allow_panics(1)
+  var layout = broker.new_layout()
+  threads = ["doomed", "feed"].map(name => layout.add_thread(name))
+  doomed = layout.add_object("doomed", threads[0], room: 1)
+  with Calls = Broker<Int, Int>.new(layout) {
+    simulate(only: [], () => broker.enter(threads[1], (edit home: Home<Int, Int>) => {
+      for _ in 0..earlier { post(home, doomed, posts) }
+      live_and_end(doomed, doomed, :not_serving, ending)
+      expect post(home, doomed, posts) fails :thread_ended
+    }))
+
+    expect broker.take_failures<Int, Int>().errors.size == earlier
+  }
+}
