@@ -13,6 +13,7 @@
 10. An urgent post never waits for a backlog on its thread to clear. It only waits for earlier urgent posts, for the code that's running, and for what rule 2 protects.
 11. What an urgent post overtakes keeps its own order, and none of it is lost.
 12. A thread never has more than one ordinary and one urgent post in progress, and no ordinary post starts on top of an urgent one.
+13. A feed that keeps posting to a stopped thread is always told.
 
 ## Other rules
 - There are three policies: `any_chain`, `own_chain` (the default) and `no_reentry`.

@@ -156,7 +156,7 @@ chain 3:
 - **To limit a wait,** put `tasks.limit_waits` around `ask`. The deadline also applies to the calls that the thread serves meanwhile, so their callers may get `:timed_out` too.
 - **A timeout or a cancel says whose it was,** as in `the caller on thread render ran out of time` or `the caller on thread render was canceled`. That's the thread that made the call which failed first, however far the error is passed up.
 - **An error in a very long chain** may have only the newest 100 steps of its stack, and then `stack.is_partial` is true. `call.stack()` has them all.
-- **A panic in an object** ends that thread's `enter`, which fails, and its callers get `:thread_ended`. They also get that if a panic or a limit stops the work around `enter`.
+- **A panic in an object** ends that thread's `enter`, which fails, and its callers get `:thread_ended`. They also get that if a panic or a limit stops the work around `enter`, and the very next post to that thread is turned down.
 - **The broker sees only its own waits.** A call to a thread that's never entered, or that never serves, waits until its time limit.
 
 ## Speed
@@ -204,7 +204,8 @@ The proofs cover the decisions that the broker makes under its lock, for any lay
 - **No post is lost.** Every accepted post is counted as waiting, running, answered or failed. It starts at most once, with its newest request and poster. If its object answers with an error, that's kept after the earlier ones, or counted if there are 1,000 already.
 - **When a thread ends,** no call or post is left waiting for it, and later ones fail. That this fails no unrelated call is only tested.
 - **Merging.** A post merges if one with its key is waiting for its object, and only then. That changes only the waiting one's request and poster. An urgent post never merges.
-- **Room.** A post is turned down if its object's thread has ended, or if it doesn't merge and the room for its kind is full, and only then. That changes nothing, and posting never fails a call.
+- **Room.** A post is turned down if its object's thread has ended, or if it doesn't merge and the room for its kind is full, and only then. That changes nothing, and the post itself never fails a call.
+- **A post to a stopped thread is told.** Before it's accepted, merged or refused room, every post asks whether the work on record for its object's thread has been stopped. If so, that thread is ended and the post is turned down. That `enter` puts the right work on record is only tested.
 - **Urgent posts start first.** If one is waiting, the policies allow it and no other is in progress on its thread, an urgent post is the next thing that its thread is given, however much else is waiting. The exceptions are a thread whose call has just been canceled or run out of time, and one that has been told to stop serving. No other post starts there until it has finished, though calls may.
 - **Posts keep their order.** A thread's posts of each kind start in the order that they were accepted. Starting one leaves the other posts and the queued calls as they were.
 - **No deadlock is missed.** Calls are never left waiting for each other in a cycle.
@@ -214,7 +215,7 @@ The proofs cover the decisions that the broker makes under its lock, for any lay
 - **A pause after a deadlock** is never chosen to be over 4 ms. The system may wake the thread later.
 
 Where the proofs stop:
-- **They start from what the broker's records are told.** That each call, post, answer, time limit and thread's end reaches those records, and does so unchanged, is only tested. That includes the lock's own methods, in src/exchange.stet.
+- **They start from what the broker's records are told.** That each call, post, answer, time limit and thread's end reaches those records, and does so unchanged, is only tested. That includes the lock's own methods, in src/exchange.stet, apart from a post's look for a stop.
 - **They say what a thread is told to do,** and not that it goes on to do that, or that an object ever returns.
 - **They assume that the broker's own code returns.** That it never panics, and that its search for cycles ends, are only tested.
 - **They set no limit on how many calls are running at once,** so endless callbacks can run a thread out of stack.

@@ -73,7 +73,7 @@ pub locked type Exchange<Q: Owned + Copy, R: Owned + Copy> {
   bells: List<tasks.Notify>,
   board: Switchboard<Q, R>,
   pausing: Set<Size> = Set<Size>(),
-  stays: Map<Size, Stay> = Map<Size, Stay>(),
+  stays: List<Stay?>,
   stop_bell: tasks.Notify,
   shared_errors: Map<Place, CallError> = Map<Place, CallError>(),
 
@@ -86,6 +86,7 @@ pub locked type Exchange<Q: Owned + Copy, R: Owned + Copy> {
   claim every thread: Size {
     if @sleepers.has(thread) { @board.may_sleep(thread) }
   }
+  claim every number, stay in @stays { stay is none or stay?.thread.number == number }
   claim every pub method {
     if (old @board).has_no_wakes_due() { @board.has_no_wakes_due() }
   }
@@ -94,7 +95,8 @@ fn Exchange.new(take layout: Layout) -> Exchange<Q, R> uses tasks {
   claim result.board.has_no_wakes_due()
 
   bells = List.filled_by(layout.thread_count(), _ => tasks.Notify.new())
-  Exchange { bells, board: Switchboard.new(layout), stop_bell: tasks.Notify.new() }
+  stays = List<Stay?>.filled(layout.thread_count(), none)
+  Exchange { bells, stays, board: Switchboard.new(layout), stop_bell: tasks.Notify.new() }
 }
 
 pub Exchange<Q, R> is Calls<Q, R> {
@@ -109,8 +111,10 @@ pub Exchange<Q, R> is Calls<Q, R> {
   }
 
   fn end_thread(edit self, thread: Thread) uses tasks {
+    claim @board.has_ended(thread.number)
+
     number = @begin_move(thread)
-    if @stays.swap_remove(number) is some(stay) { stay.wake.cancel() }
+    if @stays[number].take() is some(stay) { stay.wake.cancel() }
     @end_pause(thread)
     @board.end_thread(number)
     @wake_threads()
@@ -120,7 +124,7 @@ pub Exchange<Q, R> is Calls<Q, R> {
   }
 
   fn end_stopped_threads(edit self) -> tasks.Notify uses tasks {
-    for stay in @stays.values().filter(each => each.is_stopped()) { @end_thread(stay.thread) }
+    for number in 0..@stays.size { @end_if_stopped(number) }
     @stop_bell
   }
 
@@ -192,11 +196,15 @@ pub Exchange<Q, R> is Calls<Q, R> {
 
   fn post(edit self, thread: Thread, take post: Post<Q>) -> Posted fails PostError uses tasks {
     // A post to a thread that has been stopped gets no other answer.
-    claim if (old @stays).get((old post).home()) is some(stay) {
+    claim if (old @stays).get((old post).home()) is some(some(stay)) {
       fails :thread_ended or Stay.is_stopped(stay) returned false
     }
 
     _ = @begin_move(thread)
+
+    // A poster may never wait, and then its `watch_for_stops` doesn't get to run.
+    @end_if_stopped(post.message.target.home.number)
+
     posted = @board.post(post)
     @wake_threads()
     posted
@@ -223,6 +231,10 @@ fn Exchange.number_of(self, thread: Thread) -> Size {
 
   if not @board.layout.has(thread) { panic("the thread was entered under another broker") }
   thread.number
+}
+
+fn Exchange.end_if_stopped(edit self, thread: Size) {
+  if @stays[thread] is some(stay) and stay.is_stopped() { @end_thread(stay.thread) }
 }
 
 // Returns the number of a thread that's making a move, and so is awake.
@@ -326,9 +338,16 @@ fn Exchange.wake_threads(edit self) {
       or ((old @sleepers).has(thread) and @bells.get(thread) is some(rung) and ring(rung) called)
   }
 
+  claim every thread: Size {
+    if (old @board).has_ended(thread) { @board.has_ended(thread) }
+  }
+
   @board.release_if_quiet()
   while @board.next_to_wake() is some(thread) {
     invariant @board.is_sound() and @board.has_no_deadlock()
+    invariant every other: Size {
+      if (old @board).has_ended(other) { @board.has_ended(other) }
+    }
 
     ring(@bells[thread])
     @sleepers = proof_only(@sleepers.without(thread))
