@@ -13,9 +13,6 @@ type Stop = panic_beside_it | cpu_limit
 
 type Kind = ordinary | with_key | urgent
 
-// What the feed does when there's no room.
-type Retry = after_serving_pending
-
 type Record { answered: Int = 0, is_stopped: Bool = false }
 
 fn Record.note_answer(edit self) { @answered += 1 }
@@ -65,21 +62,14 @@ fn post(home: Home, renderer: Object, logo: Int, kind: Kind) -> Posted fails Pos
   home.post(renderer, logo, if kind is :with_key { 7 } else { none })
 }
 
-fn prepare_to_retry(edit home: Home, retry: Retry) {
-  var nobody = NoObjects {}
-  match retry {
-    :after_serving_pending => home.serve_pending(edit nobody)
-  }
-}
-
 // Returns how many posts were accepted.
-fn post_until_told(edit home: Home, renderer: Object, kind: Kind, retry: Retry) -> Int {
-  var accepted = 0
+fn post_until_told(edit home: Home, renderer: Object, kind: Kind) -> Int {
+  var nobody = NoObjects {}, accepted = 0
   loop {
     was_stopped = Records.all().is_stopped
     posted = some(post(home, renderer, 0, kind)) catch error {
       if error is :thread_ended { return accepted }
-      prepare_to_retry(edit home, retry)
+      home.serve_pending(edit nobody)
       none
     }
 
@@ -101,7 +91,7 @@ fn check_none_was_lost(accepted: Int) {
   if accepted != answered + failures.errors.size + failures.not_kept { panic("a post was lost") }
 }
 
-fn run_with_stop(stop: Stop, kind: Kind, retry: Retry) {
+fn run_with_stop(stop: Stop, kind: Kind) {
   var layout = broker.new_layout()
   threads = ["render", "feed"].map(name => layout.add_thread(name))
   renderer = layout.add_object("renderer", threads[0])
@@ -110,7 +100,7 @@ fn run_with_stop(stop: Stop, kind: Kind, retry: Retry) {
       render_until_stopped(renderer, stop)
     } else {
       broker.enter(threads[1], (edit home: Home) => {
-        check_none_was_lost(post_until_told(edit home, renderer, kind, retry))
+        check_none_was_lost(post_until_told(edit home, renderer, kind))
       })
     })
   }
@@ -118,6 +108,6 @@ fn run_with_stop(stop: Stop, kind: Kind, retry: Retry) {
 
 fn main() {
   for stop in Stop.all {
-    for kind in Kind.all { run_with_stop(stop, kind, :after_serving_pending) }
+    for kind in Kind.all { run_with_stop(stop, kind) }
   }
 }
