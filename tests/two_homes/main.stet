@@ -21,10 +21,12 @@ fn Record.all(self) -> Record { self }
 
 locked port Records = Record { note_answer, note_stop, all }
 
+// Each request is a logo's number, or 0 if it has none.
 data Renderer {}
 
 Renderer is Resident<Int, Int> {
-  fn answer(edit self, edit _call: Call, take _logo: Int) -> Int {
+  fn answer(edit self, edit _call: Call, take logo: Int) -> Int {
+    if logo != 0 and logo != Records.all().answered + 1 { panic("a logo was out of turn") }
     Records.note_answer()
     0
   }
@@ -106,7 +108,36 @@ fn run_with_stop(stop: Stop, kind: Kind) {
   }
 }
 
+fn post_logos(edit home: Home, renderer: Object, count: Int) {
+  var nobody = NoObjects {}, logo = 1
+  end = Clock.monotonic() + 1s
+  while logo <= count {
+    if Clock.monotonic() > end { panic("the renderer never made room") }
+    home.post(renderer, logo) catch :no_room(_) {
+      home.serve_pending(edit nobody)
+      continue
+    }
+
+    logo += 1
+  }
+}
+
+fn run_on_one_core() {
+  var layout = broker.new_layout()
+  threads = ["render", "feed"].map(name => layout.add_thread(name))
+  renderer = layout.add_object("renderer", threads[0])
+  with Calls = Broker<Int, Int>.new(layout), Records = Record {} {
+    _ = tasks.all(
+      () => render(renderer),
+      () => broker.enter(threads[1], (edit home: Home) => post_logos(edit home, renderer, 2000)),
+    )
+
+    if Records.all().answered != 2000 { panic("a logo wasn't drawn") }
+  }
+}
+
 fn main() {
+  run_on_one_core()
   for stop in Stop.all {
     for kind in Kind.all { run_with_stop(stop, kind) }
   }
