@@ -1,0 +1,63 @@
+// Serves for a while, or just what's waiting, as a thread with a loop of its own does.
+
+import broker { Calls }
+import tasks
+import ./studio { Cast, Crew, Home, pause, set_up }
+
+// The ways to serve that needn't wait for anything.
+type Way = pending | no_time
+
+// What else is true of the feed. A `busy` one always has a post of its own to answer.
+type Plight = idle | busy | out_of_time | canceled
+
+fn retry_by_serving(edit home: Home, cast: Cast, way: Way, plight: Plight) {
+  var crew = Crew {}
+  if plight is :busy {
+    crew.on(:minute, [:post(cast.clock, :minute, none)])
+    home.post(cast.clock, :minute)
+  }
+
+  if plight is :out_of_time | :canceled { pause(forever) }
+
+  // A canceled task is stopped if it makes some kinds of wait 1,000 times.
+  var number = 1, tries = 0
+  while number <= 1500 {
+    tries += 1
+    expect tries < 100 * number
+    home.post(cast.renderer, :caption(number)) catch :no_room(_) {
+      match way {
+        :pending => home.serve_pending(edit crew)
+        :no_time => home.serve_for(edit crew, 0s)
+      }
+
+      continue
+    }
+
+    number += 1
+  }
+}
+
+test "a feed that serves between its tries lets a renderer on the same core make room" {
+  (way, plight) = (each(Way.all), each(Plight.all))
+  if way is :no_time and plight is :out_of_time | :canceled { return }  // `serve_for` then fails.
+  (calls, cast) = set_up(room: 1)
+  with Calls = take calls {
+    _ = tasks.all(
+      () => broker.enter(cast.renderer.home, (edit home: Home) => {
+        var crew = Crew {}
+        home.serve_for(edit crew, 9h)
+        expect crew.seen == List.filled_by(1500, at => "caption({at + 1})")
+      }),
+      () => broker.enter(
+        cast.clock.home,
+        (edit home: Home) => tasks.cancel_when(
+          () => tasks.limit_waits(
+            if plight is :out_of_time { 1h } else { forever },
+            () => retry_by_serving(edit home, cast, way, plight),
+          ),
+          () => pause(if plight is :canceled { 1h } else { forever }),
+        ),
+      ),
+    )
+  }
+}
