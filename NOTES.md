@@ -41,7 +41,7 @@
 - An urgent post has no key and never merges. It's made, numbered, shown in stacks and kept on failure like any post.
 - The broker doesn't end serving while a post is waiting or running. Once it has ended it, a new post doesn't take that back, even for a thread that hasn't left `serve` yet.
 - `serve_pending` goes by the number of calls and posts that were waiting. If some of those are withdrawn, or are served while a lenient object waits, newer ones may be served in their place. Urgent posts count, and one that comes meanwhile takes a turn, which leaves the last in line for next time.
-- Posting isn't a wait, so a loop that only posts lets none of its thread's other tasks run.
+- Posting isn't a wait, so a loop that only posts lets none of its thread's other tasks run. `serve_pending` and `serve_for` always let them run, even with nothing to answer.
 - A post with a key, which may be any `Int`, merges with one that's still waiting for the same object under that key. The waiting one keeps its place and chain, and takes the new request and poster.
 - An object has room for 1,000 waiting ordinary posts, unless the layout gives it another number, from 1 up. It has a second room of that size for urgent ones, and neither kind takes the other's. Calls, merges and posts that have started need no room.
 - A post to a thread that's never entered stays waiting, and so doesn't fail.

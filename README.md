@@ -70,7 +70,7 @@ demo/main.stet adds a clock, an advert that waits its turn, and a deadlock. Run 
 | `home.ask(edit state, object, request)` | Calls an object in a new chain. A thread with no objects passes a `broker.NoObjects`. |
 | `home.serve(edit state)` | Answers calls and posts until none is left, and every thread has ended or is idle in `serve` too. |
 | `home.serve_for(edit state, 16ms)` | Answers them for a while, as between a renderer's frames. |
-| `home.serve_pending(edit state)` | Answers those that are waiting now. |
+| `home.serve_pending(edit state)` | Answers those that are waiting now, and then lets the core's other tasks run. |
 | `call.ask(edit self, object, request)` | Calls an object as part of this call's chain. |
 | `call.target`, `call.chain`, `call.stack()` | Say which of the thread's objects was called, and what led to that. |
 | `fail call.refusal("why")` | Answers with an error. |

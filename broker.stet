@@ -200,11 +200,14 @@ pub fn Home.serve<Q, R, S: Resident<Q, R>>(edit self, edit resident: S) fails ta
 }
 
 // Answers as many calls and posts as are waiting now, and doesn't wait for more. An urgent post
-// that comes meanwhile takes one of those turns.
+// that comes meanwhile takes one of those turns. Then it lets the core's other tasks run.
 pub fn Home.serve_pending<Q, R, S: Resident<Q, R>>(edit self, edit resident: S) uses Calls, tasks {
   for _ in 0..Calls<Q, R>.queued_count(@line.thread) {
-    if not @line.serve_one(edit resident) { return }
+    if not @line.serve_one(edit resident) { break }
   }
+
+  // The caller may be about to retry something that's up to another home on this core.
+  _ = tasks.sleep(0s)
 }
 
 // Answers calls and posts until `duration` has passed, for a thread that has a loop of its own. It
