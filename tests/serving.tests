@@ -1,8 +1,9 @@
 // Serves for a while, or just what's waiting, as a thread with a loop of its own does.
 
 import broker { Calls }
+import sim
 import tasks
-import ./studio { Cast, Crew, Home, pause, set_up }
+import ./studio { Cast, Crew, Home, expect_no_failures, pause, set_up }
 
 // The ways to serve that needn't wait for anything.
 type Way = pending | no_time
@@ -59,5 +60,64 @@ test "a feed that serves between its tries lets a renderer on the same core make
         ),
       ),
     )
+  }
+}
+
+test "serving for a while stops when its time is up, and the rest keep their places" {
+  sim.set_max_delay(0ms)
+  (calls, cast) = set_up()
+  with Calls = take calls {
+    cast.run((desk, edit home, edit crew) => match desk {
+      :feed => {
+        for number in 1..=500 { home.post(cast.ticker, :caption(number)) }
+        pause(2h)
+        home.post_urgent(cast.renderer, :flash(1))
+      }
+      :render => {
+        captions = List.filled_by(500, at => "caption({at + 1})")
+        for number in 1..=500 { crew.on(:caption(number), [:sleep(1ms)]) }
+        pause()
+        var start = Clock.monotonic()
+        home.serve_for(edit crew, 15500us)
+        expect crew.seen == captions[..16] and Clock.monotonic() - start == 16ms
+        home.serve_for(edit crew, 0s)
+        expect crew.seen == captions[..17]
+
+        pause(2h)
+        home.serve_for(edit crew, 0s)
+        expect crew.seen[17..] == ["flash(1)"]
+        home.serve_pending(edit crew)
+        expect crew.seen[18..] == captions[17..]
+
+        start = Clock.monotonic()
+        home.serve_for(edit crew, 0s)
+        expect crew.seen.size == 501 and Clock.monotonic() == start
+      }
+      :score | :time | :operator => {}
+    })
+
+    expect_no_failures()
+  }
+}
+
+test "serving for no time answers only the oldest call" {
+  (calls, cast) = set_up()
+  with Calls = take calls {
+    cast.run((desk, edit home, edit crew) => match desk {
+      :operator | :feed => {
+        if desk is :feed { pause() }
+        _ = home.ask(edit crew, cast.renderer, :width)
+      }
+      :render => {
+        crew.on(:width, [:note_stack])
+        pause(2h)
+        for at, caller in ["operator", "feed"] {
+          home.serve_for(edit crew, 0s)
+          expect crew.seen.size == 2 * (at + 1)
+            and crew.seen[2 * at + 1].ends_with("thread {caller}'s own code")
+        }
+      }
+      :score | :time => {}
+    })
   }
 }
