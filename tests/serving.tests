@@ -1,9 +1,9 @@
 // Serves for a while, or just what's waiting, as a thread with a loop of its own does.
 
-import broker { Calls }
+import broker { Calls, Resident }
 import sim
 import tasks
-import ./studio { Cast, Crew, Home, expect_no_failures, pause, set_up }
+import ./studio { Call, Cast, Crew, Home, Request, expect_no_failures, pause, set_up }
 
 // The ways to serve that needn't wait for anything.
 type Way = pending | no_time
@@ -119,5 +119,78 @@ test "serving for no time answers only the oldest call" {
       }
       :score | :time => {}
     })
+  }
+}
+
+type Millis = Int where 0 <= it <= 4
+type Means = call | post | post_urgent
+
+// A request that's made `gap` after the last, and takes `length` to answer.
+data Task { means: Means, gap: Millis, length: Millis }
+type Tasks = List<Task> where it.size <= 12
+
+// Notes when it starts each request. A caption's number is how many milliseconds it takes.
+type Stopwatch { starts: List<MonotonicTime> = [] }
+
+Stopwatch is Resident<Request, Int> {
+  fn answer(edit self, edit _call: Call, take request: Request) -> Int {
+    @starts.push(Clock.monotonic())
+    if request is :caption(length) { pause(1ms * length) }
+    0
+  }
+}
+
+test "serving for a while takes up nothing after its time, except its first call or post" (
+  backlog: Tasks,
+  later: Tasks,
+  frames: [Millis; 3],
+) {
+  sim.set_max_delay(0ms)
+  (calls, cast) = set_up()
+  with Calls = take calls {
+    cast.run((desk, edit home, edit crew) => match desk {
+      :feed | :operator => {
+        if desk is :operator { pause() }
+        for task in if desk is :feed { backlog } else { later } {
+          pause(1ms * task.gap)
+          request = Request.caption(task.length)
+          match task.means {
+            :call => _ = home.ask(edit crew, cast.ticker, request)
+            :post => _ = home.post(cast.ticker, request)
+            :post_urgent => home.post_urgent(cast.renderer, request)
+          }
+        }
+      }
+      :render => {
+        pause()
+        for at, frame in frames {
+          var stopwatch = Stopwatch {}
+          duration = 1ms * (frame - 1)  // A loop that's running late has less than no time.
+          end = Clock.monotonic() + duration
+          home.serve_for(edit stopwatch, duration)
+          expect Clock.monotonic() >= end
+          for turn, start in stopwatch.starts { expect turn == 0 or start < end }
+          if at == 0 and not backlog.is_empty() { expect not stopwatch.starts.is_empty() }
+        }
+
+        home.serve(edit crew)
+      }
+      :score | :time => {}
+    })
+
+    expect_no_failures()
+  }
+}
+
+test "serving for a while answers what's waiting before it reports a deadline" {
+  (calls, cast) = set_up()
+  with Calls = take calls {
+    broker.enter(cast.clock.home, (edit home: Home) => tasks.limit_waits(1s, () => {
+      var crew = Crew {}
+      for _ in 0..2 { home.post(cast.clock, :minute) }
+      pause()
+      expect home.serve_for(edit crew, 1h) fails :timed_out
+      expect crew.seen == ["minute", "minute"]
+    }))
   }
 }
