@@ -14,6 +14,7 @@
 11. What an urgent post overtakes keeps its own order, and none of it is lost.
 12. A thread never has more than one ordinary and one urgent post in progress, and no ordinary post starts on top of an urgent one.
 13. A feed that keeps posting to a stopped thread is always told.
+14. Serving for a while takes up nothing after its time, except its first call or post.
 
 ## Other rules
 - There are three policies: `any_chain`, `own_chain` (the default) and `no_reentry`.
@@ -40,6 +41,7 @@
 - An urgent post that's allowed, and isn't held back by another, also starts before a waiting caller on its thread is given a reply or an error that has come, unless that caller has been seen to be canceled or out of time.
 - An urgent post has no key and never merges. It's made, numbered, shown in stacks and kept on failure like any post.
 - The broker doesn't end serving while a post is waiting or running. Once it has ended it, a new post doesn't take that back, even for a thread that hasn't left `serve` yet.
+- If its task is canceled or out of time, `serve_for` still answers what was waiting, for as long as its own time lasts, and then fails.
 - `serve_pending` goes by the number of calls and posts that were waiting. If some of those are withdrawn, or are served while a lenient object waits, newer ones may be served in their place. Urgent posts count, and one that comes meanwhile takes a turn, which leaves the last in line for next time.
 - Posting isn't a wait, so a loop that only posts lets none of its thread's other tasks run. `serve_pending` and `serve_for` always let them run, even with nothing to answer.
 - A post with a key, which may be any `Int`, merges with one that's still waiting for the same object under that key. The waiting one keeps its place and chain, and takes the new request and poster.

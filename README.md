@@ -69,7 +69,7 @@ demo/main.stet adds a clock, an advert that waits its turn, and a deadlock. Run 
 | `broker.enter(thread, body)` | Makes this thread that home, once, while `body` runs. Make the objects' state inside `body`, where no other thread can reach it. |
 | `home.ask(edit state, object, request)` | Calls an object in a new chain. A thread with no objects passes a `broker.NoObjects`. |
 | `home.serve(edit state)` | Answers calls and posts until none is left, and every thread has ended or is idle in `serve` too. |
-| `home.serve_for(edit state, 16ms)` | Answers them for a while, as between a renderer's frames. |
+| `home.serve_for(edit state, 16ms)` | Answers them for a while, as between a renderer's frames. Once the time is up it takes up no more, urgent or not, but what it has started runs to its end, with whatever that lets in. If any is waiting it answers one, even with no time. |
 | `home.serve_pending(edit state)` | Answers those that are waiting now, and then lets the core's other tasks run. |
 | `call.ask(edit self, object, request)` | Calls an object as part of this call's chain. |
 | `call.target`, `call.chain`, `call.stack()` | Say which of the thread's objects was called, and what led to that. |
@@ -227,5 +227,6 @@ Where the proofs stop:
 - **Posts outside the lock** are tested by example (tests/posts.tests, tests/urgent.tests, tests/lenient.tests and tests/post_failures.tests), on random calls, posts and crashes (tests/mixed.tests), and on real threads. That includes the room that a layout gives each object, that `post_urgent` marks its post, that only a cancel or a time limit lets a caller pass an urgent post, the count that `serve_pending` goes by, and handing the kept errors to the program. The order between an ordinary post and a call, and which errors posts get when their thread ends and in what order, are compared with the slow model.
 - **Printing requests.** The compiler checks that no code under the lock can print one. That a panic in printing costs only that step's text, and that a timeout or a cancel names the right thread, are tested by example (tests/stacks.tests) and on random calls (tests/impatient.tests).
 - **Which error a call gets,** which of several cycles is broken first, that serving does end, and that queued calls stay in order, are tested on random sequences of events. Those are compared with a slow model (tests/model.tests), and with the version from before the tuning (tests/same_as_plain.tests), which has no posts.
+- **Serving between frames** is tested by example, and on random calls and posts (tests/serving.tests). That's stopping when the time is up, always answering one, and letting a home on the same core run.
 - When a thread pauses and for how long, that a time limit or a cancel ends the pause, and when a thread spins, are tested by example.
 - The wording of stacks and errors, what errors cost in a long chain, and that routing a call allocates nothing, are tested by example.

@@ -202,22 +202,18 @@ pub fn Home.serve<Q, R, S: Resident<Q, R>>(edit self, edit resident: S) fails ta
 // Answers as many calls and posts as are waiting now, and doesn't wait for more. An urgent post
 // that comes meanwhile takes one of those turns. Then it lets the core's other tasks run.
 pub fn Home.serve_pending<Q, R, S: Resident<Q, R>>(edit self, edit resident: S) uses Calls, tasks {
-  for _ in 0..Calls<Q, R>.queued_count(@line.thread) {
-    if not @line.serve_one(edit resident) { break }
-  }
-
-  // The caller may be about to retry something that's up to another home on this core.
-  _ = tasks.sleep(0s)
+  @line.serve_waiting(edit resident, () => true)
 }
 
 // Answers calls and posts until `duration` has passed, for a thread that has a loop of its own. It
-// answers those that are waiting even if no time is left, so a loop that's running late starves
-// nobody. It fails if the task is canceled.
+// takes up none after that, but finishes the one that it has started. If any is waiting, it answers
+// one even with no time, so a loop that's running late starves nobody. It fails if the task is
+// canceled.
 pub fn Home.serve_for<Q, R, S: Resident<Q, R>>(edit self, edit resident: S, duration: Duration)
     fails tasks.CancelReason uses Calls, Clock, tasks {
   // This isn't a task's deadline, since that would cut short the calls that are being answered.
   end = Clock.monotonic() + duration
-  @serve_pending(edit resident)
+  @line.serve_waiting(edit resident, () => Clock.monotonic() < end)
   while tasks.may_wait() {
     left = end - Clock.monotonic()
     if left <= 0s { return }
@@ -381,6 +377,20 @@ fn Line.look(edit self) -> Event<Q, R> fails tasks.CancelReason {
 
   @spinner.idle_for_one_turn()
   Calls<Q, R>.poll(@thread).begin()
+}
+
+// Answers as many calls and posts as are waiting, unless `has_time` says to stop after one of them.
+fn Line.serve_waiting<Q, R, S: Resident<Q, R>>(
+  edit self,
+  edit resident: S,
+  has_time: fn() -> Bool,
+) {
+  for _ in 0..Calls<Q, R>.queued_count(@thread) {
+    if not @serve_one(edit resident) or not has_time() { break }
+  }
+
+  // The caller may be about to retry something that's up to another home on this core.
+  _ = tasks.sleep(0s)
 }
 
 // Returns false if there was no call to answer.

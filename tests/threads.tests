@@ -325,7 +325,7 @@ test "a thread with a loop of its own serves calls between its steps" {
   }
 }
 
-test "a thread with no time to spare answers the calls that are waiting, and no others" {
+test "`serve_pending` answers the calls that are waiting, and no others" {
   (calls, objects) = set_up(3)
   with Calls = take calls {
     on_threads(objects, (edit home, edit relay) => {
@@ -336,7 +336,7 @@ test "a thread with no time to spare answers the calls that are waiting, and no 
       }
 
       _ = tasks.sleep(1h)
-      home.serve_for(edit relay, 0s)
+      home.serve_pending(edit relay)
       expect relay.tags == [7, 7]
     })
   }
