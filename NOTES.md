@@ -20,7 +20,7 @@
 - There are three policies: `any_chain`, `own_chain` (the default) and `no_reentry`.
 - A call to an object's neighbor is an interruption, so everything that's in progress on that thread has to allow it.
 - A chain fails by one of its calls failing. The error passes up the chain unless an object catches it.
-- A chain's age is set when a thread's own code makes its first call. A plain retry is a new chain, and so the youngest.
+- A chain's age is set when a thread's own code makes its first call. A retry is a new chain, and so the youngest. It can lose every time, even after `serve_pending`.
 - `home.ask` serves nothing extra before it reports a deadlock, apart from urgent posts on a lenient thread. So a caller that retries without `serve_pending` can lose every time, while the older chain waits.
 - A caller that keeps losing deadlocks may hear up to 4 ms late. Its error is held back only on a thread with no objects, only if fewer than 100 of its calls have had a reply since its last deadlock, and only once between two replies. The pause is 0.25 ms for each thread that's pausing, up to 4 ms, and a time limit or a cancel ends it early with the same error.
 - A call that has started can't be stopped. If it fails for a time limit or a deadlock, or its caller's thread ends, it runs on and its reply is dropped. From then on it's a new chain, so it can't call back into objects that only allow its old one.

@@ -152,6 +152,8 @@ chain 3:
   is deferred by renderer.redraw on thread render, in chain 4
 ```
 - **To retry after a deadlock,** let the error pass up to `home.ask`, and call `serve_pending` before you ask again. Until then, your chain or your thread is still in the older one's way.
+- **A retry can lose every time,** even so. It's a new chain, and so the youngest again. If two feeds keep the scoreboard busy with goals that call the renderer, the renderer's thread may not get the score until they stop.
+- **What works is to make that thread's own code lenient,** with `layout.add_thread("render", :any_chain)`. It then answers the redraws while it waits, so there's no deadlock, and it gets the score at the first try. Any call or post may run on its objects during its `home.ask`, so leave them consistent. Their own calls still go by their own policies.
 - **A thread with no objects that keeps losing deadlocks** pauses for up to 4 ms before `home.ask` fails, so that the other callers get through. The cycle is still broken at once, and a rare deadlock is reported at once.
 - **To limit a wait,** put `tasks.limit_waits` around `ask`. The deadline also applies to the calls that the thread serves meanwhile, so their callers may get `:timed_out` too.
 - **A timeout or a cancel says whose it was,** as in `the caller on thread render ran out of time` or `the caller on thread render was canceled`. That's the thread that made the call which failed first, however far the error is passed up.
@@ -228,5 +230,6 @@ Where the proofs stop:
 - **Printing requests.** The compiler checks that no code under the lock can print one. That a panic in printing costs only that step's text, and that a timeout or a cancel names the right thread, are tested by example (tests/stacks.tests) and on random calls (tests/impatient.tests).
 - **Which error a call gets,** which of several cycles is broken first, that serving does end, and that queued calls stay in order, are tested on random sequences of events. Those are compared with a slow model (tests/model.tests), and with the version from before the tuning (tests/same_as_plain.tests), which has no posts.
 - **Serving between frames** is tested by example, and on random calls and posts (tests/serving.tests). That's stopping when the time is up, always answering one, and letting a home on the same core run.
+- That a retry can lose every time, and that lenient own code doesn't, are tested by example (tests/retrying.tests).
 - When a thread pauses and for how long, that a time limit or a cancel ends the pause, and when a thread spins, are tested by example.
 - The wording of stacks and errors, what errors cost in a long chain, and that routing a call allocates nothing, are tested by example.

@@ -103,9 +103,12 @@ pub fn set_up(
   policy: Policy = :own_chain,
   room: broker.Room = 1000,
   ticker_policy: Policy = :own_chain,
+  render_policy: Policy = :own_chain,  // For that thread's own code.
 ) -> (Broker<Request, Int>, Cast) {
   var layout = broker.new_layout()
-  threads = Desk.all.map(desk => layout.add_thread(desk.name))
+  threads = Desk.all.map(
+    desk => layout.add_thread(desk.name, if desk is :render { render_policy } else { :own_chain })
+  )
   cast = Cast {
     scoreboard: layout.add_object("scoreboard", threads[0], room: room),
     renderer: layout.add_object("renderer", threads[1], policy, room),
