@@ -187,6 +187,7 @@ pub fn Lane.start_next(edit self) -> Queued<Q>? {
       and top.policy == call.message.target.policy
       and top.chain == call.chain
       and top.caller == call.caller
+      and top.poster is none
   }
 
   // A call is passed over only if it would do harm, and the rest keep their order.
