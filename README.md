@@ -120,7 +120,7 @@ _ = call.post_urgent(@renderer, :flash) catch error { Log.line("no flash: {error
 ```
 A thread's own code has `home.post_urgent`. Both return nothing, and fail as `post` does. Behind 500 captions of a millisecond each, the flash waits only for the one that's being drawn.
 
-- **A steady stream of urgent posts holds other work back** for as long as it lasts. No call or ordinary post starts on that thread, and an `:any_chain` caller there isn't even given its reply, until its time limit. So keep them for what's rare.
+- **A steady stream of urgent posts holds other work back** for as long as it lasts. No ordinary post starts on that thread, and a call only does while one of them is waiting for a reply. An `:any_chain` caller beneath them isn't even given its own, until its time limit. So keep them for what's rare.
 - **They run one at a time, in the order that they were accepted.** One may start on top of an ordinary post, and it finishes before any waiting post starts. They have no key, and never merge.
 - **Each object has a second room for them,** as large as its first. Neither kind takes the other's.
 - **The policies still apply.** While anything on the thread that isn't `:any_chain` is waiting for a reply, an urgent post waits too, and callbacks overtake it. That call isn't hurried, even if it's behind another thread's backlog.
@@ -207,7 +207,7 @@ The proofs cover the decisions that the broker makes under its lock, for any lay
 - **When a thread ends,** no call or post is left waiting for it, and later ones fail. That this fails no unrelated call is only tested.
 - **Merging.** A post merges if one with its key is waiting for its object, and only then. That changes only the waiting one's request and poster. An urgent post never merges.
 - **Room.** A post is turned down if its object's thread has ended, or if it doesn't merge and the room for its kind is full, and only then. That changes nothing, and the post itself never fails a call.
-- **A post to a stopped thread is told.** Before it's accepted, merged or refused room, every post asks whether the work on record for its object's thread has been stopped. If so, that thread is ended and the post is turned down. That `enter` puts the right work on record is only tested.
+- **A post to a stopped thread is told.** Before it's accepted, merged or refused room, every post asks whether the work on record for its object's thread has been stopped. If so, that thread is ended and the post is turned down. That `enter` puts the right work on record, and that asking gives the true answer, are only tested.
 - **Urgent posts start first.** If one is waiting, the policies allow it and no other is in progress on its thread, an urgent post is the next thing that its thread is given, however much else is waiting. The exceptions are a thread whose call has just been canceled or run out of time, and one that has been told to stop serving. No other post starts there until it has finished, though calls may.
 - **Posts keep their order.** A thread's posts of each kind start in the order that they were accepted. Starting one leaves the other posts and the queued calls as they were.
 - **No deadlock is missed.** Calls are never left waiting for each other in a cycle.
@@ -225,7 +225,7 @@ Where the proofs stop:
 
 ## What's only tested or checked
 - **Checked on every call,** and relied on by the proofs: the thread and the object are from this broker's layout, a call is queued on its object's thread, running code makes one call at a time and returns only after it, and no call is given two outcomes.
-- **The threads' side of the lock** is tested on simulated threads (tests/threads.tests, tests/impatient.tests and tests/endings.tests). That's running the call that a thread is given and passing on its answer, checking for a quick reply without being woken, sleeping and waking, time limits, cancels, panics, and noticing that a thread has been stopped. test/real_threads.sh runs calls, callbacks, deadlocks, time limits, cancels and a stop on real ones.
+- **The threads' side of the lock** is tested on simulated threads (tests/threads.tests, tests/impatient.tests and tests/endings.tests). That's running the call that a thread is given and passing on its answer, checking for a quick reply without being woken, sleeping and waking, time limits, cancels, panics, and noticing that a thread has been stopped. test/real_threads.sh runs calls, callbacks, deadlocks, time limits, cancels and stops on real ones. It also has a feed outrun a lenient renderer, post to a stopped one without ever waiting, and share a core with one.
 - **Posts outside the lock** are tested by example (tests/posts.tests, tests/urgent.tests, tests/lenient.tests and tests/post_failures.tests), on random calls, posts and crashes (tests/mixed.tests), and on real threads. That includes the room that a layout gives each object, that `post_urgent` marks its post, that only a cancel or a time limit lets a caller pass an urgent post, the count that `serve_pending` goes by, and handing the kept errors to the program. The order between an ordinary post and a call, and which errors posts get when their thread ends and in what order, are compared with the slow model.
 - **Printing requests.** The compiler checks that no code under the lock can print one. That a panic in printing costs only that step's text, and that a timeout or a cancel names the right thread, are tested by example (tests/stacks.tests) and on random calls (tests/impatient.tests).
 - **Which error a call gets,** which of several cycles is broken first, that serving does end, and that queued calls stay in order, are tested on random sequences of events. Those are compared with a slow model (tests/model.tests), and with the version from before the tuning (tests/same_as_plain.tests), which has no posts.

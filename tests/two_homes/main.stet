@@ -1,5 +1,6 @@
-// Has a feed post to a renderer, with no third home to notice anything for them. A simulated task
-// can't be busy while time passes, so test/real_threads.sh runs this.
+// Has a feed that never sleeps post to a renderer, which is stopped or shares its core. There's no
+// third home to notice anything for them. A simulated task can't be busy while time passes, so
+// test/real_threads.sh runs this.
 
 import broker { Broker, Calls, NoObjects, Object, PostError, Posted, Resident }
 import cores
