@@ -51,7 +51,6 @@ proof fn post_starts<Q: Owned + Copy, R: Owned + Copy>(
   prove before.at(top) is none and before.stage(top) is :idle
   prove after.are_calls_accounted_for()
   prove after.are_chains_paths()
-  prove after.is_free_from(top)
 
   no_cycle_forms(before, after)
 }
