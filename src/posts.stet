@@ -130,6 +130,10 @@ fn Switchboard.start_post(edit self, thread: Size) -> Job<Q> {
   @lanes[thread].start_post(chain, post.message, post.poster, post.is_urgent)
   @traffic.chains += 1
   if post.message.target.policy is :no_reentry { @traffic.no_reentry_frames += 1 }
+
+  // The post has gone from waiting to running, so it's still counted once.
+  prove count_post_frames(@lanes) == count_post_frames(before.lanes) + 1
+  prove count_first_frames(@lanes) == count_first_frames(before.lanes) + 1
   prove @are_counters_right()
   @depths = proof_only(@depths.with_depth(@top_of(thread), 0))
   proof post_starts(before, @books(), @top_of(thread))
