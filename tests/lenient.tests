@@ -2,7 +2,7 @@
 
 import broker { Calls }
 import sim
-import ./studio { Action, expect_no_failures, pause, set_up }
+import ./studio { Action, expect_no_failures, set_up, sleep }
 
 test "a post that's held back takes room and merges, while a call and an urgent post overtake it" {
   sim.set_max_delay(0ms)
@@ -16,9 +16,9 @@ test "a post that's held back takes room and merges, while a call and an urgent 
       crew.on(:score, [:sleep(100ms)])
       if desk is :feed {
         home.post(cast.renderer, :draw(1), key: 7)
-        pause(10ms)
+        sleep(10ms)
         expect home.post(cast.renderer, :draw(2), key: 7) returns :accepted
-        pause(10ms)
+        sleep(10ms)
         expect home.post(cast.renderer, :draw(3), key: 7) returns :merged
         expect home.post(cast.renderer, :logo) fails :no_room(_)
         home.post_urgent(cast.renderer, :flash(1))
@@ -26,7 +26,7 @@ test "a post that's held back takes room and merges, while a call and an urgent 
 
       if desk is :operator {
         start = Clock.monotonic()
-        pause(30ms)
+        sleep(30ms)
         _ = home.ask(edit crew, cast.renderer, :width)
         expect Clock.monotonic() - start == 30ms
       }
@@ -82,7 +82,7 @@ test "an urgent post that makes a call finishes before any waiting post starts" 
           expected.push("caption({number})")
         }
 
-        pause()
+        sleep(1h)
         home.serve(edit crew)
         expect crew.seen == expected
       }
@@ -102,7 +102,7 @@ test "an urgent post wakes a thread whose ordinary posts are held back" {
       crew.on(:score, [:sleep(9h)])
       if desk is :feed {
         for number in 1..=2 { home.post(cast.renderer, :draw(number)) }
-        pause()
+        sleep(1h)
         home.post_urgent(cast.renderer, :flash(1))
       }
 

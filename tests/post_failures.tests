@@ -3,25 +3,25 @@
 import broker { CallError, Calls }
 import sim
 import tasks
-import ./studio { Crew, Home, expect_no_failures, pause, set_up, take_failures }
+import ./studio { Crew, Home, expect_no_failures, set_up, sleep, take_failures }
 
 test "a refusal, a crash and a post that never started are each kept once, in that order" {
   sim.allow_panics(3)
   (calls, cast) = set_up()
   with Calls = take calls {
     cast.run((desk, edit home, edit crew) => {
-      crew.on(:goal(2), [:refuse("no such team")])
+      crew.on(:unprintable, [:refuse("no such team")])
       if desk is :feed {
-        home.post(cast.scoreboard, :goal(2))
+        home.post(cast.scoreboard, :unprintable)
         home.post(cast.scoreboard, :crash)
         home.post(cast.scoreboard, :goal(0))
-        pause(2h)
+        sleep(2h)
         expect home.post(cast.scoreboard, :goal(0)) fails error
           and error is :thread_ended
           and "{error}" == "the object's thread has ended"
       }
 
-      if desk is :score { pause() }
+      if desk is :score { sleep(1h) }
       home.serve(edit crew)
     })
 
@@ -51,7 +51,7 @@ test "the first 1,000 failures are kept and the rest are counted, until any thre
   is_served = each(true, false)
   (calls, cast) = set_up(room: 2000)
   with Calls = take calls {
-    broker.enter(cast.threads[3], (edit home: Home) => {
+    broker.enter(cast.thread(:feed), (edit home: Home) => {
       for _ in 0..1005 { home.post(cast.scoreboard, :goal(3)) }
     })
 
@@ -112,9 +112,9 @@ test "a post that can't be printed is still reported, even to a thread that's ou
   sim.allow_panics(2)
   (calls, cast) = set_up()
   with Calls = take calls {
-    broker.enter(cast.clock.home, (edit home: Home) => { home.post(cast.clock, :goal(2)) })
+    broker.enter(cast.clock.home, (edit home: Home) => { home.post(cast.clock, :unprintable) })
     broker.enter(cast.scoreboard.home, (edit _home: Home) => tasks.limit_waits(1s, () => {
-      pause()
+      sleep(1h)
       expect take_failures().errors.map(error => error.stack.steps[0].code)
         == ["clock.(unprintable request)"]
     }))
@@ -122,7 +122,7 @@ test "a post that can't be printed is still reported, even to a thread that's ou
 }
 
 fn panic_later() {
-  pause()
+  sleep(1h)
   panic("a helper has a bug")
 }
 

@@ -3,7 +3,7 @@
 import broker { Calls }
 import sim
 import tasks
-import ./studio { Home, Request, expect_no_failures, pause, set_up }
+import ./studio { Home, Request, expect_no_failures, set_up, sleep }
 
 test "a post outlives its poster's chain, and serving only ends after it" {
   (calls, cast) = set_up()
@@ -19,7 +19,7 @@ test "a post outlives its poster's chain, and serving only ends after it" {
         return
       }
 
-      if desk is :render { pause() }
+      if desk is :render { sleep(1h) }
       home.serve(edit crew)
       expect Clock.monotonic() - start >= 2h
       if desk is :score { expect crew.seen == ["goal(0)", "score"] }
@@ -72,7 +72,7 @@ test "a merged post keeps its place, and one that has started doesn't merge" {
       }
       :render => {
         crew.on(:caption(2), [:post(cast.renderer, :caption(3), 7)])
-        pause()
+        sleep(1h)
         home.serve_pending(edit crew)
         expect crew.seen == ["caption(2)", "caption(9)", "logo", "logo", "width"]
         home.serve_pending(edit crew)
@@ -91,13 +91,13 @@ test "a merged post keeps its chain, and names its newest poster" {
     cast.run((desk, edit home, edit crew) => match desk {
       :feed => home.post(cast.renderer, :caption(1), key: 7)
       :time => {
-        pause()
+        sleep(1h)
         expect home.post(cast.renderer, :caption(2), key: 7) returns :merged
         home.post(cast.renderer, :caption(2))
       }
       :render => {
         crew.on(:caption(2), [:note_stack])
-        pause(2h)
+        sleep(2h)
         home.serve(edit crew)
         steps = "at renderer.caption(2) on thread render\n  posted by thread time's own code"
         expect crew.seen
@@ -124,7 +124,7 @@ test "a post needs room at its own object, and merges and calls need none" {
         expect home.post(cast.renderer, :logo) returns :accepted
       }
 
-      if desk is :render { pause() }
+      if desk is :render { sleep(1h) }
       home.serve(edit crew)
       if desk is :render {
         expect crew.seen == ["caption(2)", "logo", "scroll", "width", "logo"]
@@ -146,11 +146,11 @@ test "a thread that's out of time or canceled can still post" {
             expect home.ask(edit crew, cast.renderer, :width) fails error and error.reason == reason
             expect home.post(cast.renderer, :logo) returns :accepted
           }),
-          () => pause(if reason is :canceled { 10ms } else { forever }),
+          () => sleep(if reason is :canceled { 10ms } else { forever }),
         )
       }
 
-      if desk is :render { pause(100ms) }
+      if desk is :render { sleep(100ms) }
       home.serve(edit crew)
       if desk is :render { expect crew.seen == ["logo"] }
     })
@@ -165,11 +165,11 @@ test "`serve_for` serves the posts that are waiting, and is woken for later ones
     cast.run((desk, edit home, edit crew) => match desk {
       :feed => {
         home.post(cast.renderer, :logo)
-        pause(2h)
+        sleep(2h)
         home.post(cast.ticker, :scroll)
       }
       :render => {
-        pause()
+        sleep(1h)
         home.serve_for(edit crew, 0s)
         expect crew.seen == ["logo"]
         home.serve_for(edit crew, 2h)
@@ -187,8 +187,8 @@ test "posting serves nothing, and a post that's answered prints no request" {
   (calls, cast) = set_up()
   with Calls = take calls {
     cast.run((desk, edit home, edit crew) => if desk is :score {
-      crew.on(:goal(2), [:note("answered")])
-      for _ in 0..2 { home.post(cast.scoreboard, :goal(2)) }
+      crew.on(:unprintable, [:note("answered")])
+      for _ in 0..2 { home.post(cast.scoreboard, :unprintable) }
       expect crew.seen.is_empty()
       home.serve(edit crew)
       expect crew.seen == ["answered", "answered"]

@@ -3,7 +3,7 @@
 import broker { Calls, Resident }
 import sim
 import tasks
-import ./studio { Call, Cast, Crew, Home, Request, expect_no_failures, pause, set_up }
+import ./studio { Call, Cast, Crew, Home, Request, expect_no_failures, set_up, sleep }
 
 // The ways to serve that needn't wait for anything.
 type Way = pending | no_time
@@ -18,7 +18,7 @@ fn retry_by_serving(edit home: Home, cast: Cast, way: Way, plight: Plight) {
     home.post(cast.clock, :minute)
   }
 
-  if plight is :out_of_time | :canceled { pause(forever) }
+  if plight is :out_of_time | :canceled { sleep(forever) }
 
   // A canceled task is stopped if it makes some kinds of wait 1,000 times.
   var number = 1, tries = 0
@@ -56,7 +56,7 @@ test "a feed that serves between its tries lets a renderer on the same core make
             if plight is :out_of_time { 1h } else { forever },
             () => retry_by_serving(edit home, cast, way, plight),
           ),
-          () => pause(if plight is :canceled { 1h } else { forever }),
+          () => sleep(if plight is :canceled { 1h } else { forever }),
         ),
       ),
     )
@@ -70,20 +70,20 @@ test "serving for a while stops when its time is up, and the rest keep their pla
     cast.run((desk, edit home, edit crew) => match desk {
       :feed => {
         for number in 1..=500 { home.post(cast.ticker, :caption(number)) }
-        pause(2h)
+        sleep(2h)
         home.post_urgent(cast.renderer, :flash(1))
       }
       :render => {
         captions = List.filled_by(500, at => "caption({at + 1})")
         for number in 1..=500 { crew.on(:caption(number), [:sleep(1ms)]) }
-        pause()
+        sleep(1h)
         var start = Clock.monotonic()
         home.serve_for(edit crew, 15500us)
         expect crew.seen == captions[..16] and Clock.monotonic() - start == 16ms
         home.serve_for(edit crew, 0s)
         expect crew.seen == captions[..17]
 
-        pause(2h)
+        sleep(2h)
         home.serve_for(edit crew, 0s)
         expect crew.seen[17..] == ["flash(1)"]
         home.serve_pending(edit crew)
@@ -105,12 +105,12 @@ test "serving for no time answers only the oldest call" {
   with Calls = take calls {
     cast.run((desk, edit home, edit crew) => match desk {
       :operator | :feed => {
-        if desk is :feed { pause() }
+        if desk is :feed { sleep(1h) }
         _ = home.ask(edit crew, cast.renderer, :width)
       }
       :render => {
         crew.on(:width, [:note_stack])
-        pause(2h)
+        sleep(2h)
         for at, caller in ["operator", "feed"] {
           home.serve_for(edit crew, 0s)
           expect crew.seen.size == 2 * (at + 1)
@@ -135,7 +135,7 @@ type Stopwatch { starts: List<MonotonicTime> = [] }
 Stopwatch is Resident<Request, Int> {
   fn answer(edit self, edit _call: Call, take request: Request) -> Int {
     @starts.push(Clock.monotonic())
-    if request is :caption(length) { pause(1ms * length) }
+    if request is :caption(length) { sleep(1ms * length) }
     0
   }
 }
@@ -150,9 +150,9 @@ test "serving for a while takes up nothing after its time, except its first call
   with Calls = take calls {
     cast.run((desk, edit home, edit crew) => match desk {
       :feed | :operator => {
-        if desk is :operator { pause() }
+        if desk is :operator { sleep(1h) }
         for task in if desk is :feed { backlog } else { later } {
-          pause(1ms * task.gap)
+          sleep(1ms * task.gap)
           request = Request.caption(task.length)
           match task.means {
             :call => _ = home.ask(edit crew, cast.ticker, request)
@@ -162,7 +162,7 @@ test "serving for a while takes up nothing after its time, except its first call
         }
       }
       :render => {
-        pause()
+        sleep(1h)
         for at, frame in frames {
           var stopwatch = Stopwatch {}
           duration = 1ms * (frame - 1)  // A loop that's running late has less than no time.
@@ -188,7 +188,7 @@ test "serving for a while answers what's waiting before it reports a deadline" {
     broker.enter(cast.clock.home, (edit home: Home) => tasks.limit_waits(1s, () => {
       var crew = Crew {}
       for _ in 0..2 { home.post(cast.clock, :minute) }
-      pause()
+      sleep(1h)
       expect home.serve_for(edit crew, 1h) fails :timed_out
       expect crew.seen == ["minute", "minute"]
     }))

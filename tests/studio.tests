@@ -18,12 +18,12 @@ pub type Request =
   | scroll
   | stop
   | minute
-  | crash
+  | crash        // Any object panics on this.
+  | unprintable  // Printing this panics.
 
 Request is Shown {
   fn text(self) -> Text {
     match self {
-      :goal(2) => panic("there's no team to print")
       :goal(team) => "goal({team})"
       :score => "score"
       :redraw => "redraw"
@@ -37,6 +37,7 @@ Request is Shown {
       :stop => "stop"
       :minute => "minute"
       :crash => "crash"
+      :unprintable => panic("the request can't be printed")
     }
   }
 }
@@ -54,6 +55,8 @@ pub data Cast {
   clock: Object,
   threads: List<Thread>,
 }
+
+pub fn Cast.thread(self, desk: Desk) -> Thread { @threads[Int(desk)] }
 
 // One thing that an object does as it answers. `ask` has the reply to expect.
 pub type Action =
@@ -76,7 +79,7 @@ pub fn Crew.on(edit self, request: Request, actions: [Action]) {
 pub Crew is Resident<Request, Int> {
   fn answer(edit self, edit call: Call, take request: Request) -> Int {
     if request is :crash { panic("as requested") }
-    if request is not :goal(2) { @seen.push("{request}") }
+    if request is not :unprintable { @seen.push("{request}") }
     for (cue, action) in copy @script {
       if cue != request { continue }
       match action {
@@ -86,7 +89,7 @@ pub Crew is Resident<Request, Int> {
         }
         :post(target, next, key) => expect call.post(target, next, key) returns :accepted
         :post_urgent(target, next) => expect call.post_urgent(target, next) returns _
-        :sleep(duration) => _ = tasks.sleep(duration)
+        :sleep(duration) => sleep(duration)
         :note(text) => @seen.push(text)
         :note_stack => @seen.push("{call.stack()}")
         :refuse(why) => fail call.refusal(why)
@@ -109,11 +112,12 @@ pub fn set_up(
   threads = Desk.all.map(
     desk => layout.add_thread(desk.name, if desk is :render { render_policy } else { :own_chain })
   )
+  [score, render, time, ..] = threads else panic("each desk has a thread")
   cast = Cast {
-    scoreboard: layout.add_object("scoreboard", threads[0], room: room),
-    renderer: layout.add_object("renderer", threads[1], policy, room),
-    ticker: layout.add_object("ticker", threads[1], ticker_policy),
-    clock: layout.add_object("clock", threads[2]),
+    scoreboard: layout.add_object("scoreboard", score, room: room),
+    renderer: layout.add_object("renderer", render, policy, room),
+    ticker: layout.add_object("ticker", render, ticker_policy),
+    clock: layout.add_object("clock", time),
     threads,
   }
 
@@ -136,4 +140,4 @@ pub fn expect_no_failures() {
   expect take_failures() == PostFailures { errors: [], not_kept: 0 }
 }
 
-pub fn pause(duration: Duration = 1h) { _ = tasks.sleep(duration) }
+pub fn sleep(duration: Duration) { _ = tasks.sleep(duration) }

@@ -3,7 +3,7 @@
 import broker { Calls }
 import sim
 import tasks
-import ./studio { Crew, Desk, Home, expect_no_failures, pause, set_up, take_failures }
+import ./studio { Crew, Desk, Home, expect_no_failures, set_up, sleep, take_failures }
 
 test "an urgent post overtakes what's waiting for any object on its thread, and keeps its number" {
   (calls, cast) = set_up()
@@ -18,7 +18,7 @@ test "an urgent post overtakes what's waiting for any object on its thread, and 
       }
       :render => {
         crew.on(:flash(1), [:note_stack])
-        pause()
+        sleep(1h)
         home.serve(edit crew)
         expect crew.seen.join("\n") == """
           flash(1)
@@ -43,14 +43,14 @@ test "urgent posts start in the order they were accepted, and the call they over
     cast.run((desk, edit home, edit crew) => match desk {
       :operator => expect home.ask(edit crew, cast.renderer, :width) == 1920
       :feed => {
-        pause()
+        sleep(1h)
         home.post_urgent(cast.ticker, :flash(1))
         home.post(cast.renderer, :logo)
         home.post_urgent(cast.renderer, :flash(2))
       }
       :render => {
         crew.on(:width, [:reply(1920)])
-        pause(2h)
+        sleep(2h)
         home.serve(edit crew)
         expect crew.seen == ["flash(1)", "flash(2)", "width", "logo"]
       }
@@ -65,7 +65,7 @@ test "an object's urgent post goes next, and takes one of `serve_pending`'s turn
   serves_only_pending = each(false, true)
   (calls, cast) = set_up()
   with Calls = take calls {
-    broker.enter(cast.threads[3], (edit home: Home) => {
+    broker.enter(cast.thread(:feed), (edit home: Home) => {
       for number in 1..=500 { home.post(cast.ticker, :caption(number)) }
     })
 
@@ -79,8 +79,8 @@ test "an object's urgent post goes next, and takes one of `serve_pending`'s turn
         expect crew.seen == expected[..500] and crew.seen[499] == "caption(499)"
         home.serve_pending(edit crew)
       } else {
-        for thread in [0, 2, 4] {
-          broker.enter(cast.threads[thread], (edit _idle: Home) => {})
+        for desk in [Desk.score, :time, :operator] {
+          broker.enter(cast.thread(desk), (edit _idle: Home) => {})
         }
 
         home.serve(edit crew)
@@ -107,11 +107,11 @@ test "an object has a room for each kind of post, and neither takes the other's"
         expect home.post(cast.renderer, :caption(3)) fails error
           and "{error}" == "renderer has no room for more posts"
         home.post_urgent(cast.ticker, :flash(4))
-        pause(2h)
+        sleep(2h)
         home.post_urgent(cast.renderer, :flash(5))
       }
       :render => {
-        pause()
+        sleep(1h)
         home.serve_pending(edit crew)
         expect crew.seen == ["flash(1)", "flash(2)", "flash(4)", "caption(1)", "caption(2)"]
         home.serve(edit crew)
@@ -129,18 +129,18 @@ test "when a thread ends, its waiting posts fail in the order that they would ha
   (calls, cast) = set_up()
   with Calls = take calls {
     cast.run((desk, edit home, edit crew) => {
-      crew.on(:goal(2), [:refuse("no such team")])
+      crew.on(:unprintable, [:refuse("no such team")])
       if desk is :feed {
         home.post(cast.scoreboard, :goal(0))
-        home.post_urgent(cast.scoreboard, :goal(2))
+        home.post_urgent(cast.scoreboard, :unprintable)
         home.post_urgent(cast.scoreboard, :crash)
         home.post_urgent(cast.scoreboard, :goal(1))
-        pause(2h)
+        sleep(2h)
         expect home.post_urgent(cast.scoreboard, :goal(1)) fails error
           and "{error}" == "the object's thread has ended"
       }
 
-      if desk is :score { pause() }
+      if desk is :score { sleep(1h) }
       home.serve(edit crew)
     })
 
@@ -174,7 +174,7 @@ test "an urgent post wakes a sleeping thread, and serving only ends after it" {
   with Calls = take calls {
     cast.run((desk, edit home, edit crew) => {
       if desk is :feed {
-        pause()
+        sleep(1h)
         return home.post_urgent(cast.renderer, :flash(1))
       }
 
@@ -224,11 +224,11 @@ test "an urgent post doesn't wait for a lenient object's pile of replies" {
       if desk is :feed { home.post(cast.renderer, :caption(1)) }
       for (caller, number) in [(Desk.feed, 2), (:time, 3), (:operator, 4)] {
         if desk != caller { continue }
-        pause(1h * number)
+        sleep(1h * number)
         _ = home.ask(edit crew, cast.renderer, :caption(number))
       }
 
-      if desk is :score { pause(5h) }
+      if desk is :score { sleep(5h) }
       home.serve(edit crew)
       if desk is :render {
         expect crew.seen[4..] == ["drew 4", "drew 3", "flash(1)", "drew 2", "drew 1"]
