@@ -9,7 +9,7 @@ test "a refusal, a crash and a post that never started are each kept once, in th
   sim.allow_panics(3)
   (calls, cast) = set_up()
   with Calls = take calls {
-    cast.run((desk, edit home, edit crew) => {
+    cast.run(doomed: :score, (desk, edit home, edit crew) => {
       crew.on(:unprintable, [:refuse("no such team")])
       if desk is :feed {
         home.post(cast.scoreboard, :unprintable)

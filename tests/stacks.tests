@@ -1,95 +1,21 @@
-// Reads errors and stacks in a small studio, one of whose requests can't be printed.
+// Reads errors and stacks in the studio, one of whose requests can't be printed.
 
-import broker { Broker, CallError, Calls, NoObjects, Object, Policy, Resident, Thread }
-import cores
+import broker { CallError, Calls, NoObjects, Object, Resident }
 import sim
 import tasks
+import ./studio { Action, Call, Crew, Home, Request, set_up, sleep }
 
-type Request = goal(Size) | score | redraw | minute
-type Call = broker.Call<Request, Int>
-type Home = broker.Home<Request, Int>
-
-const teams: List<Text> = ["home", "away"]
-
-// This panics for `goal(2)`.
-Request is Shown {
-  fn text(self) -> Text {
-    match self {
-      :goal(team) => "goal for {teams[team]}"
-      :score => "score"
-      :redraw => "redraw"
-      :minute => "minute"
-    }
-  }
-}
-
-// What an object does about a request. One that refuses still answers `score`, with 0.
-type Actor =
-  | replies(Int)
-  | takes(Duration)
-  | refuses
-  | panics
-  | asks(Object, Request)
-  | expects_stack(Text)
-
-Actor is Resident<Request, Int> {
-  fn answer(edit self, edit call: Call, take request: Request) -> Int {
-    match copy self {
-      :replies(reply) => reply
-      :takes(time) => {
-        _ = tasks.sleep(time)
-        0
-      }
-      :refuses if request is :score => 0
-      :refuses => fail call.refusal("no such team")
-      :panics => panic("the object has a bug")
-      :asks(target, next) => call.ask(edit self, target, next)
-      :expects_stack(text) => {
-        expect "{call.stack()}" == text
-        5
-      }
-    }
-  }
-}
-
-type Role = score | render | time | feed
-data Studio { threads: List<Thread>, scoreboard: Object, renderer: Object, clock: Object }
-
-fn set_up(panics: Int = 10, render: Policy = :own_chain) -> (Broker<Request, Int>, Studio) {
-  sim.allow_panics(panics)
+// Lets printing panic, and keeps the threads to the times that the test gives them.
+fn allow_failed_prints() {
+  sim.allow_panics(10)
   sim.set_max_delay(0ms)
-  var layout = broker.new_layout()
-  threads = Role.all.map(
-    role => layout.add_thread(role.name, if role is :render { render } else { :own_chain })
-  )
-  studio = Studio {
-    threads,
-    scoreboard: layout.add_object("scoreboard", threads[0]),
-    renderer: layout.add_object("renderer", threads[1], render),
-    clock: layout.add_object("clock", threads[2]),
-  }
-
-  (Broker.new(layout), studio)
 }
 
-// Runs `body` on each thread, in many different orders. Only the `enter` of `doomed` fails.
-fn Studio.run<E: Copy>(self, doomed: Role? = none, body: concurrent fn(edit Home, Role) fails E) {
-  simulate(only: [], () => cores.each(@threads.size, number => {
-    role = Role.all[number]
-    broker.enter(@threads[number], (edit home: Home) => {
-      body(edit home, role)
-    }) catch tasks.StopReport(_) {
-      expect role == doomed
-      return
-    }
-
-    expect role != doomed
-  }))
-}
-
-fn serve(edit home: Home, take actor: Actor) {
-  var state = actor
-  home.serve(edit state)
+// Serves with objects that do just this about the request.
+fn serve(edit home: Home, request: Request, actions: [Action]) {
+  var crew = Crew {}
+  crew.on(request, actions)
+  home.serve(edit crew)
 }
 
 fn ask(edit home: Home, target: Object, request: Request) -> Int {
@@ -103,21 +29,22 @@ fn error_of(edit home: Home, target: Object, request: Request) -> CallError {
   panic("the call should have failed")
 }
 
-const bad_goal_stack = """
+const unprintable_stack = """
   chain 1:
     at scoreboard.(unprintable request) on thread score
     at thread feed's own code
   """
 
 test "a request that can't be printed gets its refusal, and its object lives on" {
-  (calls, studio) = set_up()
+  allow_failed_prints()
+  (calls, cast) = set_up()
   with Calls = take calls {
-    studio.run((edit home, role) => match role {
-      :score => serve(edit home, :refuses)
+    cast.run((desk, edit home, edit _crew) => match desk {
+      :score => serve(edit home, :unprintable, [:refuse("no such team")])
       :feed => {
-        error = error_of(edit home, studio.scoreboard, :goal(2))
-        expect error.had_started and "{error}" == "refused: no such team\n{bad_goal_stack}"
-        expect ask(edit home, studio.scoreboard, :score) == 0
+        error = error_of(edit home, cast.scoreboard, :unprintable)
+        expect error.had_started and "{error}" == "refused: no such team\n{unprintable_stack}"
+        expect ask(edit home, cast.scoreboard, :score) == 0
       }
       else => {}
     })
@@ -126,26 +53,27 @@ test "a request that can't be printed gets its refusal, and its object lives on"
 
 test "a request that can't be printed can run out of time, or be canceled" {
   why: broker.Reason = each(:timed_out, :canceled)
-  (calls, studio) = set_up()
+  allow_failed_prints()
+  (calls, cast) = set_up()
   with Calls = take calls {
-    studio.run((edit home, role) => match role {
+    cast.run((desk, edit home, edit _crew) => match desk {
       :score => {
-        _ = tasks.sleep(100ms)
-        serve(edit home, :panics)
+        sleep(100ms)
+        serve(edit home, :unprintable, [:crash])
       }
       :feed => {
         error = if why is :timed_out {
-          tasks.limit_waits(10ms, () => error_of(edit home, studio.scoreboard, :goal(2)))
+          tasks.limit_waits(10ms, () => error_of(edit home, cast.scoreboard, :unprintable))
         } else {
           tasks.cancel_when(
-            () => error_of(edit home, studio.scoreboard, :goal(2)),
-            () => { _ = tasks.sleep(10ms) },
+            () => error_of(edit home, cast.scoreboard, :unprintable),
+            () => sleep(10ms),
           )
         }
 
         expect error.reason == why and not error.had_started
         what = if why is :timed_out { "ran out of time" } else { "was canceled" }
-        expect "{error}" == "the caller on thread feed {what}\n{bad_goal_stack}"
+        expect "{error}" == "the caller on thread feed {what}\n{unprintable_stack}"
       }
       else => {}
     })
@@ -154,15 +82,16 @@ test "a request that can't be printed can run out of time, or be canceled" {
 
 test "a request that can't be printed fails if its thread ends, before or after it's sent" {
   delay = each(0ms, 20ms)
-  (calls, studio) = set_up()
+  allow_failed_prints()
+  (calls, cast) = set_up()
   with Calls = take calls {
-    studio.run((edit home, role) => match role {
-      :score => _ = tasks.sleep(10ms)
+    cast.run((desk, edit home, edit _crew) => match desk {
+      :score => sleep(10ms)
       :feed => {
-        _ = tasks.sleep(delay)
-        error = error_of(edit home, studio.scoreboard, :goal(2))
+        sleep(delay)
+        error = error_of(edit home, cast.scoreboard, :unprintable)
         expect error.reason == :thread_ended and not error.had_started
-        expect "{error.stack}" == bad_goal_stack
+        expect "{error.stack}" == unprintable_stack
       }
       else => {}
     })
@@ -170,30 +99,32 @@ test "a request that can't be printed fails if its thread ends, before or after 
 }
 
 test "an object that panics on a request that can't be printed ends only its own thread" {
-  (calls, studio) = set_up()
+  allow_failed_prints()
+  (calls, cast) = set_up()
   with Calls = take calls {
-    studio.run(doomed: :score, (edit home, role) => match role {
-      :score => serve(edit home, :panics)
-      :time => serve(edit home, :replies(45))
+    cast.run(doomed: :score, (desk, edit home, edit _crew) => match desk {
+      :score => serve(edit home, :unprintable, [:crash])
+      :time => serve(edit home, :minute, [:reply(45)])
       :feed => {
-        error = error_of(edit home, studio.scoreboard, :goal(2))
+        error = error_of(edit home, cast.scoreboard, :unprintable)
         expect error.reason == :thread_ended and error.had_started
-        expect "{error.stack}" == bad_goal_stack
-        expect ask(edit home, studio.clock, :minute) == 45
+        expect "{error.stack}" == unprintable_stack
+        expect ask(edit home, cast.clock, :minute) == 45
       }
-      :render => {}
+      :render | :operator => {}
     })
   }
 }
 
 test "a deadlock is explained although the other chain's request can't be printed" {
-  (calls, studio) = set_up()
+  allow_failed_prints()
+  (calls, cast) = set_up()
   with Calls = take calls {
-    studio.run((edit home, role) => match role {
-      :render => expect ask(edit home, studio.scoreboard, :goal(2)) == 1
+    cast.run((desk, edit home, edit _crew) => match desk {
+      :render => expect ask(edit home, cast.scoreboard, :unprintable) == 1
       :score => {
-        _ = tasks.sleep(10ms)
-        error = error_of(edit home, studio.renderer, :redraw)
+        sleep(10ms)
+        error = error_of(edit home, cast.renderer, :redraw)
         expect not error.had_started
         expect "{error}" == """
           deadlock: chain 2 fails, as the youngest of these
@@ -207,7 +138,7 @@ test "a deadlock is explained although the other chain's request can't be printe
             is deferred by thread score's own code, in chain 2
           """
 
-        serve(edit home, :replies(1))
+        serve(edit home, :unprintable, [:reply(1)])
       }
       else => {}
     })
@@ -222,29 +153,35 @@ test "an object can read a stack that has a request which can't be printed" {
       at thread feed's own code
     """
 
-  (calls, studio) = set_up()
+  allow_failed_prints()
+  (calls, cast) = set_up()
   with Calls = take calls {
-    studio.run((edit home, role) => match role {
-      :score => serve(edit home, :asks(studio.renderer, :redraw))
-      :render => serve(edit home, :expects_stack(stack))
-      :feed => expect ask(edit home, studio.scoreboard, :goal(2)) == 5
-      :time => {}
+    cast.run((desk, edit home, edit crew) => match desk {
+      :score => serve(edit home, :unprintable, [:ask(cast.renderer, :redraw, 5), :reply(5)])
+      :render => {
+        crew.on(:redraw, [:note_stack, :reply(5)])
+        home.serve(edit crew)
+        expect crew.seen == ["redraw", stack]
+      }
+      :feed => expect ask(edit home, cast.scoreboard, :unprintable) == 5
+      :time | :operator => {}
     })
   }
 }
 
 test "a caller that's far past its time limit can have any number of errors, and they read as usual" {
-  (calls, studio) = set_up()
+  allow_failed_prints()
+  (calls, cast) = set_up()
   with Calls = take calls {
-    studio.run((edit home, role) => if role is :feed {
+    cast.run((desk, edit home, edit _crew) => if desk is :feed {
       tasks.limit_waits(0s, () => {
         sim.block_core(60s)
         for _ in 0..1100 {
-          error = error_of(edit home, studio.scoreboard, :goal(1))
-          expect error.stack.steps[0].code == "scoreboard.goal for away"
+          error = error_of(edit home, cast.scoreboard, :goal(1))
+          expect error.stack.steps[0].code == "scoreboard.goal(1)"
         }
 
-        error = error_of(edit home, studio.scoreboard, :goal(2))
+        error = error_of(edit home, cast.scoreboard, :unprintable)
         expect error.stack.steps[0].code == "scoreboard.(unprintable request)"
       })
     })
@@ -263,46 +200,49 @@ Refuser is Resident<Request, Int> {
 }
 
 test "an object that only uses `Calls` can refuse and read its stack, whatever faults are simulated" {
-  (calls, studio) = set_up(panics: 0)
+  sim.set_max_delay(0ms)
+  (calls, cast) = set_up()
   with Calls = take calls {
-    broker.enter(studio.scoreboard.home, (edit home: Home) => {
+    broker.enter(cast.scoreboard.home, (edit home: Home) => {
       var refuser = Refuser {}
       expect simulate(
         except: [:task_panic],
-        () => home.ask(edit refuser, studio.scoreboard, :goal(0)),
-      ) fails error and error.reason == :refused("scoreboard.goal for home on thread score")
+        () => home.ask(edit refuser, cast.scoreboard, :goal(0)),
+      ) fails error and error.reason == :refused("scoreboard.goal(0) on thread score")
     })
   }
 }
 
 test "a call that gets a reply prints no request" {
-  (calls, studio) = set_up(panics: 0)
+  sim.set_max_delay(0ms)
+  (calls, cast) = set_up()
   with Calls = take calls {
-    studio.run((edit home, role) => match role {
-      :score => serve(edit home, :asks(studio.renderer, :redraw))
-      :render => serve(edit home, :replies(5))
-      :feed => expect ask(edit home, studio.scoreboard, :goal(2)) == 5
-      :time => {}
+    cast.run((desk, edit home, edit _crew) => match desk {
+      :score => serve(edit home, :unprintable, [:ask(cast.renderer, :redraw, 5), :reply(5)])
+      :render => serve(edit home, :redraw, [:reply(5)])
+      :feed => expect ask(edit home, cast.scoreboard, :unprintable) == 5
+      :time | :operator => {}
     })
   }
 }
 
 test "a feed with no limit is told that it was the render thread's time that ran out" {
-  (calls, studio) = set_up(panics: 0, render: :any_chain)
+  sim.set_max_delay(0ms)
+  (calls, cast) = set_up(:any_chain, render_policy: :any_chain)
   with Calls = take calls {
-    studio.run((edit home, role) => match role {
-      :score => serve(edit home, :takes(400ms))
-      :time => serve(edit home, :takes(200ms))
+    cast.run((desk, edit home, edit crew) => match desk {
+      :score => serve(edit home, :score, [:sleep(400ms)])
+      :time => serve(edit home, :minute, [:sleep(200ms)])
       :render => {
-        var renderer = Actor.asks(studio.clock, :minute)
+        crew.on(:redraw, [:ask(cast.clock, :minute, 0)])
         expect tasks.limit_waits(
           100ms,
-          () => home.ask(edit renderer, studio.scoreboard, :score),
+          () => home.ask(edit crew, cast.scoreboard, :score),
         ) fails error and error.reason == :timed_out
       }
       :feed => {
-        _ = tasks.sleep(50ms)
-        error = error_of(edit home, studio.renderer, :redraw)
+        sleep(50ms)
+        error = error_of(edit home, cast.renderer, :redraw)
         expect error.reason == :timed_out and error.had_started
         expect "{error}" == """
           the caller on thread render ran out of time
@@ -312,6 +252,7 @@ test "a feed with no limit is told that it was the render thread's time that ran
             at thread feed's own code
           """
       }
+      :operator => {}
     })
   }
 }

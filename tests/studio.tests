@@ -1,4 +1,5 @@
-// A studio for tests of posts. Its objects do what the test's script says, and note what they see.
+// The studio that most tests share. Its objects do what the test's script says, and note what they
+// see.
 
 import broker { Broker, Calls, Object, Policy, PostFailures, Resident, Thread }
 import cores
@@ -37,10 +38,14 @@ Request is Shown {
       :stop => "stop"
       :minute => "minute"
       :crash => "crash"
-      :unprintable => panic("the request can't be printed")
+      :unprintable => team_name(2)  // There's no such team.
     }
   }
 }
+
+const teams: List<Text> = ["home", "away"]
+
+fn team_name(team: Size) -> Text { teams[team] }
 
 pub type Call = broker.Call<Request, Int>
 pub type Home = broker.Home<Request, Int>
@@ -67,6 +72,7 @@ pub type Action =
   | note(Text)
   | note_stack
   | refuse(Text)
+  | crash
   | reply(Int)
 
 // The objects of one thread. They answer a request by taking the script's actions for it in order.
@@ -93,6 +99,7 @@ pub Crew is Resident<Request, Int> {
         :note(text) => @seen.push(text)
         :note_stack => @seen.push("{call.stack()}")
         :refuse(why) => fail call.refusal(why)
+        :crash => panic("the object has a bug")
         :reply(reply) => return reply
       }
     }
@@ -124,13 +131,23 @@ pub fn set_up(
   (Broker.new(layout), cast)
 }
 
-// Runs `body` on each thread, in many different orders.
-pub fn Cast.run<E: Copy>(self, body: concurrent fn(Desk, edit Home, edit Crew) fails E) {
+// Runs `body` on each thread, in many different orders. Only the `enter` of `doomed` fails.
+pub fn Cast.run<E: Copy>(
+  self,
+  doomed: Desk? = none,
+  body: concurrent fn(Desk, edit Home, edit Crew) fails E,
+) {
   simulate(only: [], () => cores.each(@threads.size, number => {
-    broker.enter(@threads[number], (edit home: Home) => {
+    desk = Desk.all[number]
+    broker.enter(@thread(desk), (edit home: Home) => {
       var crew = Crew {}
-      body(Desk.all[number], edit home, edit crew)
-    }) catch tasks.StopReport(_) {}  // A panic fails any test that hasn't allowed it.
+      body(desk, edit home, edit crew)
+    }) catch tasks.StopReport(_) {
+      expect desk == doomed
+      return
+    }
+
+    expect desk != doomed
   }))
 }
 

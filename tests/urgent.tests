@@ -128,7 +128,7 @@ test "when a thread ends, its waiting posts fail in the order that they would ha
   sim.allow_panics(3)
   (calls, cast) = set_up()
   with Calls = take calls {
-    cast.run((desk, edit home, edit crew) => {
+    cast.run(doomed: :score, (desk, edit home, edit crew) => {
       crew.on(:unprintable, [:refuse("no such team")])
       if desk is :feed {
         home.post(cast.scoreboard, :goal(0))
