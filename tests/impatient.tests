@@ -6,6 +6,7 @@ import broker { Broker, Call, CallError, Calls, Home, Object, Policy, Resident, 
 import cores
 import sim
 import tasks
+import ./ledger { Entries, Ledger }
 
 type Stop = Int where 0 <= it < 3
 type Seconds = Int where 0 <= it <= 3
@@ -39,18 +40,11 @@ type Entry =
   | failed(Ticket, CallError)
   | saw(Ticket, Stack)
 
-type Entries { entries: List<Entry> = [] }
-
-fn Entries.add(edit self, entry: Entry) { @entries.push(entry) }
-fn Entries.all(self) -> List<Entry> { @entries }
-
-locked port Ledger = Entries { add, all }
-
 type Guide { objects: List<Object>, trips: List<Trip> }
 
 Guide is Resident<Ticket, Ticket> {
   fn answer(edit self, edit call: Call<Ticket, Ticket>, take ticket: Ticket) -> Ticket {
-    Ledger.add(:ran(ticket, call.chain))
+    Ledger<Entry>.add(:ran(ticket, call.chain))
     expect call.target == @target_of(ticket)
     _ = tasks.sleep(1s * @trips[ticket.trip].legs[ticket.leg].delay)
     answer = @trips[ticket.trip].legs[ticket.leg].answer
@@ -64,7 +58,7 @@ Guide is Resident<Ticket, Ticket> {
 
     match answer {
       :reply | :pass_error_up => {}
-      :read_stack_and_reply => Ledger.add(:saw(ticket, call.stack()))
+      :read_stack_and_reply => Ledger<Entry>.add(:saw(ticket, call.stack()))
       :refuse => fail call.refusal("no")
     }
 
@@ -78,12 +72,12 @@ fn Guide.target_of(self, ticket: Ticket) -> Object {
 
 fn record(ticket: Ticket, ask: fn() -> Ticket fails CallError) {
   reply = ask() catch error {
-    Ledger.add(:failed(ticket, error))
+    Ledger<Entry>.add(:failed(ticket, error))
     fail error
   }
 
   expect reply == ticket
-  Ledger.add(:replied(ticket))
+  Ledger<Entry>.add(:replied(ticket))
 }
 
 fn Guide.make_trips(edit self, edit home: Home<Ticket, Ticket>, number: Size) {
@@ -110,7 +104,7 @@ fn travel(policies: [Policy; 3], trips: [Trip]) -> List<Entry> {
     layout.add_object("guide{number}", thread, policies[number])
   })
 
-  with Calls = Broker<Ticket, Ticket>.new(layout), Ledger = Entries {} {
+  with Calls = Broker<Ticket, Ticket>.new(layout), Ledger = Entries<Entry> {} {
     simulate(only: [], () => cores.each(3, number => {
       broker.enter(objects[number].home, (edit home: Home<Ticket, Ticket>) => {
         var guide = Guide { objects, trips }
@@ -118,7 +112,7 @@ fn travel(policies: [Policy; 3], trips: [Trip]) -> List<Entry> {
       })
     }))
 
-    Ledger.all()
+    Ledger<Entry>.all()
   }
 }
 

@@ -6,6 +6,7 @@ import cores
 import net { ThisCore }
 import sim
 import tasks
+import ./ledger { Entries, Ledger }
 
 type Stop = Int where 0 <= it < 3
 type Seconds = Int where 0 <= it <= 3
@@ -23,13 +24,6 @@ data Ticket { errand: Size, leg: Size }
 
 // A `posted` has none if the post was turned down.
 type Entry = posted(Ticket, Posted?) | ran(Ticket) | replied(Ticket) | failure(CallError)
-
-type Entries { entries: List<Entry> = [] }
-
-fn Entries.add(edit self, entry: Entry) { @entries.push(entry) }
-fn Entries.all(self) -> List<Entry> { @entries }
-
-locked port Ledger = Entries { add, all }
 
 type Runner {
   objects: List<Object>,
@@ -53,7 +47,7 @@ Runner is Resident<Ticket, Ticket> {
       :post_urgent => expect not @arrivals.has(:post_urgent)
     }
 
-    Ledger.add(:ran(ticket))
+    Ledger<Entry>.add(:ran(ticket))
     @arrivals.push(@leg(ticket).means)
     @causes.push(@cause_of(ticket))
     error = @go_on(edit call, ticket)
@@ -65,7 +59,7 @@ Runner is Resident<Ticket, Ticket> {
       :pass_error_up => if error is some(passed) { fail passed }
     }
 
-    Ledger.add(:replied(ticket))
+    Ledger<Entry>.add(:replied(ticket))
     ticket
   }
 }
@@ -107,7 +101,7 @@ fn Runner.go_on(edit self, edit call: Call<Ticket, Ticket>, ticket: Ticket) -> C
 }
 
 fn record(ticket: Ticket, post: fn() -> Posted fails broker.PostError) {
-  Ledger.add(:posted(ticket, some(post()) catch _ { none }))
+  Ledger<Entry>.add(:posted(ticket, some(post()) catch _ { none }))
 }
 
 fn record_urgent(ticket: Ticket, post: fn() fails broker.PostError) {
@@ -118,7 +112,7 @@ fn record_urgent(ticket: Ticket, post: fn() fails broker.PostError) {
 }
 
 fn record_failures() {
-  for error in broker.take_failures<Ticket, Ticket>().errors { Ledger.add(:failure(error)) }
+  for error in broker.take_failures<Ticket, Ticket>().errors { Ledger<Entry>.add(:failure(error)) }
 }
 
 fn Runner.begin_errands(edit self, edit home: Home<Ticket, Ticket>, number: Size) {
@@ -152,7 +146,7 @@ fn run(policies: [Policy; 3], errands: [Errand]) -> List<Entry> {
     layout.add_object("runner", thread, policies[number], room: 2)
   })
 
-  with Calls = Broker<Ticket, Ticket>.new(layout), Ledger = Entries {} {
+  with Calls = Broker<Ticket, Ticket>.new(layout), Ledger = Entries<Entry> {} {
     simulate(only: [], () => cores.each(3, number => {
       broker.enter(objects[number].home, (edit home: Home<Ticket, Ticket>) => {
         var runner = Runner { objects, errands }
@@ -161,7 +155,7 @@ fn run(policies: [Policy; 3], errands: [Errand]) -> List<Entry> {
     }))
 
     record_failures()
-    Ledger.all()
+    Ledger<Entry>.all()
   }
 }
 

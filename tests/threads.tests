@@ -5,6 +5,7 @@ import cores
 import net { ThisCore }
 import sim
 import tasks
+import ./ledger { Entries, Ledger }
 
 // `visit` passes along a route of objects, by their numbers, and replies with the route's tag.
 type Request = visit(Int, List<Size>) | refuse | crash | sleep(Duration)
@@ -136,29 +137,23 @@ test "an error that's passed up a chain doesn't say that the outer call never st
 
 test "of two threads that call each other at once, the younger fails and the older is answered" {
   (calls, objects) = set_up(2)
-  with Calls = take calls, Ledger = Entries {} {
+  with Calls = take calls, Ledger = Entries<Entry> {} {
     on_threads(objects, (edit home, edit relay) => {
       reply = relay.ask(edit home, 1 - relay.number, :visit(7, [])) catch error {
         expect error.reason is :deadlock([younger, older])
           and (younger.waiting.chain, older.waiting.chain) == (2, 1)
         home.serve(edit relay)
-        return Ledger.add(:failed(relay.tags.size))
+        return Ledger<Entry>.add(:failed(relay.tags.size))
       }
 
-      Ledger.add(:replied(reply))
+      Ledger<Entry>.add(:replied(reply))
     })
 
-    expect Set.of(Ledger.all()) == Set.of([Entry.failed(1), :replied(7)])
+    expect Set.of(Ledger<Entry>.all()) == Set.of([Entry.failed(1), :replied(7)])
   }
 }
 
 type Entry = replied(Int) | failed(Int) | said_to_have_run(Int) | ran(Int)
-type Entries { entries: List<Entry> = [] }
-
-fn Entries.add(edit self, entry: Entry) { @entries.push(entry) }
-fn Entries.all(self) -> List<Entry> { @entries }
-
-locked port Ledger = Entries { add, all }
 
 type Stop = Int where 0 <= it < 3
 type Route = List<Stop> where it.size <= 4
@@ -170,7 +165,7 @@ test "when every thread calls at once, each call gets its own outcome and runs a
   trips: Trips,
 ) {
   (calls, objects) = set_up(3, policy)
-  with Calls = take calls, Ledger = Entries {} {
+  with Calls = take calls, Ledger = Entries<Entry> {} {
     on_threads(objects, (edit home, edit relay) => {
       for tag, trip in trips {
         if trip.from != relay.number { continue }
@@ -184,19 +179,19 @@ test "when every thread calls at once, each call gets its own outcome and runs a
             or (error.reason is :reentry and policy is :no_reentry)
 
           // Each step that led to the failed call was run, and that call itself wasn't.
-          for _ in 0..error.stack.steps.size - 2 { Ledger.add(:said_to_have_run(tag)) }
+          for _ in 0..error.stack.steps.size - 2 { Ledger<Entry>.add(:said_to_have_run(tag)) }
           continue
         }
 
         expect reply == tag
-        for _ in 0..=trip.route.size { Ledger.add(:said_to_have_run(tag)) }
+        for _ in 0..=trip.route.size { Ledger<Entry>.add(:said_to_have_run(tag)) }
       }
 
       home.serve(edit relay)
-      for tag in relay.tags { Ledger.add(:ran(tag)) }
+      for tag in relay.tags { Ledger<Entry>.add(:ran(tag)) }
     })
 
-    entries = Ledger.all()
+    entries = Ledger<Entry>.all()
     for tag in 0..trips.size {
       expect entries.count(each => each == :ran(tag))
         == entries.count(each => each == :said_to_have_run(tag))
