@@ -5,6 +5,7 @@ import broker { Broker, Call, CallError, Calls, Home, NoObjects, Object, Residen
 import cores
 import sim
 import tasks
+import ./means { means_of_posting }
 
 // What ends the thread, after an hour. A helper is another task in the work around `enter`.
 type Ending = time_limit | helper_fails | helper_panics | helper_uses_too_much_memory
@@ -98,29 +99,18 @@ test "however a thread ends, its caller is told at once, later calls fail, and s
   }
 }
 
-// What a feed leaves for an object that has room for one post, and then goes on posting.
-type Posts = plain | keyed | urgent
-
-fn post(home: Home<Int, Int>, object: Object, posts: Posts) fails broker.PostError {
-  match posts {
-    :plain => _ = home.post(object, 1)
-    :keyed => _ = home.post(object, 1, key: 7)
-    :urgent => home.post_urgent(object, 1)
-  }
-}
-
 // The doomed thread is on the feed's core, so the feed can post before any other task has run.
 test "however a thread ends, the very next post is turned down, and an earlier one fails" {
-  (ending, posts, earlier) = (each(Ending.all), each(Posts.all), each(0, 1))
+  (ending, means, earlier) = (each(Ending.all), each(means_of_posting), each(0, 1))
   sim.allow_panics(1)
   var layout = broker.new_layout()
   threads = ["doomed", "feed"].map(name => layout.add_thread(name))
   doomed = layout.add_object("doomed", threads[0], room: 1)
   with Calls = Broker<Int, Int>.new(layout) {
     simulate(only: [], () => broker.enter(threads[1], (edit home: Home<Int, Int>) => {
-      for _ in 0..earlier { post(home, doomed, posts) }
+      for _ in 0..earlier { means.post_from_home(home, doomed, 1) }
       live_and_end(doomed, doomed, :not_serving, ending)
-      expect post(home, doomed, posts) fails :thread_ended
+      expect means.post_from_home(home, doomed, 1) fails :thread_ended
     }))
 
     expect broker.take_failures<Int, Int>().errors.size == earlier

@@ -7,10 +7,10 @@ import net { ThisCore }
 import sim
 import tasks
 import ./ledger { Entries, Ledger }
+import ./means { Means }
 
 type Stop = Int where 0 <= it < 3
 type Seconds = Int where 0 <= it <= 3
-type Means = call | post | post_with_key | post_urgent
 type Answer = reply | refuse | pass_error_up
 data Leg { to: Stop, means: Means, delay: Seconds, answer: Answer }
 type Legs = List<Leg> where 1 <= it.size <= 4
@@ -73,10 +73,6 @@ fn Runner.cause_of(self, ticket: Ticket) -> Ticket {
   Ticket { ..ticket, leg: legs.find_last_where(leg => leg.means is not :call) else 0 }
 }
 
-fn Leg.key(self) -> Int? {
-  if @means is :post_with_key { 7 } else { none }
-}
-
 // Returns the error of the next leg, if that's a call which fails.
 fn Runner.go_on(edit self, edit call: Call<Ticket, Ticket>, ticket: Ticket) -> CallError? {
   _ = tasks.sleep(1s * @leg(ticket).delay)
@@ -91,10 +87,8 @@ fn Runner.go_on(edit self, edit call: Call<Ticket, Ticket>, ticket: Ticket) -> C
   if leg.means is :call {
     reply = call.ask(edit self, target, next) catch error { return error }
     expect reply == next
-  } else if leg.means is :post_urgent {
-    record_urgent(next, () => call.post_urgent(target, next))
   } else {
-    record(next, () => call.post(target, next, leg.key()))
+    record(next, () => leg.means.post_from_call(call, target, next))
   }
 
   none
@@ -102,13 +96,6 @@ fn Runner.go_on(edit self, edit call: Call<Ticket, Ticket>, ticket: Ticket) -> C
 
 fn record(ticket: Ticket, post: fn() -> Posted fails broker.PostError) {
   Ledger<Entry>.add(:posted(ticket, some(post()) catch _ { none }))
-}
-
-fn record_urgent(ticket: Ticket, post: fn() fails broker.PostError) {
-  record(ticket, () => {
-    post()
-    :accepted
-  })
 }
 
 fn record_failures() {
@@ -124,10 +111,8 @@ fn Runner.begin_errands(edit self, edit home: Home<Ticket, Ticket>, number: Size
       if leg.means is :call {
         reply = home.ask(edit self, target, ticket) catch _ { return }
         expect reply == ticket
-      } else if leg.means is :post_urgent {
-        record_urgent(ticket, () => home.post_urgent(target, ticket))
       } else {
-        record(ticket, () => home.post(target, ticket, leg.key()))
+        record(ticket, () => leg.means.post_from_home(home, target, ticket))
       }
     })
 

@@ -3,6 +3,7 @@
 import broker { Calls, Resident }
 import sim
 import tasks
+import ./means { Means }
 import ./studio { Call, Cast, Crew, Home, Request, expect_no_failures, set_up, sleep }
 
 // The ways to serve that needn't wait for anything.
@@ -123,7 +124,6 @@ test "serving for no time answers only the oldest call" {
 }
 
 type Millis = Int where 0 <= it <= 4
-type Means = call | post | post_urgent
 
 // A request that's made `gap` after the last, and takes `length` to answer.
 data Task { means: Means, gap: Millis, length: Millis }
@@ -154,10 +154,11 @@ test "serving for a while takes up nothing after its time, except its first call
         for task in if desk is :feed { backlog } else { later } {
           sleep(1ms * task.gap)
           request = Request.caption(task.length)
-          match task.means {
-            :call => _ = home.ask(edit crew, cast.ticker, request)
-            :post => _ = home.post(cast.ticker, request)
-            :post_urgent => home.post_urgent(cast.renderer, request)
+          target = if task.means is :post_urgent { cast.renderer } else { cast.ticker }
+          if task.means is :call {
+            _ = home.ask(edit crew, target, request)
+          } else {
+            task.means.post_from_home(home, target, request)
           }
         }
       }

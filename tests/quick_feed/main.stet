@@ -3,6 +3,7 @@
 import broker { Broker, Calls, Object, Resident }
 import cores
 import tasks
+import ../means { Means }
 
 type Call = broker.Call<Int, Int>
 type Home = broker.Home<Int, Int>
@@ -34,11 +35,9 @@ Scoreboard is Resident<Int, Int> {
   }
 }
 
-fn post_when_there_is_room(home: Home, renderer: Object, logo: Int, is_urgent: Bool) {
+fn post_when_there_is_room(home: Home, renderer: Object, logo: Int, means: Means) {
   loop {
-    {
-      if is_urgent { home.post_urgent(renderer, logo) } else { home.post(renderer, logo) }
-    } catch :no_room(_) {
+    means.post_from_home(home, renderer, logo) catch :no_room(_) {
       if tasks.sleep(100us) is :woke { continue }
       panic("the feed was canceled")
     }
@@ -47,7 +46,7 @@ fn post_when_there_is_room(home: Home, renderer: Object, logo: Int, is_urgent: B
   }
 }
 
-fn run(is_urgent: Bool) {
+fn run(means: Means) {
   var layout = broker.new_layout()
   threads = ["render", "score", "feed"].map(name => layout.add_thread(name))
   renderer = layout.add_object("renderer", threads[0], :any_chain, room: 10)
@@ -64,7 +63,7 @@ fn run(is_urgent: Bool) {
         home.serve(edit state)
       }
       else => {
-        for logo in 1..=logo_count { post_when_there_is_room(home, renderer, logo, is_urgent) }
+        for logo in 1..=logo_count { post_when_there_is_room(home, renderer, logo, means) }
       }
     }))
 
@@ -73,5 +72,5 @@ fn run(is_urgent: Bool) {
 }
 
 fn main() {
-  for is_urgent in [false, true] { run(is_urgent) }
+  for means in [Means.post, :post_urgent] { run(means) }
 }

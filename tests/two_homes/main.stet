@@ -2,17 +2,16 @@
 // third home to notice anything for them. A simulated task can't be busy while time passes, so
 // test/real_threads.sh runs this.
 
-import broker { Broker, Calls, NoObjects, Object, PostError, Posted, Resident }
+import broker { Broker, Calls, NoObjects, Object, Resident }
 import cores
 import tasks
+import ../means { Means, means_of_posting }
 
 type Call = broker.Call<Int, Int>
 type Home = broker.Home<Int, Int>
 
 // What stops the work around the renderer's `enter`, after 100 ms.
 type Stop = panic_beside_it | cpu_limit
-
-type Kind = ordinary | with_key | urgent
 
 type Record { answered: Int = 0, is_stopped: Bool = false }
 
@@ -56,21 +55,12 @@ fn help(stop: Stop) {
   while Clock.monotonic() < end {}
 }
 
-fn post(home: Home, renderer: Object, logo: Int, kind: Kind) -> Posted fails PostError {
-  if kind is :urgent {
-    home.post_urgent(renderer, logo)
-    return :accepted
-  }
-
-  home.post(renderer, logo, if kind is :with_key { 7 } else { none })
-}
-
 // Returns how many posts were accepted.
-fn post_until_told(edit home: Home, renderer: Object, kind: Kind) -> Int {
+fn post_until_told(edit home: Home, renderer: Object, means: Means) -> Int {
   var nobody = NoObjects {}, accepted = 0
   loop {
     was_stopped = Records.all().is_stopped
-    posted = some(post(home, renderer, 0, kind)) catch error {
+    posted = some(means.post_from_home(home, renderer, 0)) catch error {
       if error is :thread_ended { return accepted }
       home.serve_pending(edit nobody)
       none
@@ -94,7 +84,7 @@ fn check_none_was_lost(accepted: Int) {
   if accepted != answered + failures.errors.size + failures.not_kept { panic("a post was lost") }
 }
 
-fn run_with_stop(stop: Stop, kind: Kind) {
+fn run_with_stop(stop: Stop, means: Means) {
   var layout = broker.new_layout()
   threads = ["render", "feed"].map(name => layout.add_thread(name))
   renderer = layout.add_object("renderer", threads[0])
@@ -103,7 +93,7 @@ fn run_with_stop(stop: Stop, kind: Kind) {
       render_until_stopped(renderer, stop)
     } else {
       broker.enter(threads[1], (edit home: Home) => {
-        check_none_was_lost(post_until_told(edit home, renderer, kind))
+        check_none_was_lost(post_until_told(edit home, renderer, means))
       })
     })
   }
@@ -140,6 +130,6 @@ fn run_on_one_core() {
 fn main() {
   run_on_one_core()
   for stop in Stop.all {
-    for kind in Kind.all { run_with_stop(stop, kind) }
+    for means in means_of_posting { run_with_stop(stop, means) }
   }
 }
