@@ -1,9 +1,9 @@
 // Reads errors and stacks in the studio, one of whose requests can't be printed.
 
-import broker { CallError, Calls, NoObjects, Object, Resident }
+import broker { CallError, Calls, NoObjects, Object, Resident, Step }
 import sim
 import tasks
-import ./studio { Action, Call, Crew, Home, Request, set_up, sleep }
+import ./studio { Action, Call, Crew, Home, Request, expect_no_failures, set_up, sleep }
 
 // Lets printing panic, and keeps the threads to the times that the test gives them.
 fn allow_failed_prints() {
@@ -255,4 +255,41 @@ test "a feed with no limit is told that it was the render thread's time that ran
       :operator => {}
     })
   }
+}
+
+// Keeps the steps that led to each request.
+type Tracer { stacks: List<List<Step>> = [] }
+
+Tracer is Resident<Request, Int> {
+  fn answer(edit self, edit call: Call, take _request: Request) -> Int {
+    @stacks.push(call.stack().steps)
+    0
+  }
+}
+
+test "a post's last step is its poster, which is an object or a thread's own code" {
+  (calls, cast) = set_up()
+  redraw = Step { thread: "render", code: "renderer.redraw" }
+  by_object = Step { thread: "score", code: "posted by scoreboard" }
+  by_thread = Step { thread: "feed", code: "posted by" }
+  with Calls = take calls {
+    cast.run((desk, edit home, edit _crew) => match desk {
+      :score => serve(edit home, :goal(0), [:post(cast.renderer, :redraw, none)])
+      :feed => {
+        _ = ask(edit home, cast.scoreboard, :goal(0))
+        home.post(cast.renderer, :redraw)
+      }
+      :render => {
+        var tracer = Tracer {}
+        home.serve(edit tracer)
+        expect tracer.stacks == [[redraw, by_object], [redraw, by_thread]]
+      }
+      :time | :operator => {}
+    })
+
+    expect_no_failures()
+  }
+
+  expect "{by_object}" == "posted by scoreboard on thread score"
+  expect "{by_thread}" == "posted by thread feed's own code"
 }

@@ -19,6 +19,8 @@ pub type Request =
   | scroll
   | stop
   | minute
+  | set(Int)
+  | get
   | crash        // Any object panics on this.
   | unprintable  // Printing this panics.
 
@@ -37,6 +39,8 @@ Request is Shown {
       :scroll => "scroll"
       :stop => "stop"
       :minute => "minute"
+      :set(value) => "set({value})"
+      :get => "get"
       :crash => "crash"
       :unprintable => team_name(2)  // There's no such team.
     }
@@ -69,6 +73,7 @@ pub type Action =
   | post(Object, Request, Int?)
   | post_urgent(Object, Request)
   | sleep(Duration)
+  | sleep_through_cancel(Duration)
   | note(Text)
   | note_stack
   | refuse(Text)
@@ -96,6 +101,7 @@ pub Crew is Resident<Request, Int> {
         :post(target, next, key) => expect call.post(target, next, key) returns :accepted
         :post_urgent(target, next) => expect call.post_urgent(target, next) returns _
         :sleep(duration) => sleep(duration)
+        :sleep_through_cancel(duration) => tasks.uncanceled(forever, () => sleep(duration))
         :note(text) => @seen.push(text)
         :note_stack => @seen.push("{call.stack()}")
         :refuse(why) => fail call.refusal(why)
