@@ -6,7 +6,7 @@
 
 import runs
 import tasks
-import ./errors { CallError, Stack, Step }
+import ./errors { CallError, Reason, Stack, Step }
 import ./lane { Place }
 
 // No call reads like this, since its code has at least a dot.
@@ -27,6 +27,18 @@ pub data ErrorDraft<Q> {
   outline: CallError,
   blanks: List<Blank<Q>> = [],
   shared_key: Place? = none,
+}
+
+// The draft is frozen so that it isn't copied on its way through the lock.
+pub fn draft_error<Q: Owned>(
+  take reason: Reason,
+  take stack: Stack,
+  take blanks: List<Blank<Q>>,
+  had_started: Bool,
+  shared_key: Place? = none,
+) -> Frozen<ErrorDraft<Q>> {
+  outline = CallError { reason, stack: Frozen.of(stack), had_started }
+  Frozen.of(ErrorDraft { outline, blanks, shared_key })
 }
 
 // Returns the code for each blank.

@@ -156,16 +156,8 @@ fn Switchboard.fail_waiting_posts(edit self, thread: Size) {
     invariant @backlog.keeps_posts_but(old @backlog, thread)
     invariant @backlog.size() + @failures.count() == (old @backlog).size() + (old @failures).count()
 
-    @failures.add(@error_before_start(chain, post))
+    @failures.add(@error_of_waiting_post(chain, post))
   }
 
   proof backlog_changes((old self).books(), @books())
-}
-
-fn Switchboard.error_before_start(self, chain: Chain, post: Post<Q>) -> Frozen<ErrorDraft<Q>> {
-  var blanks = List<Blank<Q>>()
-  steps: List<Step> = [@blank_step(post.message, none, edit blanks), @step_for(post.poster)]
-  stack = Frozen.of(Stack { chain, steps })
-  outline = CallError { reason: :thread_ended, stack, had_started: false }
-  Frozen.of(ErrorDraft { outline, blanks })
 }

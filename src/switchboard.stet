@@ -2,6 +2,7 @@
 // test can play all of the threads' parts, in any order.
 
 part posts
+part outlines
 part rules
 part proofs/steps
 part proofs/helpers
@@ -15,7 +16,7 @@ import ./deadlock {
   Search, Wait, are_slots_current, has_true_chains, holds_up, is_cycle, is_in_no_cycle, is_ring,
   leads_to,
 }
-import ./drafts { Blank, ErrorDraft, FrameId, StackDraft, Transcript, blank_code }
+import ./drafts { Blank, ErrorDraft, FrameId, StackDraft, Transcript, blank_code, draft_error }
 import ./errors { CallError, Chain, Holdup, PostError, Reason, Stack, Step, most_steps_in_error }
 import ./failures { Failures }
 import ./lane {
@@ -360,13 +361,7 @@ pub fn Switchboard.end_thread(edit self, thread: Size) {
     invariant @keeps_sleepers(old self, thread) and @suspects_its_new_cycles(old self)
 
     top = @top(thread)
-    error = errors_by_chain.get_or_insert_by(@frame(top).chain, () => {
-      var blanks = List<Blank<Q>>()
-      stack = Frozen.of(@stack_from(top, edit blanks, most_steps: none))
-      outline = CallError { reason: :thread_ended, stack, had_started: true }
-      Frozen.of(ErrorDraft { outline, blanks, shared_key: top })
-    })
-
+    error = errors_by_chain.get_or_insert_by(@frame(top).chain, () => @error_of_ended_frame(top))
     proof look_up(@books(), top)
     if @frame(top).is_waiting() { @cut_off(top, error) }
     @leave(thread, :failed(error))
@@ -417,18 +412,6 @@ pub fn Switchboard.release_if_quiet(edit self) {
 // Returns a thread that should be woken, if any is left since the last move.
 pub fn Switchboard.next_to_wake(edit self) -> Size? {
   @traffic.postbox.next_to_wake() else @to_wake.pop()
-}
-
-// Returns the steps that led to the call that the thread is running.
-pub fn Switchboard.stack(edit self, thread: Size, most_steps: Size? = none) -> StackDraft<Q> {
-  var blanks = List<Blank<Q>>()
-  outline = @stack_from(@top(thread), edit blanks, most_steps)
-  StackDraft { outline, blanks }
-}
-
-// Keeps the codes that were printed for a draft's blanks, so that later drafts can have them.
-pub fn Switchboard.record_codes(edit self, frames: [FrameId?], codes: [Text]) {
-  @transcript.record(frames, codes)
 }
 
 // Returns the frame that the thread's next call is from. If it has none, this begins a chain.
@@ -771,10 +754,7 @@ fn Switchboard.fail_call(
   proof look_up(@books(), caller)
   if not @frame(caller).is_waiting() { return }
 
-  had_started = @frame(caller).slot is :running(_)
-  var blanks = reason_blanks
-  outline = CallError { reason, stack: @stack_of_call(caller, edit blanks), had_started }
-  error = Frozen.of(ErrorDraft { outline, blanks })
+  error = @error_of_call(caller, reason, reason_blanks)
   @keep_if_error(caller.thread, :failed(error))
   @cut_off(caller, error)
 }
@@ -933,111 +913,4 @@ fn Switchboard.break_cycle(edit self, cycle: [Wait]) {
   var blanks = List<Blank<Q>>()
   reason = @explain(cycle, victim, edit blanks)
   @fail_call(victim.caller, reason, blanks)
-}
-
-// The functions from here on make outlines, and add to `blanks` for each step that they leave
-// blank.
-
-fn Switchboard.explain(
-  edit self,
-  cycle: [Wait],
-  victim: Wait,
-  edit blanks: List<Blank<Q>>,
-) -> Reason {
-  proved require is_cycle(@lanes, cycle) and cycle.has(victim)
-
-  if victim.is_deferred and @frame(victim.obstacle).chain == victim.chain { return :reentry }
-
-  start = cycle.find(victim) else panic("the victim comes from the cycle")
-  var holdups = List<Holdup>()
-  for at in start..start + cycle.size {
-    wait = cycle[at % cycle.size]
-    next = cycle[(at + 1) % cycle.size]
-    if @holdup(wait, next, edit blanks) is some(holdup) { holdups.push(holdup) }
-  }
-
-  :deadlock(holdups)
-}
-
-// Returns none for a call that's only waiting for the rest of its own chain.
-fn Switchboard.holdup(edit self, wait: Wait, next: Wait, edit blanks: List<Blank<Q>>) -> Holdup? {
-  if not wait.is_deferred and next.chain == wait.chain { return none }
-
-  behind = if wait.is_deferred { wait.obstacle } else { next.caller }
-  Holdup {
-    waiting: @stack_of_call(wait.caller, edit blanks),
-    behind: @step_at(behind, edit blanks),
-    behind_chain: @frame(behind).chain,
-    is_deferred: wait.is_deferred,
-  }
-}
-
-// Returns the last steps up to and including the call that the frame is waiting for.
-fn Switchboard.stack_of_call(
-  edit self,
-  caller: Place,
-  edit blanks: List<Blank<Q>>,
-) -> Frozen<Stack> {
-  newest = match @frame(caller).slot {
-    :queued(home) => @blank_step(@lanes[home].call_from(caller).message, none, edit blanks)
-    :running(callee) => @step_at(callee, edit blanks)
-    :empty | :settled(_) => panic("the frame is waiting for a call")
-  }
-
-  var stack = @stack_from(caller, edit blanks, most_steps_in_error - 1)
-  stack.steps.insert(0, newest)
-  Frozen.of(stack)
-}
-
-fn Switchboard.stack_from(
-  edit self,
-  newest: Place,
-  edit blanks: List<Blank<Q>>,
-  most_steps: Size?,
-) -> Stack {
-  var steps = List<Step>(), next: Place? = newest, poster: Poster? = none
-  while next is some(place) and steps.size != most_steps {
-    steps.push(@step_at(place, edit blanks))
-    next = @frame(place).caller
-    poster = copy @frame(place).poster
-  }
-
-  if steps.size != most_steps and poster.take() is some(oldest) { steps.push(@step_for(oldest)) }
-  Stack { chain: @frame(newest).chain, steps, is_partial: next is not none or poster is not none }
-}
-
-fn Switchboard.step_for(self, poster: Poster) -> Step {
-  match poster {
-    :thread(number) => Step { thread: @layout.thread_name(number), code: errors.posted_by }
-    :object(number) => {
-      object = @layout.object(number)
-      code = "{errors.posted_by} {@layout.object_name(object)}"
-      Step { thread: @layout.thread_name(object.home.number), code }
-    }
-  }
-}
-
-fn Switchboard.step_at(edit self, place: Place, edit blanks: List<Blank<Q>>) -> Step {
-  code = @transcript.code_at(place)
-  if code is none and @lanes[place.thread].frames[place.level].message is some(message) {
-    frame = @transcript.identify(place)
-    return @blank_step(message, frame, edit blanks)
-  }
-
-  Step { thread: @layout.thread_name(place.thread), code }
-}
-
-fn Switchboard.blank_step(
-  self,
-  message: Message<Q>,
-  frame: FrameId?,
-  edit blanks: List<Blank<Q>>,
-) -> Step {
-  blanks.push(Blank {
-    object: @layout.object_name(message.target),
-    request: message.request,
-    frame,
-  })
-
-  Step { thread: @layout.thread_name(message.target.home.number), code: blank_code }
 }
