@@ -2,6 +2,8 @@
 // test can play all of the threads' parts, in any order.
 
 part posts
+part cutoffs
+part cycles
 part outlines
 part rules
 part proofs/steps
@@ -155,26 +157,6 @@ pub fn Switchboard.send(edit self, thread: Thread, take message: Message<Q>) {
   proof suspects_change(@lanes, [caller], none, @suspects, none)
 }
 
-// Makes a call that fails at once, before it can start or get in another chain's way.
-pub fn Switchboard.send_failed(
-  edit self,
-  thread: Thread,
-  take message: Message<Q>,
-  take reason: Reason,
-) {
-  proved require @is_sound()
-  claim @is_sound() and @keeps_sleepers(old self, thread.number)
-  spec sender = (old self).top_of(thread.number)
-  claim (old self).stage(sender) is :idle and @stage(sender) is :answered(:failed(_))
-  claim every other: Place { other == sender or @is_as_in(old self, other) }
-
-  caller = @prepare_call(thread)
-  @queue_call(caller, message)
-  @fail_call(caller, reason)
-  proof needs_no_search(@books(), caller)
-  proof suspects_change(@lanes, [caller], none, @suspects, none)
-}
-
 // Of what the thread may run now, starts the oldest urgent post, or else the oldest call or post.
 pub fn Switchboard.start_next(edit self, thread: Size) -> Job<Q>? {
   spec earlier = (old self).books()
@@ -303,23 +285,6 @@ pub fn Switchboard.is_one_of_several_callers(self, thread: Size) -> Bool {
 // Counts the calls and posts that are waiting for the thread.
 pub fn Switchboard.queued_count(self, thread: Size) -> Size {
   @lanes[thread].inbox.size + Int(@traffic.postbox.has_call_for(thread)) + @backlog.count_on(thread)
-}
-
-// Fails the top frame's call, unless its outcome has already come.
-pub fn Switchboard.give_up(edit self, thread: Size, take reason: Reason) {
-  proved require @is_sound()
-  claim @is_sound() and @keeps_sleepers(old self, none)
-  claim not @books().is_waiting((old self).top_of(thread))
-  claim Switchboard.break_cycle called or every other: Place {
-    other == (old self).top_of(thread) or @is_as_in(old self, other)
-  }
-
-  claim every caller: Place { @is_as_in_or_failed(old self, caller) }
-
-  @deliver()
-  @catch_up()
-  @fail_call(@top(thread), reason)
-  @break_deadlocks()
 }
 
 // Returns false if the thread has begun before.
@@ -669,51 +634,6 @@ fn Switchboard.frame(self, place: Place) -> read Frame<Q, R> {
   @lanes[place.thread].frames[place.level]
 }
 
-// Tells each caller's slot which frame is running its call. That's needed only to fail a call or to
-// search for a cycle, so a call that goes well never has its thread write to the caller's memory.
-fn Switchboard.catch_up(edit self) {
-  proved require @is_sound() and @books().letter is none
-  claim @has_only_tidied(old self) and @books().are_all_marked()
-
-  for thread in 0..@lanes.size {
-    invariant every done in 0..thread { @lanes[done].marked == @lanes[done].frames.size }
-
-    while @lanes[thread].marked < @lanes[thread].frames.size { @mark_next(thread) }
-  }
-}
-
-// Does that for the thread's lowest frame that isn't marked yet.
-fn Switchboard.mark_next(edit self, thread: Size) {
-  proved require @is_sound() and @books().letter is none
-  claim @has_only_tidied(old self)
-  claim every other in 0..@lanes.size {
-    other == thread or @lanes[other].marked == (old @lanes)[other].marked
-  }
-
-  callee = Place { thread, level: @lanes[thread].marked }
-  if @frame(callee).caller is some(caller) { @mark_running(caller, callee) }
-  @lanes[thread].count_as_marked()
-  prove @are_counters_right()
-  proof frame_is_marked((old self).books(), @books(), callee)
-}
-
-fn Switchboard.mark_running(edit self, caller: Place, callee: Place) {
-  claim @has_only_set_slot(old self, caller, :running(callee))
-
-  @lanes[caller.thread].mark_running(caller.level, callee)
-}
-
-// This is false for a thread's own code if no call is queued for that thread. Such a frame is in
-// nobody's way, so its call can't close a cycle.
-fn Switchboard.may_be_waited_for(self, top: Place) -> Bool {
-  claim result
-    or (@books().at(top) is some(frame)
-      and frame.message is none
-      and @books().has_empty_inbox(top.thread))
-
-  @frame(top).message is not none or not @lanes[top.thread].inbox.is_empty()
-}
-
 fn Switchboard.settle(edit self, caller: Place, take outcome: Outcome<Q, R>) {
   claim @has_only_set_slot(old self, caller, :settled(outcome))
   claim identical(@stages, (old @stages).with_entry(caller, :answered(outcome)))
@@ -729,188 +649,4 @@ fn Switchboard.settle(edit self, caller: Place, take outcome: Outcome<Q, R>) {
 // never uses, which came to 0.3 MB for each busy feed.
 fn Switchboard.keep_if_error(edit self, receiver: Size, outcome: Outcome<Q, R>) {
   if outcome is :failed(error) { @last_errors[receiver] = error }
-}
-
-// Fails the call that the frame is waiting for, if there is one. `reason_blanks` are those of the
-// steps in the reason.
-fn Switchboard.fail_call(
-  edit self,
-  caller: Place,
-  take reason: Reason,
-  take reason_blanks: List<Blank<Q>> = [],
-) {
-  proved require @may_cut_off(caller)
-  claim @has_cut_off(old self, caller)
-  claim every other: Place { other == caller or @is_as_in(old self, other) }
-
-  // The error says truly whether the object saw the request.
-  claim if (old self).books().is_waiting(caller) {
-    @stage(caller) is :answered(:failed(error))
-      and error.outline.had_started == ((old self).stage(caller) is :running(_))
-  } else {
-    @is_as_in(old self, caller)
-  }
-
-  proof look_up(@books(), caller)
-  if not @frame(caller).is_waiting() { return }
-
-  error = @error_of_call(caller, reason, reason_blanks)
-  @keep_if_error(caller.thread, :failed(error))
-  @cut_off(caller, error)
-}
-
-// Gives the frame's call an error, and makes sure that it never replies. A queued call is
-// withdrawn. One that has started can't be stopped, so it runs on with no caller.
-fn Switchboard.cut_off(edit self, caller: Place, take error: Frozen<ErrorDraft<Q>>) {
-  proved require @may_cut_off(caller) and @books().is_waiting(caller)
-  claim @has_cut_off(old self, caller)
-  claim identical(@stages, (old @stages).with_entry(caller, :answered(:failed(error))))
-
-  spec before = @books()
-  spec outcome = Outcome<Q, R>.failed(error)
-  proof look_up(before, caller)
-  match @frame(caller).slot {
-    :queued(home) => @withdraw(home, caller)
-    :running(callee) => @detach(callee)
-    :empty | :settled(_) => panic("the frame is waiting for a call")
-  }
-
-  @settle(caller, :failed(error))
-  proof if before.stage(caller) is :running(callee) {
-    call_is_detached(before, @books(), caller, callee, outcome, @suspects)
-    new_cycles_are_suspected(before, @books(), old @suspects, @suspects)
-  }
-
-  proof if before.stage(caller) is :sent(message) {
-    call_is_withdrawn(before, @books(), caller, message.target.home.number, outcome)
-  }
-}
-
-fn Switchboard.withdraw(edit self, home: Size, caller: Place) {
-  spec before = (old self).books()
-  claim @books().has_queue_change(before, home, caller, none)
-  claim @books().keeps_frames(before) and @books().keeps_marks(before)
-  claim if (old self).are_counters_right() { @are_counters_right() }
-
-  @lanes[home].withdraw(caller)
-}
-
-// Cuts a frame off from its caller, so that its reply can't land in a slot that has been reused.
-// The frame and the calls it's waiting for become a chain of their own, since they now run
-// alongside whatever the caller does next, and mustn't pass for its callbacks.
-fn Switchboard.detach(edit self, first: Place) {
-  spec before = (old self).books()
-  proved require @is_sound() and before.is_caught_up() and before.at(first)?.caller is not none
-  claim before.are_queued_suspects(first, @suspects)
-    and every suspect in old @suspects { @suspects.has(suspect) }
-  claim @are_counters_right()
-  claim @books().keeps_marks(before) and @last_chain == before.last_chain + 1
-  claim identical(@traffic.postbox, old @traffic.postbox) and identical(@layout, old @layout)
-  claim identical(@stages, before.stages) and identical(@depths, before.depths)
-  claim @books().has_moved_frames(before, first) and @books().has_moved_queued(before, first)
-
-  chain = @new_chain()
-  var place = first, caller: Place? = none
-  loop {
-    invariant @books().keeps_marks(before) and @books().keeps_queues(before)
-    invariant count_first_frames(@lanes) == count_first_frames(before.lanes) + Int(place != first)
-    invariant caller == if place == first { none } else { before.at(place)?.caller }
-    invariant every other: Place {
-      if before.follows(other, first) and before.depth(other) < before.depth(place) {
-        @books().has_moved(before, other, first)
-      } else {
-        identical(@books().at(other), before.at(other))
-      }
-    }
-
-    proof look_up(before, place)
-    proof chain_goes_on(before, first, place)
-    @retag_frame(place, chain, caller)
-    :running(callee) = @frame(place).slot else break
-    caller = place
-    place = callee
-  }
-
-  spec moved = @books()
-  proof chain_ends_here(before, first, place)
-  prove moved.has_moved_frames(before, first)
-  if @frame(place).slot is :queued(home) {
-    @retag_call(home, place, chain)
-    @suspects.push(place)
-  }
-}
-
-fn Switchboard.retag_frame(edit self, place: Place, chain: Chain, caller: Place?) {
-  spec before = (old self).books()
-  claim before.at(place) is some(frame)
-    and identical(@books().at(place), some(Frame { ..frame, chain, caller }))
-    and count_first_frames(@lanes)
-      == count_first_frames(before.lanes) + Int(caller is none) - Int(frame.caller is none)
-  claim @books().keeps_frames_but(before, place, none)
-    and @books().keeps_queues(before)
-    and @books().keeps_marks(before)
-  claim count_no_reentry_frames(@lanes) == count_no_reentry_frames(before.lanes)
-  claim count_post_frames(@lanes) == count_post_frames(before.lanes)
-
-  @lanes[place.thread].retag_frame(place.level, chain, caller)
-}
-
-fn Switchboard.retag_call(edit self, home: Size, caller: Place, chain: Chain) {
-  spec before = (old self).books()
-  claim before.queued(home, caller) is some(call)
-    and @books().has_queue_change(before, home, caller, Queued { ..call, chain })
-  claim @books().keeps_frames(before) and @books().keeps_marks(before)
-  claim if (old self).are_counters_right() { @are_counters_right() }
-
-  @lanes[home].retag_call(caller, chain)
-}
-
-// Fails calls until no cycle is left. Only a deferred call can close a cycle, when it's sent or
-// changes chain: a frame that has just started waits for nothing, and nor does an allowed call.
-fn Switchboard.break_deadlocks(edit self) {
-  spec were_suspected = are_cycles_suspected(old @lanes, old @suspects, none)
-  proved require @is_sound() and @books().is_caught_up()
-  claim @has_only_failed_calls(old self)
-  claim if were_suspected { @has_no_deadlock() }
-  claim Switchboard.break_cycle called or identical(@stages, old @stages)
-  claim never uses Switchboard.fail_call except [Switchboard.break_cycle]
-
-  while not @suspects.is_empty() {
-    invariant if were_suspected { are_cycles_suspected(@lanes, @suspects, none) }
-
-    suspect = @suspects.remove(@suspects.size - 1)
-    loop {
-      invariant @has_only_failed_calls(old self)
-      invariant if were_suspected { are_cycles_suspected(@lanes, @suspects, suspect) }
-
-      proof slots_are_current(@books())
-      cycle = @search.find_cycle(@lanes, suspect) else break
-      @break_cycle(cycle)
-    }
-  }
-}
-
-fn Switchboard.break_cycle(edit self, cycle: [Wait]) {
-  spec before = (old self).books()
-  proved require @is_sound() and before.is_caught_up()
-  claim @has_only_failed_calls(old self) and @suspects_its_new_cycles(old self)
-
-  // The cycle is a real one. One of its calls fails, and that's in its youngest chain.
-  proved require is_cycle(@lanes, cycle) and has_true_chains(@lanes, cycle)
-  claim any wait in cycle {
-    before.is_waiting(wait.caller) and not @books().is_waiting(wait.caller)
-  }
-
-  claim every caller: Place {
-    @is_as_in(old self, caller)
-      or (cycle.any(wait => wait.caller == caller)
-        and before.at(caller) is some(failed)
-        and every wait in cycle { wait.chain <= failed.chain })
-  }
-
-  proof held_up_calls_are_waiting(before)
-  victim = deadlock.victim(cycle)
-  var blanks = List<Blank<Q>>()
-  reason = @explain(cycle, victim, edit blanks)
-  @fail_call(victim.caller, reason, blanks)
 }
