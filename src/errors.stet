@@ -4,21 +4,31 @@
 // higher number.
 pub type Chain = Int
 
-// One step of a chain. `code` is a call such as `clock.stop`, or none for the thread's own code.
-//
-// A post's stack ends with a step for its poster. That has a code such as `posted by clock`, or
-// just `posted by` for the thread's own code. A new field would break programs that match on these.
+// One step of a chain. `code` is a call such as `clock.stop`, or none for the thread's own code. A
+// post's stack ends with a step for its poster, as `poster_step` says.
 pub data Step { thread: Text, code: Text? }
 
-pub const posted_by = "posted by"
+// A poster is told from a call by its `code`, since a new field would break the programs that match
+// on a Step. Only the next two functions know how that's spelled.
+const posted_by = "posted by"
+
+// Returns the step for a post's poster. Its code is like `posted by clock` for an object, and just
+// `posted by` for the thread's own code.
+pub fn poster_step(thread: Str, object: Str?) -> Step {
+  Step { thread, code: if object is some(name) { "{posted_by} {name}" } else { posted_by } }
+}
+
+// Returns how the step reads, if it's spelled as a poster's.
+fn Step.poster_text(self) -> Text? {
+  code = try @code
+  rest = try code.strip_prefix(posted_by)
+  if rest.is_empty() { "{code} thread {@thread}'s own code" } else { "{code} on thread {@thread}" }
+}
 
 Step is Shown {
   fn text(self) -> Text {
-    match @code {
-      none => "thread {@thread}'s own code"
-      some(code) if code == posted_by => "{code} thread {@thread}'s own code"
-      some(code) => "{code} on thread {@thread}"
-    }
+    code = @code else return "thread {@thread}'s own code"
+    @poster_text() else "{code} on thread {@thread}"
   }
 }
 
@@ -43,9 +53,10 @@ Stack is Shown {
   }
 }
 
+// An object's name could make a call look like a poster, so the step's position has to fit too.
 fn Stack.is_poster(self, at: Size) -> Bool {
-  if @is_partial or at == 0 or at < @steps.size - 1 { return false }
-  @steps[at].code is some(code) and code.starts_with(posted_by)
+  is_oldest = at == @steps.size - 1 and not @is_partial
+  is_oldest and at > 0 and @steps[at].poster_text() is not none
 }
 
 // One link in a deadlock. The newest call in `waiting` can't be answered until `behind` returns.

@@ -110,11 +110,10 @@ fn Switchboard.stack_from(
 
 fn Switchboard.step_for(self, poster: Poster) -> Step {
   match poster {
-    :thread(number) => Step { thread: @layout.thread_name(number), code: errors.posted_by }
+    :thread(number) => errors.poster_step(@layout.thread_name(number), object: none)
     :object(number) => {
       object = @layout.object(number)
-      code = "{errors.posted_by} {@layout.object_name(object)}"
-      Step { thread: @layout.thread_name(object.home.number), code }
+      errors.poster_step(@layout.thread_name(object.home.number), @layout.object_name(object))
     }
   }
 }
