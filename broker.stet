@@ -79,10 +79,10 @@ EnterError is Shown {
   }
 }
 
-// Makes the calling thread the home `thread` while `body` runs. Calls that came earlier have waited
-// for it. However `body` ends, the calls that it hasn't answered fail, and so do all later ones. If
-// `body` or an object panics, this fails with a `tasks.StopReport`. If a panic or a limit stops the
-// work around this call, the thread's callers get their errors all the same.
+// Makes the calling thread the home `thread` while `body` runs. Calls and posts that came earlier
+// have waited for it. However `body` ends, those that it hasn't answered fail, and so do all later
+// ones. If `body` or an object panics, this fails with a `tasks.StopReport`. If a panic or a limit
+// stops the work around this call, the thread's callers get their errors all the same.
 pub fn enter<Q: Owned + Copy + Shown, R: Owned + Copy, E: Copy>(
   thread: Thread,
   body: concurrent fn(edit Home<Q, R>) fails E,
@@ -113,16 +113,16 @@ fn watch_for_stops<Q: Owned + Copy + Shown, R: Owned + Copy>() {
   }
 }
 
-// Lets a thread's own code make calls and serve them. Objects get a `Call` instead, so they can't
+// Lets a thread's own code call, post and serve. Objects get a `Call` instead, so they can't
 // serve in the middle of their work.
 pub unique type Home<Q: Owned + Copy + Shown, R: Owned + Copy> {
   line: Line<Q, R>,
   backoff: Backoff = Backoff.new(),
 }
 
-// Calls `target` in a new chain, and returns its reply. `resident` answers the calls that are let
-// through meanwhile. To limit the wait, use `tasks.limit_waits`. If a thread with no objects keeps
-// losing deadlocks, their errors come up to 4 ms late.
+// Calls `target` in a new chain, and returns its reply. `resident` answers the calls and posts that
+// are let through meanwhile. To limit the wait, use `tasks.limit_waits`. If a thread with no
+// objects keeps losing deadlocks, their errors come up to 4 ms late.
 pub fn Home.ask<Q, R, S: Resident<Q, R>>(
   edit self,
   edit resident: S,
@@ -213,7 +213,12 @@ pub fn Home.serve_for<Q, R, S: Resident<Q, R>>(edit self, edit resident: S, dura
     fails tasks.CancelReason uses Calls, Clock, tasks {
   // This isn't a task's deadline, since that would cut short the calls that are being answered.
   end = Clock.monotonic() + duration
+
+  // What's already waiting has a loop of its own, since it's answered even after a cancel or a
+  // deadline, and the first of it even with no time.
   @line.serve_waiting(edit resident, () => Clock.monotonic() < end)
+
+  // This one waits for more, so it has to stop for either.
   while tasks.may_wait() {
     left = end - Clock.monotonic()
     if left <= 0s { return }
@@ -294,7 +299,7 @@ fn Line.ask<Q, R, S: Resident<Q, R>>(edit self, edit resident: S, take message: 
         fail complete_error<Q, R>(draft.value)
       }
       :run(job) => :reply(@run(edit resident, job))
-      :released | :wait(_) => panic("a caller is only woken by a call or an outcome")
+      :released | :wait(_) => panic("a caller is only woken by a call, a post or an outcome")
     }
   }
 }
@@ -385,7 +390,7 @@ fn Line.serve_waiting<Q, R, S: Resident<Q, R>>(
   edit resident: S,
   has_time: fn() -> Bool,
 ) {
-  for _ in 0..Calls<Q, R>.queued_count(@thread) {
+  for _ in 0..Calls<Q, R>.waiting_count(@thread) {
     if not @serve_one(edit resident) or not has_time() { break }
   }
 
@@ -393,7 +398,7 @@ fn Line.serve_waiting<Q, R, S: Resident<Q, R>>(
   _ = tasks.sleep(0s)
 }
 
-// Returns false if there was no call to answer.
+// Returns false if there was no call or post to answer.
 fn Line.serve_one<Q, R, S: Resident<Q, R>>(edit self, edit resident: S) -> Bool {
   :run(job) = Calls<Q, R>.poll(@thread).begin() else return false
   Calls<Q, R>.finish(@thread, @run(edit resident, job))

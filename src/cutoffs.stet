@@ -114,7 +114,7 @@ fn Switchboard.detach(edit self, first: Place) {
     and every suspect in old @suspects { @suspects.has(suspect) }
   claim @are_counters_right()
   claim @books().keeps_marks(before) and @last_chain == before.last_chain + 1
-  claim identical(@traffic.postbox, old @traffic.postbox) and identical(@layout, old @layout)
+  claim identical(@traffic.handoff, old @traffic.handoff) and identical(@layout, old @layout)
   claim identical(@stages, before.stages) and identical(@depths, before.depths)
   claim @books().has_moved_frames(before, first) and @books().has_moved_queued(before, first)
 

@@ -50,7 +50,7 @@ pub port Calls<Q: Owned + Copy, R: Owned + Copy> {
   internal finish(thread: Thread, take outcome: Outcome<Q, R>)
   internal poll(thread: Thread) -> Turn<Q, R>
   internal look(thread: Thread) -> Turn<Q, R>  // Unlike `poll`, this may say to look again.
-  internal queued_count(thread: Thread) -> Size
+  internal waiting_count(thread: Thread) -> Size
   internal draft_stack(thread: Thread, most_steps: Size?) -> StackDraft<Q>
   internal stack(take order: StackOrder) within forever -> Stack  // See `Printer`.
 
@@ -117,7 +117,7 @@ pub Exchange<Q, R> is Calls<Q, R> {
     if @stays[number].take() is some(stay) { stay.wake.cancel() }
     @end_pause(thread)
     @board.end_thread(number)
-    @wake_threads()
+    @release_and_wake()
 
     // The thread may have been stopped with a turn that it hadn't begun.
     for bell in @bells { ring(bell) }
@@ -173,7 +173,7 @@ pub Exchange<Q, R> is Calls<Q, R> {
   fn finish(edit self, thread: Thread, take outcome: Outcome<Q, R>) uses tasks {
     number = @begin_move(thread)
     @board.finish(number, outcome)
-    @wake_threads()
+    @release_and_wake()
   }
 
   fn poll(edit self, thread: Thread) -> Turn<Q, R> uses tasks {
@@ -186,7 +186,7 @@ pub Exchange<Q, R> is Calls<Q, R> {
     @next_turn(number, may_look: true)
   }
 
-  fn queued_count(self, thread: Thread) -> Size { @board.queued_count(@number_of(thread)) }
+  fn waiting_count(self, thread: Thread) -> Size { @board.waiting_count(@number_of(thread)) }
 
   fn stack(self, take _order: StackOrder) -> Calls.stack<Q, R> { panic("the printer answers this") }
 
@@ -206,7 +206,7 @@ pub Exchange<Q, R> is Calls<Q, R> {
     @end_if_stopped(post.message.target.home.number)
 
     posted = @board.post(post)
-    @wake_threads()
+    @release_and_wake()
     posted
   }
 
@@ -269,7 +269,7 @@ fn Exchange.next_turn(
     @sleepers = proof_only(@sleepers.without(other))
   }
 
-  @wake_threads()
+  @release_and_wake()
   Turn { event: @next_event(thread, may_look, is_giving_up), bell }
 }
 
@@ -331,7 +331,9 @@ spec fn puts_urgent_first<Q: Owned + Copy, R: Owned + Copy>(
   }
 }
 
-fn Exchange.wake_threads(edit self) {
+// Ends serving if nothing is left to serve, and then wakes each thread that has something new to
+// do.
+fn Exchange.release_and_wake(edit self) {
   claim @board.has_no_wakes_due()
   claim every thread: Size {
     @sleepers.has(thread) == (old @sleepers).has(thread)

@@ -1,5 +1,6 @@
-// What the broker knows about one thread: the calls that are queued for it, and those that it's in
-// the middle of. This is where it's decided which call a thread may run.
+// What the broker knows about one thread: the calls that are queued for it, and the calls and posts
+// that it's in the middle of. This is where it's decided which call or post a thread may run. The
+// posts that are waiting are in backlog.stet.
 
 import ./drafts { ErrorDraft }
 import ./errors { Chain }
@@ -169,7 +170,7 @@ pub fn Lane.allows_post(self, is_urgent: Bool) -> Bool {
 }
 
 // Starts the oldest call that every frame allows, as a new frame on top, and returns that call.
-pub fn Lane.start_next(edit self) -> Queued<Q>? {
+pub fn Lane.start_call(edit self) -> Queued<Q>? {
   // An object's code runs only on its home thread.
   claim if result is some(call) { call.message.target.home.number == @thread }
 

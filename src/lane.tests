@@ -17,7 +17,7 @@ fn busy_lane(policy: Policy) -> (Lane<Int, Int>, Object, Object) {
   neighbor = layout.add_object("ticker", home, :any_chain)
   var lane = Lane<Int, Int>.new(0)
   lane.enqueue(call_to(busy, 1))
-  expect lane.start_next() is not none
+  expect lane.start_call() is not none
   (lane, busy, neighbor)
 }
 
@@ -26,7 +26,7 @@ type Target = itself | neighbor
 fn gets_in(policy: Policy, chain: Chain, target: Target) -> Bool {
   var (lane, busy, neighbor) = busy_lane(policy)
   lane.enqueue(call_to(if target is :itself { busy } else { neighbor }, chain))
-  lane.start_next() is not none
+  lane.start_call() is not none
 }
 
 test gets_in {
@@ -47,16 +47,16 @@ test gets_in {
 test "a lenient object on top doesn't expose a strict one beneath it" {
   var (lane, _, neighbor) = busy_lane(:own_chain)
   lane.enqueue(call_to(neighbor, 1))
-  expect lane.start_next() is not none
+  expect lane.start_call() is not none
   lane.enqueue(call_to(neighbor, 2))
-  expect lane.start_next() is none
+  expect lane.start_call() is none
 }
 
 test "a callback overtakes deferred calls, which then start in the order they came" {
   var (lane, busy, _) = busy_lane(:own_chain)
   for chain in [3, 2, 1] { lane.enqueue(call_to(busy, chain)) }
   for chain in [1, 3, 2] {
-    expect lane.start_next()?.chain == chain
+    expect lane.start_call()?.chain == chain
     while not lane.frames.is_empty() { _ = lane.pop() }
   }
 }

@@ -2,11 +2,11 @@
 
 part of switchboard
 
-// - `absent`: the thread hasn't begun yet, so calls to it wait.
+// - `absent`: the thread hasn't begun yet, so calls and posts to it wait.
 // - `working`: its own code may begin chains.
-// - `serving`: it only answers calls, until it's released.
+// - `serving`: it only answers calls and posts, until it's released.
 // - `released`: it has been told to stop serving, and hasn't yet.
-// - `ended`: calls to it fail.
+// - `ended`: calls to it fail, and posts are turned down.
 type Phase = absent | working | serving | released | ended
 
 // Returns false if the thread has begun before.

@@ -49,7 +49,7 @@ pub fn Switchboard.post(edit self, take post: Post<Q>) -> Posted fails PostError
     fail PostError.no_room(@layout.object_name(target))
   }
 
-  @deliver()  // A call in the postbox came before this post.
+  @deliver()  // A call in the handoff came before this post.
   @accept(unmerged)
   :accepted
 }

@@ -28,7 +28,7 @@ unique type StackOrder { thread: Thread, most_steps: Size? } must finish
 
 Printer<Q, R> is Calls<Q, R> {
   forward begin_thread, end_thread, begin_serving, end_serving, end_stopped_threads, begin_pause
-  forward end_pause, send, send_failed, give_up, finish_and_poll, finish, poll, look, queued_count
+  forward end_pause, send, send_failed, give_up, finish_and_poll, finish, poll, look, waiting_count
   forward draft_stack, post, take_failures, record_codes, share_error, shared_error
 
   fn stack(self, take order: StackOrder) -> Calls.stack<Q, R> {

@@ -30,7 +30,7 @@ pub spec data Books<Q: Owned + Copy, R: Owned + Copy> {
 pub spec fn Switchboard.books(self) -> Books<Q, R> {
   Books {
     lanes: @lanes,
-    letter: @traffic.postbox.letter(@layout, @backlog.newest),
+    letter: @traffic.handoff.letter(@layout, @backlog.newest),
     backlog: @backlog,
     stages: @stages,
     depths: @depths,
@@ -39,10 +39,10 @@ pub spec fn Switchboard.books(self) -> Books<Q, R> {
 }
 
 pub spec fn Switchboard.is_sound(self) -> Bool {
-  @traffic.postbox.is_addressed(@layout)
+  @traffic.handoff.is_addressed(@layout)
     and @books().is_sound()
     and @are_counters_right()
-    and (@books().letter is not none or @traffic.postbox.due_a_wake() is none)
+    and (@books().letter is not none or @traffic.handoff.due_a_wake() is none)
 }
 
 // Whether no calls are waiting for each other in a cycle.
@@ -290,16 +290,16 @@ pub spec fn Switchboard.may_sleep(self, thread: Size) -> Bool {
 
 // Whether `next_to_wake` has yet to return the thread.
 pub spec fn Switchboard.is_due_a_wake(self, thread: Size) -> Bool {
-  @to_wake.has(thread) or @traffic.postbox.due_a_wake() == thread
+  @to_wake.has(thread) or @traffic.handoff.due_a_wake() == thread
 }
 
 pub spec fn Switchboard.has_no_wakes_due(self) -> Bool {
-  @to_wake.is_empty() and @traffic.postbox.due_a_wake() is none
+  @to_wake.is_empty() and @traffic.handoff.due_a_wake() is none
 }
 
 // Whether the thread hasn't been released from serving, and hasn't promised to look for work.
 pub spec fn Switchboard.is_resting(self, thread: Size) -> Bool {
-  @phases.get(thread) != :released and @traffic.postbox.looker() != thread
+  @phases.get(thread) != :released and @traffic.handoff.looker() != thread
 }
 
 pub spec fn Books.has_no_work(self, thread: Size) -> Bool {

@@ -30,15 +30,15 @@ import ./lane {
   is_harmed, is_marked, queued_at,
 }
 import ./layout { Layout, Object, Thread }
-import ./postbox { Letter, Postbox }
+import ./handoff { Letter, Handoff }
 
 // All that two threads both write to, while one chain has the broker to itself. It's boxed to give
 // it a cache line of its own.
 //
-// Nothing can deadlock then, so a call or a reply may lie in the postbox until its receiver looks.
+// Nothing can deadlock then, so a call or a reply may lie in the handoff until its receiver looks.
 // Any other move that could depend on it delivers it first.
 data Traffic<Q: Owned + Copy, R: Owned + Copy> {
-  postbox: Postbox<Q, R> = Postbox.new(),
+  handoff: Handoff<Q, R> = Handoff.new(),
   chains: u32 = 0,             // How many are in progress. A waiting post's isn't yet.
   no_reentry_frames: u32 = 0,  // How many calls to `no_reentry` objects are running.
 }
@@ -132,7 +132,7 @@ pub fn Switchboard.send(edit self, thread: Thread, take message: Message<Q>) {
   }
 
   caller = @prepare_call(thread)
-  if @is_surely_allowed(caller, message) { return @mail_call(caller, message) }
+  if @is_surely_allowed(caller, message) { return @hand_off_call(caller, message) }
 
   home = message.target.home.number
   @queue_call(caller, message)
@@ -174,7 +174,7 @@ pub fn Switchboard.start_next(edit self, thread: Size) -> Job<Q>? {
     result is some(job) and earlier.is_urgent(job)
   }
 
-  if @traffic.postbox.has_letter_for(thread) { @deliver() }
+  if @traffic.handoff.has_letter_for(thread) { @deliver() }
   if @is_post_next(thread) { return @start_post(thread) }
   call = try @start_call(thread)
   Job { message: take call.message, chain: call.chain, caller: call.caller }
@@ -200,7 +200,7 @@ fn Switchboard.start_call(edit self, thread: Size) -> Queued<Q>? {
 
   proof if thread < @lanes.size { blocked_calls_cant_start(before, thread) }
 
-  call = try @lanes[thread].start_next()
+  call = try @lanes[thread].start_call()
   if call.message.target.policy is :no_reentry { @traffic.no_reentry_frames += 1 }
   prove @are_counters_right()
   @stages = proof_only(@stages.with_entry(call.caller, :running(@top_of(thread))))
@@ -250,7 +250,7 @@ pub fn Switchboard.take_outcome(edit self, thread: Size) -> Outcome<Q, R>? {
 
   claim every other: Place { other == caller or @is_as_in(old self, other) }
 
-  if @traffic.postbox.has_letter_for(thread) { @deliver() }
+  if @traffic.handoff.has_letter_for(thread) { @deliver() }
   spec before = @books()
   proof look_up(before, caller)
   proof top_has_the_only_outcome(self, thread)
@@ -268,11 +268,11 @@ pub fn Switchboard.take_outcome(edit self, thread: Size) -> Outcome<Q, R>? {
 
 // Returns true if the thread should soon look for work again, since it may not be woken.
 pub fn Switchboard.start_looking(edit self, thread: Size) -> Bool {
-  @traffic.postbox.start_looking(thread)
+  @traffic.handoff.start_looking(thread)
 }
 
 // Makes sure that the thread is woken for any new work.
-pub fn Switchboard.stop_looking(edit self, thread: Size) { @traffic.postbox.stop_looking(thread) }
+pub fn Switchboard.stop_looking(edit self, thread: Size) { @traffic.handoff.stop_looking(thread) }
 
 // Whether the thread's own code is waiting for a call, and other chains are in progress too.
 pub fn Switchboard.is_one_of_several_callers(self, thread: Size) -> Bool {
@@ -280,13 +280,13 @@ pub fn Switchboard.is_one_of_several_callers(self, thread: Size) -> Bool {
 }
 
 // Counts the calls and posts that are waiting for the thread.
-pub fn Switchboard.queued_count(self, thread: Size) -> Size {
-  @lanes[thread].inbox.size + Int(@traffic.postbox.has_call_for(thread)) + @backlog.count_on(thread)
+pub fn Switchboard.waiting_count(self, thread: Size) -> Size {
+  @lanes[thread].inbox.size + Int(@traffic.handoff.has_call_for(thread)) + @backlog.count_on(thread)
 }
 
 // Returns a thread that should be woken, if any is left since the last move.
 pub fn Switchboard.next_to_wake(edit self) -> Size? {
-  @traffic.postbox.next_to_wake() else @to_wake.pop()
+  @traffic.handoff.next_to_wake() else @to_wake.pop()
 }
 
 // Returns the frame that the thread's next call is from. If it has none, this begins a chain.
@@ -330,8 +330,8 @@ inline fn Switchboard.begin_chain(edit self, thread: Thread) {
   proof chain_begins(before, @books(), top)
 }
 
-// Sends a call by way of the postbox.
-fn Switchboard.mail_call(edit self, caller: Place, take message: Message<Q>) {
+// Sends a call by way of the handoff.
+fn Switchboard.hand_off_call(edit self, caller: Place, take message: Message<Q>) {
   spec before = (old self).books()
   proved require @is_sound() and before.letter is none and @layout.has_object(message.target)
   proved require before.at(caller) is some(frame)
@@ -341,7 +341,7 @@ fn Switchboard.mail_call(edit self, caller: Place, take message: Message<Q>) {
 
   call = @begin_call(caller, message)
   spec sent = call
-  @traffic.postbox.put_call(call)
+  @traffic.handoff.put_call(call)
   proof call_is_sent((old self).books(), @books(), sent)
 }
 
@@ -412,7 +412,7 @@ inline fn Switchboard.enqueue(edit self, take call: Queued<Q>) {
   @lanes[home].enqueue(call)
 }
 
-// Empties the postbox into its receiver's lane.
+// Empties the handoff into its receiver's lane.
 inline fn Switchboard.deliver(edit self) {
   spec before = (old self).books()
   proved require @is_sound()
@@ -425,9 +425,9 @@ inline fn Switchboard.deliver(edit self) {
   claim if before.are_all_marked() { @books().are_all_marked() }
   claim if before.letter is not some(:call(_)) { @books().keeps_queues(before) }
 
-  if @traffic.postbox.is_empty() { return }
-  if @traffic.postbox.next_to_wake() is some(thread) { @to_wake.push(thread) }
-  match take @traffic.postbox.take_letter(@layout, @backlog.newest) {
+  if @traffic.handoff.is_empty() { return }
+  if @traffic.handoff.next_to_wake() is some(thread) { @to_wake.push(thread) }
+  match take @traffic.handoff.take_letter(@layout, @backlog.newest) {
     some(:call(call)) => {
       spec filed = call
       proof look_up(before, call.caller)
@@ -472,7 +472,7 @@ fn Switchboard.leave(edit self, thread: Size, take outcome: Outcome<Q, R>) {
   @keep_if_error(caller.thread, outcome)
   if @traffic.chains == 1 {
     @stages = proof_only(@stages.with_entry(caller, :answered(outcome)))
-    @traffic.postbox.put_reply(thread, caller, outcome)
+    @traffic.handoff.put_reply(thread, caller, outcome)
   } else {
     @settle(caller, outcome)
   }

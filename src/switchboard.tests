@@ -384,13 +384,13 @@ test "once the slots exist, round trips allocate nothing" {
   }) == 0
 }
 
-test "posts and calls start in the order they came, even if a call is still in the postbox" {
+test "posts and calls start in the order they came, even if a call is still in the handoff" {
   var rig = Rig.new()
   rig.post(c, b, "first")
   rig.send(a, b, "second")
   rig.post(c, b, "third")
   rig.send(c, b, "fourth")
-  expect rig.board.queued_count(b) == 4
+  expect rig.board.waiting_count(b) == 4
   for at, request in ["first", "second", "third", "fourth"] {
     job = rig.board.start_next(b)
     expect job?.message.request == request and job?.chain == at + 1
@@ -520,13 +520,13 @@ test "a post whose thread ends in a callback fails once, with the error that its
   expect rig.failures() == [error] and error.stack.steps.size == 4
 }
 
-test "an urgent post overtakes posts and calls, even one in the postbox, and they keep their order" {
+test "an urgent post overtakes posts and calls, even one in the handoff, and they keep their order" {
   var rig = Rig.new()
   rig.post(c, b, "older post")
   rig.send(a, b, "call")
   rig.post(c, b, "urgent", is_urgent: true)
   rig.post(c, b, "newer post")
-  expect rig.board.queued_count(b) == 4
+  expect rig.board.waiting_count(b) == 4
   for request in ["urgent", "older post", "call", "newer post"] {
     expect rig.start(b) == request
     rig.board.finish(b, :replied(0))

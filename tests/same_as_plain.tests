@@ -129,7 +129,7 @@ fn Twins.end_move(edit self) {
 // Has the thread look for something to do. If it was left asleep, there mustn't be anything.
 fn Twins.poll(edit self, thread: Size) {
   expect @fast.is_released(thread) == @plain.is_released(thread)
-  expect @fast.queued_count(thread) == @plain.lanes[thread].inbox.size
+  expect @fast.waiting_count(thread) == @plain.lanes[thread].inbox.size
   has_work = @leave_serving(thread) or @collect(thread) or @start(thread)
   expect not (has_work and @is_asleep[thread])
   if not has_work { @fast.stop_looking(thread) }

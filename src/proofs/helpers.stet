@@ -2,7 +2,7 @@
 
 part of switchboard
 
-// Whether it has only moved its records about, and left the postbox empty.
+// Whether it has only moved its records about, and left the handoff empty.
 spec fn Switchboard.has_only_tidied(self, before: Switchboard<Q, R>) -> Bool {
   @is_sound()
     and @books().letter is none

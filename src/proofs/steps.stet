@@ -269,8 +269,8 @@ proof fn call_starts<Q: Owned + Copy, R: Owned + Copy>(
   require identical(after.letter, before.letter), after.last_chain == before.last_chain
   require identical(after.stages, before.stages.with_entry(call.caller, :running(top)))
   require identical(after.depths, before.depths.with_depth(top, before.depth(call.caller) + 1))
-  require if before.letter is some(:call(mailed)) {
-    mailed.message.target.home.number != top.thread
+  require if before.letter is some(:call(passing)) {
+    passing.message.target.home.number != top.thread
   }
 
   require before.is_vacant_from(top), identical(after.backlog, before.backlog)
@@ -285,7 +285,7 @@ proof fn call_starts<Q: Owned + Copy, R: Owned + Copy>(
   no_cycle_forms(before, after)
 }
 
-// The outcome goes into the caller's slot, or else into the postbox.
+// The outcome goes into the caller's slot, or else into the handoff.
 proof fn frame_returns<Q: Owned + Copy, R: Owned + Copy>(
   before: Books<Q, R>,
   after: Books<Q, R>,

@@ -3,14 +3,14 @@ import ./layout { new_layout }
 // Has two threads pass 1,000 replies back and forth, and counts the wakes and the looks.
 fn bounce(looks_in_vain: Bool) -> (Int, Int) {
   layout = new_layout()
-  var postbox = Postbox<Int, Int>.new(), wakes = 0, looks = 0
+  var handoff = Handoff<Int, Int>.new(), wakes = 0, looks = 0
   for turn in 0..1000 {
     sender = turn % 2
-    postbox.put_reply(sender, Place { thread: 1 - sender, level: 0 }, :replied(turn))
-    wakes += Int(postbox.next_to_wake() is not none)
-    looks += Int(postbox.start_looking(sender))
-    if looks_in_vain { postbox.stop_looking(sender) }
-    expect postbox.take_letter(layout, 0) is some(:reply(_, :replied(reply))) and reply == turn
+    handoff.put_reply(sender, Place { thread: 1 - sender, level: 0 }, :replied(turn))
+    wakes += Int(handoff.next_to_wake() is not none)
+    looks += Int(handoff.start_looking(sender))
+    if looks_in_vain { handoff.stop_looking(sender) }
+    expect handoff.take_letter(layout, 0) is some(:reply(_, :replied(reply))) and reply == turn
   }
 
   (wakes, looks)

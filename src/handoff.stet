@@ -21,7 +21,7 @@ pub type Letter<Q: Owned, R> = call(Queued<Q>) | reply(Place, Outcome<Q, R>)
 
 type Contents<Q: Owned, R> = nothing | request(Q) | outcome(Outcome<Q, R>)
 
-pub type Postbox<Q: Owned + Copy, R: Owned + Copy> {
+pub type Handoff<Q: Owned + Copy, R: Owned + Copy> {
   contents: Contents<Q, R> = :nothing,
   chain: Chain = 0,
   object: u32 = 0,
@@ -33,19 +33,19 @@ pub type Postbox<Q: Owned + Copy, R: Owned + Copy> {
   sender_will_look: Bool = false,
 }
 
-pub fn Postbox.new() -> Postbox<Q, R> { Postbox {} }
+pub fn Handoff.new() -> Handoff<Q, R> { Handoff {} }
 
-pub fn Postbox.is_empty(self) -> Bool { @contents is :nothing }
+pub fn Handoff.is_empty(self) -> Bool { @contents is :nothing }
 
-pub fn Postbox.has_letter_for(self, thread: Size) -> Bool {
+pub fn Handoff.has_letter_for(self, thread: Size) -> Bool {
   @receiver == thread and not @is_empty()
 }
 
-pub fn Postbox.has_call_for(self, thread: Size) -> Bool {
+pub fn Handoff.has_call_for(self, thread: Size) -> Bool {
   @receiver == thread and @contents is :request(_)
 }
 
-pub fn Postbox.put_call(edit self, take call: Queued<Q>) {
+pub fn Handoff.put_call(edit self, take call: Queued<Q>) {
   require @is_empty()
 
   @address(call.caller.thread, call.message.target.home.number, call.caller.level)
@@ -54,14 +54,14 @@ pub fn Postbox.put_call(edit self, take call: Queued<Q>) {
   @contents = :request(take call.message.request)
 }
 
-pub fn Postbox.put_reply(edit self, sender: Size, caller: Place, take outcome: Outcome<Q, R>) {
+pub fn Handoff.put_reply(edit self, sender: Size, caller: Place, take outcome: Outcome<Q, R>) {
   require @is_empty()
 
   @address(sender, caller.thread, caller.level)
   @contents = :outcome(outcome)
 }
 
-fn Postbox.address(edit self, sender: Size, receiver: Size, caller_level: Size) {
+fn Handoff.address(edit self, sender: Size, receiver: Size, caller_level: Size) {
   is_return = receiver == @sender and sender == @receiver and sender != receiver
   @returns = if is_return { min(@returns + 1, established) } else { 0 }
   @needs_wake = not (is_return and @sender_will_look)
@@ -73,21 +73,21 @@ fn Postbox.address(edit self, sender: Size, receiver: Size, caller_level: Size) 
 
 // Returns whether the thread sent the latest letter of a rally. If so, it isn't woken for the
 // answer until it calls `stop_looking`.
-pub fn Postbox.start_looking(edit self, thread: Size) -> Bool {
+pub fn Handoff.start_looking(edit self, thread: Size) -> Bool {
   if @sender != thread or @returns < rally_size { return false }
   @sender_will_look = true
   true
 }
 
 // A thread has to call this before it sleeps. If its answer hadn't come, the rally is over.
-pub fn Postbox.stop_looking(edit self, thread: Size) {
+pub fn Handoff.stop_looking(edit self, thread: Size) {
   if @sender != thread or not @sender_will_look { return }
   @sender_will_look = false
   @returns = if @returns < established { -longer_run_up } else { 0 }
 }
 
 // Returns the latest letter's receiver, once.
-pub fn Postbox.next_to_wake(edit self) -> Size? {
+pub fn Handoff.next_to_wake(edit self) -> Size? {
   if not @needs_wake { return none }
   @needs_wake = false
   Size(@receiver)
@@ -95,7 +95,7 @@ pub fn Postbox.next_to_wake(edit self) -> Size? {
 
 // Takes out what's here. `layout` is the one that a call's object came from. There's no space for
 // its `newest_post`, so that mustn't have changed.
-pub fn Postbox.take_letter(edit self, layout: Layout, newest_post: Chain) -> Letter<Q, R>? {
+pub fn Handoff.take_letter(edit self, layout: Layout, newest_post: Chain) -> Letter<Q, R>? {
   match take replace(edit @contents, :nothing) {
     :nothing => none
     :request(request) => Letter.call(Queued {
@@ -109,7 +109,7 @@ pub fn Postbox.take_letter(edit self, layout: Layout, newest_post: Chain) -> Let
 }
 
 // What `take_letter` would return.
-pub spec fn Postbox.letter(self, layout: Layout, newest_post: Chain) -> Letter<Q, R>? {
+pub spec fn Handoff.letter(self, layout: Layout, newest_post: Chain) -> Letter<Q, R>? {
   match @contents {
     :nothing => none
     :request(request) => {
@@ -127,18 +127,18 @@ pub spec fn Postbox.letter(self, layout: Layout, newest_post: Chain) -> Letter<Q
 }
 
 // Whether any call that's here is addressed to its object's thread.
-pub spec fn Postbox.is_addressed(self, layout: Layout) -> Bool {
+pub spec fn Handoff.is_addressed(self, layout: Layout) -> Bool {
   if @contents is :request(_) {
     layout.object_at(@object) is some(target) and target.home.number == @receiver
   }
 }
 
 // The thread that `next_to_wake` would return.
-pub spec fn Postbox.due_a_wake(self) -> Size? {
+pub spec fn Handoff.due_a_wake(self) -> Size? {
   if @needs_wake { Size(@receiver) } else { none }
 }
 
 // The thread that won't be woken for an answer, since it has promised to look for one.
-pub spec fn Postbox.looker(self) -> Size? {
+pub spec fn Handoff.looker(self) -> Size? {
   if @sender_will_look { Size(@sender) } else { none }
 }
