@@ -150,18 +150,14 @@ fn Home.pause(self) {
 // that takes this request instead. The reply is dropped, and an error is kept for `take_failures`.
 pub fn Home.post(self, target: Object, take request: Q, key: Int? = none) -> ignorable Posted
     fails PostError uses Calls {
-  @line.post(Post {
-    message: Message { target, request },
-    poster: :thread(@line.thread.number),
-    key,
-  })
+  @line.post(:thread(@line.thread.number), Message { target, request }, key)
 }
 
 // As `post`, but it starts ahead of every call and ordinary post that's waiting on `target`'s
 // thread. It never merges, and has a room of its own. It only interrupts `any_chain` code, and
 // never another urgent post.
 pub fn Home.post_urgent(self, target: Object, take request: Q) fails PostError uses Calls {
-  @line.post_urgent(Message { target, request }, :thread(@line.thread.number))
+  _ = @line.post(:thread(@line.thread.number), Message { target, request }, is_urgent: true)
 }
 
 // The errors of posts that have failed, with the oldest first. The broker keeps 1,000 at a time,
@@ -249,12 +245,12 @@ pub fn Call.ask<Q, R, S: Resident<Q, R>>(
 // As `Home.post`. The post isn't part of this call's chain, and may run after this call has ended.
 pub fn Call.post(self, target: Object, take request: Q, key: Int? = none) -> ignorable Posted
     fails PostError uses Calls {
-  @line.post(Post { message: Message { target, request }, poster: Poster.of(@target), key })
+  @line.post(Poster.of(@target), Message { target, request }, key)
 }
 
 // As `Home.post_urgent`. Like `Call.post`, it begins a new chain.
 pub fn Call.post_urgent(self, target: Object, take request: Q) fails PostError uses Calls {
-  @line.post_urgent(Message { target, request }, Poster.of(@target))
+  _ = @line.post(Poster.of(@target), Message { target, request }, is_urgent: true)
 }
 
 // Returns the calls that led to this one, across all threads.
@@ -304,13 +300,17 @@ fn Line.ask<Q, R, S: Resident<Q, R>>(edit self, edit resident: S, take message: 
   }
 }
 
-fn Line.post(self, take post: Post<Q>) -> Posted fails PostError {
-  @check_target(post.message.target)
-  Calls<Q, R>.post(@thread, post)
-}
+fn Line.post(
+  self,
+  poster: Poster,
+  take message: Message<Q>,
+  key: Int? = none,
+  is_urgent: Bool = false,
+) -> Posted fails PostError {
+  require key is none or not is_urgent
 
-fn Line.post_urgent(self, take message: Message<Q>, poster: Poster) fails PostError {
-  _ = @post(Post { message, poster, key: none, is_urgent: true })
+  @check_target(message.target)
+  Calls<Q, R>.post(@thread, Post { message, poster, key, is_urgent })
 }
 
 // Under the lock, this panic would end the process.
