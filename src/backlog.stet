@@ -4,12 +4,18 @@
 // for there being many.
 
 import ./errors { Chain }
-import ./lane { Message, Poster }
+import ./lane { Job, Message, Poster, Source }
 import ./layout { Object }
 
 // A request that nobody waits for.
 pub data Post<Q> { message: Message<Q>, poster: Poster, key: Int?, is_urgent: Bool = false }
   where key is none or not is_urgent
+
+// Returns what the post's thread runs, once it starts.
+pub fn Post.into_job(take self, chain: Chain) -> Job<Q> {
+  source: Source = if @is_urgent { :urgent_post(@poster) } else { :post(@poster) }
+  Job { message: take @message, chain, source }
+}
 
 // Posts merge if they have the same one of these.
 data Topic { object: Size, key: Int }

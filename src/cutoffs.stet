@@ -109,7 +109,9 @@ fn Switchboard.withdraw(edit self, home: Size, caller: Place) {
 // alongside whatever the caller does next, and mustn't pass for its callbacks.
 fn Switchboard.detach(edit self, first: Place) {
   spec before = (old self).books()
-  proved require @is_sound() and before.is_caught_up() and before.at(first)?.caller is not none
+  proved require @is_sound()
+    and before.is_caught_up()
+    and before.at(first)?.source is some(:call(_))
   claim before.are_queued_suspects(first, @suspects)
     and every suspect in old @suspects { @suspects.has(suspect) }
   claim @are_counters_right()
@@ -119,11 +121,13 @@ fn Switchboard.detach(edit self, first: Place) {
   claim @books().has_moved_frames(before, first) and @books().has_moved_queued(before, first)
 
   chain = @new_chain()
-  var place = first, caller: Place? = none
+  var place = first, source = Source.cut_off_call
   loop {
     invariant @books().keeps_marks(before) and @books().keeps_queues(before)
     invariant count_first_frames(@lanes) == count_first_frames(before.lanes) + Int(place != first)
-    invariant caller == if place == first { none } else { before.at(place)?.caller }
+    invariant before.at(place) is some(frame)
+      and frame.source is :call(_)
+      and source == if place == first { :cut_off_call } else { frame.source }
     invariant every other: Place {
       if before.follows(other, first) and before.depth(other) < before.depth(place) {
         @books().has_moved(before, other, first)
@@ -134,9 +138,9 @@ fn Switchboard.detach(edit self, first: Place) {
 
     proof look_up(before, place)
     proof chain_goes_on(before, first, place)
-    @retag_frame(place, chain, caller)
+    @retag_frame(place, chain, source)
     :running(callee) = @frame(place).slot else break
-    caller = place
+    source = :call(place)
     place = callee
   }
 
@@ -149,19 +153,20 @@ fn Switchboard.detach(edit self, first: Place) {
   }
 }
 
-fn Switchboard.retag_frame(edit self, place: Place, chain: Chain, caller: Place?) {
+fn Switchboard.retag_frame(edit self, place: Place, chain: Chain, source: Source) {
   spec before = (old self).books()
+  proved require before.at(place)?.source is some(:call(_)) and source is :call(_) | :cut_off_call
   claim before.at(place) is some(frame)
-    and identical(@books().at(place), some(Frame { ..frame, chain, caller }))
+    and identical(@books().at(place), some(Frame { ..frame, chain, source }))
     and count_first_frames(@lanes)
-      == count_first_frames(before.lanes) + Int(caller is none) - Int(frame.caller is none)
+      == count_first_frames(before.lanes) + Int(source is :cut_off_call)
   claim @books().keeps_frames_but(before, place, none)
     and @books().keeps_queues(before)
     and @books().keeps_marks(before)
   claim count_no_reentry_frames(@lanes) == count_no_reentry_frames(before.lanes)
   claim count_post_frames(@lanes) == count_post_frames(before.lanes)
 
-  @lanes[place.thread].retag_frame(place.level, chain, caller)
+  @lanes[place.thread].retag_frame(place.level, chain, source)
 }
 
 fn Switchboard.retag_call(edit self, home: Size, caller: Place, chain: Chain) {
@@ -196,7 +201,7 @@ fn Switchboard.mark_next(edit self, thread: Size) {
   }
 
   callee = Place { thread, level: @lanes[thread].marked }
-  if @frame(callee).caller is some(caller) { @mark_running(caller, callee) }
+  if @frame(callee).source is :call(caller) { @mark_running(caller, callee) }
   @lanes[thread].count_as_marked()
   prove @are_counters_right()
   proof frame_is_marked((old self).books(), @books(), callee)

@@ -7,10 +7,10 @@ part of switchboard
 fn Switchboard.may_be_waited_for(self, top: Place) -> Bool {
   claim result
     or (@books().at(top) is some(frame)
-      and frame.message is none
+      and frame.source is :own_code
       and @books().has_empty_inbox(top.thread))
 
-  @frame(top).message is not none or not @lanes[top.thread].inbox.is_empty()
+  @frame(top).source is not :own_code or not @lanes[top.thread].inbox.is_empty()
 }
 
 // Fails calls until no cycle is left. Only a deferred call can close a cycle, when it's sent or

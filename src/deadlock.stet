@@ -182,7 +182,7 @@ pub spec fn holds_up<Q: Owned + Copy, R: Owned + Copy>(
   caller: Place,
 ) -> Bool {
   frame_at(lanes, obstacle) is some(frame)
-    and (frame.caller == caller
+    and (frame.source == :call(caller)
       or (queued_at(lanes, obstacle.thread, caller) is some(call) and is_harmed(frame, call)))
 }
 
@@ -227,7 +227,7 @@ pub spec fn are_slots_current<Q: Owned + Copy, R: Owned + Copy>(lanes: [Lane<Q, 
   every caller: Place {
     slot = frame_at(lanes, caller)?.slot
     (every callee: Place {
-      (frame_at(lanes, callee) is some(frame) and frame.caller == caller)
+      (frame_at(lanes, callee) is some(frame) and frame.source == :call(caller))
         == (slot is some(:running(it)) and it == callee)
     })
       and every thread: Size {

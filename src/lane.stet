@@ -20,8 +20,16 @@ pub fn Poster.of(object: Object) -> Poster { :object(object.number) }
 // it was sent, which gives posts and calls one order.
 pub data Queued<Q> { message: Message<Q>, chain: Chain, caller: Place, newest_post: Chain = 0 }
 
-// A call that has just started, for its thread to run. If it has no caller, it's a post.
-pub data Job<Q> { message: Message<Q>, chain: Chain, caller: Place? }
+// Why some code is running, and so what becomes of its outcome.
+//
+// - `own_code`: it's the thread's own code, which has no outcome.
+// - `call`: the frame at this place called it, and is waiting for the outcome.
+// - `cut_off_call`: its call failed after it had started, so the outcome is dropped.
+// - `post`, `urgent_post`: it was posted, so a reply is dropped and an error is kept.
+pub type Source = own_code | call(Place) | cut_off_call | post(Poster) | urgent_post(Poster)
+
+// A call or a post that has just started, for its thread to run.
+pub data Job<Q> { message: Message<Q>, chain: Chain, source: Source }
 
 // The error is frozen to keep frames small, and so that it isn't copied on its way through the
 // lock.
@@ -38,9 +46,7 @@ pub data Frame<Q: Owned, R> {
   message: Message<Q>?,  // This is none for the thread's own code.
   policy: Policy,
   chain: Chain,
-  caller: Place?,           // This is none if nobody is waiting for a reply.
-  poster: Poster? = none,   // This is none unless the frame is running a post.
-  is_urgent: Bool = false,  // This only matters for a post.
+  source: Source,
   slot: Slot<Q, R> = :empty,
 }
 
@@ -93,14 +99,14 @@ pub type Lane<Q: Owned + Copy, R: Owned + Copy> {
     frame.policy is :any_chain or @strict_chains is :unknown or @strict_chains == :only(frame.chain)
   }
   claim @strict_frames == @frames.count(frame => frame.policy is not :any_chain)
-  claim @post_frames == @frames.count(frame => frame.poster is not none)
-  claim @urgent_frames == @frames.count(frame => frame.poster is not none and frame.is_urgent)
+  claim @post_frames == @frames.count(frame => frame.source.is_post())
+  claim @urgent_frames == @frames.count(frame => frame.source is :urgent_post(_))
   // The only post that's ever on top of another is an urgent one, on an ordinary one. So a thread
   // has at most one of each in progress.
   claim every upper in 0..@frames.size {
     every lower in 0..upper {
-      if @frames[lower].poster is not none and @frames[upper].poster is not none {
-        @frames[upper].is_urgent and not @frames[lower].is_urgent
+      if @frames[lower].source.is_post() and @frames[upper].source.is_post() {
+        @frames[upper].source is :urgent_post(_) and @frames[lower].source is :post(_)
       }
     }
   }
@@ -187,8 +193,7 @@ pub fn Lane.start_call(edit self) -> Queued<Q>? {
       and top.is_in(call.message.target)
       and top.policy == call.message.target.policy
       and top.chain == call.chain
-      and top.caller == call.caller
-      and top.poster is none
+      and top.source == :call(call.caller)
   }
 
   // A call is passed over only if it would do harm, and the rest keep their order.
@@ -217,7 +222,7 @@ pub fn Lane.start_call(edit self) -> Queued<Q>? {
     message: call.message,
     policy: call.message.target.policy,
     chain: call.chain,
-    caller: call.caller,
+    source: :call(call.caller),
   })
 
   call
@@ -225,22 +230,20 @@ pub fn Lane.start_call(edit self) -> Queued<Q>? {
 
 // Adds a frame for the thread's own code, which is about to make a call.
 pub fn Lane.begin_chain(edit self, chain: Chain, policy: Policy) {
-  @push(Frame { message: none, policy, chain, caller: none })
+  @push(Frame { message: none, policy, chain, source: :own_code })
 }
 
-pub fn Lane.start_post(
-  edit self,
-  chain: Chain,
-  take message: Message<Q>,
-  poster: Poster,
-  is_urgent: Bool,
-) {
+pub fn Lane.start_post(edit self, take job: Job<Q>) {
   // A post runs only on its object's thread, and interrupts nothing that forbids it.
-  require message.target.home.number == @thread
-  proved require every frame in @frames { not holds_back_post(frame, is_urgent) }
+  require job.message.target.home.number == @thread
+  proved require job.source.is_post()
+  proved require every frame in @frames {
+    not holds_back_post(frame, job.source is :urgent_post(_))
+  }
 
+  Job { message, chain, source } = take job
   policy = message.target.policy
-  @push(Frame { message, policy, chain, caller: none, poster, is_urgent })
+  @push(Frame { message, policy, chain, source })
 }
 
 fn Lane.push(edit self, take frame: Frame<Q, R>) {
@@ -248,34 +251,28 @@ fn Lane.push(edit self, take frame: Frame<Q, R>) {
     message.target.home.number == @thread and frame.policy == message.target.policy
   }
 
-  proved require frame.poster is none
-    or every below in @frames { not holds_back_post(below, frame.is_urgent) }
+  proved require not frame.source.is_post()
+    or every below in @frames { not holds_back_post(below, frame.source is :urgent_post(_)) }
 
   if frame.policy is not :any_chain {
     @strict_chains = if @strict_chains.are_all(frame.chain) { :only(frame.chain) } else { :unknown }
     @strict_frames += 1
   }
 
-  if frame.poster is not none {
-    @post_frames += 1
-    if frame.is_urgent { @urgent_frames += 1 }
-  }
-
+  if frame.source is :post(_) | :urgent_post(_) { @post_frames += 1 }
+  if frame.source is :urgent_post(_) { @urgent_frames += 1 }
   @frames.push(frame)
 }
 
-// Removes the top frame, and returns the frame that's waiting for its reply.
-pub fn Lane.pop(edit self) -> Place? {
+// Removes the top frame, and returns its source.
+pub fn Lane.pop(edit self) -> Source {
   frame = @frames.pop() else panic("a thread only leaves a frame that it entered")
   if frame.policy is not :any_chain { @strict_frames -= 1 }
-  if frame.poster is not none {
-    @post_frames -= 1
-    if frame.is_urgent { @urgent_frames -= 1 }
-  }
-
+  if frame.source is :post(_) | :urgent_post(_) { @post_frames -= 1 }
+  if frame.source is :urgent_post(_) { @urgent_frames -= 1 }
   if @frames.is_empty() { @strict_chains = :no_chain }
   @marked = min(@marked, @frames.size)
-  frame.caller
+  frame.source
 }
 
 // Records that one more frame's caller has had its slot marked as running.
@@ -285,11 +282,14 @@ pub fn Lane.count_as_marked(edit self) {
   @marked += 1
 }
 
-// Moves a frame to another chain, in which `caller` is waiting for it.
-pub fn Lane.retag_frame(edit self, level: Size, chain: Chain, caller: Place?) {
+// Moves a call's frame to another chain, in which it has this source.
+pub fn Lane.retag_frame(edit self, level: Size, chain: Chain, source: Source) {
+  proved require level < @frames.size and @frames[level].source is :call(_)
+  proved require source is :call(_) | :cut_off_call
+
   @strict_chains = :unknown
   @frames[level].chain = chain
-  @frames[level].caller = caller
+  @frames[level].source = source
 }
 
 // The next three move a frame's slot along. Each checks the step, so that a bug in the broker would
@@ -318,7 +318,7 @@ pub fn Lane.take_outcome(edit self) -> Outcome<Q, R>? {
     identical(result, some(outcome))
       and identical(
         @frames,
-        if top.message is none { below } else { below + [Frame { ..top, slot: :empty }] },
+        if top.source is :own_code { below } else { below + [Frame { ..top, slot: :empty }] },
       )
   } else {
     result is none and identical(self, old self)
@@ -327,7 +327,7 @@ pub fn Lane.take_outcome(edit self) -> Outcome<Q, R>? {
   edit top = try @frames.last()
   if top.slot is not :settled(_) { return none }
   :settled(outcome) = replace(edit top.slot, :empty) else panic("it was settled just above")
-  if top.message is none { _ = @pop() }
+  if top.source is :own_code { _ = @pop() }
   outcome
 }
 
@@ -338,11 +338,14 @@ pub spec fn is_harmed<Q: Owned, R>(frame: Frame<Q, R>, call: Queued<Q>) -> Bool 
   (is_unrelated and frame.policy != :any_chain) or (is_reentry and frame.policy == :no_reentry)
 }
 
+pub spec fn Source.is_post(self) -> Bool { self is :post(_) | :urgent_post(_) }
+
 // Whether a post of this kind has to wait for the frame. A post is a new chain, so every strict
 // frame holds it back. So does another post, unless that's ordinary and this one is urgent.
 pub spec fn holds_back_post<Q: Owned, R>(frame: Frame<Q, R>, is_urgent: Bool) -> Bool {
   frame.policy is not :any_chain
-    or (frame.poster is not none and (frame.is_urgent or not is_urgent))
+    or frame.source is :urgent_post(_)
+    or (frame.source is :post(_) and not is_urgent)
 }
 
 // The queued call that this frame made, if it's here.

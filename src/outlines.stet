@@ -97,15 +97,18 @@ fn Switchboard.stack_from(
   edit blanks: List<Blank<Q>>,
   most_steps: Size?,
 ) -> Stack {
-  var steps = List<Step>(), next: Place? = newest, poster: Poster? = none
-  while next is some(place) and steps.size != most_steps {
+  var steps = List<Step>(), source = Source.call(newest)
+  while source is :call(place) and steps.size != most_steps {
     steps.push(@step_at(place, edit blanks))
-    next = @frame(place).caller
-    poster = copy @frame(place).poster
+    source = @frame(place).source
   }
 
-  if steps.size != most_steps and poster.take() is some(oldest) { steps.push(@step_for(oldest)) }
-  Stack { chain: @frame(newest).chain, steps, is_partial: next is not none or poster is not none }
+  var is_partial = source is :call(_)
+  if source is :post(poster) | :urgent_post(poster) {
+    if steps.size == most_steps { is_partial = true } else { steps.push(@step_for(poster)) }
+  }
+
+  Stack { chain: @frame(newest).chain, steps, is_partial }
 }
 
 fn Switchboard.step_for(self, poster: Poster) -> Step {

@@ -119,7 +119,7 @@ fn Switchboard.start_post(edit self, thread: Size) -> Job<Q> {
     and before.has_no_letter(thread)
     and not before.has_no_post_to_start(thread)
   claim @is_sound() and @keeps_sleepers(old self, thread) and @books().adds_no_cycle(before)
-  claim result.caller is none and @has_started(old self, thread, result)
+  claim result.source.is_post() and @has_started(old self, thread, result)
   claim if before.has_urgent_post_to_start(thread) { before.is_urgent(result) }
 
   // The calls that it overtakes stay as they were, in their order.
@@ -127,9 +127,10 @@ fn Switchboard.start_post(edit self, thread: Size) -> Job<Q> {
 
   (chain, post) = @backlog.take_next(thread) else panic("a post is waiting")
   proof lane_shows_posts_allowed(before, thread, post.is_urgent)
-  @lanes[thread].start_post(chain, post.message, post.poster, post.is_urgent)
+  job = post.into_job(chain)
+  @lanes[thread].start_post(job)
   @traffic.chains += 1
-  if post.message.target.policy is :no_reentry { @traffic.no_reentry_frames += 1 }
+  if job.message.target.policy is :no_reentry { @traffic.no_reentry_frames += 1 }
 
   // The post has gone from waiting to running, so it's still counted once.
   prove count_post_frames(@lanes) == count_post_frames(before.lanes) + 1
@@ -137,7 +138,7 @@ fn Switchboard.start_post(edit self, thread: Size) -> Job<Q> {
   prove @are_counters_right()
   @depths = proof_only(@depths.with_depth(@top_of(thread), 0))
   proof post_starts(before, @books(), @top_of(thread))
-  Job { message: take post.message, chain, caller: none }
+  job
 }
 
 fn Switchboard.end_post(edit self, outcome: Outcome<Q, R>) {

@@ -68,7 +68,7 @@ spec fn Switchboard.are_posts_accounted_for(self) -> Bool {
 }
 
 spec fn count_post_frames<Q: Owned + Copy, R: Owned + Copy>(lanes: [Lane<Q, R>]) -> Int {
-  lanes.sum(lane => lane.frames.count(frame => frame.poster is not none))
+  lanes.sum(lane => lane.frames.count(frame => frame.source.is_post()))
 }
 
 // Whether the outcome is a new failure if the frame was a post's, and there's no other change to
@@ -79,7 +79,9 @@ pub spec fn Switchboard.has_noted(
   place: Place,
   outcome: Outcome<Q, R>,
 ) -> Bool {
-  if before.books().at(place)?.poster is not none and outcome is :failed(error) {
+  if before.books().at(place) is some(frame)
+      and frame.source.is_post()
+      and outcome is :failed(error) {
     @failures.has_added(before.failures, error)
   } else {
     identical(@failures, before.failures)
@@ -87,7 +89,7 @@ pub spec fn Switchboard.has_noted(
 }
 
 spec fn count_first_frames<Q: Owned + Copy, R: Owned + Copy>(lanes: [Lane<Q, R>]) -> Int {
-  lanes.sum(lane => lane.frames.count(frame => frame.caller is none))
+  lanes.sum(lane => lane.frames.count(frame => frame.source is not :call(_)))
 }
 
 spec fn count_no_reentry_frames<Q: Owned + Copy, R: Owned + Copy>(lanes: [Lane<Q, R>]) -> Int {
@@ -115,13 +117,10 @@ spec fn Books.is_sound(self) -> Bool {
   @are_calls_accounted_for() and @are_chains_paths() and @are_posts_apart()
 }
 
-// A waiting post has a chain to itself, and nobody waits for a running one.
+// A waiting post has a chain to itself.
 spec fn Books.are_posts_apart(self) -> Bool {
   @backlog.newest <= @last_chain and every place: Place {
-    if @at(place) is some(frame) {
-      @backlog.get(frame.chain) is none
-        and (frame.poster is none or (frame.message is not none and frame.caller is none))
-    }
+    if @at(place) is some(frame) { @backlog.get(frame.chain) is none }
   }
 }
 
@@ -145,7 +144,9 @@ spec fn Books.depth(self, place: Place) -> Int { @depths.of(place) }
 spec fn Books.are_calls_accounted_for(self) -> Bool {
   (every caller: Place { @is_at_its_stage(caller) })
     and (every callee: Place {
-      if @at(callee) is some(frame) and frame.caller is some(caller) { @is_running(caller, callee) }
+      if @at(callee) is some(frame) and frame.source is :call(caller) {
+        @is_running(caller, callee)
+      }
     })
     and (every thread: Size {
       every caller: Place {
@@ -179,7 +180,7 @@ spec fn Books.is_at_its_stage(self, caller: Place) -> Bool {
       and (@queued(home, caller) is not none
         or (@letter is some(:call(call)) and call.caller == caller))
     :running(callee) => @at(callee) is some(running)
-      and running.caller == caller
+      and running.source == :call(caller)
       and ((frame.slot is :running(marked) and marked == callee)
         or (frame.slot is :queued(_) and not is_marked(@lanes, callee)))
     :answered(outcome) => (frame.slot is :settled(kept) and identical(kept, outcome))
@@ -221,7 +222,7 @@ spec fn Books.are_chains_paths(self) -> Bool {
           and @at(late) is some(second)
           and first.chain == second.chain
           and @depth(early) <= @depth(late) {
-        @depth(early) < @depth(late) and @stage(early) is :running(_) and second.caller is not none
+        @depth(early) < @depth(late) and @stage(early) is :running(_) and second.source is :call(_)
       }
     }
   }
@@ -231,8 +232,9 @@ spec fn Books.is_linked(self, place: Place) -> Bool {
   if @at(place) is some(frame) {
     frame.chain <= @last_chain
       and @depth(place) >= 0
-      and (if frame.message is none { place.level == 0 and frame.caller is none })
-      and if frame.caller is some(caller) {
+      and (frame.source is :own_code) == (frame.message is none)
+      and (if frame.source is :own_code { place.level == 0 })
+      and if frame.source is :call(caller) {
         @at(caller) is some(calling)
           and calling.chain == frame.chain
           and @depth(place) == @depth(caller) + 1
@@ -244,7 +246,7 @@ spec fn Books.is_linked(self, place: Place) -> Bool {
 pub spec fn Books.origin(self, place: Place) -> Place {
   decreases max(@depth(place), 0)
 
-  caller = @at(place)?.caller else return place
+  some(:call(caller)) = @at(place)?.source else return place
   if 0 <= @depth(caller) < @depth(place) { @origin(caller) } else { place }
 }
 
@@ -345,7 +347,7 @@ pub spec fn Books.has_urgent_post_to_start(self, thread: Size) -> Bool {
 }
 
 pub spec fn Books.is_urgent(self, job: Job<Q>) -> Bool {
-  job.caller is none and @backlog.get(job.chain) is some(post) and post.is_urgent
+  job.source is :urgent_post(_) and @backlog.get(job.chain) is some(post) and post.is_urgent
 }
 
 pub spec fn Books.allows_post(self, thread: Size, is_urgent: Bool) -> Bool {
@@ -366,7 +368,7 @@ pub spec fn Switchboard.has_started(
   job: Job<Q>,
 ) -> Bool {
   job.message.target.home.number == thread
-    and if job.caller is some(caller) {
+    and if job.source is :call(caller) {
       before.books().is_sent(Queued { message: job.message, chain: job.chain, caller })
         and @books().is_running(caller, @top_of(thread))
         and identical(@backlog, before.backlog)
@@ -378,8 +380,9 @@ pub spec fn Switchboard.has_started(
         and @books().at(@top_of(thread)) is some(frame)
         and identical(frame.message, some(job.message))
         and frame.chain == job.chain
-        and frame.poster == post.poster
-        and frame.is_urgent == post.is_urgent
+        and frame.source == job.source
+        and job.source
+          == if post.is_urgent { :urgent_post(post.poster) } else { :post(post.poster) }
     }
 }
 

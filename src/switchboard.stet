@@ -26,8 +26,8 @@ import ./drafts { Blank, ErrorDraft, FrameId, StackDraft, Transcript, blank_code
 import ./errors { CallError, Chain, Holdup, PostError, Reason, Stack, Step, most_steps_in_error }
 import ./failures { Failures }
 import ./lane {
-  Frame, Job, Lane, Message, Outcome, Place, Poster, Queued, Slot, frame_at, holds_back_post,
-  is_harmed, is_marked, queued_at,
+  Frame, Job, Lane, Message, Outcome, Place, Poster, Queued, Slot, Source, frame_at,
+  holds_back_post, is_harmed, is_marked, queued_at,
 }
 import ./layout { Layout, Object, Thread }
 import ./handoff { Letter, Handoff }
@@ -160,7 +160,7 @@ pub fn Switchboard.start_next(edit self, thread: Size) -> Job<Q>? {
   proved require @is_sound()
   claim @is_sound() and @keeps_sleepers(old self, thread) and @adds_no_wakes(old self)
   claim if result is some(job) { @has_started(old self, thread, job) }
-  claim every other: Place { result?.caller == other or @is_as_in(old self, other) }
+  claim every other: Place { result?.source == :call(other) or @is_as_in(old self, other) }
   claim if result is none {
     @books().has_no_call_to_start(thread)
       and @books().has_no_post_to_start(thread)
@@ -177,7 +177,7 @@ pub fn Switchboard.start_next(edit self, thread: Size) -> Job<Q>? {
   if @traffic.handoff.has_letter_for(thread) { @deliver() }
   if @is_post_next(thread) { return @start_post(thread) }
   call = try @start_call(thread)
-  Job { message: take call.message, chain: call.chain, caller: call.caller }
+  Job { message: take call.message, chain: call.chain, source: :call(call.caller) }
 }
 
 // Starts the oldest call that the thread may run now.
@@ -257,7 +257,7 @@ pub fn Switchboard.take_outcome(edit self, thread: Size) -> Outcome<Q, R>? {
 
   outcome = try @free_slot(thread)
   @stages = proof_only(@stages.without(caller))
-  proof if before.at(caller)?.message is none {
+  proof if before.at(caller)?.source == :own_code {
     chain_ends(before, @books(), caller)
   } else {
     slot_is_freed(before, @books(), caller)
@@ -276,7 +276,7 @@ pub fn Switchboard.stop_looking(edit self, thread: Size) { @traffic.handoff.stop
 
 // Whether the thread's own code is waiting for a call, and other chains are in progress too.
 pub fn Switchboard.is_one_of_several_callers(self, thread: Size) -> Bool {
-  @traffic.chains > 1 and @lanes[thread].frames.first() is some(frame) and frame.message is none
+  @traffic.chains > 1 and @lanes[thread].frames.first()?.source == :own_code
 }
 
 // Counts the calls and posts that are waiting for the thread.
@@ -419,8 +419,7 @@ inline fn Switchboard.deliver(edit self) {
   claim @has_only_tidied(old self) and @adds_no_wakes(old self) and identical(@layout, old @layout)
   claim every thread: Size { @top_of(thread) == (old self).top_of(thread) }
   claim every place: Place { @books().at(place)?.chain == before.at(place)?.chain }
-  claim every place: Place { @books().at(place)?.poster == before.at(place)?.poster }
-  claim every place: Place { @books().at(place)?.is_urgent == before.at(place)?.is_urgent }
+  claim every place: Place { @books().at(place)?.source == before.at(place)?.source }
   claim every place: Place { @books().at(place)?.policy == before.at(place)?.policy }
   claim if before.are_all_marked() { @books().are_all_marked() }
   claim if before.letter is not some(:call(_)) { @books().keeps_queues(before) }
@@ -463,7 +462,7 @@ fn Switchboard.leave(edit self, thread: Size, take outcome: Outcome<Q, R>) {
 
   proof look_up(before, top)
   @stages = proof_only(@stages.without(top))
-  caller = @pop(thread, outcome) else {
+  :call(caller) = @pop(thread, outcome) else {
     proof chain_ends(before, @books(), top)
     return
   }
@@ -480,24 +479,24 @@ fn Switchboard.leave(edit self, thread: Size, take outcome: Outcome<Q, R>) {
   proof frame_returns(before, @books(), top, caller, given)
 }
 
-// Removes the thread's top frame, and returns the frame that's waiting for its reply. If none is,
-// that ends a chain. If that's a post's, the outcome is noted.
-fn Switchboard.pop(edit self, thread: Size, outcome: Outcome<Q, R>) -> Place? {
+// Removes the thread's top frame, and returns its source. Unless a caller is waiting for it, that
+// ends a chain. A post's outcome is noted.
+fn Switchboard.pop(edit self, thread: Size, outcome: Outcome<Q, R>) -> Source {
   spec before = (old self).books()
   spec top = (old self).top_of(thread)
   claim if (old self).are_counters_right() { @are_counters_right() }
-  claim before.at(top) is some(frame) and result == frame.caller and @books().at(top) is none
+  claim before.at(top) is some(frame) and result == frame.source and @books().at(top) is none
   claim @books().keeps_frames_but(before, top, none)
     and @books().keeps_queues(before)
     and @books().keeps_marks_but(before, top)
   claim @has_noted(old self, top, outcome)
 
-  if @frame(@top(thread)).poster is not none { @end_post(outcome) }
   if @frame(@top(thread)).message?.target.policy == :no_reentry { @traffic.no_reentry_frames -= 1 }
   @transcript.forget(@top(thread))
-  caller = @lanes[thread].pop()
-  if caller is none { @traffic.chains -= 1 }
-  caller
+  source = @lanes[thread].pop()
+  if source is not :call(_) { @traffic.chains -= 1 }
+  if source is :post(_) | :urgent_post(_) { @end_post(outcome) }
+  source
 }
 
 // Takes the outcome from the top frame's slot. If that's the thread's own code, this ends a chain.
@@ -505,8 +504,8 @@ inline fn Switchboard.free_slot(edit self, thread: Size) -> Outcome<Q, R>? {
   spec before = (old self).books()
   spec top = (old self).top_of(thread)
   proved require @are_counters_right()
-  proved require if before.at(top) is some(frame) and frame.message is none {
-    top.level == 0 and frame.caller is none and frame.poster is none
+  proved require if before.at(top) is some(frame) and frame.source is :own_code {
+    top.level == 0 and frame.message is none
   }
 
   claim @are_counters_right()
@@ -518,7 +517,7 @@ inline fn Switchboard.free_slot(edit self, thread: Size) -> Outcome<Q, R>? {
 
   claim @books().keeps_frames_but(before, top, none) and @books().keeps_queues(before)
   claim if result is not none {
-    if before.at(top)?.message is none {
+    if before.at(top)?.source == :own_code {
       @books().at(top) is none and @books().keeps_marks_but(before, top)
     } else {
       @books().has_new_slot(before, top, :empty) and @books().keeps_marks(before)

@@ -27,7 +27,7 @@ fn Rig.send(edit self, from: Size, to: Size, request: Str = "go") {
 // Sends a call, which has to start at once.
 fn Rig.enter(edit self, from: Size, to: Size, request: Str = "go") {
   @send(from, to, request)
-  expect @board.start_next(to)?.caller?.thread == from
+  expect @board.start_next(to)?.source is some(:call(caller)) and caller.thread == from
 }
 
 fn Rig.post(edit self, from: Size, to: Size, request: Str = "go", is_urgent: Bool = false) {

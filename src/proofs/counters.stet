@@ -7,11 +7,11 @@ proof fn origin_is_first<Q: Owned + Copy, R: Owned + Copy>(books: Books<Q, R>, p
   decreases max(books.depth(place), 0)
   claim if books.at(place) is some(frame) {
     books.at(books.origin(place)) is some(first)
-      and first.caller is none
+      and first.source is not :call(_)
       and first.chain == frame.chain
   }
 
-  if books.at(place)?.caller is some(caller) { origin_is_first(books, caller) }
+  if books.at(place)?.source is some(:call(caller)) { origin_is_first(books, caller) }
 }
 
 proof fn first_frames_are_counted<Q: Owned + Copy, R: Owned + Copy>(
@@ -19,8 +19,8 @@ proof fn first_frames_are_counted<Q: Owned + Copy, R: Owned + Copy>(
   one: Place,
   other: Place,
 ) {
-  require frame_at(lanes, one) is some(frame) and frame.caller is none
-  require frame_at(lanes, other) is some(frame) and frame.caller is none
+  require frame_at(lanes, one) is some(frame) and frame.source is not :call(_)
+  require frame_at(lanes, other) is some(frame) and frame.source is not :call(_)
   claim count_first_frames(lanes) >= if one == other { 1 } else { 2 }
 }
 

@@ -148,7 +148,7 @@ proof fn needs_no_search<Q: Owned + Copy, R: Owned + Copy>(books: Books<Q, R>, c
   }
 
   claim if books.at(caller) is some(frame)
-      and frame.message is none
+      and frame.source is :own_code
       and books.has_empty_inbox(caller.thread) {
     is_in_no_cycle(books.lanes, caller)
   } by {
@@ -166,7 +166,7 @@ proof fn needs_no_search<Q: Owned + Copy, R: Owned + Copy>(books: Books<Q, R>, c
   held_up_calls_are_waiting(books)
   look_up(books, caller)
   prove every obstacle: Place {
-    if books.at(obstacle)?.caller == caller { books.is_running(caller, obstacle) }
+    if books.at(obstacle)?.source == :call(caller) { books.is_running(caller, obstacle) }
   } by {
     look_up(books, obstacle)
   }

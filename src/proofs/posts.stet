@@ -35,7 +35,7 @@ proof fn post_starts<Q: Owned + Copy, R: Owned + Copy>(
   require before.is_sound(), before.has_no_letter(top.thread), before.is_vacant_from(top)
   require after.at(top) is some(frame)
     and frame.message is not none
-    and frame.caller is none
+    and frame.source.is_post()
     and frame.slot is :empty
     and before.backlog.get(frame.chain) is not none
     and after.backlog.get(frame.chain) is none

@@ -53,11 +53,11 @@ proof fn look_up<Q: Owned + Copy, R: Owned + Copy>(books: Books<Q, R>, place: Pl
   }
 
   claim every caller: Place {
-    books.is_running(caller, place) == (books.at(place) is some(frame) and frame.caller == caller)
+    books.is_running(caller, place)
+      == (books.at(place) is some(frame) and frame.source == :call(caller))
   }
 
   claim books.is_linked(place)
-  claim books.at(place)?.poster is none or books.at(place)?.message is not none
   claim if books.stage(place) is :running(callee) { books.is_linked(callee) }
 }
 
@@ -140,8 +140,7 @@ proof fn chain_begins<Q: Owned + Copy, R: Owned + Copy>(
   require before.at(top) is none, top.level == 0, after.keeps_frames_but(before, top, none)
   require after.at(top) is some(frame)
     and frame.message is none
-    and frame.caller is none
-    and frame.poster is none
+    and frame.source is :own_code
     and frame.slot is :empty
     and frame.chain == after.last_chain
   require after.keeps_queues(before),
@@ -261,8 +260,7 @@ proof fn call_starts<Q: Owned + Copy, R: Owned + Copy>(
     after.keeps_frames_but(before, top, none)
   require after.at(top) is some(frame)
     and frame.message is not none
-    and frame.caller == call.caller
-    and frame.poster is none
+    and frame.source == :call(call.caller)
     and frame.slot is :empty
     and frame.chain == call.chain
   require after.has_queue_change(before, top.thread, call.caller, none), after.keeps_marks(before)
@@ -294,7 +292,7 @@ proof fn frame_returns<Q: Owned + Copy, R: Owned + Copy>(
   outcome: Outcome<Q, R>,
 ) {
   require before.is_sound(), before.letter is none, not before.is_waiting(top)
-  require before.at(top) is some(frame) and frame.caller == caller, after.at(top) is none
+  require before.at(top) is some(frame) and frame.source == :call(caller), after.at(top) is none
   require if after.letter is none {
     after.has_new_slot(before, caller, :settled(outcome))
       and after.keeps_frames_but(before, top, caller)
@@ -322,7 +320,7 @@ proof fn chain_ends<Q: Owned + Copy, R: Owned + Copy>(
 ) {
   require before.is_sound(), identical(after.letter, before.letter)
   require before.at(top) is some(frame)
-    and frame.caller is none
+    and frame.source is not :call(_)
     and frame.slot is :empty | :settled(_)
   require after.at(top) is none, after.keeps_frames_but(before, top, none)
   require after.keeps_queues(before), after.keeps_marks_but(before, top), after.keeps_chains(before)
@@ -365,7 +363,7 @@ proof fn frame_is_marked<Q: Owned + Copy, R: Owned + Copy>(
 ) {
   require before.is_sound(), before.letter is none, after.letter is none
   require before.at(callee) is some(frame)
-    and if frame.caller is some(caller) {
+    and if frame.source is :call(caller) {
       after.has_new_slot(before, caller, :running(callee))
         and after.keeps_frames_but(before, caller, none)
     } else {
@@ -457,7 +455,7 @@ spec fn Books.has_moved(self, before: Books<Q, R>, place: Place, first: Place) -
       some(Frame {
         ..frame,
         chain: @last_chain,
-        caller: if place == first { none } else { frame.caller },
+        source: if place == first { :cut_off_call } else { frame.source },
       }),
     )
 }
