@@ -78,9 +78,12 @@ pub type Lane<Q: Owned + Copy, R: Owned + Copy> {
   pub readonly frames: List<Frame<Q, R>> = [],
   pub readonly marked: Size = 0,  // How many frames, from the bottom, their callers' slots know of.
   strict_chains: StrictChains = :no_chain,
-  strict_frames: Size = 0,
-  post_frames: Size = 0,
-  urgent_frames: Size = 0,
+
+  // These are narrow because a lane's size decides how many cache lines each move has to fetch. As
+  // Sizes, they slowed the two pairs of bench/main.stet by about 7%.
+  strict_frames: u32 = 0,
+  post_frames: u32 = 0,
+  urgent_frames: u32 = 0,
   padding: [u64; 8] = [0; 8],  // This keeps the next thread's lane off this one's cache lines.
 }
   claim every call in @inbox { call.message.target.home.number == @thread }
