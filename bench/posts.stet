@@ -4,16 +4,10 @@
 
 import broker { Broker, Calls, NoObjects, Object, Resident }
 import cores
-
-type Request = score | redraw | goal | tick | minute
-type Call = broker.Call<Request, Int>
-type Home = broker.Home<Request, Int>
+import ./cast { Call, Cast, Home, Request, lay_out_pair, lay_out_studio }
 
 const feeds = 16
 const rounds_per_feed = 3125
-
-// The addresses that the objects know each other by.
-data Cast { renderer: Object, scoreboard: Object, clock: Object }
 
 type Renderer { cast: Cast, goals: Int = 0, ticks: Int = 0 }
 
@@ -53,15 +47,7 @@ fn check_count(count: Int) {
 }
 
 fn time_studio() {
-  var layout = broker.new_layout()
-  var threads = ["render", "score", "time"].map(name => layout.add_thread(name))
-  for number in 0..feeds { threads.push(layout.add_thread("feed {number}")) }
-  cast = Cast {
-    renderer: layout.add_object("renderer", threads[0]),
-    scoreboard: layout.add_object("scoreboard", threads[1]),
-    clock: layout.add_object("clock", threads[2]),
-  }
-
+  (layout, threads, cast) = lay_out_studio(feeds, renderer_policy: :own_chain)
   start = Clock.monotonic()
   with Calls = Broker<Request, Int>.new(layout) {
     cores.each(threads.size, number => broker.enter(threads[number], (edit home: Home) => {
@@ -130,12 +116,7 @@ fn Echo.time_moves(edit self, edit home: Home, itself: Object, waiting: Int) {
 }
 
 fn time_backlog(waiting: Size) {
-  var layout = broker.new_layout()
-  echoes = ["near", "far"].map(name => {
-    thread = layout.add_thread(name)
-    layout.add_object("echo", thread, room: waiting + repeats)
-  })
-
+  (layout, echoes) = lay_out_pair(room: waiting + repeats)
   Console.print("behind {waiting.with_commas()} waiting posts")
   with Calls = Broker<Request, Int>.new(layout) {
     cores.each(2, number => broker.enter(echoes[number].home, (edit home: Home) => {

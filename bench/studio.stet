@@ -5,13 +5,7 @@
 
 import broker { Broker, Calls, NoObjects, Object, Resident }
 import cores
-
-type Request = score | redraw | goal | tick | minute
-type Call = broker.Call<Request, Int>
-type Home = broker.Home<Request, Int>
-
-// The addresses that the objects know each other by.
-data Cast { renderer: Object, scoreboard: Object, clock: Object }
+import ./cast { Call, Cast, Home, Request, lay_out_pair, lay_out_studio }
 
 type Renderer { cast: Cast }
 
@@ -96,15 +90,7 @@ fn feed(edit home: Home, cast: Cast, rounds: Int) {
 
 fn run_studio(feeds: Size, requests: Int) {
   rounds = requests.ceil_div(4 * feeds)
-  var layout = broker.new_layout()
-  var threads = ["render", "score", "time"].map(name => layout.add_thread(name))
-  for number in 0..feeds { threads.push(layout.add_thread("feed {number}")) }
-  cast = Cast {
-    renderer: layout.add_object("renderer", threads[0], :no_reentry),
-    scoreboard: layout.add_object("scoreboard", threads[1]),
-    clock: layout.add_object("clock", threads[2]),
-  }
-
+  (layout, threads, cast) = lay_out_studio(feeds, renderer_policy: :no_reentry)
   with Calls = Broker<Request, Int>.new(layout) {
     cores.each(threads.size, number => broker.enter(threads[number], (edit home: Home) => {
       match number {
@@ -133,12 +119,7 @@ Echo is Resident<Ping, Int> {
 }
 
 fn run_round_trips(count: Int) {
-  var layout = broker.new_layout()
-  echoes = ["near", "far"].map(name => {
-    thread = layout.add_thread(name)
-    layout.add_object("echo", thread)
-  })
-
+  (layout, echoes) = lay_out_pair()
   with Calls = Broker<Ping, Int>.new(layout) {
     cores.each(
       2,
