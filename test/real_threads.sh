@@ -1,37 +1,37 @@
 #!/bin/sh
-# Runs the benchmarks, which check their replies, on real threads. A lost wake or a missed deadlock
-# would hang them.
+# Runs the test programs in tests/, and then the benchmarks, on real threads. Each checks its own
+# answers, and a lost wake or a missed deadlock would hang it.
 set -e
 
 folder=$(mktemp -d)
 trap 'rm -rf "$folder"' EXIT
 
-stet build bench/main.stet -o "$folder/bench"
-timeout 120 "$folder/bench" 10000 > "$folder/times"
-test "$(grep -c ' ns$' "$folder/times")" = 7
+# Usage: run SOURCE [ARGUMENT]...
+run() {
+  stet build "$1" -o "$folder/program"
+  shift
+  timeout 120 "$folder/program" "$@" > "$folder/output"
+}
 
-stet build bench/studio.stet -o "$folder/studio"
-timeout 120 "$folder/studio" 8000 > "$folder/times"
-test "$(grep -c ' ms$' "$folder/times")" = 4
+# Usage: expect_times COUNT UNIT, where UNIT is a pattern.
+expect_times() {
+  test "$(grep -c " $2\$" "$folder/output")" = "$1"
+}
 
-stet build tests/rallies/main.stet -o "$folder/rallies"
-timeout 120 "$folder/rallies"
+for program in tests/*/main.stet; do
+  run "$program"
+done
 
-stet build tests/retries/main.stet -o "$folder/retries"
-timeout 120 "$folder/retries"
+run bench/main.stet 10000
+expect_times 7 ns
 
-stet build tests/quick_feed/main.stet -o "$folder/quick_feed"
-timeout 120 "$folder/quick_feed"
-
-stet build tests/two_homes/main.stet -o "$folder/two_homes"
-timeout 120 "$folder/two_homes"
+run bench/studio.stet 8000
+expect_times 4 ms
 
 # If any move looked through the waiting posts, a million of them would take too long.
-stet build bench/posts.stet -o "$folder/posts"
-timeout 120 "$folder/posts" > "$folder/times"
-test "$(grep -c ' [mn]s$' "$folder/times")" = 9
+run bench/posts.stet
+expect_times 9 '[mn]s'
 
 # The same goes for a million urgent posts among a million ordinary ones.
-stet build bench/urgent.stet -o "$folder/urgent"
-timeout 120 "$folder/urgent" > "$folder/times"
-test "$(grep -c ' ms$' "$folder/times")" = 4
+run bench/urgent.stet
+expect_times 4 ms
