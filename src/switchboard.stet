@@ -2,7 +2,8 @@
 // test can play all of the threads' parts, in any order.
 //
 // This file has a call's ordinary path, which is `send`, `start_next`, `finish` and `take_outcome`.
-// The rest is in the parts below.
+// Posts, threads' phases, cutting calls off, breaking deadlocks and writing stacks each have a
+// part.
 
 part posts
 part phases
@@ -25,12 +26,12 @@ import ./deadlock {
 import ./drafts { Blank, ErrorDraft, FrameId, StackDraft, Transcript, blank_code, draft_error }
 import ./errors { CallError, Chain, Holdup, PostError, Reason, Stack, Step, most_steps_in_error }
 import ./failures { Failures }
+import ./handoff { Handoff, Letter }
 import ./lane {
   Frame, Job, Lane, Message, Outcome, Place, Poster, Queued, Slot, Source, frame_at,
   holds_back_post, is_harmed, is_marked, queued_at,
 }
 import ./layout { Layout, Object, Thread }
-import ./handoff { Letter, Handoff }
 
 // All that two threads both write to, while one chain has the broker to itself. It's boxed to give
 // it a cache line of its own.
