@@ -1,8 +1,12 @@
 # broker
-A call broker for objects that must stay on their home threads. A call blocks until its reply comes, and is tagged with the *chain* of calls that caused it. Meanwhile the waiting thread serves its own chain's callbacks, and unrelated calls wait their turn. A request that nobody needs to wait for can be *posted* instead.
+This package is for programs whose objects are each safe on only one thread, but have to call one another. In a sports graphics system, say, the scoreboard asks the renderer to redraw, and the renderer calls back for the score.
 
-## Start
-Add the package to your program with `stet add DIR studio/broker`, and write `may use Clock, tasks`, indented, below its entry in package.stet.
+The broker carries each call to its object's *home* thread, and the caller waits for the reply. Every call is tagged with the *chain* of calls that caused it. A waiting thread answers the callbacks of its own chain, while unrelated calls wait their turn. If chains block each other, the youngest fails with an explanation.
+
+## Calling an object on another thread
+Add the package to your program with `stet add DIR studio/broker`, where DIR is this folder. Then write `may use Clock, tasks`, indented, below its entry in package.stet.
+
+In this program, the render thread reports a goal. The scoreboard answers by asking for a redraw, which gets through although the render thread is still waiting.
 
 ```stet
 import cores
@@ -61,83 +65,43 @@ chain 1:
   at thread render's own code
 1 on air
 ```
-demo/main.stet adds a clock, an advert that waits its turn, and a deadlock. Run it with `stet build demo/main.stet -o tmp/demo && tmp/demo`.
 
-## Calls
-| Call | What it does |
+A program takes four steps, as this one does.
+
+1. It makes a layout, which names the threads and the objects that live on each.
+2. It gives each thread a `Resident`, which holds the state of that thread's objects and answers their requests. If there are several objects, `call.target` says which was called. A thread with none passes a `broker.NoObjects`.
+3. It provides a `Broker`, and has each thread call `broker.enter` once. Make the resident inside `enter`, where no other thread can reach it.
+4. A thread's own code begins a chain with `home.ask`, and an object continues one with `call.ask`. A thread with nothing to ask calls `home.serve`, which answers requests until none is left and every thread has ended or is idle in `serve` too.
+
+A thread with a loop of its own, such as a renderer between frames, can serve in two other ways. `home.serve_pending(edit state)` answers the requests that are waiting now. `home.serve_for(edit state, 16ms)` answers them until the time is up, and then finishes the one that it has started. If any is waiting, it answers one even with no time.
+
+Requests and replies are copied on their way, so put a large one in a `Frozen`. Stacks print each request, so give its type a line for `Shown` if it's long or private.
+
+For a larger example, with a call that waits its turn and a deadlock, run `stet build demo/main.stet -o tmp/demo && tmp/demo`.
+
+## Choosing what may interrupt an object
+Each object has a *policy*, which says what may run on its thread while it waits for a reply. A thread's own code has one too, for when it's in `home.ask`. Pass them to `add_object` and `add_thread`.
+
+| Policy | What it lets run |
 |-|-|
-| `broker.enter(thread, body)` | Makes this thread that home, once, while `body` runs. Make the objects' state inside `body`, where no other thread can reach it. |
-| `home.ask(edit state, object, request)` | Calls an object in a new chain. A thread with no objects passes a `broker.NoObjects`. |
-| `home.serve(edit state)` | Answers calls and posts until none is left, and every thread has ended or is idle in `serve` too. |
-| `home.serve_for(edit state, 16ms)` | Answers them for a while, as between a renderer's frames. Once the time is up it takes up no more, urgent or not, but what it has started runs to its end, with whatever that lets in. If any is waiting it answers one, even with no time. |
-| `home.serve_pending(edit state)` | Answers those that are waiting now, and then lets the core's other tasks run. |
-| `call.ask(edit self, object, request)` | Calls an object as part of this call's chain. |
-| `call.target`, `call.chain`, `call.stack()` | Say which of the thread's objects was called, and what led to that. |
-| `fail call.refusal("why")` | Answers with an error. |
+| `:own_chain`, the default | The calls of its own chain |
+| `:no_reentry` | The calls of its own chain that are for other objects |
+| `:any_chain`, which is called *lenient* | Every call and post |
 
-Requests and replies are copied on their way, so put a large one in a `Frozen`. Stacks print each request, so give its type a line for `Shown` if it's long or private. If that code panics, the step has `(unprintable request)` in place of the request's text, and the call ends as it would have. The panic may still be reported on standard error. A call or a post that gets a reply prints no request, unless an object asks for the stack.
+A request only starts if everything that's in progress on its thread allows it. Whatever is let in may change the resident, so leave that consistent before you ask.
 
-## Posts
-**Call** when you need the reply, or can't go on until the work is done. **Post** when you only have something to tell, above all once you've changed your own state. The goal above waits for its redraw, so under load it can lose a deadlock after the score has changed, and a retry then counts it twice. This one waits for nothing:
+## When a call fails
+A call returns its reply, or fails with a `CallError`. Its `stack` lists the calls that led to it, and its `had_started` is false if the object never saw the request. Its `reason` is one of these.
 
-```stet
-Scoreboard is Resident<Request, Int> {
-  fn answer(edit self, edit call: Call, take request: Request) -> Int {
-    if request is :score { return @goals }
-    @goals += 1
-
-    // With a key, a burst of goals leaves one redraw waiting. The goal counts even if this fails.
-    _ = call.post(@renderer, :redraw, key: 1) catch error { Log.line("no redraw: {error}") }
-    @goals
-  }
-}
-```
-The renderer answers a post as it does a call, and its reply is dropped. Its thread has to serve for that, so add `home.serve(edit state)` after that thread's `ask`.
-```text
-1 on air
-chain 2:
-  at renderer.redraw on thread render
-  posted by scoreboard on thread score
-```
-
-| Call | What it does |
+| Reason | What happened |
 |-|-|
-| `home.post(object, request)`, `call.post(object, request)` | Returns `:accepted` or `:merged` at once, or fails with a `PostError`, which is `:no_room(name)` or `:thread_ended`. It serves nothing, and works after a cancel or a deadline too. |
-| `broker.take_failures<Request, Reply>()` | Returns the `errors` of the posts that have failed since it was last called, oldest first. The broker keeps 1,000, and `not_kept` counts the rest. Call it anywhere inside `with Calls`, on a home thread or after they've all ended. |
+| `:refused` | The object answered with `fail call.refusal("why")`. |
+| `:deadlock` | Chains blocked each other, and this one was the youngest. |
+| `:reentry` | The call came back to a `:no_reentry` object. |
+| `:thread_ended` | The object's thread left `enter`, or was stopped by a panic or a limit. A panic in an object ends only its own thread, whose `enter` then fails. |
+| `:timed_out`, `:canceled` | A caller ran out of time or was canceled, and the error names its thread. There's no time limit unless you put `tasks.limit_waits` around `ask`. |
 
-- **A post is a new chain,** so to the policies it's unrelated to its poster. Ordinary posts and calls wait in one order, but a call that's allowed overtakes a post that isn't.
-- **A thread runs one ordinary post at a time,** whatever the policies. It starts none while any post is in progress there, even one that's waiting for a reply. A post that's held back takes room and can merge, and is never part of a deadlock.
-- **Posts with the same `key` merge** while the first is still waiting for that object. It keeps its place and chain, and takes the new request and poster.
-- **An object has room for 1,000 waiting posts,** or for the number in `layout.add_object(name, thread, room: 50)`. Merges and calls need none. Posting isn't a wait, so sleep or serve before you try again.
-- **A post fails** if its object answers with an error, or its thread ends first. The `CallError` is the one that a caller would have had. Nothing else reports it, so take the failures now and then, and at the end.
-- **The last of a stack's `steps` is the poster.** Its `code` is like `posted by scoreboard`, or just `posted by` for a thread's own code.
-
-### Urgent posts
-When the renderer is behind, an urgent post goes ahead of every call and ordinary post that's waiting for any object on its thread:
-
-```stet
-_ = call.post_urgent(@renderer, :flash) catch error { Log.line("no flash: {error}") }
-```
-A thread's own code has `home.post_urgent`. Both return nothing, and fail as `post` does. Behind 500 captions of a millisecond each, the flash waits only for the one that's being drawn.
-
-- **A steady stream of urgent posts holds other work back** for as long as it lasts. No ordinary post starts on that thread, and a call only does while one of them is waiting for a reply. An `:any_chain` caller beneath them isn't even given its own, until its time limit. So keep them for what's rare.
-- **They run one at a time, in the order that they were accepted.** One may start on top of an ordinary post, and it finishes before any waiting post starts. They have no key, and never merge.
-- **Each object has a second room for them,** as large as its first. Neither kind takes the other's.
-- **The policies still apply.** While anything on the thread that isn't `:any_chain` is waiting for a reply, an urgent post waits too, and callbacks overtake it. That call isn't hurried, even if it's behind another thread's backlog.
-- **`serve_pending` goes by count.** An urgent post that comes meanwhile takes a turn, which leaves the last in line for next time.
-- **They're numbered, shown in stacks and kept on failure like any post.** When a thread ends, its waiting posts fail in the order that they would have started.
-
-## Policies
-| While an object waits, its policy | lets these calls run on its thread |
-|-|-|
-| `:any_chain` | all |
-| `:own_chain`, the default | those of its own chain |
-| `:no_reentry` | those of its own chain that are for other objects |
-
-A call or a post runs only if everything that's in progress on its thread allows it. That includes the thread's own code while it's in `home.ask`, whose policy is given to `add_thread`. A post may also have to wait for another post, as above.
-
-## Errors
-A call returns its reply, or fails with a `CallError`. That has a `stack`, a `reason` (`:deadlock`, `:reentry`, `:refused`, `:thread_ended`, `:timed_out` or `:canceled`) and `had_started`, which is false if the object never saw the request. A deadlock is found as it forms, with no timer:
+A deadlock is found as it forms, with no timer, and its error reads like this:
 ```text
 deadlock: chain 4 fails, as the youngest of these
 chain 4:
@@ -151,85 +115,70 @@ chain 3:
   at thread operator's own code
   is deferred by renderer.redraw on thread render, in chain 4
 ```
-- **To retry after a deadlock,** let the error pass up to `home.ask`, and call `serve_pending` before you ask again. Until then, your chain or your thread is still in the older one's way.
-- **A retry can lose every time,** even so. It's a new chain, and so the youngest again. If two feeds keep the scoreboard busy with goals that call the renderer, the renderer's thread may not get the score until they stop.
-- **What works is to make that thread's own code lenient,** with `layout.add_thread("render", :any_chain)`. It then answers the redraws while it waits, so there's no deadlock, and it gets the score at the first try. Any call or post may run on its objects during its `home.ask`, so leave them consistent. Their own calls still go by their own policies.
-- **A thread with no objects that keeps losing deadlocks** pauses for up to 4 ms before `home.ask` fails, so that the other callers get through. The cycle is still broken at once, and a rare deadlock is reported at once.
-- **To limit a wait,** put `tasks.limit_waits` around `ask`. The deadline also applies to the calls that the thread serves meanwhile, so their callers may get `:timed_out` too.
-- **A timeout or a cancel says whose it was,** as in `the caller on thread render ran out of time` or `the caller on thread render was canceled`. That's the thread that made the call which failed first, however far the error is passed up.
-- **An error in a very long chain** may have only the newest 100 steps of its stack, and then `stack.is_partial` is true. `call.stack()` has them all.
-- **A panic in an object** ends that thread's `enter`, which fails, and its callers get `:thread_ended`. They also get that if a panic or a limit stops the work around `enter`, and the very next post to that thread is turned down.
-- **The broker sees only its own waits.** A call to a thread that's never entered, or that never serves, waits until its time limit.
+To retry, let the error pass up to `home.ask`, and call `serve_pending` before you ask again. Until then, your chain or your thread is still in the older one's way.
+
+## Posting when you need no reply
+The goal above waits for its redraw, so under load it could lose a deadlock after the score has changed, and a retry would count it twice. When you only have something to tell, *post* it instead:
+
+```stet fragment
+_ = call.post(@renderer, :redraw, key: 1) catch error { Log.line("no redraw: {error}") }
+```
+`call.post` and `home.post` return at once. The post begins a new chain, and waits in one line with the calls for its object's thread, so that thread has to serve. The object answers it as it would a call, and the reply is dropped.
+
+If a post with the same `key` is still waiting for that object, it takes the new request, so a burst of goals leaves one redraw. The result says whether yours was `:accepted` or `:merged`. An object has room for 1,000 waiting posts, unless you pass another `room` to `add_object`. Posting fails with `:no_room` if that's full, and you should then sleep or serve before you try again. It fails with `:thread_ended` if the object's thread has ended.
+
+An accepted post fails if its object answers with an error, or its thread ends first. Only `broker.take_failures<Request, Reply>()` reports that, so call it now and then, and once more after the threads have ended. It returns the oldest 1,000 `errors` since it was last called, and `not_kept` counts the rest.
+
+`call.post_urgent` and `home.post_urgent` go ahead of every call and ordinary post that's waiting on the object's thread, though the policies still apply. Urgent posts have no key, and each object has a second room for them. A thread runs at most one post of each kind at a time.
+
+## Rare limits
+- A retry is a new chain, and so it can lose every deadlock while other threads stay busy. The cure is to make the caller's own code lenient, as in `layout.add_thread("render", :any_chain)`, so that it answers the other chains while it waits.
+- A thread with no objects that keeps losing deadlocks is told up to 4 ms late, so that other callers get through.
+- A time limit or a cancel also fails the calls made by whatever the thread is serving, posts included.
+- The broker sees only its own waits. A call to a thread that's never entered, or never serves, waits until its time limit, or forever.
+- Unless a thread's own code is lenient, its call overtakes its earlier post to its own object, even an urgent one.
+- An urgent post fails for a deadlock if it asks an object whose call it overtook, so its request should carry what it needs.
+- A steady stream of urgent posts holds the thread's other work back for as long as it lasts, so keep them for what's rare.
+- Parallel loops use one core inside `enter`.
+- An error may keep only the newest 100 steps of its stack, and then `stack.is_partial` is true. `call.stack()` has them all.
+- Endless callbacks run a thread out of stack. A chain of 100,000 callbacks that each ask a `:no_reentry` neighbor takes over ten seconds.
+
+NOTES.md has the finer rules.
 
 ## Speed
-Each frame has one reply slot, which it reuses, so round trips allocate nothing of their own once the first have been made. On four virtual Xeon cores, `stet build bench/main.stet -o tmp/bench && tmp/bench` gives about:
+Each running call reuses one reply slot, so round trips allocate nothing of their own after the first few. These times are from the programs in bench/, on four virtual Xeon cores.
 
-| | |
+| Work | Time |
 |-|-|
-| A call on the same thread | 0.19 µs |
-| A round trip to another thread | 0.9 µs |
-| The same with a callback | 1.8 µs |
-| A round trip while another pair of threads is busy | 4 µs |
+| A call on the same thread | 0.2 µs |
+| A round trip to another thread | 0.8 µs |
+| The same with a callback | 1.6 µs |
+| A round trip while another pair of threads is busy | 3 µs |
+| A post | 0.2 µs, or up to 1 µs behind a million others |
 
-bench/studio.stet has feeds make 200,000 requests of a renderer, a scoreboard and a clock, which call each other back. It peaks at 5.8 MB.
-
-| | |
-|-|-|
-| One feed | 1.0 s |
-| Four feeds | 1.5 s |
-| Sixteen feeds | 2.0 s |
-| 2,000,000 round trips, half with a callback | 2.3 s |
-
-In bench/posts.stet, goals and ticks post their redraws. Sixteen feeds then take 1.1 s, and no call fails. It also times these:
-
-| | No posts waiting | A million waiting |
-|-|-|-|
-| A round trip with a callback | 1.6 µs | 1.6 µs |
-| A post with a new key | 0.2 µs | 0.4 µs, or up to 1 µs while its tables grow |
-| A merge | 0.1 µs | 0.2 µs |
-
-In bench/urgent.stet, making and answering 200,000 posts takes about 0.1 s, and two million about 1 s. If half are urgent, that's a tenth to a third longer.
-
-- **A broker is quickest while it has one chain in progress,** and it has one lock. So give unrelated groups of threads a broker each.
-- **An error takes a few microseconds more than a reply,** since its requests are printed in a task of their own.
-- **A waiting thread spins** for up to about 50 µs before it sleeps, so busy homes each keep a core busy. It stops spinning where that doesn't pay, as on a single core, where a round trip takes 3 µs.
+A broker has one lock, and is quickest with one chain in progress, so give unrelated groups of threads a broker each. A waiting thread spins for up to about 50 µs before it sleeps, so each busy home keeps a core busy.
 
 ## What's proved
-The proofs cover the decisions that the broker makes under its lock, for any layout and in whatever order the threads act. src/rules.stet has the terms that the claims use.
+The proofs cover the decisions that the broker makes under its lock, for any layout and in whatever order the threads act. src/rules.stet defines their terms.
 
-- **Home threads.** A thread is only given calls and posts for the objects that live on it, or the reply or error of its own last call.
-- **No interruptions.** A call only starts if nothing in progress on its thread forbids it. A post, urgent or not, only starts if everything in progress there is `:any_chain`.
-- **Posts don't pile up.** A thread never has more than one ordinary and one urgent post in progress, and no ordinary post starts on top of an urgent one.
-- **Waiting in turn.** A thread that looks for work starts a call or a post if those two rules allow any. Of the calls, it takes the first in its queue that's allowed. That the queue stays in the order that they were sent is only tested.
-- **Chains.** A call carries its caller's chain. Two calls in progress have the same chain if the same cause led to both, and only then. A new chain is the youngest. A post counts as a new cause, and so does a call that runs on after it has failed.
-- **One start and one outcome.** A call starts at most once, as it was sent, and never after it has failed. It's never dropped while it waits. Its caller gets just one outcome, which is what that call's own run ended with, or else an error from the broker.
-- **No post is lost.** Every accepted post is counted as waiting, running, answered or failed. It starts at most once, with its newest request and poster. If its object answers with an error, that's kept after the earlier ones, or counted if there are 1,000 already.
-- **When a thread ends,** no call or post is left waiting for it, and later ones fail. That this fails no unrelated call is only tested.
-- **Merging.** A post merges if one with its key is waiting for its object, and only then. That changes only the waiting one's request and poster. An urgent post never merges.
-- **Room.** A post is turned down if its object's thread has ended, or if it doesn't merge and the room for its kind is full, and only then. That changes nothing, and the post itself never fails a call.
-- **A post to a stopped thread is told.** Before it's accepted, merged or refused room, every post asks whether the work on record for its object's thread has been stopped. If so, that thread is ended and the post is turned down. That `enter` puts the right work on record, and that asking gives the true answer, are only tested.
-- **Urgent posts start first.** If one is waiting, the policies allow it and no other is in progress on its thread, an urgent post is the next thing that its thread is given, however much else is waiting. The exceptions are a thread whose call has just been canceled or run out of time, and one that has been told to stop serving. No other post starts there until it has finished, though calls may.
-- **Posts keep their order.** A thread's posts of each kind start in the order that they were accepted. Starting one leaves the other posts and the queued calls as they were.
-- **No deadlock is missed.** Calls are never left waiting for each other in a cycle.
-- **No deadlock is made up.** A call only fails to break a cycle if that's a real one, and the call is in its youngest chain. If there's no cycle to break, sending a call fails none, unless its object's thread has ended.
-- **No thread sleeps through its work.** A thread is only told to sleep if it has nothing to do. When work comes, the broker wakes it, or has the thread that brought the work do so.
-- **Serving doesn't end early.** The broker only ends it if no call or post is waiting or running, and every thread is serving or has ended.
-- **A pause after a deadlock** is never chosen to be over 4 ms. The system may wake the thread later.
+- **Objects stay on their threads.** A thread is only given calls and posts for its own objects, or the outcome of its own last call.
+- **Nothing is interrupted against its policy.** A call or a post only starts if everything in progress on its thread allows it. A thread has at most one ordinary and one urgent post in progress, and no ordinary post starts on top of an urgent one.
+- **Work that may start does start.** A thread that looks for work gets some if those rules allow any, and of the calls it takes the first in its queue that's allowed. It's only told to sleep if it has nothing to do, and it's woken when work comes.
+- **Chains are true.** A call carries its caller's chain, and two calls in progress share a chain just when they have the same cause. A new chain is the youngest.
+- **A call has one outcome.** It starts at most once, as it was sent, and is never dropped while it waits. Its caller gets what that run ended with, or else an error from the broker.
+- **No deadlock is missed or made up.** Calls are never left waiting in a cycle, and a call only fails to break one if the cycle is real and the call is in its youngest chain. The pause after a deadlock is never chosen to be over 4 ms.
+- **No post is lost.** Every accepted post is counted as waiting, running, answered or failed. It starts at most once, with its newest request, and an error that its object answers with is kept or counted.
+- **Posts merge and are turned down as described.** A post merges just when one with its key is waiting for its object. It's turned down just when its object's thread has ended, or it doesn't merge and its room is full. Before any other answer, it asks whether that thread has been stopped.
+- **Posts keep their order.** Those of each kind start in the order that they were accepted. An urgent one that may start is the next thing that its thread is given, unless that thread has just been canceled, run out of time or been told to stop serving.
+- **Endings strand nobody.** When a thread ends, no call or post is left waiting for it, and later ones fail. Serving only ends if nothing is waiting or running, and every thread is serving or has ended.
 
-Where the proofs stop:
-- **They start from what the broker's records are told.** That each call, post, answer, time limit and thread's end reaches those records, and does so unchanged, is only tested. That includes the lock's own methods, in src/exchange.stet, apart from a post's look for a stop.
-- **They say what a thread is told to do,** and not that it goes on to do that, or that an object ever returns.
-- **They assume that the broker's own code returns.** That it never panics, and that its search for cycles ends, are only tested.
-- **They set no limit on how many calls are running at once,** so endless callbacks can run a thread out of stack.
-- **They're for the request and reply types of the demo and the benchmarks.** Your program's `stet prove` or `stet release` checks the main ones again for its own types, which takes a minute or two the first time.
+The proofs say what a thread is told to do, and not that it does so or that an object returns. They assume that the broker's own code returns. They also rely on checks that are made on every call, such as that the object is from this broker's layout and that no call is given two outcomes.
 
-## What's only tested or checked
-- **Checked on every call,** and relied on by the proofs: the thread and the object are from this broker's layout, a call is queued on its object's thread, running code makes one call at a time and returns only after it, and no call is given two outcomes.
-- **The threads' side of the lock** is tested on simulated threads (tests/threads.tests, tests/impatient.tests and tests/endings.tests). That's running the call that a thread is given and passing on its answer, checking for a quick reply without being woken, sleeping and waking, time limits, cancels, panics, and noticing that a thread has been stopped. test/real_threads.sh runs calls, callbacks, deadlocks, time limits, cancels and stops on real ones. It also has a feed outrun a lenient renderer, post to a stopped one without ever waiting, and share a core with one.
-- **Posts outside the lock** are tested by example (tests/posts.tests, tests/urgent.tests, tests/lenient.tests and tests/post_failures.tests), on random calls, posts and crashes (tests/mixed.tests), and on real threads. That includes the room that a layout gives each object, that `post_urgent` marks its post, that only a cancel or a time limit lets a caller pass an urgent post, the count that `serve_pending` goes by, and handing the kept errors to the program. The order between an ordinary post and a call, and which errors posts get when their thread ends and in what order, are compared with the slow model.
-- **Printing requests.** The compiler checks that no code under the lock can print one. That a panic in printing costs only that step's text, and that a timeout or a cancel names the right thread, are tested by example (tests/stacks.tests) and on random calls (tests/impatient.tests).
-- **Which error a call gets,** which of several cycles is broken first, that serving does end, and that queued calls stay in order, are tested on random sequences of events. Those are compared with a slow model (tests/model.tests), and with the version from before the tuning (tests/same_as_plain.tests), which has no posts.
-- **Serving between frames** is tested by example, and on random calls and posts (tests/serving.tests). That's stopping when the time is up, always answering one, and letting a home on the same core run.
-- That a retry can lose every time, and that lenient own code doesn't, are tested by example (tests/retrying.tests).
-- When a thread pauses and for how long, that a time limit or a cancel ends the pause, and when a thread spins, are tested by example.
-- The wording of stacks and errors, what errors cost in a long chain, and that routing a call allocates nothing, are tested by example.
+They're for the request and reply types in this folder. Your program's `stet prove` or `stet release` checks the main ones again for its own types, which takes a minute or two the first time.
+
+## What's only tested
+- **The threads' side of the lock** is tested on simulated threads, and by test/real_threads.sh on real ones. That includes getting each request, answer, time limit and thread's end to the broker's records unchanged, sleeping and waking, panics, and truly telling whether a thread has been stopped.
+- **The remaining choices** are compared on random events with a slow model (tests/model.tests), and with the broker from before its tuning (tests/plain/). Those are the order of waiting calls and their place among posts, which error each call or post gets, which of several cycles is broken first, that a thread's end fails no unrelated call, and that serving does end.
+- **The rest of the interface** is tested by example, and partly on random requests. That covers the rooms that a layout gives, marking a post as urgent, taking failures, `serve_for` and `serve_pending`, retries, pauses, and the wording of stacks and errors. It also covers requests that can't be printed, and that routing a call allocates nothing.
+
+That the broker's own code never panics, and that its search for cycles ends, are only tested too.
