@@ -125,6 +125,8 @@ fn Switchboard.detach(edit self, first: Place) {
   loop {
     invariant @books().keeps_marks(before) and @books().keeps_queues(before)
     invariant count_first_frames(@lanes) == count_first_frames(before.lanes) + Int(place != first)
+    invariant count_no_reentry_frames(@lanes) == count_no_reentry_frames(before.lanes)
+    invariant count_post_frames(@lanes) == count_post_frames(before.lanes)
     invariant before.at(place) is some(frame)
       and frame.source is :call(_)
       and source == if place == first { :cut_off_call } else { frame.source }
@@ -139,10 +141,15 @@ fn Switchboard.detach(edit self, first: Place) {
     proof look_up(before, place)
     proof chain_goes_on(before, first, place)
     @retag_frame(place, chain, source)
+    prove @books().has_moved(before, place, first)  // The invariant is slow to prove without this.
     :running(callee) = @frame(place).slot else break
     source = :call(place)
     place = callee
   }
+
+  // The new chain has one first frame, and nothing else that's counted has changed.
+  prove count_first_frames(@lanes) == count_first_frames(before.lanes) + 1
+  prove @are_counters_right()
 
   spec moved = @books()
   proof chain_ends_here(before, first, place)
