@@ -163,7 +163,7 @@ The proofs cover the decisions that the broker makes under its lock, for any lay
 
 - **Objects stay on their threads.** A thread is only given calls and posts for its own objects, or the outcome of its own last call.
 - **Nothing is interrupted against its policy.** A call or a post only starts if everything in progress on its thread allows it. A thread has at most one ordinary and one urgent post in progress, and no ordinary post starts on top of an urgent one.
-- **Work that may start does start.** A thread that looks for work gets some if those rules allow any, and of the calls it takes the first in its queue that's allowed. It's only told to sleep if it has nothing to do, and it's woken when work comes.
+- **Work that may start does start.** A thread that looks for work gets some if those rules allow any, and of the calls it takes the first in its queue that's allowed. It's only told to sleep if it has nothing to do, and when work comes, the broker wakes it or has the sender do so.
 - **Chains are true.** A call carries its caller's chain, and two calls in progress share a chain just when they have the same cause. A new chain is the youngest.
 - **A call has one outcome.** It starts at most once, as it was sent, and is never dropped while it waits. Its caller gets what that run ended with, or else an error from the broker.
 - **No deadlock is missed or made up.** Calls are never left waiting in a cycle, and a call only fails to break one if the cycle is real and the call is in its youngest chain. The pause after a deadlock is never chosen to be over 4 ms.
