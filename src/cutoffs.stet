@@ -124,8 +124,14 @@ fn Switchboard.detach(edit self, first: Place) {
   var place = first, source = Source.cut_off_call
   loop {
     invariant @books().keeps_marks(before) and @books().keeps_queues(before)
+
+    // Only the first pass makes a frame the first of a chain.
     invariant count_first_frames(@lanes) == count_first_frames(before.lanes) + Int(place != first)
+
+    // No frame changes its object.
     invariant count_no_reentry_frames(@lanes) == count_no_reentry_frames(before.lanes)
+
+    // Only calls are moved, and never a post.
     invariant count_post_frames(@lanes) == count_post_frames(before.lanes)
     invariant before.at(place) is some(frame)
       and frame.source is :call(_)
@@ -149,7 +155,7 @@ fn Switchboard.detach(edit self, first: Place) {
 
   // The new chain has one first frame, and nothing else that's counted has changed.
   prove count_first_frames(@lanes) == count_first_frames(before.lanes) + 1
-  prove @are_counters_right()
+  prove @are_counters_right()  // This is several times slower to prove at the end.
 
   spec moved = @books()
   proof chain_ends_here(before, first, place)

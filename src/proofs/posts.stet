@@ -48,7 +48,6 @@ proof fn post_starts<Q: Owned + Copy, R: Owned + Copy>(
   claim after.adds_no_cycle(before)
   claim after.gives_work_only_to(before, top.thread, none)
 
-  prove before.at(top) is none and before.stage(top) is :idle
   prove after.are_calls_accounted_for()
   prove after.are_chains_paths()
 

@@ -197,7 +197,6 @@ proof fn call_is_sent<Q: Owned + Copy, R: Owned + Copy>(
     }
   }
 
-  unfold before.is_sound()
   prove before.stage(call.caller) is :idle
   prove after.are_calls_accounted_for()
   prove after.are_chains_paths()
